@@ -1,0 +1,43 @@
+# Notes
+
+## Open questions about the spec
+- **What does it mean that the host "starts" a rope?** Here the host deals the cards, and the rope
+  begins empty. The first turn moves round the table, so that hosting is no advantage.
+- **What if someone never bets?** The spec waits for every bet, which would let one lost phone end
+  the evening. Here the others may go on without that player after a minute. They then sit the rope
+  out: they stake nothing, and can't bet once the loops have been shown.
+- **What does a bet pay?** The spec doesn't say. A clean rope is much the rarer, so it pays 3 to 1,
+  and a knot pays 1 to 1.
+
+## Rules that must always hold
+Who may see and do what:
+- **A visitor** can read how to play, create an account and sign in.
+- **Anyone who is signed in** can open a table. With a table's code they can see who is at it, and
+  take a free seat. They see nothing else of it, and can do nothing else there.
+- **A player** sees the color and place of every loop, what was said about it, and everyone's chips.
+  They see their own cards, their own loops' directions and their own bet.
+- **The host** is a player who also starts each rope, and arranges the table before a game. They see
+  no more than anyone else. Nobody is in charge of the site as a whole.
+
+The game:
+1. Nobody learns which way a rival's loop faces, or what a rival has bet, until every bet is locked.
+   Nobody ever sees a rival's hand.
+2. Only the host starts a rope, and never while one is in play.
+3. Only the player whose turn it is ties a loop or pulls, and they can only tie a card that they hold.
+4. A loop that's on the rope is never moved, turned or taken off until the rope is undone.
+5. Nobody pulls before six loops are down.
+6. A locked bet is never changed or taken back, and nobody bets for someone else.
+7. Two loops cancel only if they're neighbors, share a color and face opposite ways. Canceling goes
+   on until no such pair is left, and the rope is clean only if nothing remains.
+8. Every right bet is paid once, every wrong bet loses just its stake, and nobody owes chips.
+
+## Other rules that a player would notice
+- A table seats two to six. A game is three, five or seven ropes, and the most chips wins. A tie is
+  shared.
+- The deck has six of each of the six cards. Everyone gets six new cards for each rope, and draws no
+  more.
+- A rope holds twelve loops. After that, the only move is to pull.
+- With a loop, a player may claim that it's left or right, and add up to 80 characters. Neither has
+  to be true.
+- Everyone starts with 10 chips, and stakes 1 to 5, but no more than they have. Someone who has none
+  is given one when the next rope starts.
