@@ -41,3 +41,5 @@ The game:
   to be true.
 - Everyone starts with 10 chips, and stakes 1 to 5, but no more than they have. Someone who has none
   is given one when the next rope starts.
+- People sign in with the name that others see, which is unique whatever its case. There's no email,
+  so a lost password can't be reset.

@@ -12,5 +12,5 @@ pub fn State.open_table(edit self, tx: saved_state.Tx, code: Str) {
     fail calls.invalid("That table couldn't be opened. Please try again.")
   }
 
-  @games.insert(code, Game(tx.user_id, @names.get(tx.user_id) else "", tx.now))
+  @games.insert(code, Game(tx.user_id, @name_of(tx.user_id), tx.now))
 }

@@ -1,0 +1,4 @@
+// What people type. A form shows the message that follows each `where`.
+
+pub type UserName = Text
+  where not it.is_blank() and it.char_count() <= 16, "Choose a name of up to 16 characters."
