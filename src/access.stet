@@ -2,15 +2,64 @@
 // these functions, and none of them is ever handed a Game.
 part of state
 
+// This keeps one person from filling the server.
+const max_tables_each = 30
+
+fn State.game(self, code: Str) -> Game {
+  @games.get(code) else fail calls.not_found("There's no table with that code.")
+}
+
+// ## Seeing
+
 // The codes of the tables where this user has a seat.
 pub fn State.codes_of(self, user: User) -> List<Text> {
   @games.all_with_key(it => it.player, user.id).keys()
 }
 
+pub fn State.visit(self, user: User, code: Str) -> Visit {
+  game = @game(code)
+  if game.has_player(user.id) {
+    :seated(seeing.sight(game, user.id))
+  } else {
+    :invited(seeing.invitation(game))
+  }
+}
+
+// ## Doing
+
+type Mover = anyone | any_player | host
+
+table who_may(move: Move) -> Mover {
+  :sit(_)                      => :anyone
+  :leave                       => :any_player
+  :remove(_) or :set_length(_) => :host
+}
+
+fn check_may(game: Game, id: Str, move: Move) {
+  mover = who_may(move)
+  if mover != :anyone and not game.has_player(id) {
+    fail calls.forbidden("You don't have a seat at this table.")
+  }
+
+  if mover == :host and not game.is_host(id) { fail calls.forbidden("Only the host can do that.") }
+}
+
 pub fn State.open_table(edit self, tx: saved_state.Tx, code: Str) {
+  if @games.count_by(it => it.player, tx.user_id) >= max_tables_each {
+    fail calls.invalid("You're at {max_tables_each} tables already. Leave one to open another.")
+  }
+
   if @games.has(code) {
     fail calls.invalid("That table couldn't be opened. Please try again.")
   }
 
   @games.insert(code, Game(tx.user_id, @name_of(tx.user_id), tx.now))
+}
+
+// Makes a move as the caller. A table goes when its last player does.
+pub fn State.make_move(edit self, tx: saved_state.Tx, code: Str, move: Move) {
+  var game = @game(code)
+  check_may(game, tx.user_id, move)
+  moves.apply(edit game, tx.user_id, move, tx.now)
+  if game.host() is none { @games.remove(code) } else { @games.put(code, game) }
 }

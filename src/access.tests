@@ -2,16 +2,23 @@ import server/access_test { Customer }
 import server/scenarios
 import ./account { joined }
 import ./main { play }
+import ./tables { table_of }
 
 // This fails if a user can see or change what's another's. It finds each export by itself.
 test "each route keeps users apart" with scenarios {
   set_time_limit(5m)
-  access_test.run(play, set_up_users, [:shared("/_calls/account/join")])
+  access_test.run(play, set_up_users, [
+    :shared("/_calls/account/join"),
+    // A table's code is its invitation, so these work for whoever has it.
+    :shared_input("/_calls/tables/visit /_calls/tables/sit", "code"),
+  ])
 }
 
 // This is called for each of two users, on one server.
 fn set_up_users(name: Str) -> Customer {
   (user, signed_out) = (joined(name), joined("old-{name}"))
   expect signed_out.post("/_calls/sign_out", "").status() == 204
-  Customer { people: [user], refused: [(signed_out, "/_calls/account/my_name")] }
+  friend = joined("{name}-2")
+  _ = table_of([copy user, copy friend])
+  Customer { people: [user, friend], refused: [(signed_out, "/_calls/account/my_name")] }
 }

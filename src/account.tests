@@ -34,11 +34,14 @@ test "someone joins with a name and a password, and a sign-out clears every tab"
   })
 }
 
-test "nobody can join under a name that someone else has" with test_tabs {
+test "nobody can join under a name that someone else has, or an odd one" with test_tabs {
   play(() => {
     (_, tab) = (joined("Ann"), open_tab("/"))
     join_by_form(tab, "ann ")
     expect tab.is_visible("Someone already has that name.")
+    tab.type("Name", "Ann/2")
+    tab.click("Join")
+    expect tab.is_visible("Try a name without slashes or unusual characters.")
   })
 }
 

@@ -7,7 +7,10 @@ import server/backend { User }
 import server/members
 import server/saved_state
 import server/store
+import ../share/sight { Visit }
 import ./game { Game }
+import ./moves { Move }
+import ./seeing
 
 pub data GameIndexes { player: store.Index<Text> }
 

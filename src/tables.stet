@@ -1,5 +1,7 @@
-// Opening a table, and finding one's own.
+// Opening a table, finding one, and taking or leaving a seat.
 import server/backend { After, Tx, User }
+import ../share/house_rules { GameLength }
+import ../share/sight { Visit }
 import ./state { State }
 
 // With no vowels, a code can't spell a word, or have an O that's taken for a zero.
@@ -7,6 +9,8 @@ const code_letters = "BCDFGHJKLMNPQRSTVWXZ"
 const code_length = 6
 
 export query mine(user: User, db: State) -> List<Text> { db.codes_of(user) }
+
+export query visit(user: User, db: State, code: Text) -> Visit { db.visit(user, code) }
 
 // Returns the new table's code, which is all that a friend needs to take a seat.
 export mutation open(_user: User) -> After<Opening, Text> {
@@ -22,4 +26,19 @@ Opening is backend.Change {
     db.open_table(tx, @code)
     @code
   }
+}
+
+export mutation sit(edit db: State, edit tx: Tx, code: Text) {
+  name = db.name_of(tx.user_id)
+  db.make_move(tx, code, :sit(name))
+}
+
+export mutation leave(edit db: State, edit tx: Tx, code: Text) { db.make_move(tx, code, :leave) }
+
+export mutation remove(edit db: State, edit tx: Tx, code: Text, player_id: Text) {
+  db.make_move(tx, code, :remove(player_id))
+}
+
+export mutation set_length(edit db: State, edit tx: Tx, code: Text, length: GameLength) {
+  db.make_move(tx, code, :set_length(length))
 }

@@ -1,9 +1,23 @@
+import tasks
 import test_tabs { css }
-import server/scenarios
+import server/scenarios { TestClient, anonymous }
+import ../share/sight { Sight }
 import ./account { joined }
 import ./main { play }
 
 with scenarios
+
+// Opens a table as the first of these people, and seats the rest. Returns its code.
+pub fn table_of(people: [TestClient]) -> Text {
+  code = people[0].send(Server.tables.open())
+  for guest in people[1..] { guest.send(Server.tables.sit(code)) }
+  code
+}
+
+pub fn sight_of(player: TestClient, code: Str) -> Sight {
+  :seated(sight) = player.send(Server.tables.visit(code)) else panic("they have no seat")
+  sight
+}
 
 test "a table is listed for whoever opened it, and for nobody else" with test_tabs {
   play(() => {
@@ -12,5 +26,65 @@ test "a table is listed for whoever opened it, and for nobody else" with test_ta
     tab.click("Open a table")
     expect tab.count(css("li")) == 1
     expect bo.send(Server.tables.mine()).is_empty()
+  })
+}
+
+test "someone with the code sees who is there, and can take one seat" {
+  play(() => {
+    (ann, bo) = (joined("Ann"), joined("Bo"))
+    code = table_of([ann])
+    expect bo.send(Server.tables.visit(code)) is :invited(it) and it.names == ["Ann"]
+    bo.send(Server.tables.sit(code))
+    expect bo.send(Server.tables.sit(code)) fails e and e.message.contains("already have a seat")
+    expect sight_of(ann, code).seats.map(seat => seat.name) == ["Ann", "Bo"]
+    expect anonymous().send(Server.tables.visit(code)) fails e and e.kind is :signed_out
+    expect bo.send(Server.tables.visit("XXXXXX")) fails e and e.kind is :not_found
+  })
+}
+
+test "when seven people rush for five free seats, five get one" {
+  play(() => {
+    ann = joined("Ann")
+    code = table_of([ann])
+    guests = List.filled_by(7, number => joined("Guest {number}"))
+    replies = tasks.map_index(7, i => guests[i].post_call(Server.tables.sit(code)))
+    expect replies.count(reply => reply.contains("This table is full.")) == 2
+    expect sight_of(ann, code).seats.size == 6
+  })
+}
+
+test "only the host arranges the table" {
+  play(() => {
+    (ann, bo, cy) = (joined("Ann"), joined("Bo"), joined("Cy"))
+    code = table_of([ann, bo])
+    (ann_id, bo_id) = (sight_of(ann, code).my_id, sight_of(bo, code).my_id)
+    for other in [copy bo, cy] {
+      expect other.send(Server.tables.set_length(code, 3)) fails e and e.kind is :forbidden
+      expect other.send(Server.tables.remove(code, ann_id)) fails e and e.kind is :forbidden
+    }
+
+    ann.send(Server.tables.set_length(code, 7))
+    expect sight_of(bo, code).length == 7
+    ann.send(Server.tables.remove(code, bo_id))
+    expect bo.send(Server.tables.visit(code)) is :invited(_)
+  })
+}
+
+test "the next player hosts when the host leaves, and an empty table goes" {
+  play(() => {
+    (ann, bo) = (joined("Ann"), joined("Bo"))
+    code = table_of([ann, bo])
+    ann.send(Server.tables.leave(code))
+    expect sight_of(bo, code).am_host()
+    bo.send(Server.tables.leave(code))
+    expect bo.send(Server.tables.visit(code)) fails e and e.kind is :not_found
+  })
+}
+
+test "nobody opens more than 30 tables" {
+  play(() => {
+    ann = joined("Ann")
+    for _ in 0..30 { _ = table_of([ann]) }
+    expect ann.send(Server.tables.open()) fails e and e.message.contains("30 tables already")
   })
 }

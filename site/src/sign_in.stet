@@ -44,6 +44,10 @@ view JoinForm() {
         fail calls.invalid("Someone already has that name.", field: "name")
       }
 
+      if error.code == "bad-name" {
+        fail calls.invalid("Try a name without slashes or unusual characters.", field: "name")
+      }
+
       fail error
     }
   }

@@ -1,0 +1,9 @@
+// The game's numbers, which the server enforces and the page explains.
+
+pub const min_players = 2
+pub const max_players = 6
+pub const starting_chips = 10
+
+// How many ropes a game lasts.
+pub type GameLength = Int where it == 3 or it == 5 or it == 7, "A game is 3, 5 or 7 ropes."
+pub const game_lengths: List<GameLength> = [3, 5, 7]
