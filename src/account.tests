@@ -27,7 +27,7 @@ test "someone joins with a name and a password, and a sign-out clears every tab"
     tab = open_tab("/")
     join_by_form(tab, " Zoë K ")
     expect tab.is_visible("Open a table")
-    open_tab("/").click("Sign out")
+    open_tab("/account").click("Sign out")
     expect not tab.is_visible("Open a table")
     sign_in_by_form(tab, "zoë k", "a-password")
     expect tab.is_visible("Open a table")

@@ -1,5 +1,4 @@
 import tasks
-import test_tabs { css }
 import server/scenarios { TestClient, anonymous }
 import ../share/sight { Sight }
 import ./account { joined }
@@ -19,12 +18,11 @@ pub fn sight_of(player: TestClient, code: Str) -> Sight {
   sight
 }
 
-test "a table is listed for whoever opened it, and for nobody else" with test_tabs {
+test "a table is listed for whoever opened it, and for nobody else" {
   play(() => {
-    (ann, bo) = (joined("ann"), joined("bo"))
-    tab = ann.open_tab("/")
-    tab.click("Open a table")
-    expect tab.count(css("li")) == 1
+    (ann, bo) = (joined("Ann"), joined("Bo"))
+    code = table_of([ann])
+    expect ann.send(Server.tables.mine()) == [code]
     expect bo.send(Server.tables.mine()).is_empty()
   })
 }

@@ -1,13 +1,64 @@
-// The first screen, with the tables where this person has a seat.
+// The first screen, where someone opens a table, joins one, or goes back to one.
+import icons { Icon }
+import router
 import ../../src/tables
-import ./layout { Layout }
+import ./layout { Shell }
 
-view Home() at "/" in Layout {
+type TypedCode = Text where not it.is_blank(), "Enter the six letters that your host sent you."
+
+view Home() at "/" in Shell {
   live codes = await Server.tables.mine()
 
-  <button on.click={Server.sign_out("/")}>"Sign out"</button>
-  <button class="primary" on.click={_ = await Server.tables.open()}>"Open a table"</button>
-  <ul class="list">
-    for code in @codes { <li>{code}</li> }
-  </ul>
+  <main class="home">
+    <section class="stage dark stack">
+      <h1>"Will it knot, or come to nothing?"</h1>
+      <p class="muted">"Tie a hidden loop, say what you like about it, and bet on the pull."</p>
+      <div class="ways-in">
+        <button
+          class="primary"
+          on.click={
+            code = await Server.tables.open()
+            router.push("/tables/{code}")
+          }
+        >
+          <Icon name={icons.plus}/>
+          "Open a table"
+        </button>
+        <span class="muted">"or"</span>
+        <JoinByCode/>
+      </div>
+    </section>
+    <section class="stack">
+      <h2>"Your tables"</h2>
+      if @codes.is_empty() { <p class="empty">"You aren't at a table yet."</p> }
+      <ul class="tables">
+        for code in @codes { <li><a href="/tables/{code}">{code}</a></li> }
+      </ul>
+    </section>
+  </main>
+}
+
+view JoinByCode() {
+  // Looking first means that a wrong code is explained here, where it can be corrected.
+  action find(code: TypedCode) {
+    skip if running
+
+    tidy = code.trim().upper_ascii()
+    _ = await Server.tables.visit(tidy)
+    router.push("/tables/{tidy}")
+  }
+
+  <form class="row" on.submit={find(form)}>
+    <div>
+      <input
+        name="code"
+        aria-label="Table code"
+        placeholder="Table code"
+        autocomplete="off"
+        autocapitalize="characters"
+        data-never-store=""
+      />
+    </div>
+    <button>"Find table"</button>
+  </form>
 }

@@ -1,4 +1,9 @@
 // What the screens share.
+import avatar { Avatar }
+import icons { Icon }
+import widgets/dialog
+import widgets/toasts
+import ../../src/account
 import ./sign_in { SignInAgain }
 
 // Goes around every screen.
@@ -6,13 +11,29 @@ pub view Layout(children: view()) {
   <title>"Knot or Nothing"</title>
   if Server.session_ended { <SignInAgain/> }
 
-  // Put any header in here too. An invisible screen keeps its typing and its scroll position.
-  <div class.signed-out={Server.session_ended}>
-    <main class="flow narrow">children()</main>
-  </div>
+  // An invisible screen keeps its typing and its scroll position.
+  <div class="page" class.signed-out={Server.session_ended}>children()</div>
+  <dialog.ConfirmDialog/>
+  <toasts.ToastList/>
 
   // The last title wins, and the screen's may be private.
   if Server.session_ended { <title>"Sign in again"</title> }
+}
+
+// Goes around the screens that need an account.
+pub view Shell(children: view()) in Layout {
+  live name = await Server.account.my_name()
+
+  task live { await Server.follow_changes() }
+
+  <header>
+    <a class="logo" href="/"><Icon name={icons.wand_sparkles}/>"Knot or Nothing"</a>
+    <a class="button ghost" href="/account" aria-label="Your account">
+      <Avatar name={@name}/>
+      <span class="wide-only">{@name}</span>
+    </a>
+  </header>
+  children()
 }
 
 // An input and its label. If what's typed is refused, Stet puts the reason after the label, inside

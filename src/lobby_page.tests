@@ -1,0 +1,44 @@
+// Gathering at a table, through the page.
+import test_tabs { css }
+import server/scenarios { becomes_true, wait }
+import ./account { joined }
+import ./main { play }
+import ./tables { table_of }
+
+with scenarios, test_tabs
+
+test "one friend opens a table, and another finds it by its code and sits down" {
+  play(() => {
+    (ann, bo) = (joined("Ann").open_tab("/"), joined("Bo").open_tab("/"))
+    expect ann.is_visible("You aren't at a table yet.")
+    ann.click("Open a table")
+    code = copy ann.texts(css(".code"))[0]
+    ann.click("Copy the link")
+    expect ann.copied() is some(link) and link.ends_with("/tables/{code}") and link.contains("://")
+
+    bo.type("Table code", "XXXXXX")
+    bo.click("Find table")
+    expect bo.is_visible("There's no table with that code.")
+    bo.type("Table code", " {code.lower_ascii()} ")
+    bo.click("Find table")
+    expect bo.is_visible("Play with Ann")
+    bo.click("Take a seat")
+    expect becomes_true(1s, () => ann.texts(css(".player")) == ["Ann (you)", "Bo"])
+  })
+}
+
+test "the host sets the game's length and removes a guest, who can do neither" {
+  play(() => {
+    people = [joined("Ann"), joined("Bo")]
+    code = table_of(people)
+    (ann, bo) = (people[0].open_tab("/tables/{code}"), people[1].open_tab("/tables/{code}"))
+    expect not bo.is_visible("3 ropes") and not bo.is_visible("Remove Ann")
+    ann.click("3 ropes")
+    expect becomes_true(1s, () => bo.is_visible("Ann will start a game of 3 ropes."))
+    ann.click("Remove Bo")
+    expect becomes_true(1s, () => bo.is_visible("Take a seat"))
+    wait(1s)
+    ann.click("Leave the table")
+    expect becomes_true(1s, () => ann.is_visible("You aren't at a table yet."))
+  })
+}
