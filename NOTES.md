@@ -43,3 +43,4 @@ The game:
   is given one when the next rope starts.
 - People sign in with the name that others see, which is unique whatever its case. There's no email,
   so a lost password can't be reset.
+- A friend can sit down in the middle of a game, and is dealt in at once, with 10 chips.

@@ -2,6 +2,9 @@
 
 pub const min_players = 2
 pub const max_players = 6
+pub const hand_size = 6
+pub const loops_to_pull = 6
+pub const max_loops = 12
 pub const starting_chips = 10
 
 // How many ropes a game lasts.

@@ -1,9 +1,39 @@
 // A game as one player sees it. This is all that their page is sent.
+import ./cards { Card, Color, Direction }
 import ./house_rules { GameLength }
+import ./words { Words }
+
+pub type Phase = gathering | tying(turn_id: Text) | betting(puller_id: Text)
+
+// What a player says about their loop. None of it has to be true.
+pub data Patter { direction: Direction? = none, words: Words = "" }
+
+// A card to tie, and where. Gap 0 is before the first loop.
+pub data Tying { card: Card, gap: Int, patter: Patter = Patter {} }
+
+// Which rope is in play at a table, and how many loops it has.
+pub data Progress { deal: Int, loops: Int }
+
+// `direction` is none for a rival's loop.
+pub data SeenLoop {
+  key number: Int,
+  color: Color,
+  direction: Direction?,
+  player_id: Text,
+  patter: Patter,
+}
 
 pub data Seat { key id: Text, name: Text, chips: Int, is_host: Bool }
 
-pub data Sight { my_id: Text, seats: List<Seat>, length: GameLength }
+pub data Sight {
+  my_id: Text,
+  seats: List<Seat>,
+  length: GameLength,
+  phase: Phase,
+  progress: Progress,
+  rope: List<SeenLoop>,
+  hand: List<Card>,
+}
 
 pub fn Sight.am_host(self) -> Bool { @seats.any(seat => seat.is_host and seat.id == @my_id) }
 

@@ -2,3 +2,5 @@
 
 pub type UserName = Text
   where not it.is_blank() and it.char_count() <= 16, "Choose a name of up to 16 characters."
+
+pub type Words = Text where it.char_count() <= 80, "Keep it to 80 characters."

@@ -27,12 +27,13 @@ pub fn State.visit(self, user: User, code: Str) -> Visit {
 
 // ## Doing
 
-type Mover = anyone | any_player | host
+type Mover = anyone | any_player | player_on_turn | host
 
 table who_may(move: Move) -> Mover {
-  :sit(_)                      => :anyone
-  :leave                       => :any_player
-  :remove(_) or :set_length(_) => :host
+  :sit(_)                                        => :anyone
+  :leave                                         => :any_player
+  :tie(_, _) or :pull(_)                         => :player_on_turn
+  :remove(_) or :set_length(_) or :start_rope(_) => :host
 }
 
 fn check_may(game: Game, id: Str, move: Move) {
@@ -42,6 +43,9 @@ fn check_may(game: Game, id: Str, move: Move) {
   }
 
   if mover == :host and not game.is_host(id) { fail calls.forbidden("Only the host can do that.") }
+  if mover == :player_on_turn and not game.is_turn_of(id) {
+    fail calls.forbidden("It isn't your turn.")
+  }
 }
 
 pub fn State.open_table(edit self, tx: saved_state.Tx, code: Str) {

@@ -1,18 +1,40 @@
 // Everything that can be done at a table. access.stet says who may do each.
+import calls
+import ../share/cards { Card }
 import ../share/house_rules { GameLength }
+import ../share/sight { Progress, Tying }
+import ./dealing
 import ./game { Game }
 import ./seating
+import ./turns
 
-pub type Move = sit(name: Text) | leave | remove(player_id: Text) | set_length(GameLength)
+pub type Move =
+  | sit(name: Text)
+  | leave
+  | remove(player_id: Text)
+  | set_length(GameLength)
+  | start_rope(deck: List<Card>)
+  | tie(seen: Progress, tying: Tying)
+  | pull(seen: Progress)
 
 // Makes a move for a player, or fails with the reason that it can't be made now.
 pub fn apply(edit game: Game, player_id: Str, move: Move, now: Moment) {
+  check_up_to_date(game, move)
   match move {
     :sit(name) => seating.sit(edit game, player_id, name)
     :leave => seating.free_seat(edit game, player_id)
     :remove(other_id) => seating.free_seat(edit game, other_id)
-    :set_length(length) => game.length = length
+    :set_length(length) => seating.set_length(edit game, length)
+    :start_rope(deck) => dealing.start_rope(edit game, deck)
+    :tie(_, tying) => turns.tie(edit game, player_id, tying)
+    :pull(_) => turns.pull(edit game, player_id)
   }
 
   game.moved_at = now
+}
+
+fn check_up_to_date(game: Game, move: Move) {
+  if move is :tie(seen, _) | :pull(seen) and seen != game.progress() {
+    fail calls.invalid("The rope has changed since you saw it. Have another look.")
+  }
 }

@@ -2,6 +2,7 @@
 import server/backend
 import server/http
 import ./account
+import ./playing
 import ./state { database }
 import ./tables
 
@@ -15,6 +16,7 @@ pub fn config() -> http.Config {
 // A file's add_routes serves its queries and mutations.
 pub fn add(edit router: backend.Router) {
   account.add_routes(edit router)
+  playing.add_routes(edit router)
   tables.add_routes(edit router)
   backend.add_sign_out(edit router, database)
 }

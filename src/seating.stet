@@ -1,17 +1,31 @@
 // Who sits at a table, and how it's set up for a game.
 import calls
-import ../share/house_rules { max_players }
+import ../share/house_rules { GameLength, max_players }
+import ./dealing
 import ./game { Game, Player }
 
 pub fn has_room(game: Game) -> Bool { game.players.size < max_players }
 
+// Someone who arrives during a rope is dealt in at once.
 pub fn sit(edit game: Game, id: Str, name: Str) {
   if game.has_player(id) { fail calls.invalid("You already have a seat at this table.") }
   if not has_room(game) { fail calls.invalid("This table is full.") }
-  game.players.push(Player { id, name })
+  var player = Player { id, name }
+  if game.is_rope_in_play() { player.hand = dealing.draw_hand(edit game.deck) }
+  game.players.push(player)
 }
 
 pub fn free_seat(edit game: Game, id: Str) {
   if not game.has_player(id) { fail calls.invalid("They've already left the table.") }
+  if game.phase != :gathering { fail calls.invalid("Seats are kept until the game is over.") }
   game.players.retain(player => player.id != id)
+}
+
+pub fn set_length(edit game: Game, length: GameLength) {
+  check_not_begun(game)
+  game.length = length
+}
+
+fn check_not_begun(game: Game) {
+  if game.phase != :gathering { fail calls.invalid("The game has already begun.") }
 }

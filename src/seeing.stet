@@ -1,6 +1,6 @@
 // Turns a saved game into what one person may see of it.
-import ../share/sight { Invitation, Seat, Sight }
-import ./game { Game, Player }
+import ../share/sight { Invitation, Seat, SeenLoop, Sight }
+import ./game { Game, Loop, Player }
 import ./seating
 
 pub fn sight(game: Game, viewer_id: Str) -> Sight {
@@ -8,6 +8,20 @@ pub fn sight(game: Game, viewer_id: Str) -> Sight {
     my_id: viewer_id,
     seats: game.players.map(player => seat(game, player)),
     length: game.length,
+    phase: game.phase,
+    progress: game.progress(),
+    rope: game.rope.map(tied => seen_loop(tied, viewer_id)),
+    hand: game.players[game.seat_of(viewer_id)].hand,
+  }
+}
+
+fn seen_loop(tied: Loop, viewer_id: Str) -> SeenLoop {
+  SeenLoop {
+    number: tied.number,
+    color: tied.card.color,
+    direction: if tied.player_id == viewer_id { tied.card.direction } else { none },
+    player_id: tied.player_id,
+    patter: tied.patter,
   }
 }
 

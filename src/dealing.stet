@@ -1,0 +1,38 @@
+// The deck, and the start of a rope.
+import calls
+import ../share/cards { Card, Color, Direction }
+import ../share/house_rules { hand_size, max_players, min_players }
+import ./game { Game }
+
+// There are just enough cards for a full table, so someone who sits down late still gets a hand.
+const copies_of_each = hand_size * max_players / (Color.all.size * Direction.all.size)
+
+// Each card is drawn with the system's random numbers, since a seeded generator can be predicted.
+pub fn shuffled_deck() -> List<Card> {
+  var deck = List<Card>()
+  for color in Color.all {
+    for direction in Direction.all {
+      for _ in 0..copies_of_each {
+        deck.insert(Random.below(deck.size + 1), Card { color, direction })
+      }
+    }
+  }
+
+  deck
+}
+
+pub fn start_rope(edit game: Game, deck: [Card]) {
+  if game.is_rope_in_play() { fail calls.invalid("A rope is already in play.") }
+  if game.players.size < min_players { fail calls.invalid("It takes two to start a rope.") }
+
+  game.deck = copy deck
+  for edit player in game.players { player.hand = draw_hand(edit game.deck) }
+  game.deal_count += 1
+  game.phase = :tying(game.players[0].id)
+}
+
+pub fn draw_hand(edit deck: List<Card>) -> List<Card> {
+  hand = deck[..hand_size].sorted_by(card => (Int(card.color), Int(card.direction)))
+  deck.remove_range(0, hand_size)
+  hand
+}

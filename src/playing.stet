@@ -1,0 +1,27 @@
+// The moves of a game. A move that depends on the rope says how far it had got on the player's
+// screen, so that a stale page or a late request can't play on a rope that they never saw.
+import server/backend { After, Tx, User }
+import ../share/cards { Card }
+import ../share/sight { Progress, Tying }
+import ./dealing
+import ./state { State }
+
+export mutation start_rope(_user: User, code: Text) -> After<Deal, ()> {
+  After(Deal { code, deck: dealing.shuffled_deck() })
+}
+
+data Deal { code: Text, deck: List<Card> }
+
+Deal is backend.Change {
+  fn save(self, _user: User, edit db: State, edit tx: Tx) {
+    db.make_move(tx, @code, :start_rope(@deck))
+  }
+}
+
+export mutation tie(edit db: State, edit tx: Tx, code: Text, seen: Progress, tying: Tying) {
+  db.make_move(tx, code, :tie(seen, tying))
+}
+
+export mutation pull(edit db: State, edit tx: Tx, code: Text, seen: Progress) {
+  db.make_move(tx, code, :pull(seen))
+}
