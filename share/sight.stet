@@ -1,12 +1,10 @@
 // A game as one player sees it. This is all that their page is sent.
+import ./bets { Bet }
 import ./cards { Card, Color, Direction }
 import ./house_rules { GameLength }
-import ./words { Words }
+import ./showdown { Patter, Showdown }
 
-pub type Phase = gathering | tying(turn_id: Text) | betting(puller_id: Text)
-
-// What a player says about their loop. None of it has to be true.
-pub data Patter { direction: Direction? = none, words: Words = "" }
+pub type Phase = gathering | tying(turn_id: Text) | betting(puller_id: Text) | between_ropes | over
 
 // A card to tie, and where. Gap 0 is before the first loop.
 pub data Tying { card: Card, gap: Int, patter: Patter = Patter {} }
@@ -23,7 +21,7 @@ pub data SeenLoop {
   patter: Patter,
 }
 
-pub data Seat { key id: Text, name: Text, chips: Int, is_host: Bool }
+pub data Seat { key id: Text, name: Text, chips: Int, is_host: Bool, has_bet: Bool }
 
 pub data Sight {
   my_id: Text,
@@ -33,6 +31,8 @@ pub data Sight {
   progress: Progress,
   rope: List<SeenLoop>,
   hand: List<Card>,
+  my_bet: Bet?,
+  showdowns: List<Showdown>,
 }
 
 pub fn Sight.am_host(self) -> Bool { @seats.any(seat => seat.is_host and seat.id == @my_id) }

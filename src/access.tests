@@ -2,6 +2,7 @@ import server/access_test { Customer }
 import server/scenarios
 import ./account { joined }
 import ./main { play }
+import ./playing { bet_as, game_of, pull_a_knot }
 import ./tables { table_of }
 
 // This fails if a user can see or change what's another's. It finds each export by itself.
@@ -19,6 +20,10 @@ fn set_up_users(name: Str) -> Customer {
   (user, signed_out) = (joined(name), joined("old-{name}"))
   expect signed_out.post("/_calls/sign_out", "").status() == 204
   friend = joined("{name}-2")
-  _ = table_of([copy user, copy friend])
-  Customer { people: [user, friend], refused: [(signed_out, "/_calls/account/my_name")] }
+  people = [copy user, friend]
+  _ = table_of(people)
+  code = game_of(people)
+  pull_a_knot(people, code)
+  bet_as(user, code, :knot, 1)
+  Customer { people, refused: [(signed_out, "/_calls/account/my_name")] }
 }

@@ -3,6 +3,7 @@ import calls
 import ../share/cards { Card, Color, Direction }
 import ../share/house_rules { hand_size, max_players, min_players }
 import ./game { Game }
+import ./turns
 
 // There are just enough cards for a full table, so someone who sits down late still gets a hand.
 const copies_of_each = hand_size * max_players / (Color.all.size * Direction.all.size)
@@ -23,12 +24,17 @@ pub fn shuffled_deck() -> List<Card> {
 
 pub fn start_rope(edit game: Game, deck: [Card]) {
   if game.is_rope_in_play() { fail calls.invalid("A rope is already in play.") }
+  if game.phase == :over { fail calls.invalid("This game is over.") }
   if game.players.size < min_players { fail calls.invalid("It takes two to start a rope.") }
 
   game.deck = copy deck
-  for edit player in game.players { player.hand = draw_hand(edit game.deck) }
+  for edit player in game.players {
+    player.hand = draw_hand(edit game.deck)
+    player.chips = max(player.chips, 1)  // so that everyone can bet
+  }
+
   game.deal_count += 1
-  game.phase = :tying(game.players[0].id)
+  turns.give_turn(edit game, game.showdowns.size)
 }
 
 pub fn draw_hand(edit deck: List<Card>) -> List<Card> {

@@ -1,19 +1,30 @@
 // A game at one table, as it's saved. It holds every player's secrets, so it's never sent as it is.
+import ../share/bets { Bet }
 import ../share/cards { Card }
 import ../share/house_rules { GameLength, starting_chips }
-import ../share/sight { Patter, Phase, Progress }
+import ../share/showdown { Loop, Showdown }
+import ../share/sight { Phase, Progress }
 
-pub data Player { id: Text, name: Text, chips: Int = starting_chips, hand: List<Card> = [] }
+pub type Chips = Int where it >= 0
 
-// A card on the rope. Loops are numbered from 1, in the order that they were tied.
-pub data Loop { number: Int, card: Card, player_id: Text, patter: Patter }
+pub data Player {
+  id: Text,
+  name: Text,
+  chips: Chips = starting_chips,
+  hand: List<Card> = [],
+  bet: Bet? = none,
+} where (bet?.stake else 0) <= chips
+
+// Whether a pulled rope has to wait for this player.
+pub fn Player.owes_bet(self) -> Bool { @bet is none }
 
 pub data Game {
   players: List<Player>,  // in the order that they sat down, which is the order of play
   length: GameLength = 5,
   phase: Phase = :gathering,
   rope: List<Loop> = [],
-  deck: List<Card> = [],  // what's left after the deal
+  deck: List<Card> = [],           // what's left after the deal
+  showdowns: List<Showdown> = [],  // the ropes of this game that have been paid out
   deal_count: Int = 0,
   moved_at: Moment,
 }

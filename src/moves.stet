@@ -1,8 +1,10 @@
 // Everything that can be done at a table. access.stet says who may do each.
 import calls
+import ../share/bets { Bet }
 import ../share/cards { Card }
 import ../share/house_rules { GameLength }
 import ../share/sight { Progress, Tying }
+import ./betting
 import ./dealing
 import ./game { Game }
 import ./seating
@@ -16,6 +18,8 @@ pub type Move =
   | start_rope(deck: List<Card>)
   | tie(seen: Progress, tying: Tying)
   | pull(seen: Progress)
+  | bet(seen: Progress, bet: Bet)
+  | play_again
 
 // Makes a move for a player, or fails with the reason that it can't be made now.
 pub fn apply(edit game: Game, player_id: Str, move: Move, now: Moment) {
@@ -28,13 +32,16 @@ pub fn apply(edit game: Game, player_id: Str, move: Move, now: Moment) {
     :start_rope(deck) => dealing.start_rope(edit game, deck)
     :tie(_, tying) => turns.tie(edit game, player_id, tying)
     :pull(_) => turns.pull(edit game, player_id)
+    :bet(_, bet) => betting.lock(edit game, player_id, bet)
+    :play_again => seating.play_again(edit game)
   }
 
+  betting.settle_if_ready(edit game)
   game.moved_at = now
 }
 
 fn check_up_to_date(game: Game, move: Move) {
-  if move is :tie(seen, _) | :pull(seen) and seen != game.progress() {
-    fail calls.invalid("The rope has changed since you saw it. Have another look.")
+  if move is :tie(seen, _) | :pull(seen) | :bet(seen, _) and seen != game.progress() {
+    fail calls.invalid("The game has moved on since you saw it. Have another look.")
   }
 }

@@ -1,6 +1,7 @@
 // The moves of a game. A move that depends on the rope says how far it had got on the player's
 // screen, so that a stale page or a late request can't play on a rope that they never saw.
 import server/backend { After, Tx, User }
+import ../share/bets { Bet }
 import ../share/cards { Card }
 import ../share/sight { Progress, Tying }
 import ./dealing
@@ -24,4 +25,12 @@ export mutation tie(edit db: State, edit tx: Tx, code: Text, seen: Progress, tyi
 
 export mutation pull(edit db: State, edit tx: Tx, code: Text, seen: Progress) {
   db.make_move(tx, code, :pull(seen))
+}
+
+export mutation bet(edit db: State, edit tx: Tx, code: Text, seen: Progress, placed: Bet) {
+  db.make_move(tx, code, :bet(seen, placed))
+}
+
+export mutation play_again(edit db: State, edit tx: Tx, code: Text) {
+  db.make_move(tx, code, :play_again)
 }

@@ -1,5 +1,7 @@
 import server/scenarios { TestClient }
-import ../share/sight { Patter }
+import ../share/rope { Outcome }
+import ../share/bets { Stake }
+import ../share/showdown { Patter }
 import ./account { joined }
 import ./main { play }
 import ./tables { sight_of, table_of }
@@ -34,6 +36,16 @@ pub fn on_turn(people: [TestClient], code: Str) -> TestClient {
 
 pub fn pull_as(player: TestClient, code: Str) {
   player.send(Server.playing.pull(code, sight_of(player, code).progress))
+}
+
+pub fn bet_as(player: TestClient, code: Str, outcome: Outcome, stake: Stake) {
+  player.send(Server.playing.bet(code, sight_of(player, code).progress, Bet { outcome, stake }))
+}
+
+// Plays a rope up to its bets. Seven loops can't all pair up, so it's a knot whatever was dealt.
+pub fn pull_a_knot(people: [TestClient], code: Str) {
+  tie_loops(people, code, 7)
+  pull_as(on_turn(people, code), code)
 }
 
 test "only the host starts a rope, with company, and not while one is in play" {
@@ -84,7 +96,8 @@ test "a loop is refused out of turn, from a stranger, off the rope or from a sta
     }
 
     tie_loops(people, code, 2)
-    expect people[0].send(first_move) fails e and e.message.contains("has changed since you saw it")
+    expect people[0].send(first_move) fails e
+      and e.message.contains("has moved on since you saw it")
   })
 }
 

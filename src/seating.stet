@@ -1,6 +1,6 @@
 // Who sits at a table, and how it's set up for a game.
 import calls
-import ../share/house_rules { GameLength, max_players }
+import ../share/house_rules { GameLength, max_players, starting_chips }
 import ./dealing
 import ./game { Game, Player }
 
@@ -17,13 +17,24 @@ pub fn sit(edit game: Game, id: Str, name: Str) {
 
 pub fn free_seat(edit game: Game, id: Str) {
   if not game.has_player(id) { fail calls.invalid("They've already left the table.") }
-  if game.phase != :gathering { fail calls.invalid("Seats are kept until the game is over.") }
+  if game.phase is not :gathering | :over {
+    fail calls.invalid("Seats are kept until the game is over.")
+  }
+
   game.players.retain(player => player.id != id)
 }
 
 pub fn set_length(edit game: Game, length: GameLength) {
   check_not_begun(game)
   game.length = length
+}
+
+// Takes the same players back to the lobby.
+pub fn play_again(edit game: Game) {
+  if game.phase != :over { fail calls.invalid("This game isn't over yet.") }
+  for edit player in game.players { player.chips = starting_chips }
+  game.showdowns = []
+  game.phase = :gathering
 }
 
 fn check_not_begun(game: Game) {

@@ -1,9 +1,11 @@
 // Turns a saved game into what one person may see of it.
+import ../share/showdown { Loop }
 import ../share/sight { Invitation, Seat, SeenLoop, Sight }
-import ./game { Game, Loop, Player }
+import ./game { Game, Player }
 import ./seating
 
 pub fn sight(game: Game, viewer_id: Str) -> Sight {
+  viewer = game.players[game.seat_of(viewer_id)]
   Sight {
     my_id: viewer_id,
     seats: game.players.map(player => seat(game, player)),
@@ -11,7 +13,9 @@ pub fn sight(game: Game, viewer_id: Str) -> Sight {
     phase: game.phase,
     progress: game.progress(),
     rope: game.rope.map(tied => seen_loop(tied, viewer_id)),
-    hand: game.players[game.seat_of(viewer_id)].hand,
+    hand: viewer.hand,
+    my_bet: viewer.bet,
+    showdowns: game.showdowns,
   }
 }
 
@@ -26,7 +30,13 @@ fn seen_loop(tied: Loop, viewer_id: Str) -> SeenLoop {
 }
 
 fn seat(game: Game, player: Player) -> Seat {
-  Seat { id: player.id, name: player.name, chips: player.chips, is_host: game.is_host(player.id) }
+  Seat {
+    id: player.id,
+    name: player.name,
+    chips: player.chips,
+    is_host: game.is_host(player.id),
+    has_bet: player.bet is not none,
+  }
 }
 
 pub fn invitation(game: Game) -> Invitation {

@@ -1,8 +1,9 @@
 // What a player can do on their turn, which is to tie a loop or to pull the rope.
 import calls
 import ../share/house_rules { loops_to_pull, max_loops }
+import ../share/showdown { Loop }
 import ../share/sight { Tying }
-import ./game { Game, Loop }
+import ./game { Game }
 
 pub fn tie(edit game: Game, player_id: Str, tying: Tying) {
   if game.rope.size >= max_loops { fail calls.invalid("The rope is full. It's time to pull.") }

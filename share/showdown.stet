@@ -1,0 +1,22 @@
+// A rope that has been pulled and paid out. Every player may see all of it.
+import ./bets { Bet }
+import ./cards { Card, Direction }
+import ./rope { Outcome }
+import ./words { Words }
+
+// What a player says about their loop. None of it has to be true.
+pub data Patter { direction: Direction? = none, words: Words = "" }
+
+// A card on the rope. Loops are numbered from 1, in the order that they were tied.
+pub data Loop { number: Int, card: Card, player_id: Text, patter: Patter }
+
+// `chips` is what the player has once they've been paid.
+pub data Payout { key player_id: Text, name: Text, bet: Bet?, gain: Int, chips: Int }
+
+pub data Showdown { rope: List<Loop>, outcome: Outcome, payouts: List<Payout> }
+
+// The players who have the most chips after this rope.
+pub fn Showdown.leaders(self) -> List<Payout> {
+  most = @payouts.map(payout => payout.chips).max()
+  @payouts.filter(payout => payout.chips == most)
+}

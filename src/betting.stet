@@ -1,0 +1,45 @@
+// Locking bets, and paying them once the last is in.
+import calls
+import ../share/bets { Bet }
+import ../share/rope { Outcome }
+import ../share/showdown { Payout, Showdown }
+import ./game { Game, Player }
+
+pub fn lock(edit game: Game, player_id: Str, bet: Bet) {
+  if game.phase is not :betting(_) { fail calls.invalid("Bets open when the rope is pulled.") }
+  edit player = game.players[game.seat_of(player_id)]
+  if player.bet is not none { fail calls.invalid("Your bet is already locked.") }
+  if bet.stake > player.chips {
+    fail calls.invalid("You can't stake more chips than you have.")
+  }
+
+  player.bet = bet
+}
+
+// This is the only way that a rope's directions and bets become public.
+pub fn settle_if_ready(edit game: Game) {
+  if game.phase is not :betting(_) or game.players.any(player => player.owes_bet()) { return }
+
+  outcome = rope.outcome(game.rope.map(tied => tied.card))
+  payouts = game.players.map(player => payout(player, outcome))
+  game.players = game.players.map(player => paid(player, outcome))
+  game.showdowns.push(Showdown { rope: game.rope, outcome, payouts })
+  game.rope = []
+  game.deck = []
+  game.phase = if game.showdowns.size < game.length { :between_ropes } else { :over }
+}
+
+fn paid(player: Player, outcome: Outcome) -> Player {
+  Player { ..player, chips: player.chips + bets.gain(player.bet, outcome), hand: [], bet: none }
+}
+
+fn payout(player: Player, outcome: Outcome) -> Payout {
+  gain = bets.gain(player.bet, outcome)
+  Payout {
+    player_id: player.id,
+    name: player.name,
+    bet: player.bet,
+    gain,
+    chips: player.chips + gain,
+  }
+}
