@@ -44,3 +44,9 @@ The game:
 - People sign in with the name that others see, which is unique whatever its case. There's no email,
   so a lost password can't be reset.
 - A friend can sit down in the middle of a game, and is dealt in at once, with 10 chips.
+- A seat can only be given up before a game or after it. In between, a player can step away, and
+  come back when they like. Their turns are skipped and they needn't bet, but a locked bet stands.
+- After a minute with no move, anyone who is present and isn't holding things up may mark those who
+  are as away.
+- The host is whoever has been at the table longest and isn't away. They can end a game early, but
+  only between ropes.

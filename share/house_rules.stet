@@ -7,6 +7,9 @@ pub const loops_to_pull = 6
 pub const max_loops = 12
 pub const starting_chips = 10
 
+// How long a table waits for a move before the others may go on.
+pub const patience = 1m
+
 // How many ropes a game lasts.
 pub type GameLength = Int where it == 3 or it == 5 or it == 7, "A game is 3, 5 or 7 ropes."
 pub const game_lengths: List<GameLength> = [3, 5, 7]

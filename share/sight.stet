@@ -21,7 +21,15 @@ pub data SeenLoop {
   patter: Patter,
 }
 
-pub data Seat { key id: Text, name: Text, chips: Int, is_host: Bool, has_bet: Bool }
+pub data Seat {
+  key id: Text,
+  name: Text,
+  chips: Int,
+  is_host: Bool,
+  has_bet: Bool,
+  is_away: Bool,
+  is_awaited: Bool,
+}
 
 pub data Sight {
   my_id: Text,
@@ -33,6 +41,7 @@ pub data Sight {
   hand: List<Card>,
   my_bet: Bet?,
   showdowns: List<Showdown>,
+  moved_at: Moment,
 }
 
 pub fn Sight.am_host(self) -> Bool { @seats.any(seat => seat.is_host and seat.id == @my_id) }

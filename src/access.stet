@@ -30,10 +30,12 @@ pub fn State.visit(self, user: User, code: Str) -> Visit {
 type Mover = anyone | any_player | player_on_turn | host
 
 table who_may(move: Move) -> Mover {
-  :sit(_)                => :anyone
-  :leave or :bet(_, _)   => :any_player
-  :tie(_, _) or :pull(_) => :player_on_turn
-  :remove(_) or :set_length(_) or :start_rope(_) or :play_again => :host
+  :sit(_)                                     => :anyone
+  :bet(_, _)                                  => :any_player
+  :set_away(_) or :go_on or :leave            => :any_player
+  :tie(_, _) or :pull(_)                      => :player_on_turn
+  :remove(_) or :set_length(_)                => :host
+  :start_rope(_) or :end_early or :play_again => :host
 }
 
 fn check_may(game: Game, id: Str, move: Move) {

@@ -1,9 +1,8 @@
 import server/access_test { Customer }
-import server/scenarios
+import server/scenarios { move_clock }
 import ./account { joined }
 import ./main { play }
 import ./playing { bet_as, game_of, pull_a_knot }
-import ./tables { table_of }
 
 // This fails if a user can see or change what's another's. It finds each export by itself.
 test "each route keeps users apart" with scenarios {
@@ -21,9 +20,14 @@ fn set_up_users(name: Str) -> Customer {
   expect signed_out.post("/_calls/sign_out", "").status() == 204
   friend = joined("{name}-2")
   people = [copy user, friend]
-  _ = table_of(people)
   code = game_of(people)
   pull_a_knot(people, code)
-  bet_as(user, code, :knot, 1)
+  for person in people { bet_as(person, code, :knot, 1) }
+  user.send(Server.playing.end_early(code))
+  user.send(Server.playing.play_again(code))
+  user.send(Server.playing.start_rope(code))
+  move_clock(1m)
+  friend.send(Server.playing.go_on(code))
+  user.send(Server.playing.set_away(code, false))
   Customer { people, refused: [(signed_out, "/_calls/account/my_name")] }
 }

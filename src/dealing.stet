@@ -25,7 +25,9 @@ pub fn shuffled_deck() -> List<Card> {
 pub fn start_rope(edit game: Game, deck: [Card]) {
   if game.is_rope_in_play() { fail calls.invalid("A rope is already in play.") }
   if game.phase == :over { fail calls.invalid("This game is over.") }
-  if game.players.size < min_players { fail calls.invalid("It takes two to start a rope.") }
+  if game.players.count(player => not player.is_away) < min_players {
+    fail calls.invalid("It takes two to start a rope.")
+  }
 
   game.deck = copy deck
   for edit player in game.players {

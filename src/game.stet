@@ -13,10 +13,11 @@ pub data Player {
   chips: Chips = starting_chips,
   hand: List<Card> = [],
   bet: Bet? = none,
+  is_away: Bool = false,
 } where (bet?.stake else 0) <= chips
 
 // Whether a pulled rope has to wait for this player.
-pub fn Player.owes_bet(self) -> Bool { @bet is none }
+pub fn Player.owes_bet(self) -> Bool { @bet is none and not @is_away }
 
 pub data Game {
   players: List<Player>,  // in the order that they sat down, which is the order of play
@@ -40,8 +41,10 @@ pub fn Game.seat_of(self, id: Str) -> Size {
   @players.find_where(player => player.id == id) else panic("access.stet checks for a seat")
 }
 
-// The host is whoever has been at the table longest.
-pub fn Game.host(self) -> read Player? { @players.first() }
+// The host is whoever has been at the table longest. While they're away, the next one stands in.
+pub fn Game.host(self) -> read Player? {
+  @players.first_where(player => not player.is_away) else @players.first()
+}
 
 pub fn Game.is_host(self, id: Str) -> Bool { @host()?.id == id }
 
@@ -50,3 +53,13 @@ pub fn Game.is_turn_of(self, id: Str) -> Bool { @phase is :tying(turn_id) and tu
 pub fn Game.is_rope_in_play(self) -> Bool { @phase is :tying(_) | :betting(_) }
 
 pub fn Game.progress(self) -> Progress { Progress { deal: @deal_count, loops: @rope.size } }
+
+// Whether a game that's under way can't go on until this player moves.
+pub fn Game.awaits(self, player: Player) -> Bool {
+  match @phase {
+    :gathering | :over => false
+    :tying(turn_id) => turn_id == player.id
+    :betting(_) => player.owes_bet()
+    :between_ropes => @is_host(player.id)
+  }
+}

@@ -4,6 +4,7 @@ import ../share/bets { Bet }
 import ../share/cards { Card }
 import ../share/house_rules { GameLength }
 import ../share/sight { Progress, Tying }
+import ./absence
 import ./betting
 import ./dealing
 import ./game { Game }
@@ -19,6 +20,9 @@ pub type Move =
   | tie(seen: Progress, tying: Tying)
   | pull(seen: Progress)
   | bet(seen: Progress, bet: Bet)
+  | set_away(Bool)
+  | go_on
+  | end_early
   | play_again
 
 // Makes a move for a player, or fails with the reason that it can't be made now.
@@ -33,6 +37,9 @@ pub fn apply(edit game: Game, player_id: Str, move: Move, now: Moment) {
     :tie(_, tying) => turns.tie(edit game, player_id, tying)
     :pull(_) => turns.pull(edit game, player_id)
     :bet(_, bet) => betting.lock(edit game, player_id, bet)
+    :set_away(is_away) => absence.set_away(edit game, player_id, is_away)
+    :go_on => absence.go_on(edit game, player_id, now)
+    :end_early => seating.end_early(edit game)
     :play_again => seating.play_again(edit game)
   }
 

@@ -31,6 +31,16 @@ export mutation bet(edit db: State, edit tx: Tx, code: Text, seen: Progress, pla
   db.make_move(tx, code, :bet(seen, placed))
 }
 
+export mutation set_away(edit db: State, edit tx: Tx, code: Text, is_away: Bool) {
+  db.make_move(tx, code, :set_away(is_away))
+}
+
+export mutation go_on(edit db: State, edit tx: Tx, code: Text) { db.make_move(tx, code, :go_on) }
+
+export mutation end_early(edit db: State, edit tx: Tx, code: Text) {
+  db.make_move(tx, code, :end_early)
+}
+
 export mutation play_again(edit db: State, edit tx: Tx, code: Text) {
   db.make_move(tx, code, :play_again)
 }

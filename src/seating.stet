@@ -3,6 +3,7 @@ import calls
 import ../share/house_rules { GameLength, max_players, starting_chips }
 import ./dealing
 import ./game { Game, Player }
+import ./turns
 
 pub fn has_room(game: Game) -> Bool { game.players.size < max_players }
 
@@ -13,6 +14,7 @@ pub fn sit(edit game: Game, id: Str, name: Str) {
   var player = Player { id, name }
   if game.is_rope_in_play() { player.hand = dealing.draw_hand(edit game.deck) }
   game.players.push(player)
+  turns.pass_turn_if_away(edit game)
 }
 
 pub fn free_seat(edit game: Game, id: Str) {
@@ -27,6 +29,12 @@ pub fn free_seat(edit game: Game, id: Str) {
 pub fn set_length(edit game: Game, length: GameLength) {
   check_not_begun(game)
   game.length = length
+}
+
+// Ending between ropes means that no locked bet goes unpaid.
+pub fn end_early(edit game: Game) {
+  if game.phase != :between_ropes { fail calls.invalid("A game can only end between ropes.") }
+  game.phase = :over
 }
 
 // Takes the same players back to the lobby.

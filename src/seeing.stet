@@ -16,6 +16,7 @@ pub fn sight(game: Game, viewer_id: Str) -> Sight {
     hand: viewer.hand,
     my_bet: viewer.bet,
     showdowns: game.showdowns,
+    moved_at: game.moved_at,
   }
 }
 
@@ -36,6 +37,8 @@ fn seat(game: Game, player: Player) -> Seat {
     chips: player.chips,
     is_host: game.is_host(player.id),
     has_bet: player.bet is not none,
+    is_away: player.is_away,
+    is_awaited: game.awaits(player),
   }
 }
 

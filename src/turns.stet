@@ -26,7 +26,15 @@ pub fn pull(edit game: Game, player_id: Str) {
   game.phase = :betting(player_id)
 }
 
-// Seats are counted round the table, so the first one follows the last.
+// Gives the turn to the first player from this seat on who isn't away, counting round the table. If
+// they all are, it waits at that seat.
 pub fn give_turn(edit game: Game, seat: Int) {
-  game.phase = :tying(game.players[seat % game.players.size].id)
+  first = seat % game.players.size
+  in_order = game.players[first..] + game.players[..first]
+  next = in_order.first_where(player => not player.is_away) else in_order[0]
+  game.phase = :tying(next.id)
+}
+
+pub fn pass_turn_if_away(edit game: Game) {
+  if game.phase is :tying(turn_id) { give_turn(edit game, game.seat_of(turn_id)) }
 }

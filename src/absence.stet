@@ -1,0 +1,29 @@
+// Keeps a game going when someone has wandered off. A player who is away keeps their seat, their
+// chips and any bet that they've locked, but nobody waits for them.
+import calls
+import ../share/house_rules { patience }
+import ./game { Game, Player }
+import ./turns
+
+pub fn set_away(edit game: Game, player_id: Str, is_away: Bool) {
+  game.players[game.seat_of(player_id)].is_away = is_away
+  turns.pass_turn_if_away(edit game)
+}
+
+// Marks as away everyone whom the table has been waiting for.
+pub fn go_on(edit game: Game, player_id: Str, now: Moment) {
+  asker = game.players[game.seat_of(player_id)]
+  if asker.is_away { fail calls.invalid("Come back to the table first.") }
+  if game.awaits(asker) { fail calls.invalid("The table is waiting for you.") }
+  if not game.players.any(player => game.awaits(player)) {
+    fail calls.invalid("The table isn't waiting for anyone.")
+  }
+
+  if now < game.moved_at + patience {
+    fail calls.invalid("Give them a minute from the last move before you go on.")
+  }
+
+  game.players =
+    game.players.map(player => Player { ..player, is_away: player.is_away or game.awaits(player) })
+  turns.pass_turn_if_away(edit game)
+}
