@@ -12,9 +12,7 @@ pub fn set_away(edit game: Game, player_id: Str, is_away: Bool) {
 
 // Marks as away everyone whom the table has been waiting for.
 pub fn go_on(edit game: Game, player_id: Str, now: Moment) {
-  asker = game.players[game.seat_of(player_id)]
-  if asker.is_away { fail calls.invalid("Come back to the table first.") }
-  if game.awaits(asker) { fail calls.invalid("The table is waiting for you.") }
+  if game.awaits(game.player(player_id)) { fail calls.invalid("The table is waiting for you.") }
   if not game.players.any(player => game.awaits(player)) {
     fail calls.invalid("The table isn't waiting for anyone.")
   }

@@ -24,6 +24,7 @@ test "when everyone is away, the turn goes to the first to return or arrive" {
     (people, cy) = ([joined("Ann"), joined("Bo")], joined("Cy"))
     code = game_of(people)
     for person in people { person.send(Server.playing.set_away(code, true)) }
+    expect tie_loops(people, code, 1) fails e and e.message.contains("Come back to the table")
     people[0].send(Server.playing.set_away(code, false))
     expect sight_of(people[0], code).seats.map(seat => seat.is_awaited) == [true, false]
     people[0].send(Server.playing.set_away(code, true))

@@ -44,6 +44,10 @@ fn check_may(game: Game, id: Str, move: Move) {
     fail calls.forbidden("You don't have a seat at this table.")
   }
 
+  if mover != :anyone and move is not :set_away(_) | :leave and game.player(id).is_away {
+    fail calls.forbidden("You're marked as away. Come back to the table first.")
+  }
+
   if mover == :host and not game.is_host(id) { fail calls.forbidden("Only the host can do that.") }
   if mover == :player_on_turn and not game.is_turn_of(id) {
     fail calls.forbidden("It isn't your turn.")

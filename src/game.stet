@@ -41,6 +41,8 @@ pub fn Game.seat_of(self, id: Str) -> Size {
   @players.find_where(player => player.id == id) else panic("access.stet checks for a seat")
 }
 
+pub fn Game.player(self, id: Str) -> read Player { @players[@seat_of(id)] }
+
 // The host is whoever has been at the table longest. While they're away, the next one stands in.
 pub fn Game.host(self) -> read Player? {
   @players.first_where(player => not player.is_away) else @players.first()

@@ -5,7 +5,7 @@ import ./game { Game, Player }
 import ./seating
 
 pub fn sight(game: Game, viewer_id: Str) -> Sight {
-  viewer = game.players[game.seat_of(viewer_id)]
+  viewer = game.player(viewer_id)
   Sight {
     my_id: viewer_id,
     seats: game.players.map(player => seat(game, player)),

@@ -8,6 +8,7 @@ import server/members
 import server/saved_state
 import server/store
 import ../share/sight { Visit }
+import ./fair_play
 import ./game { Game }
 import ./moves { Move }
 import ./seeing
@@ -39,14 +40,44 @@ pub State is saved_state.Stored {
   keeps_members = true
 
   // This runs after every change, whichever mutation, job or sign-up made it. If a rule is broken,
-  // nothing is saved. To add a rule, copy one of these, and test it in state.tests.
+  // nothing is saved.
   fn rules(before: State, after: State, edit tx: saved_state.Tx) {
-    // A new table won't compile until it's listed here. Give it a rule, or write `name: _`.
     State { names, games: _ } = after
 
     only_own_name = names.all_changes(before.names, (member_id, _, _) => member_id == tx.user_id)
     tx.guard_rule("nobody sets someone else's name", only_own_name)
+
+    only_host_starts =
+      each_move(before, after, (was, now) => fair_play.only_host_starts(was, now, tx.user_id))
+    tx.guard_rule("only the host starts a rope", only_host_starts)
+
+    ties_in_turn =
+      each_move(before, after, (was, now) => fair_play.ties_in_turn(was, now, tx.user_id))
+    tx.guard_rule("a loop is only tied in turn, from the hand, and is never moved", ties_in_turn)
+
+    pulls_in_turn =
+      each_move(before, after, (was, now) => fair_play.pulls_in_turn(was, now, tx.user_id))
+    tx.guard_rule("a rope is only pulled in turn, with six loops on it", pulls_in_turn)
+
+    keeps_bets = each_move(before, after, (was, now) => fair_play.keeps_bets(was, now, tx.user_id))
+    tx.guard_rule("a bet is only placed by its player, and never changes", keeps_bets)
+
+    shows_after_bets = each_move(before, after, (was, now) => fair_play.shows_after_bets(was, now))
+    tx.guard_rule("a rope is only shown when every bet is locked", shows_after_bets)
+
+    pays_fairly = each_move(before, after, (was, now) => fair_play.pays_fairly(was, now))
+    tx.guard_rule("chips only move by what the bets pay", pays_fairly)
   }
+}
+
+// Tests each game that a change has edited, leaving out one that's just been opened or cleared
+// away.
+fn each_move(before: State, after: State, rule: fn(Game, Game) -> Bool) -> Bool {
+  after.games.all_changes(before.games, (_, old_game, new_game) => {
+    was = old_game else return true
+    now = new_game else return true
+    rule(was, now)
+  })
 }
 
 pub fn State.name_of(self, user_id: Str) -> Text {
