@@ -46,6 +46,16 @@ pub data Sight {
 
 pub fn Sight.am_host(self) -> Bool { @seats.any(seat => seat.is_host and seat.id == @my_id) }
 
+pub fn Sight.is_my_turn(self) -> Bool { @phase == :tying(@my_id) }
+
+pub fn Sight.name_of(self, id: Str) -> Text {
+  @seats.first_where(seat => seat.id == id)?.name else "Someone"
+}
+
+pub fn Sight.name_or_you(self, id: Str) -> Text {
+  if id == @my_id { "You" } else { @name_of(id) }
+}
+
 pub fn Sight.host_name(self) -> Text { @seats.first_where(seat => seat.is_host)?.name else "" }
 
 // What someone who has the table's code sees before they sit down.

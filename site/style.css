@@ -1,31 +1,44 @@
 @import "stet/look";
 
-@palette { color: #8a2a6c; gray: warm }
+@palette { color: #f3cd7a }
 
-:root {
-  --font-heading: "Iowan Old Style", "Palatino Linotype", Palatino, Georgia, "Liberation Serif", serif;
-  --radius: 0.75rem;
+/* The game is played in a theater, so the page is dark whatever the device prefers. */
+:root, .dark {
   --brass: #f3cd7a;
   --hemp: #d9bd8f;
   --velvet: #2a0f2b;
+  --background: #160a19;
+  --foreground: #fdf3e7;
+  --card: #24132a;
+  --popover: #2b1732;
+  --muted: #34203b;
+  --secondary: #43294b;
+  --accent: #43294b;
+  --muted-foreground: #cdb7d0;
+  --border: #432c4a;
+  --input: #8d7394;
+  --primary: var(--brass);
+  --primary-foreground: var(--velvet);
+  --font-heading: "Iowan Old Style", "Palatino Linotype", Palatino, Georgia, "Liberation Serif", serif;
+  --font-size: 1rem;
+  --radius: 0.75rem;
+  color-scheme: dark;
 }
 
-.red { --loop: #ff6b6b }
-.gold { --loop: #ffd23f }
-.blue { --loop: #5cb8ff }
+p { margin-block: 0 }
+h2 { font: 700 1.25rem var(--font-heading) }
+.segmented > [aria-pressed=true] { background: var(--foreground); color: var(--velvet) }
 
-/* Whatever the audience watches is on a lit stage, which is dark in either color scheme. */
 .stage {
-  padding: 1.5rem;
+  padding: 1.25rem;
   border-radius: 1.25rem;
-  color: #fdf3e7;
   background:
-    radial-gradient(ellipse 70% 85% at 50% 55%, #6a2a63 0, #3a143cd0 60%, #1c091ee8 100%),
-    repeating-linear-gradient(90deg, #3d1238 0, #7d2a68 1.4rem, #3d1238 2.8rem);
+    radial-gradient(ellipse 70% 85% at 50% 55%, #54204f 0, #33123599 65%, #1c091ee0 100%),
+    repeating-linear-gradient(90deg, #2e0d2b 0, #571c4a 1.4rem, #2e0d2b 2.8rem);
   box-shadow: inset 0 0 0 1px #f3cd7a40;
 }
-.stage .muted { color: #dcc3d8 }
-.eyebrow { color: var(--brass); font-size: 0.75rem; font-weight: 700; letter-spacing: 0.14em; text-transform: uppercase }
+.stage hgroup { text-align: center }
+.stage .eyebrow { color: var(--brass); font: 700 0.75rem var(--font-sans); letter-spacing: 0.14em; text-transform: uppercase }
 
 .sign-in { width: 100%; max-width: 24rem; margin-inline: auto }
 .signed-out { visibility: hidden }

@@ -10,7 +10,7 @@ view Home() at "/" in Shell {
   live codes = await Server.tables.mine()
 
   <main class="home">
-    <section class="stage dark stack">
+    <section class="stage stack">
       <h1>"Will it knot, or come to nothing?"</h1>
       <p class="muted">"Tie a hidden loop, say what you like about it, and bet on the pull."</p>
       <div class="ways-in">

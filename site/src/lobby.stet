@@ -4,12 +4,13 @@ import browser
 import icons { Icon }
 import router
 import widgets/toasts
-import ../../share/house_rules { game_lengths, max_players }
+import ../../share/house_rules { game_lengths, max_players, min_players }
 import ../../share/sight { Seat, Sight }
+import ../../src/playing
 import ../../src/tables
 
 pub view Lobby(code: Text, sight: Sight) {
-  <section class="stage dark share">
+  <section class="stage share">
     <h1 class="eyebrow">"Invite your friends to table"</h1>
     <p class="code">{code}</p>
     <button on.click={copy_link()}><Icon name={icons.link}/>"Copy the link"</button>
@@ -21,6 +22,13 @@ pub view Lobby(code: Text, sight: Sight) {
     </ul>
     <div class="row">
       if sight.am_host() {
+        <button
+          class="primary"
+          disabled={sight.seats.count(seat => not seat.is_away) < min_players}
+          on.click={await Server.playing.start_rope(code)}
+        >
+          "Start the first rope"
+        </button>
         <LengthPicker code={code} sight={sight}/>
       } else {
         <p class="muted">"{sight.host_name()} will start a game of {sight.length} ropes."</p>

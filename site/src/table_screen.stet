@@ -1,6 +1,7 @@
 // One table. It's an invitation until this person has a seat, and then it's the game.
-import ../../share/sight { Invitation }
+import ../../share/sight { Invitation, Sight }
 import ../../src/tables
+import ./game_view { GameView }
 import ./layout { Shell }
 import ./lobby { Lobby }
 import ./wording { list_of }
@@ -11,12 +12,25 @@ view TableScreen(code: Text) at "/tables/{code}" in Shell {
   <title>"Table {code} · Knot or Nothing"</title>
   match @visit {
     :invited(invitation) => <InvitationCard code={code} invitation={invitation}/>
-    :seated(sight) => <main><Lobby code={code} sight={sight}/></main>
+    :seated(sight) => <Table code={code} sight={sight}/>
   }
 }
 
+view Table(code: Text, sight: Sight) {
+  if sight.is_my_turn() { <title>"Your turn · Knot or Nothing"</title> }
+  <div class="table">
+    <main>
+      if sight.phase == :gathering {
+        <Lobby code={code} sight={sight}/>
+      } else {
+        <GameView code={code} sight={sight}/>
+      }
+    </main>
+  </div>
+}
+
 view InvitationCard(code: Text, invitation: Invitation) {
-  <main class="invitation stage dark stack">
+  <main class="invitation stage stack">
     <p class="eyebrow">"Table {code}"</p>
     <h1>"Play with {list_of(invitation.names)}"</h1>
     if invitation.has_room {

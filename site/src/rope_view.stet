@@ -1,0 +1,42 @@
+// The rope on the stage, and the pieces that go along it.
+import icons { Icon }
+import ../../share/cards { Color, Direction }
+import ./loop_art { LoopArt }
+
+// The loops shrink to fit `count` of them on one line, and wrap only if the screen is too narrow.
+pub view Rope(count: Int, children: view()) {
+  <div class="rope-box">
+    <div class="rope" role="group" aria-label="The rope" style.--count={max(count, 1)}>
+      <div class="tail"></div>
+      children()
+      <div class="tail last"></div>
+    </div>
+  </div>
+}
+
+// One loop, with its owner under it. The children are what's been said about it.
+pub view LoopOnRope(color: Color, direction: Direction?, owner: Str, children: view(), ...figure) {
+  <figure class="loop" ...>
+    <div class="said">children()</div>
+    <div class="drawing"><LoopArt color={color} direction={direction}/></div>
+    <figcaption>
+      <b>"{color.name} {direction?.name else "?"}"</b>
+      <span>{owner}</span>
+    </figcaption>
+  </figure>
+}
+
+pub view Said(direction: Direction?, is_bluff: Bool = false) {
+  if direction is some(said) {
+    <span class="bubble" class.bluff={is_bluff}>
+      if is_bluff { "Bluff!" } else { "“{said.name}”" }
+    </span>
+  }
+}
+
+// A place where a loop could be tied.
+pub view Gap(...button) {
+  <div class="gap">
+    <button class="plain" ...><Icon name={icons.plus}/></button>
+  </div>
+}

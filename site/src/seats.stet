@@ -1,0 +1,31 @@
+// Everyone at the table, with their chips and what they're doing.
+import avatar { Avatar }
+import icons { Icon }
+import ../../share/sight { Seat, Sight }
+
+pub view Seats(sight: Sight) {
+  <ul class="seats" aria-label="Players">
+    for seat in sight.seats {
+      <li class.awaited={seat.is_awaited} class.away={seat.is_away}>
+        <Avatar name={seat.name}/>
+        <div>
+          <b class="seat-name">
+            if seat.id == sight.my_id { "You" } else { {seat.name} }
+          </b>
+          <small class="doing">{activity(sight, seat)}</small>
+        </div>
+        <span class="chips" title="Chips"><Icon name={icons.coins}/>"{seat.chips}"</span>
+      </li>
+    }
+  </ul>
+}
+
+fn activity(sight: Sight, seat: Seat) -> Str {
+  if seat.has_bet { return "Bet locked" }
+  if seat.is_away { return "Away" }
+  match sight.phase {
+    :tying(_) if seat.is_awaited => "Playing…"
+    :betting(_) => "Betting…"
+    else => if seat.is_host { "Host" } else { "" }
+  }
+}

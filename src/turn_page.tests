@@ -1,0 +1,76 @@
+// Taking turns, through the page.
+import test_tabs { BrowserTab, css }
+import server/scenarios { becomes_true, wait }
+import ../share/cards { Card }
+import ./account { joined }
+import ./main { play }
+import ./playing { game_of, tie_loops }
+import ./tables { sight_of, table_of }
+
+with scenarios, test_tabs
+
+pub fn face(card: Card) -> Text { "{card.color.name} {card.direction.name}" }
+
+fn pick_card(tab: BrowserTab, position: Int) {
+  tab.click(css(".hand > :nth-child({position + 1})"))
+}
+
+test "the host starts a rope, and a loop shows its direction only to whoever tied it" {
+  play(() => {
+    people = [joined("Ann"), joined("Bo")]
+    code = table_of(people)
+    (ann, bo) = (people[0].open_tab("/tables/{code}"), people[1].open_tab("/tables/{code}"))
+    expect not bo.is_visible("Start the first rope")
+    ann.click("Start the first rope")
+    hand = sight_of(people[0], code).hand
+    expect ann.texts(css(".hand button")) == hand.map(face) and ann.is_disabled("Tie the loop")
+    expect becomes_true(1s, () => bo.is_visible("Ann's turn")) and not bo.is_visible("Tie the loop")
+
+    pick_card(ann, 3)
+    ann.click("Say “right”")
+    ann.type("Your patter", "Would I lie?")
+    ann.click("Tie the loop")
+    expect ann.texts(css(".loop b")) == [face(hand[3])]
+    expect ann.count(css(".loop .facing-{hand[3].direction.name}")) == 1
+    expect becomes_true(1s, () => bo.is_visible("Your turn"))
+    expect bo.texts(css(".loop b")) == ["{hand[3].color.name} ?"]
+      and bo.count(css(".loop .arrow")) == 0
+    expect bo.texts(css(".bubble")) == ["“right”"]
+      and bo.texts(css(".latest q")) == ["Would I lie?"]
+  })
+}
+
+test "a loop is previewed and tied in the place that was chosen, once, if the reply is lost" {
+  play(() => {
+    people = [joined("Ann"), joined("Bo"), joined("Cy")]
+    code = game_of(people)
+    tie_loops(people, code, 2)
+    cy = people[2].open_tab("/tables/{code}")
+    expect cy.is_visible("Pick a card. The rope needs 4 more loops before anyone can pull.")
+    pick_card(cy, 0)
+    expect cy.is_disabled("Tie the loop")
+    cy.click("Between loops 1 and 2")
+    expect cy.texts(css(".loop figcaption span")) == ["Ann", "New", "Bo"]
+
+    cy.set_network(:lost_reply(1))
+    cy.click("Tie the loop")
+    wait(30s)
+    expect cy.texts(css(".loop figcaption span")) == ["Ann", "You", "Bo"]
+    expect cy.count(css(".hand button")) == 5 and cy.count(css(".hand [aria-pressed=true]")) == 0
+  })
+}
+
+test "Pull is offered on a player's turn once six loops are down" {
+  play(() => {
+    people = [joined("Ann"), joined("Bo")]
+    code = game_of(people)
+    tie_loops(people, code, 5)
+    (ann, bo) = (people[0].open_tab("/tables/{code}"), people[1].open_tab("/tables/{code}"))
+    expect not bo.is_visible("Pull the rope")
+    tie_loops(people, code, 1)
+    wait(1s)
+    expect not bo.is_visible("Pull the rope")
+    ann.click("Pull the rope")
+    expect becomes_true(1s, () => bo.is_visible("Ann pulled. Knot or nothing?"))
+  })
+}
