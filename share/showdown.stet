@@ -10,10 +10,21 @@ pub data Patter { direction: Direction? = none, words: Words = "" }
 // A card on the rope. Loops are numbered from 1, in the order that they were tied.
 pub data Loop { number: Int, card: Card, player_id: Text, patter: Patter }
 
+// Whether its player said that it faced the other way.
+pub fn Loop.is_bluff(self) -> Bool { @patter.direction == @card.direction.opposite() }
+
 // `chips` is what the player has once they've been paid.
 pub data Payout { key player_id: Text, name: Text, bet: Bet?, gain: Int, chips: Int }
 
 pub data Showdown { rope: List<Loop>, outcome: Outcome, payouts: List<Payout> }
+
+pub fn Showdown.cards(self) -> List<Card> { @rope.map(tied => tied.card) }
+
+pub fn Showdown.payout_to(self, id: Str) -> read Payout? {
+  @payouts.first_where(payout => payout.player_id == id)
+}
+
+pub fn Showdown.name_of(self, id: Str) -> Text { @payout_to(id)?.name else "Someone" }
 
 // The players who have the most chips after this rope.
 pub fn Showdown.leaders(self) -> List<Payout> {

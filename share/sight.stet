@@ -44,7 +44,9 @@ pub data Sight {
   moved_at: Moment,
 }
 
-pub fn Sight.am_host(self) -> Bool { @seats.any(seat => seat.is_host and seat.id == @my_id) }
+pub fn Sight.my_seat(self) -> read Seat? { @seats.first_where(seat => seat.id == @my_id) }
+
+pub fn Sight.am_host(self) -> Bool { @my_seat()?.is_host == true }
 
 pub fn Sight.is_my_turn(self) -> Bool { @phase == :tying(@my_id) }
 
@@ -57,6 +59,18 @@ pub fn Sight.name_or_you(self, id: Str) -> Text {
 }
 
 pub fn Sight.host_name(self) -> Text { @seats.first_where(seat => seat.is_host)?.name else "" }
+
+pub fn Sight.awaited_names(self) -> List<Text> {
+  @seats.filter(seat => seat.is_awaited).map(seat => seat.name)
+}
+
+// The table with the last rope's result left out.
+pub fn Sight.before_last_payout(self) -> Sight {
+  var earlier = copy self
+  last = earlier.showdowns.pop() else return earlier
+  for edit seat in earlier.seats { seat.chips -= last.payout_to(seat.id)?.gain else 0 }
+  earlier
+}
 
 // What someone who has the table's code sees before they sit down.
 pub data Invitation { names: List<Text>, has_room: Bool }

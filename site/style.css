@@ -28,6 +28,7 @@
 p { margin-block: 0 }
 h2 { font: 700 1.25rem var(--font-heading) }
 .segmented > [aria-pressed=true] { background: var(--foreground); color: var(--velvet) }
+.centered { justify-content: center }
 
 .stage {
   padding: 1.25rem;

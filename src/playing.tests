@@ -20,8 +20,7 @@ pub fn tie_loops(people: [TestClient], code: Str, count: Int) {
   for _ in 0..count {
     player = on_turn(people, code)
     sight = sight_of(player, code)
-    tying = Tying { card: sight.hand[0], gap: sight.rope.size }
-    player.send(Server.playing.tie(code, sight.progress, tying))
+    tie_as(player, code, Tying { card: sight.hand[0], gap: sight.rope.size })
   }
 }
 
@@ -32,6 +31,10 @@ pub fn on_turn(people: [TestClient], code: Str) -> TestClient {
   })
 
   found else panic("it's nobody's turn")
+}
+
+pub fn tie_as(player: TestClient, code: Str, tying: Tying) {
+  player.send(Server.playing.tie(code, sight_of(player, code).progress, tying))
 }
 
 pub fn pull_as(player: TestClient, code: Str) {

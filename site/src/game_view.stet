@@ -1,11 +1,48 @@
 // A table whose game has begun.
 import ../../share/sight { Sight }
+import ../../src/playing
+import ./payouts { Payouts }
 import ./rope_in_play { RopeInPlay }
 import ./seats { Seats }
+import ./undoing { Undoing }
 
+// The server pays at once, but the page holds the result back until this person has watched the
+// rope come undone. A rope that was pulled before they arrived isn't acted out.
 pub view GameView(code: Text, sight: Sight) {
-  <Seats sight={sight}/>
-  if sight.phase is :tying(_) | :betting(_) {
+  var watched_count: Int = sight.showdowns.size
+  live latest = if sight.phase is :between_ropes | :over { sight.showdowns.last() } else { none }
+  live is_in_suspense = @latest is not none and @watched_count < sight.showdowns.size
+  live known = if @is_in_suspense { sight.before_last_payout() } else { sight }
+
+  <Seats sight={@known}/>
+  if @latest is some(shown) {
+    <Undoing
+      key={sight.showdowns.size}
+      title="Rope {sight.showdowns.size} of {sight.length}"
+      shown={shown}
+      my_id={sight.my_id}
+      starts_at_end={not @is_in_suspense}
+      on.verdict={@watched_count = sight.showdowns.size}
+    />
+    <section class="card stack">
+      <Payouts shown={shown} my_id={sight.my_id} is_paid={not @is_in_suspense}/>
+      if not @is_in_suspense and sight.phase == :between_ropes {
+        <NextRope code={code} sight={sight}/>
+      }
+    </section>
+  } else {
     <RopeInPlay key={sight.progress.deal} code={code} sight={sight}/>
   }
+}
+
+view NextRope(code: Text, sight: Sight) {
+  <div class="row centered">
+    if sight.am_host() {
+      <button class="primary" on.click={await Server.playing.start_rope(code)}>
+        "Start rope {sight.showdowns.size + 1}"
+      </button>
+    } else {
+      <p class="muted">"{sight.host_name()} will start the next rope."</p>
+    }
+  </div>
 }

@@ -2,6 +2,7 @@
 import ../../share/cards { Card }
 import ../../share/house_rules { max_loops }
 import ../../share/sight { SeenLoop, Sight }
+import ./bet_panel { BetPanel }
 import ./rope_view { Gap, LoopOnRope, Rope, Said }
 import ./turn_panel { TurnPanel }
 
@@ -44,6 +45,8 @@ pub view RopeInPlay(code: Text, sight: Sight) {
       picked={edit @picked}
       gap={@chosen_gap}
     />
+  } else {
+    <BetPanel code={code} sight={sight}/>
   }
 }
 

@@ -1,4 +1,5 @@
 // Words that several screens use.
+import ../../share/rope { Outcome }
 
 // Joins names as a sentence would, as in "Ann, Bo and Cy".
 pub fn list_of(names: [Text]) -> Text {
@@ -8,3 +9,14 @@ pub fn list_of(names: [Text]) -> Text {
 
 expect list_of(["Ann"]) == "Ann"
 expect list_of(["Ann", "Bo", "Cy"]) == "Ann, Bo and Cy"
+
+pub fn chips_text(count: Int) -> Text { count.with_noun("chip", "chips") }
+
+pub table outcome_text(outcome: Outcome) -> Str {
+  :knot  => "a knot"
+  :clean => "a clean rope"
+}
+
+pub fn signed(gain: Int) -> Text {
+  if gain < 0 { "−{gain.abs()}" } else { "+{gain}" }
+}

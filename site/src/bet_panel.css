@@ -1,0 +1,21 @@
+.betting { display: grid; justify-items: center; gap: 0.75rem; text-align: center }
+h2 { display: flex; align-items: center; gap: 0.5rem }
+.choices { display: grid; grid-template-columns: 1fr 1fr; gap: 0.75rem; width: min(100%, 32rem) }
+.choice { display: grid; padding: 0.7rem 0.4rem; border: 1px solid var(--input); border-radius: var(--radius); line-height: 1.3; text-align: center; white-space: normal }
+.choice b { font: 700 1.5rem var(--font-heading) }
+.choice span { font-size: 0.85rem }
+.choice small { color: var(--brass); font-weight: 700 }
+.choice[aria-pressed=true] { border-color: var(--brass); background: #54204f; box-shadow: 0 0 0 1px var(--brass) }
+.stakes { display: flex; gap: 0.6rem }
+.chip {
+  display: grid;
+  place-content: center;
+  width: 2.75rem;
+  height: 2.75rem;
+  border: 3px dashed var(--input);
+  border-radius: 50%;
+  background: var(--muted);
+  font-weight: 700;
+}
+.chip[aria-pressed=true] { border-color: var(--velvet); background: var(--brass); color: var(--velvet); box-shadow: 0 0 0 2px var(--brass) }
+.chip:disabled { opacity: 0.3 }

@@ -1,0 +1,106 @@
+// Betting and watching the rope come undone, through the page.
+import test_tabs { BrowserTab, css }
+import server/scenarios { TestClient, becomes_true, wait }
+import ../share/cards { Card, Color, cancels }
+import ../share/showdown { Patter }
+import ../share/sight { Tying }
+import ./account { joined }
+import ./main { play }
+import ./playing { bet_as, game_of, pull_a_knot, pull_as, tie_as }
+import ./tables { sight_of }
+
+with scenarios, test_tabs
+
+// A card of this color in the first player's hand that cancels with one in the second's.
+fn paired_card(people: [TestClient], code: Str, color: Color) -> Card? {
+  (first, second) = (sight_of(people[0], code).hand, sight_of(people[1], code).hand)
+  first.first_where(mine => mine.color == color and second.any(theirs => cancels(mine, theirs)))
+}
+
+// Two players nest a blue pair in a gold pair in a red pair, and pull. The second one bluffs once.
+// This opens tables until one deals them the cards for that, and returns its code.
+pub fn pull_a_clean_rope(people: [TestClient]) -> Text {
+  var code = game_of(people)
+  while Color.all.any(color => paired_card(people, code, color) is none) { code = game_of(people) }
+
+  for depth, color in Color.all {
+    card = paired_card(people, code, color) else panic("they were dealt one")
+    answer = Card { color, direction: card.direction.opposite() }
+    patter = Patter { direction: if color == :red { card.direction } else { answer.direction } }
+    tie_as(people[0], code, Tying { card, gap: depth })
+    tie_as(people[1], code, Tying { card: answer, gap: depth + 1, patter })
+  }
+
+  pull_as(people[0], code)
+  code
+}
+
+fn headline(tab: BrowserTab) -> Text { copy tab.texts(css(".stage h1"))[0] }
+
+test "a bet's terms are shown before it's locked, and rivals only see that it is" {
+  play(() => {
+    people = [joined("Ann"), joined("Bo"), joined("Cy")]
+    code = game_of(people)
+    pull_a_knot(people, code)
+    (ann, bo) = (people[0].open_tab("/tables/{code}"), people[1].open_tab("/tables/{code}"))
+    expect ann.is_disabled("Lock my bet")
+    ann.click("Bet on a knot")
+    ann.click("Stake 4 chips")
+    expect ann.is_visible("Win 4 chips if you're right, or lose 4.")
+    ann.click("Bet on a clean rope")
+    expect ann.is_visible("Win 12 chips if you're right, or lose 4.")
+    ann.click("Lock my bet")
+    expect ann.is_visible("4 chips on a clean rope") and ann.is_visible("Waiting for Bo and Cy.")
+    expect becomes_true(1s, () => bo.texts(css(".doing")) == ["Bet locked", "Betting…", "Betting…"])
+    expect ann.received_text().contains(`"stake":`) and not bo.received_text().contains(`"stake":`)
+  })
+}
+
+test "a clean rope is undone from the inside out, and the chips move only at the end" {
+  play(() => {
+    people = [joined("Ann"), joined("Bo")]
+    code = pull_a_clean_rope(people)
+    ann = people[0].open_tab("/tables/{code}")
+    bet_as(people[0], code, :clean, 4)
+    bet_as(people[1], code, :knot, 3)
+    expect becomes_true(1s, () => headline(ann) == "Every bet is locked. Behold!")
+    expect ann.texts(css(".bet")) == ["4 on a clean rope", "3 on a knot"]
+    expect ann.count(css(".loop .arrow")) == 6 and ann.texts(css(".bluff")) == ["Bluff!"]
+
+    wait(3.5s)
+    for undone, color in ["blue", "gold", "red"] {
+      expect headline(ann) == "Two {color} loops cancel…"
+      expect ann.count(css(".canceling .{color}")) == 2 and ann.count(css(".gone")) == 2 * undone
+      expect ann.texts(css(".chips")) == ["10", "10"] and ann.count(css(".gain")) == 0
+      expect not ann.is_visible("Start rope 2")
+      wait(1.6s)
+    }
+
+    expect headline(ann) == "Nothing! The rope comes clean." and ann.count(css(".gone")) == 6
+    expect ann.texts(css(".gain")) == ["+12", "−3"] and ann.texts(css(".chips")) == ["22", "7"]
+    ann.click("Start rope 2")
+    expect ann.is_visible("Rope 2 of 5") and headline(ann) == "Bo's turn"
+  })
+}
+
+test "someone who arrives after a knot sees the result, and can step through it" {
+  play(() => {
+    people = [joined("Ann"), joined("Bo")]
+    code = game_of(people)
+    pull_a_knot(people, code)
+    for person in people { bet_as(person, code, :knot, 2) }
+    bo = people[1].open_tab("/tables/{code}")
+    stuck = bo.count(css(".stuck"))
+    expect stuck % 2 == 1 and stuck + bo.count(css(".gone")) == 7
+    expect headline(bo).starts_with("A knot! {stuck} loop")
+    expect bo.is_visible("Ann will start the next rope.")
+
+    bo.click("Watch again")
+    bo.click("Step forward")
+    bo.click("Step back")
+    wait(10s)
+    expect headline(bo) == "Every bet is locked. Behold!" and bo.texts(css(".gain")) == ["+2", "+2"]
+    bo.click("Skip to the end")
+    expect bo.count(css(".stuck")) == stuck
+  })
+}
