@@ -25,9 +25,3 @@ pub fn Showdown.payout_to(self, id: Str) -> read Payout? {
 }
 
 pub fn Showdown.name_of(self, id: Str) -> Text { @payout_to(id)?.name else "Someone" }
-
-// The players who have the most chips after this rope.
-pub fn Showdown.leaders(self) -> List<Payout> {
-  most = @payouts.map(payout => payout.chips).max()
-  @payouts.filter(payout => payout.chips == most)
-}

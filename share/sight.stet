@@ -48,7 +48,11 @@ pub fn Sight.my_seat(self) -> read Seat? { @seats.first_where(seat => seat.id ==
 
 pub fn Sight.am_host(self) -> Bool { @my_seat()?.is_host == true }
 
-pub fn Sight.is_my_turn(self) -> Bool { @phase == :tying(@my_id) }
+pub fn Sight.am_away(self) -> Bool { @my_seat()?.is_away == true }
+
+pub fn Sight.am_awaited(self) -> Bool { @my_seat()?.is_awaited == true }
+
+pub fn Sight.is_my_turn(self) -> Bool { @phase == :tying(@my_id) and not @am_away() }
 
 pub fn Sight.name_of(self, id: Str) -> Text {
   @seats.first_where(seat => seat.id == id)?.name else "Someone"

@@ -11,6 +11,8 @@ pub view BetPanel(code: Text, sight: Sight) {
     if sight.my_bet is some(bet) {
       <h2><Icon name={icons.lock}/>"{chips_text(bet.stake)} on {outcome_text(bet.outcome)}"</h2>
       <p class="muted" role="status">"Waiting for {list_of(sight.awaited_names())}."</p>
+    } else if sight.am_away() {
+      <p class="muted">"You'll sit this rope out unless you come back."</p>
     } else {
       <BetForm code={code} sight={sight}/>
     }

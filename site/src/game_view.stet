@@ -1,7 +1,11 @@
 // A table whose game has begun.
+import widgets/dialog
 import ../../share/sight { Sight }
 import ../../src/playing
+import ./earlier_ropes { EarlierRopes }
+import ./final_scores { FinalScores }
 import ./payouts { Payouts }
+import ./presence { StepAwayButton }
 import ./rope_in_play { RopeInPlay }
 import ./seats { Seats }
 import ./undoing { Undoing }
@@ -15,6 +19,7 @@ pub view GameView(code: Text, sight: Sight) {
   live known = if @is_in_suspense { sight.before_last_payout() } else { sight }
 
   <Seats sight={@known}/>
+  if sight.phase == :over and not @is_in_suspense { <FinalScores code={code} sight={sight}/> }
   if @latest is some(shown) {
     <Undoing
       key={sight.showdowns.size}
@@ -33,14 +38,30 @@ pub view GameView(code: Text, sight: Sight) {
   } else {
     <RopeInPlay key={sight.progress.deal} code={code} sight={sight}/>
   }
+  <div class="row">
+    <EarlierRopes showdowns={@known.showdowns} my_id={sight.my_id}/>
+    if sight.phase != :over and not sight.am_away() {
+      <div class="end"><StepAwayButton code={code}/></div>
+    }
+  </div>
 }
 
 view NextRope(code: Text, sight: Sight) {
+  action end_early() {
+    skip if running
+
+    detail = "Whoever has the most chips now wins."
+    if await dialog.confirm("End the game here?", detail: detail, accept: "End it") {
+      await Server.playing.end_early(code)
+    }
+  }
+
   <div class="row centered">
     if sight.am_host() {
       <button class="primary" on.click={await Server.playing.start_rope(code)}>
         "Start rope {sight.showdowns.size + 1}"
       </button>
+      <button class="ghost" on.click={end_early()}>"End the game"</button>
     } else {
       <p class="muted">"{sight.host_name()} will start the next rope."</p>
     }

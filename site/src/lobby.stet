@@ -55,6 +55,7 @@ view SeatRow(code: Text, sight: Sight, seat: Seat) {
       {seat.name}
       if seat.id == sight.my_id { " (you)" }
     </div>
+    if seat.is_away { <span class="badge">"Away"</span> }
     if seat.is_host {
       <span class="badge primary">"Host"</span>
     } else if sight.am_host() {

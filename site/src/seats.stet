@@ -1,6 +1,7 @@
 // Everyone at the table, with their chips and what they're doing.
 import avatar { Avatar }
 import icons { Icon }
+import ../../share/records
 import ../../share/sight { Seat, Sight }
 
 pub view Seats(sight: Sight) {
@@ -20,12 +21,14 @@ pub view Seats(sight: Sight) {
   </ul>
 }
 
-fn activity(sight: Sight, seat: Seat) -> Str {
+// What this player is doing, or else how far they can be trusted.
+fn activity(sight: Sight, seat: Seat) -> Text {
   if seat.has_bet { return "Bet locked" }
   if seat.is_away { return "Away" }
-  match sight.phase {
-    :tying(_) if seat.is_awaited => "Playing…"
-    :betting(_) => "Betting…"
-    else => if seat.is_host { "Host" } else { "" }
-  }
+  if seat.is_awaited and sight.phase is :tying(_) { return "Playing…" }
+  if seat.is_awaited and sight.phase is :betting(_) { return "Betting…" }
+
+  record = records.honesty(sight.showdowns, seat.id)
+  if record.claims > 0 { return "Lied {record.bluffs} of {record.claims}" }
+  if seat.is_host { "Host" } else { "" }
 }

@@ -4,6 +4,7 @@ import ../../src/tables
 import ./game_view { GameView }
 import ./layout { Shell }
 import ./lobby { Lobby }
+import ./presence { PresenceNotice }
 import ./wording { list_of }
 
 view TableScreen(code: Text) at "/tables/{code}" in Shell {
@@ -17,9 +18,10 @@ view TableScreen(code: Text) at "/tables/{code}" in Shell {
 }
 
 view Table(code: Text, sight: Sight) {
-  if sight.is_my_turn() { <title>"Your turn · Knot or Nothing"</title> }
+  if sight.am_awaited() { <title>"Your move · Knot or Nothing"</title> }
   <div class="table">
     <main>
+      <PresenceNotice code={code} sight={sight}/>
       if sight.phase == :gathering {
         <Lobby code={code} sight={sight}/>
       } else {

@@ -1,0 +1,31 @@
+// What the ropes so far say about each player.
+import fields
+import ./showdown { Showdown }
+
+// `claims` counts the loops whose direction they named, and `bluffs` those that they lied about.
+pub data Honesty { claims: Int, bluffs: Int }
+
+pub fn honesty(showdowns: [Showdown], player_id: Str) -> Honesty {
+  theirs = showdowns.flat_map(shown => shown.rope.filter(tied => tied.player_id == player_id))
+  Honesty {
+    claims: theirs.count(tied => tied.patter.direction is not none),
+    bluffs: theirs.count(tied => tied.is_bluff()),
+  }
+}
+
+pub data Standing { id: Text, place: Int, name: Text, chips: Int, right_bets: Int, bluffs: Int }
+
+pub Standing is fields.Fields
+
+// Those who were at the table for the last rope, richest first. Equal chips share a place.
+pub fn standings(showdowns: [Showdown]) -> List<Standing> {
+  last = showdowns.last() else return []
+  last.payouts.sorted_by(payout => -payout.chips).map(payout => Standing {
+    id: payout.player_id,
+    place: 1 + last.payouts.count(other => other.chips > payout.chips),
+    name: payout.name,
+    chips: payout.chips,
+    right_bets: showdowns.count(shown => (shown.payout_to(payout.player_id)?.gain else 0) > 0),
+    bluffs: honesty(showdowns, payout.player_id).bluffs,
+  })
+}

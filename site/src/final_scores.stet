@@ -1,0 +1,42 @@
+// The end of a game.
+import icons { Icon }
+import extra/data_table
+import ../../share/records { Standing }
+import ../../share/sight { Sight }
+import ../../src/playing
+import ./lobby { LeaveButton }
+import ./wording { chips_text, list_of }
+
+pub view FinalScores(code: Text, sight: Sight) {
+  live standings = records.standings(sight.showdowns)
+  live columns = [
+    data_table.column("place", "Place", sortable: false, width: 64, numeric: true),
+    data_table.column("name", "Player", sortable: false),
+    data_table.column("chips", "Chips", numeric: true),
+    data_table.column("right_bets", "Right bets", numeric: true),
+    data_table.column("bluffs", "Bluffs", numeric: true),
+  ]
+  live table = data_table.table(@standings, standing => standing.id, @columns)
+
+  <section class="card stack">
+    <h2 class="row centered winner"><Icon name={icons.trophy}/>{announcement(@standings)}</h2>
+    <data_table.Table table={@table} label="Final scores" cards={false}/>
+    <div class="row">
+      if sight.am_host() {
+        <button class="primary" on.click={await Server.playing.play_again(code)}>
+          "Play again"
+        </button>
+      } else {
+        <p class="muted">"{sight.host_name()} can start another game."</p>
+      }
+      <LeaveButton code={code}/>
+    </div>
+  </section>
+}
+
+fn announcement(standings: [Standing]) -> Text {
+  winners = standings.filter(standing => standing.place == 1)
+  first = winners.first() else return "The game is over"
+  verb = if winners.size == 1 { "wins" } else { "share the win" }
+  "{list_of(winners.map(winner => winner.name))} {verb} with {chips_text(first.chips)}"
+}

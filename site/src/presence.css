@@ -1,0 +1,1 @@
+.notice { padding-block: 0.6rem; border-color: var(--brass) }

@@ -1,0 +1,73 @@
+// A game's scores and earlier ropes, and players who wander off, through the page.
+import test_tabs { css }
+import server/scenarios { becomes_true, wait }
+import ./account { joined }
+import ./main { play }
+import ./playing { bet_as, game_of, pull_a_knot }
+import ./showdown_page { pull_a_clean_rope }
+
+with scenarios, test_tabs
+
+test "the final scores count chips, right bets and bluffs, and the host can play again" {
+  play(() => {
+    people = [joined("Ann"), joined("Bo")]
+    code = pull_a_clean_rope(people)
+    bet_as(people[0], code, :knot, 2)
+    bet_as(people[1], code, :clean, 3)
+    people[0].send(Server.playing.start_rope(code))
+    (ann, bo) = (people[0].open_tab("/tables/{code}"), people[1].open_tab("/tables/{code}"))
+    expect bo.texts(css(".doing")) == ["Host", "Playing…"]
+    pull_a_knot(people, code)
+    bet_as(people[0], code, :knot, 5)
+    bet_as(people[1], code, :knot, 1)
+    wait(20s)
+    expect ann.texts(css(".doing")) == ["Host", "Lied 1 of 3"] and not bo.is_visible("End the game")
+    expect ann.texts(css(".earlier button")) == ["Rope 1: clean, −2", "Rope 2: knot, +5"]
+
+    ann.click("End the game")
+    ann.click("End it")
+    expect becomes_true(1s, () => bo.is_visible("Bo wins with 20 chips"))
+    expect bo.texts(css("tbody td")) == ["1", "Bo", "20", "2", "1", "2", "Ann", "13", "1", "0"]
+    expect not bo.is_visible("Play again")
+
+    bo.click("Rope 1: clean, +9")
+    expect bo.texts(css("dialog .gain")) == ["−2", "+9"] and bo.count(css("dialog .loop")) == 6
+    ann.click("Play again")
+    expect becomes_true(1s, () => bo.is_visible("Ann will start a game of 5 ropes."))
+  })
+}
+
+test "players with equal chips share the win" {
+  play(() => {
+    people = [joined("Ann"), joined("Bo"), joined("Cy")]
+    code = game_of(people)
+    pull_a_knot(people, code)
+    bet_as(people[0], code, :knot, 1)
+    for person in people[1..] { bet_as(person, code, :knot, 3) }
+    people[0].send(Server.playing.end_early(code))
+    tab = people[0].open_tab("/tables/{code}")
+    expect tab.is_visible("Bo and Cy share the win with 13 chips")
+    expect tab.texts(css("tbody td:first-child")) == ["1", "1", "3"]
+  })
+}
+
+test "after a minute the table is offered a way on, and whoever was skipped can come back" {
+  play(() => {
+    people = [joined("Ann"), joined("Bo")]
+    code = game_of(people)
+    (ann, bo) = (people[0].open_tab("/tables/{code}"), people[1].open_tab("/tables/{code}"))
+    expect ann.title() == "Your move · Knot or Nothing"
+    wait(55s)
+    expect not bo.is_visible("Go on without them")
+    wait(7s)
+    expect bo.is_visible("Still waiting for Ann.") and not ann.is_visible("Go on without them")
+    bo.click("Go on without them")
+    expect bo.is_visible("Your turn") and bo.texts(css(".doing")) == ["Away", "Playing…"]
+
+    wait(2s)
+    ann.click("I'm back")
+    wait(2s)
+    bo.click("Step away")
+    expect becomes_true(1s, () => ann.is_visible("Your turn"))
+  })
+}
