@@ -50,3 +50,4 @@ The game:
   are as away.
 - The host is whoever has been at the table longest and isn't away. They can end a game early, but
   only between ropes.
+- Players can talk at any time. A table keeps its last 150 remarks, which anyone who sits down can read.

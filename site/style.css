@@ -25,6 +25,10 @@
   color-scheme: dark;
 }
 
+.red { --loop: #ff6b6b }
+.gold { --loop: #ffd23f }
+.blue { --loop: #5cb8ff }
+
 p { margin-block: 0 }
 h2 { font: 700 1.25rem var(--font-heading) }
 .segmented > [aria-pressed=true] { background: var(--foreground); color: var(--velvet) }

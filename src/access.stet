@@ -5,6 +5,9 @@ part of state
 // This keeps one person from filling the server.
 const max_tables_each = 30
 
+// Older remarks are dropped.
+const remarks_kept = 150
+
 fn State.game(self, code: Str) -> Game {
   @games.get(code) else fail calls.not_found("There's no table with that code.")
 }
@@ -25,6 +28,13 @@ pub fn State.visit(self, user: User, code: Str) -> Visit {
   }
 }
 
+// Someone who has no seat is shown no talk. That isn't refused, since their page may still be
+// asking when they lose their seat.
+pub fn State.remarks_for(self, user: User, code: Str) -> List<Remark> {
+  if @games.get(code)?.has_player(user.id) != true { return [] }
+  @talk.all().under(code).values()
+}
+
 // ## Doing
 
 type Mover = anyone | any_player | player_on_turn | host
@@ -38,13 +48,15 @@ table who_may(move: Move) -> Mover {
   :start_rope(_) or :end_early or :play_again => :host
 }
 
+fn check_seated(game: Game, id: Str) {
+  if not game.has_player(id) { fail calls.forbidden("You don't have a seat at this table.") }
+}
+
 fn check_may(game: Game, id: Str, move: Move) {
   mover = who_may(move)
-  if mover != :anyone and not game.has_player(id) {
-    fail calls.forbidden("You don't have a seat at this table.")
-  }
-
-  if mover != :anyone and move is not :set_away(_) | :leave and game.player(id).is_away {
+  if mover == :anyone { return }
+  check_seated(game, id)
+  if move is not :set_away(_) | :leave and game.player(id).is_away {
     fail calls.forbidden("You're marked as away. Come back to the table first.")
   }
 
@@ -71,5 +83,26 @@ pub fn State.make_move(edit self, tx: saved_state.Tx, code: Str, move: Move) {
   var game = @game(code)
   check_may(game, tx.user_id, move)
   moves.apply(edit game, tx.user_id, move, tx.now)
-  if game.host() is none { @games.remove(code) } else { @games.put(code, game) }
+  if moves.as_others_see(move, game) is some(deed) {
+    @add_remark(code, game.player(tx.user_id), deed)
+  }
+
+  if game.host() is none { @clear_table(code) } else { @games.put(code, game) }
+}
+
+pub fn State.say(edit self, tx: saved_state.Tx, code: Str, message: Message) {
+  game = @game(code)
+  check_seated(game, tx.user_id)
+  @add_remark(code, game.player(tx.user_id), :said(message))
+}
+
+fn State.add_remark(edit self, code: Str, author: Player, deed: Deed) {
+  number = (@talk.all().under(code).reversed().limit(1).values().first()?.number else 0) + 1
+  @talk.put((code, number), Remark { number, author_id: author.id, name: author.name, deed })
+  @talk.remove((code, number - remarks_kept))
+}
+
+fn State.clear_table(edit self, code: Str) {
+  @games.remove(code)
+  for key in @talk.all().under(code).keys() { @talk.remove(key) }
 }

@@ -3,6 +3,7 @@ import calls
 import ../share/bets { Bet }
 import ../share/cards { Card }
 import ../share/house_rules { GameLength }
+import ../share/remarks { Deed }
 import ../share/sight { Progress, Tying }
 import ./absence
 import ./betting
@@ -50,5 +51,15 @@ pub fn apply(edit game: Game, player_id: Str, move: Move, now: Moment) {
 fn check_up_to_date(game: Game, move: Move) {
   if move is :tie(seen, _) | :pull(seen) | :bet(seen, _) and seen != game.progress() {
     fail calls.invalid("The game has moved on since you saw it. Have another look.")
+  }
+}
+
+// What goes in the table's talk for a move that has just been made, if anything.
+pub fn as_others_see(move: Move, game: Game) -> Deed? {
+  match move {
+    :start_rope(_) => :started_rope(game.showdowns.size + 1)
+    :tie(_, tying) => :tied(tying.card.color, tying.patter)
+    :pull(_) => :pulled
+    else => none
   }
 }

@@ -7,9 +7,11 @@ import server/backend { User }
 import server/members
 import server/saved_state
 import server/store
+import ../share/remarks { Deed, Remark }
 import ../share/sight { Visit }
+import ../share/words { Message }
 import ./fair_play
-import ./game { Game }
+import ./game { Game, Player }
 import ./moves { Move }
 import ./seeing
 
@@ -21,10 +23,12 @@ pub GameIndexes is store.Indexes<Text, Game> {
   }
 }
 
-// A game holds everyone's secrets, so that table is private. Only access.stet can reach it.
+// A game holds everyone's secrets, so games and their talk are private. Only access.stet can reach
+// them.
 pub type State {
-  pub names: store.Table<Text, Text> = store.Table(),                           // by user id
+  pub names: store.Table<Text, Text> = store.Table(),  // by user id
   games: store.Table<Text, Game, store.InMemory, GameIndexes> = store.Table(),  // by table code
+  talk: store.Table<(Text, Int), Remark> = store.Table(),  // by table code and number
 }
 
 pub State is store.Tables
@@ -42,10 +46,14 @@ pub State is saved_state.Stored {
   // This runs after every change, whichever mutation, job or sign-up made it. If a rule is broken,
   // nothing is saved.
   fn rules(before: State, after: State, edit tx: saved_state.Tx) {
-    State { names, games: _ } = after
+    State { names, games: _, talk } = after
 
     only_own_name = names.all_changes(before.names, (member_id, _, _) => member_id == tx.user_id)
     tx.guard_rule("nobody sets someone else's name", only_own_name)
+
+    only_own_words =
+      talk.all_new_values(before.talk, remark => remark.author_id, id => id == tx.user_id)
+    tx.guard_rule("nobody speaks in someone else's name", only_own_words)
 
     only_host_starts =
       each_move(before, after, (was, now) => fair_play.only_host_starts(was, now, tx.user_id))

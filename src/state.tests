@@ -5,7 +5,6 @@ import ../share/cards { read_cards }
 import ../share/showdown { Loop, Patter }
 import ../share/sight { Phase, Tying }
 import ./betting
-import ./game { Player }
 import ./turns
 
 // Ann hosts Bo. They each hold a red left loop, and Bo has tied these cards.
@@ -49,6 +48,13 @@ fn finish_betting(edit game: Game) {
 test "nobody sets someone else's name" {
   var after = State {}, tx = saved_state.fake_tx("bo", Moment.epoch(), 0)
   after.names.put("ann", "Ann")
+  saved_state.run_rules(State {}, after, edit tx)
+  expect tx.broken_rule is not none
+}
+
+test "nobody speaks in someone else's name" {
+  var after = State {}, tx = saved_state.fake_tx("bo", Moment.epoch(), 0)
+  after.talk.put(("CODE", 1), Remark { number: 1, author_id: "ann", name: "Ann", deed: :pulled })
   saved_state.run_rules(State {}, after, edit tx)
   expect tx.broken_rule is not none
 }

@@ -1,7 +1,4 @@
 .art { display: block; width: 100%; height: 100%; max-width: none; overflow: visible; fill: none }
-.red { --loop: #ff6b6b }
-.gold { --loop: #ffd23f }
-.blue { --loop: #5cb8ff }
 .facing-right { transform: translateX(80px) scaleX(-1) }
 .shadow { stroke: var(--velvet); stroke-width: 11 }
 .strand { stroke: var(--loop); stroke-width: 7; stroke-linecap: round }

@@ -5,6 +5,7 @@ import ./game_view { GameView }
 import ./layout { Shell }
 import ./lobby { Lobby }
 import ./presence { PresenceNotice }
+import ./talk_panel { TalkPanel }
 import ./wording { list_of }
 
 view TableScreen(code: Text) at "/tables/{code}" in Shell {
@@ -28,6 +29,7 @@ view Table(code: Text, sight: Sight) {
         <GameView code={code} sight={sight}/>
       }
     </main>
+    <TalkPanel code={code} my_id={sight.my_id}/>
   </div>
 }
 

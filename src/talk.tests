@@ -1,0 +1,58 @@
+import test_tabs { css }
+import server/scenarios { becomes_true, stored_rows }
+import ../share/showdown { Patter }
+import ../share/sight { Tying }
+import ./account { joined }
+import ./main { play }
+import ./playing { game_of, tie_as }
+import ./tables { sight_of, table_of }
+
+with scenarios
+
+test "the talk has each move as rivals see it, and what people say out of turn" with test_tabs {
+  play(() => {
+    people = [joined("Ann"), joined("Bo")]
+    code = game_of(people)
+    bo = people[1].open_tab("/tables/{code}")
+    bo.click("Send")
+    expect bo.is_visible("Say something, in up to 200 characters.")
+    bo.type("Message", "No lies, Ann")
+    bo.click("Send")
+    card = copy sight_of(people[0], code).hand[0]
+    tie_as(people[0], code, Tying {
+      card,
+      gap: 0,
+      patter: Patter { direction: :left, words: "Never" },
+    })
+
+    expected: List<Text> = [
+      "Rope 1",
+      "You: No lies, Ann",
+      "Ann tied {card.color.name} and said “left”. Never",
+    ]
+    expect becomes_true(1s, () => bo.texts(css(".remark")) == expected)
+    expect bo.value("Message") == ""
+  })
+}
+
+test "someone who has no seat can neither talk nor listen" {
+  play(() => {
+    (ann, bo) = (joined("Ann"), joined("Bo"))
+    code = table_of([ann])
+    ann.send(Server.talk.say(code, "Hello"))
+    expect bo.send(Server.talk.say(code, "Psst")) fails e and e.kind is :forbidden
+    expect bo.send(Server.talk.remarks_at(code)).is_empty()
+  })
+}
+
+test "a table keeps its last 150 remarks, and they go when it does" {
+  play(() => {
+    ann = joined("Ann")
+    code = table_of([ann])
+    for _ in 0..152 { ann.send(Server.talk.say(code, "Hello?")) }
+    kept = ann.send(Server.talk.remarks_at(code))
+    expect kept.size == 150 and kept[0].number == 3 and kept[149].number == 152
+    ann.send(Server.tables.leave(code))
+    expect stored_rows("talk").is_empty()
+  })
+}
