@@ -51,3 +51,5 @@ The game:
 - The host is whoever has been at the table longest and isn't away. They can end a game early, but
   only between ropes.
 - Players can talk at any time. A table keeps its last 150 remarks, which anyone who sits down can read.
+- The host can fill free seats with assistants, whom the server plays. They see only what a person in
+  their seat would, follow the same rules, and never host. A table goes when its last person leaves.

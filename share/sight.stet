@@ -26,6 +26,7 @@ pub data Seat {
   name: Text,
   chips: Int,
   is_host: Bool,
+  is_assistant: Bool,
   has_bet: Bool,
   is_away: Bool,
   is_awaited: Bool,

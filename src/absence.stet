@@ -10,7 +10,7 @@ pub fn set_away(edit game: Game, player_id: Str, is_away: Bool) {
   turns.pass_turn_if_away(edit game)
 }
 
-// Marks as away everyone whom the table has been waiting for.
+// Marks as away every person whom the table has been waiting for.
 pub fn go_on(edit game: Game, player_id: Str, now: Moment) {
   if game.awaits(game.player(player_id)) { fail calls.invalid("The table is waiting for you.") }
   if not game.players.any(player => game.awaits(player)) {
@@ -21,7 +21,10 @@ pub fn go_on(edit game: Game, player_id: Str, now: Moment) {
     fail calls.invalid("Give them a minute from the last move before you go on.")
   }
 
-  game.players =
-    game.players.map(player => Player { ..player, is_away: player.is_away or game.awaits(player) })
+  game.players = game.players.map(player => Player {
+    ..player,
+    is_away: player.is_away or (game.awaits(player) and not player.is_assistant),
+  })
+
   turns.pass_turn_if_away(edit game)
 }

@@ -40,12 +40,12 @@ pub fn State.remarks_for(self, user: User, code: Str) -> List<Remark> {
 type Mover = anyone | any_player | player_on_turn | host
 
 table who_may(move: Move) -> Mover {
-  :sit(_)                                     => :anyone
-  :bet(_, _)                                  => :any_player
-  :set_away(_) or :go_on or :leave            => :any_player
-  :tie(_, _) or :pull(_)                      => :player_on_turn
-  :remove(_) or :set_length(_)                => :host
-  :start_rope(_) or :end_early or :play_again => :host
+  :sit(_)                                        => :anyone
+  :bet(_, _)                                     => :any_player
+  :set_away(_) or :go_on or :leave               => :any_player
+  :tie(_, _) or :pull(_)                         => :player_on_turn
+  :add_assistant or :remove(_) or :set_length(_) => :host
+  :start_rope(_) or :end_early or :play_again    => :host
 }
 
 fn check_seated(game: Game, id: Str) {
@@ -88,6 +88,28 @@ pub fn State.make_move(edit self, tx: saved_state.Tx, code: Str, move: Move) {
   }
 
   if game.host() is none { @clear_table(code) } else { @games.put(code, game) }
+}
+
+// Makes the move that an assistant owes, under the same checks and rules as anyone's.
+fn move_for_assistant(edit db: State, edit tx: saved_state.Tx, operator: Operator, code: Str) {
+  game = db.game(code)
+  assistant = assistants.next_to_move(game) else panic("a table is only due if it awaits one")
+  tx.act_for(operator, assistant.id)
+  move = assistants.choose_move(seeing.sight(game, assistant.id), tx.new_id())
+  db.make_move(tx, code, move)
+}
+
+// Plays for the assistants at every table, until the server stops.
+pub fn run_assistants(operator: Operator) {
+  jobs.when_due(
+    database,
+    db => db.games.times(it => it.assistant_moves),
+    (db, tx, code) => {
+      move_for_assistant(edit db, edit tx, operator, code) catch e {
+        fail error.other("an assistant's move was refused: {e}")
+      }
+    },
+  )
 }
 
 pub fn State.say(edit self, tx: saved_state.Tx, code: Str, message: Message) {

@@ -14,6 +14,7 @@ pub data Player {
   hand: List<Card> = [],
   bet: Bet? = none,
   is_away: Bool = false,
+  is_assistant: Bool = false,
 } where (bet?.stake else 0) <= chips
 
 // Whether a pulled rope has to wait for this player.
@@ -43,9 +44,10 @@ pub fn Game.seat_of(self, id: Str) -> Size {
 
 pub fn Game.player(self, id: Str) -> read Player { @players[@seat_of(id)] }
 
-// The host is whoever has been at the table longest. While they're away, the next one stands in.
+// The host is the person who has been at the table longest. While they're away, the next stands in.
 pub fn Game.host(self) -> read Player? {
-  @players.first_where(player => not player.is_away) else @players.first()
+  @players.first_where(player => not player.is_assistant and not player.is_away)
+    else @players.first_where(player => not player.is_assistant)
 }
 
 pub fn Game.is_host(self, id: Str) -> Bool { @host()?.id == id }

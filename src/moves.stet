@@ -6,14 +6,16 @@ import ../share/house_rules { GameLength }
 import ../share/remarks { Deed }
 import ../share/sight { Progress, Tying }
 import ./absence
+import ./assistants
 import ./betting
 import ./dealing
-import ./game { Game }
+import ./game { Game, Player }
 import ./seating
 import ./turns
 
 pub type Move =
   | sit(name: Text)
+  | add_assistant
   | leave
   | remove(player_id: Text)
   | set_length(GameLength)
@@ -30,7 +32,8 @@ pub type Move =
 pub fn apply(edit game: Game, player_id: Str, move: Move, now: Moment) {
   check_up_to_date(game, move)
   match move {
-    :sit(name) => seating.sit(edit game, player_id, name)
+    :sit(name) => seating.sit(edit game, Player { id: player_id, name })
+    :add_assistant => assistants.add(edit game)
     :leave => seating.free_seat(edit game, player_id)
     :remove(other_id) => seating.free_seat(edit game, other_id)
     :set_length(length) => seating.set_length(edit game, length)

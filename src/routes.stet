@@ -21,6 +21,7 @@ pub fn add(edit router: backend.Router) {
   tables.add_routes(edit router)
   talk.add_routes(edit router)
   backend.add_sign_out(edit router, database)
+  database.background(edit router, operator => state.run_assistants(operator))
 }
 
 // Says who sent each request.

@@ -8,10 +8,9 @@ import ./turns
 pub fn has_room(game: Game) -> Bool { game.players.size < max_players }
 
 // Someone who arrives during a rope is dealt in at once.
-pub fn sit(edit game: Game, id: Str, name: Str) {
-  if game.has_player(id) { fail calls.invalid("You already have a seat at this table.") }
+pub fn sit(edit game: Game, take player: Player) {
+  if game.has_player(player.id) { fail calls.invalid("You already have a seat at this table.") }
   if not has_room(game) { fail calls.invalid("This table is full.") }
-  var player = Player { id, name }
   if game.is_rope_in_play() { player.hand = dealing.draw_hand(edit game.deck) }
   game.players.push(player)
   turns.pass_turn_if_away(edit game)

@@ -36,6 +36,7 @@ fn seat(game: Game, player: Player) -> Seat {
     name: player.name,
     chips: player.chips,
     is_host: game.is_host(player.id),
+    is_assistant: player.is_assistant,
     has_bet: player.bet is not none,
     is_away: player.is_away,
     is_awaited: game.awaits(player),

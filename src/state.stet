@@ -3,23 +3,27 @@
 part access
 
 import calls
+import error
 import server/backend { User }
+import server/jobs
 import server/members
-import server/saved_state
+import server/saved_state { Operator }
 import server/store
 import ../share/remarks { Deed, Remark }
 import ../share/sight { Visit }
 import ../share/words { Message }
+import ./assistants
 import ./fair_play
 import ./game { Game, Player }
 import ./moves { Move }
 import ./seeing
 
-pub data GameIndexes { player: store.Index<Text> }
+pub data GameIndexes { player: store.Index<Text>, assistant_moves: store.Due }
 
 pub GameIndexes is store.Indexes<Text, Game> {
   fn add_keys(edit self, _code: Text, game: Game) {
     for player in game.players { @player.add(player.id) }
+    @assistant_moves.add(assistants.next_move_at(game))
   }
 }
 

@@ -33,6 +33,10 @@ export mutation sit(edit db: State, edit tx: Tx, code: Text) {
   db.make_move(tx, code, :sit(name))
 }
 
+export mutation add_assistant(edit db: State, edit tx: Tx, code: Text) {
+  db.make_move(tx, code, :add_assistant)
+}
+
 export mutation leave(edit db: State, edit tx: Tx, code: Text) { db.make_move(tx, code, :leave) }
 
 export mutation remove(edit db: State, edit tx: Tx, code: Text, player_id: Text) {

@@ -1,5 +1,4 @@
 // A table before its game begins, where friends gather and the host sets things up.
-import avatar { Avatar }
 import browser
 import icons { Icon }
 import router
@@ -8,6 +7,7 @@ import ../../share/house_rules { game_lengths, max_players, min_players }
 import ../../share/sight { Seat, Sight }
 import ../../src/playing
 import ../../src/tables
+import ./seats { SeatAvatar }
 
 pub view Lobby(code: Text, sight: Sight) {
   <section class="stage share">
@@ -20,6 +20,17 @@ pub view Lobby(code: Text, sight: Sight) {
     <ul class="list" tabindex="-1">
       for seat in sight.seats { <SeatRow code={code} sight={sight} seat={seat}/> }
     </ul>
+    if sight.am_host() and sight.seats.size < max_players {
+      <div class="row">
+        <button on.click={await Server.tables.add_assistant(code)}>
+          <Icon name={icons.rabbit}/>
+          "Add an assistant"
+        </button>
+        <small class="muted">
+          "The app plays for them. They can't see your cards, but they do bluff."
+        </small>
+      </div>
+    }
     <div class="row">
       if sight.am_host() {
         <button
@@ -50,11 +61,12 @@ action copy_link() {
 
 view SeatRow(code: Text, sight: Sight, seat: Seat) {
   <li>
-    <Avatar name={seat.name}/>
+    <SeatAvatar seat={seat}/>
     <div class="player">
       {seat.name}
       if seat.id == sight.my_id { " (you)" }
     </div>
+    if seat.is_assistant { <span class="badge">"Assistant"</span> }
     if seat.is_away { <span class="badge">"Away"</span> }
     if seat.is_host {
       <span class="badge primary">"Host"</span>

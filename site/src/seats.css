@@ -13,6 +13,8 @@ li {
 li > div { display: grid; flex: 1; min-width: 0; line-height: 1.25 }
 li > div > * { overflow: hidden; text-overflow: ellipsis; white-space: nowrap }
 small { font-size: 0.85em; color: var(--muted-foreground) }
+.assistant { background: var(--secondary); color: var(--brass) }
+.assistant :global(svg) { width: 60%; height: 60% }
 .awaited { border-color: var(--brass); box-shadow: 0 0 0.9rem #f3cd7a33 }
 .away { border-style: dashed; background: none }
 .chips { display: flex; align-items: center; gap: 0.25rem; color: var(--brass); font-weight: 700; font-variant-numeric: tabular-nums }

@@ -8,7 +8,7 @@ pub view Seats(sight: Sight) {
   <ul class="seats" aria-label="Players">
     for seat in sight.seats {
       <li class.awaited={seat.is_awaited} class.away={seat.is_away}>
-        <Avatar name={seat.name}/>
+        <SeatAvatar seat={seat}/>
         <div>
           <b class="seat-name">
             if seat.id == sight.my_id { "You" } else { {seat.name} }
@@ -19,6 +19,16 @@ pub view Seats(sight: Sight) {
       </li>
     }
   </ul>
+}
+
+pub view SeatAvatar(seat: Seat) {
+  if seat.is_assistant {
+    <span class="avatar assistant" role="img" aria-label="Assistant">
+      <Icon name={icons.rabbit}/>
+    </span>
+  } else {
+    <Avatar name={seat.name}/>
+  }
 }
 
 // What this player is doing, or else how far they can be trusted.

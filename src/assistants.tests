@@ -1,0 +1,70 @@
+import test_tabs { css }
+import server/scenarios { becomes_true, kill, start }
+import ./account { joined }
+import ./dealing
+import ./main { play }
+import ./playing { tie_loops }
+import ./seeing
+import ./tables { sight_of, table_of }
+
+// Plays one game among this many assistants, and returns it. Any move that's refused fails the
+// test.
+fn played_out(count: Int, seed: Int) -> Game {
+  var game = Game { players: [], moved_at: Moment.epoch() }, move_count = 0
+  for _ in 0..count { add(edit game) }
+  while game.phase != :over {
+    if not game.is_rope_in_play() { dealing.start_rope(edit game, dealing.shuffled_deck()) }
+    mover_id = next_to_move(game)?.id else panic("the game is stuck")
+    move_count += 1
+    move = choose_move(seeing.sight(game, mover_id), "{seed} {move_count}")
+    moves.apply(edit game, mover_id, move, Moment.epoch())
+  }
+
+  game
+}
+
+test "assistants finish games without a refused move, and their ropes end both ways" {
+  set_time_limit(120s)
+  count = each(2, 3, 5)
+  showdowns = List.filled_by(8, seed => played_out(count, seed)).flat_map(game => game.showdowns)
+  expect showdowns.size == 40
+  expect showdowns.any(shown => shown.outcome == :clean)
+  expect showdowns.any(shown => shown.outcome == :knot)
+  expect showdowns.any(shown => shown.rope.any(tied => tied.is_bluff()))
+}
+
+test "one person plays with an assistant, who takes its turn even after a restart"
+    with scenarios, test_tabs {
+  play(() => {
+    ann = joined("Ann")
+    code = table_of([ann])
+    tab = ann.open_tab("/tables/{code}")
+    expect tab.is_disabled("Start the first rope")
+    tab.click("Add an assistant")
+    expect tab.texts(css(".player")) == ["Ann (you)", "Pip"]
+    tab.click("Start the first rope")
+    tie_loops([ann], code, 1)
+    kill()
+    start([])
+    expect becomes_true(10s, () => sight_of(ann, code).rope.size == 2)
+    expect sight_of(ann, code).rope.count(tied => tied.direction is none) == 1
+  })
+}
+
+test "only the host adds assistants, who never host and don't keep a table open" with scenarios {
+  play(() => {
+    (ann, bo) = (joined("Ann"), joined("Bo"))
+    code = table_of([ann])
+    adding = Server.tables.add_assistant(code)
+    ann.send(adding)
+    bo.send(Server.tables.sit(code))
+    expect bo.send(adding) fails e and e.kind is :forbidden
+    for _ in 0..3 { ann.send(adding) }
+    expect ann.send(adding) fails e and e.message == "This table is full."
+
+    ann.send(Server.tables.leave(code))
+    expect sight_of(bo, code).am_host()
+    bo.send(Server.tables.leave(code))
+    expect bo.send(Server.tables.visit(code)) fails e and e.kind is :not_found
+  })
+}
