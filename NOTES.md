@@ -53,3 +53,4 @@ The game:
 - Players can talk at any time. A table keeps its last 150 remarks, which anyone who sits down can read.
 - The host can fill free seats with assistants, whom the server plays. They see only what a person in
   their seat would, follow the same rules, and never host. A table goes when its last person leaves.
+- A table is cleared away 30 days after its last move. Someone who is at 30 tables can't open another.

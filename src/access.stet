@@ -14,9 +14,10 @@ fn State.game(self, code: Str) -> Game {
 
 // ## Seeing
 
-// The codes of the tables where this user has a seat.
-pub fn State.codes_of(self, user: User) -> List<Text> {
-  @games.all_with_key(it => it.player, user.id).keys()
+// The tables where this user has a seat, with their codes.
+pub fn State.sights_of(self, user: User) -> List<(Text, Sight)> {
+  rows = @games.all_with_key(it => it.player, user.id)
+  rows.map(row => (row.key(), seeing.sight(row.value(), user.id)))
 }
 
 pub fn State.visit(self, user: User, code: Str) -> Visit {
@@ -109,6 +110,15 @@ pub fn run_assistants(operator: Operator) {
         fail error.other("an assistant's move was refused: {e}")
       }
     },
+  )
+}
+
+// Clears away each table that has been abandoned, until the server stops.
+pub fn run_clearing() {
+  jobs.when_due(
+    database,
+    db => db.games.times(it => it.abandoned),
+    (db, _, code) => db.clear_table(code),
   )
 }
 

@@ -3,6 +3,7 @@ import test_tabs { css }
 import server/scenarios { becomes_true, wait }
 import ./account { joined }
 import ./main { play }
+import ./playing { game_of, tie_loops }
 import ./tables { table_of }
 
 with scenarios, test_tabs
@@ -40,5 +41,21 @@ test "the host sets the game's length and removes a guest, who can do neither" {
     wait(1s)
     ann.click("Leave the table")
     expect becomes_true(1s, () => ann.is_visible("You aren't at a table yet."))
+  })
+}
+
+test "the home screen lists tables that wait for a move first, and then the latest" {
+  play(() => {
+    (ann, bo, cy) = (joined("Ann"), joined("Bo"), joined("Cy"))
+    _ = game_of([copy ann, copy bo])
+    wait(1s)
+    trio = [copy ann, bo, cy]
+    tie_loops(trio, game_of(trio), 1)
+    wait(1s)
+    _ = table_of([ann])
+    tab = ann.open_tab("/")
+    expect tab.texts(css(".company")) == ["With Bo", "Just you so far", "With Bo and Cy"]
+    expect tab.texts(css(".state")) == ["Rope 1 of 5", "Gathering", "Rope 1 of 5"]
+    expect tab.texts(css(".table-card .badge")) == ["Your move"]
   })
 }

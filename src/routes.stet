@@ -22,6 +22,7 @@ pub fn add(edit router: backend.Router) {
   talk.add_routes(edit router)
   backend.add_sign_out(edit router, database)
   database.background(edit router, operator => state.run_assistants(operator))
+  router.background(() => state.run_clearing())
 }
 
 // Says who sent each request.

@@ -10,7 +10,7 @@ import server/members
 import server/saved_state { Operator }
 import server/store
 import ../share/remarks { Deed, Remark }
-import ../share/sight { Visit }
+import ../share/sight { Sight, Visit }
 import ../share/words { Message }
 import ./assistants
 import ./fair_play
@@ -18,12 +18,22 @@ import ./game { Game, Player }
 import ./moves { Move }
 import ./seeing
 
-pub data GameIndexes { player: store.Index<Text>, assistant_moves: store.Due }
+// A table is cleared away once nobody has moved there for 30 days.
+const idle_limit = 720h
+
+pub data Abandoned {}
+
+pub data GameIndexes {
+  player: store.Index<Text>,
+  assistant_moves: store.Due,
+  abandoned: store.Due<Abandoned>,
+}
 
 pub GameIndexes is store.Indexes<Text, Game> {
   fn add_keys(edit self, _code: Text, game: Game) {
     for player in game.players { @player.add(player.id) }
     @assistant_moves.add(assistants.next_move_at(game))
+    @abandoned.add(game.moved_at + idle_limit)
   }
 }
 

@@ -1,14 +1,40 @@
 // Opening a table, finding one, and taking or leaving a seat.
 import server/backend { After, Tx, User }
 import ../share/house_rules { GameLength }
-import ../share/sight { Visit }
+import ../share/sight { Phase, Sight, Visit }
 import ./state { State }
 
 // With no vowels, a code can't spell a word, or have an O that's taken for a zero.
 const code_letters = "BCDFGHJKLMNPQRSTVWXZ"
 const code_length = 6
 
-export query mine(user: User, db: State) -> List<Text> { db.codes_of(user) }
+pub data Summary {
+  key code: Text,
+  others: List<Text>,
+  phase: Phase,
+  ropes_played: Int,
+  length: Int,
+  is_my_move: Bool,
+  moved_at: Moment,
+}
+
+// Gives the tables that are waiting for this user first, and then the most recently played.
+export query mine(user: User, db: State) -> List<Summary> {
+  summaries = db.sights_of(user).map(((code, sight)) => summary(code, sight))
+  summaries.sorted_by(it => (not it.is_my_move, -it.moved_at.ms()))
+}
+
+fn summary(code: Str, sight: Sight) -> Summary {
+  Summary {
+    code,
+    others: sight.seats.filter(seat => seat.id != sight.my_id).map(seat => seat.name),
+    phase: sight.phase,
+    ropes_played: sight.showdowns.size,
+    length: sight.length,
+    is_my_move: sight.am_awaited(),
+    moved_at: sight.moved_at,
+  }
+}
 
 export query visit(user: User, db: State, code: Text) -> Visit { db.visit(user, code) }
 

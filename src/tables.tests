@@ -1,5 +1,5 @@
 import tasks
-import server/scenarios { TestClient, anonymous }
+import server/scenarios { TestClient, anonymous, becomes_true, day, move_clock, stored_rows, wait }
 import ../share/sight { Sight }
 import ./account { joined }
 import ./main { play }
@@ -22,7 +22,7 @@ test "a table is listed for whoever opened it, and for nobody else" {
   play(() => {
     (ann, bo) = (joined("Ann"), joined("Bo"))
     code = table_of([ann])
-    expect ann.send(Server.tables.mine()) == [code]
+    expect ann.send(Server.tables.mine()).map(it => it.code) == [code]
     expect bo.send(Server.tables.mine()).is_empty()
   })
 }
@@ -84,5 +84,21 @@ test "nobody opens more than 30 tables" {
     ann = joined("Ann")
     for _ in 0..30 { _ = table_of([ann]) }
     expect ann.send(Server.tables.open()) fails e and e.message.contains("30 tables already")
+  })
+}
+
+test "a table is cleared away 30 days after its last move" {
+  play(() => {
+    ann = joined("Ann")
+    (idle, busy) = (table_of([ann]), table_of([ann]))
+    move_clock(day * 29)
+    wait(5s)
+    expect ann.send(Server.tables.mine()).size == 2
+    ann.send(Server.tables.set_length(busy, 3))
+    move_clock(day)
+    expect becomes_true(10s, () => stored_rows("games").size == 1)
+
+    // Ann's session has expired by now too.
+    expect joined("Bo").send(Server.tables.visit(idle)) fails e and e.kind is :not_found
   })
 }

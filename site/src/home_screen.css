@@ -6,3 +6,4 @@ h1 { font-size: clamp(1.7rem, 5vw, 2.6rem) }
 .ways-in form { align-items: start }
 .ways-in input { width: 9rem }
 .tables { display: grid; grid-template-columns: repeat(auto-fill, minmax(17rem, 1fr)); gap: 0.75rem; padding: 0; list-style: none }
+.tables li { margin: 0 }

@@ -3,11 +3,12 @@ import icons { Icon }
 import router
 import ../../src/tables
 import ./layout { Shell }
+import ./table_card { TableCard }
 
 type TypedCode = Text where not it.is_blank(), "Enter the six letters that your host sent you."
 
 view Home() at "/" in Shell {
-  live codes = await Server.tables.mine()
+  live summaries = await Server.tables.mine()
 
   <main class="home">
     <section class="stage stack">
@@ -30,9 +31,9 @@ view Home() at "/" in Shell {
     </section>
     <section class="stack">
       <h2>"Your tables"</h2>
-      if @codes.is_empty() { <p class="empty">"You aren't at a table yet."</p> }
+      if @summaries.is_empty() { <p class="empty">"You aren't at a table yet."</p> }
       <ul class="tables">
-        for code in @codes { <li><a href="/tables/{code}">{code}</a></li> }
+        for summary in @summaries { <li><TableCard summary={summary}/></li> }
       </ul>
     </section>
   </main>
