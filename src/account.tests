@@ -1,7 +1,8 @@
 // Scenes get their users from `joined`.
-import test_tabs { BrowserTab, open_tab }
-import server/scenarios { TestClient, anonymous, as_user }
+import test_tabs { BrowserTab, css, open_tab }
+import server/scenarios { TestClient, anonymous, as_user, wait }
 import ./main { play }
+import ./tables { table_of }
 
 with scenarios
 
@@ -56,5 +57,19 @@ test "signing in takes the right password, which its owner can change" with test
     tab.type("New password", "another-password")
     tab.click("Change password")
     expect tab.is_visible("Your password has been changed.")
+  })
+}
+
+test "a visitor who follows a table's link watches a rope, joins, and is offered a seat"
+    with test_tabs {
+  play(() => {
+    tab = open_tab("/tables/{table_of([joined("Ann")])}")
+    expect tab.has_text(css(".welcome"), "You've been invited to a table.")
+    wait(10s)
+    expect tab.is_visible("Nothing! The rope comes clean.") and tab.count(css(".gone")) == 6
+    join_by_form(tab, "Bo")
+    expect tab.is_visible("Play with Ann")
+    tab.click("How to play")
+    expect tab.has_text(css("dialog"), "A knot pays 1 to 1, and a clean rope pays 3 to 1.")
   })
 }

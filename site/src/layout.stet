@@ -4,6 +4,7 @@ import icons { Icon }
 import widgets/dialog
 import widgets/toasts
 import ../../src/account
+import ./how_to_play { RulesButton }
 import ./sign_in { SignInAgain }
 
 // Goes around every screen.
@@ -28,6 +29,7 @@ pub view Shell(children: view()) in Layout {
 
   <header>
     <a class="logo" href="/"><Icon name={icons.wand_sparkles}/>"Knot or Nothing"</a>
+    <RulesButton/>
     <a class="button ghost" href="/account" aria-label="Your account">
       <Avatar name={@name}/>
       <span class="wide-only">{@name}</span>
