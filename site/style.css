@@ -46,6 +46,7 @@ h2 { font: 700 1.25rem var(--font-heading) }
 .stage .eyebrow { color: var(--brass); font: 700 0.75rem var(--font-sans); letter-spacing: 0.14em; text-transform: uppercase }
 
 .sign-in { width: 100%; max-width: 24rem; margin-inline: auto }
+.sign-in button { width: 100% }
 .signed-out { visibility: hidden }
 .sign-in-again { width: 26rem; border: 0; background: none; box-shadow: none }
 .sign-in-again[open] { display: grid; gap: 1rem }

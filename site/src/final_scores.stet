@@ -10,7 +10,7 @@ import ./wording { chips_text, list_of }
 pub view FinalScores(code: Text, sight: Sight) {
   live standings = records.standings(sight.showdowns)
   live columns = [
-    data_table.column("place", "Place", sortable: false, width: 64, numeric: true),
+    data_table.column("place", "#", sortable: false, width: 48, numeric: true),
     data_table.column("name", "Player", sortable: false),
     data_table.column("chips", "Chips", numeric: true),
     data_table.column("right_bets", "Right bets", numeric: true),
@@ -18,7 +18,7 @@ pub view FinalScores(code: Text, sight: Sight) {
   ]
   live table = data_table.table(@standings, standing => standing.id, @columns)
 
-  <section class="card stack">
+  <section class="card stack scores">
     <h2 class="row centered winner"><Icon name={icons.trophy}/>{announcement(@standings)}</h2>
     <data_table.Table table={@table} label="Final scores" cards={false}/>
     <div class="row">

@@ -4,6 +4,7 @@ import ../../share/sight { Sight }
 import ../../src/playing
 import ./earlier_ropes { EarlierRopes }
 import ./final_scores { FinalScores }
+import ./lobby
 import ./payouts { Payouts }
 import ./presence { StepAwayButton }
 import ./rope_in_play { RopeInPlay }
@@ -19,7 +20,6 @@ pub view GameView(code: Text, sight: Sight) {
   live known = if @is_in_suspense { sight.before_last_payout() } else { sight }
 
   <Seats sight={@known}/>
-  if sight.phase == :over and not @is_in_suspense { <FinalScores code={code} sight={sight}/> }
   if @latest is some(shown) {
     <Undoing
       key={sight.showdowns.size}
@@ -35,14 +35,16 @@ pub view GameView(code: Text, sight: Sight) {
         <NextRope code={code} sight={sight}/>
       }
     </section>
+    if sight.phase == :over and not @is_in_suspense { <FinalScores code={code} sight={sight}/> }
   } else {
     <RopeInPlay key={sight.progress.deal} code={code} sight={sight}/>
   }
   <div class="row">
     <EarlierRopes showdowns={@known.showdowns} my_id={sight.my_id}/>
-    if sight.phase != :over and not sight.am_away() {
-      <div class="end"><StepAwayButton code={code}/></div>
-    }
+    <div class="row end">
+      <button class="ghost small" on.click={lobby.copy_link()}>"Invite to {code}"</button>
+      if sight.phase != :over and not sight.am_away() { <StepAwayButton code={code}/> }
+    </div>
   </div>
 }
 

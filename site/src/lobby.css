@@ -3,3 +3,4 @@
 h2 small { font: 400 0.9rem var(--font-sans) }
 li { align-items: center }
 .player { flex: 1 }
+.list li { gap: 0.75rem }

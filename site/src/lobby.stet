@@ -49,7 +49,7 @@ pub view Lobby(code: Text, sight: Sight) {
   </section>
 }
 
-action copy_link() {
+pub action copy_link() {
   skip if running
 
   if await Clipboard.write(window.location.href) {

@@ -62,6 +62,7 @@ figcaption span { color: var(--muted-foreground) }
 }
 /* A finger needs more room than the button takes. */
 .gap button::before { content: ""; position: absolute; inset: -2.5rem -0.6rem -1rem }
+.gap :global(svg) { margin: 0 }
 .gap button:hover { scale: 1.2 }
 .gap button[aria-pressed=true] { background: #fff; scale: 1.3 }
 

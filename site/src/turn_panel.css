@@ -22,6 +22,7 @@
 .playing-card[aria-pressed=true] { translate: 0 -0.5rem; box-shadow: 0 0 0 2px var(--brass), 0 0.5rem 1.2rem #000a }
 .face { display: block; width: 100%; aspect-ratio: 80 / 84 }
 form { display: flex; flex-flow: row wrap; align-items: start; justify-content: center; gap: 0.6rem; width: 100% }
+form:empty { display: none }
 .words { flex: 1 1 12rem }
 .words input { width: 100% }
 .pull { border: 1px solid var(--brass); color: var(--brass); background: none }

@@ -23,8 +23,8 @@ pub view TurnPanel(code: Text, sight: Sight, may_tie: Bool, edit picked: Int?, g
   <section class="card turn">
     <p class="prompt" role="status">{prompt(sight, may_tie, @card is not none, gap is not none)}</p>
     <Hand sight={sight} picked={edit @picked}/>
-    if may_tie {
-      <form key={sight.progress.loops} on.submit={tie(form)}>
+    <form key={sight.progress.loops} on.submit={tie(form)}>
+      if may_tie {
         <PatterPicker said={edit @said}/>
         <div class="words">
           <input
@@ -37,13 +37,17 @@ pub view TurnPanel(code: Text, sight: Sight, may_tie: Bool, edit picked: Int?, g
           />
         </div>
         <button class="primary" disabled={@card is none or gap is none}>"Tie the loop"</button>
-      </form>
-    }
-    if sight.is_my_turn() and sight.rope.size >= loops_to_pull {
-      <button class="pull" on.click={await Server.playing.pull(code, sight.progress)}>
-        "Pull the rope"
-      </button>
-    }
+      }
+      if sight.is_my_turn() and sight.rope.size >= loops_to_pull {
+        <button
+          type="button"
+          class="pull"
+          on.click={await Server.playing.pull(code, sight.progress)}
+        >
+          "Pull the rope"
+        </button>
+      }
+    </form>
   </section>
 }
 
