@@ -15,6 +15,13 @@ pub table odds(outcome: Outcome) -> Int {
 
 // The chips that a bet wins, or loses if this is negative.
 pub fn gain(bet: Bet?, outcome: Outcome) -> Int {
+  // A right bet always wins something, and a wrong one loses just its stake.
+  claim match bet {
+    none => result == 0
+    some(it) if it.outcome != outcome => result == -it.stake
+    some(it) => result == (if outcome == :clean { 3 * it.stake } else { it.stake })
+  }
+
   placed = bet else return 0
   if placed.outcome == outcome { placed.stake * odds(outcome) } else { -placed.stake }
 }

@@ -3,7 +3,7 @@
 @palette { color: #f3cd7a }
 
 /* The game is played in a theater, so the page is dark whatever the device prefers. */
-:root, .dark {
+:root:has(.dark), .dark {
   --brass: #f3cd7a;
   --hemp: #d9bd8f;
   --velvet: #2a0f2b;
@@ -18,6 +18,8 @@
   --border: #432c4a;
   --input: #8d7394;
   --primary: var(--brass);
+  --primary-text: #f3cd7a;
+  --selected: #54204f;
   --primary-foreground: var(--velvet);
   --font-heading: "Iowan Old Style", "Palatino Linotype", Palatino, Georgia, "Liberation Serif", serif;
   --font-size: 1rem;

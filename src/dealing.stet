@@ -2,7 +2,7 @@
 import calls
 import ../share/cards { Card, Color, Direction }
 import ../share/house_rules { hand_size, max_players, min_players }
-import ./game { Game }
+import ./game { Game, Player }
 import ./turns
 
 // There are just enough cards for a full table, so someone who sits down late still gets a hand.
@@ -30,17 +30,14 @@ pub fn start_rope(edit game: Game, deck: [Card]) {
   }
 
   game.deck = copy deck
-  for edit player in game.players {
-    player.hand = draw_hand(edit game.deck)
-    player.chips = max(player.chips, 1)  // so that everyone can bet
-  }
-
+  game.players = List.filled_by(game.players.size, seat => dealt_in(game.players[seat], deck, seat))
   game.deal_count += 1
   turns.give_turn(edit game, game.showdowns.size)
 }
 
-pub fn draw_hand(edit deck: List<Card>) -> List<Card> {
-  hand = deck[..hand_size].sorted_by(card => (Int(card.color), Int(card.direction)))
-  deck.remove_range(0, hand_size)
-  hand
+// Each seat has its own part of the deck. A player who is broke gets a chip, so that they can bet.
+pub fn dealt_in(player: Player, deck: [Card], seat: Int) -> Player {
+  dealt = deck[seat * hand_size..(seat + 1) * hand_size]
+  hand = dealt.sorted_by(card => (Int(card.color), Int(card.direction)))
+  Player { ..player, hand, chips: max(player.chips, 1) }
 }

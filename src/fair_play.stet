@@ -2,7 +2,6 @@
 // `now`, and who moved. `State.rules` holds every change to them. They're written apart from the
 // code that makes the moves, so that one slip can't be in both.
 import ../share/bets
-import ../share/house_rules { loops_to_pull }
 import ../share/rope
 import ../share/showdown { Showdown }
 import ./game { Game }
@@ -17,7 +16,7 @@ pub fn ties_in_turn(was: Game, now: Game, mover_id: Str) -> Bool {
   if now.rope == was.rope or (now.rope.is_empty() and is_shown(was, now)) { return true }
   was.is_turn_of(mover_id)
     and now.rope.size == was.rope.size + 1
-    and all_places(now.rope.size).any(at => is_tied_at(was, now, mover_id, at))
+    and any at in 0..now.rope.size { is_tied_at(was, now, mover_id, at) }
 }
 
 // Whether the rope is as it was, but for a card from the mover's hand at this place.
@@ -31,7 +30,7 @@ fn is_tied_at(was: Game, now: Game, mover_id: Str, at: Int) -> Bool {
 
 pub fn pulls_in_turn(was: Game, now: Game, mover_id: Str) -> Bool {
   is_pulled = now.phase is :betting(_) and was.phase is not :betting(_)
-  not is_pulled or (was.is_turn_of(mover_id) and was.rope.size >= loops_to_pull)
+  not is_pulled or (was.is_turn_of(mover_id) and was.rope.size >= 6)
 }
 
 pub fn keeps_bets(was: Game, now: Game, mover_id: Str) -> Bool {
@@ -42,12 +41,12 @@ pub fn keeps_bets(was: Game, now: Game, mover_id: Str) -> Bool {
     now.players.map(player => (player.id, player.bet))
   }
 
-  all_places(was.players.size).all(seat => {
+  every seat in 0..was.players.size {
     player = was.players[seat]
     placed.get(seat) is some((id, bet))
       and id == player.id
       and (bet == player.bet or (player.bet is none and id == mover_id))
-  })
+  }
 }
 
 pub fn shows_after_bets(was: Game, now: Game) -> Bool {
@@ -58,9 +57,9 @@ pub fn shows_after_bets(was: Game, now: Game) -> Bool {
     and now.showdowns[..now.showdowns.size - 1] == was.showdowns
     and shown.rope == was.rope
     and shown.payouts.size == now.players.size
-    and all_places(now.players.size).all(seat => {
+    and every seat in 0..now.players.size {
       shown.payouts[seat].bet is not none or now.players[seat].is_away
-    })
+    }
 }
 
 pub fn pays_fairly(was: Game, now: Game) -> Bool {
@@ -70,25 +69,23 @@ pub fn pays_fairly(was: Game, now: Game) -> Bool {
   }
 
   is_dealt = now.deal_count != was.deal_count
-  all_places(was.players.size).all(seat => {
+  every seat in 0..was.players.size {
     chips = was.players[seat].chips
     now.players.get(seat)?.chips == (if is_dealt and chips == 0 { 1 } else { chips })
-  })
+  }
 }
 
 fn pays_bets(was: Game, now: Game, shown: Showdown) -> Bool {
   shown.outcome == rope.outcome(was.rope.map(tied => tied.card))
-    and all_places(was.players.size).all(seat => {
+    and every seat in 0..was.players.size {
       shown.payouts.get(seat) is some(payout)
         and payout.gain == bets.gain(payout.bet, shown.outcome)
         and payout.chips - payout.gain == was.players[seat].chips
         and now.players.get(seat)?.chips == payout.chips
-    })
+    }
 }
 
 // Whether this change makes a rope public.
 fn is_shown(was: Game, now: Game) -> Bool {
   not now.showdowns.is_empty() and now.showdowns != was.showdowns
 }
-
-fn all_places(count: Size) -> List<Int> { List.filled_by(count, at => Int(at)) }

@@ -25,7 +25,7 @@ pub data Game {
   length: GameLength = 5,
   phase: Phase = :gathering,
   rope: List<Loop> = [],
-  deck: List<Card> = [],           // what's left after the deal
+  deck: List<Card> = [],           // as it was shuffled for this rope
   showdowns: List<Showdown> = [],  // the ropes of this game that have been paid out
   deal_count: Int = 0,
   moved_at: Moment,
@@ -52,7 +52,7 @@ pub fn Game.host(self) -> read Player? {
 
 pub fn Game.is_host(self, id: Str) -> Bool { @host()?.id == id }
 
-pub fn Game.is_turn_of(self, id: Str) -> Bool { @phase is :tying(turn_id) and turn_id == id }
+pub fn Game.is_turn_of(self, id: Str) -> Bool { @phase == :tying(id) }
 
 pub fn Game.is_rope_in_play(self) -> Bool { @phase is :tying(_) | :betting(_) }
 

@@ -47,7 +47,8 @@ pub fn apply(edit game: Game, player_id: Str, move: Move, now: Moment) {
     :play_again => seating.play_again(edit game)
   }
 
-  betting.settle_if_ready(edit game)
+  // These are the moves after which a pulled rope may have nobody left to wait for.
+  if move is :bet(_, _) | :set_away(_) | :go_on { betting.settle_if_ready(edit game) }
   game.moved_at = now
 }
 

@@ -11,7 +11,10 @@ pub fn has_room(game: Game) -> Bool { game.players.size < max_players }
 pub fn sit(edit game: Game, take player: Player) {
   if game.has_player(player.id) { fail calls.invalid("You already have a seat at this table.") }
   if not has_room(game) { fail calls.invalid("This table is full.") }
-  if game.is_rope_in_play() { player.hand = dealing.draw_hand(edit game.deck) }
+  if game.is_rope_in_play() {
+    player = dealing.dealt_in(player, game.deck, game.players.size)
+  }
+
   game.players.push(player)
   turns.pass_turn_if_away(edit game)
 }
@@ -39,7 +42,7 @@ pub fn end_early(edit game: Game) {
 // Takes the same players back to the lobby.
 pub fn play_again(edit game: Game) {
   if game.phase != :over { fail calls.invalid("This game isn't over yet.") }
-  for edit player in game.players { player.chips = starting_chips }
+  game.players = game.players.map(player => Player { ..player, chips: starting_chips })
   game.showdowns = []
   game.phase = :gathering
 }

@@ -46,3 +46,31 @@ fn seat(game: Game, player: Player) -> Seat {
 pub fn invitation(game: Game) -> Invitation {
   Invitation { names: game.players.map(player => player.name), has_room: seating.has_room(game) }
 }
+
+// ## Nothing secret gets through
+
+// A player is shown exactly the same for two games that differ only in other people's secrets.
+pub proof fn sight_keeps_secrets(one: Game, other: Game, viewer_id: Str) {
+  require one.has_player(viewer_id) and differ_only_in_secrets(one, other, viewer_id)
+  claim sight(one, viewer_id) == sight(other, viewer_id)
+}
+
+// The secrets are the deck, and each rival's hand, bet and directions. That a rival has bet is not.
+spec fn differ_only_in_secrets(one: Game, other: Game, viewer_id: Str) -> Bool {
+  Game { ..one, players: other.players, rope: other.rope, deck: other.deck } == other
+    and one.players.size == other.players.size
+    and one.rope.size == other.rope.size
+    and every at, player in one.players { is_same_to(viewer_id, player, other.players[at]) }
+    and every at, tied in one.rope { looks_same_to(viewer_id, tied, other.rope[at]) }
+}
+
+spec fn is_same_to(viewer_id: Str, a: Player, b: Player) -> Bool {
+  if a.id == viewer_id { return a == b }
+  (a.id, a.name, a.chips, a.is_away, a.is_assistant, a.bet is none)
+    == (b.id, b.name, b.chips, b.is_away, b.is_assistant, b.bet is none)
+}
+
+spec fn looks_same_to(viewer_id: Str, a: Loop, b: Loop) -> Bool {
+  if a.player_id == viewer_id { return a == b }
+  (a.number, a.card.color, a.player_id, a.patter) == (b.number, b.card.color, b.player_id, b.patter)
+}

@@ -63,32 +63,44 @@ pub State is saved_state.Stored {
     State { names, games: _, talk } = after
 
     only_own_name = names.all_changes(before.names, (member_id, _, _) => member_id == tx.user_id)
-    tx.guard_rule("nobody sets someone else's name", only_own_name)
+    kept_only_own_name = tx.keeps_rule("nobody sets someone else's name", only_own_name)
+    proved require kept_only_own_name
 
     only_own_words =
       talk.all_new_values(before.talk, remark => remark.author_id, id => id == tx.user_id)
-    tx.guard_rule("nobody speaks in someone else's name", only_own_words)
+    kept_only_own_words = tx.keeps_rule("nobody speaks in someone else's name", only_own_words)
+    proved require kept_only_own_words
 
     only_host_starts =
       each_move(before, after, (was, now) => fair_play.only_host_starts(was, now, tx.user_id))
-    tx.guard_rule("only the host starts a rope", only_host_starts)
+    kept_only_host_starts = tx.keeps_rule("only the host starts a rope", only_host_starts)
+    proved require kept_only_host_starts
 
     ties_in_turn =
       each_move(before, after, (was, now) => fair_play.ties_in_turn(was, now, tx.user_id))
-    tx.guard_rule("a loop is only tied in turn, from the hand, and is never moved", ties_in_turn)
+    kept_ties_in_turn =
+      tx.keeps_rule("a loop is only tied in turn, from the hand, and is never moved", ties_in_turn)
+    proved require kept_ties_in_turn
 
     pulls_in_turn =
       each_move(before, after, (was, now) => fair_play.pulls_in_turn(was, now, tx.user_id))
-    tx.guard_rule("a rope is only pulled in turn, with six loops on it", pulls_in_turn)
+    kept_pulls_in_turn =
+      tx.keeps_rule("a rope is only pulled in turn, with six loops on it", pulls_in_turn)
+    proved require kept_pulls_in_turn
 
     keeps_bets = each_move(before, after, (was, now) => fair_play.keeps_bets(was, now, tx.user_id))
-    tx.guard_rule("a bet is only placed by its player, and never changes", keeps_bets)
+    kept_keeps_bets =
+      tx.keeps_rule("a bet is only placed by its player, and never changes", keeps_bets)
+    proved require kept_keeps_bets
 
     shows_after_bets = each_move(before, after, (was, now) => fair_play.shows_after_bets(was, now))
-    tx.guard_rule("a rope is only shown when every bet is locked", shows_after_bets)
+    kept_shows_after_bets =
+      tx.keeps_rule("a rope is only shown when every bet is locked", shows_after_bets)
+    proved require kept_shows_after_bets
 
     pays_fairly = each_move(before, after, (was, now) => fair_play.pays_fairly(was, now))
-    tx.guard_rule("chips only move by what the bets pay", pays_fairly)
+    kept_pays_fairly = tx.keeps_rule("chips only move by what the bets pay", pays_fairly)
+    proved require kept_pays_fairly
   }
 }
 
