@@ -1,8 +1,13 @@
 import server/access_test { Customer }
-import server/scenarios { move_clock }
+import server/scenarios { TestClient, anonymous, move_clock }
+import server/two_worlds
+import ../share/bets { Bet }
+import ../share/cards { Card, cancels }
+import ../share/sight { Tying }
 import ./account { joined }
 import ./main { play }
 import ./playing { bet_as, game_of, pull_a_knot }
+import ./tables { sight_of }
 
 // This fails if a user can see or change what's another's. It finds each export by itself.
 test "each route keeps users apart" with scenarios {
@@ -30,4 +35,49 @@ fn set_up_users(name: Str) -> Customer {
   friend.send(Server.playing.go_on(code))
   user.send(Server.playing.set_away(code, false))
   Customer { people, refused: [(signed_out, "/_calls/account/my_name")] }
+}
+
+// The tests below play a scene twice, changing only a secret, and fail if any route then sends a
+// rival or a stranger anything different. Cy never bets, so the rope stays hidden throughout.
+
+test "nobody else can tell which way a loop faces, even after the pull" with scenarios {
+  set_time_limit(5m)
+  two_worlds.run(play, worlds => {
+    people = [joined("Ann"), joined("Bo"), joined("Cy")]
+    var code = game_of(people)
+    while card_held_both_ways(people[0], code) is none { code = game_of(people) }
+    card = card_held_both_ways(people[0], code) else panic("they were dealt one")
+    turned = Card { ..card, direction: card.direction.opposite() }
+    seen = sight_of(people[0], code).progress
+    _ = worlds.secretly_either(
+      owner: people[0],
+      outsiders: [copy people[1], joined("Stranger"), anonymous()],
+      () => people[0].post_call(Server.playing.tie(code, seen, Tying { card, gap: 0 })),
+      () => people[0].post_call(Server.playing.tie(code, seen, Tying { card: turned, gap: 0 })),
+    )
+
+    people[0].send(Server.playing.set_away(code, true))
+    pull_a_knot(people[1..], code)
+  })
+}
+
+fn card_held_both_ways(player: TestClient, code: Str) -> Card? {
+  hand = sight_of(player, code).hand
+  hand.first_where(card => hand.any(other => cancels(card, other)))
+}
+
+test "nobody else can tell what a locked bet is" with scenarios {
+  set_time_limit(5m)
+  two_worlds.run(play, worlds => {
+    people = [joined("Ann"), joined("Bo"), joined("Cy")]
+    code = game_of(people)
+    pull_a_knot(people, code)
+    seen = sight_of(people[0], code).progress
+    _ = worlds.secretly_either(
+      owner: people[0],
+      outsiders: [copy people[1], joined("Stranger"), anonymous()],
+      () => people[0].post_call(Server.playing.bet(code, seen, Bet { outcome: :knot, stake: 1 })),
+      () => people[0].post_call(Server.playing.bet(code, seen, Bet { outcome: :clean, stake: 5 })),
+    )
+  })
 }

@@ -1,10 +1,12 @@
 // These tests break each rule in `State.rules` on purpose. The mutations never do, so nothing else
 // would notice if a rule were weakened or removed.
+import random { Rng }
 import ../share/bets { Bet }
 import ../share/cards { read_cards }
 import ../share/showdown { Loop, Patter }
 import ../share/sight { Phase, Tying }
 import ./betting
+import ./dealing
 import ./turns
 
 // Ann hosts Bo. They each hold a red left loop, and Bo has tied these cards.
@@ -121,4 +123,59 @@ test "chips only move by what the bets pay" {
   })
 
   expect underpaid.contains(rule) and miscalled.contains(rule)
+}
+
+// ## Random play
+// The rules would all hold for a table that was stuck, so this looks for one.
+
+const people: List<Text> = ["ann", "bo", "cy", "di"]
+
+test "whatever people try, the table waits for someone who can move, and no card is lost" (
+  seed: Int,
+) {
+  var rng = random.new(seed), db = State {}, now = Moment.epoch()
+  db.games.insert("CODE", Game("ann", "ann", now))
+  for _ in 0..250 {
+    game = db.games.get("CODE") else return
+    check_playable(game)
+    now += 25s
+    id = people[rng.below(people.size)]
+    db.make_move(
+      saved_state.fake_tx(id, now, 0),
+      "CODE",
+      random_move(game, id, edit rng),
+    ) catch _ {}
+  }
+}
+
+fn random_move(game: Game, id: Str, edit rng: Rng) -> Move {
+  held = if game.has_player(id) { rng.choice(game.player(id).hand) } else { none }
+  match rng.below(40) {
+    0 => rng.choice<Move>([:leave, :remove("di"), :end_early]) else panic("there are three")
+    1 => :set_away(true)
+    2 => :go_on
+    3..=6 => :set_away(false)
+    7..=9 => :sit(id)
+    10..=11 => :play_again
+    12..=16 => :start_rope(dealing.shuffled_deck())
+    17..=19 => :pull(game.progress())
+    else => if held is some(card) and game.phase is :tying(_) {
+      :tie(game.progress(), Tying { card, gap: rng.below(game.rope.size + 1) })
+    } else {
+      :bet(game.progress(), Bet { outcome: :clean, stake: 1 + rng.below(5) })
+    }
+  }
+}
+
+fn check_playable(game: Game) {
+  present = game.players.filter(player => not player.is_away)
+  if game.phase is not :gathering | :over and not present.is_empty() {
+    expect present.any(player => game.awaits(player))
+  }
+
+  if not game.is_rope_in_play() { return }
+  for player in game.players {
+    expect player.chips >= 1
+    expect player.hand.size + game.rope.count(tied => tied.player_id == player.id) == 6
+  }
 }
