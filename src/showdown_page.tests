@@ -104,3 +104,23 @@ test "someone who arrives after a knot sees the result, and can step through it"
     expect bo.count(css(".stuck")) == stuck
   })
 }
+
+test "a tab that slept through the lobby still acts out the next game's first rope" {
+  play(() => {
+    people = [joined("Ann"), joined("Bo")]
+    code = game_of(people)
+    pull_a_knot(people, code)
+    for person in people { bet_as(person, code, :knot, 2) }
+    bo = people[1].open_tab("/tables/{code}")
+    bo.hide()
+    wait(1m)
+    people[0].send(Server.playing.end_early(code))
+    people[0].send(Server.playing.play_again(code))
+    people[0].send(Server.playing.start_rope(code))
+    bo.show()
+    pull_a_knot(people, code)
+    wait(2s)
+    for person in people { bet_as(person, code, :knot, 1) }
+    expect becomes_true(1s, () => headline(bo) == "Every bet is locked. Behold!")
+  })
+}

@@ -14,20 +14,20 @@ import ./undoing { Undoing }
 // The server pays at once, but the page holds the result back until this person has watched the
 // rope come undone. A rope that was pulled before they arrived isn't acted out.
 pub view GameView(code: Text, sight: Sight) {
-  var watched_count: Int = sight.showdowns.size
   live latest = if sight.phase is :between_ropes | :over { sight.showdowns.last() } else { none }
-  live is_in_suspense = @latest is not none and @watched_count < sight.showdowns.size
+  var watched_deal: Int? = if @latest is none { none } else { sight.progress.deal }
+  live is_in_suspense = @latest is not none and @watched_deal != sight.progress.deal
   live known = if @is_in_suspense { sight.before_last_payout() } else { sight }
 
   <Seats sight={@known}/>
   if @latest is some(shown) {
     <Undoing
-      key={sight.showdowns.size}
+      key={sight.progress.deal}
       title="Rope {sight.showdowns.size} of {sight.length}"
       shown={shown}
       my_id={sight.my_id}
       starts_at_end={not @is_in_suspense}
-      on.verdict={@watched_count = sight.showdowns.size}
+      on.verdict={@watched_deal = sight.progress.deal}
     />
     <section class="card stack">
       <Payouts shown={shown} my_id={sight.my_id} is_paid={not @is_in_suspense}/>
