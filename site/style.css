@@ -58,3 +58,7 @@ h2 { font: 700 1.25rem var(--font-heading) }
 @media (max-width: 40rem) {
   .stage { padding: 1rem 0.75rem }
 }
+
+@media (prefers-reduced-motion: reduce) {
+  .stage *, .stage::after { animation: none !important; transition: none !important }
+}
