@@ -1,7 +1,17 @@
 import ../share/cards { read_cards }
+import ./seating
 
 test "a deck has six of each card, in an order of its own" {
   deck = shuffled_deck()
   expect deck.size == 36 and deck != shuffled_deck()
   for kind in read_cards("rL rR gL gR bL bR") { expect deck.count(card => card == kind) == 6 }
+}
+
+test "no card is dealt twice, even to those who sit down late" {
+  var game = Game("ann", "Ann", Moment.epoch())
+  seating.sit(edit game, Player { id: "bo", name: "Bo" })
+  start_rope(edit game, shuffled_deck())
+  for id in ["cy", "di", "ed", "flo"] { seating.sit(edit game, Player { id, name: id }) }
+  held = game.players.flat_map(player => player.hand)
+  for kind in read_cards("rL rR gL gR bL bR") { expect held.count(card => card == kind) == 6 }
 }

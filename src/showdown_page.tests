@@ -56,6 +56,22 @@ test "a bet's terms are shown before it's locked, and rivals only see that it is
   })
 }
 
+test "a player isn't offered a stake that they can't afford" {
+  play(() => {
+    people = [joined("Ann"), joined("Bo")]
+    code = game_of(people)
+    for _ in 0..2 {
+      pull_a_knot(people, code)
+      for person in people { bet_as(person, code, :clean, 4) }
+      people[0].send(Server.playing.start_rope(code))
+    }
+
+    pull_a_knot(people, code)
+    ann = people[0].open_tab("/tables/{code}")
+    expect ann.is_enabled("Stake 2 chips") and ann.is_disabled("Stake 3 chips")
+  })
+}
+
 test "a clean rope is undone from the inside out, and the chips move only at the end" {
   play(() => {
     people = [joined("Ann"), joined("Bo")]
@@ -66,6 +82,7 @@ test "a clean rope is undone from the inside out, and the chips move only at the
     expect becomes_true(1s, () => headline(ann) == "Every bet is locked. Behold!")
     expect ann.texts(css(".bet")) == ["4 on a clean rope", "3 on a knot"]
     expect ann.count(css(".loop .arrow")) == 6 and ann.texts(css(".bluff")) == ["Bluff!"]
+    expect ann.texts(css(".loop figcaption span")) == ["You", "You", "You", "Bo", "Bo", "Bo"]
 
     wait(3.5s)
     for undone, color in ["blue", "gold", "red"] {

@@ -74,3 +74,15 @@ test "Pull is offered on a player's turn once six loops are down" {
     expect becomes_true(1s, () => bo.is_visible("Ann pulled. Knot or nothing?"))
   })
 }
+
+test "a full rope offers nowhere to tie, even to a player who has cards left" {
+  play(() => {
+    people = [joined("Ann"), joined("Bo"), joined("Cy")]
+    code = game_of(people)
+    tie_loops(people, code, 12)
+    ann = people[0].open_tab("/tables/{code}")
+    expect ann.is_visible("You can't tie any more. It's time to pull.")
+      and ann.is_visible("Pull the rope")
+    expect ann.count(css(".gap")) == 0 and ann.count(css(".hand button")) == 2
+  })
+}
