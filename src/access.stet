@@ -91,37 +91,6 @@ pub fn State.make_move(edit self, tx: saved_state.Tx, code: Str, move: Move) {
   if game.host() is none { @clear_table(code) } else { @games.put(code, game) }
 }
 
-// Makes the move that an assistant owes, under the same checks and rules as anyone's.
-fn move_for_assistant(edit db: State, edit tx: saved_state.Tx, operator: Operator, code: Str) {
-  game = db.game(code)
-  assistant = assistants.next_to_move(game) else panic("a table is only due if it awaits one")
-  tx.act_for(operator, assistant.id)
-  move = assistants.choose_move(seeing.sight(game, assistant.id), tx.new_id())
-  db.make_move(tx, code, move)
-}
-
-// Plays for the assistants at every table, until the server stops.
-pub fn run_assistants(operator: Operator) {
-  jobs.when_due(
-    database,
-    db => db.games.times(it => it.assistant_moves),
-    (db, tx, code) => {
-      move_for_assistant(edit db, edit tx, operator, code) catch e {
-        fail error.other("an assistant's move was refused: {e}")
-      }
-    },
-  )
-}
-
-// Clears away each table that has been abandoned, until the server stops.
-pub fn run_clearing() {
-  jobs.when_due(
-    database,
-    db => db.games.times(it => it.abandoned),
-    (db, _, code) => db.clear_table(code),
-  )
-}
-
 pub fn State.say(edit self, tx: saved_state.Tx, code: Str, message: Message) {
   game = @game(code)
   check_seated(game, tx.user_id)

@@ -8,11 +8,7 @@ import ./tables
 import ./talk
 
 // To keep one user from filling the server, add `calls_per_tenant` (`stet doc OVERLOAD`).
-pub fn config() -> http.Config {
-  http.Config {
-    logged_params: ["id"],  // The log shows each mutation's id, so it mustn't be a secret.
-  }
-}
+pub fn config() -> http.Config { http.Config {} }
 
 // A file's add_routes serves its queries and mutations.
 pub fn add(edit router: backend.Router) {

@@ -1,6 +1,7 @@
 // What the server saves, and the rules that it follows. Rows are held in memory, and each change is
 // synced to a log on disk before the reply is sent.
 part access
+part upkeep
 
 import calls
 import error
@@ -37,7 +38,7 @@ pub GameIndexes is store.Indexes<Text, Game> {
   }
 }
 
-// A game holds everyone's secrets, so games and their talk are private. Only access.stet can reach
+// A game holds everyone's secrets, so games and their talk are private. Only this module can reach
 // them.
 pub type State {
   pub names: store.Table<Text, Text> = store.Table(),  // by user id
