@@ -37,6 +37,8 @@ test "the host starts a rope, and a loop shows its direction only to whoever tie
       and bo.count(css(".loop .arrow")) == 0
     expect bo.texts(css(".bubble")) == ["“right”"]
       and bo.texts(css(".latest q")) == ["Would I lie?"]
+    bo.hover(css(".loop"))
+    expect becomes_true(1s, () => bo.texts(css("[role=tooltip]")) == ["“Would I lie?”"])
   })
 }
 

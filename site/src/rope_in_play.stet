@@ -64,7 +64,7 @@ view TiedLoop(sight: Sight, tied: SeenLoop) {
     color={tied.color}
     direction={tied.direction}
     owner={sight.name_or_you(tied.player_id)}
-    title={if not tied.patter.words.is_blank() { "“{tied.patter.words}”" }}
+    data-tip={if not tied.patter.words.is_blank() { "“{tied.patter.words}”" }}
   >
     <Said direction={tied.patter.direction}/>
   </LoopOnRope>

@@ -15,7 +15,7 @@ pub view Seats(sight: Sight) {
           </b>
           <small class="doing">{activity(sight, seat)}</small>
         </div>
-        <span class="chips" title="Chips"><Icon name={icons.coins}/>"{seat.chips}"</span>
+        <span class="chips" data-tip="Chips"><Icon name={icons.coins}/>"{seat.chips}"</span>
       </li>
     }
   </ul>
