@@ -2,7 +2,7 @@
 
 ## Open questions about the spec
 - **What does it mean that the host "starts" a rope?** Here the host deals the cards, and the rope
-  begins empty. The first turn moves round the table, so that hosting is no advantage.
+  begins empty. The first turn moves round the table, so the host doesn't always lead.
 - **What if someone never bets?** The spec waits for every bet, which would let one lost phone end
   the evening. Here the others may go on without that player after a minute. They then sit the rope
   out: they stake nothing, and can't bet once the loops have been shown.
@@ -46,11 +46,12 @@ The game:
 - A friend can sit down in the middle of a game, and is dealt in at once, with 10 chips.
 - A seat can only be given up before a game or after it. In between, a player can step away, and
   come back when they like. Their turns are skipped and they needn't bet, but a locked bet stands.
-- After a minute with no move, anyone who is present and isn't holding things up may mark those who
-  are as away.
+- After a minute with no move, any other player who is present may go on without the people that the
+  table is waiting for, which marks them as away.
 - The host is whoever has been at the table longest and isn't away. They can end a game early, but
   only between ropes.
 - Players can talk at any time. A table keeps its last 150 remarks, which anyone who sits down can read.
-- The host can fill free seats with assistants, whom the server plays. They see only what a person in
-  their seat would, follow the same rules, and never host. A table goes when its last person leaves.
+- Before a game, the host can remove players, and fill free seats with assistants, whom the server
+  plays. They see only what a person in their seat would, follow the same rules, and never host. A
+  table goes when its last person leaves.
 - A table is cleared away 30 days after its last move. Someone who is at 30 tables can't open another.
