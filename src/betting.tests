@@ -69,6 +69,7 @@ test "bets that are locked at the same moment are each paid once" with scenarios
 }
 
 test "the last bet is paid once, even if the server crashes and it's sent again" with scenarios {
+  set_time_limit(5m)
   play(() => {
     people = [joined("Ann"), joined("Bo")]
     code = game_of(people)

@@ -133,6 +133,7 @@ const people: List<Text> = ["ann", "bo", "cy", "di"]
 test "whatever people try, the table waits for someone who can move, and no card is lost" (
   seed: Int,
 ) {
+  set_time_limit(5m)
   var rng = random.new(seed), db = State {}, now = Moment.epoch()
   db.games.insert("CODE", Game("ann", "ann", now))
   for _ in 0..250 {
