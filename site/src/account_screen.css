@@ -1,0 +1,1 @@
+main { max-width: 34rem }
