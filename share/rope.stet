@@ -36,14 +36,42 @@ pub fn outcome(rope: [Card]) -> Outcome {
 // Two loops that cancel, by where they were on the rope when it was pulled.
 pub data Step { first: Int, second: Int }
 
-// The pairs that `outcome` undoes, in order.
+// The pairs that the page undoes, in order.
 pub fn steps(rope: [Card]) -> List<Step> {
+  // Each step undoes two loops that can cancel by then, and the steps go on until no two can.
+  claim every at, step in result { can_cancel(rope, result[..at], step.first, step.second) }
+  claim every first in 0..rope.size {
+    every second in 0..rope.size { not can_cancel(rope, result, first, second) }
+  }
+
+  // So nobody watches a rope vanish and is then paid for a knot, or the other way round.
+  claim (2 * result.size == rope.size) == can_vanish(rope)
+
   var rest: List<Card> = copy rope, places = List.filled_by(rope.size, at => Int(at))
   var found = List<Step>()
   while next_pair(rest) is some(at) {
+    invariant can_vanish(rest) == can_vanish(rope) and rest.size + 2 * found.size == rope.size
+    invariant places.size == rest.size
+    invariant every i, place in places { 0 <= place < rope.size and rest[i] == rope[place] }
+    invariant every i in 0..places.size {
+      every j in 0..i { places[j] < places[i] }
+    }
+
+    invariant every place in 0..rope.size { places.has(place) != is_undone(found, place) }
+    invariant every i, step in found { can_cancel(rope, found[..i], step.first, step.second) }
+
+    proof order_makes_no_difference(rest, at)
     found.push(Step { first: places[at], second: places[at + 1] })
     rest.remove_range(at, at + 2)
     places.remove_range(at, at + 2)
+  }
+
+  // Two loops with nothing left between them are next to each other in `rest`.
+  prove every i in 0..places.size {
+    every j in 0..places.size { not can_cancel(rope, found, places[i], places[j]) }
+  } by {
+    if j > i + 1 { prove not is_undone(found, places[i + 1]) }
+    prove not is_pair_at(rest, i)
   }
 
   found
@@ -69,6 +97,21 @@ pub spec fn can_vanish(rope: [Card]) -> Bool {
 
   rope.is_empty()
     or any at in 0..rope.size { is_pair_at(rope, at) and can_vanish(without_pair(rope, at)) }
+}
+
+spec fn is_undone(done: [Step], place: Int) -> Bool {
+  any step in done { step.first == place or step.second == place }
+}
+
+// Whether the loops at these two places are still there after the steps that are `done`, with
+// nothing left between them, and share a color and face opposite ways.
+spec fn can_cancel(rope: [Card], done: [Step], first: Int, second: Int) -> Bool {
+  0 <= first < second < rope.size
+    and not is_undone(done, first)
+    and not is_undone(done, second)
+    and every between in first + 1..second { is_undone(done, between) }
+    and rope[first].color == rope[second].color
+    and rope[first].direction != rope[second].direction
 }
 
 // Undoing one pair never spoils a rope that could have vanished by starting with another.
