@@ -54,6 +54,8 @@ fn check_seated(game: Game, id: Str) {
 }
 
 fn check_may(game: Game, id: Str, move: Move) {
+  claim if soundness.is_sound(game) { succeeds == entitlement.is_entitled(game, id, move) }
+
   mover = who_may(move)
   if mover == :anyone { return }
   check_seated(game, id)

@@ -4,6 +4,7 @@ import ../share/cards { Card }
 import ../share/house_rules { GameLength, starting_chips }
 import ../share/showdown { Loop, Showdown }
 import ../share/sight { Phase, Progress }
+import ./entitlement { is_hosting }
 
 pub type Chips = Int where it >= 0
 
@@ -46,6 +47,15 @@ pub fn Game.player(self, id: Str) -> read Player { @players[@seat_of(id)] }
 
 // The host is the person who has been at the table longest. While they're away, the next stands in.
 pub fn Game.host(self) -> read Player? {
+  claim match result {
+    none => every player in @players { player.is_assistant }
+    some(host) => @players.has(host)
+      and not host.is_assistant
+      and if any player in @players { not player.is_assistant and not player.is_away } {
+        is_hosting(self, host.id)
+      }
+  }
+
   @players.first_where(player => not player.is_assistant and not player.is_away)
     else @players.first_where(player => not player.is_assistant)
 }

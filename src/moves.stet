@@ -9,8 +9,10 @@ import ./absence
 import ./assistants
 import ./betting
 import ./dealing
+import ./entitlement { is_entitled }
 import ./game { Game, Player }
 import ./seating
+import ./soundness { is_sound }
 import ./turns
 
 pub type Move =
@@ -30,6 +32,10 @@ pub type Move =
 
 // Makes a move for a player, or fails with the reason that it can't be made now.
 pub fn apply(edit game: Game, player_id: Str, move: Move, now: Moment) {
+  spec was = old game
+  spec is_made_by_right = is_sound(was) and is_entitled(was, player_id, move)
+  claim if succeeds and is_made_by_right { is_sound(game) }
+
   check_up_to_date(game, move)
   match move {
     :sit(name) => seating.sit(edit game, Player { id: player_id, name })

@@ -14,10 +14,12 @@ import ../share/remarks { Deed, Remark }
 import ../share/sight { Sight, Visit }
 import ../share/words { Message }
 import ./assistants
+import ./entitlement
 import ./fair_play
 import ./game { Game, Player }
 import ./moves { Move }
 import ./seeing
+import ./soundness
 
 // A table is cleared away once nobody has moved there for 30 days.
 const idle_limit = 720h
@@ -102,8 +104,29 @@ pub State is saved_state.Stored {
     pays_fairly = each_move(before, after, (was, now) => fair_play.pays_fairly(was, now))
     kept_pays_fairly = tx.keeps_rule("chips only move by what the bets pay", pays_fairly)
     proved require kept_pays_fairly
+
+    // No change gets as far as the guard in `invariants`.
+    if not tx.skips_proof {
+      proved require if before.is_valid() { after.is_valid() }
+    }
+  }
+
+  // A release doesn't start on rows that break this.
+  fn invariants(before: State, after: State, edit checks: saved_state.Checks) {
+    are_sound =
+      after.games.all_new_values(before.games, game => game, game => soundness.is_sound(game))
+    checks.guard_rule("every game is sound", are_sound)
+    proved require if before.is_valid() and checks.have_passed() { after.is_valid() }
   }
 }
+
+spec fn State.is_valid(self) -> Bool {
+  every code: Text {
+    if @games.row(code) is some(game) { soundness.is_sound(game) }
+  }
+}
+
+pub proof fn new_state_is_valid() { claim State {}.is_valid() }
 
 // Tests each game that a change has edited, leaving out one that's just been opened or cleared
 // away.

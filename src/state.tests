@@ -1,50 +1,20 @@
-// These tests break each rule in `State.rules` on purpose. The mutations never do, so nothing else
-// would notice if a rule were weakened or removed.
+// These tests and fair_play.tests break each rule in `State.rules` on purpose. The mutations never
+// do, so nothing else would notice if a rule were weakened or removed.
 import random { Rng }
 import ../share/bets { Bet }
-import ../share/cards { read_cards }
-import ../share/showdown { Loop, Patter }
-import ../share/sight { Phase, Tying }
-import ./betting
+import ../share/sight { Tying }
 import ./dealing
-import ./turns
 
-// Ann hosts Bo. They each hold a red left loop, and Bo has tied these cards.
-fn sample(phase: Phase, tied: Str = "") -> Game {
-  hand = read_cards("rL")
-  Game {
-    players: [Player { id: "ann", name: "Ann", hand }, Player { id: "bo", name: "Bo", hand }],
-    phase,
-    rope: read_cards(tied)
-      .map(card => Loop { number: 1, card, player_id: "bo", patter: Patter {} }),
-    moved_at: Moment.epoch(),
-  }
-}
-
-// Returns the name of the rule that this edit breaks, or "" if it's allowed.
-fn broken_by(user_id: Str, game: Game, make_edit: fn(edit Game)) -> Text {
-  var before = State {}, edited = copy game
-  before.games.insert("CODE", game)
-  make_edit(edit edited)
-  var after = copy before, tx = saved_state.fake_tx(user_id, Moment.epoch(), 0)
-  after.games.put("CODE", edited)
-  saved_state.run_rules(before, after, edit tx)
+// Returns the name of the first rule that's broken if a table goes from `was` to `now`, or "" if
+// that's allowed. The change is made this long after the last move.
+pub fn rule_against(user_id: Str, was: Game?, now: Game?, after: Duration = 0s) -> Text {
+  var earlier = State {}
+  if was is some(game) { earlier.games.insert("CODE", game) }
+  var later = copy earlier
+  if now is some(game) { later.games.put("CODE", game) } else { later.games.remove("CODE") }
+  var tx = saved_state.fake_tx(user_id, (was?.moved_at else Moment.epoch()) + after, 0)
+  saved_state.run_rules(earlier, later, edit tx)
   if tx.broken_rule is some(broken) { "{broken.text()}" } else { "" }
-}
-
-const six_loops = "rL gR bL bR gL rR"
-const on_knot = Bet { outcome: :knot, stake: 2 }
-
-// Ann has bet on a knot, and Bo has yet to bet.
-fn pulled() -> Game {
-  var game = sample(:betting("ann"), six_loops)
-  game.players[0].bet = on_knot
-  game
-}
-
-fn finish_betting(edit game: Game) {
-  game.players[1].bet = Bet { outcome: :clean, stake: 1 }
-  betting.settle_if_ready(edit game)
 }
 
 test "nobody sets someone else's name" {
@@ -59,70 +29,6 @@ test "nobody speaks in someone else's name" {
   after.talk.put(("CODE", 1), Remark { number: 1, author_id: "ann", name: "Ann", deed: :pulled })
   saved_state.run_rules(State {}, after, edit tx)
   expect tx.broken_rule is not none
-}
-
-test "only the host starts a rope, and not over one that's in play" {
-  rule = "only the host starts"
-  expect broken_by("ann", sample(:gathering), game => game.phase = :tying("bo")) == ""
-  expect broken_by("bo", sample(:gathering), game => game.phase = :tying("bo")).contains(rule)
-  expect broken_by("ann", sample(:tying("bo")), game => game.deal_count += 1).contains(rule)
-}
-
-test "a loop is only tied in turn, from the hand, and is never moved" {
-  (rule, anns_turn) = ("a loop is only tied", sample(:tying("ann"), "gL bR"))
-  tying = Tying { card: read_cards("rL")[0], gap: 1 }
-  expect broken_by("ann", anns_turn, game => turns.tie(edit game, "ann", tying) catch _ {}) == ""
-  expect broken_by("bo", anns_turn, game => turns.tie(edit game, "bo", tying) catch _ {})
-    .contains(rule)
-
-  not_held = Loop { number: 3, card: read_cards("rR")[0], player_id: "ann", patter: Patter {} }
-  expect broken_by("ann", anns_turn, game => game.rope.push(not_held)).contains(rule)
-  expect broken_by("ann", anns_turn, game => game.rope.reverse()).contains(rule)
-  expect broken_by("ann", anns_turn, game => game.rope[0].card.direction = :right).contains(rule)
-  expect broken_by("ann", anns_turn, game => game.rope.clear()).contains(rule)
-}
-
-test "a rope is only pulled in turn, with six loops on it" {
-  rule = "a rope is only pulled"
-  (six, five) = (sample(:tying("ann"), six_loops), sample(:tying("ann"), "rL rL rL rL rL"))
-  expect broken_by("ann", six, game => game.phase = :betting("ann")) == ""
-  expect broken_by("bo", six, game => game.phase = :betting("bo")).contains(rule)
-  expect broken_by("ann", five, game => game.phase = :betting("ann")).contains(rule)
-}
-
-test "a bet is only placed by its player, and never changes" {
-  rule = "a bet is only placed"
-  expect broken_by("bo", pulled(), game => finish_betting(edit game)) == ""
-  expect broken_by("ann", pulled(), game => finish_betting(edit game)).contains(rule)
-  changed: Bet? = each(none, some(Bet { outcome: :clean, stake: 2 }))
-  expect broken_by("ann", pulled(), game => game.players[0].bet = changed).contains(rule)
-}
-
-test "a rope is only shown when every bet is locked" {
-  shown_early = broken_by("ann", pulled(), game => {
-    game.players[1].is_away = true
-    betting.settle_if_ready(edit game)
-    game.players[1].is_away = false
-  })
-
-  expect shown_early.contains("a rope is only shown")
-}
-
-test "chips only move by what the bets pay" {
-  rule = "chips only move"
-  expect broken_by("ann", pulled(), game => game.players[0].chips += 1).contains(rule)
-
-  underpaid = broken_by("bo", pulled(), game => {
-    finish_betting(edit game)
-    game.players[1].chips -= 1
-  })
-
-  miscalled = broken_by("bo", pulled(), game => {
-    finish_betting(edit game)
-    game.showdowns[0].outcome = :knot
-  })
-
-  expect underpaid.contains(rule) and miscalled.contains(rule)
 }
 
 // ## Random play

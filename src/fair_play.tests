@@ -1,0 +1,99 @@
+// Each test breaks one rule on purpose, and checks that the store refuses the change by that rule.
+import ../share/bets { Bet }
+import ../share/cards { read_cards }
+import ../share/showdown { Loop, Patter }
+import ../share/sight { Tying }
+import ./betting
+import ./moves { Move, in_lobby, moved, plain_deck, with_bets, with_loops }
+import ./state { rule_against }
+
+// Returns the name of the rule that this edit breaks, or "" if it's allowed.
+fn broken_by(user_id: Str, game: Game, make_edit: fn(edit Game)) -> Text {
+  var edited = copy game
+  make_edit(edit edited)
+  rule_against(user_id, game, edited)
+}
+
+// The same for a move that nobody has checked is theirs to make.
+fn broken_by_move(user_id: Str, game: Game, move: Move) -> Text {
+  rule_against(user_id, game, moved(game, user_id, move))
+}
+
+fn first_card_at(game: Game, seat: Int, gap: Int) -> Move {
+  :tie(game.progress(), Tying { card: game.players[seat].hand[0], gap })
+}
+
+// Only Cy has yet to bet.
+fn pulled() -> Game { with_bets(["ann", "bo"]) }
+
+fn finish_betting(edit game: Game) {
+  game.players[2].bet = Bet { outcome: :clean, stake: 1 }
+  betting.settle_if_ready(edit game)
+}
+
+test "only the host starts a rope, and not over one that's in play" {
+  rule = "only the host starts"
+  expect broken_by_move("ann", in_lobby(), :start_rope(plain_deck())) == ""
+  expect broken_by_move("bo", in_lobby(), :start_rope(plain_deck())).contains(rule)
+  expect broken_by("bo", in_lobby(), game => game.phase = :tying("bo")).contains(rule)
+  expect broken_by("ann", with_loops(1), game => game.deal_count += 1).contains(rule)
+}
+
+test "a loop is only tied in turn, from the hand, and is never moved" {
+  (rule, anns_turn) = ("a loop is only tied", with_loops(3))
+  expect broken_by_move("ann", anns_turn, first_card_at(anns_turn, 0, 1)) == ""
+  expect broken_by_move("bo", anns_turn, first_card_at(anns_turn, 1, 1)).contains(rule)
+
+  not_held = Loop { number: 4, card: read_cards("rL")[0], player_id: "ann", patter: Patter {} }
+  expect broken_by("ann", anns_turn, game => game.rope.push(not_held)).contains(rule)
+  expect broken_by("ann", anns_turn, game => game.rope.reverse()).contains(rule)
+  expect broken_by("ann", anns_turn, game => game.rope[0].card.direction = :right).contains(rule)
+  expect broken_by("ann", anns_turn, game => game.rope.clear()).contains(rule)
+}
+
+test "a rope is only pulled in turn, with six loops on it" {
+  rule = "a rope is only pulled"
+  expect broken_by("ann", with_loops(6), game => game.phase = :betting("ann")) == ""
+  expect broken_by("bo", with_loops(6), game => game.phase = :betting("bo")).contains(rule)
+  expect broken_by("cy", with_loops(5), game => game.phase = :betting("cy")).contains(rule)
+}
+
+test "a bet is only placed by its player, and never changes" {
+  rule = "a bet is only placed"
+  expect broken_by("cy", pulled(), game => finish_betting(edit game)) == ""
+  expect broken_by("ann", pulled(), game => finish_betting(edit game)).contains(rule)
+  changed: Bet? = each(none, some(Bet { outcome: :clean, stake: 2 }))
+  expect broken_by("ann", pulled(), game => game.players[0].bet = changed).contains(rule)
+}
+
+test "a rope is only shown when every bet is locked" {
+  shown_early = broken_by("ann", pulled(), game => {
+    game.players[2].is_away = true
+    betting.settle_if_ready(edit game)
+    game.players[2].is_away = false
+  })
+
+  expect shown_early.contains("a rope is only shown")
+}
+
+test "chips only move by what the bets pay" {
+  rule = "chips only move"
+  expect broken_by("ann", pulled(), game => game.players[0].chips += 1).contains(rule)
+
+  underpaid = broken_by("cy", pulled(), game => {
+    finish_betting(edit game)
+    game.players[2].chips -= 1
+  })
+
+  miscalled = broken_by("cy", pulled(), game => {
+    finish_betting(edit game)
+    game.showdowns[0].outcome = :knot
+  })
+
+  expect underpaid.contains(rule) and miscalled.contains(rule)
+}
+
+test "an unsound game isn't saved" {
+  expect broken_by("cy", pulled(), game => game.players[2].bet = pulled().players[0].bet)
+    == "every game is sound"
+}

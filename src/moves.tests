@@ -1,0 +1,42 @@
+// Games at each stage, reached by real moves, for tests that need no server. Ann hosts Bo and Cy.
+import ../share/cards { read_cards }
+
+pub const small_bet = Bet { outcome: :knot, stake: 2 }
+
+// Every seat's part of this has one of each card.
+pub fn plain_deck() -> List<Card> { read_cards("rL rR gL gR bL bR ".repeat(6)) }
+
+// The game after a move, which is made this long after the last.
+pub fn moved(game: Game, id: Str, move: Move, after: Duration = 0s) -> Game {
+  var next = copy game
+  apply(edit next, id, move, game.moved_at + after) catch e { panic("it was refused: {e}") }
+  next
+}
+
+pub fn in_lobby() -> Game {
+  moved(moved(Game("ann", "Ann", Moment.epoch()), "bo", :sit("Bo")), "cy", :sit("Cy"))
+}
+
+// The first rope, once each player in turn has tied their first card at its end.
+pub fn with_loops(count: Int) -> Game {
+  var game = moved(in_lobby(), "ann", :start_rope(plain_deck()))
+  for at in 0..count {
+    player = copy game.players[at % 3]
+    game = moved(game, player.id, :tie(game.progress(), Tying { card: player.hand[0], gap: at }))
+  }
+
+  game
+}
+
+// Ann has pulled six loops, and these players have bet on a knot.
+pub fn with_bets(ids: [Text]) -> Game {
+  var game = with_loops(6)
+  game = moved(game, "ann", :pull(game.progress()))
+  for id in ids { game = moved(game, id, :bet(game.progress(), small_bet)) }
+  game
+}
+
+// The first rope came clean, so everyone is down to 8 chips.
+pub fn between_ropes() -> Game { with_bets(["ann", "bo", "cy"]) }
+
+pub fn finished() -> Game { moved(between_ropes(), "ann", :end_early) }

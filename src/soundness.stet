@@ -1,0 +1,53 @@
+// What's true of every saved game, whatever led to it. fair_play.stet says how a game may change,
+// and its proofs start from these facts.
+import ./game { Game }
+
+pub fn is_sound(game: Game) -> Bool {
+  has_sound_seats(game) and fits_its_phase(game) and has_enough_ropes_left(game)
+}
+
+// There are at most six seats, and nobody has two.
+fn has_sound_seats(game: Game) -> Bool {
+  game.players.size <= 6 and every seat, player in game.players {
+    every earlier in 0..seat { game.players[earlier].id != player.id }
+  }
+}
+
+fn fits_its_phase(game: Game) -> Bool {
+  match game.phase {
+    :gathering => is_cleared(game) and game.players.all(player => player.chips == 10)
+    :tying(turn_id) => is_dealt(game)
+      and game.players.all(player => player.bet is none)
+      and can_take_turn(game, turn_id)
+
+    // The last bet sets off the showdown, so a pulled rope is always waiting for someone.
+    :betting(_) =>
+      is_dealt(game) and game.players.any(player => player.bet is none and not player.is_away)
+    :between_ropes | :over => is_cleared(game)
+  }
+}
+
+fn is_cleared(game: Game) -> Bool {
+  game.rope.is_empty() and game.players.all(player => player.hand.is_empty() and player.bet is none)
+}
+
+// Everyone can afford a bet, and has a card to tie until the rope is long enough to pull.
+fn is_dealt(game: Game) -> Bool {
+  game.rope.size <= 12
+    and game.players.all(player => player.chips >= 1 and player.hand.size + game.rope.size >= 6)
+}
+
+// The turn only rests with someone who is away if everyone is.
+fn can_take_turn(game: Game, turn_id: Str) -> Bool {
+  game.players.any(player => player.id == turn_id and not player.is_away)
+    or (game.players.any(player => player.id == turn_id)
+      and game.players.all(player => player.is_away))
+}
+
+fn has_enough_ropes_left(game: Game) -> Bool {
+  match game.phase {
+    :gathering => game.showdowns.is_empty()
+    :tying(_) | :betting(_) | :between_ropes => game.showdowns.size < game.length
+    :over => true
+  }
+}
