@@ -24,6 +24,7 @@ fn Assistant.id(self) -> Text { "assistant:{@name}" }
 const thinking_time = 2s
 
 pub fn add(edit game: Game) {
+  seating.check_not_begun(game)
   next = Assistant.all.first_where(assistant => not game.has_player(assistant.id()))
     else fail calls.invalid("This table is full.")
   seating.sit(edit game, Player { id: next.id(), name: next.title, is_assistant: true })

@@ -3,7 +3,7 @@ import server/scenarios { becomes_true, kill, start }
 import ./account { joined }
 import ./dealing
 import ./main { play }
-import ./playing { tie_loops }
+import ./playing { bet_as, game_of, pull_a_knot, tie_loops }
 import ./seeing
 import ./tables { sight_of, table_of }
 
@@ -66,5 +66,24 @@ test "only the host adds assistants, who never host and don't keep a table open"
     expect sight_of(bo, code).am_host()
     bo.send(Server.tables.leave(code))
     expect bo.send(Server.tables.visit(code)) fails e and e.kind is :not_found
+  })
+}
+
+test "the host only adds assistants and removes players in the lobby" with scenarios {
+  play(() => {
+    people = [joined("Ann"), joined("Bo")]
+    code = game_of(people)
+    adding = Server.tables.add_assistant(code)
+    expect people[0].send(adding) fails e and e.message == "The game has already begun."
+    pull_a_knot(people, code)
+    for person in people { bet_as(person, code, :knot, 1) }
+    people[0].send(Server.playing.end_early(code))
+    removing = Server.tables.remove(code, sight_of(people[1], code).my_id)
+    expect people[0].send(adding) fails e and e.message == "The game has already begun."
+    expect people[0].send(removing) fails e and e.message.contains("only removed in the lobby")
+    people[0].send(Server.playing.play_again(code))
+    people[0].send(adding)
+    people[0].send(removing)
+    expect sight_of(people[0], code).seats.map(seat => seat.name) == ["Ann", "Pip"]
   })
 }

@@ -41,7 +41,7 @@ pub fn apply(edit game: Game, player_id: Str, move: Move, now: Moment) {
     :sit(name) => seating.sit(edit game, Player { id: player_id, name })
     :add_assistant => assistants.add(edit game)
     :leave => seating.free_seat(edit game, player_id)
-    :remove(other_id) => seating.free_seat(edit game, other_id)
+    :remove(other_id) => seating.remove_player(edit game, other_id)
     :set_length(length) => seating.set_length(edit game, length)
     :start_rope(deck) => dealing.start_rope(edit game, deck)
     :tie(_, tying) => turns.tie(edit game, player_id, tying)

@@ -25,7 +25,13 @@ pub fn free_seat(edit game: Game, id: Str) {
     fail calls.invalid("Seats are kept until the game is over.")
   }
 
-  game.players.retain(player => player.id != id)
+  game.players.remove(game.seat_of(id))
+}
+
+// A player can leave once a game is over, but the host can only remove them in the lobby.
+pub fn remove_player(edit game: Game, id: Str) {
+  if game.phase == :over { fail calls.invalid("Players are only removed in the lobby.") }
+  free_seat(edit game, id)
 }
 
 pub fn set_length(edit game: Game, length: GameLength) {
@@ -47,6 +53,6 @@ pub fn play_again(edit game: Game) {
   game.phase = :gathering
 }
 
-fn check_not_begun(game: Game) {
+pub fn check_not_begun(game: Game) {
   if game.phase != :gathering { fail calls.invalid("The game has already begun.") }
 }
