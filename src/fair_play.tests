@@ -8,14 +8,14 @@ import ./moves { Move, in_lobby, moved, plain_deck, with_bets, with_loops }
 import ./state { rule_against }
 
 // Returns the name of the rule that this edit breaks, or "" if it's allowed.
-fn broken_by(user_id: Str, game: Game, make_edit: fn(edit Game)) -> Text {
+pub fn broken_by(user_id: Str, game: Game, make_edit: fn(edit Game)) -> Text {
   var edited = copy game
   make_edit(edit edited)
   rule_against(user_id, game, edited)
 }
 
 // The same for a move that nobody has checked is theirs to make.
-fn broken_by_move(user_id: Str, game: Game, move: Move) -> Text {
+pub fn broken_by_move(user_id: Str, game: Game, move: Move) -> Text {
   rule_against(user_id, game, moved(game, user_id, move))
 }
 

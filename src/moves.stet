@@ -10,6 +10,7 @@ import ./assistants
 import ./betting
 import ./dealing
 import ./entitlement { is_entitled }
+import ./fair_seats
 import ./game { Game, Player }
 import ./seating
 import ./soundness { is_sound }
@@ -35,6 +36,9 @@ pub fn apply(edit game: Game, player_id: Str, move: Move, now: Moment) {
   spec was = old game
   spec is_made_by_right = is_sound(was) and is_entitled(was, player_id, move)
   claim if succeeds and is_made_by_right { is_sound(game) }
+  claim if succeeds and is_made_by_right { fair_seats.keeps_seats(was, game, player_id) }
+  claim if succeeds and is_made_by_right { fair_seats.marks_away_fairly(was, game, player_id, now) }
+  claim if succeeds { game.moved_at == now }
 
   check_up_to_date(game, move)
   match move {

@@ -16,6 +16,7 @@ import ../share/words { Message }
 import ./assistants
 import ./entitlement
 import ./fair_play
+import ./fair_seats
 import ./game { Game, Player }
 import ./moves { Move }
 import ./seeing
@@ -105,8 +106,31 @@ pub State is saved_state.Stored {
     kept_pays_fairly = tx.keeps_rule("chips only move by what the bets pay", pays_fairly)
     proved require kept_pays_fairly
 
-    // No change gets as far as the guard in `invariants`.
+    // The proofs of the rest start from sound games.
+    keeps_seats =
+      each_move(before, after, (was, now) => fair_seats.keeps_seats(was, now, tx.user_id))
+    tx.guard_rule("seats only change when someone sits down, leaves or is removed", keeps_seats)
+
+    marks_away_fairly = each_move(
+      before,
+      after,
+      (was, now) => fair_seats.marks_away_fairly(was, now, tx.user_id, tx.now),
+    )
+    tx.guard_rule(
+      "someone is only marked as away by choice, or after their minute",
+      marks_away_fairly,
+    )
+
+    restarts_the_clock =
+      each_move(before, after, (was, now) => fair_seats.restarts_the_clock(was, now, tx.now))
+    tx.guard_rule("every change to a game restarts the clock", restarts_the_clock)
+
     if not tx.skips_proof {
+      proved require if before.is_valid() { keeps_seats }
+      proved require if before.is_valid() { marks_away_fairly }
+      proved require if before.is_valid() { restarts_the_clock }
+
+      // So no change is ever refused by the guard in `invariants`.
       proved require if before.is_valid() { after.is_valid() }
     }
   }

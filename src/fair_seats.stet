@@ -1,0 +1,68 @@
+// The rules about who is at a table, in the same form as those in fair_play.stet.
+import ./entitlement { is_hosting, is_present }
+import ./game { Game, Player }
+
+// Seats stay in the order that they were taken, which is what decides the host and the turns.
+pub fn keeps_seats(was: Game, now: Game, mover_id: Str) -> Bool {
+  if now.players.size < was.players.size {
+    return any seat in 0..was.players.size { is_freed_fairly(was, now, mover_id, seat) }
+  }
+
+  now.players.size <= was.players.size + 1 and every seat, player in now.players {
+    match was.players.get(seat) {
+      some(earlier) => is_same_person(earlier, player)
+      none => is_seated_fairly(was, player, mover_id)
+    }
+  }
+}
+
+fn is_same_person(a: Player, b: Player) -> Bool {
+  a.id == b.id and a.name == b.name and a.is_assistant == b.is_assistant
+}
+
+fn is_seated_fairly(was: Game, newcomer: Player, mover_id: Str) -> Bool {
+  if newcomer.is_away { return false }
+  if newcomer.is_assistant {
+    was.phase == :gathering and is_hosting(was, mover_id)
+  } else {
+    newcomer.id == mover_id
+  }
+}
+
+fn is_freed_fairly(was: Game, now: Game, mover_id: Str, seat: Int) -> Bool {
+  has_left = was.phase is :gathering | :over and was.players[seat].id == mover_id
+  is_removed = was.phase == :gathering and is_hosting(was, mover_id)
+  (has_left or is_removed) and now.players == was.players[..seat] + was.players[seat + 1..]
+}
+
+// A rope can be shown without the bet of someone who is away, so its secrecy rests on this.
+pub fn marks_away_fairly(was: Game, now: Game, mover_id: Str, time: Moment) -> Bool {
+  now.players.all(player => was.players.all(earlier => {
+    earlier.id != player.id
+      or player.is_away == earlier.is_away
+      or player.id == mover_id
+      or (player.is_away and may_go_on_without(was, earlier, mover_id, time))
+  }))
+}
+
+fn may_go_on_without(was: Game, slow: Player, mover_id: Str, time: Moment) -> Bool {
+  time >= was.moved_at + 1m
+    and not slow.is_assistant
+    and is_holding_up(was, slow)
+    and is_present(was, mover_id)
+    and was.players.all(player => player.id != mover_id or not is_holding_up(was, player))
+}
+
+pub fn is_holding_up(game: Game, player: Player) -> Bool {
+  match game.phase {
+    :gathering | :over => false
+    :tying(turn_id) => player.id == turn_id
+    :betting(_) => player.bet is none and not player.is_away
+    :between_ropes => is_hosting(game, player.id)
+  }
+}
+
+// Otherwise someone's minute could be over as soon as the table began to wait for them.
+pub fn restarts_the_clock(was: Game, now: Game, time: Moment) -> Bool {
+  now == was or now.moved_at == time
+}

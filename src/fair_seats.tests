@@ -1,0 +1,87 @@
+// Each test breaks one rule on purpose, and checks that the store refuses the change by that rule.
+import ./betting
+import ./fair_play { broken_by, broken_by_move }
+import ./moves { between_ropes, finished, in_lobby, moved, with_bets, with_loops }
+import ./state { rule_against }
+
+test "people take their own seats, and only the host adds an assistant, in the lobby" {
+  (rule, pip) = ("seats only change", Player { id: "pip", name: "Pip", is_assistant: true })
+  di = Player { id: "di", name: "Di" }
+  expect broken_by_move("di", with_loops(1), :sit("Di")) == ""
+  expect broken_by_move("ann", in_lobby(), :add_assistant) == ""
+  expect broken_by_move("bo", in_lobby(), :add_assistant).contains(rule)
+  expect broken_by("ann", between_ropes(), game => game.players.push(pip)).contains(rule)
+  expect broken_by("ann", in_lobby(), game => game.players.push(di)).contains(rule)
+  expect broken_by("di", in_lobby(), game => game.players.push(Player { ..di, is_away: true }))
+    .contains(rule)
+}
+
+test "nobody becomes the host by jumping the queue" {
+  rule = "seats only change"
+  expect broken_by("di", in_lobby(), game => game.players.insert(0, Player {
+    id: "di",
+    name: "Di",
+  })).contains(rule)
+
+  expect broken_by("bo", in_lobby(), game => game.players.swap(0, 1)).contains(rule)
+  expect broken_by("bo", in_lobby(), game => game.players[0].is_assistant = true).contains(rule)
+  expect broken_by("ann", in_lobby(), game => _ = game.players.swap_remove(0)).contains(rule)
+}
+
+test "a seat is only freed outside a game, by its player or the host" {
+  rule = "seats only change"
+  expect broken_by_move("bo", finished(), :leave) == ""
+  expect broken_by_move("ann", in_lobby(), :remove("cy")) == ""
+  expect broken_by_move("bo", in_lobby(), :remove("cy")).contains(rule)
+  expect broken_by("ann", finished(), game => game.players.truncate(2)).contains(rule)
+
+  // The rule on chips is the first to refuse this one.
+  without_cy = Game { ..between_ropes(), players: between_ropes().players[..2] }
+  expect not keeps_seats(between_ropes(), without_cy, each("ann", "cy"))
+}
+
+// The rule that's broken if the mover marks the player in this seat as away, this long after the
+// last move, and any showdown follows.
+fn against_marking(mover_id: Str, was: Game, seat: Int, after: Duration) -> Text {
+  var now = copy was
+  now.players[seat].is_away = true
+  now.moved_at += after
+  betting.settle_if_ready(edit now)
+  rule_against(mover_id, was, now, after: after)
+}
+
+test "a rope isn't shown early by marking those who haven't bet as away" {
+  (rule, only_cy_to_bet) = ("marked as away", with_bets(["ann", "bo"]))
+  expect against_marking("cy", only_cy_to_bet, 2, 0s) == ""
+  expect against_marking("bo", only_cy_to_bet, 2, 1m) == ""
+  expect against_marking("bo", only_cy_to_bet, 2, 59_999ms).contains(rule)
+  expect against_marking("stranger", only_cy_to_bet, 2, 1h).contains(rule)
+  expect against_marking("", only_cy_to_bet, 2, 1h).contains(rule)
+  expect against_marking("bo", with_bets(["ann"]), 2, 1h).contains(rule)
+  expect against_marking("bo", moved(only_cy_to_bet, "bo", :set_away(true)), 2, 1h).contains(rule)
+}
+
+test "only a person who is holding the table up is marked as away, and only they come back" {
+  rule = "marked as away"
+  expect against_marking("bo", between_ropes(), 0, 1m) == ""
+  expect against_marking("bo", between_ropes(), 2, 1h).contains(rule)
+  expect against_marking("bo", with_bets(["ann", "bo"]), 0, 1h).contains(rule)
+  expect against_marking("bo", with_loops(0), 2, 1h).contains(rule)
+  expect against_marking("bo", in_lobby(), 0, 1h).contains(rule)
+
+  var waiting_for_assistant = with_bets(["ann", "bo"])
+  waiting_for_assistant.players[2].is_assistant = true
+  expect against_marking("bo", waiting_for_assistant, 2, 1h).contains(rule)
+
+  cy_away = moved(in_lobby(), "cy", :set_away(true))
+  expect broken_by("ann", cy_away, game => game.players[2].is_away = false).contains(rule)
+}
+
+test "every change restarts the minute" {
+  (rule, was) = ("restarts the clock", with_loops(6))
+  pulled = moved(was, "ann", :pull(was.progress()), after: 1h)
+  expect rule_against("ann", was, pulled, after: 1h) == ""
+  expect rule_against("ann", was, Game { ..pulled, moved_at: was.moved_at }, after: 1h)
+    .contains(rule)
+  expect broken_by("ann", was, game => game.moved_at -= 1m).contains(rule)
+}
