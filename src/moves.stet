@@ -10,6 +10,7 @@ import ./assistants
 import ./betting
 import ./dealing
 import ./entitlement { is_entitled }
+import ./fair_order
 import ./fair_seats
 import ./game { Game, Player }
 import ./seating
@@ -38,6 +39,10 @@ pub fn apply(edit game: Game, player_id: Str, move: Move, now: Moment) {
   claim if succeeds and is_made_by_right { is_sound(game) }
   claim if succeeds and is_made_by_right { fair_seats.keeps_seats(was, game, player_id) }
   claim if succeeds and is_made_by_right { fair_seats.marks_away_fairly(was, game, player_id, now) }
+  claim if succeeds and is_made_by_right { fair_order.follows_its_course(was, game, player_id) }
+  claim if succeeds and is_made_by_right { fair_order.keeps_length(was, game, player_id) }
+  claim if succeeds and is_made_by_right { fair_order.keeps_earlier_ropes(was, game) }
+  claim if succeeds and is_made_by_right { fair_order.passes_turn_in_order(was, game) }
   claim if succeeds { game.moved_at == now }
 
   check_up_to_date(game, move)

@@ -15,6 +15,7 @@ import ../share/sight { Sight, Visit }
 import ../share/words { Message }
 import ./assistants
 import ./entitlement
+import ./fair_order
 import ./fair_play
 import ./fair_seats
 import ./game { Game, Player }
@@ -125,10 +126,30 @@ pub State is saved_state.Stored {
       each_move(before, after, (was, now) => fair_seats.restarts_the_clock(was, now, tx.now))
     tx.guard_rule("every change to a game restarts the clock", restarts_the_clock)
 
+    follows_its_course =
+      each_move(before, after, (was, now) => fair_order.follows_its_course(was, now, tx.user_id))
+    tx.guard_rule("a game follows its course", follows_its_course)
+
+    keeps_length =
+      each_move(before, after, (was, now) => fair_order.keeps_length(was, now, tx.user_id))
+    tx.guard_rule("only the host sets a game's length, in the lobby", keeps_length)
+
+    keeps_earlier_ropes =
+      each_move(before, after, (was, now) => fair_order.keeps_earlier_ropes(was, now))
+    tx.guard_rule("earlier ropes are kept until the next game", keeps_earlier_ropes)
+
+    passes_turn_in_order =
+      each_move(before, after, (was, now) => fair_order.passes_turn_in_order(was, now))
+    tx.guard_rule("the turn goes round the table in order", passes_turn_in_order)
+
     if not tx.skips_proof {
       proved require if before.is_valid() { keeps_seats }
       proved require if before.is_valid() { marks_away_fairly }
       proved require if before.is_valid() { restarts_the_clock }
+      proved require if before.is_valid() { follows_its_course }
+      proved require if before.is_valid() { keeps_length }
+      proved require if before.is_valid() { keeps_earlier_ropes }
+      proved require if before.is_valid() { passes_turn_in_order }
 
       // So no change is ever refused by the guard in `invariants`.
       proved require if before.is_valid() { after.is_valid() }

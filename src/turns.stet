@@ -3,6 +3,7 @@ import calls
 import ../share/house_rules { loops_to_pull, max_loops }
 import ../share/showdown { Loop }
 import ../share/sight { Tying }
+import ./fair_order
 import ./game { Game }
 
 pub fn tie(edit game: Game, player_id: Str, tying: Tying) {
@@ -29,6 +30,9 @@ pub fn pull(edit game: Game, player_id: Str) {
 // Gives the turn to the first player from this seat on who isn't away, counting round the table. If
 // they all are, it waits at that seat.
 pub fn give_turn(edit game: Game, seat: Int) {
+  claim game.phase is :tying(next_id)
+    and fair_order.is_next_from(game.players, seat % game.players.size, next_id)
+
   first = seat % game.players.size
   in_order = game.players[first..] + game.players[..first]
   next = in_order.first_where(player => not player.is_away) else in_order[0]

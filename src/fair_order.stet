@@ -1,0 +1,58 @@
+// The rules about what comes next in a game, in the same form as those in fair_play.stet.
+import ./entitlement { is_hosting }
+import ./game { Game, Player }
+
+// In particular, a rope that's in play only ends by being pulled and shown.
+pub fn follows_its_course(was: Game, now: Game, mover_id: Str) -> Bool {
+  match (was.phase, now.phase) {
+    (:gathering | :between_ropes, :tying(_)) => now.deal_count == was.deal_count + 1
+      and is_hosting(was, mover_id)
+      and was.players.count(player => not player.is_away) >= 2
+    (:tying(_), :tying(_)) => true
+    (:tying(_), :betting(puller_id)) => puller_id == mover_id
+    (:betting(_), :between_ropes | :over) => now.showdowns.size == was.showdowns.size + 1
+      and (now.phase == :over) == (now.showdowns.size == was.length)
+    (:between_ropes, :over) | (:over, :gathering) => is_hosting(was, mover_id)
+    else => now.phase == was.phase
+  }
+}
+
+pub fn keeps_length(was: Game, now: Game, mover_id: Str) -> Bool {
+  now.length == was.length or (was.phase == :gathering and is_hosting(was, mover_id))
+}
+
+// The scores and each player's record of lies are worked out from these.
+pub fn keeps_earlier_ropes(was: Game, now: Game) -> Bool {
+  if was.phase == :over and now.phase == :gathering { return true }
+  now.showdowns.size >= was.showdowns.size and now.showdowns[..was.showdowns.size] == was.showdowns
+}
+
+// Each rope is led from one seat further on, and each loop passes the turn to the next seat.
+pub fn passes_turn_in_order(was: Game, now: Game) -> Bool {
+  :tying(next_id) = now.phase else return true
+  :tying(turn_id) = was.phase else return not now.players.is_empty()
+    and is_next_from(now.players, was.showdowns.size % now.players.size, next_id)
+
+  any seat, player in now.players {
+    following = if seat + 1 == now.players.size { 0 } else { seat + 1 }
+    player.id == turn_id
+      and is_next_from(now.players, if now.rope == was.rope { seat } else { following }, next_id)
+  }
+}
+
+// Whether this is the first player who isn't away, going round the table from the seat `start`. If
+// everyone is away, the turn waits at that seat.
+pub fn is_next_from(players: [Player], start: Int, id: Str) -> Bool {
+  any seat, player in players {
+    player.id == id
+      and (not player.is_away or (seat == start and players.all(other => other.is_away)))
+      and every other in 0..players.size {
+        not is_passed(start, seat, other) or players[other].is_away
+      }
+  }
+}
+
+// Whether going round the table from `start` to `end` passes this seat.
+fn is_passed(start: Int, end: Int, seat: Int) -> Bool {
+  if start <= end { start <= seat < end } else { seat >= start or seat < end }
+}

@@ -1,0 +1,76 @@
+// Each test breaks one rule on purpose, and checks that the store refuses the change by that rule.
+import ../share/sight { Phase, Tying }
+import ./fair_play { broken_by, broken_by_move }
+import ./moves { Move, between_ropes, finished, in_lobby, moved, plain_deck, with_bets, with_loops }
+import ./state { rule_against }
+
+test "a rope that's in play isn't dropped, and a pull isn't taken back" {
+  rule = "follows its course"
+  dropped: Phase = each(:between_ropes, :over, :gathering)
+  expect broken_by("ann", with_loops(2), game => game.phase = dropped).contains(rule)
+  expect broken_by("ann", with_bets(["bo"]), game => game.phase = dropped).contains(rule)
+  expect broken_by("ann", with_bets([]), game => game.phase = :tying("ann")).contains(rule)
+  expect broken_by("ann", with_loops(6), game => game.phase = :betting("bo")).contains(rule)
+}
+
+test "a game lasts its length, unless the host ends it between ropes" {
+  (rule, was) = ("follows its course", with_bets(["ann", "bo"]))
+  expect rule_against("cy", was, between_ropes()) == ""
+  expect rule_against("cy", was, finished()).contains(rule)
+  expect broken_by_move("ann", between_ropes(), :end_early) == ""
+  expect broken_by_move("bo", between_ropes(), :end_early).contains(rule)
+  expect broken_by_move("ann", finished(), :play_again) == ""
+  expect broken_by_move("bo", finished(), :play_again).contains(rule)
+}
+
+test "a rope isn't started for one player" {
+  var (was, now) = (in_lobby(), with_loops(0))
+  for seat in [1, 2] {
+    was.players[seat].is_away = true
+    now.players[seat].is_away = true
+  }
+
+  expect rule_against("ann", was, now).contains("follows its course")
+}
+
+test "only the host sets a game's length, in the lobby" {
+  rule = "length"
+  expect broken_by_move("ann", in_lobby(), :set_length(3)) == ""
+  expect broken_by_move("bo", in_lobby(), :set_length(3)).contains(rule)
+  expect broken_by("ann", between_ropes(), game => game.length = 3).contains(rule)
+}
+
+test "earlier ropes are kept until the next game" {
+  second_rope = moved(between_ropes(), "ann", :start_rope(plain_deck()))
+  was = each(copy second_rope, between_ropes(), finished())
+  expect broken_by("ann", was, game => game.showdowns.clear()).contains("earlier ropes")
+}
+
+// The players to whom the rules would let this move give the turn.
+fn may_go_next(mover_id: Str, was: Game, move: Move) -> List<Text> {
+  now = moved(was, mover_id, move)
+  now.players.map(player => player.id).filter(id => {
+    not rule_against(mover_id, was, Game { ..now, phase: :tying(id) }).contains("the turn")
+  })
+}
+
+fn tying_at(game: Game, seat: Int) -> Move {
+  :tie(game.progress(), Tying { card: game.players[seat].hand[0], gap: 0 })
+}
+
+test "the turn goes round the table, past those who are away" {
+  expect may_go_next("ann", in_lobby(), :start_rope(plain_deck())) == ["ann"]
+  expect may_go_next("ann", between_ropes(), :start_rope(plain_deck())) == ["bo"]
+  expect may_go_next("ann", with_loops(0), tying_at(with_loops(0), 0)) == ["bo"]
+  expect may_go_next("cy", with_loops(2), tying_at(with_loops(2), 2)) == ["ann"]
+  expect may_go_next("di", with_loops(1), :sit("Di")) == ["bo"]
+  expect may_go_next("bo", with_loops(1), :set_away(true)) == ["cy"]
+
+  cy_away = moved(with_loops(1), "cy", :set_away(true))
+  expect may_go_next("bo", cy_away, tying_at(cy_away, 1)) == ["ann"]
+  expect may_go_next("cy", cy_away, :set_away(false)) == ["bo"]
+
+  only_bo = moved(cy_away, "ann", :set_away(true))
+  expect may_go_next("bo", only_bo, tying_at(only_bo, 1)) == ["bo"]
+  expect may_go_next("bo", only_bo, :set_away(true)) == ["bo"]
+}
