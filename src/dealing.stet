@@ -2,6 +2,7 @@
 import calls
 import ../share/cards { Card, Color, Direction }
 import ../share/house_rules { hand_size, max_players, min_players }
+import ./fair_hands
 import ./game { Game, Player }
 import ./turns
 
@@ -23,6 +24,10 @@ pub fn shuffled_deck() -> List<Card> {
 }
 
 pub fn start_rope(edit game: Game, deck: [Card]) {
+  claim if succeeds {
+    every seat, player in game.players { fair_hands.is_dealt_to(seat, game.deck, player.hand) }
+  }
+
   if game.is_rope_in_play() { fail calls.invalid("A rope is already in play.") }
   if game.phase == :over { fail calls.invalid("This game is over.") }
   if game.players.count(player => not player.is_away) < min_players {
@@ -37,6 +42,8 @@ pub fn start_rope(edit game: Game, deck: [Card]) {
 
 // Each seat has its own part of the deck. A player who is broke gets a chip, so that they can bet.
 pub fn dealt_in(player: Player, deck: [Card], seat: Int) -> Player {
+  claim fair_hands.is_dealt_to(seat, deck, result.hand)
+
   dealt = deck[seat * hand_size..(seat + 1) * hand_size]
   hand = dealt.sorted_by(card => (Int(card.color), Int(card.direction)))
   Player { ..player, hand, chips: max(player.chips, 1) }

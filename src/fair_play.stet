@@ -49,6 +49,12 @@ pub fn keeps_bets(was: Game, now: Game, mover_id: Str) -> Bool {
   }
 }
 
+pub fn bets_after_pull(was: Game, now: Game) -> Bool {
+  every seat, player in now.players {
+    player.bet is none or (was.phase is :betting(_) and seat < was.players.size)
+  }
+}
+
 pub fn shows_after_bets(was: Game, now: Game) -> Bool {
   if not is_shown(was, now) { return true }
   shown = now.showdowns.last() else return false
@@ -60,6 +66,19 @@ pub fn shows_after_bets(was: Game, now: Game) -> Bool {
     and every seat in 0..now.players.size {
       shown.payouts[seat].bet is not none or now.players[seat].is_away
     }
+}
+
+// This covers the chips that `pays_fairly` doesn't: a newcomer's, and anyone's outside a game.
+pub fn starts_with_ten_chips(was: Game, now: Game) -> Bool {
+  is_new_game = was.phase == :gathering or now.phase == :gathering
+  now.players.all(player => {
+    if is_new_game or was.players.all(earlier => earlier.id != player.id) {
+      return player.chips == 10
+    }
+
+    was.phase != :over
+      or was.players.any(earlier => earlier.id == player.id and earlier.chips == player.chips)
+  })
 }
 
 pub fn pays_fairly(was: Game, now: Game) -> Bool {

@@ -4,7 +4,9 @@ import ../share/cards { read_cards }
 import ../share/showdown { Loop, Patter }
 import ../share/sight { Tying }
 import ./betting
-import ./moves { Move, in_lobby, moved, plain_deck, with_bets, with_loops }
+import ./moves {
+  Move, between_ropes, finished, in_lobby, moved, plain_deck, small_bet, with_bets, with_loops,
+}
 import ./state { rule_against }
 
 // Returns the name of the rule that this edit breaks, or "" if it's allowed.
@@ -66,6 +68,16 @@ test "a bet is only placed by its player, and never changes" {
   expect broken_by("ann", pulled(), game => game.players[0].bet = changed).contains(rule)
 }
 
+test "nobody bets before the pull, or as they sit down" {
+  rule = "nobody bets before the pull"
+  was = each(in_lobby(), with_loops(6), between_ropes())
+  expect broken_by("bo", was, game => game.players[1].bet = small_bet).contains(rule)
+
+  var joined = moved(pulled(), "di", :sit("Di"))
+  joined.players[3].bet = small_bet
+  expect rule_against("di", pulled(), joined).contains(rule)
+}
+
 test "a rope is only shown when every bet is locked" {
   shown_early = broken_by("ann", pulled(), game => {
     game.players[2].is_away = true
@@ -91,6 +103,26 @@ test "chips only move by what the bets pay" {
   })
 
   expect underpaid.contains(rule) and miscalled.contains(rule)
+}
+
+// The rule that's broken if this move leaves the player in the last seat with a chip too many.
+fn against_extra_chip(user_id: Str, was: Game, move: Move) -> Text {
+  var now = moved(was, user_id, move)
+  expect rule_against(user_id, was, now) == ""
+  now.players[now.players.size - 1].chips += 1
+  rule_against(user_id, was, now)
+}
+
+test "nobody gets extra chips by sitting down, at the first deal, or outside a game" {
+  rule = "starts with ten chips"
+  for was in [in_lobby(), with_loops(1), pulled(), between_ropes(), finished()] {
+    expect against_extra_chip("di", was, :sit("Di")).contains(rule)
+  }
+
+  expect against_extra_chip("ann", in_lobby(), :start_rope(plain_deck())).contains(rule)
+  expect against_extra_chip("ann", in_lobby(), :set_length(3)).contains(rule)
+  expect against_extra_chip("ann", finished(), :play_again).contains(rule)
+  expect against_extra_chip("bo", finished(), :set_away(true)).contains(rule)
 }
 
 test "an unsound game isn't saved" {

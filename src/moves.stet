@@ -10,7 +10,9 @@ import ./assistants
 import ./betting
 import ./dealing
 import ./entitlement { is_entitled }
+import ./fair_hands
 import ./fair_order
+import ./fair_play
 import ./fair_seats
 import ./game { Game, Player }
 import ./seating
@@ -43,6 +45,9 @@ pub fn apply(edit game: Game, player_id: Str, move: Move, now: Moment) {
   claim if succeeds and is_made_by_right { fair_order.keeps_length(was, game, player_id) }
   claim if succeeds and is_made_by_right { fair_order.keeps_earlier_ropes(was, game) }
   claim if succeeds and is_made_by_right { fair_order.passes_turn_in_order(was, game) }
+  claim if succeeds and is_made_by_right { fair_hands.keeps_hands(was, game, player_id) }
+  claim if succeeds and is_made_by_right { fair_play.bets_after_pull(was, game) }
+  claim if succeeds and is_made_by_right { fair_play.starts_with_ten_chips(was, game) }
   claim if succeeds { game.moved_at == now }
 
   check_up_to_date(game, move)

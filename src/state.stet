@@ -15,6 +15,7 @@ import ../share/sight { Sight, Visit }
 import ../share/words { Message }
 import ./assistants
 import ./entitlement
+import ./fair_hands
 import ./fair_order
 import ./fair_play
 import ./fair_seats
@@ -142,6 +143,20 @@ pub State is saved_state.Stored {
       each_move(before, after, (was, now) => fair_order.passes_turn_in_order(was, now))
     tx.guard_rule("the turn goes round the table in order", passes_turn_in_order)
 
+    keeps_hands =
+      each_move(before, after, (was, now) => fair_hands.keeps_hands(was, now, tx.user_id))
+    tx.guard_rule("a hand is dealt once, and only loses the cards that are tied", keeps_hands)
+
+    bets_after_pull = each_move(before, after, (was, now) => fair_play.bets_after_pull(was, now))
+    tx.guard_rule("nobody bets before the pull", bets_after_pull)
+
+    starts_with_ten_chips =
+      each_move(before, after, (was, now) => fair_play.starts_with_ten_chips(was, now))
+    tx.guard_rule(
+      "everyone starts with ten chips, and keeps what they end with",
+      starts_with_ten_chips,
+    )
+
     if not tx.skips_proof {
       proved require if before.is_valid() { keeps_seats }
       proved require if before.is_valid() { marks_away_fairly }
@@ -150,6 +165,9 @@ pub State is saved_state.Stored {
       proved require if before.is_valid() { keeps_length }
       proved require if before.is_valid() { keeps_earlier_ropes }
       proved require if before.is_valid() { passes_turn_in_order }
+      proved require if before.is_valid() { keeps_hands }
+      proved require if before.is_valid() { bets_after_pull }
+      proved require if before.is_valid() { starts_with_ten_chips }
 
       // So no change is ever refused by the guard in `invariants`.
       proved require if before.is_valid() { after.is_valid() }
