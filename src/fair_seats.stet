@@ -66,3 +66,18 @@ pub fn is_holding_up(game: Game, player: Player) -> Bool {
 pub fn restarts_the_clock(was: Game, now: Game, time: Moment) -> Bool {
   now == was or now.moved_at == time
 }
+
+pub fn opens_fairly(now: Game, mover_id: Str, time: Moment) -> Bool {
+  now.phase == :gathering
+    and now.moved_at == time
+    and now.players.size == 1
+    and now.players[0].id == mover_id
+}
+
+// A table takes its chips and bets with it, so one whose game is under way only goes once everyone
+// has let it lie for 30 days.
+pub fn goes_fairly(was: Game, mover_id: Str, time: Moment) -> Bool {
+  is_last_to_leave = was.phase is :gathering | :over
+    and was.players.all(player => player.is_assistant or player.id == mover_id)
+  is_last_to_leave or time >= was.moved_at + 720h
+}

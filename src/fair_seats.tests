@@ -1,7 +1,7 @@
 // Each test breaks one rule on purpose, and checks that the store refuses the change by that rule.
 import ./betting
 import ./fair_play { broken_by, broken_by_move }
-import ./moves { between_ropes, finished, in_lobby, moved, with_bets, with_loops }
+import ./moves { between_ropes, finished, in_lobby, moved, plain_deck, with_bets, with_loops }
 import ./state { rule_against }
 
 test "people take their own seats, and only the host adds an assistant, in the lobby" {
@@ -84,4 +84,32 @@ test "every change restarts the minute" {
   expect rule_against("ann", was, Game { ..pulled, moved_at: was.moved_at }, after: 1h)
     .contains(rule)
   expect broken_by("ann", was, game => game.moved_at -= 1m).contains(rule)
+}
+
+test "a new table is a lobby with only its opener in it" {
+  (rule, opened) = ("a table opens", Game("ann", "Ann", Moment.epoch()))
+  expect rule_against("ann", none, opened) == ""
+  expect rule_against("bo", none, opened).contains(rule)
+  expect rule_against("ann", none, in_lobby()).contains(rule)
+  expect rule_against("ann", none, Game { ..opened, phase: :over }).contains(rule)
+  expect rule_against("ann", none, opened, after: 1m).contains(rule)
+
+  rich = Game { ..opened, players: [Player { id: "ann", name: "Ann", chips: 99 }] }
+  expect rule_against("ann", none, rich) == "every game is sound"
+}
+
+test "a table doesn't go from under its players, or with bets locked, until it's abandoned" {
+  was = each(in_lobby(), with_loops(1), with_bets(["bo"]), between_ropes(), finished())
+  mover_id = each("ann", "")
+  expect rule_against(mover_id, was, none, after: 720h - 1ms).contains("a table only goes")
+  expect rule_against(mover_id, was, none, after: 720h) == ""
+}
+
+test "a table goes with its last person, but not in the middle of a game" {
+  with_pip = moved(Game("ann", "Ann", Moment.epoch()), "ann", :add_assistant)
+  started = moved(with_pip, "ann", :start_rope(plain_deck()))
+  expect rule_against("ann", with_pip, none) == ""
+  expect rule_against("bo", with_pip, none).contains("a table only goes")
+  expect rule_against("ann", started, none).contains("a table only goes")
+  expect broken_by_move("ann", with_pip, :leave) == "every table has a person at it"
 }

@@ -16,7 +16,7 @@ import ./fair_play
 import ./fair_seats
 import ./game { Game, Player }
 import ./seating
-import ./soundness { is_sound }
+import ./soundness { has_person, is_sound }
 import ./turns
 
 pub type Move =
@@ -48,6 +48,10 @@ pub fn apply(edit game: Game, player_id: Str, move: Move, now: Moment) {
   claim if succeeds and is_made_by_right { fair_hands.keeps_hands(was, game, player_id) }
   claim if succeeds and is_made_by_right { fair_play.bets_after_pull(was, game) }
   claim if succeeds and is_made_by_right { fair_play.starts_with_ten_chips(was, game) }
+  claim if succeeds and is_made_by_right and has_person(was) and not has_person(game) {
+    fair_seats.goes_fairly(was, player_id, now)
+  }
+
   claim if succeeds { game.moved_at == now }
 
   check_up_to_date(game, move)

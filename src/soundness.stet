@@ -6,6 +6,10 @@ pub fn is_sound(game: Game) -> Bool {
   has_sound_seats(game) and fits_its_phase(game) and has_enough_ropes_left(game)
 }
 
+// This is apart from the rest, since the last person's leaving is a fair move. Their table then
+// goes.
+pub fn has_person(game: Game) -> Bool { game.players.any(player => not player.is_assistant) }
+
 // There are at most six seats, and nobody has two.
 fn has_sound_seats(game: Game) -> Bool {
   game.players.size <= 6 and every seat, player in game.players {

@@ -157,6 +157,20 @@ pub State is saved_state.Stored {
       starts_with_ten_chips,
     )
 
+    opens_fairly = after.games.all_changes(before.games, (_, old_game, new_game) => {
+      now = new_game else return true
+      old_game is not none or fair_seats.opens_fairly(now, tx.user_id, tx.now)
+    })
+
+    tx.guard_rule("a table opens as a lobby with only its opener in it", opens_fairly)
+
+    goes_fairly = after.games.all_changes(before.games, (_, old_game, new_game) => {
+      was = old_game else return true
+      new_game is not none or fair_seats.goes_fairly(was, tx.user_id, tx.now)
+    })
+
+    tx.guard_rule("a table only goes with its last person, or once it's abandoned", goes_fairly)
+
     if not tx.skips_proof {
       proved require if before.is_valid() { keeps_seats }
       proved require if before.is_valid() { marks_away_fairly }
@@ -168,24 +182,31 @@ pub State is saved_state.Stored {
       proved require if before.is_valid() { keeps_hands }
       proved require if before.is_valid() { bets_after_pull }
       proved require if before.is_valid() { starts_with_ten_chips }
+      proved require if before.is_valid() { opens_fairly }
+      proved require if before.is_valid() { goes_fairly }
 
-      // So no change is ever refused by the guard in `invariants`.
+      // So no change is ever refused by the guards in `invariants`.
       proved require if before.is_valid() { after.is_valid() }
     }
   }
 
-  // A release doesn't start on rows that break this.
+  // A release doesn't start on rows that break these.
   fn invariants(before: State, after: State, edit checks: saved_state.Checks) {
     are_sound =
       after.games.all_new_values(before.games, game => game, game => soundness.is_sound(game))
     checks.guard_rule("every game is sound", are_sound)
+
+    have_people =
+      after.games.all_new_values(before.games, game => game, game => soundness.has_person(game))
+    checks.guard_rule("every table has a person at it", have_people)
+
     proved require if before.is_valid() and checks.have_passed() { after.is_valid() }
   }
 }
 
 spec fn State.is_valid(self) -> Bool {
   every code: Text {
-    if @games.row(code) is some(game) { soundness.is_sound(game) }
+    if @games.row(code) is some(game) { soundness.is_sound(game) and soundness.has_person(game) }
   }
 }
 

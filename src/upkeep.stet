@@ -23,11 +23,17 @@ pub fn run_assistants(operator: Operator) {
   )
 }
 
+fn clear_abandoned(edit db: State, tx: saved_state.Tx, code: Str) {
+  game = db.games.get(code) else return
+  if tx.now < game.moved_at + idle_limit { panic("a table is only due once it's abandoned") }
+  db.clear_table(code)
+}
+
 // Clears away each table that has been abandoned, until the server stops.
 pub fn run_clearing() {
   jobs.when_due(
     database,
     db => db.games.times(it => it.abandoned),
-    (db, _, code) => db.clear_table(code),
+    (db, tx, code) => clear_abandoned(edit db, tx, code),
   )
 }
