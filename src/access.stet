@@ -83,6 +83,19 @@ pub fn State.open_table(edit self, tx: saved_state.Tx, code: Str) {
 
 // Makes a move as the caller. A table goes when its last player does.
 pub fn State.make_move(edit self, tx: saved_state.Tx, code: Str, move: Move) {
+  // A move is accepted exactly when it's legal, and is saved as it was asked for. That there's an
+  // assistant left to add is only tested.
+  claim if (old @games).row(code) is some(was)
+      and soundness.is_sound(was)
+      and soundness.has_person(was) {
+    if succeeds {
+      is_legal(was, tx.user_id, move, tx.now)
+        and if @games.row(code) is some(now) { does_as_asked(was, now, tx.user_id, move) }
+    } else {
+      not is_legal(was, tx.user_id, move, tx.now) or move == :add_assistant
+    }
+  }
+
   var game = @game(code)
   check_may(game, tx.user_id, move)
   moves.apply(edit game, tx.user_id, move, tx.now)

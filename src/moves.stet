@@ -15,6 +15,7 @@ import ./fair_order
 import ./fair_play
 import ./fair_seats
 import ./game { Game, Player }
+import ./legal_moves { does_as_asked, is_legal }
 import ./seating
 import ./soundness { has_person, is_sound }
 import ./turns
@@ -37,22 +38,29 @@ pub type Move =
 // Makes a move for a player, or fails with the reason that it can't be made now.
 pub fn apply(edit game: Game, player_id: Str, move: Move, now: Moment) {
   spec was = old game
-  spec is_made_by_right = is_sound(was) and is_entitled(was, player_id, move)
-  claim if succeeds and is_made_by_right { is_sound(game) }
-  claim if succeeds and is_made_by_right { fair_seats.keeps_seats(was, game, player_id) }
-  claim if succeeds and is_made_by_right { fair_seats.marks_away_fairly(was, game, player_id, now) }
-  claim if succeeds and is_made_by_right { fair_order.follows_its_course(was, game, player_id) }
-  claim if succeeds and is_made_by_right { fair_order.keeps_length(was, game, player_id) }
-  claim if succeeds and is_made_by_right { fair_order.keeps_earlier_ropes(was, game) }
-  claim if succeeds and is_made_by_right { fair_order.passes_turn_in_order(was, game) }
-  claim if succeeds and is_made_by_right { fair_hands.keeps_hands(was, game, player_id) }
-  claim if succeeds and is_made_by_right { fair_play.bets_after_pull(was, game) }
-  claim if succeeds and is_made_by_right { fair_play.starts_with_ten_chips(was, game) }
-  claim if succeeds and is_made_by_right and has_person(was) and not has_person(game) {
-    fair_seats.goes_fairly(was, player_id, now)
+  spec may_try = is_sound(was) and has_person(was) and is_entitled(was, player_id, move)
+  spec is_made = may_try and succeeds
+
+  // A legal move is accepted, unless it adds an assistant when none is left, and no other is.
+  claim if may_try and is_legal(was, player_id, move, now) and move != :add_assistant { succeeds }
+  claim if is_made { is_legal(was, player_id, move, now) }
+  claim if is_made { does_as_asked(was, game, player_id, move) }
+
+  // The proofs of `State.rules` rest on these.
+  claim if is_made { is_sound(game) and game.moved_at == now }
+  claim if is_made {
+    has_person(game) or fair_seats.goes_fairly(was, player_id, now)
   }
 
-  claim if succeeds { game.moved_at == now }
+  claim if is_made { fair_seats.keeps_seats(was, game, player_id) }
+  claim if is_made { fair_seats.marks_away_fairly(was, game, player_id, now) }
+  claim if is_made { fair_order.follows_its_course(was, game, player_id) }
+  claim if is_made { fair_order.keeps_length(was, game, player_id) }
+  claim if is_made { fair_order.keeps_earlier_ropes(was, game) }
+  claim if is_made { fair_order.passes_turn_in_order(was, game) }
+  claim if is_made { fair_hands.keeps_hands(was, game, player_id) }
+  claim if is_made { fair_play.bets_after_pull(was, game) }
+  claim if is_made { fair_play.starts_with_ten_chips(was, game) }
 
   check_up_to_date(game, move)
   match move {

@@ -20,6 +20,7 @@ import ./fair_order
 import ./fair_play
 import ./fair_seats
 import ./game { Game, Player }
+import ./legal_moves { does_as_asked, is_legal }
 import ./moves { Move }
 import ./seeing
 import ./soundness

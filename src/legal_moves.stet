@@ -1,0 +1,100 @@
+// When each move has to be accepted, and what it then does. The rules of fair play would all hold
+// for a server that refused every move, or that saved another in its place.
+import ../share/bets { Bet }
+import ../share/sight { Progress, Tying }
+import ./entitlement { is_entitled }
+import ./fair_seats { is_holding_up }
+import ./game { Game, Player }
+import ./moves { Move }
+import ./soundness { is_sound }
+
+pub spec fn is_legal(game: Game, id: Str, move: Move, time: Moment) -> Bool {
+  if not is_entitled(game, id, move) { return false }
+  match move {
+    :sit(_) => game.players.size < 6 and not is_seated(game, id)
+    :add_assistant => game.players.size < 6 and game.phase == :gathering
+    :leave => game.phase is :gathering | :over
+    :remove(other_id) => game.phase == :gathering and is_seated(game, other_id)
+    :set_length(_) => game.phase == :gathering
+    :start_rope(_) => game.phase is :gathering | :between_ropes
+      and game.players.count(player => not player.is_away) >= 2
+    :tie(seen, tying) => is_current(game, seen)
+      and 0 <= tying.gap <= game.rope.size < 12
+      and any player in game.players { player.id == id and player.hand.has(tying.card) }
+    :pull(seen) => is_current(game, seen) and game.rope.size >= 6
+    :bet(seen, bet) => is_current(game, seen)
+      and game.phase is :betting(_)
+      and any player in game.players {
+        player.id == id and player.bet is none and bet.stake <= player.chips
+      }
+    :set_away(_) => true
+    :go_on => time >= game.moved_at + 1m
+      and game.phase is not :gathering | :over
+      and every player in game.players { player.id != id or not is_holding_up(game, player) }
+    :end_early => game.phase == :between_ropes
+    :play_again => game.phase == :over
+  }
+}
+
+pub spec fn does_as_asked(was: Game, now: Game, id: Str, move: Move) -> Bool {
+  match move {
+    :sit(name) => now.players.last() is some(player) and player.id == id and player.name == name
+    :add_assistant => now.players.size > was.players.size
+    :leave => not is_seated(now, id)
+    :remove(other_id) => not is_seated(now, other_id)
+    :set_length(length) => now.length == length
+    :start_rope(deck) => now.phase is :tying(_) and now.deck == deck
+    :tie(_, tying) => now.rope.get(tying.gap) is some(tied)
+      and (tied.card, tied.patter, tied.player_id) == (tying.card, tying.patter, id)
+      and now.rope[..tying.gap] + now.rope[tying.gap + 1..] == was.rope
+    :pull(_) => now.phase == :betting(id)
+    :bet(_, bet) => if now.phase is :betting(_) {
+      any player in now.players { player.id == id and player.bet == bet }
+    } else {
+      now.showdowns.last() is some(shown)
+        and any payout in shown.payouts { payout.player_id == id and payout.bet == bet }
+    }
+    :set_away(is_away) => any player in now.players {
+      player.id == id and player.is_away == is_away
+    }
+    :go_on => every seat, player in was.players {
+      player.is_assistant
+        or not is_holding_up(was, player)
+        or now.players.get(seat)?.is_away == true
+    }
+    :end_early => now.phase == :over
+    :play_again => now.phase == :gathering
+  }
+}
+
+spec fn is_seated(game: Game, id: Str) -> Bool {
+  any player in game.players { player.id == id }
+}
+
+spec fn is_current(game: Game, seen: Progress) -> Bool {
+  seen.deal == game.deal_count and seen.loops == game.rope.size
+}
+
+// ## A table never jams
+
+// While a game is under way and a person is at the table, it's waiting for someone who is there and
+// who can move it on.
+pub proof fn never_jams(game: Game, time: Moment) {
+  require is_sound(game) and game.phase is not :gathering | :over
+  require any player in game.players { not player.is_assistant and not player.is_away }
+  claim any player in game.players {
+    is_holding_up(game, player)
+      and way_on(game, player) is some(move)
+      and is_legal(game, player.id, move, time)
+  }
+}
+
+spec fn way_on(game: Game, player: Player) -> Move? {
+  seen = Progress { deal: game.deal_count, loops: game.rope.size }
+  match game.phase {
+    :tying(_) if game.rope.size < 6 => :tie(seen, Tying { card: try player.hand.first(), gap: 0 })
+    :tying(_) => :pull(seen)
+    :betting(_) => :bet(seen, Bet { outcome: :knot, stake: 1 })
+    else => :end_early
+  }
+}
