@@ -16,8 +16,20 @@ fn State.game(self, code: Str) -> Game {
 
 // The tables where this user has a seat, with their codes.
 pub fn State.sights_of(self, user: User) -> List<(Text, Sight)> {
-  rows = @games.all_with_key(it => it.player, user.id)
-  rows.map(row => (row.key(), seeing.sight(row.value(), user.id)))
+  claim every code: Text {
+    result.map(it => it.0).has(code) == (@games.row(code)?.has_player(user.id) == true)
+  }
+
+  claim every i in 0..result.size {
+    every j in 0..i { result[j].0 < result[i].0 }
+  }
+
+  claim every (code, sight) in result {
+    @games.row(code) is some(game) and sight == seeing.sight(game, user.id)
+  }
+
+  rows = @games.all_with_key(it => it.player, user.id).to_list()
+  rows.map(((code, game)) => (copy code, seeing.sight(game, user.id)))
 }
 
 pub fn State.visit(self, user: User, code: Str) -> Visit {

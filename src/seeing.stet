@@ -56,7 +56,7 @@ pub proof fn sight_keeps_secrets(one: Game, other: Game, viewer_id: Str) {
 }
 
 // The secrets are the deck, and each rival's hand, bet and directions. That a rival has bet is not.
-spec fn differ_only_in_secrets(one: Game, other: Game, viewer_id: Str) -> Bool {
+pub spec fn differ_only_in_secrets(one: Game, other: Game, viewer_id: Str) -> Bool {
   Game { ..one, players: other.players, rope: other.rope, deck: other.deck } == other
     and one.players.size == other.players.size
     and one.rope.size == other.rope.size

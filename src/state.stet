@@ -1,6 +1,7 @@
 // What the server saves, and the rules that it follows. Rows are held in memory, and each change is
 // synced to a log on disk before the reply is sent.
 part access
+part secrecy
 part upkeep
 
 import calls
@@ -11,8 +12,9 @@ import server/members
 import server/saved_state { Operator }
 import server/store
 import ../share/remarks { Deed, Remark }
-import ../share/sight { Sight, Visit }
+import ../share/sight { Invitation, Sight, Visit }
 import ../share/words { Message }
+import ./account
 import ./assistants
 import ./entitlement
 import ./fair_hands
@@ -24,6 +26,8 @@ import ./legal_moves { does_as_asked, is_legal }
 import ./moves { Move }
 import ./seeing
 import ./soundness
+import ./tables
+import ./talk
 
 // A table is cleared away once nobody has moved there for 30 days.
 const idle_limit = 720h
@@ -38,6 +42,10 @@ pub data GameIndexes {
 
 pub GameIndexes is store.Indexes<Text, Game> {
   fn add_keys(edit self, _code: Text, game: Game) {
+    claim every id: Text {
+      @player.has(id) == ((old @player).has(id) or game.has_player(id))
+    }
+
     for player in game.players { @player.add(player.id) }
     @assistant_moves.add(assistants.next_move_at(game))
     @abandoned.add(game.moved_at + idle_limit)
