@@ -81,6 +81,12 @@ fn check_may(game: Game, id: Str, move: Move) {
   }
 }
 
+fn after_move(take game: Game, id: Str, move: Move, now: Moment) -> Game {
+  check_may(game, id, move)
+  moves.apply(edit game, id, move, now)
+  game
+}
+
 pub fn State.open_table(edit self, tx: saved_state.Tx, code: Str) {
   if @games.count_by(it => it.player, tx.user_id) >= max_tables_each {
     fail calls.invalid("You're at {max_tables_each} tables already. Leave one to open another.")
@@ -108,11 +114,12 @@ pub fn State.make_move(edit self, tx: saved_state.Tx, code: Str, move: Move) {
     }
   }
 
-  var game = @game(code)
-  check_may(game, tx.user_id, move)
-  moves.apply(edit game, tx.user_id, move, tx.now)
+  @save_move(code, tx.user_id, move, after_move(@game(code), tx.user_id, move, tx.now))
+}
+
+fn State.save_move(edit self, code: Str, id: Str, move: Move, take game: Game) {
   if moves.as_others_see(move, game) is some(deed) {
-    @add_remark(code, game.player(tx.user_id), deed)
+    add_remark(edit @talk, code, id, game.player(id).name, deed)
   }
 
   if game.host() is none { @clear_table(code) } else { @games.put(code, game) }
@@ -121,16 +128,24 @@ pub fn State.make_move(edit self, tx: saved_state.Tx, code: Str, move: Move) {
 pub fn State.say(edit self, tx: saved_state.Tx, code: Str, message: Message) {
   game = @game(code)
   check_seated(game, tx.user_id)
-  @add_remark(code, game.player(tx.user_id), :said(message))
-}
-
-fn State.add_remark(edit self, code: Str, author: Player, deed: Deed) {
-  number = (@talk.all().under(code).reversed().limit(1).values().first()?.number else 0) + 1
-  @talk.put((code, number), Remark { number, author_id: author.id, name: author.name, deed })
-  @talk.remove((code, number - remarks_kept))
+  add_remark(edit @talk, code, tx.user_id, game.player(tx.user_id).name, :said(message))
 }
 
 fn State.clear_table(edit self, code: Str) {
   @games.remove(code)
-  for key in @talk.all().under(code).keys() { @talk.remove(key) }
+  clear_talk(edit @talk, code)
+}
+
+type Talk = store.Table<(Text, Int), Remark>
+
+// These two aren't handed a game or a player, so they have no secret to let into the talk.
+
+fn add_remark(edit remarks: Talk, code: Str, author_id: Str, name: Str, deed: Deed) {
+  number = (remarks.all().under(code).reversed().limit(1).values().first()?.number else 0) + 1
+  remarks.put((code, number), Remark { number, author_id, name, deed })
+  remarks.remove((code, number - remarks_kept))
+}
+
+fn clear_talk(edit remarks: Talk, code: Str) {
+  for key in remarks.all().under(code).keys() { remarks.remove(key) }
 }

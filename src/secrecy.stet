@@ -81,6 +81,142 @@ pub fn strangers_see_only_names(db: State, user: User, code: Text) -> Bool {
     and talk.remarks_at(user, db, code).is_empty()
 }
 
+// ## Changes
+
+// Whether a move is refused, and with what words, doesn't depend on secrets that aren't the
+// mover's.
+pub fn refusals_tell_nothing(
+  edit one: State,
+  edit other: State,
+  tx: saved_state.Tx,
+  code: Str,
+  move: Move,
+) -> ProofOnly<Bool> fails nothing {
+  proved require look_the_same(one, other, tx.user_id)
+  claim result
+
+  proof if one.games.row(code) is some(a) and other.games.row(code) is some(b) {
+    is_refused_alike(a, b, tx.user_id, move, tx.now)
+  }
+
+  first = outcome(() => one.make_move(tx, code, move))
+  second = outcome(() => other.make_move(tx, code, move))
+  proof_only(identical(first, second))
+}
+
+pub fn talking_tells_nothing(
+  edit one: State,
+  edit other: State,
+  tx: saved_state.Tx,
+  code: Str,
+  message: Message,
+  viewer_id: Str,
+) -> ProofOnly<Bool> fails nothing {
+  proved require look_the_same(one, other, viewer_id)
+  claim result
+
+  first = outcome(() => one.say(tx, code, message))
+  second = outcome(() => other.say(tx, code, message))
+  proof_only(identical(first, second) and look_the_same(one, other, viewer_id))
+}
+
+pub fn opening_tells_nothing(
+  edit one: State,
+  edit other: State,
+  tx: saved_state.Tx,
+  code: Str,
+  viewer_id: Str,
+) -> ProofOnly<Bool> fails nothing {
+  proved require look_the_same(one, other, viewer_id)
+  claim result
+
+  codes = one.games.all_with_key(it => it.player, tx.user_id).keys()
+  other_codes = other.games.all_with_key(it => it.player, tx.user_id).keys()
+  prove every it in codes { other_codes.has(it) }
+  prove every it in other_codes { codes.has(it) }
+  proof same_members_sorted(codes, other_codes, (a, b) => a < b)
+  prove codes.size == one.games.rows_with(it => it.player, tx.user_id).size()
+  prove other_codes.size == other.games.rows_with(it => it.player, tx.user_id).size()
+  first = outcome(() => one.open_table(tx, code))
+  second = outcome(() => other.open_table(tx, code))
+  proof_only(identical(first, second) and look_the_same(one, other, viewer_id))
+}
+
+// Whoever makes a move, and whatever they hide in it, the two stores still look the same afterward,
+// talk and all. So it holds for any number of moves, until there's a deal or a showdown.
+pub fn moves_tell_nothing(
+  one: State,
+  other: State,
+  tx: saved_state.Tx,
+  code: Str,
+  move: Move,
+  other_move: Move,
+  viewer_id: Str,
+) -> ProofOnly<Bool> fails nothing {
+  proved require look_the_same(one, other, viewer_id)
+  proved require look_alike(move, other_move, tx.user_id == viewer_id)
+  claim result
+
+  first = run(one, tx, code, move) else return proof_only(true)
+  second = run(other, tx, code, other_move) else return proof_only(true)
+  (one_after, other_after) =
+    (after_call(one, tx, code, move), after_call(other, tx, code, other_move))
+  proof stay_alike(first, second, viewer_id)
+  prove one_after is some(it) and saved(one, code, first) is some(db) and identical(it, db)
+  prove other_after is some(it) and saved(other, code, second) is some(db) and identical(it, db)
+  proof if not is_rightly_told(first, second, viewer_id) {
+    are_saved_alike(one, other, code, first, second, viewer_id)
+  }
+
+  proof_only(
+    one_after is some(a)
+      and other_after is some(b)
+      and (is_rightly_told(first, second, viewer_id) or look_the_same(a, b, viewer_id))
+  )
+}
+
+fn after_call(db: State, tx: saved_state.Tx, code: Str, move: Move) -> State? {
+  var next = copy db
+  next.make_move(tx, code, move) catch _ { return none }
+  next
+}
+
+// A move that was accepted, with the game before and after it.
+data Run { was: Game, mover_id: Text, move: Move, time: Moment, now: Game }
+
+fn run(db: State, tx: saved_state.Tx, code: Str, move: Move) -> Run? {
+  was = try db.games.get(code)
+  now = try result_of(was, tx.user_id, move, tx.now)
+  Run { was, mover_id: tx.user_id, move, time: tx.now, now }
+}
+
+// The deck is always secret, and so are the direction of a rival's loop and a rival's bet.
+spec fn look_alike(a: Move, b: Move, is_own: Bool) -> Bool {
+  match (a, b) {
+    (:start_rope(_), :start_rope(_)) => true
+    (:tie(seen, tying), :tie(other_seen, other)) if not is_own => seen == other_seen
+      and (tying.card.color, tying.gap, tying.patter) == (other.card.color, other.gap, other.patter)
+    (:bet(seen, _), :bet(other_seen, _)) if not is_own => seen == other_seen
+    else => a == b
+  }
+}
+
+// A player is shown the cards that they're dealt, and a showdown shows the loops and the bets.
+// Neither shows a rival's hand or the rest of the deck.
+spec fn is_rightly_told(a: Run, b: Run, viewer_id: Str) -> Bool {
+  is_dealt = a.move is :start_rope(_) or (a.move is :sit(_) and a.mover_id == viewer_id)
+  is_other_hand = any seat, player in a.now.players {
+    player.id == viewer_id and b.now.players.get(seat) is some(twin) and twin.hand != player.hand
+  }
+
+  is_shown = a.now.showdowns.size > a.was.showdowns.size
+  is_other_bet = a.move != b.move or any seat, player in a.was.players {
+    b.was.players.get(seat) is some(twin) and twin.bet != player.bet
+  }
+
+  (is_dealt and is_other_hand) or (is_shown and (is_other_bet or a.was.rope != b.was.rope))
+}
+
 spec fn look_the_same(one: State, other: State, viewer_id: Str) -> Bool {
   identical(one.names, other.names) and identical(one.talk, other.talk) and every code: Text {
     match (one.games.row(code), other.games.row(code)) {

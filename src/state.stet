@@ -2,6 +2,7 @@
 // synced to a log on disk before the reply is sent.
 part access
 part secrecy
+part secrecy_lemmas
 part upkeep
 
 import calls
