@@ -126,6 +126,9 @@ fn State.save_move(edit self, code: Str, id: Str, move: Move, take game: Game) {
 }
 
 pub fn State.say(edit self, tx: saved_state.Tx, code: Str, message: Message) {
+  claim succeeds
+    == (@games.row(code) is some(it) and any player in it.players { player.id == tx.user_id })
+
   game = @game(code)
   check_seated(game, tx.user_id)
   add_remark(edit @talk, code, tx.user_id, game.player(tx.user_id).name, :said(message))

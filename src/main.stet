@@ -14,6 +14,10 @@ import server/saved_state
 import ./routes
 import ./state { database }
 
+// The rules take the mover's word for it when someone steps away or bets, so the server must never
+// move in a person's name.
+claim never uses saved_state.Tx.act_for except [state.move_for_assistant]
+
 fn main() {
   system.private_file_modes()  // so that this machine's other users can't read what it saves
   host = settings.host("HOST") else "127.0.0.1"

@@ -46,8 +46,21 @@ pub fn apply(edit game: Game, player_id: Str, move: Move, now: Moment) {
   claim if is_made { is_legal(was, player_id, move, now) }
   claim if is_made { does_as_asked(was, game, player_id, move) }
 
-  // The proofs of `State.rules` rest on these.
-  claim if is_made { is_sound(game) and game.moved_at == now }
+  // The proofs of `State.rules` rest on the claims below. The first six hold of any game at all.
+  spec is_in_turn = move is not :tie(_, _) | :pull(_) or was.is_turn_of(player_id)
+  spec is_by_host = move is not :start_rope(_) or was.is_host(player_id)
+  claim if succeeds and is_by_host and is_in_turn {
+    fair_play.only_host_starts(was, game, player_id)
+  }
+
+  claim if succeeds and is_in_turn { fair_play.ties_in_turn(was, game, player_id) }
+  claim if succeeds and is_in_turn { fair_play.pulls_in_turn(was, game, player_id) }
+  claim if succeeds { fair_play.keeps_bets(was, game, player_id) }
+  claim if succeeds { fair_play.shows_after_bets(was, game) }
+  claim if succeeds { fair_play.pays_fairly(was, game) }
+
+  claim if is_made { is_sound(game) } by { cases move }
+  claim if succeeds { game.moved_at == now }
   claim if is_made {
     has_person(game) or fair_seats.goes_fairly(was, player_id, now)
   }

@@ -3,6 +3,11 @@ part of state
 
 // Makes the move that an assistant owes, under the same checks and rules as anyone's.
 fn move_for_assistant(edit db: State, edit tx: saved_state.Tx, operator: Operator, code: Str) {
+  claim before saved_state.Tx.act_for(_, _, id) {
+    (old db).games.row(code) is some(was)
+      and any player in was.players { player.id == id and player.is_assistant }
+  }
+
   game = db.game(code)
   assistant = assistants.next_to_move(game) else panic("a table is only due if it awaits one")
   tx.act_for(operator, assistant.id)
