@@ -1,13 +1,13 @@
 import server/access_test { Customer }
-import server/scenarios { TestClient, anonymous, move_clock }
+import server/scenarios { Reply, TestClient, anonymous, move_clock }
 import server/two_worlds
 import ../share/bets { Bet }
-import ../share/cards { Card, cancels }
+import ../share/cards { Card, cancels, read_cards }
 import ../share/sight { Tying }
 import ./account { joined }
 import ./main { play }
-import ./playing { bet_as, game_of, pull_a_knot }
-import ./tables { sight_of }
+import ./playing { bet_as, game_of, pull_a_knot, pull_as, tie_loops }
+import ./tables { sight_of, table_of }
 
 // This fails if a user can see or change what's another's. It finds each export by itself.
 test "each route keeps users apart" with scenarios {
@@ -79,5 +79,86 @@ test "nobody else can tell what a locked bet is" with scenarios {
       () => people[0].post_call(Server.playing.bet(code, seen, Bet { outcome: :knot, stake: 1 })),
       () => people[0].post_call(Server.playing.bet(code, seen, Bet { outcome: :clean, stake: 5 })),
     )
+  })
+}
+
+// ## Hands and the deck
+
+type Stacking = shuffled | in_order | reversed
+
+port Dealer {
+  stack(how: Stacking)
+  stacking() -> Stacking
+}
+
+shared type CrookedDealer { how: Stacking = :shuffled }
+
+CrookedDealer is Dealer {
+  fn stack(edit self, how: Stacking) { @how = how }
+
+  fn stacking(self) -> Stacking { @how }
+}
+
+// A shuffle puts its nth card in one of n gaps. Either way of stacking leaves the six red left
+// loops on top for the first seat, and gives the fourth seat the gold right ones.
+type StackedShuffle {}
+
+StackedShuffle is Random {
+  fn below(self, n: Int) -> Int {
+    match Dealer.stacking() {
+      :in_order if 1 <= n <= 36 => n - 1
+      :reversed if 1 <= n <= 36 => min(n - 1, 6)
+      else => Random.below(n)
+    }
+  }
+
+  forward bytes
+}
+
+fn stacked_main() -> u8 {
+  with Random = StackedShuffle {} { main.main() }
+}
+
+fn play_with_stacked_decks(scene: fn()) { scenarios.run(stacked_main, scene) }
+
+fn deal(host: TestClient, code: Str, how: Stacking) -> Reply {
+  Dealer.stack(how)
+  reply = host.post_call(Server.playing.start_rope(code))
+  Dealer.stack(:shuffled)
+  reply
+}
+
+type Stage = dealt | pulled | shown
+
+// Ann's cards are the same in both worlds, and so are the stranger's if they sit down. Bo's, Cy's
+// and the rest of the deck are not.
+test "nobody else can tell what a hand or the deck holds, even after the showdown"
+    with scenarios, Dealer = CrookedDealer {} {
+  set_time_limit(5m)
+  stage = each(Stage.dealt, :pulled, :shown)
+  two_worlds.run(play_with_stacked_decks, worlds => {
+    people = [joined("Ann"), joined("Bo"), joined("Cy")]
+    code = table_of(people)
+    _ = worlds.secretly_either(
+      owner: people[1],
+      outsiders: [copy people[0], joined("Stranger"), anonymous()],
+      () => deal(people[0], code, :in_order),
+      () => deal(people[0], code, :reversed),
+    )
+
+    expect sight_of(people[0], code).hand == read_cards("rL ".repeat(6))
+    expect sight_of(people[1], code).hand.size == 6
+    if stage == :dealt { return }
+
+    // A rival's loop would show its color, so Ann ties them all.
+    for rival in people[1..] { rival.send(Server.playing.set_away(code, true)) }
+    tie_loops(people[..1], code, 6)
+    pull_as(people[0], code)
+    for rival in people[1..] {
+      rival.send(Server.playing.set_away(code, false))
+      bet_as(rival, code, :knot, 1)
+    }
+
+    if stage == :shown { bet_as(people[0], code, :knot, 1) }
   })
 }
