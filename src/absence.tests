@@ -1,4 +1,6 @@
+import tasks
 import server/scenarios { wait }
+import ../share/bets { Bet }
 import ./account { joined }
 import ./main { play }
 import ./playing { bet_as, game_of, pull_a_knot, tie_loops }
@@ -82,5 +84,29 @@ test "the next player stands in for a host who has gone, and can end the game be
     bo.send(Server.playing.end_early(code))
     ann.send(Server.playing.set_away(code, false))
     expect sight_of(ann, code).am_host() and sight_of(ann, code).phase == :over
+  })
+}
+
+test "a bet that races with going on is either paid in that showdown or refused" {
+  play(() => {
+    people = [joined("Ann"), joined("Bo")]
+    code = game_of(people)
+    pull_a_knot(people, code)
+    bet_as(people[0], code, :knot, 1)
+    wait(1m)
+    late_bet =
+      Server.playing.bet(code, sight_of(people[1], code).progress, Bet { outcome: :knot, stake: 5 })
+    (_, reply) = simulate(
+      only: [],
+      () => tasks.all(
+        () => people[0].post_call(Server.playing.go_on(code)),
+        () => people[1].post_call(late_bet),
+      ),
+    )
+
+    sight = sight_of(people[0], code)
+    expect sight.showdowns.size == 1
+    expect sight.seats.map(seat => (seat.chips, seat.is_away))
+      == [(11, false), if reply.status() < 300 { (15, false) } else { (10, true) }]
   })
 }

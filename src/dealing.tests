@@ -15,3 +15,13 @@ test "no card is dealt twice, even to those who sit down late" {
   held = game.players.flat_map(player => player.hand)
   for kind in read_cards("rL rR gL gR bL bR") { expect held.count(card => card == kind) == 6 }
 }
+
+// Each count should be near 200, and is outside these bounds by chance less than once in a million.
+test "each card is as likely as any other at every place in the deck" {
+  decks = List.filled_by(1200, _ => shuffled_deck())
+  for at in 0..36 {
+    for kind in read_cards("rL rR gL gR bL bR") {
+      expect 120 < decks.count(deck => deck[at] == kind) < 280
+    }
+  }
+}
