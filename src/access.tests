@@ -128,6 +128,15 @@ fn deal(host: TestClient, code: Str, how: Stacking) -> Reply {
   reply
 }
 
+// The writes that two_worlds makes up are refused as stale before they get any further.
+fn try_wrong_moves(player: TestClient, code: Str) {
+  sight = sight_of(player, code)
+  not_held = Tying { card: read_cards("bR")[0], gap: 0 }
+  expect player.send(Server.playing.tie(code, sight.progress, not_held)) fails _
+  expect pull_as(player, code) fails _
+  if sight.phase is :tying(_) { expect bet_as(player, code, :knot, 1) fails _ }
+}
+
 type Stage = dealt | pulled | shown
 
 // Ann's cards are the same in both worlds, and so are the stranger's if they sit down. Bo's, Cy's
@@ -148,6 +157,7 @@ test "nobody else can tell what a hand or the deck holds, even after the showdow
 
     expect sight_of(people[0], code).hand == read_cards("rL ".repeat(6))
     expect sight_of(people[1], code).hand.size == 6
+    try_wrong_moves(people[0], code)
     if stage == :dealt { return }
 
     // A rival's loop would show its color, so Ann ties them all.
@@ -159,6 +169,7 @@ test "nobody else can tell what a hand or the deck holds, even after the showdow
       bet_as(rival, code, :knot, 1)
     }
 
+    try_wrong_moves(people[0], code)
     if stage == :shown { bet_as(people[0], code, :knot, 1) }
   })
 }
