@@ -107,8 +107,10 @@ pub fn State.make_move(edit self, tx: saved_state.Tx, code: Str, move: Move) {
       and soundness.is_sound(was)
       and soundness.has_person(was) {
     if succeeds {
-      is_legal(was, tx.user_id, move, tx.now)
-        and if @games.row(code) is some(now) { does_as_asked(was, now, tx.user_id, move) }
+      is_legal(was, tx.user_id, move, tx.now) and match @games.row(code) {
+        some(now) => does_as_asked(was, now, tx.user_id, move)
+        none => move == :leave or move == :remove(tx.user_id)
+      }
     } else {
       not is_legal(was, tx.user_id, move, tx.now) or move == :add_assistant
     }

@@ -1,6 +1,7 @@
 // Proves that nothing that the server sends someone depends on other people's secrets. Nothing
-// calls this code. Each function runs the real exports on two stores that differ only in those
-// secrets.
+// calls this code. Most functions run the real thing on two stores that differ only in those
+// secrets. For a query that's the export, and for a mutation it's the method of State that does its
+// work.
 part of state
 
 type Outcome<T, E> = replied(T) | refused(E)
@@ -130,6 +131,7 @@ pub fn opening_tells_nothing(
   proved require look_the_same(one, other, viewer_id)
   claim result
 
+  // Both stores count the same tables against the opener's limit.
   codes = one.games.all_with_key(it => it.player, tx.user_id).keys()
   other_codes = other.games.all_with_key(it => it.player, tx.user_id).keys()
   prove every it in codes { other_codes.has(it) }
@@ -143,7 +145,8 @@ pub fn opening_tells_nothing(
 }
 
 // Whoever makes a move, and whatever they hide in it, the two stores still look the same afterward,
-// talk and all. So it holds for any number of moves, until there's a deal or a showdown.
+// talk and all, unless the move rightly tells the viewer something. So that holds for any number of
+// moves.
 pub fn moves_tell_nothing(
   one: State,
   other: State,

@@ -1,4 +1,5 @@
-// The steps of the proofs in secrecy.stet, each about a single game.
+// The steps of the proofs about moves in secrecy.stet. Each kind of move has its own, to keep them
+// short.
 part of state
 
 fn refusal_of(game: Game, id: Str, move: Move, time: Moment) -> calls.CallError? {
@@ -48,7 +49,8 @@ proof fn stay_alike(a: Run, b: Run, viewer_id: Str) {
   claim end_alike(a, b, viewer_id)
 
   match a.move {
-    :sit(_) | :add_assistant => stay_alike_when_seating(a, b, viewer_id)
+    :sit(_) => stay_alike_when_sitting(a, b, viewer_id)
+    :add_assistant => stay_alike_when_adding(a, b, viewer_id)
     :start_rope(_) => stay_alike_when_dealing(a, b, viewer_id)
     :tie(_, _) | :pull(_) | :bet(_, _) | :set_away(_) => stay_alike_when_playing(a, b, viewer_id)
     :go_on => stay_alike_when_going_on(a, b, viewer_id)
@@ -56,13 +58,18 @@ proof fn stay_alike(a: Run, b: Run, viewer_id: Str) {
   }
 }
 
-proof fn stay_alike_when_seating(a: Run, b: Run, viewer_id: Str) {
-  require are_twins(a, b, viewer_id) and a.move is :sit(_) | :add_assistant
-  claim end_alike(a, b, viewer_id) by { cases a.move }
+proof fn stay_alike_when_sitting(a: Run, b: Run, viewer_id: Str) {
+  require are_twins(a, b, viewer_id) and a.move is :sit(_) and b.move is :sit(_)
+  claim end_alike(a, b, viewer_id)
+
+  prove have_same_seats(a.now, b.now)
+}
+
+proof fn stay_alike_when_adding(a: Run, b: Run, viewer_id: Str) {
+  require are_twins(a, b, viewer_id) and a.move is :add_assistant and b.move is :add_assistant
+  claim end_alike(a, b, viewer_id)
 
   prove every id: Text { a.was.has_player(id) == b.was.has_player(id) }
-  prove have_same_seats(a.now, b.now) by { cases a.move }
-  prove a.now.phase == b.now.phase by { cases a.move }
 }
 
 proof fn stay_alike_when_dealing(a: Run, b: Run, viewer_id: Str) {
