@@ -6,6 +6,11 @@
 - **What if someone never bets?** The spec waits for every bet, which would let one lost phone end
   the evening. Here the others may go on without that player after a minute. They then sit the rope
   out: they stake nothing, and can't bet once the loops have been shown.
+- **Should an abandoned table pay its locked bets?** Here it's cleared away after 30 days even in the
+  middle of the betting, and its chips go with it, so rule 8 holds only while a table lasts. Until
+  then, anyone who has bet can be paid by going on without the others.
+- **Should stepping away or coming back restart the minute?** Here every move does, so that whoever
+  the table then waits for has a whole minute. But a player who keeps doing it can hold a table up.
 - **What does a bet pay?** The spec doesn't say. A clean rope is much the rarer, so it pays 3 to 1,
   and a knot pays 1 to 1.
 
@@ -30,6 +35,7 @@ The game:
 7. Two loops cancel only if they're neighbors, share a color and face opposite ways. Canceling goes
    on until no such pair is left, and the rope is clean only if nothing remains.
 8. Every right bet is paid once, every wrong bet loses just its stake, and nobody owes chips.
+9. Someone is only marked as away by their own choice, or after holding the table up for a minute.
 
 ## Other rules that a player would notice
 - A table seats two to six. A game is three, five or seven ropes, and the most chips wins. A tie is

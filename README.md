@@ -9,29 +9,55 @@ A bluffing game for two to six friends. Players take turns tying hidden loops in
 Create an account, open a table, and send your friends its link. There's no email, so a lost password can't be reset. NOTES.md has the rules, and what was decided where SPEC.md is silent.
 
 ## What's proved
-- A rope is called clean exactly when there's some order in which its neighbors can cancel until nothing is left (share/rope.stet).
-- A right bet wins its stake on a knot and three times its stake on a clean rope, and a wrong one loses its stake (share/bets.stet).
-- The view of a game that a player is sent doesn't depend on the deck, on a rival's hand, on what a rival has bet, or on which way a rival's loop faces, for the rope that's in play (src/seeing.stet).
-- No call and no assistant can change a game in a way that breaks these (src/fair_play.stet). They're checked on every save too.
-  - Only the host starts a rope, and never over one that's in play.
-  - A loop is only tied in turn, with a card from that player's hand, and the others stay as they were.
-  - A rope is only pulled in turn, with at least six loops on it.
-  - While a rope is being bet on, only its player places a bet, and it never changes.
-  - A rope is only shown once it's been pulled, and everyone who isn't away has bet.
-  - When it's shown, each player's chips move by just what their bet pays. Until the game is over they don't move otherwise, but for the chip that a broke player is given.
+**The rope and the bets** (share/rope.stet, share/bets.stet)
+- A rope is called clean exactly when there's some order in which its neighbors can cancel until nothing is left.
+- Each step that the page is given to act out undoes two loops that are neighbors by then, share a color and face opposite ways. The steps go on until no such pair is left, and use up the rope exactly when it's clean. Drawing them is only tested.
+- A right bet wins its stake on a knot and three times its stake on a clean rope, and a wrong one loses its stake.
+
+**Secrets** (src/secrecy.stet). Someone's secrets are their hand, their bet and the directions of their loops in the rope that's in play. The deck is secret from everyone.
+- No reply to any of the four queries depends on the deck or on other people's secrets, and nor does whether a move, a remark or a new table is refused, or with what words.
+- No move lets a secret into the talk, or into anything else that others are sent. The exceptions are that a player sees the cards that they're dealt, and that a showdown shows the loops and the bets. Even a showdown shows nothing of a rival's hand.
+- The queries tell someone who has no seat at a table only who is there, and whether there's room.
+
+A rival's choices aren't hidden, so a loop's color shows that they held such a card. These proofs say nothing of timing or panics. A new query isn't covered until it's added to that file, and nor is a new method of State.
+
+**Fair play** (src/fair_*.stet). No call, assistant or job can change a table in a way that breaks these. They're checked on every save too.
+- Seats stay in the order that they were taken. People seat only themselves, and a seat is only freed outside a game, by its player or, in the lobby, by the host.
+- The host is the first person in that order who isn't away. Only they add assistants and set the length, in the lobby, end a game between ropes, and go back to the lobby after it.
+- Only the host starts a rope, with at least two players present, and never over one that's in play.
+- Each rope is led from one seat further on. A loop passes the turn to the next player round the table who isn't away, and the turn otherwise only moves past someone who is away.
+- Each seat is dealt its own six cards of the deck. Until the showdown, a hand then only changes by losing the card that its player ties.
+- A loop is only tied in turn, with a card from that player's hand, and the others stay as they were.
+- A rope is only pulled in turn, with at least six loops on it. A pull isn't taken back, and a rope doesn't end without a showdown while its table lasts.
+- Nobody bets before the pull. After it, only its player places a bet, and it never changes.
+- A rope is only shown once it's been pulled, and everyone who isn't away has bet.
+- Someone is only marked as away by themselves, or when the table is waiting for them and a minute has passed since the last move. That takes a player who is present, and whom it isn't waiting for. Nobody else brings them back.
+- Everyone has 10 chips on sitting down, in the lobby and at the first deal. At a showdown each player's chips move by just what their bet pays. They don't move otherwise, but for the chip that a broke player is given.
+- Earlier ropes are kept until the table goes back to the lobby, and a game ends after its last rope.
+- A table only goes when its last person leaves outside a game, or 30 days after its last move. In the second case it takes any locked bets with it, unpaid (NOTES.md).
 - Nobody talks in someone else's name.
 
-## What's only tested
-- That fair moves are accepted, that a table never jams, and that the last bet sets off the showdown.
-- Who the host is, whose turn is next, who may be marked as away, the deal, and that a tied card leaves the hand.
-- That each query sends the caller's own view, and that nothing else, such as the talk, gives away a direction or a bet. Two scenes compare every route's replies with the secret changed.
-- The steps of the undoing, the scores, the assistants' tactics, clearing tables away, accounts, and all that the page shows.
+It's also proved that the server never moves in a person's name. Most of those proofs start from a sound game (src/soundness.stet), in which nobody has two seats, for instance. It's proved that every change keeps a game sound. Games that an earlier release saved are checked at the start instead, and the server won't start on one that isn't sound.
+
+**Play goes on** (src/legal_moves.stet). These don't rule out a panic, which only tests look for.
+- A move is accepted exactly when the rules allow it, and is saved as it was asked for. That adding an assistant is accepted is only tested. A remark is accepted exactly when its author has a seat.
+- The last bet sets off the showdown. While a game is under way and a person is present, the table is waiting for someone who has a legal move.
+
+The proofs take the store's word for what its tables do, and for who is calling.
+
+## What's only tested or checked
+- That each mutation passes on the move that it was sent, and that a deck is six of each card, evenly shuffled.
+- That no route at all gives a secret away. Three scenes compare every route's replies with a direction, a bet, or the hands and the deck changed.
+- That the server does make the assistants' moves, from their own view, and does clear tables away. Also the assistants' tactics.
+- Calls that race, a crash during the last bet, the limits on tables and remarks, the scores, accounts, and all that the page shows.
+
+That nobody owes chips, or stakes more than they have, is part of the saved types, and is checked at run time wherever it isn't proved.
 
 Nothing stops one person from taking two seats with two accounts, and so seeing both hands.
 
 ## The code
 - share/ has what both sides use: the cards, the rope, the bets, and a player's view.
-- src/ is the server. Start at moves.stet, which lists all that can be done at a table, and access.stet, which says who may. Games are private to state.stet and its parts, so a query never holds one.
+- src/ is the server. Start at moves.stet, which lists all that can be done at a table, and access.stet, which says who may. Games are private to state.stet and its parts, so a query never holds one. The fair_*.stet files, entitlement.stet, legal_moves.stet and soundness.stet state the rules apart from the code that follows them.
 - site/ is the page. table_screen.stet leads to the game, and undoing.stet acts out a pull.
 
 The page uses Stet's look, icons, avatars, dialogs, toasts, tooltips and relative times, and extra/data_table for the final scores. It leaves out extra/sortable, which reorders rows at the drop: here the loops on the rope mustn't move, and a card is only previewed until its patter has been chosen.
