@@ -56,6 +56,20 @@ test "the others can go on without a slow bettor after a minute, who then stakes
   })
 }
 
+test "a slow bettor gets no more time by coming back when they never left" {
+  play(() => {
+    people = [joined("Ann"), joined("Bo")]
+    code = game_of(people)
+    pull_a_knot(people, code)
+    bet_as(people[0], code, :knot, 5)
+    wait(50s)
+    _ = people[1].post_call(Server.playing.set_away(code, false))
+    wait(10s)
+    people[0].send(Server.playing.go_on(code))
+    expect sight_of(people[0], code).seats.map(seat => seat.chips) == [15, 10]
+  })
+}
+
 test "stepping away doesn't take back a locked bet" {
   play(() => {
     people = [joined("Ann"), joined("Bo")]
