@@ -67,6 +67,16 @@ pub fn restarts_the_clock(was: Game, now: Game, time: Moment) -> Bool {
   now == was or now.moved_at == time
 }
 
+// Otherwise the one player whom a table is waiting for could keep it waiting for ever.
+pub fn buys_no_time(was: Game, now: Game, mover_id: Str) -> Bool {
+  if now.moved_at == was.moved_at or now.phase != was.phase or now.rope != was.rope { return true }
+  not is_awaited(was, mover_id) or not is_awaited(now, mover_id)
+}
+
+fn is_awaited(game: Game, id: Str) -> Bool {
+  game.players.any(player => player.id == id and not player.is_away and is_holding_up(game, player))
+}
+
 pub fn opens_fairly(now: Game, mover_id: Str, time: Moment) -> Bool {
   now.phase == :gathering
     and now.moved_at == time

@@ -86,6 +86,13 @@ test "every change restarts the minute" {
   expect broken_by("ann", was, game => game.moved_at -= 1m).contains(rule)
 }
 
+test "whoever the table is waiting for only restarts the minute by playing or stepping away" {
+  was = each(with_loops(0), with_bets(["bo"]), between_ropes())
+  stalled = Game { ..was, moved_at: was.moved_at + 50s }
+  expect rule_against("ann", was, stalled, after: 50s).contains("their own minute")
+  expect rule_against("ann", was, moved(was, "ann", :set_away(true), after: 50s), after: 50s) == ""
+}
+
 test "a new table is a lobby with only its opener in it" {
   (rule, opened) = ("a table opens", Game("ann", "Ann", Moment.epoch()))
   expect rule_against("ann", none, opened) == ""

@@ -67,6 +67,7 @@ pub fn apply(edit game: Game, player_id: Str, move: Move, now: Moment) {
 
   claim if is_made { fair_seats.keeps_seats(was, game, player_id) }
   claim if is_made { fair_seats.marks_away_fairly(was, game, player_id, now) }
+  claim if is_made { fair_seats.buys_no_time(was, game, player_id) }
   claim if is_made { fair_order.follows_its_course(was, game, player_id) }
   claim if is_made { fair_order.keeps_length(was, game, player_id) }
   claim if is_made { fair_order.keeps_earlier_ropes(was, game) }

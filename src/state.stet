@@ -137,6 +137,10 @@ pub State is saved_state.Stored {
       each_move(before, after, (was, now) => fair_seats.restarts_the_clock(was, now, tx.now))
     tx.guard_rule("every change to a game restarts the clock", restarts_the_clock)
 
+    buys_no_time =
+      each_move(before, after, (was, now) => fair_seats.buys_no_time(was, now, tx.user_id))
+    tx.guard_rule("nobody restarts their own minute without playing or stepping away", buys_no_time)
+
     follows_its_course =
       each_move(before, after, (was, now) => fair_order.follows_its_course(was, now, tx.user_id))
     tx.guard_rule("a game follows its course", follows_its_course)
@@ -185,6 +189,7 @@ pub State is saved_state.Stored {
       proved require if before.is_valid() { keeps_seats }
       proved require if before.is_valid() { marks_away_fairly }
       proved require if before.is_valid() { restarts_the_clock }
+      proved require if before.is_valid() { buys_no_time }
       proved require if before.is_valid() { follows_its_course }
       proved require if before.is_valid() { keeps_length }
       proved require if before.is_valid() { keeps_earlier_ropes }
