@@ -36,6 +36,7 @@ The game:
    on until no such pair is left, and the rope is clean only if nothing remains.
 8. Every right bet is paid once, every wrong bet loses just its stake, and nobody owes chips.
 9. Someone is only marked as away by their own choice, or after holding the table up for a minute.
+   They can't restart that minute themselves, except by playing or stepping away.
 
 ## Other rules that a player would notice
 - A table seats two to six. A game is three, five or seven ropes, and the most chips wins. A tie is

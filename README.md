@@ -32,6 +32,7 @@ A rival's choices aren't hidden, so a loop's color shows that they held such a c
 - Nobody bets before the pull. After it, only its player places a bet, and it never changes.
 - A rope is only shown once it's been pulled, and everyone who isn't away has bet.
 - Someone is only marked as away by themselves, or when the table is waiting for them and a minute has passed since the last move. That takes a player who is present, and whom it isn't waiting for. Nobody else brings them back.
+- A player whom the table is waiting for can't restart the minute, except by playing or stepping away.
 - Everyone has 10 chips on sitting down, in the lobby and at the first deal. At a showdown each player's chips move by just what their bet pays. They don't move otherwise, but for the chip that a broke player is given.
 - Earlier ropes are kept until the table goes back to the lobby, and a game ends after its last rope.
 - A table only goes when its last person leaves outside a game, or 30 days after its last move. In the second case it takes any locked bets with it, unpaid (NOTES.md).

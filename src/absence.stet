@@ -5,8 +5,16 @@ import ../share/house_rules { patience }
 import ./game { Game, Player }
 import ./turns
 
+// A call that would change nothing is refused, since as a move it would restart the minute.
 pub fn set_away(edit game: Game, player_id: Str, is_away: Bool) {
-  game.players[game.seat_of(player_id)].is_away = is_away
+  seat = game.seat_of(player_id)
+  if game.players[seat].is_away == is_away {
+    fail calls.invalid(
+      if is_away { "You're already marked as away." } else { "You're already here." }
+    )
+  }
+
+  game.players[seat].is_away = is_away
   turns.pass_turn_if_away(edit game)
 }
 

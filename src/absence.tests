@@ -63,7 +63,8 @@ test "a slow bettor gets no more time by coming back when they never left" {
     pull_a_knot(people, code)
     bet_as(people[0], code, :knot, 5)
     wait(50s)
-    _ = people[1].post_call(Server.playing.set_away(code, false))
+    expect people[1].send(Server.playing.set_away(code, false)) fails e
+      and e.message == "You're already here."
     wait(10s)
     people[0].send(Server.playing.go_on(code))
     expect sight_of(people[0], code).seats.map(seat => seat.chips) == [15, 10]

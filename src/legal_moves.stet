@@ -27,7 +27,9 @@ pub spec fn is_legal(game: Game, id: Str, move: Move, time: Moment) -> Bool {
       and any player in game.players {
         player.id == id and player.bet is none and bet.stake <= player.chips
       }
-    :set_away(_) => true
+    :set_away(is_away) => any player in game.players {
+      player.id == id and player.is_away != is_away
+    }
     :go_on => time >= game.moved_at + 1m
       and game.phase is not :gathering | :over
       and every player in game.players { player.id != id or not is_holding_up(game, player) }
