@@ -86,6 +86,23 @@ test "the last bet is paid once, even if the server crashes and it's sent again"
   })
 }
 
+test "the lead still moves on by one seat after a friend has sat down" with scenarios {
+  play(() => {
+    people = [joined("Ann"), joined("Bo"), joined("Cy")]
+    code = table_of(people[..2])
+    var leaders = List<Text>()
+    for count in [2, 2, 2, 3, 3] {
+      if count > sight_of(people[0], code).seats.size { people[2].send(Server.tables.sit(code)) }
+      people[0].send(Server.playing.start_rope(code))
+      leaders.append(sight_of(people[0], code).awaited_names())
+      pull_a_knot(people[..count], code)
+      for person in people[..count] { bet_as(person, code, :knot, 1) }
+    }
+
+    expect leaders == ["Ann", "Bo", "Ann", "Bo", "Cy"]
+  })
+}
+
 test "a whole game: the lead moves on, a broke player gets a chip, and the host can play again"
     with scenarios {
   play(() => {
