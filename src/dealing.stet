@@ -4,6 +4,7 @@ import ../share/cards { Card, Color, Direction }
 import ../share/house_rules { hand_size, max_players, min_players }
 import ./fair_hands
 import ./game { Game, Player }
+import ./soundness
 import ./turns
 
 // There are just enough cards for a full table, so someone who sits down late still gets a hand.
@@ -26,6 +27,13 @@ pub fn shuffled_deck() -> List<Card> {
 pub fn start_rope(edit game: Game, deck: [Card]) {
   claim if succeeds {
     every seat, player in game.players { fair_hands.is_dealt_to(seat, game.deck, player.hand) }
+  }
+
+  // Nobody leads two ropes running, whoever has sat down or stepped away.
+  claim if succeeds and soundness.is_sound(old game) and game.showdowns.last() is some(last) {
+    if last.rope.first_where(tied => tied.number == 1) is some(first) {
+      game.phase != :tying(first.player_id)
+    }
   }
 
   if game.is_rope_in_play() { fail calls.invalid("A rope is already in play.") }

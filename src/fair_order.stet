@@ -1,4 +1,5 @@
 // The rules about what comes next in a game, in the same form as those in fair_play.stet.
+import ../share/showdown { Showdown }
 import ./entitlement { is_hosting }
 import ./game { Game, Player }
 
@@ -30,13 +31,23 @@ pub fn keeps_earlier_ropes(was: Game, now: Game) -> Bool {
 // Each rope is led from one seat further on, and each loop passes the turn to the next seat.
 pub fn passes_turn_in_order(was: Game, now: Game) -> Bool {
   :tying(next_id) = now.phase else return true
-  :tying(turn_id) = was.phase else return not now.players.is_empty()
-    and is_next_from(now.players, was.showdowns.size % now.players.size, next_id)
-
+  :tying(turn_id) = was.phase else return leads_in_order(was.showdowns, now.players, next_id)
+  if now.rope != was.rope { return is_next_after(now.players, turn_id, next_id) }
   any seat, player in now.players {
-    following = if seat + 1 == now.players.size { 0 } else { seat + 1 }
-    player.id == turn_id
-      and is_next_from(now.players, if now.rope == was.rope { seat } else { following }, next_id)
+    player.id == turn_id and is_next_from(now.players, seat, next_id)
+  }
+}
+
+// A rope was led by whoever tied its first loop.
+pub fn leads_in_order(earlier: [Showdown], players: [Player], id: Str) -> Bool {
+  last = earlier.last() else return is_next_from(players, 0, id)
+  last.rope.any(tied => tied.number == 1 and is_next_after(players, tied.player_id, id))
+}
+
+fn is_next_after(players: [Player], earlier_id: Str, id: Str) -> Bool {
+  any seat, player in players {
+    following = if seat + 1 == players.size { 0 } else { seat + 1 }
+    player.id == earlier_id and is_next_from(players, following, id)
   }
 }
 

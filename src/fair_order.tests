@@ -74,3 +74,11 @@ test "the turn goes round the table, past those who are away" {
   expect may_go_next("bo", only_bo, tying_at(only_bo, 1)) == ["bo"]
   expect may_go_next("bo", only_bo, :set_away(true)) == ["bo"]
 }
+
+test "the lead goes to the player after the one who led the last rope, wherever they sit" {
+  (leader_id, next_id) = each(("ann", "bo"), ("bo", "cy"), ("cy", "di"))
+  var was = moved(between_ropes(), "di", :sit("Di"))
+  was.showdowns[0].rope[0].player_id = leader_id
+  was.showdowns[0].rope.reverse()
+  expect may_go_next("ann", was, :start_rope(plain_deck())) == [next_id]
+}

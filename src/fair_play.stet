@@ -24,6 +24,7 @@ fn is_tied_at(was: Game, now: Game, mover_id: Str, at: Int) -> Bool {
   tied = now.rope[at]
   now.rope[..at] == was.rope[..at]
     and now.rope[at + 1..] == was.rope[at..]
+    and tied.number == now.rope.size
     and tied.player_id == mover_id
     and was.players.any(player => player.id == mover_id and player.hand.has(tied.card))
 }

@@ -46,6 +46,10 @@ test "a loop is only tied in turn, from the hand, and is never moved" {
   expect broken_by_move("ann", anns_turn, first_card_at(anns_turn, 0, 1)) == ""
   expect broken_by_move("bo", anns_turn, first_card_at(anns_turn, 1, 1)).contains(rule)
 
+  var misnumbered = moved(anns_turn, "ann", first_card_at(anns_turn, 0, 1))
+  misnumbered.rope[1].number = 1
+  expect rule_against("ann", anns_turn, misnumbered).contains(rule)
+
   not_held = Loop { number: 4, card: read_cards("rL")[0], player_id: "ann", patter: Patter {} }
   expect broken_by("ann", anns_turn, game => game.rope.push(not_held)).contains(rule)
   expect broken_by("ann", anns_turn, game => game.rope.reverse()).contains(rule)
