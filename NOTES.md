@@ -43,6 +43,8 @@ The game:
   shared.
 - The deck has six of each of the six cards. Everyone gets six new cards for each rope, and draws no
   more.
+- The first seat leads a game's first rope. Each later one is led by the next player after whoever
+  tied the first loop of the last, skipping anyone who is away.
 - A rope holds twelve loops. After that, the only move is to pull.
 - With a loop, a player may claim that it's left or right, and add up to 80 characters. Neither has
   to be true.

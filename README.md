@@ -25,7 +25,8 @@ A rival's choices aren't hidden, so a loop's color shows that they held such a c
 - Seats stay in the order that they were taken. People seat only themselves, and a seat is only freed outside a game, by its player or, in the lobby, by the host.
 - The host is the first person in that order who isn't away. Only they add assistants and set the length, in the lobby, end a game between ropes, and go back to the lobby after it.
 - Only the host starts a rope, with at least two players present, and never over one that's in play.
-- Each rope is led from one seat further on. A loop passes the turn to the next player round the table who isn't away, and the turn otherwise only moves past someone who is away.
+- Each rope is led by the next player after the one who led the last, so nobody leads two running.
+- A loop passes the turn to the next player round the table who isn't away, and the turn otherwise only moves past someone who is away.
 - Each seat is dealt its own six cards of the deck. Until the showdown, a hand then only changes by losing the card that its player ties.
 - A loop is only tied in turn, with a card from that player's hand, and the others stay as they were.
 - A rope is only pulled in turn, with at least six loops on it. A pull isn't taken back, and a rope doesn't end without a showdown while its table lasts.

@@ -42,10 +42,18 @@ pub fn start_rope(edit game: Game, deck: [Card]) {
     fail calls.invalid("It takes two to start a rope.")
   }
 
+  proof two_are_present(game.players)
   game.deck = copy deck
   game.players = List.filled_by(game.players.size, seat => dealt_in(game.players[seat], deck, seat))
   game.deal_count += 1
-  turns.give_turn(edit game, game.showdowns.size)
+  turns.give_turn(edit game, leading_seat(game))
+}
+
+// This goes by who led the last rope, since a count of the ropes would be thrown by a new seat.
+pub fn leading_seat(game: Game) -> Int {
+  last = game.showdowns.last() else return 0
+  first = last.rope.first_where(tied => tied.number == 1) else panic("a pulled rope has loops")
+  game.seat_of(first.player_id) + 1
 }
 
 // Each seat has its own part of the deck. A player who is broke gets a chip, so that they can bet.
@@ -55,4 +63,13 @@ pub fn dealt_in(player: Player, deck: [Card], seat: Int) -> Player {
   dealt = deck[seat * hand_size..(seat + 1) * hand_size]
   hand = dealt.sorted_by(card => (Int(card.color), Int(card.direction)))
   Player { ..player, hand, chips: max(player.chips, 1) }
+}
+
+proof fn two_are_present(players: [Player]) {
+  require players.count(player => not player.is_away) >= 2
+  claim any later in 0..players.size {
+    not players[later].is_away and any earlier in 0..later { not players[earlier].is_away }
+  }
+
+  if players[players.size - 1].is_away { two_are_present(players[..players.size - 1]) }
 }

@@ -39,7 +39,7 @@ pub fn passes_turn_in_order(was: Game, now: Game) -> Bool {
 }
 
 // A rope was led by whoever tied its first loop.
-pub fn leads_in_order(earlier: [Showdown], players: [Player], id: Str) -> Bool {
+fn leads_in_order(earlier: [Showdown], players: [Player], id: Str) -> Bool {
   last = earlier.last() else return is_next_from(players, 0, id)
   last.rope.any(tied => tied.number == 1 and is_next_after(players, tied.player_id, id))
 }

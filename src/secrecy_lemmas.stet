@@ -78,7 +78,7 @@ proof fn stay_alike_when_dealing(a: Run, b: Run, viewer_id: Str) {
 
   prove have_same_seats(a.now, b.now)
 
-  start = a.was.showdowns.size % a.now.players.size
+  start = dealing.leading_seat(a.now) % a.now.players.size
   prove a.now.phase is :tying(id) and fair_order.is_next_from(a.now.players, start, id)
   prove b.now.phase is :tying(id) and fair_order.is_next_from(b.now.players, start, id)
   prove a.now.phase == b.now.phase

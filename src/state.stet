@@ -17,6 +17,7 @@ import ../share/sight { Invitation, Sight, Visit }
 import ../share/words { Message }
 import ./account
 import ./assistants
+import ./dealing
 import ./entitlement
 import ./fair_hands
 import ./fair_order
