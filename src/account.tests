@@ -46,6 +46,16 @@ test "nobody can join under a name that someone else has, or an odd one" with te
   })
 }
 
+test "nobody can join as an assistant, as You, or as someone else with an extra space"
+    with test_tabs {
+  name = each("Otto", "You", "Ann  Lee")
+  play(() => {
+    (_, tab) = (joined("Ann Lee"), open_tab("/"))
+    join_by_form(tab, name)
+    expect not tab.is_visible("Open a table")
+  })
+}
+
 test "signing in takes the right password, which its owner can change" with test_tabs {
   play(() => {
     (_, tab) = (joined("Ann"), open_tab("/"))
