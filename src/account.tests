@@ -3,6 +3,7 @@ import test_tabs { BrowserTab, css, open_tab }
 import server/scenarios { TestClient, anonymous, as_user, wait }
 import ./main { play }
 import ./tables { table_of }
+import ./playing
 
 with scenarios
 
@@ -53,6 +54,33 @@ test "nobody can join as an assistant, as You, or as someone else with an extra 
     (_, tab) = (joined("Ann Lee"), open_tab("/"))
     join_by_form(tab, name)
     expect not tab.is_visible("Open a table")
+  })
+}
+
+// The names are read from a table's screen, so this covers any that the page is later given.
+test "nobody can join under a name that a table shows, however it's spaced or cased"
+    with test_tabs {
+  play(() => {
+    host = joined("Ann Lee")
+    code = table_of([host])
+    for _ in 0..5 { host.send(Server.tables.add_assistant(code)) }
+    host.send(Server.playing.start_rope(code))
+    shown = host.open_tab("/tables/{code}").texts(css(".seat-name, [href='/account'] .wide-only"))
+    expect shown.size == 7
+    for name in shown {
+      for twin in [
+        copy name,
+        name.upper_ascii(),
+        " {name.lower_ascii()} ",
+        name.replace(" ", "   "),
+      ] {
+        expect anonymous().send(Server.account.join(twin, "a-password")) fails e
+          and e.kind is :invalid
+      }
+
+      longer = "{name} 2"
+      expect joined(longer).send(Server.account.my_name()) == longer
+    }
   })
 }
 
