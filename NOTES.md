@@ -52,6 +52,7 @@ The game:
   is given one when the next rope starts.
 - People sign in with the name that others see, which is unique whatever its case. There's no email,
   so a lost password can't be reset.
+- A new account's name can't be an assistant's or "You", or have two spaces in a row.
 - A friend can sit down in the middle of a game, and is dealt in at once, with 10 chips.
 - A seat can only be given up before a game or after it. In between, a player can step away, and
   come back when they like. Their turns are skipped and they needn't bet, but a locked bet stands.

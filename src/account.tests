@@ -49,11 +49,13 @@ test "nobody can join under a name that someone else has, or an odd one" with te
 
 test "nobody can join as an assistant, as You, or as someone else with an extra space"
     with test_tabs {
-  name = each("Otto", "You", "Ann  Lee")
+  in_use = "The game uses that name itself. Try another."
+  (name, reason) =
+    each(("Otto", in_use), ("You", in_use), ("Ann  Lee", "Put just one space between words."))
   play(() => {
     (_, tab) = (joined("Ann Lee"), open_tab("/"))
     join_by_form(tab, name)
-    expect not tab.is_visible("Open a table")
+    expect tab.is_visible(reason) and not tab.is_visible("Open a table")
   })
 }
 

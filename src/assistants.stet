@@ -20,6 +20,8 @@ table Assistant | title: Str | slyness: F64 {
 // No account's id has a colon in it.
 fn Assistant.id(self) -> Text { "assistant:{@name}" }
 
+pub fn names() -> List<Text> { Assistant.all.map(assistant => copy assistant.title) }
+
 // Long enough for people to follow each move.
 const thinking_time = 2s
 
