@@ -5,6 +5,7 @@ import ./account { joined }
 import ./main { play }
 import ./playing { bet_as, game_of, pull_a_knot }
 import ./showdown_page { pull_a_clean_rope }
+import ./tables
 
 with scenarios, test_tabs
 
@@ -48,6 +49,23 @@ test "players with equal chips share the win" {
     tab = people[0].open_tab("/tables/{code}")
     expect tab.is_visible("Bo and Cy share the win with 13 chips")
     expect tab.texts(css("tbody td:first-child")) == ["1", "1", "3"]
+  })
+}
+
+test "a host who is ending a game is told who will win, even if a newcomer has more chips" {
+  play(() => {
+    people = [joined("Ann"), joined("Bo")]
+    code = game_of(people)
+    pull_a_knot(people, code)
+    bet_as(people[0], code, :clean, 3)
+    bet_as(people[1], code, :clean, 1)
+    joined("Cy").send(Server.tables.sit(code))
+    ann = people[0].open_tab("/tables/{code}")
+    expect ann.texts(css(".chips")) == ["7", "9", "10"]
+    ann.click("End the game")
+    expect ann.has_text(css("dialog"), "Bo wins with 9 chips")
+    ann.click("End it")
+    expect ann.texts(css(".winner")) == ["Bo wins with 9 chips"]
   })
 }
 
