@@ -40,7 +40,7 @@ The game:
 
 ## Other rules that a player would notice
 - A table seats two to six. A game is three, five or seven ropes, and the most chips wins. A tie is
-  shared.
+  shared. Only those who had a seat at the last showdown are in the final scores.
 - The deck has six of each of the six cards. Everyone gets six new cards for each rope, and draws no
   more.
 - The first seat leads a game's first rope. Each later one is led by the next player after whoever

@@ -34,7 +34,7 @@ pub view FinalScores(code: Text, sight: Sight) {
   </section>
 }
 
-fn announcement(standings: [Standing]) -> Text {
+pub fn announcement(standings: [Standing]) -> Text {
   winners = standings.filter(standing => standing.place == 1)
   first = winners.first() else return "The game is over"
   verb = if winners.size == 1 { "wins" } else { "share the win" }

@@ -1,9 +1,10 @@
 // A table whose game has begun.
 import widgets/dialog
+import ../../share/records
 import ../../share/sight { Sight }
 import ../../src/playing
 import ./earlier_ropes { EarlierRopes }
-import ./final_scores { FinalScores }
+import ./final_scores { FinalScores, announcement }
 import ./lobby
 import ./payouts { Payouts }
 import ./presence { StepAwayButton }
@@ -52,7 +53,7 @@ view NextRope(code: Text, sight: Sight) {
   action end_early() {
     skip if running
 
-    detail = "Whoever has the most chips now wins."
+    detail = "{announcement(records.standings(sight.showdowns))}."
     if await dialog.confirm("End the game here?", detail: detail, accept: "End it") {
       await Server.playing.end_early(code)
     }
