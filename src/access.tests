@@ -10,9 +10,9 @@ import ./playing { bet_as, game_of, pull_a_knot, pull_as, tie_loops }
 import ./tables { sight_of, table_of }
 
 // This fails if a user can see or change what's another's. It finds each export by itself.
-test "each route keeps users apart" with scenarios {
+test "each route keeps users apart" with scenarios, Dealer = CrookedDealer {} {
   set_time_limit(5m)
-  access_test.run(play, set_up_users, [
+  access_test.run(play_with_stacked_decks, set_up_users, [
     :shared("/_calls/account/join"),
     // A table's code is its invitation, so these work for whoever has it.
     :shared_input("/_calls/tables/visit /_calls/tables/sit", "code"),
@@ -30,10 +30,13 @@ fn set_up_users(name: Str) -> Customer {
   for person in people { bet_as(person, code, :knot, 1) }
   user.send(Server.playing.end_early(code))
   user.send(Server.playing.play_again(code))
-  user.send(Server.playing.start_rope(code))
+
+  // A loop that was tied in one run can only be tied in the next if the hands are the same.
+  expect deal(user, code, :in_order).status() < 300
   move_clock(1m)
   friend.send(Server.playing.go_on(code))
   user.send(Server.playing.set_away(code, false))
+  tie_loops(people, code, 1)
   Customer { people, refused: [(signed_out, "/_calls/account/my_name")] }
 }
 
