@@ -4,7 +4,7 @@ import ../share/showdown { Patter }
 import ../share/sight { Tying }
 import ./account { joined }
 import ./main { play }
-import ./playing { game_of, tie_as }
+import ./playing { game_of, tie_as, tie_loops }
 import ./tables { sight_of, table_of }
 
 with scenarios
@@ -32,6 +32,17 @@ test "the talk has each move as rivals see it, and what people say out of turn" 
     ]
     expect becomes_true(1s, () => bo.texts(css(".remark")) == expected)
     expect bo.value("Message") == ""
+  })
+}
+
+test "what each player says or does is shown under their own name" {
+  play(() => {
+    people = [joined("Ann"), joined("Bo"), joined("Cy")]
+    code = game_of(people)
+    tie_loops(people, code, 3)
+    for person in people.reversed() { person.send(Server.talk.say(code, "Trust me")) }
+    names = people[0].send(Server.talk.remarks_at(code)).map(remark => remark.name)
+    expect names == ["Ann", "Ann", "Bo", "Cy", "Cy", "Bo", "Ann"]
   })
 }
 
