@@ -25,7 +25,7 @@ A rival's choices aren't hidden, so a loop's color shows that they held such a c
 - Seats stay in the order that they were taken. People seat only themselves, and a seat is only freed outside a game, by its player or, in the lobby, by the host.
 - The host is the first person in that order who isn't away. Only they add assistants and set the length, in the lobby, end a game between ropes, and go back to the lobby after it.
 - Only the host starts a rope, with at least two players present, and never over one that's in play.
-- Each rope is led by the next player after the one who led the last, so nobody leads two running.
+- The first seat leads a game. After that, the lead goes to the next player after whoever tied the last rope's first loop, and never to that same player. Anyone who is away is skipped.
 - A loop passes the turn to the next player round the table who isn't away, and the turn otherwise only moves past someone who is away.
 - Each seat is dealt its own six cards of the deck. Until the showdown, a hand then only changes by losing the card that its player ties.
 - A loop is only tied in turn, with a card from that player's hand, and the others stay as they were.
@@ -33,13 +33,15 @@ A rival's choices aren't hidden, so a loop's color shows that they held such a c
 - Nobody bets before the pull. After it, only its player places a bet, and it never changes.
 - A rope is only shown once it's been pulled, and everyone who isn't away has bet.
 - Someone is only marked as away by themselves, or when the table is waiting for them and a minute has passed since the last move. That takes a player who is present, and whom it isn't waiting for. Nobody else brings them back.
-- A player whom the table is waiting for can't restart the minute, except by playing or stepping away.
+- A player whom the table is waiting for can't restart the minute, except by playing or stepping away. Stepping away and coming back can still hold a table up (NOTES.md).
 - Everyone has 10 chips on sitting down, in the lobby and at the first deal. At a showdown each player's chips move by just what their bet pays. They don't move otherwise, but for the chip that a broke player is given.
 - Earlier ropes are kept until the table goes back to the lobby, and a game ends after its last rope.
 - A table only goes when its last person leaves outside a game, or 30 days after its last move. In the second case it takes any locked bets with it, unpaid (NOTES.md).
-- Nobody talks in someone else's name.
+- Nobody adds a remark under someone else's account.
 
-It's also proved that the server never moves in a person's name. Most of those proofs start from a sound game (src/soundness.stet), in which nobody has two seats, for instance. It's proved that every change keeps a game sound. Games that an earlier release saved are checked at the start instead, and the server won't start on one that isn't sound.
+It's also proved that the server never makes a person's move for them. These proofs tell people apart by their accounts. That a seat, a remark or a payout shows the right name, and one that nobody else has, is only tested.
+
+Most of the proofs assume that a game is sound, which means such things as that nobody has two seats (src/soundness.stet). It's proved that every change keeps it so. The server checks the games that an earlier release saved, and won't start if one isn't sound.
 
 **Play goes on** (src/legal_moves.stet). These don't rule out a panic, which only tests look for.
 - A move is accepted exactly when the rules allow it, and is saved as it was asked for. That adding an assistant is accepted is only tested. A remark is accepted exactly when its author has a seat.
@@ -55,7 +57,7 @@ The proofs take the store's word for what its tables do, and for who is calling.
 
 That nobody owes chips, or stakes more than they have, is part of the saved types, and is checked at run time wherever it isn't proved.
 
-Nothing stops one person from taking two seats with two accounts, and so seeing both hands.
+Nothing stops one person from taking several seats with several accounts. They then see all of those hands, and with five seats can work out the sixth. REVIEWS.md has this and the other gaps that are known.
 
 ## The code
 - share/ has what both sides use: the cards, the rope, the bets, and a player's view.
