@@ -10,7 +10,12 @@
   middle of the betting, and its chips go with it, so rule 8 holds only while a table lasts. Until
   then, anyone who has bet can be paid by going on without the others.
 - **Should stepping away or coming back restart the minute?** Here every move does, so that whoever
-  the table then waits for has a whole minute. But a player who keeps doing it can hold a table up.
+  the table then waits for has a whole minute. But a player who keeps doing it can stop the others
+  from going on without someone else, or can stall between ropes as the host.
+- **Can someone win without playing a rope?** Here a friend who sits down after the last showdown
+  can't, even if their 10 chips are the most. One who sits down during the last rope can.
+- **Is a table's code enough to keep strangers out?** Here it's all that anyone needs, and guesses
+  aren't limited. The host can't remove anyone in mid-game, or stop them from sitting down again.
 - **What does a bet pay?** The spec doesn't say. A clean rope is much the rarer, so it pays 3 to 1,
   and a knot pays 1 to 1.
 

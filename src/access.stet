@@ -2,7 +2,7 @@
 // these functions, and none of them is ever handed a Game.
 part of state
 
-// This keeps one person from filling the server.
+// This keeps one account from filling the server. It doesn't limit sitting down (REVIEWS.md).
 const max_tables_each = 30
 
 // Older remarks are dropped.
