@@ -1,0 +1,59 @@
+// Starts the server on a store that its first release wrote, a second after the last move there.
+// Ann, Bo and Cy sat down in that order.
+import test_tabs { css }
+import server/scenarios { TestClient, anonymous, as_user, wait }
+import ./main
+import ./playing { bet_as, tie_loops }
+import ./tables { sight_of }
+import ./account
+
+with scenarios
+
+const first_file: [u8] = embed "../test/earlier_release/state.0"
+const second_file: [u8] = embed "../test/earlier_release/state.1"
+const end_file: [u8] = embed "../test/earlier_release/state.end"
+
+const finished_code = "MSMSNS"  // Ann has beaten Bo by 14 chips to 9.
+const tying_code = "GJDRTQ"     // Ann has tied the first loop.
+const betting_code = "ZPTQLV"   // A knot was pulled 30 seconds before Bo put 3 chips on it.
+
+fn play_on_old_store(scene: fn([TestClient])) {
+  files: [(Str, [u8])] = [
+    ("data/state.0", first_file),
+    ("data/state.1", second_file),
+    ("data/state.end", end_file),
+  ]
+
+  scenarios.run(main.main, files: files, () => {
+    wait(34s)
+    scene([signed_in("Ann"), signed_in("Bo"), signed_in("Cy")])
+  })
+}
+
+// A client's idempotency keys come from its name, and the store remembers those of the first.
+fn signed_in(name: Str) -> TestClient {
+  as_user("{name} again")
+    .with_login(anonymous().post_call(Server.account.sign_in(name, "a-password")))
+}
+
+test "a saved rope is played on, and a saved bet is paid once" {
+  play_on_old_store(people => {
+    tie_loops(people, tying_code, 3)
+    expect people.map(person => sight_of(person, tying_code).hand.size) == [4, 5, 5]
+    bet_as(people[0], betting_code, :clean, 2)
+    bet_as(people[2], betting_code, :knot, 1)
+    expect sight_of(people[0], betting_code).seats.map(seat => seat.chips) == [8, 13, 11]
+  })
+}
+
+test "a saved table is found by its link, or by typing its six letters in lower case"
+    with test_tabs {
+  play_on_old_store(people => {
+    ann = people[0].open_tab("/tables/{finished_code}")
+    expect ann.texts(css(".winner")) == ["Ann wins with 14 chips"]
+    cy = people[2].open_tab("/")
+    cy.type("Table code", finished_code.lower_ascii())
+    cy.click("Find table")
+    expect cy.is_visible("Play with Ann and Bo")
+  })
+}
