@@ -1,23 +1,9 @@
 # Notes
 
 ## Open questions about the spec
-- **What does it mean that the host "starts" a rope?** Here the host deals the cards, and the rope
-  begins empty. The first turn moves round the table, so the host doesn't always lead.
-- **What if someone never bets?** The spec waits for every bet, which would let one lost phone end
-  the evening. Here the others may go on without that player after a minute. They then sit the rope
-  out: they stake nothing, and can't bet once the loops have been shown.
-- **Should an abandoned table pay its locked bets?** Here it's cleared away after 30 days even in the
-  middle of the betting, and its chips go with it, so rule 8 holds only while a table lasts. Until
-  then, anyone who has bet can be paid by going on without the others.
 - **Should stepping away or coming back restart the minute?** Here every move does, so that whoever
   the table then waits for has a whole minute. But a player who keeps doing it can stop the others
   from going on without someone else, or can stall between ropes as the host.
-- **Can someone win without playing a rope?** Here a friend who sits down after the last showdown
-  can't, even if their 10 chips are the most. One who sits down during the last rope can.
-- **Is a table's code enough to keep strangers out?** Here it's all that anyone needs, and guesses
-  aren't limited. The host can't remove anyone in mid-game, or stop them from sitting down again.
-- **What does a bet pay?** The spec doesn't say. A clean rope is much the rarer, so it pays 3 to 1,
-  and a knot pays 1 to 1.
 
 ## Rules that must always hold
 Who may see and do what:
@@ -39,7 +25,8 @@ The game:
 6. A locked bet is never changed or taken back, and nobody bets for someone else.
 7. Two loops cancel only if they're neighbors, share a color and face opposite ways. Canceling goes
    on until no such pair is left, and the rope is clean only if nothing remains.
-8. Every right bet is paid once, every wrong bet loses just its stake, and nobody owes chips.
+8. While a table lasts, every right bet is paid once, every wrong bet loses just its stake, and
+   nobody owes chips.
 9. Someone is only marked as away by their own choice, or after holding the table up for a minute.
    They can't restart that minute themselves, except by playing or stepping away.
 
@@ -48,25 +35,30 @@ The game:
   shared. Only those who had a seat at the last showdown are in the final scores.
 - The deck has six of each of the six cards. Everyone gets six new cards for each rope, and draws no
   more.
-- The first seat leads a game's first rope. Each later one is led by the next player after whoever
-  tied the first loop of the last, skipping anyone who is away.
+- The host starts a rope by dealing, and it begins empty. The first seat leads a game's first rope.
+  Each later one is led by the next player after whoever tied the first loop of the last, skipping
+  anyone who is away.
 - A rope holds twelve loops. After that, the only move is to pull.
 - With a loop, a player may claim that it's left or right, and add up to 80 characters. Neither has
   to be true.
 - Everyone starts with 10 chips, and stakes 1 to 5, but no more than they have. Someone who has none
   is given one when the next rope starts.
+- A right bet on a knot pays 1 to 1, and one on a clean rope pays 3 to 1.
 - People sign in with the name that others see, which is unique whatever its case. There's no email,
   so a lost password can't be reset.
-- A new account's name can't be an assistant's or "You", or have two spaces in a row.
+- A new account's name can't be an assistant's or "You", or have two spaces in a row. Names in other
+  scripts may look alike.
+- A table's code is all that anyone needs to sit down, even after being removed.
 - A friend can sit down in the middle of a game, and is dealt in at once, with 10 chips.
 - A seat can only be given up before a game or after it. In between, a player can step away, and
   come back when they like. Their turns are skipped and they needn't bet, but a locked bet stands.
 - After a minute with no move, any other player who is present may go on without the people that the
-  table is waiting for, which marks them as away.
+  table is waiting for, which marks them as away. Someone who hadn't bet then sits the rope out.
 - The host is whoever has been at the table longest and isn't away. They can end a game early, but
   only between ropes.
 - Players can talk at any time. A table keeps its last 150 remarks, which anyone who sits down can read.
 - Before a game, the host can remove players, and fill free seats with assistants, whom the server
   plays. They see only what a person in their seat would, follow the same rules, and never host. A
   table goes when its last person leaves.
-- A table is cleared away 30 days after its last move. Someone who is at 30 tables can't open another.
+- A table is cleared away 30 days after its last move, and any locked bets go unpaid.
+- Someone who is at 30 tables can't open another.
