@@ -35,7 +35,7 @@ pub fn pull_a_clean_rope(people: [TestClient]) -> Text {
   code
 }
 
-fn headline(tab: BrowserTab) -> Text { copy tab.texts(css(".stage h1"))[0] }
+pub fn headline(tab: BrowserTab) -> Text { copy tab.texts(css(".stage h1"))[0] }
 
 test "a bet's terms are shown before it's locked, and rivals only see that it is" {
   play(() => {

@@ -1,0 +1,98 @@
+// Seeing a rope through to its verdict while the table moves on, through the page.
+import test_tabs { BrowserTab, css }
+import server/scenarios { TestClient, becomes_true, wait }
+import ./account { joined }
+import ./main { play }
+import ./playing { bet_as, pull_a_knot }
+import ./showdown_page { headline, pull_a_clean_rope }
+import ./tables { table_of }
+
+with scenarios, test_tabs
+
+// Ann, Bo and Cy have a rope to bet on that will come clean in three steps. Ann led it.
+fn clean_rope_for_three(people: [TestClient]) -> Text {
+  code = pull_a_clean_rope(people[..2])
+  people[2].send(Server.tables.sit(code))
+  code
+}
+
+fn notice(tab: BrowserTab) -> List<Text> { tab.texts(css(".notice p")) }
+
+test "when the host starts the next rope, the others watch the last to its end, or catch up" {
+  play(() => {
+    people = [joined("Ann"), joined("Bo"), joined("Cy")]
+    code = clean_rope_for_three(people)
+    [ann, bo, cy] = people.map(person => person.open_tab("/tables/{code}")) else panic("three")
+    for at, person in people {
+      bet_as(person, code, if at == 0 { :knot } else { :clean }, at + 1)
+    }
+
+    wait(1s)
+    ann.click("Skip to the end")
+    ann.click("Start rope 2")
+    expect headline(ann) == "Bo's turn" and notice(ann).is_empty()
+
+    wait(1s)
+    expect headline(bo) == "Every bet is locked. Behold!"
+    expect notice(bo) == ["The table has moved on, and it's your move."]
+    expect notice(cy) == ["The table has moved on. It isn't your move."]
+    cy.click("Catch up")
+    expect headline(cy) == "Bo's turn" and cy.is_visible("Rope 2 of 5") and notice(cy).is_empty()
+
+    for color in ["blue", "gold", "red"] {
+      expect becomes_true(2s, () => headline(bo) == "Two {color} loops cancel…")
+      expect bo.is_visible("Rope 1 of 5") and bo.texts(css(".chips")) == ["10", "10", "10"]
+    }
+
+    expect becomes_true(2s, () => headline(bo) == "Nothing! The rope comes clean.")
+    wait(4.5s)
+    expect bo.texts(css(".gain")) == ["−1", "+6", "+9"]
+    expect bo.texts(css(".chips")) == ["9", "16", "19"]
+    wait(0.6s)
+    expect headline(bo) == "Your turn" and bo.is_visible("Rope 2 of 5") and notice(bo).is_empty()
+  })
+}
+
+test "after Play again, the last rope is still undone, and the lobby shows the final scores" {
+  play(() => {
+    people = [joined("Ann"), joined("Bo"), joined("Cy")]
+    code = table_of(people)
+    people[0].send(Server.tables.set_length(code, 3))
+    (ann, bo) = (people[0].open_tab("/tables/{code}"), people[1].open_tab("/tables/{code}"))
+    for number, stake in [1, 1, 2] {
+      people[0].send(Server.playing.start_rope(code))
+      pull_a_knot(people, code)
+      bet_as(people[0], code, :knot, stake)
+      bet_as(people[1], code, if number == 1 { :knot } else { :clean }, 1)
+      bet_as(people[2], code, :clean, stake)
+    }
+
+    wait(1s)
+    ann.click("Skip to the end")
+    ann.click("Play again")
+    expect ann.is_visible("Start the first rope")
+    wait(1s)
+    expect headline(bo) == "Every bet is locked. Behold!" and bo.count(css(".winner")) == 0
+    expect bo.texts(css(".chips")) == ["12", "10", "8"]
+    expect becomes_true(10s, () => headline(bo).starts_with("A knot!"))
+    expect bo.texts(css(".gain")) == ["+2", "−1", "−2"]
+    expect bo.texts(css(".chips")) == ["14", "9", "6"]
+
+    wait(5.1s)
+    for _ in 0..2 {
+      expect bo.is_visible("Ann will start a game of 3 ropes.")
+      expect bo.texts(css(".winner")) == ["Ann wins with 14 chips"]
+      expect bo.texts(css("tbody td:nth-child(2)")) == ["Ann", "Bo", "Cy"]
+      expect bo.texts(css("tbody td:nth-child(3)")) == ["14", "9", "6"]
+      bo.reload()
+    }
+
+    di = joined("Di").open_tab("/tables/{code}")
+    expect di.is_visible("Take a seat") and not di.received_text().contains(`"chips":`)
+    expect bo.received_text().contains(`"chips":14`)
+
+    ann.click("Start the first rope")
+    expect becomes_true(1s, () => bo.texts(css(".chips")) == ["10", "10", "10"])
+    expect bo.count(css(".winner, .earlier")) == 0 and ann.count(css(".winner, .earlier")) == 0
+  })
+}
