@@ -3,7 +3,7 @@ import test_tabs { BrowserTab, css }
 import server/scenarios { TestClient, becomes_true, wait }
 import ./account { joined }
 import ./main { play }
-import ./playing { bet_as, pull_a_knot }
+import ./playing { bet_as, game_of, pull_a_knot }
 import ./showdown_page { headline, pull_a_clean_rope }
 import ./tables { table_of }
 
@@ -94,5 +94,80 @@ test "after Play again, the last rope is still undone, and the lobby shows the f
     ann.click("Start the first rope")
     expect becomes_true(1s, () => bo.texts(css(".chips")) == ["10", "10", "10"])
     expect bo.count(css(".winner, .earlier")) == 0 and ann.count(css(".winner, .earlier")) == 0
+  })
+}
+
+type Sequel = next_rope | next_pull | lobby | rearranged_lobby | next_game
+
+// The host of two players carries on from their first rope.
+fn carry_on(people: [TestClient], code: Str, sequel: Sequel) {
+  if sequel is :lobby | :rearranged_lobby | :next_game {
+    people[0].send(Server.playing.end_early(code))
+    people[0].send(Server.playing.play_again(code))
+  }
+
+  if sequel is :next_rope | :next_pull | :next_game {
+    people[0].send(Server.playing.start_rope(code))
+  }
+
+  if sequel == :next_pull { pull_a_knot(people, code) }
+  if sequel == :rearranged_lobby {
+    people[0].send(Server.tables.add_assistant(code))
+    people[0].send(Server.tables.leave(code))
+  }
+}
+
+type Watcher = watching | stepping | just_finished | offline
+
+test "however the table moves on, and however far someone had got, they see the verdict" {
+  set_time_limit(5m)
+  (sequel, watcher) = (each(Sequel.all), each(Watcher.all))
+  play(() => {
+    people = [joined("Ann"), joined("Bo")]
+    code = game_of(people)
+    pull_a_knot(people, code)
+    bo = people[1].open_tab("/tables/{code}")
+    if watcher == :offline { bo.set_network(:offline) }
+    bet_as(people[0], code, :clean, 1)
+    bet_as(people[1], code, :knot, 4)
+    wait(1s)
+    if watcher == :stepping {
+      bo.click("Step forward")
+      bo.click("Step back")
+    }
+
+    if watcher == :just_finished { bo.click("Skip to the end") }
+    carry_on(people, code, sequel)
+    if watcher == :offline { bo.set_network(:ok) }
+    if watcher == :stepping {
+      wait(40s)
+      expect headline(bo) == "Every bet is locked. Behold!" and bo.count(css(".gain")) == 0
+      bo.click("Skip to the end")
+    }
+
+    expect becomes_true(30s, () => headline(bo).starts_with("A knot!"))
+    wait(4s)
+    expect bo.texts(css(".gain")) == ["−1", "+4"] and bo.is_visible("Catch up")
+    wait(1.1s)
+    expect bo.count(css(".undoing")) == 0 and not bo.is_visible("Catch up")
+  })
+}
+
+test "a later rope's showdown takes the place of one that someone has paused" {
+  play(() => {
+    people = [joined("Ann"), joined("Bo")]
+    code = pull_a_clean_rope(people)
+    bo = people[1].open_tab("/tables/{code}")
+    for person in people { bet_as(person, code, :clean, 1) }
+    wait(1s)
+    bo.click("Step forward")
+    carry_on(people, code, :next_pull)
+    wait(10s)
+    expect headline(bo) == "Two blue loops cancel…"
+
+    for person in people { bet_as(person, code, :knot, 2) }
+    expect becomes_true(1s, () => headline(bo) == "Every bet is locked. Behold!")
+    expect bo.is_visible("Rope 2 of 5") and bo.texts(css(".chips")) == ["13", "13"]
+    expect notice(bo).is_empty()
   })
 }
