@@ -42,6 +42,7 @@ pub data Sight {
   hand: List<Card>,
   my_bet: Bet?,
   showdowns: List<Showdown>,
+  last_game: List<Showdown>,  // the game before's, until this one has a showdown
   moved_at: Moment,
 }
 

@@ -24,6 +24,7 @@ pub fn settle_if_ready(edit game: Game) {
   payouts = game.players.map(player => payout(player, outcome))
   game.players = game.players.map(player => paid(player, outcome))
   game.showdowns.push(Showdown { rope: game.rope, outcome, payouts })
+  game.last_game = []
   game.rope = []
   game.deck = []
   game.phase = if game.showdowns.size < game.length { :between_ropes } else { :over }

@@ -28,6 +28,14 @@ pub fn keeps_earlier_ropes(was: Game, now: Game) -> Bool {
   now.showdowns.size >= was.showdowns.size and now.showdowns[..was.showdowns.size] == was.showdowns
 }
 
+// The lobby shows the last game's scores, and someone may be watching its last rope until another
+// is shown.
+pub fn keeps_last_game(was: Game, now: Game) -> Bool {
+  if was.phase == :over and now.phase == :gathering { return now.last_game == was.showdowns }
+  if now.showdowns.size > was.showdowns.size { return now.last_game.is_empty() }
+  now.last_game == was.last_game
+}
+
 // Each rope is led from one seat further on, and each loop passes the turn to the next seat.
 pub fn passes_turn_in_order(was: Game, now: Game) -> Bool {
   :tying(next_id) = now.phase else return true

@@ -46,6 +46,16 @@ test "earlier ropes are kept until the next game" {
   expect broken_by("ann", was, game => game.showdowns.clear()).contains("earlier ropes")
 }
 
+test "the last game is kept until another rope is shown" {
+  (rule, lobby) = ("the last game is kept", moved(finished(), "ann", :play_again))
+  expect lobby.last_game == finished().showdowns
+  expect rule_against("ann", finished(), Game { ..lobby, last_game: [] }).contains(rule)
+  for was in [copy lobby, moved(lobby, "ann", :start_rope(plain_deck()))] {
+    expect broken_by("ann", was, game => game.last_game.clear()).contains(rule)
+    expect broken_by("ann", was, game => game.last_game[0].payouts[0].chips += 1).contains(rule)
+  }
+}
+
 // The players to whom the rules would let this move give the turn.
 fn may_go_next(mover_id: Str, was: Game, move: Move) -> List<Text> {
   now = moved(was, mover_id, move)

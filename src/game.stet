@@ -28,6 +28,7 @@ pub data Game {
   rope: List<Loop> = [],
   deck: List<Card> = [],           // as it was shuffled for this rope
   showdowns: List<Showdown> = [],  // the ropes of this game that have been paid out
+  last_game: List<Showdown> = [],  // those of the game before, until this one has one
   deal_count: Int = 0,
   moved_at: Moment,
 }

@@ -71,6 +71,7 @@ pub fn apply(edit game: Game, player_id: Str, move: Move, now: Moment) {
   claim if is_made { fair_order.follows_its_course(was, game, player_id) }
   claim if is_made { fair_order.keeps_length(was, game, player_id) }
   claim if is_made { fair_order.keeps_earlier_ropes(was, game) }
+  claim if is_made { fair_order.keeps_last_game(was, game) }
   claim if is_made { fair_order.passes_turn_in_order(was, game) }
   claim if is_made { fair_hands.keeps_hands(was, game, player_id) }
   claim if is_made { fair_play.bets_after_pull(was, game) }

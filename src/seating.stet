@@ -49,7 +49,7 @@ pub fn end_early(edit game: Game) {
 pub fn play_again(edit game: Game) {
   if game.phase != :over { fail calls.invalid("This game isn't over yet.") }
   game.players = game.players.map(player => Player { ..player, chips: starting_chips })
-  game.showdowns = []
+  game.last_game = replace(edit game.showdowns, [])
   game.phase = :gathering
 }
 

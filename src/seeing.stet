@@ -16,6 +16,7 @@ pub fn sight(game: Game, viewer_id: Str) -> Sight {
     hand: viewer.hand,
     my_bet: viewer.bet,
     showdowns: game.showdowns,
+    last_game: game.last_game,
     moved_at: game.moved_at,
   }
 }

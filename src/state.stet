@@ -154,6 +154,9 @@ pub State is saved_state.Stored {
       each_move(before, after, (was, now) => fair_order.keeps_earlier_ropes(was, now))
     tx.guard_rule("earlier ropes are kept until the next game", keeps_earlier_ropes)
 
+    keeps_last_game = each_move(before, after, (was, now) => fair_order.keeps_last_game(was, now))
+    tx.guard_rule("the last game is kept until another rope is shown", keeps_last_game)
+
     passes_turn_in_order =
       each_move(before, after, (was, now) => fair_order.passes_turn_in_order(was, now))
     tx.guard_rule("the turn goes round the table in order", passes_turn_in_order)
@@ -194,6 +197,7 @@ pub State is saved_state.Stored {
       proved require if before.is_valid() { follows_its_course }
       proved require if before.is_valid() { keeps_length }
       proved require if before.is_valid() { keeps_earlier_ropes }
+      proved require if before.is_valid() { keeps_last_game }
       proved require if before.is_valid() { passes_turn_in_order }
       proved require if before.is_valid() { keeps_hands }
       proved require if before.is_valid() { bets_after_pull }
