@@ -56,6 +56,11 @@ The game:
   table is waiting for, which marks them as away. Someone who hadn't bet then sits the rope out.
 - The host is whoever has been at the table longest and isn't away. They can end a game early, but
   only between ropes.
+- Someone who is watching a rope come undone keeps it, and its controls, if the table moves on. They're
+  told so, and whether it's their move. They follow when they press Catch up, or five seconds after
+  the verdict and payouts first appeared, and a later rope's showdown takes its place at once. The
+  host who moves the table on follows at once.
+- The lobby shows everyone who has a seat the last game's final scores, until the next game starts.
 - Players can talk at any time. A table keeps its last 150 remarks, which anyone who sits down can read.
 - Before a game, the host can remove players, and fill free seats with assistants, whom the server
   plays. They see only what a person in their seat would, follow the same rules, and never host. A

@@ -70,9 +70,31 @@ pub fn Sight.awaited_names(self) -> List<Text> {
   @seats.filter(seat => seat.is_awaited).map(seat => seat.name)
 }
 
-// The table with the last rope's result left out.
-pub fn Sight.before_last_payout(self) -> Sight {
+pub fn Sight.is_my_move(self) -> Bool { @am_awaited() and not @am_away() }
+
+// Whether play is still at the last rope that was shown.
+pub fn Sight.is_at_showdown(self) -> Bool { @phase is :between_ropes | :over }
+
+// Tells one showdown from the next, since each deal has one.
+pub fn Sight.last_shown_deal(self) -> Int {
+  if @phase is :tying(_) | :betting(_) { @progress.deal - 1 } else { @progress.deal }
+}
+
+// The table with the ropes and the chips that it had after its last showdown.
+pub fn Sight.after_last_payout(self) -> Sight {
   var earlier = copy self
+  if @showdowns.is_empty() { earlier.showdowns = @last_game }
+  last = earlier.showdowns.last() else return earlier
+  for edit seat in earlier.seats {
+    if last.payout_to(seat.id) is some(payout) { seat.chips = payout.chips }
+  }
+
+  earlier
+}
+
+// The same, with that rope's result left out.
+pub fn Sight.before_last_payout(self) -> Sight {
+  var earlier = @after_last_payout()
   last = earlier.showdowns.pop() else return earlier
   for edit seat in earlier.seats { seat.chips -= last.payout_to(seat.id)?.gain else 0 }
   earlier

@@ -2,13 +2,36 @@
 import icons { Icon }
 import extra/data_table
 import ../../share/records { Standing }
+import ../../share/showdown { Showdown }
 import ../../share/sight { Sight }
 import ../../src/playing
 import ./lobby { LeaveButton }
 import ./wording { chips_text, list_of }
 
-pub view FinalScores(code: Text, sight: Sight) {
-  live standings = records.standings(sight.showdowns)
+pub view FinalScores(code: Text, sight: Sight, on.move_on) {
+  <Scores showdowns={sight.showdowns}>
+    <div class="row">
+      if sight.am_host() {
+        <button
+          class="primary"
+          on.click={
+            on.move_on()
+            await Server.playing.play_again(code)
+          }
+        >
+          "Play again"
+        </button>
+      } else {
+        <p class="muted">"{sight.host_name()} can start another game."</p>
+      }
+      <LeaveButton code={code}/>
+    </div>
+  </Scores>
+}
+
+// The children go under the table.
+pub view Scores(showdowns: List<Showdown>, children: view()) {
+  live standings = records.standings(showdowns)
   live columns = [
     data_table.column("place", "#", sortable: false, width: 48, numeric: true),
     data_table.column("name", "Player", sortable: false),
@@ -21,16 +44,7 @@ pub view FinalScores(code: Text, sight: Sight) {
   <section class="card stack scores">
     <h2 class="row centered winner"><Icon name={icons.trophy}/>{announcement(@standings)}</h2>
     <data_table.Table table={@table} label="Final scores" cards={false}/>
-    <div class="row">
-      if sight.am_host() {
-        <button class="primary" on.click={await Server.playing.play_again(code)}>
-          "Play again"
-        </button>
-      } else {
-        <p class="muted">"{sight.host_name()} can start another game."</p>
-      }
-      <LeaveButton code={code}/>
-    </div>
+    children()
   </section>
 }
 

@@ -1,55 +1,97 @@
-// A table whose game has begun.
+// A table as a player sees it: the lobby, a rope in play, or the last rope that was shown.
 import widgets/dialog
 import ../../share/records
 import ../../share/sight { Sight }
 import ../../src/playing
 import ./earlier_ropes { EarlierRopes }
-import ./final_scores { FinalScores, announcement }
-import ./lobby
+import ./final_scores { FinalScores, Scores, announcement }
+import ./lobby { Lobby }
 import ./payouts { Payouts }
-import ./presence { StepAwayButton }
+import ./presence { MovedOnNotice, StepAwayButton }
 import ./rope_in_play { RopeInPlay }
 import ./seats { Seats }
 import ./undoing { Undoing }
 
-// The server pays at once, but the page holds the result back until this person has watched the
-// rope come undone. A rope that was pulled before they arrived isn't acted out.
-pub view GameView(code: Text, sight: Sight) {
-  live latest = if sight.phase is :between_ropes | :over { sight.showdowns.last() } else { none }
-  var watched_deal: Int? = if @latest is none { none } else { sight.progress.deal }
-  live is_in_suspense = @latest is not none and @watched_deal != sight.progress.deal
-  live known = if @is_in_suspense { sight.before_last_payout() } else { sight }
+const time_to_read_the_verdict = 5s
 
+// The server pays at once, but the page holds the result back until this person has watched the
+// rope come undone, and stays at that rope until they've had time to read it. One that was shown
+// before they arrived isn't acted out.
+pub view GameView(code: Text, sight: Sight) {
+  live deal = sight.last_shown_deal()
+  var watched_deal = @deal   // the last whose verdict they've reached
+  var finished_deal = @deal  // the last that they're ready to move on from
+  live is_in_suspense = @watched_deal != @deal
+  live is_behind = @finished_deal != @deal and not sight.is_at_showdown()
+  live paid = if @is_behind { sight.after_last_payout() } else { sight }
+  live known = if @is_in_suspense { sight.before_last_payout() } else { @paid }
+
+  fn catch_up() { (@watched_deal, @finished_deal) = (@deal, @deal) }
+
+  task linger {
+    run while not @is_in_suspense and @finished_deal != @deal
+
+    await sleep(time_to_read_the_verdict)
+    catch_up()
+  }
+
+  if sight.phase == :gathering and not @is_behind {
+    if not sight.last_game.is_empty() {
+      <Scores showdowns={sight.last_game}>
+        <p class="muted">"These are the last game's final scores."</p>
+      </Scores>
+    }
+    <Lobby code={code} sight={sight}/>
+    return
+  }
+  if @is_behind {
+    <MovedOnNotice is_my_move={sight.is_my_move()} on.catch_up={catch_up()}/>
+  }
   <Seats sight={@known}/>
-  if @latest is some(shown) {
+  if (@is_behind or sight.is_at_showdown()) and @paid.showdowns.last() is some(shown) {
     <Undoing
-      key={sight.progress.deal}
-      title="Rope {sight.showdowns.size} of {sight.length}"
+      key={@deal}
+      title={rope_title(sight)}
       shown={shown}
       my_id={sight.my_id}
       starts_at_end={not @is_in_suspense}
-      on.verdict={@watched_deal = sight.progress.deal}
+      on.verdict={@watched_deal = @deal}
     />
     <section class="card stack">
       <Payouts shown={shown} my_id={sight.my_id} is_paid={not @is_in_suspense}/>
       if not @is_in_suspense and sight.phase == :between_ropes {
-        <NextRope code={code} sight={sight}/>
+        <NextRope code={code} sight={sight} on.move_on={catch_up()}/>
       }
     </section>
-    if sight.phase == :over and not @is_in_suspense { <FinalScores code={code} sight={sight}/> }
+    if sight.phase == :over and not @is_in_suspense {
+      <FinalScores code={code} sight={sight} on.move_on={catch_up()}/>
+    }
   } else {
     <RopeInPlay key={sight.progress.deal} code={code} sight={sight}/>
   }
   <div class="row">
-    <EarlierRopes showdowns={@known.showdowns} my_id={sight.my_id}/>
+    // A replay closes when its game goes, even if the lobby is never drawn.
+    <EarlierRopes
+      key={sight.showdowns.is_empty()}
+      showdowns={@known.showdowns}
+      my_id={sight.my_id}
+    />
     <div class="row end">
       <button class="ghost small" on.click={lobby.copy_link()}>"Invite to {code}"</button>
-      if sight.phase != :over and not sight.am_away() { <StepAwayButton code={code}/> }
+      if sight.phase is not :gathering | :over and not sight.am_away() {
+        <StepAwayButton code={code}/>
+      }
     </div>
   </div>
 }
 
-view NextRope(code: Text, sight: Sight) {
+// Names the last rope that was shown.
+fn rope_title(sight: Sight) -> Text {
+  if sight.showdowns.is_empty() { return "Rope {sight.last_game.size} of the last game" }
+  "Rope {sight.showdowns.size} of {sight.length}"
+}
+
+view NextRope(code: Text, sight: Sight, on.move_on) {
   action end_early() {
     skip if running
 
@@ -61,7 +103,13 @@ view NextRope(code: Text, sight: Sight) {
 
   <div class="row centered">
     if sight.am_host() {
-      <button class="primary" on.click={await Server.playing.start_rope(code)}>
+      <button
+        class="primary"
+        on.click={
+          on.move_on()
+          await Server.playing.start_rope(code)
+        }
+      >
         "Start rope {sight.showdowns.size + 1}"
       </button>
       <button class="ghost" on.click={end_early()}>"End the game"</button>

@@ -1,4 +1,4 @@
-// Stepping away, coming back, and going on without someone who isn't answering.
+// Stepping away, coming back, catching up, and going on without someone who isn't answering.
 import ../../share/house_rules { patience }
 import ../../share/sight { Sight }
 import ../../src/playing
@@ -29,6 +29,19 @@ pub view PresenceNotice(code: Text, sight: Sight) {
       <button class="end" on.click={await Server.playing.go_on(code)}>"Go on without them"</button>
     </div>
   }
+}
+
+pub view MovedOnNotice(is_my_move: Bool, on.catch_up) {
+  <div class="card row notice" role="status">
+    <p>
+      if is_my_move {
+        "The table has moved on, and it's your move."
+      } else {
+        "The table has moved on. It isn't your move."
+      }
+    </p>
+    <button class="end" class.primary={is_my_move} on.click={on.catch_up()}>"Catch up"</button>
+  </div>
 }
 
 pub view StepAwayButton(code: Text) {

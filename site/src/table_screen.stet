@@ -3,7 +3,6 @@ import ../../share/sight { Invitation, Sight }
 import ../../src/tables
 import ./game_view { GameView }
 import ./layout { Shell }
-import ./lobby { Lobby }
 import ./presence { PresenceNotice }
 import ./talk_panel { TalkPanel }
 import ./wording { list_of }
@@ -23,11 +22,7 @@ view Table(code: Text, sight: Sight) {
   <div class="table">
     <main>
       <PresenceNotice code={code} sight={sight}/>
-      if sight.phase == :gathering {
-        <Lobby code={code} sight={sight}/>
-      } else {
-        <GameView code={code} sight={sight}/>
-      }
+      <GameView code={code} sight={sight}/>
     </main>
     <TalkPanel code={code} my_id={sight.my_id}/>
   </div>
