@@ -86,3 +86,44 @@ fn check_playable(game: Game) {
     expect player.hand.size + game.rope.count(tied => tied.player_id == player.id) == 6
   }
 }
+
+// The model is a stopwatch for each person, which runs while they're present and awaited.
+test "whatever people try, going on passes over just those who have had a minute of their own" (
+  seed: Int,
+) {
+  set_time_limit(5m)
+  var rng = random.new(seed), db = State {}, now = Moment.epoch()
+  var stopwatches = Map<Text, Duration>()
+  db.games.insert("CODE", Game("ann", "ann", now))
+  for _ in 0..250 {
+    game = db.games.get("CODE") else return
+    awaited = game.players.filter(it => game.awaits(it) and not it.is_away).map(it => it.id)
+    pause = 5s * rng.below(5)
+    now += pause
+    for id in awaited { stopwatches.get_or_insert(id, 0s) += pause }
+    check_going_on(game, now, awaited.filter(id => (stopwatches.get(id) else 0s) >= 1m))
+
+    id = people[rng.below(people.size)]
+    move: Move = if rng.chance(0.2) {
+      :set_away(rng.chance(0.5))
+    } else {
+      random_move(game, id, edit rng)
+    }
+
+    db.make_move(saved_state.fake_tx(id, now, 0), "CODE", move) catch _ { continue }
+    next = db.games.get("CODE") else return
+    if move is :tie(_, _) | :start_rope(_) | :pull(_) or next.showdowns.size > game.showdowns.size {
+      stopwatches.clear()
+    }
+  }
+}
+
+fn check_going_on(game: Game, now: Moment, overdue: [Text]) {
+  for mover in game.players {
+    if mover.is_away or game.awaits(mover) { continue }
+    next = result_of(game, mover.id, :go_on, now)
+    expect (next is none) == overdue.is_empty()
+    expect (next else game).players.map(it => it.is_away)
+      == game.players.map(it => it.is_away or overdue.has(it.id))
+  }
+}
