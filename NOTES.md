@@ -1,9 +1,7 @@
 # Notes
 
 ## Open questions about the spec
-- **Should stepping away or coming back restart the minute?** Here every move does, so that whoever
-  the table then waits for has a whole minute. But a player who keeps doing it can stop the others
-  from going on without someone else, or can stall between ropes as the host.
+None.
 
 ## Rules that must always hold
 Who may see and do what:
@@ -27,8 +25,8 @@ The game:
    on until no such pair is left, and the rope is clean only if nothing remains.
 8. While a table lasts, every right bet is paid once, every wrong bet loses just its stake, and
    nobody owes chips.
-9. Someone is only marked as away by their own choice, or after holding the table up for a minute.
-   They can't restart that minute themselves, except by playing or stepping away.
+9. Someone is only marked as away by their own choice, or once the table has waited a whole minute
+   for them. Nothing but play moving on gives them more time.
 
 ## Other rules that a player would notice
 - A table seats two to six. A game is three, five or seven ropes, and the most chips wins. A tie is
@@ -52,8 +50,13 @@ The game:
 - A friend can sit down in the middle of a game, and is dealt in at once, with 10 chips.
 - A seat can only be given up before a game or after it. In between, a player can step away, and
   come back when they like. Their turns are skipped and they needn't bet, but a locked bet stands.
-- After a minute with no move, any other player who is present may go on without the people that the
-  table is waiting for, which marks them as away. Someone who hadn't bet then sits the rope out.
+- Each person has their own minute for each turn, each bet, and each start of a rope after the first.
+  It runs only while the table waits for them, and pauses while they're away. It's only refilled
+  when a loop is tied, or a rope is started, pulled or shown. In a game that was saved before there
+  were such minutes, each counts from the last move.
+- A player who is present, and whom the table isn't waiting for, may go on without the awaited people
+  whose minute is up. That marks just those people as away, and is refused if there are none. Someone
+  who is away when a rope is shown, and hasn't bet, sits it out.
 - The host is whoever has been at the table longest and isn't away. They can end a game early, but
   only between ropes.
 - Someone who is watching a rope come undone keeps it, and its controls, if the table moves on. They're
@@ -65,5 +68,6 @@ The game:
 - Before a game, the host can remove players, and fill free seats with assistants, whom the server
   plays. They see only what a person in their seat would, follow the same rules, and never host. A
   table goes when its last person leaves.
+- An assistant takes two seconds over a move, and several bet two seconds apart. Nobody can put that off.
 - A table is cleared away 30 days after its last move, and any locked bets go unpaid.
 - Someone who is at 30 tables can't open another.

@@ -7,7 +7,7 @@ pub const loops_to_pull = 6
 pub const max_loops = 12
 pub const starting_chips = 10
 
-// How long a table waits for a move before the others may go on.
+// How long a table waits for each person before the others may go on without them.
 pub const patience = 1m
 
 // How many ropes a game lasts.

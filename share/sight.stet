@@ -1,4 +1,5 @@
 // A game as one player sees it. This is all that their page is sent.
+import time
 import ./bets { Bet }
 import ./cards { Card, Color, Direction }
 import ./house_rules { GameLength }
@@ -30,6 +31,7 @@ pub data Seat {
   has_bet: Bool,
   is_away: Bool,
   is_awaited: Bool,
+  time_left: time.Milliseconds?,  // of a person's minute at `moved_at`, if it's running
 }
 
 pub data Sight {
@@ -68,6 +70,11 @@ pub fn Sight.host_name(self) -> Text { @seats.first_where(seat => seat.is_host)?
 
 pub fn Sight.awaited_names(self) -> List<Text> {
   @seats.filter(seat => seat.is_awaited).map(seat => seat.name)
+}
+
+// The people whose minute is up once this long has passed since the last move.
+pub fn Sight.overdue_names(self, pause: Duration) -> List<Text> {
+  @seats.filter(seat => seat.time_left is some(left) and left <= pause).map(seat => seat.name)
 }
 
 pub fn Sight.is_my_move(self) -> Bool { @am_awaited() and not @am_away() }

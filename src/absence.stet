@@ -5,7 +5,31 @@ import ../share/house_rules { patience }
 import ./game { Game, Player }
 import ./turns
 
-// A call that would change nothing is refused, since as a move it would restart the minute.
+// Adds the time since the last move to what the table has waited for each player. This comes before
+// every move, since a move can change whom it's waiting for.
+pub fn count_the_wait(edit game: Game, now: Moment) {
+  pause = max(0s, now - game.moved_at)  // The server's clock may have been set back.
+  game.players = game.players.map(player => Player {
+    ..player,
+    waited: if game.is_timing(player) { player.waited + pause } else { player.waited },
+  })
+
+  game.moved_at = now
+}
+
+pub fn refill_minutes(edit game: Game) {
+  game.players = game.players.map(player => Player { ..player, waited: 0s })
+}
+
+// What was left of a person's minute at the last move, if it's running.
+pub fn time_left(game: Game, player: Player) -> Duration? {
+  if player.is_assistant or not game.is_timing(player) { none } else { patience - player.waited }
+}
+
+fn is_overdue(game: Game, player: Player) -> Bool {
+  time_left(game, player) is some(left) and left <= 0s
+}
+
 pub fn set_away(edit game: Game, player_id: Str, is_away: Bool) {
   seat = game.seat_of(player_id)
   if game.players[seat].is_away == is_away {
@@ -18,20 +42,20 @@ pub fn set_away(edit game: Game, player_id: Str, is_away: Bool) {
   turns.pass_turn_if_away(edit game)
 }
 
-// Marks as away every person whom the table has been waiting for.
-pub fn go_on(edit game: Game, player_id: Str, now: Moment) {
+// Marks as away each awaited person whose minute is up.
+pub fn go_on(edit game: Game, player_id: Str) {
   if game.awaits(game.player(player_id)) { fail calls.invalid("The table is waiting for you.") }
   if not game.players.any(player => game.awaits(player)) {
     fail calls.invalid("The table isn't waiting for anyone.")
   }
 
-  if now < game.moved_at + patience {
-    fail calls.invalid("Give them a minute from the last move before you go on.")
+  if not game.players.any(player => is_overdue(game, player)) {
+    fail calls.invalid("Give them a minute before you go on.")
   }
 
   game.players = game.players.map(player => Player {
     ..player,
-    is_away: player.is_away or (game.awaits(player) and not player.is_assistant),
+    is_away: player.is_away or is_overdue(game, player),
   })
 
   turns.pass_turn_if_away(edit game)

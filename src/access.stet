@@ -108,7 +108,7 @@ pub fn State.make_move(edit self, tx: saved_state.Tx, code: Str, move: Move) {
       and soundness.has_person(was) {
     if succeeds {
       is_legal(was, tx.user_id, move, tx.now) and match @games.row(code) {
-        some(now) => does_as_asked(was, now, tx.user_id, move)
+        some(now) => does_as_asked(was, now, tx.user_id, move, tx.now)
         none => move == :leave or move == :remove(tx.user_id)
       }
     } else {

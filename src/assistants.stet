@@ -37,8 +37,11 @@ pub fn next_to_move(game: Game) -> read Player? {
   game.players.first_where(player => player.is_assistant and game.awaits(player))
 }
 
+// Assistants bet one after another. Nothing that a person does puts their moves off.
 pub fn next_move_at(game: Game) -> Moment? {
-  if next_to_move(game) is none { none } else { game.moved_at + thinking_time }
+  assistant = try next_to_move(game)
+  ahead = game.players.count(player => player.is_assistant and player.bet is not none)
+  game.moved_at + (thinking_time * (ahead + 1) - assistant.waited)
 }
 
 // Chance is drawn from `secret`, so nobody who doesn't know that can work out the move.

@@ -3,6 +3,7 @@ import server/scenarios { becomes_true, kill, start }
 import ./account { joined }
 import ./dealing
 import ./main { play }
+import ./moves { moved, small_bet, with_bets }
 import ./playing { bet_as, game_of, pull_a_knot, tie_loops }
 import ./seeing
 import ./tables { sight_of, table_of }
@@ -49,6 +50,19 @@ test "one person plays with an assistant, who takes its turn even after a restar
     expect becomes_true(10s, () => sight_of(ann, code).rope.size == 2)
     expect sight_of(ann, code).rope.count(tied => tied.direction is none) == 1
   })
+}
+
+test "assistants bet two seconds apart, whatever the people do meanwhile" {
+  var game = with_bets([]), times = List<Int>()
+  for seat in [1, 2] { game.players[seat].is_assistant = true }
+  for id in ["bo", "cy"] {
+    game = moved(game, "ann", :set_away(id == "bo"), after: 1s)
+    due = next_move_at(game) else panic("an assistant has yet to bet")
+    times.push(due.seconds())
+    game = moved(game, id, :bet(game.progress(), small_bet), after: due - game.moved_at)
+  }
+
+  expect times == [2, 4]
 }
 
 test "only the host adds assistants, who never host and don't keep a table open" with scenarios {

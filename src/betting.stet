@@ -3,6 +3,7 @@ import calls
 import ../share/bets { Bet }
 import ../share/rope { Outcome }
 import ../share/showdown { Payout, Showdown }
+import ./absence
 import ./game { Game, Player }
 
 pub fn lock(edit game: Game, player_id: Str, bet: Bet) {
@@ -23,6 +24,7 @@ pub fn settle_if_ready(edit game: Game) {
   outcome = rope.outcome(game.rope.map(tied => tied.card))
   payouts = game.players.map(player => payout(player, outcome))
   game.players = game.players.map(player => paid(player, outcome))
+  absence.refill_minutes(edit game)
   game.showdowns.push(Showdown { rope: game.rope, outcome, payouts })
   game.last_game = []
   game.rope = []

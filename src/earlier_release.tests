@@ -3,6 +3,7 @@
 import test_tabs { css }
 import server/scenarios { TestClient, anonymous, as_user, wait }
 import ./main
+import ./own_minute { away_names, goes_on_after }
 import ./playing { bet_as, tie_loops }
 import ./tables { sight_of }
 import ./account
@@ -43,6 +44,16 @@ test "a saved rope is played on, and a saved bet is paid once" {
     bet_as(people[0], betting_code, :clean, 2)
     bet_as(people[2], betting_code, :knot, 1)
     expect sight_of(people[0], betting_code).seats.map(seat => seat.chips) == [8, 13, 11]
+  })
+}
+
+test "in a saved game, each minute counts from the last move" {
+  play_on_old_store(people => {
+    people[1].send(Server.playing.set_away(betting_code, true))
+    people[1].send(Server.playing.set_away(betting_code, false))
+    goes_on_after(59s, people[1], betting_code)
+    expect away_names(people[1], betting_code) == ["Ann", "Cy"]
+    expect sight_of(people[1], betting_code).seats.map(seat => seat.chips) == [10, 13, 10]
   })
 }
 

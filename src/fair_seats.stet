@@ -1,5 +1,6 @@
 // The rules about who is at a table, in the same form as those in fair_play.stet.
 import ./entitlement { is_hosting, is_present }
+import ./fair_time { has_had_a_minute }
 import ./game { Game, Player }
 
 // Seats stay in the order that they were taken, which is what decides the host and the turns.
@@ -46,9 +47,7 @@ pub fn marks_away_fairly(was: Game, now: Game, mover_id: Str, time: Moment) -> B
 }
 
 fn may_go_on_without(was: Game, slow: Player, mover_id: Str, time: Moment) -> Bool {
-  time >= was.moved_at + 1m
-    and not slow.is_assistant
-    and is_holding_up(was, slow)
+  has_had_a_minute(was, slow, time)
     and is_present(was, mover_id)
     and was.players.all(player => player.id != mover_id or not is_holding_up(was, player))
 }
@@ -60,21 +59,6 @@ pub fn is_holding_up(game: Game, player: Player) -> Bool {
     :betting(_) => player.bet is none and not player.is_away
     :between_ropes => is_hosting(game, player.id)
   }
-}
-
-// Otherwise someone's minute could be over as soon as the table began to wait for them.
-pub fn restarts_the_clock(was: Game, now: Game, time: Moment) -> Bool {
-  now == was or now.moved_at == time
-}
-
-// Otherwise the one player whom a table is waiting for could keep it waiting for ever.
-pub fn buys_no_time(was: Game, now: Game, mover_id: Str) -> Bool {
-  if now.moved_at == was.moved_at or now.phase != was.phase or now.rope != was.rope { return true }
-  not is_awaited(was, mover_id) or not is_awaited(now, mover_id)
-}
-
-fn is_awaited(game: Game, id: Str) -> Bool {
-  game.players.any(player => player.id == id and not player.is_away and is_holding_up(game, player))
 }
 
 pub fn opens_fairly(now: Game, mover_id: Str, time: Moment) -> Bool {

@@ -1,4 +1,5 @@
 // Each test breaks one rule on purpose, and checks that the store refuses the change by that rule.
+import ./absence
 import ./betting
 import ./fair_play { broken_by, broken_by_move }
 import ./moves { between_ropes, finished, in_lobby, moved, plain_deck, with_bets, with_loops }
@@ -44,8 +45,8 @@ test "a seat is only freed outside a game, by its player or the host" {
 // last move, and any showdown follows.
 fn against_marking(mover_id: Str, was: Game, seat: Int, after: Duration) -> Text {
   var now = copy was
+  absence.count_the_wait(edit now, was.moved_at + after)
   now.players[seat].is_away = true
-  now.moved_at += after
   betting.settle_if_ready(edit now)
   rule_against(mover_id, was, now, after: after)
 }
@@ -59,6 +60,13 @@ test "a rope isn't shown early by marking those who haven't bet as away" {
   expect against_marking("", only_cy_to_bet, 2, 1h).contains(rule)
   expect against_marking("bo", with_bets(["ann"]), 2, 1h).contains(rule)
   expect against_marking("bo", moved(only_cy_to_bet, "bo", :set_away(true)), 2, 1h).contains(rule)
+}
+
+test "a newcomer isn't marked as away when someone else's minute is up" {
+  was = moved(with_bets(["ann", "bo"]), "di", :sit("Di"), after: 50s)
+  expect against_marking("bo", was, 2, 10s) == ""
+  expect against_marking("bo", was, 3, 59_999ms).contains("marked as away")
+  expect against_marking("bo", was, 3, 1m) == ""
 }
 
 test "only a person who is holding the table up is marked as away, and only they come back" {
@@ -75,22 +83,6 @@ test "only a person who is holding the table up is marked as away, and only they
 
   cy_away = moved(in_lobby(), "cy", :set_away(true))
   expect broken_by("ann", cy_away, game => game.players[2].is_away = false).contains(rule)
-}
-
-test "every change restarts the minute" {
-  (rule, was) = ("restarts the clock", with_loops(6))
-  pulled = moved(was, "ann", :pull(was.progress()), after: 1h)
-  expect rule_against("ann", was, pulled, after: 1h) == ""
-  expect rule_against("ann", was, Game { ..pulled, moved_at: was.moved_at }, after: 1h)
-    .contains(rule)
-  expect broken_by("ann", was, game => game.moved_at -= 1m).contains(rule)
-}
-
-test "whoever the table is waiting for only restarts the minute by playing or stepping away" {
-  was = each(with_loops(0), with_bets(["bo"]), between_ropes())
-  stalled = Game { ..was, moved_at: was.moved_at + 50s }
-  expect rule_against("ann", was, stalled, after: 50s).contains("their own minute")
-  expect rule_against("ann", was, moved(was, "ann", :set_away(true), after: 50s), after: 50s) == ""
 }
 
 test "a new table is a lobby with only its opener in it" {

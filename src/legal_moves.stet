@@ -4,6 +4,7 @@ import ../share/bets { Bet }
 import ../share/sight { Progress, Tying }
 import ./entitlement { is_entitled }
 import ./fair_seats { is_holding_up }
+import ./fair_time { has_had_a_minute }
 import ./game { Game, Player }
 import ./moves { Move }
 import ./soundness { is_sound }
@@ -30,15 +31,14 @@ pub spec fn is_legal(game: Game, id: Str, move: Move, time: Moment) -> Bool {
     :set_away(is_away) => any player in game.players {
       player.id == id and player.is_away != is_away
     }
-    :go_on => time >= game.moved_at + 1m
-      and game.phase is not :gathering | :over
+    :go_on => game.players.any(player => has_had_a_minute(game, player, time))
       and every player in game.players { player.id != id or not is_holding_up(game, player) }
     :end_early => game.phase == :between_ropes
     :play_again => game.phase == :over
   }
 }
 
-pub spec fn does_as_asked(was: Game, now: Game, id: Str, move: Move) -> Bool {
+pub spec fn does_as_asked(was: Game, now: Game, id: Str, move: Move, time: Moment) -> Bool {
   match move {
     :sit(name) => now.players.last() is some(player) and player.id == id and player.name == name
     :add_assistant => now.players.size > was.players.size
@@ -60,9 +60,7 @@ pub spec fn does_as_asked(was: Game, now: Game, id: Str, move: Move) -> Bool {
       player.id == id and player.is_away == is_away
     }
     :go_on => every seat, player in was.players {
-      player.is_assistant
-        or not is_holding_up(was, player)
-        or now.players.get(seat)?.is_away == true
+      now.players.get(seat)?.is_away == (player.is_away or has_had_a_minute(was, player, time))
     }
     :end_early => now.phase == :over
     :play_again => now.phase == :gathering

@@ -14,6 +14,7 @@ import ./fair_hands
 import ./fair_order
 import ./fair_play
 import ./fair_seats
+import ./fair_time
 import ./game { Game, Player }
 import ./legal_moves { does_as_asked, is_legal }
 import ./seating
@@ -44,7 +45,7 @@ pub fn apply(edit game: Game, player_id: Str, move: Move, now: Moment) {
   // A legal move is accepted, unless it adds an assistant when none is left, and no other is.
   claim if may_try and is_legal(was, player_id, move, now) and move != :add_assistant { succeeds }
   claim if is_made { is_legal(was, player_id, move, now) }
-  claim if is_made { does_as_asked(was, game, player_id, move) }
+  claim if is_made { does_as_asked(was, game, player_id, move, now) }
 
   // The proofs of `State.rules` rest on the claims below. The first six hold of any game at all.
   spec is_in_turn = move is not :tie(_, _) | :pull(_) or was.is_turn_of(player_id)
@@ -67,7 +68,7 @@ pub fn apply(edit game: Game, player_id: Str, move: Move, now: Moment) {
 
   claim if is_made { fair_seats.keeps_seats(was, game, player_id) }
   claim if is_made { fair_seats.marks_away_fairly(was, game, player_id, now) }
-  claim if is_made { fair_seats.buys_no_time(was, game, player_id) }
+  claim if is_made { fair_time.keeps_time(was, game, now) }
   claim if is_made { fair_order.follows_its_course(was, game, player_id) }
   claim if is_made { fair_order.keeps_length(was, game, player_id) }
   claim if is_made { fair_order.keeps_earlier_ropes(was, game) }
@@ -78,6 +79,7 @@ pub fn apply(edit game: Game, player_id: Str, move: Move, now: Moment) {
   claim if is_made { fair_play.starts_with_ten_chips(was, game) }
 
   check_up_to_date(game, move)
+  absence.count_the_wait(edit game, now)
   match move {
     :sit(name) => seating.sit(edit game, Player { id: player_id, name })
     :add_assistant => assistants.add(edit game)
@@ -89,14 +91,15 @@ pub fn apply(edit game: Game, player_id: Str, move: Move, now: Moment) {
     :pull(_) => turns.pull(edit game, player_id)
     :bet(_, bet) => betting.lock(edit game, player_id, bet)
     :set_away(is_away) => absence.set_away(edit game, player_id, is_away)
-    :go_on => absence.go_on(edit game, player_id, now)
+    :go_on => absence.go_on(edit game, player_id)
     :end_early => seating.end_early(edit game)
     :play_again => seating.play_again(edit game)
   }
 
+  if move is :start_rope(_) | :tie(_, _) | :pull(_) { absence.refill_minutes(edit game) }
+
   // These are the moves after which a pulled rope may have nobody left to wait for.
   if move is :bet(_, _) | :set_away(_) | :go_on { betting.settle_if_ready(edit game) }
-  game.moved_at = now
 }
 
 fn check_up_to_date(game: Game, move: Move) {

@@ -1,6 +1,7 @@
 // Turns a saved game into what one person may see of it.
 import ../share/showdown { Loop }
 import ../share/sight { Invitation, Seat, SeenLoop, Sight }
+import ./absence
 import ./game { Game, Player }
 import ./seating
 
@@ -41,6 +42,7 @@ fn seat(game: Game, player: Player) -> Seat {
     has_bet: player.bet is not none,
     is_away: player.is_away,
     is_awaited: game.awaits(player),
+    time_left: absence.time_left(game, player),
   }
 }
 
@@ -67,8 +69,8 @@ pub spec fn differ_only_in_secrets(one: Game, other: Game, viewer_id: Str) -> Bo
 
 spec fn is_same_to(viewer_id: Str, a: Player, b: Player) -> Bool {
   if a.id == viewer_id { return a == b }
-  (a.id, a.name, a.chips, a.is_away, a.is_assistant, a.bet is none)
-    == (b.id, b.name, b.chips, b.is_away, b.is_assistant, b.bet is none)
+  (a.id, a.name, a.chips, a.is_away, a.is_assistant, a.waited, a.bet is none)
+    == (b.id, b.name, b.chips, b.is_away, b.is_assistant, b.waited, b.bet is none)
 }
 
 spec fn looks_same_to(viewer_id: Str, a: Loop, b: Loop) -> Bool {

@@ -23,6 +23,7 @@ import ./fair_hands
 import ./fair_order
 import ./fair_play
 import ./fair_seats
+import ./fair_time
 import ./game { Game, Player }
 import ./legal_moves { does_as_asked, is_legal }
 import ./moves { Move }
@@ -134,13 +135,8 @@ pub State is saved_state.Stored {
       marks_away_fairly,
     )
 
-    restarts_the_clock =
-      each_move(before, after, (was, now) => fair_seats.restarts_the_clock(was, now, tx.now))
-    tx.guard_rule("every change to a game restarts the clock", restarts_the_clock)
-
-    buys_no_time =
-      each_move(before, after, (was, now) => fair_seats.buys_no_time(was, now, tx.user_id))
-    tx.guard_rule("nobody restarts their own minute without playing or stepping away", buys_no_time)
+    keeps_time = each_move(before, after, (was, now) => fair_time.keeps_time(was, now, tx.now))
+    tx.guard_rule("a minute runs while the table waits, and only play refills it", keeps_time)
 
     follows_its_course =
       each_move(before, after, (was, now) => fair_order.follows_its_course(was, now, tx.user_id))
@@ -192,8 +188,7 @@ pub State is saved_state.Stored {
     if not tx.skips_proof {
       proved require if before.is_valid() { keeps_seats }
       proved require if before.is_valid() { marks_away_fairly }
-      proved require if before.is_valid() { restarts_the_clock }
-      proved require if before.is_valid() { buys_no_time }
+      proved require if before.is_valid() { keeps_time }
       proved require if before.is_valid() { follows_its_course }
       proved require if before.is_valid() { keeps_length }
       proved require if before.is_valid() { keeps_earlier_ropes }

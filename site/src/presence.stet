@@ -1,19 +1,22 @@
 // Stepping away, coming back, catching up, and going on without someone who isn't answering.
-import ../../share/house_rules { patience }
 import ../../share/sight { Sight }
 import ../../src/playing
 import ./wording { list_of }
 
 pub view PresenceNotice(code: Text, sight: Sight) {
-  var is_overdue = false
+  var pause = 0s  // at least this long has passed since the last move
+  live times_left = sight.seats.filter_map(seat => seat.time_left).sorted()
+  live overdue = sight.overdue_names(@pause)
 
   // This device's clock may be wrong, so it never waits longer than the server does.
   task wait_for_a_move {
-    restart on sight.moved_at
+    restart on sight.moved_at, @times_left
 
-    @is_overdue = false
-    await sleep(min(patience, max(0s, sight.moved_at + patience - Clock.now())))
-    @is_overdue = true
+    @pause = 0s
+    for left in @times_left.filter(it => it > 0s) {
+      await sleep(min(left - @pause, max(0s, sight.moved_at + left - Clock.now())))
+      @pause = left
+    }
   }
 
   if sight.am_away() {
@@ -23,9 +26,9 @@ pub view PresenceNotice(code: Text, sight: Sight) {
         "I'm back"
       </button>
     </div>
-  } else if @is_overdue and not sight.am_awaited() and not sight.awaited_names().is_empty() {
+  } else if not sight.am_awaited() and not @overdue.is_empty() {
     <div class="card row notice" role="status">
-      <p>"Still waiting for {list_of(sight.awaited_names())}."</p>
+      <p>"Still waiting for {list_of(@overdue)}."</p>
       <button class="end" on.click={await Server.playing.go_on(code)}>"Go on without them"</button>
     </div>
   }
