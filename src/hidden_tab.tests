@@ -1,9 +1,10 @@
 // A table's page in a tab that's in the background.
-import test_tabs { css }
+import test_tabs { BrowserTab, css }
 import server/scenarios { becomes_true, wait }
 import ./account { joined }
 import ./main { play }
-import ./playing { bet_as, game_of, tie_loops }
+import ./playing { bet_as, game_of, pull_a_knot, pull_as, tie_loops }
+import ./showdown_page { headline }
 
 with scenarios, test_tabs
 
@@ -18,5 +19,60 @@ test "a hidden tab's title gains and loses Your move within 15 seconds" {
     expect becomes_true(15s, () => bo.title().starts_with("Your move"))
     people[1].send(Server.playing.set_away(code, true))
     expect becomes_true(15s, () => bo.title() == "Table {code} · Knot or Nothing")
+  })
+}
+
+fn says_my_move(tab: BrowserTab) -> Bool { tab.title().starts_with("Your move") }
+
+test "a hidden tab's title follows every reason to be awaited, however long it has been hidden" {
+  hidden_for = each(1s, 8s, 31s, 5m)
+  play(() => {
+    people = [joined("Ann"), joined("Bo")]
+    code = game_of(people)
+    tie_loops(people, code, 7)
+    ann = people[0].open_tab("/tables/{code}")
+    ann.hide()
+    wait(hidden_for)
+    expect not says_my_move(ann)
+
+    pull_as(people[1], code)
+    expect becomes_true(15s, () => says_my_move(ann))
+    bet_as(people[0], code, :knot, 1)
+    expect becomes_true(15s, () => not says_my_move(ann))
+    bet_as(people[1], code, :knot, 1)
+    expect becomes_true(15s, () => says_my_move(ann))
+    people[0].send(Server.playing.start_rope(code))
+    expect becomes_true(15s, () => not says_my_move(ann))
+    people[1].send(Server.playing.set_away(code, true))
+    expect becomes_true(15s, () => says_my_move(ann))
+
+    // The turn stays with Ann, since there's nobody to pass it to.
+    people[0].send(Server.playing.set_away(code, true))
+    expect becomes_true(15s, () => not says_my_move(ann))
+  })
+}
+
+test "a hidden tab keeps the undoing and the verdict until someone is there to see them" {
+  play(() => {
+    people = [joined("Ann"), joined("Bo")]
+    code = game_of(people)
+    pull_a_knot(people, code)
+    bo = people[1].open_tab("/tables/{code}")
+    bo.hide()
+    wait(1s)
+    for person in people { bet_as(person, code, :knot, 1) }
+    people[0].send(Server.playing.start_rope(code))
+    wait(40s)
+    expect says_my_move(bo)
+    bo.show()
+    expect headline(bo) == "Every bet is locked. Behold!"
+
+    expect becomes_true(10s, () => headline(bo).starts_with("A knot!"))
+    bo.hide()
+    wait(10s)
+    bo.show()
+    expect bo.texts(css(".gain")) == ["+1", "+1"]
+    wait(5.1s)
+    expect headline(bo) == "Your turn"
   })
 }
