@@ -63,6 +63,9 @@ The game:
   told so, and whether it's their move. They follow when they press Catch up, or five seconds after
   the verdict and payouts first appeared, and a later rope's showdown takes its place at once. The
   host who moves the table on follows at once.
+- The undoing, and those five seconds, wait while the tab is hidden.
+- A table's title begins "Your move" while it's waiting for its reader, unless they're away. In a
+  hidden tab, that comes or goes within 15 seconds.
 - The lobby shows everyone who has a seat the last game's final scores, until the next game starts.
 - Players can talk at any time. A table keeps its last 150 remarks, which anyone who sits down can read.
 - Before a game, the host can remove players, and fill free seats with assistants, whom the server

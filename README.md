@@ -8,6 +8,8 @@ A bluffing game for two to six friends. Players take turns tying hidden loops in
 
 Create an account, open a table, and send your friends its link. There's no email, so a lost password can't be reset. NOTES.md has the rules, and what was decided where SPEC.md is silent.
 
+A table that's in a background tab puts "Your move" in its title within 15 seconds. A browser can delay this, to a minute or more, and a phone may stop it until you return.
+
 ## What's proved
 **The rope and the bets** (share/rope.stet, share/bets.stet)
 - A rope is called clean exactly when there's some order in which its neighbors can cancel until nothing is left.

@@ -1,4 +1,5 @@
 // A table as a player sees it: the lobby, a rope in play, or the last rope that was shown.
+import tab
 import widgets/dialog
 import ../../share/records
 import ../../share/sight { Sight }
@@ -29,7 +30,7 @@ pub view GameView(code: Text, sight: Sight) {
   fn catch_up() { (@watched_deal, @finished_deal) = (@deal, @deal) }
 
   task linger {
-    run while not @is_in_suspense and @finished_deal != @deal
+    run while tab.visible and not @is_in_suspense and @finished_deal != @deal
 
     await sleep(time_to_read_the_verdict)
     catch_up()

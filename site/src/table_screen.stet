@@ -1,4 +1,5 @@
 // One table. It's an invitation until this person has a seat, and then it's the game.
+import tab
 import ../../share/sight { Invitation, Sight }
 import ../../src/tables
 import ./game_view { GameView }
@@ -18,7 +19,17 @@ view TableScreen(code: Text) at "/tables/{code}" in Shell {
 }
 
 view Table(code: Text, sight: Sight) {
-  if sight.am_awaited() { <title>"Your move · Knot or Nothing"</title> }
+  // A hidden tab stops following changes, but its title still has to say whose move it is.
+  task check_while_hidden {
+    run while not tab.visible
+
+    loop {
+      await sleep(10s)
+      Server.refresh()
+    }
+  }
+
+  if sight.is_my_move() { <title>"Your move · Knot or Nothing"</title> }
   <div class="table">
     <main>
       <PresenceNotice code={code} sight={sight}/>

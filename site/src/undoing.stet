@@ -1,5 +1,6 @@
 // Acts out a pulled rope, one canceling pair at a time.
 import icons { Icon }
+import tab
 import ../../share/rope { Step }
 import ../../share/showdown { Showdown }
 import ./rope_view { LoopOnRope, Rope, Said }
@@ -8,7 +9,7 @@ const time_to_read_the_rope = 3s
 const time_per_step = 1.6s
 
 // Beat 0 shows the directions, each later beat picks out a pair, and the last gives the verdict.
-// `on.verdict` is called whenever that's reached.
+// `on.verdict` is called whenever that's reached. It pauses while the tab is hidden.
 pub view Undoing(title: Str, shown: Showdown, my_id: Str, starts_at_end: Bool, on.verdict) {
   live steps = rope.steps(shown.cards())
   live last_beat = @steps.size + 1
@@ -21,7 +22,7 @@ pub view Undoing(title: Str, shown: Showdown, my_id: Str, starts_at_end: Bool, o
   }
 
   task advance {
-    run while @is_playing and @beat < @last_beat
+    run while tab.visible and @is_playing and @beat < @last_beat
     restart on @beat
 
     await sleep(if @beat == 0 { time_to_read_the_rope } else { time_per_step })
