@@ -27,6 +27,10 @@ test "a table is listed for whoever opened it, and for nobody else" {
   })
 }
 
+test "a new table's code has ten letters" {
+  play(() => { expect table_of([joined("Ann")]).size == 10 })
+}
+
 test "someone with the code sees who is there, and can take one seat" {
   play(() => {
     (ann, bo) = (joined("Ann"), joined("Bo"))
