@@ -31,6 +31,29 @@ test "a new table's code has ten letters" {
   play(() => { expect table_of([joined("Ann")]).size == 10 })
 }
 
+// A letter is missing from some place by chance less than once in a million.
+test "with 100 tables open, 7,000 guesses a second would take months to find one" {
+  play(() => {
+    ann = joined("Ann")
+    var codes = Set<Text>(), possible = 1
+    for _ in 0..400 {
+      code = table_of([ann])
+      ann.send(Server.tables.leave(code))
+      codes.add(code)
+    }
+
+    expect codes.size == 400
+    for at in 0..code_length {
+      var seen = Set<u8>()
+      for code in codes { seen.add(code[at]) }
+      expect seen == Set.of("BCDFGHJKLMNPQRSTVWXZ".bytes)
+      possible *= seen.size
+    }
+
+    expect Duration.from_seconds(possible / (100 * 7_000)) > day * 150
+  })
+}
+
 test "someone with the code sees who is there, and can take one seat" {
   play(() => {
     (ann, bo) = (joined("Ann"), joined("Bo"))
