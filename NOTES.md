@@ -46,7 +46,8 @@ The game:
   so a lost password can't be reset.
 - A new account's name can't be an assistant's or "You", or have two spaces in a row. Names in other
   scripts may look alike.
-- A table's code is all that anyone needs to sit down, even after being removed.
+- A table's code is all that anyone needs to sit down, even after being removed. A new one is ten
+  consonants, and an older one of six still works.
 - A friend can sit down in the middle of a game, and is dealt in at once, with 10 chips.
 - A seat can only be given up before a game or after it. In between, a player can step away, and
   come back when they like. Their turns are skipped and they needn't bet, but a locked bet stands.

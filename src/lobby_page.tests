@@ -1,5 +1,5 @@
 // Gathering at a table, through the page.
-import test_tabs { css }
+import test_tabs { BrowserTab, css }
 import server/scenarios { becomes_true, wait }
 import ./account { joined }
 import ./main { play }
@@ -57,5 +57,45 @@ test "the home screen lists tables that wait for a move first, and then the late
     expect tab.texts(css(".company")) == ["With Bo", "Just you so far", "With Bo and Cy"]
     expect tab.texts(css(".state")) == ["Rope 1 of 5", "Gathering", "Rope 1 of 5"]
     expect tab.texts(css(".table-card .badge")) == ["Your move"]
+  })
+}
+
+// This draws W, which is the widest letter, for every place in a code.
+type WidestCode {}
+
+WidestCode is Random {
+  fn below(self, n: Int) -> Int {
+    if n == 20 { 17 } else { Random.below(n) }
+  }
+
+  forward bytes
+}
+
+fn main_with_widest_code() -> u8 {
+  with Random = WidestCode {} { main.main() }
+}
+
+fn fits(tab: BrowserTab, target: Str) -> Bool {
+  not tab.overflows_horizontally(css(target)) and not tab.overflows_horizontally(css("html"))
+}
+
+test "the widest code fits a small phone wherever it's shown" {
+  scenarios.run(main_with_widest_code, () => {
+    (ann, bo) = (joined("Ann").open_tab("/"), joined("Bo").open_tab("/"))
+    for tab in [copy ann, copy bo] { tab.resize(320, 640) }
+    ann.click("Open a table")
+    expect ann.texts(css(".code")) == ["WWWWWWWWWW"] and fits(ann, ".share, .code")
+
+    bo.type("Table code", "WWWWWWWWWW")
+    expect fits(bo, ".ways-in, .ways-in input")
+    bo.click("Find table")
+    expect bo.is_visible("Table WWWWWWWWWW") and fits(bo, ".invitation")
+    bo.click("Take a seat")
+
+    wait(1s)
+    ann.click("Start the first rope")
+    expect ann.is_visible("Invite to WWWWWWWWWW") and fits(ann, ".table .row")
+    ann.visit("/")
+    expect ann.has_text(css(".table-card"), "WWWWWWWWWW") and fits(ann, ".table-card")
   })
 }

@@ -6,7 +6,9 @@ import ./state { State }
 
 // With no vowels, a code can't spell a word, or have an O that's taken for a zero.
 const code_letters = "BCDFGHJKLMNPQRSTVWXZ"
-const code_length = 6
+
+// Guesses aren't limited, so there have to be too many codes to try.
+const code_length = 10
 
 pub data Summary {
   key code: Text,

@@ -5,7 +5,7 @@ import ../../src/tables
 import ./layout { Shell }
 import ./table_card { TableCard }
 
-type TypedCode = Text where not it.is_blank(), "Enter the six letters that your host sent you."
+type TypedCode = Text where not it.is_blank(), "Enter the code that your host sent you."
 
 view Home() at "/" in Shell {
   live summaries = await Server.tables.mine()
