@@ -25,3 +25,21 @@ test "each card is as likely as any other at every place in the deck" {
     }
   }
 }
+
+// The hands at a table of six, at which four sat down after the rope was started.
+fn full_table_of_hands() -> List<List<Card>> {
+  var game = Game("ann", "Ann", Moment.epoch())
+  seating.sit(edit game, Player { id: "bo", name: "Bo" })
+  start_rope(edit game, shuffled_deck())
+  for id in ["cy", "di", "ed", "flo"] { seating.sit(edit game, Player { id, name: id }) }
+  game.players.map(player => player.hand)
+}
+
+test "every hand has six cards, and six hands mostly hold more than six of some card" {
+  deals = List.filled_by(100, _ => full_table_of_hands())
+  expect deals.all(hands => hands.size == 6 and hands.all(hand => hand.size == 6))
+  expect deals.count(hands => {
+    held = hands.flat_map(hand => hand)
+    held.any(kind => held.count(card => card == kind) > 6)
+  }) > 50
+}
