@@ -43,3 +43,16 @@ test "every hand has six cards, and six hands mostly hold more than six of some 
     held.any(kind => held.count(card => card == kind) > 6)
   }) > 50
 }
+
+// Of the 36 pairs of cards that two hands make, 6 match on average if neither hand depends on the
+// other. A mean is outside these bounds by chance less than once in a million.
+test "what one seat holds says nothing of what any other does" {
+  set_time_limit(120s)
+  deals = List.filled_by(1500, _ => full_table_of_hands())
+  for seat in 0..6 {
+    for other in 0..seat {
+      matches = deals.sum(hands => hands[seat].sum(card => hands[other].count(it => it == card)))
+      expect 5.7 < F64(matches) / F64(deals.size) < 6.3
+    }
+  }
+}
