@@ -28,7 +28,7 @@ pub fn settle_if_ready(edit game: Game) {
   game.showdowns.push(Showdown { rope: game.rope, outcome, payouts })
   game.last_game = []
   game.rope = []
-  game.deck = []
+  game.stock = []
   game.phase = if game.showdowns.size < game.length { :between_ropes } else { :over }
 }
 

@@ -24,9 +24,9 @@ pub fn shuffled_deck() -> List<Card> {
   deck
 }
 
-pub fn start_rope(edit game: Game, deck: [Card]) {
+pub fn start_rope(edit game: Game, stock: [Card]) {
   claim if succeeds {
-    every seat, player in game.players { fair_hands.is_dealt_to(seat, game.deck, player.hand) }
+    every seat, player in game.players { fair_hands.is_dealt_to(seat, game.stock, player.hand) }
   }
 
   // Nobody leads two ropes running, whoever has sat down or stepped away.
@@ -43,8 +43,9 @@ pub fn start_rope(edit game: Game, deck: [Card]) {
   }
 
   proof two_are_present(game.players)
-  game.deck = copy deck
-  game.players = List.filled_by(game.players.size, seat => dealt_in(game.players[seat], deck, seat))
+  game.stock = copy stock
+  game.players =
+    List.filled_by(game.players.size, seat => dealt_in(game.players[seat], stock, seat))
   game.deal_count += 1
   turns.give_turn(edit game, leading_seat(game))
 }
@@ -56,11 +57,11 @@ pub fn leading_seat(game: Game) -> Int {
   game.seat_of(first.player_id) + 1
 }
 
-// Each seat has its own part of the deck. A player who is broke gets a chip, so that they can bet.
-pub fn dealt_in(player: Player, deck: [Card], seat: Int) -> Player {
-  claim fair_hands.is_dealt_to(seat, deck, result.hand)
+// Each seat has its own part of the stock. A player who is broke gets a chip, so that they can bet.
+pub fn dealt_in(player: Player, stock: [Card], seat: Int) -> Player {
+  claim fair_hands.is_dealt_to(seat, stock, result.hand)
 
-  dealt = deck[seat * hand_size..(seat + 1) * hand_size]
+  dealt = stock[seat * hand_size..(seat + 1) * hand_size]
   hand = dealt.sorted_by(card => (Int(card.color), Int(card.direction)))
   Player { ..player, hand, chips: max(player.chips, 1) }
 }

@@ -6,9 +6,9 @@ import ./game { Game }
 pub fn keeps_hands(was: Game, now: Game, mover_id: Str) -> Bool {
   if now.phase is not :tying(_) | :betting(_) { return true }
   is_new_rope = was.phase is not :tying(_) | :betting(_)
-  (is_new_rope or now.deck == was.deck) and every seat, player in now.players {
+  (is_new_rope or now.stock == was.stock) and every seat, player in now.players {
     if is_new_rope or seat >= was.players.size {
-      is_dealt_to(seat, now.deck, player.hand)
+      is_dealt_to(seat, now.stock, player.hand)
     } else if player.id == mover_id and now.rope != was.rope {
       loses_tied_card(was, now, seat)
     } else {
@@ -17,10 +17,10 @@ pub fn keeps_hands(was: Game, now: Game, mover_id: Str) -> Bool {
   }
 }
 
-// Each seat gets its own six cards of the deck, so no card is dealt twice.
-pub fn is_dealt_to(seat: Int, deck: [Card], hand: [Card]) -> Bool {
-  if seat < 0 or seat >= deck.size / 6 { return false }
-  share = deck[6 * seat..6 * seat + 6]
+// Each seat gets its own six cards of the stock, so no card is dealt twice.
+pub fn is_dealt_to(seat: Int, stock: [Card], hand: [Card]) -> Bool {
+  if seat < 0 or seat >= stock.size / 6 { return false }
+  share = stock[6 * seat..6 * seat + 6]
   hand.size == 6 and hand.all(card => hand.count(it => it == card) == share.count(it => it == card))
 }
 

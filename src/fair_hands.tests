@@ -11,7 +11,7 @@ test "a hand doesn't change in mid-rope" {
   expect broken_by("cy", was, game => game.players[2].hand[0].color = :blue).contains(rule)
   expect broken_by("ann", was, game => game.players[1].hand.append(read_cards("rL"))).contains(rule)
   expect broken_by("ann", was, game => _ = game.players[1].hand.pop()).contains(rule)
-  expect broken_by("ann", was, game => game.deck.reverse()).contains(rule)
+  expect broken_by("ann", was, game => game.stock.reverse()).contains(rule)
 }
 
 test "a tied card leaves the hand, and no other does" {
@@ -23,9 +23,9 @@ test "a tied card leaves the hand, and no other does" {
   expect rule_against("ann", was, cheated).contains(rule)
 }
 
-test "each seat is dealt its own part of the deck, even a latecomer's" {
-  deck = read_cards("rL ".repeat(6) + "rR ".repeat(6) + "gL ".repeat(6) + "bL bR ".repeat(9))
-  started = moved(in_lobby(), "ann", :start_rope(deck))
+test "each seat is dealt its own part of the stock, even a latecomer's" {
+  stock = read_cards("rL ".repeat(6) + "rR ".repeat(6) + "gL ".repeat(6) + "bL bR ".repeat(9))
+  started = moved(in_lobby(), "ann", :start_rope(stock))
   joined = moved(started, "di", :sit("Di"))
   expect rule_against("ann", in_lobby(), started) == ""
     and rule_against("di", started, joined) == ""

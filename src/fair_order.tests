@@ -1,7 +1,9 @@
 // Each test breaks one rule on purpose, and checks that the store refuses the change by that rule.
 import ../share/sight { Phase, Tying }
 import ./fair_play { broken_by, broken_by_move }
-import ./moves { Move, between_ropes, finished, in_lobby, moved, plain_deck, with_bets, with_loops }
+import ./moves {
+  Move, between_ropes, finished, in_lobby, moved, plain_stock, with_bets, with_loops,
+}
 import ./state { rule_against }
 
 test "a rope that's in play isn't dropped, and a pull isn't taken back" {
@@ -41,7 +43,7 @@ test "only the host sets a game's length, in the lobby" {
 }
 
 test "earlier ropes are kept until the next game" {
-  second_rope = moved(between_ropes(), "ann", :start_rope(plain_deck()))
+  second_rope = moved(between_ropes(), "ann", :start_rope(plain_stock()))
   was = each(copy second_rope, between_ropes(), finished())
   expect broken_by("ann", was, game => game.showdowns.clear()).contains("earlier ropes")
 }
@@ -50,7 +52,7 @@ test "the last game is kept until another rope is shown" {
   (rule, lobby) = ("the last game is kept", moved(finished(), "ann", :play_again))
   expect lobby.last_game == finished().showdowns
   expect rule_against("ann", finished(), Game { ..lobby, last_game: [] }).contains(rule)
-  for was in [copy lobby, moved(lobby, "ann", :start_rope(plain_deck()))] {
+  for was in [copy lobby, moved(lobby, "ann", :start_rope(plain_stock()))] {
     expect broken_by("ann", was, game => game.last_game.clear()).contains(rule)
     expect broken_by("ann", was, game => game.last_game[0].payouts[0].chips += 1).contains(rule)
   }
@@ -69,8 +71,8 @@ fn tying_at(game: Game, seat: Int) -> Move {
 }
 
 test "the turn goes round the table, past those who are away" {
-  expect may_go_next("ann", in_lobby(), :start_rope(plain_deck())) == ["ann"]
-  expect may_go_next("ann", between_ropes(), :start_rope(plain_deck())) == ["bo"]
+  expect may_go_next("ann", in_lobby(), :start_rope(plain_stock())) == ["ann"]
+  expect may_go_next("ann", between_ropes(), :start_rope(plain_stock())) == ["bo"]
   expect may_go_next("ann", with_loops(0), tying_at(with_loops(0), 0)) == ["bo"]
   expect may_go_next("cy", with_loops(2), tying_at(with_loops(2), 2)) == ["ann"]
   expect may_go_next("di", with_loops(1), :sit("Di")) == ["bo"]
@@ -90,5 +92,5 @@ test "the lead goes to the player after the one who led the last rope, wherever 
   var was = moved(between_ropes(), "di", :sit("Di"))
   was.showdowns[0].rope[0].player_id = leader_id
   was.showdowns[0].rope.reverse()
-  expect may_go_next("ann", was, :start_rope(plain_deck())) == [next_id]
+  expect may_go_next("ann", was, :start_rope(plain_stock())) == [next_id]
 }

@@ -1,4 +1,5 @@
 // A game at one table, as it's saved. It holds every player's secrets, so it's never sent as it is.
+import server/store
 import ../share/bets { Bet }
 import ../share/cards { Card }
 import ../share/house_rules { GameLength, starting_chips }
@@ -27,12 +28,14 @@ pub data Game {
   length: GameLength = 5,
   phase: Phase = :gathering,
   rope: List<Loop> = [],
-  deck: List<Card> = [],           // as it was shuffled for this rope
+  stock: List<Card> = [],          // six cards for each seat in this rope, taken or not
   showdowns: List<Showdown> = [],  // the ropes of this game that have been paid out
   last_game: List<Showdown> = [],  // those of the game before, until this one has one
   deal_count: Int = 0,
   moved_at: Moment,
 }
+
+pub Game is store.Row { stock as "deck" }
 
 pub fn Game.new(opener_id: Str, name: Str, now: Moment) -> Game {
   Game { players: [Player { id: opener_id, name }], moved_at: now }

@@ -45,7 +45,7 @@ pub spec fn does_as_asked(was: Game, now: Game, id: Str, move: Move, time: Momen
     :leave => not is_seated(now, id)
     :remove(other_id) => not is_seated(now, other_id)
     :set_length(length) => now.length == length
-    :start_rope(deck) => now.phase is :tying(_) and now.deck == deck
+    :start_rope(stock) => now.phase is :tying(_) and now.stock == stock
     :tie(_, tying) => now.rope.get(tying.gap) is some(tied)
       and (tied.card, tied.patter, tied.player_id) == (tying.card, tying.patter, id)
       and now.rope[..tying.gap] + now.rope[tying.gap + 1..] == was.rope

@@ -27,7 +27,7 @@ pub type Move =
   | leave
   | remove(player_id: Text)
   | set_length(GameLength)
-  | start_rope(deck: List<Card>)
+  | start_rope(stock: List<Card>)
   | tie(seen: Progress, tying: Tying)
   | pull(seen: Progress)
   | bet(seen: Progress, bet: Bet)
@@ -86,7 +86,7 @@ pub fn apply(edit game: Game, player_id: Str, move: Move, now: Moment) {
     :leave => seating.free_seat(edit game, player_id)
     :remove(other_id) => seating.remove_player(edit game, other_id)
     :set_length(length) => seating.set_length(edit game, length)
-    :start_rope(deck) => dealing.start_rope(edit game, deck)
+    :start_rope(stock) => dealing.start_rope(edit game, stock)
     :tie(_, tying) => turns.tie(edit game, player_id, tying)
     :pull(_) => turns.pull(edit game, player_id)
     :bet(_, bet) => betting.lock(edit game, player_id, bet)

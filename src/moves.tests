@@ -4,7 +4,7 @@ import ../share/cards { read_cards }
 pub const small_bet = Bet { outcome: :knot, stake: 2 }
 
 // Every seat's part of this has one of each card.
-pub fn plain_deck() -> List<Card> { read_cards("rL rR gL gR bL bR ".repeat(6)) }
+pub fn plain_stock() -> List<Card> { read_cards("rL rR gL gR bL bR ".repeat(6)) }
 
 // The game after a move, which is made this long after the last.
 pub fn moved(game: Game, id: Str, move: Move, after: Duration = 0s) -> Game {
@@ -19,7 +19,7 @@ pub fn in_lobby() -> Game {
 
 // The first rope, once each player in turn has tied their first card at its end.
 pub fn with_loops(count: Int) -> Game {
-  var game = moved(in_lobby(), "ann", :start_rope(plain_deck()))
+  var game = moved(in_lobby(), "ann", :start_rope(plain_stock()))
   for at in 0..count {
     player = copy game.players[at % 3]
     game = moved(game, player.id, :tie(game.progress(), Tying { card: player.hand[0], gap: at }))

@@ -8,14 +8,14 @@ import ./dealing
 import ./state { State }
 
 export mutation start_rope(_user: User, code: Text) -> After<Deal, ()> {
-  After(Deal { code, deck: dealing.shuffled_deck() })
+  After(Deal { code, stock: dealing.shuffled_deck() })
 }
 
-data Deal { code: Text, deck: List<Card> }
+data Deal { code: Text, stock: List<Card> }
 
 Deal is backend.Change {
   fn save(self, _user: User, edit db: State, edit tx: Tx) {
-    db.make_move(tx, @code, :start_rope(@deck))
+    db.make_move(tx, @code, :start_rope(@stock))
   }
 }
 

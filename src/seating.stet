@@ -12,7 +12,7 @@ pub fn sit(edit game: Game, take player: Player) {
   if game.has_player(player.id) { fail calls.invalid("You already have a seat at this table.") }
   if not has_room(game) { fail calls.invalid("This table is full.") }
   if game.is_rope_in_play() {
-    player = dealing.dealt_in(player, game.deck, game.players.size)
+    player = dealing.dealt_in(player, game.stock, game.players.size)
   }
 
   game.players.push(player)

@@ -193,7 +193,7 @@ fn run(db: State, tx: saved_state.Tx, code: Str, move: Move) -> Run? {
   Run { was, mover_id: tx.user_id, move, time: tx.now, now }
 }
 
-// The deck is always secret, and so are the direction of a rival's loop and a rival's bet.
+// The stock is always secret, and so are the direction of a rival's loop and a rival's bet.
 spec fn look_alike(a: Move, b: Move, is_own: Bool) -> Bool {
   match (a, b) {
     (:start_rope(_), :start_rope(_)) => true
@@ -205,7 +205,7 @@ spec fn look_alike(a: Move, b: Move, is_own: Bool) -> Bool {
 }
 
 // A player is shown the cards that they're dealt, and a showdown shows the loops and the bets.
-// Neither shows a rival's hand or the rest of the deck.
+// Neither shows a rival's hand or the rest of the stock.
 spec fn is_rightly_told(a: Run, b: Run, viewer_id: Str) -> Bool {
   is_dealt = a.move is :start_rope(_) or (a.move is :sit(_) and a.mover_id == viewer_id)
   is_other_hand = any seat, player in a.now.players {

@@ -58,9 +58,10 @@ pub proof fn sight_keeps_secrets(one: Game, other: Game, viewer_id: Str) {
   claim sight(one, viewer_id) == sight(other, viewer_id)
 }
 
-// The secrets are the deck, and each rival's hand, bet and directions. That a rival has bet is not.
+// The secrets are the stock, and each rival's hand, bet and directions. That a rival has bet is
+// not.
 pub spec fn differ_only_in_secrets(one: Game, other: Game, viewer_id: Str) -> Bool {
-  Game { ..one, players: other.players, rope: other.rope, deck: other.deck } == other
+  Game { ..one, players: other.players, rope: other.rope, stock: other.stock } == other
     and one.players.size == other.players.size
     and one.rope.size == other.rope.size
     and every at, player in one.players { is_same_to(viewer_id, player, other.players[at]) }
