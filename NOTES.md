@@ -15,7 +15,7 @@ Who may see and do what:
 
 The game:
 1. Nobody learns which way a rival's loop faces, or what a rival has bet, until every bet is locked.
-   Nobody ever sees a rival's hand.
+   Nobody ever sees a rival's hand, and seeing other hands tells nothing about it.
 2. Only the host starts a rope, and never while one is in play.
 3. Only the player whose turn it is ties a loop or pulls, and they can only tie a card that they hold.
 4. A loop that's on the rope is never moved, turned or taken off until the rope is undone.
@@ -31,8 +31,9 @@ The game:
 ## Other rules that a player would notice
 - A table seats two to six. A game is three, five or seven ropes, and the most chips wins. A tie is
   shared. Only those who had a seat at the last showdown are in the final scores.
-- The deck has six of each of the six cards. Everyone gets six new cards for each rope, and draws no
-  more.
+- Everyone gets six new cards for each rope, and draws no more. Each hand, a latecomer's too, is from a
+  freshly shuffled deck of its own, which has six of each of the six cards. A rope that was saved
+  before that was so finishes on its one deck.
 - The host starts a rope by dealing, and it begins empty. The first seat leads a game's first rope.
   Each later one is led by the next player after whoever tied the first loop of the last, skipping
   anyone who is away.

@@ -85,35 +85,33 @@ test "nobody else can tell what a locked bet is" with scenarios {
   })
 }
 
-// ## Hands and the deck
+// ## Hands and the stock
 
 type Stacking = shuffled | in_order | reversed
 
 port Dealer {
   stack(how: Stacking)
-  stacking() -> Stacking
+  gap_for_card(number: Int) -> Int?
 }
 
-shared type CrookedDealer { how: Stacking = :shuffled }
+shared type CrookedDealer { how: Stacking = :shuffled, decks: Int = 0 }
 
 CrookedDealer is Dealer {
-  fn stack(edit self, how: Stacking) { @how = how }
+  fn stack(edit self, how: Stacking) { (@how, @decks) = (how, 0) }
 
-  fn stacking(self) -> Stacking { @how }
+  // A shuffle puts its nth card in one of n gaps. The first and the fourth seats' decks are in
+  // order either way.
+  fn gap_for_card(edit self, number: Int) -> Int? {
+    if @how == :shuffled or not 1 <= number <= 36 { return none }
+    if number == 1 { @decks += 1 }
+    if @how == :in_order or @decks is 1 | 4 { number - 1 } else { 0 }
+  }
 }
 
-// A shuffle puts its nth card in one of n gaps. Either way of stacking leaves the six red left
-// loops on top for the first seat, and gives the fourth seat the gold right ones.
 type StackedShuffle {}
 
 StackedShuffle is Random {
-  fn below(self, n: Int) -> Int {
-    match Dealer.stacking() {
-      :in_order if 1 <= n <= 36 => n - 1
-      :reversed if 1 <= n <= 36 => min(n - 1, 6)
-      else => Random.below(n)
-    }
-  }
+  fn below(self, n: Int) -> Int { Dealer.gap_for_card(n) else Random.below(n) }
 
   forward bytes
 }
@@ -142,9 +140,23 @@ fn try_wrong_moves(player: TestClient, code: Str) {
 
 type Stage = dealt | pulled | shown
 
+test "stacking the decks the other way changes every hand but the first and the fourth"
+    with scenarios, Dealer = CrookedDealer {} {
+  (how, tops) =
+    each((Stacking.in_order, "rL rL rL rL rL rL"), (Stacking.reversed, "rL bR bR rL bR bR"))
+  play_with_stacked_decks(() => {
+    people = List.filled_by(6, number => joined("Guest {number}"))
+    code = table_of(people[..3])
+    _ = deal(people[0], code, how)
+    for latecomer in people[3..] { latecomer.send(Server.tables.sit(code)) }
+    expect people.map(person => sight_of(person, code).hand)
+      == read_cards(tops).map(card => List.filled(6, card))
+  })
+}
+
 // Ann's cards are the same in both worlds, and so are the stranger's if they sit down. Bo's, Cy's
-// and the rest of the deck are not.
-test "nobody else can tell what a hand or the deck holds, even after the showdown"
+// and the rest of the stock are not.
+test "nobody else can tell what a hand or the stock holds, even after the showdown"
     with scenarios, Dealer = CrookedDealer {} {
   set_time_limit(5m)
   stage = each(Stage.dealt, :pulled, :shown)

@@ -14,7 +14,7 @@ fn played_out(count: Int, seed: Int) -> Game {
   var game = Game { players: [], moved_at: Moment.epoch() }, move_count = 0
   for _ in 0..count { add(edit game) }
   while game.phase != :over {
-    if not game.is_rope_in_play() { dealing.start_rope(edit game, dealing.shuffled_deck()) }
+    if not game.is_rope_in_play() { dealing.start_rope(edit game, dealing.shuffled_stock()) }
     mover_id = next_to_move(game)?.id else panic("the game is stuck")
     move_count += 1
     move = choose_move(seeing.sight(game, mover_id), "{seed} {move_count}")

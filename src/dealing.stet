@@ -1,4 +1,4 @@
-// The deck, and the start of a rope.
+// The decks, and the start of a rope.
 import calls
 import ../share/cards { Card, Color, Direction }
 import ../share/house_rules { hand_size, max_players, min_players }
@@ -7,11 +7,18 @@ import ./game { Game, Player }
 import ./soundness
 import ./turns
 
-// There are just enough cards for a full table, so someone who sits down late still gets a hand.
-const copies_of_each = hand_size * max_players / (Color.all.size * Direction.all.size)
+const copies_of_each = 6
+
+// A hand for every seat, so that someone who sits down late still gets one. Each is from a deck of
+// its own, so seeing any of them tells nothing about the rest.
+pub fn shuffled_stock() -> List<Card> {
+  var stock = List<Card>()
+  for _ in 0..max_players { stock.extend(shuffled_deck()[..hand_size]) }
+  stock
+}
 
 // Each card is drawn with the system's random numbers, since a seeded generator can be predicted.
-pub fn shuffled_deck() -> List<Card> {
+fn shuffled_deck() -> List<Card> {
   var deck = List<Card>()
   for color in Color.all {
     for direction in Direction.all {

@@ -7,15 +7,6 @@ test "a deck has six of each card, in an order of its own" {
   for kind in read_cards("rL rR gL gR bL bR") { expect deck.count(card => card == kind) == 6 }
 }
 
-test "no card is dealt twice, even to those who sit down late" {
-  var game = Game("ann", "Ann", Moment.epoch())
-  seating.sit(edit game, Player { id: "bo", name: "Bo" })
-  start_rope(edit game, shuffled_deck())
-  for id in ["cy", "di", "ed", "flo"] { seating.sit(edit game, Player { id, name: id }) }
-  held = game.players.flat_map(player => player.hand)
-  for kind in read_cards("rL rR gL gR bL bR") { expect held.count(card => card == kind) == 6 }
-}
-
 // Each count should be near 200, and is outside these bounds by chance less than once in a million.
 test "each card is as likely as any other at every place in the deck" {
   decks = List.filled_by(1200, _ => shuffled_deck())
@@ -30,7 +21,7 @@ test "each card is as likely as any other at every place in the deck" {
 fn full_table_of_hands() -> List<List<Card>> {
   var game = Game("ann", "Ann", Moment.epoch())
   seating.sit(edit game, Player { id: "bo", name: "Bo" })
-  start_rope(edit game, shuffled_deck())
+  start_rope(edit game, shuffled_stock())
   for id in ["cy", "di", "ed", "flo"] { seating.sit(edit game, Player { id, name: id }) }
   game.players.map(player => player.hand)
 }
@@ -55,4 +46,13 @@ test "what one seat holds says nothing of what any other does" {
       expect 5.7 < F64(matches) / F64(deals.size) < 6.3
     }
   }
+}
+
+// Two cards from a deck with six of each are alike 1 time in 7, where two from an endless one would
+// be 1 time in 6. The count is outside these bounds by chance less than once in a million.
+test "a hand is from a deck that has six of each card" {
+  set_time_limit(120s)
+  hands = List.filled_by(1000, _ => full_table_of_hands()).flat_map(dealt => dealt)
+  alike = hands.sum(hand => hand.sum(card => hand.count(it => it == card) - 1))
+  expect 0.136 < F64(alike) / F64(hands.size * 6 * 5) < 0.15
 }

@@ -17,7 +17,7 @@ pub fn keeps_hands(was: Game, now: Game, mover_id: Str) -> Bool {
   }
 }
 
-// Each seat gets its own six cards of the stock, so no card is dealt twice.
+// Each seat gets its own six cards of the stock, so no two hands are from one deck.
 pub fn is_dealt_to(seat: Int, stock: [Card], hand: [Card]) -> Bool {
   if seat < 0 or seat >= stock.size / 6 { return false }
   share = stock[6 * seat..6 * seat + 6]

@@ -8,7 +8,7 @@ import ./dealing
 import ./state { State }
 
 export mutation start_rope(_user: User, code: Text) -> After<Deal, ()> {
-  After(Deal { code, stock: dealing.shuffled_deck() })
+  After(Deal { code, stock: dealing.shuffled_stock() })
 }
 
 data Deal { code: Text, stock: List<Card> }

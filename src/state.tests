@@ -64,7 +64,7 @@ fn random_move(game: Game, id: Str, edit rng: Rng) -> Move {
     3..=6 => :set_away(false)
     7..=9 => :sit(id)
     10..=11 => :play_again
-    12..=16 => :start_rope(dealing.shuffled_deck())
+    12..=16 => :start_rope(dealing.shuffled_stock())
     17..=19 => :pull(game.progress())
     else => if held is some(card) and game.phase is :tying(_) {
       :tie(game.progress(), Tying { card, gap: rng.below(game.rope.size + 1) })
