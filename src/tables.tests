@@ -114,6 +114,20 @@ test "nobody opens more than 30 tables" {
   })
 }
 
+test "someone who is at 30 tables is refused a seat, until they leave one" {
+  play(() => {
+    (ann, di) = (joined("Ann"), joined("Di"))
+    codes = List.filled_by(30, _ => table_of([ann]))
+    dis = table_of([di])
+    expect ann.send(Server.tables.sit(dis)) fails e
+      and e.message == "You're at 30 tables already. Leave one to sit at another."
+    expect sight_of(di, dis).seats.size == 1
+    ann.send(Server.tables.leave(codes[0]))
+    ann.send(Server.tables.sit(dis))
+    expect sight_of(di, dis).seats.map(seat => seat.name) == ["Di", "Ann"]
+  })
+}
+
 test "a table is cleared away 30 days after its last move" {
   play(() => {
     ann = joined("Ann")
