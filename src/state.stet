@@ -120,6 +120,19 @@ pub State is saved_state.Stored {
     kept_pays_fairly = tx.keeps_rule("chips only move by what the bets pay", pays_fairly)
     proved require kept_pays_fairly
 
+    // Someone who was already at more keeps those seats, and an assistant can be at any number.
+    limits_tables = after.games.all_changes(before.games, (_, old_game, new_game) => {
+      now = new_game else return true
+      now.players.all(player => {
+        player.is_assistant
+          or old_game?.has_player(player.id) == true
+          or after.games.count_by(it => it.player, player.id) <= 30
+      })
+    })
+
+    kept_limits_tables = tx.keeps_rule("nobody takes a seat at a 31st table", limits_tables)
+    proved require kept_limits_tables
+
     // The proofs of the rest start from sound games.
     keeps_seats =
       each_move(before, after, (was, now) => fair_seats.keeps_seats(was, now, tx.user_id))

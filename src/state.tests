@@ -4,6 +4,7 @@ import random { Rng }
 import ../share/bets { Bet }
 import ../share/sight { Tying }
 import ./dealing
+import ./moves { moved }
 
 // Returns the name of the first rule that's broken if a table goes from `was` to `now`, or "" if
 // that's allowed. The change is made this long after the last move.
@@ -29,6 +30,33 @@ test "nobody speaks in someone else's name" {
   after.talk.put(("CODE", 1), Remark { number: 1, author_id: "ann", name: "Ann", deed: :pulled })
   saved_state.run_rules(State {}, after, edit tx)
   expect tx.broken_rule is not none
+}
+
+// Ann is at this many tables with an assistant, and Bo is alone at one more.
+fn with_tables_for_ann(count: Int) -> State {
+  var db = State {}
+  anns = moved(Game("ann", "Ann", Moment.epoch()), "ann", :add_assistant)
+  for number in 0..count { db.games.insert("ANN{number}", anns) }
+  db.games.insert("BO", Game("bo", "Bo", Moment.epoch()))
+  db
+}
+
+fn may_save(user_id: Str, earlier: State, code: Str, game: Game) -> Bool {
+  var later = copy earlier, tx = saved_state.fake_tx(user_id, Moment.epoch(), 0)
+  later.games.put(code, game)
+  saved_state.run_rules(earlier, later, edit tx)
+  tx.broken_rule is none
+}
+
+test "nobody takes a seat at a 31st table, but those who have more can play on" {
+  count = each(29, 30, 40)
+  db = with_tables_for_ann(count)
+  (anns, bos) = (db.game("ANN0"), db.game("BO"))
+  expect may_save("ann", db, "BO", moved(bos, "ann", :sit("Ann"))) == (count < 30)
+  expect may_save("ann", db, "NEW", Game("ann", "Ann", Moment.epoch())) == (count < 30)
+  expect may_save("ann", db, "ANN0", moved(anns, "ann", :set_length(3)))
+  expect may_save("bo", db, "ANN0", moved(anns, "bo", :sit("Bo")))
+  expect may_save("bo", db, "BO", moved(bos, "bo", :add_assistant))
 }
 
 // ## Random play
