@@ -75,4 +75,4 @@ The game:
   table goes when its last person leaves.
 - An assistant takes two seconds over a move, and several bet two seconds apart. Nobody can put that off.
 - A table is cleared away 30 days after its last move, and any locked bets go unpaid.
-- Someone who is at 30 tables can't open another.
+- Someone who is at 30 tables can't open another or sit at one, until they leave one.

@@ -2,7 +2,7 @@
 // these functions, and none of them is ever handed a Game.
 part of state
 
-// This keeps one account from filling the server. It doesn't limit sitting down (REVIEWS.md).
+// This keeps one account from filling the server.
 const max_tables_each = 30
 
 // Older remarks are dropped.
@@ -87,8 +87,12 @@ fn after_move(take game: Game, id: Str, move: Move, now: Moment) -> Game {
   game
 }
 
+fn State.is_at_table_limit(self, id: Str) -> Bool {
+  @games.count_by(it => it.player, id) >= max_tables_each
+}
+
 pub fn State.open_table(edit self, tx: saved_state.Tx, code: Str) {
-  if @games.count_by(it => it.player, tx.user_id) >= max_tables_each {
+  if @is_at_table_limit(tx.user_id) {
     fail calls.invalid("You're at {max_tables_each} tables already. Leave one to open another.")
   }
 
@@ -103,20 +107,27 @@ pub fn State.open_table(edit self, tx: saved_state.Tx, code: Str) {
 pub fn State.make_move(edit self, tx: saved_state.Tx, code: Str, move: Move) {
   // A move is accepted exactly when it's legal, and is saved as it was asked for. That there's an
   // assistant left to add is only tested.
+  spec is_seat_too_many =
+    move is :sit(_) and (old @games).rows_with(it => it.player, tx.user_id).size() >= 30
   claim if (old @games).row(code) is some(was)
       and soundness.is_sound(was)
       and soundness.has_person(was) {
     if succeeds {
-      is_legal(was, tx.user_id, move, tx.now) and match @games.row(code) {
+      not is_seat_too_many and is_legal(was, tx.user_id, move, tx.now) and match @games.row(code) {
         some(now) => does_as_asked(was, now, tx.user_id, move, tx.now)
         none => move == :leave or move == :remove(tx.user_id)
       }
     } else {
-      not is_legal(was, tx.user_id, move, tx.now) or move == :add_assistant
+      is_seat_too_many or not is_legal(was, tx.user_id, move, tx.now) or move == :add_assistant
     }
   }
 
-  @save_move(code, tx.user_id, move, after_move(@game(code), tx.user_id, move, tx.now))
+  game = after_move(@game(code), tx.user_id, move, tx.now)
+  if move is :sit(_) and @is_at_table_limit(tx.user_id) {
+    fail calls.invalid("You're at {max_tables_each} tables already. Leave one to sit at another.")
+  }
+
+  @save_move(code, tx.user_id, move, game)
 }
 
 fn State.save_move(edit self, code: Str, id: Str, move: Move, take game: Game) {

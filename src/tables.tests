@@ -128,6 +128,21 @@ test "someone who is at 30 tables is refused a seat, until they leave one" {
   })
 }
 
+test "someone at 29 tables who takes several seats at once gets just one" {
+  play(() => {
+    (ann, di) = (joined("Ann"), joined("Di"))
+    for _ in 0..29 { _ = table_of([ann]) }
+    calls = List.filled_by(3, _ => Server.tables.sit(table_of([di])))
+    replies = tasks.map_index(4, i => match calls.get(i) {
+      some(sitting) => ann.post_call(sitting)
+      none => ann.post_call(Server.tables.open())
+    })
+
+    expect replies.count(reply => reply.contains("30 tables already")) == 3
+    expect ann.send(Server.tables.mine()).size == 30
+  })
+}
+
 test "a table is cleared away 30 days after its last move" {
   play(() => {
     ann = joined("Ann")
