@@ -7,7 +7,7 @@ import ./turns
 
 // Adds the time since the last move to what the table has waited for each player. This comes before
 // every move, since a move can change whom it's waiting for.
-pub fn count_the_wait(edit game: Game, now: Moment) {
+pub fn counted_to(take game: Game, now: Moment) -> Game {
   pause = max(0s, now - game.moved_at)  // The server's clock may have been set back.
   game.players = game.players.map(player => Player {
     ..player,
@@ -15,10 +15,7 @@ pub fn count_the_wait(edit game: Game, now: Moment) {
   })
 
   game.moved_at = now
-}
-
-pub fn refill_minutes(edit game: Game) {
-  game.players = game.players.map(player => Player { ..player, waited: 0s })
+  game
 }
 
 // What was left of a person's minute at the last move, if it's running.

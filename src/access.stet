@@ -127,6 +127,11 @@ pub fn State.make_move(edit self, tx: saved_state.Tx, code: Str, move: Move) {
     fail calls.invalid("You're at {max_tables_each} tables already. Leave one to sit at another.")
   }
 
+  prove if @games.row(code) is some(was) and soundness.is_sound(was) and soundness.has_person(was) {
+    does_as_asked(was, game, tx.user_id, move, tx.now)
+      and (game.host() is not none or move == :leave or move == :remove(tx.user_id))
+  }
+
   @save_move(code, tx.user_id, move, game)
 }
 

@@ -3,7 +3,6 @@ import calls
 import ../share/bets { Bet }
 import ../share/rope { Outcome }
 import ../share/showdown { Payout, Showdown }
-import ./absence
 import ./game { Game, Player }
 
 pub fn lock(edit game: Game, player_id: Str, bet: Bet) {
@@ -24,7 +23,6 @@ pub fn settle_if_ready(edit game: Game) {
   outcome = rope.outcome(game.rope.map(tied => tied.card))
   payouts = game.players.map(player => payout(player, outcome))
   game.players = game.players.map(player => paid(player, outcome))
-  absence.refill_minutes(edit game)
   game.showdowns.push(Showdown { rope: game.rope, outcome, payouts })
   game.last_game = []
   game.rope = []
@@ -33,7 +31,13 @@ pub fn settle_if_ready(edit game: Game) {
 }
 
 fn paid(player: Player, outcome: Outcome) -> Player {
-  Player { ..player, chips: player.chips + bets.gain(player.bet, outcome), hand: [], bet: none }
+  Player {
+    ..player,
+    chips: player.chips + bets.gain(player.bet, outcome),
+    hand: [],
+    bet: none,
+    waited: 0s,
+  }
 }
 
 fn payout(player: Player, outcome: Outcome) -> Payout {

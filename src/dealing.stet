@@ -12,8 +12,21 @@ const copies_of_each = 6
 // A hand for every seat, so that someone who sits down late still gets one. Each is from a deck of
 // its own, so seeing any of them tells nothing about the rest.
 pub fn shuffled_stock() -> List<Card> {
+  claim shuffled_deck.calls.size == 6 and result.size == 36
+  claim every seat, call in shuffled_deck.calls {
+    call.result is some(deck) and deck.size >= 6 and result[6 * seat..6 * seat + 6] == deck[..6]
+  }
+
   var stock = List<Card>()
-  for _ in 0..max_players { stock.extend(shuffled_deck()[..hand_size]) }
+  for dealt in 0..max_players {
+    invariant shuffled_deck.calls.size == dealt and stock.size == 6 * dealt
+    invariant every seat, call in shuffled_deck.calls {
+      call.result is some(deck) and deck.size >= 6 and stock[6 * seat..6 * seat + 6] == deck[..6]
+    }
+
+    stock.extend(shuffled_deck()[..hand_size])
+  }
+
   stock
 }
 
@@ -70,7 +83,7 @@ pub fn dealt_in(player: Player, stock: [Card], seat: Int) -> Player {
 
   dealt = stock[seat * hand_size..(seat + 1) * hand_size]
   hand = dealt.sorted_by(card => (Int(card.color), Int(card.direction)))
-  Player { ..player, hand, chips: max(player.chips, 1) }
+  Player { ..player, hand, chips: max(player.chips, 1), waited: 0s }
 }
 
 proof fn two_are_present(players: [Player]) {

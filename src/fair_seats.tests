@@ -44,8 +44,7 @@ test "a seat is only freed outside a game, by its player or the host" {
 // The rule that's broken if the mover marks the player in this seat as away, this long after the
 // last move, and any showdown follows.
 fn against_marking(mover_id: Str, was: Game, seat: Int, after: Duration) -> Text {
-  var now = copy was
-  absence.count_the_wait(edit now, was.moved_at + after)
+  var now = absence.counted_to(was, was.moved_at + after)
   now.players[seat].is_away = true
   betting.settle_if_ready(edit now)
   rule_against(mover_id, was, now, after: after)

@@ -13,7 +13,7 @@ fn is_timed(game: Game, player: Player) -> Bool {
 }
 
 // No time passes if the server's clock is set back.
-fn time_used(game: Game, player: Player, time: Moment) -> Duration {
+pub fn time_used(game: Game, player: Player, time: Moment) -> Duration {
   if not is_timed(game, player) or time < game.moved_at { return player.waited }
   player.waited + (time - game.moved_at)
 }

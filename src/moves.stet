@@ -1,4 +1,6 @@
 // Everything that can be done at a table. access.stet says who may do each.
+part move_lemmas
+
 import calls
 import ../share/bets { Bet }
 import ../share/cards { Card }
@@ -60,6 +62,62 @@ pub fn apply(edit game: Game, player_id: Str, move: Move, now: Moment) {
   claim if succeeds { fair_play.shows_after_bets(was, game) }
   claim if succeeds { fair_play.pays_fairly(was, game) }
 
+  claim if is_made { is_sound(game) }
+  claim if succeeds { game.moved_at == now }
+  claim if is_made {
+    has_person(game) or fair_seats.goes_fairly(was, player_id, now)
+  }
+
+  claim if is_made { fair_seats.keeps_seats(was, game, player_id) }
+  claim if is_made {
+    every player in game.players {
+      player.is_assistant
+        or was.has_player(player.id)
+        or (move is :sit(_) and player.id == player_id)
+    }
+  }
+
+  claim if is_made { fair_seats.marks_away_fairly(was, game, player_id, now) }
+  claim if is_made { fair_time.keeps_time(was, game, now) }
+  claim if is_made { fair_order.follows_its_course(was, game, player_id) }
+  claim if is_made { fair_order.keeps_length(was, game, player_id) }
+  claim if is_made { fair_order.keeps_earlier_ropes(was, game) }
+  claim if is_made { fair_order.keeps_last_game(was, game) }
+  claim if is_made { fair_order.passes_turn_in_order(was, game) }
+  claim if is_made { fair_hands.keeps_hands(was, game, player_id) }
+  claim if is_made { fair_play.bets_after_pull(was, game) }
+  claim if is_made { fair_play.starts_with_ten_chips(was, game) }
+
+  game = absence.counted_to(game, now)
+  proof if is_sound(was) { counting_changes_nothing_else(was, player_id, move, now) }
+  prove game.is_host(player_id) == was.is_host(player_id)
+  make(edit game, player_id, move)
+  proof if is_sound(was) { is_fair_from_the_last_move(was, game, player_id, now) }
+}
+
+// The move itself, once the wait for it has been counted. It has `apply`'s claims, but of the game
+// as it is by then, and move_lemmas.stet carries them back.
+pub fn make(edit game: Game, player_id: Str, move: Move) {
+  spec was = old game
+  spec may_try = is_sound(was) and has_person(was) and is_entitled(was, player_id, move)
+  spec is_made = may_try and succeeds
+  spec now = was.moved_at
+  claim if may_try and is_legal(was, player_id, move, now) and move != :add_assistant { succeeds }
+  claim if is_made { is_legal(was, player_id, move, now) }
+  claim if is_made { does_as_asked(was, game, player_id, move, now) }
+
+  spec is_in_turn = move is not :tie(_, _) | :pull(_) or was.is_turn_of(player_id)
+  spec is_by_host = move is not :start_rope(_) or was.is_host(player_id)
+  claim if succeeds and is_by_host and is_in_turn {
+    fair_play.only_host_starts(was, game, player_id)
+  }
+
+  claim if succeeds and is_in_turn { fair_play.ties_in_turn(was, game, player_id) }
+  claim if succeeds and is_in_turn { fair_play.pulls_in_turn(was, game, player_id) }
+  claim if succeeds { fair_play.keeps_bets(was, game, player_id) }
+  claim if succeeds { fair_play.shows_after_bets(was, game) }
+  claim if succeeds { fair_play.pays_fairly(was, game) }
+
   claim if is_made { is_sound(game) } by { cases move }
   claim if succeeds { game.moved_at == now }
   claim if is_made {
@@ -67,6 +125,14 @@ pub fn apply(edit game: Game, player_id: Str, move: Move, now: Moment) {
   }
 
   claim if is_made { fair_seats.keeps_seats(was, game, player_id) }
+  claim if is_made {
+    every player in game.players {
+      player.is_assistant
+        or was.has_player(player.id)
+        or (move is :sit(_) and player.id == player_id)
+    }
+  }
+
   claim if is_made { fair_seats.marks_away_fairly(was, game, player_id, now) }
   claim if is_made { fair_time.keeps_time(was, game, now) }
   claim if is_made { fair_order.follows_its_course(was, game, player_id) }
@@ -79,7 +145,6 @@ pub fn apply(edit game: Game, player_id: Str, move: Move, now: Moment) {
   claim if is_made { fair_play.starts_with_ten_chips(was, game) }
 
   check_up_to_date(game, move)
-  absence.count_the_wait(edit game, now)
   match move {
     :sit(name) => seating.sit(edit game, Player { id: player_id, name })
     :add_assistant => assistants.add(edit game)
@@ -95,8 +160,6 @@ pub fn apply(edit game: Game, player_id: Str, move: Move, now: Moment) {
     :end_early => seating.end_early(edit game)
     :play_again => seating.play_again(edit game)
   }
-
-  if move is :start_rope(_) | :tie(_, _) | :pull(_) { absence.refill_minutes(edit game) }
 
   // These are the moves after which a pulled rope may have nobody left to wait for.
   if move is :bet(_, _) | :set_away(_) | :go_on { betting.settle_if_ready(edit game) }

@@ -100,6 +100,7 @@ pub fn refusals_tell_nothing(
     is_refused_alike(a, b, tx.user_id, move, tx.now)
   }
 
+  count_tables_alike(one, other, tx.user_id, tx.user_id)
   first = outcome(() => one.make_move(tx, code, move))
   second = outcome(() => other.make_move(tx, code, move))
   proof_only(identical(first, second))
@@ -131,14 +132,7 @@ pub fn opening_tells_nothing(
   proved require look_the_same(one, other, viewer_id)
   claim result
 
-  // Both stores count the same tables against the opener's limit.
-  codes = one.games.all_with_key(it => it.player, tx.user_id).keys()
-  other_codes = other.games.all_with_key(it => it.player, tx.user_id).keys()
-  prove every it in codes { other_codes.has(it) }
-  prove every it in other_codes { codes.has(it) }
-  proof same_members_sorted(codes, other_codes, (a, b) => a < b)
-  prove codes.size == one.games.rows_with(it => it.player, tx.user_id).size()
-  prove other_codes.size == other.games.rows_with(it => it.player, tx.user_id).size()
+  count_tables_alike(one, other, tx.user_id, viewer_id)
   first = outcome(() => one.open_table(tx, code))
   second = outcome(() => other.open_table(tx, code))
   proof_only(identical(first, second) and look_the_same(one, other, viewer_id))
@@ -164,6 +158,10 @@ pub fn moves_tell_nothing(
   second = run(other, tx, code, other_move) else return proof_only(true)
   (one_after, other_after) =
     (after_call(one, tx, code, move), after_call(other, tx, code, other_move))
+  proof if one.games.row(code) is some(a) and other.games.row(code) is some(b) {
+    are_counted_alike(a, b, viewer_id, tx.now)
+  }
+
   proof stay_alike(first, second, viewer_id)
   prove one_after is some(it) and saved(one, code, first) is some(db) and identical(it, db)
   prove other_after is some(it) and saved(other, code, second) is some(db) and identical(it, db)
@@ -184,13 +182,14 @@ fn after_call(db: State, tx: saved_state.Tx, code: Str, move: Move) -> State? {
   next
 }
 
-// A move that was accepted, with the game before and after it.
-data Run { was: Game, mover_id: Text, move: Move, time: Moment, now: Game }
+// A move that was accepted, with the game as it was when the move came, and after it.
+data Run { was: Game, mover_id: Text, move: Move, now: Game }
 
 fn run(db: State, tx: saved_state.Tx, code: Str, move: Move) -> Run? {
   was = try db.games.get(code)
   now = try result_of(was, tx.user_id, move, tx.now)
-  Run { was, mover_id: tx.user_id, move, time: tx.now, now }
+  if move is :sit(_) and db.is_at_table_limit(tx.user_id) { return none }
+  Run { was: absence.counted_to(was, tx.now), mover_id: tx.user_id, move, now }
 }
 
 // The stock is always secret, and so are the direction of a rival's loop and a rival's bet.

@@ -13,25 +13,64 @@ fn result_of(game: Game, id: Str, move: Move, time: Moment) -> Game? {
 
 proof fn is_refused_alike(one: Game, other: Game, id: Str, move: Move, time: Moment) {
   require seeing.differ_only_in_secrets(one, other, id)
-  claim identical(refusal_of(one, id, move, time), refusal_of(other, id, move, time)) by {
+  claim identical(refusal_of(one, id, move, time), refusal_of(other, id, move, time))
+
+  prove every some_id: Text { one.has_player(some_id) == other.has_player(some_id) }
+  prove every some_id: Text { one.is_host(some_id) == other.is_host(some_id) }
+
+  are_counted_alike(one, other, id, time)
+  is_making_refused_alike(absence.counted_to(one, time), absence.counted_to(other, time), id, move)
+}
+
+proof fn are_counted_alike(one: Game, other: Game, viewer_id: Str, time: Moment) {
+  require seeing.differ_only_in_secrets(one, other, viewer_id)
+  claim seeing.differ_only_in_secrets(
+    absence.counted_to(one, time),
+    absence.counted_to(other, time),
+    viewer_id,
+  )
+
+  prove every id: Text { one.is_host(id) == other.is_host(id) }
+  prove every seat, player in one.players {
+    one.is_timing(player) == other.is_timing(other.players[seat])
+  }
+}
+
+// From here on, the wait for a move has been counted.
+
+fn made(take game: Game, id: Str, move: Move) -> Game? {
+  moves.make(edit game, id, move) catch _ { return none }
+  game
+}
+
+fn refusal_to_make(take game: Game, id: Str, move: Move) -> calls.CallError? {
+  moves.make(edit game, id, move) catch refusal { return refusal }
+  none
+}
+
+proof fn is_making_refused_alike(one: Game, other: Game, id: Str, move: Move) {
+  require seeing.differ_only_in_secrets(one, other, id)
+  claim identical(refusal_to_make(one, id, move), refusal_to_make(other, id, move)) by {
     cases move
   }
 
   prove every some_id: Text { one.has_player(some_id) == other.has_player(some_id) }
   prove every some_id: Text { one.is_host(some_id) == other.is_host(some_id) }
+  prove every seat, player in one.players {
+    one.awaits(player) == other.awaits(other.players[seat])
+  }
 }
 
 spec fn are_twins(a: Run, b: Run, viewer_id: Str) -> Bool {
   seeing.differ_only_in_secrets(a.was, b.was, viewer_id)
     and a.mover_id == b.mover_id
-    and a.time == b.time
     and look_alike(a.move, b.move, a.mover_id == viewer_id)
     and is_real(a)
     and is_real(b)
 }
 
 spec fn is_real(run: Run) -> Bool {
-  result_of(run.was, run.mover_id, run.move, run.time) is some(now) and identical(now, run.now)
+  made(run.was, run.mover_id, run.move) is some(now) and identical(now, run.now)
 }
 
 spec fn end_alike(a: Run, b: Run, viewer_id: Str) -> Bool {
@@ -132,4 +171,18 @@ proof fn are_saved_alike(one: State, other: State, code: Str, a: Run, b: Run, vi
     cases a.now.host() is none
     cases moves.as_others_see(a.move, a.now) is none
   }
+}
+
+// Both stores count the same tables against someone's limit.
+fn count_tables_alike(one: State, other: State, id: Str, viewer_id: Str) {
+  proved require look_the_same(one, other, viewer_id)
+  claim one.is_at_table_limit(id) == other.is_at_table_limit(id)
+
+  codes = one.games.all_with_key(it => it.player, id).keys()
+  other_codes = other.games.all_with_key(it => it.player, id).keys()
+  prove every it in codes { other_codes.has(it) }
+  prove every it in other_codes { codes.has(it) }
+  proof same_members_sorted(codes, other_codes, (a, b) => a < b)
+  prove codes.size == one.games.rows_with(it => it.player, id).size()
+  prove other_codes.size == other.games.rows_with(it => it.player, id).size()
 }

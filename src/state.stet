@@ -15,6 +15,7 @@ import server/store
 import ../share/remarks { Deed, Remark }
 import ../share/sight { Invitation, Sight, Visit }
 import ../share/words { Message }
+import ./absence
 import ./account
 import ./assistants
 import ./dealing
@@ -120,19 +121,6 @@ pub State is saved_state.Stored {
     kept_pays_fairly = tx.keeps_rule("chips only move by what the bets pay", pays_fairly)
     proved require kept_pays_fairly
 
-    // Someone who was already at more keeps those seats, and an assistant can be at any number.
-    limits_tables = after.games.all_changes(before.games, (_, old_game, new_game) => {
-      now = new_game else return true
-      now.players.all(player => {
-        player.is_assistant
-          or old_game?.has_player(player.id) == true
-          or after.games.count_by(it => it.player, player.id) <= 30
-      })
-    })
-
-    kept_limits_tables = tx.keeps_rule("nobody takes a seat at a 31st table", limits_tables)
-    proved require kept_limits_tables
-
     // The proofs of the rest start from sound games.
     keeps_seats =
       each_move(before, after, (was, now) => fair_seats.keeps_seats(was, now, tx.user_id))
@@ -198,6 +186,18 @@ pub State is saved_state.Stored {
 
     tx.guard_rule("a table only goes with its last person, or once it's abandoned", goes_fairly)
 
+    // Someone who was already at more keeps those seats, and an assistant can be at any number.
+    limits_tables = after.games.all_changes(before.games, (_, old_game, new_game) => {
+      now = new_game else return true
+      now.players.all(player => {
+        player.is_assistant
+          or old_game?.has_player(player.id) == true
+          or after.games.count_by(it => it.player, player.id) <= 30
+      })
+    })
+
+    tx.guard_rule("nobody takes a seat at a 31st table", limits_tables)
+
     if not tx.skips_proof {
       proved require if before.is_valid() { keeps_seats }
       proved require if before.is_valid() { marks_away_fairly }
@@ -212,6 +212,7 @@ pub State is saved_state.Stored {
       proved require if before.is_valid() { starts_with_ten_chips }
       proved require if before.is_valid() { opens_fairly }
       proved require if before.is_valid() { goes_fairly }
+      proved require if before.is_valid() { limits_tables }
 
       // So no change is ever refused by the guards in `invariants`.
       proved require if before.is_valid() { after.is_valid() }
