@@ -1,7 +1,9 @@
 # Notes
 
 ## Open questions about the spec
-None.
+- **What if the table moves on just after someone has reached the verdict?** Here they too keep it
+  until it has been on their screen for five seconds, so that it can't just flash by. The host who
+  moves the table on follows at once.
 
 ## Rules that must always hold
 Who may see and do what:
@@ -63,8 +65,7 @@ The game:
   only between ropes.
 - Someone who is watching a rope come undone keeps it, and its controls, if the table moves on. They're
   told so, and whether it's their move. They follow when they press Catch up, or five seconds after
-  the verdict and payouts first appeared, and a later rope's showdown takes its place at once. The
-  host who moves the table on follows at once.
+  the verdict and payouts first appeared, and a later rope's showdown takes its place at once.
 - The undoing, and those five seconds, wait while the tab is hidden.
 - A table's title begins "Your move" while it's waiting for its reader, unless they're away. In a
   hidden tab, that comes or goes within 15 seconds.

@@ -9,7 +9,7 @@
 4. **The host was misled when ending a game.** The page said that whoever had the most chips would win, and then passed over a newcomer who had. It now names the winner.
 
 ### For the owner to decide
-Each of these was tried, and is left as it was. The worst is first.
+Each of these was tried, and was left as it was. The worst is first. The first six have since been fixed, and the owner has settled the rest as they stand (NOTES.md).
 - **Codes can be guessed.** One account made 7,000 guesses a second over loopback, and none was held back. With 100 tables open, that would find one about every 90 seconds. The finder can sit down, read the talk, and not be removed until the lobby, and a removed player can sit straight down again. Longer codes, a limit on wrong ones, or letting the host lock a table would each help.
 - **Stepping away and coming back still restarts the minute.** Cy did so every 15 seconds, and Bo could never go on without an idle Ann. A minute for each player would end that, and needs a change to what's saved.
 - **Extra accounts show more than their own hands.** All 36 cards are dealt at a full table. In a game of two, Ann seated four more accounts in mid-rope and worked out Bo's whole hand, and so which loops he could have tied. A larger deck, or having the host admit latecomers, would stop that.
