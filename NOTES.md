@@ -1,9 +1,9 @@
 # Notes
 
 ## Open questions about the spec
-- **What if the table moves on just after someone has reached the verdict?** Here they too keep it
-  until it has been on their screen for five seconds, so that it can't just flash by. The host who
-  moves the table on follows at once.
+- **Should a replay hold its results back until its verdict?** The ticket on challenges says that
+  replays "show the same". Here a replay shows the challenges' results and the gains as soon as it
+  opens, as it always has for bets, since its button has already told how the rope ended.
 
 ## Rules that must always hold
 Who may see and do what:
@@ -11,24 +11,28 @@ Who may see and do what:
 - **Anyone who is signed in** can open a table. With a table's code they can see who is at it, and
   take a free seat. They see nothing else of it, and can do nothing else there.
 - **A player** sees the color and place of every loop, what was said about it, and everyone's chips.
-  They see their own cards, their own loops' directions and their own bet.
+  They see their own cards, their own loops' directions, and their own bet and challenge.
 - **The host** is a player who also starts each rope, and arranges the table before a game. They see
   no more than anyone else. Nobody is in charge of the site as a whole.
 
 The game:
-1. Nobody learns which way a rival's loop faces, or what a rival has bet, until every bet is locked.
+1. Nobody learns which way a rival's loop faces, what a rival has bet, or whether a rival has lied on
+   this rope or challenged anyone, until every bet is locked. Not even a refusal tells them.
    Nobody ever sees a rival's hand, and seeing other hands tells nothing about it.
 2. Only the host starts a rope, and never while one is in play.
 3. Only the player whose turn it is ties a loop or pulls, and they can only tie a card that they hold.
 4. A loop that's on the rope is never moved, turned or taken off until the rope is undone.
 5. Nobody pulls before six loops are down.
-6. A locked bet is never changed or taken back, and nobody bets for someone else.
+6. A locked bet is never changed or taken back, and nobody bets for someone else. A challenge is
+   locked with the bet, and is never added, changed or withdrawn later.
 7. Two loops cancel only if they're neighbors, share a color and face opposite ways. Canceling goes
    on until no such pair is left, and the rope is clean only if nothing remains.
 8. While a table lasts, every right bet is paid once, every wrong bet loses just its stake, and
    nobody owes chips.
 9. Someone is only marked as away by their own choice, or once the table has waited a whole minute
    for them. Nothing but play moving on gives them more time.
+10. A challenge is settled once, and only moves chips between its two players. It never makes or
+    destroys a chip. In a rope without challenges, only the bets move chips.
 
 ## Other rules that a player would notice
 - A table seats two to six. A game is three, five or seven ropes, and the most chips wins. A tie is
@@ -45,6 +49,27 @@ The game:
 - Everyone starts with 10 chips, and stakes 1 to 5, but no more than they have. Someone who has none
   is given one when the next rope starts.
 - A right bet on a knot pays 1 to 1, and one on a clean rope pays 3 to 1.
+- With their bet, a player may challenge one rival for 1 to 3 chips. The rival must have claimed left
+  or right for a loop on this rope, and may be an assistant or away. Typed words aren't claims. The
+  stake and the challenge together can't exceed the player's chips. A challenge that breaks these
+  rules is refused with the reason, and the bet stays open.
+- A challenge is right if any of that rival's claims on this rope was false, whatever the verdict.
+- A showdown first pays the bets. Then each wrong challenger pays the amount to the rival that they
+  named. Then each caught liar pays each challenger's amount, but only from what they held before
+  any liar paid. If that's too little, they hand it all out a chip at a time, round the table from
+  the seat after their own, skipping anyone who is owed no more. The rest is forgiven.
+- Someone who sits a rope out still pays or collects when they're challenged.
+- The bet form offers the rivals who can be challenged, with nobody chosen. For each it gives how many
+  of this game's earlier ropes they lied in, out of those in which they made a claim. It offers only
+  the stakes and challenges that the player can afford together, and says what each could win or lose.
+- While a rope comes undone, everyone sees who challenged whom, and for how much. Results and chips
+  wait for the verdict. Then each challenge shows whether it was right and what was really paid, and
+  each player's gain is their whole change in chips.
+- In the final scores, "Bluffs caught" counts a player's right challenges, even those that were paid
+  nothing. "Right bets" counts bets alone.
+- A bet that was locked before there were challenges has none.
+- Everything fits a screen 320 pixels wide. A rope that's too long for one line is drawn running on
+  from the end of each line to the start of the next.
 - People sign in with the name that others see, which is unique whatever its case. There's no email,
   so a lost password can't be reset.
 - A new account's name can't be an assistant's or "You", or have two spaces in a row. Names in other
@@ -66,6 +91,8 @@ The game:
 - Someone who is watching a rope come undone keeps it, and its controls, if the table moves on. They're
   told so, and whether it's their move. They follow when they press Catch up, or five seconds after
   the verdict and payouts first appeared, and a later rope's showdown takes its place at once.
+- Someone who had just reached the verdict when the table moved on also keeps it for the rest of its
+  five seconds. The host who moves the table on follows at once.
 - The undoing, and those five seconds, wait while the tab is hidden.
 - A table's title begins "Your move" while it's waiting for its reader, unless they're away. In a
   hidden tab, that comes or goes within 15 seconds.
@@ -74,6 +101,9 @@ The game:
 - Before a game, the host can remove players, and fill free seats with assistants, whom the server
   plays. They see only what a person in their seat would, follow the same rules, and never host. A
   table goes when its last person leaves.
+- An assistant who has a chip to spare after its stake challenges a rival who has lied in more than
+  half of this game's earlier ropes, and of those the one who has lied in most. It risks all that it
+  can spare, up to 3, if that was every rope and there have been at least two, and otherwise 1.
 - An assistant takes two seconds over a move, and several bet two seconds apart. Nobody can put that off.
 - A table is cleared away 30 days after its last move, and any locked bets go unpaid.
 - Someone who is at 30 tables can't open another or sit at one, until they leave one.
