@@ -68,3 +68,28 @@ test "a saved table is found by its link, or by typing its six letters in lower 
     expect cy.is_visible("Play with Ann and Bo")
   })
 }
+
+// ## A store from the last release that had no challenges
+
+const later_store = embed "../test/before_challenges/"
+
+// Everyone has made claims in two ropes, and Ann's were all false. The first left them with 12, 13
+// and 9 chips. The second is a knot, and Bo has put 3 chips on that.
+const bluffed_code = "ZTCZRXLLZR"
+
+fn play_on_later_store(scene: fn([TestClient])) {
+  paths = later_store.map(((name, _)) => "data/{name}")
+  files = List.filled_by(paths.size, at => (paths[at][..], later_store[at].1[..]))
+  scenarios.run(main.main, files: files, () => {
+    wait(2s)
+    scene([signed_in("Ann"), signed_in("Bo"), signed_in("Cy")])
+  })
+}
+
+test "a saved rope that has claims on it is paid as before" {
+  play_on_later_store(people => {
+    expect sight_of(people[0], bluffed_code).showdowns[0].payouts.map(it => it.gain) == [2, 3, -1]
+    for seat in [0, 2] { bet_as(people[seat], bluffed_code, :knot, 1) }
+    expect sight_of(people[0], bluffed_code).seats.map(seat => seat.chips) == [13, 16, 10]
+  })
+}
