@@ -3,17 +3,20 @@ import calls
 import ../share/bets { Bet }
 import ../share/rope { Outcome }
 import ../share/showdown { Payout, Showdown }
+import ./challenges
 import ./game { Game, Player }
 
 pub fn lock(edit game: Game, player_id: Str, bet: Bet) {
   if game.phase is not :betting(_) { fail calls.invalid("Bets open when the rope is pulled.") }
-  edit player = game.players[game.seat_of(player_id)]
+  seat = game.seat_of(player_id)
+  player = game.players[seat]
   if player.bet is not none { fail calls.invalid("Your bet is already locked.") }
   if bet.stake > player.chips {
     fail calls.invalid("You can't stake more chips than you have.")
   }
 
-  player.bet = bet
+  challenges.check(game, player_id, bet)
+  game.players[seat].bet = bet
 }
 
 // This is the only way that a rope's directions and bets become public.

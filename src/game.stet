@@ -18,7 +18,7 @@ pub data Player {
   is_away: Bool = false,
   is_assistant: Bool = false,
   waited: Duration = 0s,  // for them, from when play last moved on until the game's `moved_at`
-} where (bet?.stake else 0) <= chips
+} where (bet?.at_risk() else 0) <= chips
 
 // Whether a pulled rope has to wait for this player.
 pub fn Player.owes_bet(self) -> Bool { @bet is none and not @is_away }

@@ -28,6 +28,7 @@ pub spec fn is_legal(game: Game, id: Str, move: Move, time: Moment) -> Bool {
       and any player in game.players {
         player.id == id and player.bet is none and bet.stake <= player.chips
       }
+      and may_challenge(game, id, bet)
     :set_away(is_away) => any player in game.players {
       player.id == id and player.is_away != is_away
     }
@@ -65,6 +66,18 @@ pub spec fn does_as_asked(was: Game, now: Game, id: Str, move: Move, time: Momen
     :end_early => now.phase == :over
     :play_again => now.phase == :gathering
   }
+}
+
+spec fn may_challenge(game: Game, id: Str, bet: Bet) -> Bool {
+  challenge = bet.challenge else return true
+  challenge.rival_id != id
+    and is_seated(game, challenge.rival_id)
+    and any tied in game.rope {
+      tied.player_id == challenge.rival_id and tied.patter.direction is not none
+    }
+    and any player in game.players {
+      player.id == id and bet.stake + challenge.amount <= player.chips
+    }
 }
 
 spec fn is_seated(game: Game, id: Str) -> Bool {
