@@ -1,5 +1,5 @@
 // A rope that has been pulled and paid out. Every player may see all of it.
-import ./bets { Bet }
+import ./bets { Bet, Challenge }
 import ./cards { Card, Direction }
 import ./rope { Outcome }
 import ./words { Words }
@@ -13,8 +13,22 @@ pub data Loop { number: Int, card: Card, player_id: Text, patter: Patter }
 // Whether its player said that it faced the other way.
 pub fn Loop.is_bluff(self) -> Bool { @patter.direction == @card.direction.opposite() }
 
-// `chips` is what the player has once they've been paid.
-pub data Payout { key player_id: Text, name: Text, bet: Bet?, gain: Int, chips: Int }
+pub fn has_lied(rope: [Loop], id: Str) -> Bool {
+  rope.any(tied => tied.player_id == id and tied.is_bluff())
+}
+
+pub data Payout {
+  key player_id: Text,
+  name: Text,
+  bet: Bet?,
+  gain: Int,   // their whole change in chips
+  chips: Int,  // once they've been paid
+  challenge_gain: Int = 0,  // what their own challenge took from its rival, or lost to them
+}
+
+pub fn Payout.challenge(self) -> read Challenge? { @bet?.challenge }
+
+pub fn Payout.challenges(self, id: Str) -> Bool { @challenge()?.rival_id == id }
 
 pub data Showdown { rope: List<Loop>, outcome: Outcome, payouts: List<Payout> }
 

@@ -24,8 +24,8 @@ pub fn settle_if_ready(edit game: Game) {
   if game.phase is not :betting(_) or game.players.any(player => player.owes_bet()) { return }
 
   outcome = rope.outcome(game.rope.map(tied => tied.card))
-  payouts = game.players.map(player => payout(player, outcome))
-  game.players = game.players.map(player => paid(player, outcome))
+  payouts = challenges.settle(game.rope, game.players.map(player => payout(player, outcome)))
+  game.players = List.filled_by(payouts.size, seat => paid(game.players[seat], payouts[seat]))
   game.showdowns.push(Showdown { rope: game.rope, outcome, payouts })
   game.last_game = []
   game.rope = []
@@ -33,16 +33,11 @@ pub fn settle_if_ready(edit game: Game) {
   game.phase = if game.showdowns.size < game.length { :between_ropes } else { :over }
 }
 
-fn paid(player: Player, outcome: Outcome) -> Player {
-  Player {
-    ..player,
-    chips: player.chips + bets.gain(player.bet, outcome),
-    hand: [],
-    bet: none,
-    waited: 0s,
-  }
+fn paid(player: Player, settled: Payout) -> Player {
+  Player { ..player, chips: settled.chips, hand: [], bet: none, waited: 0s }
 }
 
+// What the bet alone pays.
 fn payout(player: Player, outcome: Outcome) -> Payout {
   gain = bets.gain(player.bet, outcome)
   Payout {

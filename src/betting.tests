@@ -8,7 +8,7 @@ import ./main { play }
 import ./playing { bet_as, game_of, pull_a_knot }
 import ./tables { sight_of, table_of }
 
-fn chips_seen_by(player: TestClient, code: Str) -> List<Int> {
+pub fn chips_seen_by(player: TestClient, code: Str) -> List<Int> {
   sight_of(player, code).seats.map(seat => seat.chips)
 }
 

@@ -1,9 +1,14 @@
-import server/scenarios { TestClient }
+import random { Rng }
+import tasks
+import server/scenarios { TestClient, kill, start }
 import ../share/bets { Amount, Challenge, Stake }
+import ../share/cards { read_cards }
 import ../share/rope { Outcome }
 import ../share/showdown { Patter }
 import ../share/sight { Tying }
 import ./account { joined }
+import ./betting { chips_seen_by }
+import ./game { Player }
 import ./main { play }
 import ./playing { bet_as, game_of, on_turn, pull_a_knot, pull_as, tie_as }
 import ./tables { sight_of }
@@ -115,4 +120,175 @@ test "a challenge can't be added to a bet that's locked" {
     expect challenge_as(people[1], code, :knot, 2, "Ann", 1) fails e
       and e.message == "Your bet is already locked."
   })
+}
+
+// ## Settling
+
+// Ann has lied twice, Bo has challenged her, and Cy has wrongly challenged Bo.
+pub fn catch_ann_and_doubt_bo(people: [TestClient], code: Str) {
+  bet_as(people[0], code, :knot, 5)
+  challenge_as(people[1], code, :knot, 2, "Ann", 3)
+  challenge_as(people[2], code, :clean, 4, "Bo", 2)
+}
+
+test "a liar pays once however many lies they told, and a wrong challenger pays their rival" {
+  play(() => {
+    people = [joined("Ann"), joined("Bo"), joined("Cy")]
+    code = game_of(people)
+    pull_a_told_knot(people, code, "LL T T")
+    catch_ann_and_doubt_bo(people, code)
+    expect chips_seen_by(people[0], code) == [12, 17, 4]
+  })
+}
+
+// Bo has lied, and is left with four chips to pay seven. Returns the table's code.
+pub fn ruin_bo(people: [TestClient]) -> Text {
+  code = game_with_chips(people, [10, 5, 10, 10])
+  pull_a_told_knot(people, code, "T L T T")
+  bet_as(people[1], code, :clean, 1)
+  for (seat, amount) in [(0, 3), (2, 1), (3, 3)] {
+    challenge_as(people[seat], code, :knot, 1, "Bo", amount)
+  }
+
+  code
+}
+
+test "a liar who has too little hands it out round the table, and the rest is forgiven" {
+  play(() => {
+    people = [joined("Ann"), joined("Bo"), joined("Cy"), joined("Di")]
+    code = ruin_bo(people)
+    expect chips_seen_by(people[0], code) == [12, 0, 12, 13]
+    people[0].send(Server.playing.start_rope(code))
+    expect chips_seen_by(people[0], code) == [12, 1, 12, 13]
+  })
+}
+
+test "a liar pays for a wrong challenge first, and never pays from what another liar paid them" {
+  play(() => {
+    people = [joined("Ann"), joined("Bo"), joined("Cy")]
+    code = game_with_chips(people, [4, 6, 10])
+    pull_a_told_knot(people, code, "L L T")
+    challenge_as(people[0], code, :clean, 2, "Bo", 2)
+    challenge_as(people[1], code, :clean, 2, "Cy", 3)
+    challenge_as(people[2], code, :knot, 1, "Ann", 3)
+    expect chips_seen_by(people[0], code) == [1, 0, 16]
+  })
+}
+
+test "someone who sits out pays or collects, and a challenge outlasts its player's leaving" {
+  (script, chips) = each(("L T T", [5, 14, 13]), ("T T T", [15, 8, 9]))
+  play(() => {
+    people = [joined("Ann"), joined("Bo"), joined("Cy")]
+    code = game_of(people)
+    pull_a_told_knot(people, code, script)
+    people[0].send(Server.playing.set_away(code, true))
+    challenge_as(people[2], code, :knot, 1, "Ann", 2)
+    people[2].send(Server.playing.set_away(code, true))
+    kill()
+    start([])
+    challenge_as(people[1], code, :knot, 1, "Ann", 3)
+    expect chips_seen_by(people[0], code) == chips
+  })
+}
+
+test "challenges that are locked at the same moment are each settled once" {
+  play(() => {
+    people = [joined("Ann"), joined("Bo"), joined("Cy")]
+    code = game_of(people)
+    pull_a_told_knot(people, code, "L T T")
+    sight = sight_of(people[0], code)
+    calls = [(1, 1), (0, 3), (0, 2)].map(((rival, amount)) => {
+      challenge = Challenge { rival_id: sight.seats[rival].id, amount }
+      Server.playing.bet(code, sight.progress, Bet { outcome: :knot, stake: 1, challenge })
+    })
+
+    // Each player presses the button on two devices.
+    replies =
+      simulate(only: [], () => tasks.map_index(6, i => people[i % 3].post_call(calls[i % 3])))
+    expect replies.count(reply => reply.status() < 300) == 3
+    expect chips_seen_by(people[0], code) == [5, 15, 13]
+  })
+}
+
+// ## A slow model
+
+// A pulled rope that everyone has bet on or is sitting out. Most of the players are poor, and most
+// challenges are against the same two, so that liars often run short. Each id is its seat's number.
+pub fn random_last_bet(edit rng: Rng) -> Game {
+  count = 2 + rng.below(5)
+  var game = Game { players: [], phase: :betting("0"), moved_at: Moment.epoch() }
+  pair = if rng.chance(0.2) { "rL rR " } else { "rL gR " }
+  for at, card in read_cards(pair.repeat(4)) {
+    said = if rng.chance(0.3) { card.direction.opposite() } else { card.direction }
+    patter = Patter { direction: said }
+    game.rope.push(Loop { number: at + 1, card, player_id: "{at % count}", patter })
+  }
+
+  targets = [rng.below(count), rng.below(count)]
+  for seat in 0..count {
+    chips = 1 + rng.below(7)
+    game.players.push(Player { id: "{seat}", name: "{seat}", chips, is_away: true })
+    if rng.chance(0.1) { continue }
+    var bet = Bet { outcome: Outcome.all[rng.below(2)], stake: 1 + rng.below(min(chips, 3)) }
+    (rival, amount) = (targets[rng.below(2)], min(1 + rng.below(3), chips - bet.stake))
+    if rival != seat and amount > 0 { bet.challenge = Challenge { rival_id: "{rival}", amount } }
+    game.players[seat].bet = bet
+  }
+
+  game
+}
+
+// Moves the chips in the ticket's three steps. Returns each seat's chips, and what its own
+// challenge gained.
+fn settled_by_hand(game: Game, outcome: Outcome) -> List<(Int, Int)> {
+  count = game.players.size
+  var chips = game.players.map(player => Int(player.chips)), gains = List.filled(count, 0)
+  for seat, player in game.players {
+    bet = player.bet else continue
+    chips[seat] += bet.stake
+      * (if bet.outcome != outcome { -1 } else if outcome == :knot { 1 } else { 3 })
+  }
+
+  var debts = List.filled(count, List.filled(count, 0))  // by liar, and then by challenger
+  for seat, player in game.players {
+    challenge = player.bet?.challenge else continue
+    rival = challenge.rival_id.to_int() else panic("an id is a seat")
+    theirs = game.rope.filter(tied => tied.player_id == challenge.rival_id)
+    if theirs.any(tied => tied.patter.direction != tied.card.direction) {
+      debts[rival][seat] = challenge.amount
+    } else {
+      chips[seat] -= challenge.amount
+      chips[rival] += challenge.amount
+      gains[seat] = -challenge.amount
+    }
+  }
+
+  for liar, held in copy chips {
+    var seat: Int = liar
+    for _ in 0..min(held, debts[liar].sum()) {
+      seat = (seat + 1) % count
+      while debts[liar][seat] == 0 { seat = (seat + 1) % count }
+      debts[liar][seat] -= 1
+      chips[liar] -= 1
+      chips[seat] += 1
+      gains[seat] += 1
+    }
+  }
+
+  List.filled_by(count, seat => (chips[seat], gains[seat]))
+}
+
+test "a showdown pays what moving the chips by hand would" (seed: Int) {
+  var rng = random.new(seed)
+  for _ in 0..50 {
+    was = random_last_bet(edit rng)
+    var now = copy was
+    betting.settle_if_ready(edit now)
+    shown = now.showdowns[0]
+    expect shown.payouts.map(it => (it.chips, it.challenge_gain))
+      == settled_by_hand(was, shown.outcome)
+    for seat, payout in shown.payouts {
+      expect now.players[seat].chips == payout.chips == was.players[seat].chips + payout.gain
+    }
+  }
 }

@@ -4,6 +4,7 @@
 import ../share/bets
 import ../share/rope
 import ../share/showdown { Showdown }
+import ./fair_challenges
 import ./game { Game }
 
 pub fn only_host_starts(was: Game, now: Game, mover_id: Str) -> Bool {
@@ -99,7 +100,8 @@ fn pays_bets(was: Game, now: Game, shown: Showdown) -> Bool {
   shown.outcome == rope.outcome(was.rope.map(tied => tied.card))
     and every seat in 0..was.players.size {
       shown.payouts.get(seat) is some(payout)
-        and payout.gain == bets.gain(payout.bet, shown.outcome)
+        and payout.gain
+          == bets.gain(payout.bet, shown.outcome) + fair_challenges.net(shown.payouts, payout)
         and payout.chips - payout.gain == was.players[seat].chips
         and now.players.get(seat)?.chips == payout.chips
     }

@@ -118,7 +118,8 @@ pub State is saved_state.Stored {
     proved require kept_shows_after_bets
 
     pays_fairly = each_move(before, after, (was, now) => fair_play.pays_fairly(was, now))
-    kept_pays_fairly = tx.keeps_rule("chips only move by what the bets pay", pays_fairly)
+    kept_pays_fairly =
+      tx.keeps_rule("chips only move by what the bets and challenges pay", pays_fairly)
     proved require kept_pays_fairly
 
     // The proofs of the rest start from sound games.
