@@ -92,7 +92,7 @@ test "a rope is only shown when every bet is locked" {
   expect shown_early.contains("a rope is only shown")
 }
 
-test "chips only move by what the bets pay" {
+test "chips only move by what the bets and challenges pay" {
   rule = "chips only move"
   expect broken_by("ann", pulled(), game => game.players[0].chips += 1).contains(rule)
 

@@ -12,6 +12,7 @@ import ./assistants
 import ./betting
 import ./dealing
 import ./entitlement { is_entitled }
+import ./fair_challenges
 import ./fair_hands
 import ./fair_order
 import ./fair_play
@@ -87,6 +88,7 @@ pub fn apply(edit game: Game, player_id: Str, move: Move, now: Moment) {
   claim if is_made { fair_hands.keeps_hands(was, game, player_id) }
   claim if is_made { fair_play.bets_after_pull(was, game) }
   claim if is_made { fair_play.starts_with_ten_chips(was, game) }
+  claim if is_made { fair_challenges.settles_challenges(was, game) }
 
   game = absence.counted_to(game, now)
   proof if is_sound(was) { counting_changes_nothing_else(was, player_id, move, now) }
@@ -143,6 +145,7 @@ pub fn make(edit game: Game, player_id: Str, move: Move) {
   claim if is_made { fair_hands.keeps_hands(was, game, player_id) }
   claim if is_made { fair_play.bets_after_pull(was, game) }
   claim if is_made { fair_play.starts_with_ten_chips(was, game) }
+  claim if is_made { fair_challenges.settles_challenges(was, game) }
 
   check_up_to_date(game, move)
   match move {

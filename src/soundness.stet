@@ -1,5 +1,6 @@
 // What's true of every saved game, whatever led to it. fair_play.stet says how a game may change,
 // and its proofs start from these facts.
+import ./fair_challenges { names_a_claimant }
 import ./game { Game }
 
 pub fn is_sound(game: Game) -> Bool {
@@ -25,8 +26,9 @@ fn fits_its_phase(game: Game) -> Bool {
       and can_take_turn(game, turn_id)
 
     // The last bet sets off the showdown, so a pulled rope is always waiting for someone.
-    :betting(_) =>
-      is_dealt(game) and game.players.any(player => player.bet is none and not player.is_away)
+    :betting(_) => is_dealt(game)
+      and game.players.any(player => player.bet is none and not player.is_away)
+      and has_sound_challenges(game)
     :between_ropes | :over => is_cleared(game)
   }
 }
@@ -39,6 +41,14 @@ fn is_cleared(game: Game) -> Bool {
 fn is_dealt(game: Game) -> Bool {
   game.rope.size <= 12
     and game.players.all(player => player.chips >= 1 and player.hand.size + game.rope.size >= 6)
+}
+
+pub fn has_sound_challenges(game: Game) -> Bool {
+  game.players.all(player => {
+    challenge = player.bet?.challenge else return true
+    names_a_claimant(game.rope, player.id, challenge)
+      and game.players.any(rival => rival.id == challenge.rival_id)
+  })
 }
 
 // The turn only rests with someone who is away if everyone is.

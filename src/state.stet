@@ -20,6 +20,7 @@ import ./account
 import ./assistants
 import ./dealing
 import ./entitlement
+import ./fair_challenges
 import ./fair_hands
 import ./fair_order
 import ./fair_play
@@ -173,6 +174,13 @@ pub State is saved_state.Stored {
       starts_with_ten_chips,
     )
 
+    settles_challenges =
+      each_move(before, after, (was, now) => fair_challenges.settles_challenges(was, now))
+    tx.guard_rule(
+      "a challenge is paid by whoever was wrong, as far as they can",
+      settles_challenges,
+    )
+
     opens_fairly = after.games.all_changes(before.games, (_, old_game, new_game) => {
       now = new_game else return true
       old_game is not none or fair_seats.opens_fairly(now, tx.user_id, tx.now)
@@ -211,6 +219,7 @@ pub State is saved_state.Stored {
       proved require if before.is_valid() { keeps_hands }
       proved require if before.is_valid() { bets_after_pull }
       proved require if before.is_valid() { starts_with_ten_chips }
+      proved require if before.is_valid() { settles_challenges }
       proved require if before.is_valid() { opens_fairly }
       proved require if before.is_valid() { goes_fairly }
       proved require if before.is_valid() { limits_tables }

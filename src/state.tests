@@ -1,7 +1,9 @@
 // These tests and fair_play.tests break each rule in `State.rules` on purpose. The mutations never
 // do, so nothing else would notice if a rule were weakened or removed.
 import random { Rng }
-import ../share/bets { Bet }
+import ../share/bets { Bet, Challenge }
+import ../share/cards { Direction }
+import ../share/showdown { Patter }
 import ../share/sight { Tying }
 import ./dealing
 import ./moves { moved }
@@ -95,9 +97,12 @@ fn random_move(game: Game, id: Str, edit rng: Rng) -> Move {
     12..=16 => :start_rope(dealing.shuffled_stock())
     17..=19 => :pull(game.progress())
     else => if held is some(card) and game.phase is :tying(_) {
-      :tie(game.progress(), Tying { card, gap: rng.below(game.rope.size + 1) })
+      patter = Patter { direction: Direction.all.get(rng.below(3)) }
+      :tie(game.progress(), Tying { card, gap: rng.below(game.rope.size + 1), patter })
     } else {
-      :bet(game.progress(), Bet { outcome: :clean, stake: 1 + rng.below(5) })
+      challenge =
+        people.get(rng.below(8)).map(rival_id => Challenge { rival_id, amount: 1 + rng.below(3) })
+      :bet(game.progress(), Bet { outcome: :clean, stake: 1 + rng.below(5), challenge })
     }
   }
 }
