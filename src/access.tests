@@ -1,10 +1,12 @@
 import server/access_test { Customer }
 import server/scenarios { Reply, TestClient, anonymous, move_clock }
 import server/two_worlds
-import ../share/bets { Bet }
+import ../share/bets { Bet, Challenge }
 import ../share/cards { Card, cancels, read_cards }
+import ../share/showdown { Patter }
 import ../share/sight { Tying }
 import ./account { joined }
+import ./challenges { challenge_as, pull_a_told_knot }
 import ./main { play }
 import ./playing { bet_as, game_of, pull_a_knot, pull_as, tie_loops }
 import ./tables { sight_of, table_of }
@@ -85,6 +87,54 @@ test "nobody else can tell what a locked bet is" with scenarios {
   })
 }
 
+test "nobody else can tell that someone has challenged, even after they step away" with scenarios {
+  set_time_limit(5m)
+  two_worlds.run(play, worlds => {
+    people = [joined("Ann"), joined("Bo"), joined("Cy"), joined("Di")]
+    code = game_of(people)
+    pull_a_told_knot(people, code, "L T T T")
+    people[0].send(Server.playing.set_away(code, true))
+    sight = sight_of(people[2], code)
+    plain = Bet { outcome: :knot, stake: 1 }
+    daring = Bet { ..plain, challenge: Challenge { rival_id: sight.seats[0].id, amount: 2 } }
+    _ = worlds.secretly_either(
+      owner: people[2],
+      outsiders: [copy people[0], copy people[1], joined("Stranger"), anonymous()],
+      () => people[2].post_call(Server.playing.bet(code, sight.progress, daring)),
+      () => people[2].post_call(Server.playing.bet(code, sight.progress, plain)),
+    )
+
+    people[2].send(Server.playing.set_away(code, true))
+    challenge_as(people[1], code, :knot, 1, "Ann", 3)
+  })
+}
+
+test "challenging someone doesn't tell whether they lied, even if it's refused" with scenarios {
+  set_time_limit(5m)
+  two_worlds.run(play, worlds => {
+    people = [joined("Ann"), joined("Bo"), joined("Cy")]
+    var code = game_of(people)
+    while card_held_both_ways(people[0], code) is none { code = game_of(people) }
+    card = card_held_both_ways(people[0], code) else panic("they were dealt one")
+    truth = Tying { card, gap: 0, patter: Patter { direction: card.direction } }
+    lie = Tying { ..truth, card: Card { ..card, direction: card.direction.opposite() } }
+    seen = sight_of(people[0], code).progress
+    _ = worlds.secretly_either(
+      owner: people[0],
+      outsiders: [copy people[1], joined("Stranger"), anonymous()],
+      () => people[0].post_call(Server.playing.tie(code, seen, truth)),
+      () => people[0].post_call(Server.playing.tie(code, seen, lie)),
+    )
+
+    people[0].send(Server.playing.set_away(code, true))
+    expect challenge_as(people[1], code, :knot, 1, "Ann", 1) fails _
+    pull_a_knot(people[1..], code)
+    expect challenge_as(people[1], code, :knot, 1, "Cy", 1) fails _
+    challenge_as(people[1], code, :knot, 1, "Ann", 3)
+    expect challenge_as(people[1], code, :knot, 1, "Ann", 1) fails _
+  })
+}
+
 // ## Hands and the stock
 
 type Stacking = shuffled | in_order | reversed
@@ -135,7 +185,15 @@ fn try_wrong_moves(player: TestClient, code: Str) {
   not_held = Tying { card: read_cards("bR")[0], gap: 0 }
   expect player.send(Server.playing.tie(code, sight.progress, not_held)) fails _
   expect pull_as(player, code) fails _
+  expect challenge_as(player, code, :knot, 1, "Bo", 1) fails _
   if sight.phase is :tying(_) { expect bet_as(player, code, :knot, 1) fails _ }
+}
+
+// two_worlds can't make up a bet, so this gives it one to copy.
+fn bet_elsewhere(people: [TestClient]) {
+  code = game_of(people)
+  pull_a_told_knot(people, code, "T T T")
+  challenge_as(people[0], code, :knot, 1, "Bo", 1)
 }
 
 type Stage = dealt | pulled | shown
@@ -162,6 +220,7 @@ test "nobody else can tell what a hand or the stock holds, even after the showdo
   stage = each(Stage.dealt, :pulled, :shown)
   two_worlds.run(play_with_stacked_decks, worlds => {
     people = [joined("Ann"), joined("Bo"), joined("Cy")]
+    if stage == :dealt { bet_elsewhere(people) }
     code = table_of(people)
     _ = worlds.secretly_either(
       owner: people[1],
