@@ -1,6 +1,6 @@
 // What the ropes so far say about each player.
 import fields
-import ./showdown { Showdown }
+import ./showdown { Showdown, has_lied }
 
 // `claims` counts the loops whose direction they named, and `bluffs` those that they lied about.
 pub data Honesty { claims: Int, bluffs: Int }
@@ -11,6 +11,10 @@ pub fn honesty(showdowns: [Showdown], player_id: Str) -> Honesty {
     claims: theirs.count(tied => tied.patter.direction is not none),
     bluffs: theirs.count(tied => tied.is_bluff()),
   }
+}
+
+pub fn ropes_lied_in(showdowns: [Showdown], player_id: Str) -> Int {
+  showdowns.count(shown => has_lied(shown.rope, player_id))
 }
 
 pub data Standing { id: Text, place: Int, name: Text, chips: Int, right_bets: Int, bluffs: Int }

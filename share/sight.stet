@@ -77,6 +77,14 @@ pub fn Sight.overdue_names(self, pause: Duration) -> List<Text> {
   @seats.filter(seat => seat.time_left is some(left) and left <= pause).map(seat => seat.name)
 }
 
+// The rivals who have claimed left or right on this rope, and so can be challenged.
+pub fn Sight.claimants(self) -> List<Seat> {
+  @seats.filter(seat => {
+    seat.id != @my_id
+      and @rope.any(tied => tied.player_id == seat.id and tied.patter.direction is not none)
+  })
+}
+
 pub fn Sight.is_my_move(self) -> Bool { @am_awaited() and not @am_away() }
 
 // Whether play is still at the last rope that was shown.

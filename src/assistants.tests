@@ -1,10 +1,12 @@
 import test_tabs { css }
-import server/scenarios { becomes_true, kill, start }
+import server/scenarios { TestClient, becomes_true, kill, start, wait }
+import ../share/showdown { Patter }
+import ../share/sight { Tying }
 import ./account { joined }
 import ./dealing
 import ./main { play }
 import ./moves { moved, small_bet, with_bets }
-import ./playing { bet_as, game_of, pull_a_knot, tie_loops }
+import ./playing { bet_as, game_of, pull_a_knot, pull_as, tie_as, tie_loops }
 import ./seeing
 import ./tables { sight_of, table_of }
 
@@ -32,6 +34,7 @@ test "assistants finish games without a refused move, and their ropes end both w
   expect showdowns.any(shown => shown.outcome == :clean)
   expect showdowns.any(shown => shown.outcome == :knot)
   expect showdowns.any(shown => shown.rope.any(tied => tied.is_bluff()))
+  expect showdowns.any(shown => shown.payouts.any(payout => payout.challenge() is not none))
 }
 
 test "one person plays with an assistant, who takes its turn even after a restart"
@@ -49,6 +52,50 @@ test "one person plays with an assistant, who takes its turn even after a restar
     start([])
     expect becomes_true(10s, () => sight_of(ann, code).rope.size == 2)
     expect sight_of(ann, code).rope.count(tied => tied.direction is none) == 1
+  })
+}
+
+// Ann and Bo play a rope with an assistant, making a claim for every loop, and bet 1 on a knot.
+fn play_a_rope(people: [TestClient], code: Str, does_ann_lie: Bool) {
+  people[0].send(Server.playing.start_rope(code))
+  while not sight_of(people[0], code).is_at_showdown() {
+    wait(2s)
+    for seat, person in people {
+      sight = sight_of(person, code)
+      if sight.phase is :betting(_) and sight.my_bet is none { bet_as(person, code, :knot, 1) }
+      if not sight.is_my_turn() { continue }
+      if sight.rope.size >= 6 {
+        pull_as(person, code)
+        continue
+      }
+
+      card = sight.hand[0]
+      said = if seat == 0 and does_ann_lie { card.direction.opposite() } else { card.direction }
+      tie_as(person, code, Tying { card, gap: 0, patter: Patter { direction: said } })
+    }
+  }
+}
+
+// This opens tables until one leaves Pip with more than any stake, and returns its code.
+fn after_two_ropes_of_lies(people: [TestClient]) -> Text {
+  loop {
+    code = table_of(people)
+    people[0].send(Server.tables.add_assistant(code))
+    for _ in 0..2 { play_a_rope(people, code, true) }
+    if sight_of(people[0], code).seats[2].chips > 5 { return code }
+  }
+}
+
+test "Pip challenges Ann after two ropes of lies, whether or not she lies in the third"
+    with scenarios {
+  lies_again = each(true, false)
+  play(() => {
+    people = [joined("Ann"), joined("Bo")]
+    code = after_two_ropes_of_lies(people)
+    play_a_rope(people, code, lies_again)
+    sight = sight_of(people[0], code)
+    pips = sight.showdowns[2].payouts[2]
+    expect pips.challenges(sight.my_id) and (pips.challenge_gain > 0) == lies_again
   })
 }
 

@@ -1,9 +1,9 @@
 // How the magician's assistants play. They're given a Sight, as a person is, so they can't peek.
 import random { Rng }
-import ../share/bets { Bet, max_stake, odds }
+import ../share/bets { Bet, Challenge, max_challenge, max_stake, odds }
 import ../share/cards { Card, Direction }
 import ../share/house_rules { loops_to_pull, max_loops }
-import ../share/records
+import ../share/records { ropes_lied_in }
 import ../share/rope
 import ../share/showdown { Patter }
 import ../share/sight { SeenLoop, Sight, Tying }
@@ -86,9 +86,25 @@ pub fn choose_bet(sight: Sight, edit rng: Rng) -> Bet {
   on_knot = knot_count * odds(:knot) - clean_count
   boldness = 1 + max(on_clean, on_knot) * max_stake / guess_count
   chips = sight.my_seat()?.chips else panic("an assistant has a seat")
+  stake = min(boldness, min(chips, max_stake))
   Bet {
     outcome: if on_clean > on_knot { :clean } else { :knot },
-    stake: min(boldness, min(chips, max_stake)),
+    stake,
+    challenge: choose_challenge(sight, chips - stake),
+  }
+}
+
+// Challenges the worst liar, if they've lied in most ropes, and boldly if that's a habit.
+fn choose_challenge(sight: Sight, spare_chips: Int) -> Challenge? {
+  if spare_chips < 1 { return none }
+  suspect = try sight.claimants().max_by(seat => ropes_lied_in(sight.showdowns, seat.id))
+  (lied, played) = (ropes_lied_in(sight.showdowns, suspect.id), sight.showdowns.size)
+  if 2 * lied <= played { return none }
+
+  is_habit = lied == played and played >= 2
+  Challenge {
+    rival_id: suspect.id,
+    amount: if is_habit { min(spare_chips, max_challenge) } else { 1 },
   }
 }
 
