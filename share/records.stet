@@ -17,6 +17,10 @@ pub fn ropes_lied_in(showdowns: [Showdown], player_id: Str) -> Int {
   showdowns.count(shown => has_lied(shown.rope, player_id))
 }
 
+pub fn ropes_claimed_in(showdowns: [Showdown], player_id: Str) -> Int {
+  showdowns.count(shown => honesty([shown], player_id).claims > 0)
+}
+
 pub data Standing { id: Text, place: Int, name: Text, chips: Int, right_bets: Int, bluffs: Int }
 
 pub Standing is fields.Fields

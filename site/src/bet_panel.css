@@ -1,4 +1,4 @@
-.betting { display: grid; justify-items: center; gap: 0.75rem; text-align: center }
+.betting { display: grid; justify-items: center; gap: 0.75rem; text-align: center; overflow-wrap: anywhere }
 h2 { display: flex; align-items: center; gap: 0.5rem }
 .choices { display: grid; grid-template-columns: 1fr 1fr; gap: 0.75rem; width: min(100%, 32rem) }
 .choice { display: grid; padding: 0.7rem 0.4rem; border: 1px solid var(--input); border-radius: var(--radius); line-height: 1.3; text-align: center; white-space: normal }
@@ -6,6 +6,11 @@ h2 { display: flex; align-items: center; gap: 0.5rem }
 .choice span { font-size: 0.85rem }
 .choice small { color: var(--brass); font-weight: 700 }
 .choice[aria-pressed=true] { border-color: var(--brass); background: #54204f; box-shadow: 0 0 0 1px var(--brass) }
+.challenging { width: min(100%, 32rem); justify-content: center; padding-top: 0.75rem; border-top: 1px solid var(--border) }
+.rivals { grid-template-columns: repeat(auto-fit, minmax(7rem, 1fr)); gap: 0.5rem }
+.rivals .choice { align-content: center; padding: 0.5rem 0.25rem }
+.rivals b { font: 700 1rem var(--font-sans) }
+.rivals span { font-size: 0.8rem }
 .stakes { display: flex; gap: 0.6rem }
 .chip {
   display: grid;
@@ -18,4 +23,4 @@ h2 { display: flex; align-items: center; gap: 0.5rem }
   font-weight: 700;
 }
 .chip[aria-pressed=true] { border-color: var(--velvet); background: var(--brass); color: var(--velvet); box-shadow: 0 0 0 2px var(--brass) }
-.chip:disabled { opacity: 0.3 }
+.chip:disabled, .choice:disabled { opacity: 0.3 }

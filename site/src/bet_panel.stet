@@ -1,6 +1,7 @@
-// Choosing and locking a bet, once the rope has been pulled.
+// Choosing and locking a bet and any challenge, once the rope has been pulled.
 import icons { Icon }
-import ../../share/bets { Bet, Stake, max_stake, odds }
+import ../../share/bets { Bet, Challenge, Stake, max_challenge, max_stake, odds }
+import ../../share/records { ropes_claimed_in, ropes_lied_in }
 import ../../share/rope { Outcome }
 import ../../share/sight { Sight }
 import ../../src/playing
@@ -10,6 +11,9 @@ pub view BetPanel(code: Text, sight: Sight) {
   <section class="card betting">
     if sight.my_bet is some(bet) {
       <h2><Icon name={icons.lock}/>"{chips_text(bet.stake)} on {outcome_text(bet.outcome)}"</h2>
+      if bet.challenge is some(challenge) {
+        <p>"You challenge {sight.name_of(challenge.rival_id)} for {chips_text(challenge.amount)}."</p>
+      }
       <p class="muted" role="status">"Waiting for {list_of(sight.awaited_names())}."</p>
     } else if sight.am_away() {
       <p class="muted">"You'll sit this rope out unless you come back."</p>
@@ -22,7 +26,9 @@ pub view BetPanel(code: Text, sight: Sight) {
 view BetForm(code: Text, sight: Sight) {
   var outcome: Outcome? = none
   var stake: Stake = 1
-  live bet = @outcome.map(chosen => Bet { outcome: chosen, stake: @stake })
+  var challenge: Challenge? = none
+  live bet = @outcome.map(chosen => Bet { outcome: chosen, stake: @stake, challenge: @challenge })
+  live chips = sight.my_seat()?.chips else 0
 
   <div class="choices" role="group" aria-label="Your bet">
     for choice in Outcome.all {
@@ -42,8 +48,9 @@ view BetForm(code: Text, sight: Sight) {
       </button>
     }
   </div>
-  <StakePicker most={sight.my_seat()?.chips else 0} stake={edit @stake}/>
+  <StakePicker most={@chips - (@challenge?.amount else 0)} stake={edit @stake}/>
   <p class="terms muted" role="status">{terms(@bet)}</p>
+  <ChallengePicker sight={sight} most={@chips - @stake} challenge={edit @challenge}/>
   <button
     class="primary"
     disabled={@bet is none}
@@ -68,6 +75,58 @@ view StakePicker(most: Int, edit stake: Stake) {
       </button>
     }
   </div>
+}
+
+// `most` is what the stake leaves.
+view ChallengePicker(sight: Sight, most: Int, edit challenge: Challenge?) {
+  live rivals = sight.claimants()
+
+  if @rivals.is_empty() { return }
+  <h2 class="challenging">"Challenge a bluff?"</h2>
+  <div class="choices rivals" role="group" aria-label="Your challenge">
+    <button class="plain choice" aria-pressed={@challenge is none} on.click={@challenge = none}>
+      <b>"No challenge"</b>
+    </button>
+    for rival in @rivals {
+      <button
+        class="plain choice rival"
+        aria-pressed={@challenge?.rival_id == rival.id}
+        disabled={most < 1}
+        on.click={@challenge = Challenge { rival_id: rival.id, amount: @challenge?.amount else 1 }}
+      >
+        <b>{rival.name}</b>
+        <span>{record_text(sight, rival.id)}</span>
+      </button>
+    }
+  </div>
+  if @challenge is some(challenge) {
+    <div class="stakes" role="group" aria-label="Your challenge's chips">
+      for amount in 1..=max_challenge {
+        <button
+          class="plain chip"
+          aria-label="Challenge for {chips_text(amount)}"
+          aria-pressed={challenge.amount == amount}
+          disabled={amount > most}
+          on.click={@challenge = Challenge { ..challenge, amount }}
+        >
+          "{amount}"
+        </button>
+      }
+    </div>
+  }
+  <p class="terms muted" role="status">{challenge_terms(sight, @challenge, most)}</p>
+}
+
+fn record_text(sight: Sight, id: Str) -> Text {
+  "Lied in {ropes_lied_in(sight.showdowns, id)} of {ropes_claimed_in(sight.showdowns, id)} ropes"
+}
+
+// A liar may have too little to pay in full.
+fn challenge_terms(sight: Sight, challenge: Challenge?, spare_chips: Int) -> Text {
+  if spare_chips < 1 { return "Your stake leaves no chip to challenge with." }
+  made = challenge else return "Name a rival who you think has lied on this rope."
+  name = sight.name_of(made.rival_id)
+  "Win up to {chips_text(made.amount)} if {name} lied, or pay {name} {made.amount} if not."
 }
 
 fn terms(bet: Bet?) -> Text {
