@@ -38,4 +38,9 @@ pub fn Showdown.payout_to(self, id: Str) -> read Payout? {
   @payouts.first_where(payout => payout.player_id == id)
 }
 
+// Whether this player's challenge was right, even if the liar had nothing to pay it with.
+pub fn Showdown.has_caught_bluff(self, payout: Payout) -> Bool {
+  payout.challenge() is some(challenge) and has_lied(@rope, challenge.rival_id)
+}
+
 pub fn Showdown.name_of(self, id: Str) -> Text { @payout_to(id)?.name else "Someone" }

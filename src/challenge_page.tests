@@ -1,10 +1,13 @@
 // Making challenges and seeing them settled, through the page.
 import test_tabs { BrowserTab, css }
-import server/scenarios { wait }
+import server/scenarios { becomes_true, wait }
 import ./account { joined }
-import ./challenges { game_with_chips, pull_a_told_knot }
+import ./challenges {
+  catch_ann_and_doubt_bo, challenge_as, game_with_chips, pull_a_told_knot, ruin_bo,
+}
 import ./main { play }
 import ./playing { bet_as, game_of, pull_a_knot }
+import ./showdown_page { headline }
 import ./tables { sight_of }
 
 with scenarios, test_tabs
@@ -103,5 +106,65 @@ test "no challenge is offered if no rival has made a claim" {
     pull_a_knot(people, code)
     bo = people[1].open_tab("/tables/{code}")
     expect bo.is_visible("Lock my bet") and not bo.is_visible("No challenge")
+  })
+}
+
+test "challenges show while the rope comes undone, and their results wait for the verdict" {
+  has_moved_on = each(false, true)
+  play(() => {
+    people = [joined("Ann"), joined("Bo"), joined("Cy")]
+    code = game_of(people)
+    pull_a_told_knot(people, code, "LL T T")
+    cy = people[2].open_tab("/tables/{code}")
+    catch_ann_and_doubt_bo(people, code)
+    if has_moved_on { people[0].send(Server.playing.start_rope(code)) }
+    expect becomes_true(1s, () => headline(cy) == "Every bet is locked. Behold!")
+    challenges: List<Text> = ["Bo challenged Ann for 3", "You challenged Bo for 2"]
+    while not headline(cy).starts_with("A knot!") {
+      expect cy.texts(css(".challenge")) == challenges
+      expect cy.count(css(".result, .gain, .won, .lost")) == 0
+      expect cy.texts(css(".chips")) == ["10", "10", "10"]
+      cy.click("Step forward")
+    }
+
+    expect cy.texts(css(".challenge")) == challenges
+    expect cy.texts(css(".result")) == ["Right, 3 paid", "Wrong, 2 paid"]
+    expect cy.texts(css(".gain")) == ["+2", "+7", "−6"]
+    expect cy.texts(css(".chips")) == ["12", "17", "4"]
+
+    if not has_moved_on { people[0].send(Server.playing.start_rope(code)) }
+    pull_a_told_knot(people, code, "T L T")
+    wait(6s)
+    expect cy.texts(css(".rival b")) == ["Ann", "Bo"]
+    expect cy.texts(css(".rival span")) == ["Lied in 1 of 1 ropes", "Lied in 0 of 1 ropes"]
+
+    cy.click("Rope 1: knot, −6")
+    expect cy.texts(css("dialog .challenge")) == challenges
+    expect cy.texts(css("dialog .result")) == ["Right, 3 paid", "Wrong, 2 paid"]
+    expect cy.texts(css("dialog .gain")) == ["+2", "+7", "−6"]
+  })
+}
+
+test "a challenge that a liar can't pay in full shows as right, with what was really paid" {
+  play(() => {
+    people = [joined("Ann"), joined("Bo"), joined("Cy"), joined("Di")]
+    bo = people[1].open_tab("/tables/{ruin_bo(people)}")
+    expect bo.texts(css(".challenge"))
+      == ["Ann challenged you for 3", "Cy challenged you for 1", "Di challenged you for 3"]
+    expect bo.texts(css(".result")) == ["Right, 1 paid", "Right, 1 paid", "Right, 2 paid"]
+    expect bo.texts(css(".gain")) == ["+2", "−5", "+2", "+3"]
+  })
+}
+
+test "someone who sat out is shown a gain only if they were challenged, and a gain can be 0" {
+  play(() => {
+    people = [joined("Ann"), joined("Bo"), joined("Cy")]
+    code = game_of(people)
+    pull_a_told_knot(people, code, "T T T")
+    for person in people[1..] { person.send(Server.playing.set_away(code, true)) }
+    challenge_as(people[0], code, :knot, 2, "Bo", 2)
+    ann = people[0].open_tab("/tables/{code}")
+    expect ann.texts(css(".bet")) == ["2 on a knot", "sat out", "sat out"]
+    expect ann.texts(css(".gain")) == ["0", "+2"]
   })
 }

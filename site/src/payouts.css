@@ -4,6 +4,7 @@ li > div { display: grid; flex: 1; min-width: 0; line-height: 1.3 }
 b { overflow: hidden; text-overflow: ellipsis; white-space: nowrap }
 .gain { font: 700 1.4rem var(--font-heading) }
 .won { background: #17402f }
-.won .gain { color: #86efac }
+.won :is(.gain, .result) { color: #86efac }
 .lost { background: #4a1a26 }
-.lost .gain { color: #fda4af }
+.lost :is(.gain, .result) { color: #fda4af }
+.challenges { grid-template-columns: repeat(auto-fit, minmax(min(14rem, 100%), 1fr)); overflow-wrap: anywhere }

@@ -18,5 +18,6 @@ pub table outcome_text(outcome: Outcome) -> Str {
 }
 
 pub fn signed(gain: Int) -> Text {
+  if gain == 0 { return "0" }
   if gain < 0 { "−{gain.abs()}" } else { "+{gain}" }
 }
