@@ -111,5 +111,9 @@ test "a visitor who follows a table's link watches a rope, joins, and is offered
     expect tab.is_visible("Play with Ann")
     tab.click("How to play")
     expect tab.has_text(css("dialog"), "A knot pays 1 to 1, and a clean rope pays 3 to 1.")
+    expect tab.has_text(
+      css("dialog"),
+      "challenge one rival who said “left” or “right” on this rope, for 1 to 3 chips",
+    )
   })
 }

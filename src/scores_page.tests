@@ -1,7 +1,8 @@
 // A game's scores and earlier ropes, and players who wander off, through the page.
-import test_tabs { css }
+import test_tabs { BrowserTab, css }
 import server/scenarios { becomes_true, wait }
 import ./account { joined }
+import ./challenges { challenge_as, game_with_chips, pull_a_told_knot }
 import ./main { play }
 import ./playing { bet_as, game_of, pull_a_knot }
 import ./showdown_page { pull_a_clean_rope }
@@ -28,13 +29,48 @@ test "the final scores count chips, right bets and bluffs, and the host can play
     ann.click("End the game")
     ann.click("End it")
     expect becomes_true(1s, () => bo.is_visible("Bo wins with 20 chips"))
-    expect bo.texts(css("tbody td")) == ["1", "Bo", "20", "2", "1", "2", "Ann", "13", "1", "0"]
+    expect bo.texts(css("tbody td"))
+      == ["1", "Bo", "20", "2", "1", "0", "2", "Ann", "13", "1", "0", "0"]
     expect not bo.is_visible("Play again")
 
     bo.click("Rope 1: clean, +9")
     expect bo.texts(css("dialog .gain")) == ["−2", "+9"] and bo.count(css("dialog .loop")) == 6
     ann.click("Play again")
     expect becomes_true(1s, () => bo.is_visible("Ann will start a game of 5 ropes."))
+  })
+}
+
+fn score_rows(tab: BrowserTab) -> List<Text> {
+  tab.texts(css("tbody td")).chunks(6).map(row => row.join(" "))
+}
+
+test "the final scores count right challenges apart from right bets" {
+  play(() => {
+    people = [joined("Ann"), joined("Bo"), joined("Cy")]
+    code = pull_a_clean_rope(people[..2], do_both_bluff: true)
+    people[2].send(Server.tables.sit(code))
+    challenge_as(people[0], code, :knot, 1, "Bo", 3)
+    challenge_as(people[1], code, :clean, 1, "Ann", 1)
+    challenge_as(people[2], code, :clean, 1, "Bo", 3)
+    people[0].send(Server.playing.end_early(code))
+    ann = people[0].open_tab("/tables/{code}")
+    expect ann.texts(css("thead th"))
+      == ["#", "Player", "Chips", "Right bets", "Bluffs", "Bluffs caught"]
+    expect score_rows(ann) == ["1 Cy 16 1 0 1", "2 Ann 11 0 1 1", "3 Bo 8 1 1 1"]
+  })
+}
+
+test "a bluff counts as caught even if the liar pays nothing, and a wrong challenge doesn't" {
+  play(() => {
+    people = [joined("Ann"), joined("Bo")]
+    code = game_with_chips(people, [10, 3])
+    pull_a_told_knot(people, code, "T L")
+    challenge_as(people[0], code, :knot, 1, "Bo", 3)
+    challenge_as(people[1], code, :clean, 2, "Ann", 1)
+    people[0].send(Server.playing.end_early(code))
+    ann = people[0].open_tab("/tables/{code}")
+    expect ann.texts(css(".result")) == ["Right, 0 paid", "Wrong, 1 paid"]
+    expect score_rows(ann) == ["1 Ann 12 1 0 1", "2 Bo 0 0 1 0"]
   })
 }
 

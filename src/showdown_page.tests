@@ -17,9 +17,9 @@ fn paired_card(people: [TestClient], code: Str, color: Color) -> Card? {
   first.first_where(mine => mine.color == color and second.any(theirs => cancels(mine, theirs)))
 }
 
-// Two players nest a blue pair in a gold pair in a red pair, and pull. The second one bluffs once.
-// This opens tables until one deals them the cards for that, and returns its code.
-pub fn pull_a_clean_rope(people: [TestClient]) -> Text {
+// Two players nest a blue pair in a gold pair in a red pair, and pull. The second one bluffs once,
+// and the first may too. This opens tables until one deals them the cards, and returns its code.
+pub fn pull_a_clean_rope(people: [TestClient], do_both_bluff: Bool = false) -> Text {
   var code = game_of(people)
   while Color.all.any(color => paired_card(people, code, color) is none) { code = game_of(people) }
 
@@ -27,7 +27,11 @@ pub fn pull_a_clean_rope(people: [TestClient]) -> Text {
     card = paired_card(people, code, color) else panic("they were dealt one")
     answer = Card { color, direction: card.direction.opposite() }
     patter = Patter { direction: if color == :red { card.direction } else { answer.direction } }
-    tie_as(people[0], code, Tying { card, gap: depth })
+    opening = Patter {
+      direction: if do_both_bluff and color == :red { answer.direction } else { none },
+    }
+
+    tie_as(people[0], code, Tying { card, gap: depth, patter: opening })
     tie_as(people[1], code, Tying { card: answer, gap: depth + 1, patter })
   }
 

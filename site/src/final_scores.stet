@@ -38,6 +38,7 @@ pub view Scores(showdowns: List<Showdown>, children: view()) {
     data_table.column("chips", "Chips", numeric: true),
     data_table.column("right_bets", "Right bets", numeric: true),
     data_table.column("bluffs", "Bluffs", numeric: true),
+    data_table.column("bluffs_caught", "Bluffs caught", numeric: true),
   ]
   live table = data_table.table(@standings, standing => standing.id, @columns)
 

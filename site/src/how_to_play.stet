@@ -1,7 +1,7 @@
 // The rules, for visitors and for players in the middle of a game.
 import icons { Icon }
 import widgets/dialog
-import ../../share/bets { max_stake, odds }
+import ../../share/bets { max_challenge, max_stake, odds }
 import ../../share/cards { Card }
 import ../../share/house_rules { hand_size, loops_to_pull, max_loops, starting_chips }
 import ./loop_art { LoopArt }
@@ -28,9 +28,21 @@ pub view Rules() {
         </p>
       </li>
       <li>
+        <h3>"Challenge"</h3>
+        <p>
+          "With your bet, you may secretly challenge one rival who said “left” or “right” on this rope, for 1 to {max_challenge} chips on top of your stake. If any of their claims was false, they pay you that much. If not, you pay them."
+        </p>
+      </li>
+      <li>
         <h3>"Undo"</h3>
         <p>
           "Neighbors cancel if they share a color and face opposite ways. Then the loops on either side meet, and may cancel too. If any are left, it's a knot."
+        </p>
+      </li>
+      <li>
+        <h3>"Pay"</h3>
+        <p>
+          "Bets are paid first, then wrong challenges, and then caught liars pay, even if they sat out. A liar who has too little hands it out round the table, a chip at a time, and the rest is forgiven."
         </p>
       </li>
     </ol>
