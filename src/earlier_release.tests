@@ -2,6 +2,7 @@
 // Ann, Bo and Cy sat down in that order.
 import test_tabs { css }
 import server/scenarios { TestClient, anonymous, as_user, wait }
+import ./challenges { challenge_as }
 import ./main
 import ./own_minute { away_names, goes_on_after }
 import ./playing { bet_as, tie_loops }
@@ -91,5 +92,18 @@ test "a saved rope that has claims on it is paid as before" {
     expect sight_of(people[0], bluffed_code).showdowns[0].payouts.map(it => it.gain) == [2, 3, -1]
     for seat in [0, 2] { bet_as(people[seat], bluffed_code, :knot, 1) }
     expect sight_of(people[0], bluffed_code).seats.map(seat => seat.chips) == [13, 16, 10]
+  })
+}
+
+test "a saved bet has no challenge, and those who have yet to bet may make one" with test_tabs {
+  play_on_later_store(people => {
+    expect sight_of(people[1], bluffed_code).my_bet is some(bet) and bet.challenge is none
+    expect challenge_as(people[1], bluffed_code, :knot, 3, "Ann", 1) fails e
+      and e.message == "Your bet is already locked."
+    cy = people[2].open_tab("/tables/{bluffed_code}")
+    expect cy.texts(css(".rival span")) == ["Lied in 1 of 1 ropes", "Lied in 0 of 1 ropes"]
+    challenge_as(people[0], bluffed_code, :knot, 1, "Bo", 2)
+    challenge_as(people[2], bluffed_code, :knot, 1, "Ann", 3)
+    expect sight_of(people[0], bluffed_code).seats.map(seat => seat.chips) == [8, 18, 13]
   })
 }
