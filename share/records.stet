@@ -21,7 +21,15 @@ pub fn ropes_claimed_in(showdowns: [Showdown], player_id: Str) -> Int {
   showdowns.count(shown => honesty([shown], player_id).claims > 0)
 }
 
-pub data Standing { id: Text, place: Int, name: Text, chips: Int, right_bets: Int, bluffs: Int, bluffs_caught: Int }
+pub data Standing {
+  id: Text,
+  place: Int,
+  name: Text,
+  chips: Int,
+  right_bets: Int,
+  bluffs: Int,
+  bluffs_caught: Int,
+}
 
 pub Standing is fields.Fields
 
@@ -33,7 +41,9 @@ pub fn standings(showdowns: [Showdown]) -> List<Standing> {
     place: 1 + last.payouts.count(other => other.chips > payout.chips),
     name: payout.name,
     chips: payout.chips,
-    right_bets: showdowns.count(shown => shown.payout_to(payout.player_id)?.bet?.outcome == shown.outcome),
+    right_bets: showdowns.count(
+      shown => shown.payout_to(payout.player_id)?.bet?.outcome == shown.outcome
+    ),
     bluffs: honesty(showdowns, payout.player_id).bluffs,
     bluffs_caught: showdowns.count(shown => {
       shown.payout_to(payout.player_id) is some(theirs) and shown.has_caught_bluff(theirs)

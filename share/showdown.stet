@@ -21,8 +21,8 @@ pub data Payout {
   key player_id: Text,
   name: Text,
   bet: Bet?,
-  gain: Int,   // their whole change in chips
-  chips: Int,  // once they've been paid
+  gain: Int,                // their whole change in chips
+  chips: Int,               // once they've been paid
   challenge_gain: Int = 0,  // what their own challenge took from its rival, or lost to them
 }
 

@@ -44,7 +44,7 @@ h2 { font: 700 1.25rem var(--font-heading) }
     repeating-linear-gradient(90deg, #2e0d2b 0, #571c4a 1.4rem, #2e0d2b 2.8rem);
   box-shadow: inset 0 0 0 1px #f3cd7a40;
 }
-.stage hgroup { text-align: center }
+.stage hgroup { text-align: center; overflow-wrap: anywhere }
 .stage .eyebrow { color: var(--brass); font: 700 0.75rem var(--font-sans); letter-spacing: 0.14em; text-transform: uppercase }
 
 .sign-in { width: 100%; max-width: 24rem; margin-inline: auto }

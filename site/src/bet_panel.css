@@ -6,7 +6,7 @@ h2 { display: flex; align-items: center; gap: 0.5rem }
 .choice span { font-size: 0.85rem }
 .choice small { color: var(--brass); font-weight: 700 }
 .choice[aria-pressed=true] { border-color: var(--brass); background: #54204f; box-shadow: 0 0 0 1px var(--brass) }
-.challenging { width: min(100%, 32rem); justify-content: center; padding-top: 0.75rem; border-top: 1px solid var(--border) }
+.challenging { width: min(100%, 32rem); justify-content: center; margin: 0; padding-top: 0.75rem; border-top: 1px solid var(--border) }
 .rivals { grid-template-columns: repeat(auto-fit, minmax(7rem, 1fr)); gap: 0.5rem }
 .rivals .choice { align-content: center; padding: 0.5rem 0.25rem }
 .rivals b { font: 700 1rem var(--font-sans) }

@@ -12,7 +12,9 @@ pub view BetPanel(code: Text, sight: Sight) {
     if sight.my_bet is some(bet) {
       <h2><Icon name={icons.lock}/>"{chips_text(bet.stake)} on {outcome_text(bet.outcome)}"</h2>
       if bet.challenge is some(challenge) {
-        <p>"You challenge {sight.name_of(challenge.rival_id)} for {chips_text(challenge.amount)}."</p>
+        <p>
+          "You challenge {sight.name_of(challenge.rival_id)} for {chips_text(challenge.amount)}."
+        </p>
       }
       <p class="muted" role="status">"Waiting for {list_of(sight.awaited_names())}."</p>
     } else if sight.am_away() {

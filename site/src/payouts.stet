@@ -6,7 +6,8 @@ import ./wording { outcome_text, signed }
 pub view Payouts(shown: Showdown, my_id: Str, is_paid: Bool) {
   <ul class="payouts" aria-label="Bets">
     for payout in shown.payouts {
-      has_played = payout.bet is not none or shown.payouts.any(it => it.challenges(payout.player_id))
+      has_played =
+        payout.bet is not none or shown.payouts.any(it => it.challenges(payout.player_id))
       <li class.won={is_paid and payout.gain > 0} class.lost={is_paid and payout.gain < 0}>
         <div>
           <b>

@@ -4,9 +4,13 @@ import ../../share/cards { Color, Direction }
 import ./loop_art { LoopArt }
 
 // The loops shrink to fit `count` of them on one line, and wrap only if the screen is too narrow.
+// A bend then leads from the end of each line to the start of the next.
 pub view Rope(count: Int, children: view()) {
   <div class="rope-box">
     <div class="rope" role="group" aria-label="The rope" style.--count={max(count, 1)}>
+      <div class="bends">
+        for line in 1..count key line { <div class="bend"></div> }
+      </div>
       <div class="tail"></div>
       children()
       <div class="tail last"></div>

@@ -1,4 +1,4 @@
-.turn { display: grid; justify-items: center; gap: 1rem }
+.turn { display: grid; grid-template-columns: minmax(0, 1fr); justify-items: center; gap: 1rem }
 .prompt { text-align: center }
 .hand { display: flex; justify-content: center; gap: clamp(0.25rem, 1vw, 0.75rem); width: 100% }
 .playing-card {
@@ -29,4 +29,6 @@ form:empty { display: none }
 
 @media (max-width: 40rem) {
   .playing-card { max-width: 4rem; word-spacing: 100vw }
+  .segmented { display: flex; width: 100% }
+  .segmented > button { flex: 1 1 auto; padding-inline: 0.25rem }
 }

@@ -2,7 +2,7 @@
 .undoing :global(.loop) { transition: width 0.6s, opacity 0.5s }
 .undoing :global(.drawing) { transition: scale 0.5s, filter 0.3s }
 .canceling :global(.drawing) { filter: drop-shadow(0 0 0.5rem #fff) brightness(1.15) }
-.undoing .gone { width: 0; opacity: 0; overflow-x: clip }
+.undoing .gone { flex-grow: 0; width: 0; opacity: 0; overflow-x: clip }
 .gone :global(.drawing) { scale: 1 0.1 }
 .stuck :global(.drawing) { animation: tug 0.5s 0.6s 2 }
 .is-clean h1 { color: var(--brass) }

@@ -1,0 +1,111 @@
+// A full table with wide names, on a phone that's 320 pixels wide.
+import test_tabs { BoundingBox, BrowserTab, css }
+import server/scenarios { TestClient, wait }
+import ./account { joined }
+import ./challenge_page { choose_rival }
+import ./challenges { challenge_as, pull_a_told_knot }
+import ./main { play }
+import ./playing { game_of, tie_loops }
+
+with scenarios, test_tabs
+
+fn wide_name(seat: Int) -> Text { "{"W".repeat(15)}{seat}" }
+
+fn six_people() -> List<TestClient> { List.filled_by(6, seat => joined(wide_name(seat))) }
+
+fn open_phone(person: TestClient, code: Str) -> BrowserTab {
+  tab = person.open_tab("/tables/{code}")
+  tab.resize(320, 640)
+  wait(1s)
+  tab
+}
+
+fn right_of(box: BoundingBox) -> F64 { box.x + box.width }
+
+// Whether the page doesn't scroll sideways, and these parts are inside this box, with a margin.
+fn fits(tab: BrowserTab, box: Str, parts: Str) -> Bool {
+  outer = tab.bounding_box(css(box))
+  not tab.overflows_horizontally(css("html, {box}"))
+    and tab.bounding_boxes(css(parts)).all(part => {
+      part.x >= outer.x + 8.0 and right_of(part) <= right_of(outer) - 8.0
+    })
+}
+
+// Checks that each line of the rope but the last runs up to a bend, which leads to the next line.
+// Returns the number of lines.
+fn check_bends(tab: BrowserTab) -> Int {
+  (pieces, shown) = (tab.bounding_boxes(css(".loop, .gap")), tab.bounding_box(css(".bends")))
+  bends =
+    tab.bounding_boxes(css(".bend")).filter(bend => bend.y + bend.height <= shown.y + shown.height)
+  breaks = List
+    .filled_by(pieces.size - 1, at => at + 1)
+    .filter(at => pieces[at].y > pieces[at - 1].y + 1.0)
+  expect bends.size == breaks.size
+  for line, at in breaks {
+    (bend, last, first) = (bends[line], pieces[at - 1], pieces[at])
+    expect (right_of(bend) - right_of(last) - 14.0).abs() < 1.0
+      and (first.x - bend.x - 14.0).abs() < 1.0
+    expect last.y < bend.y < last.y + last.height and (first.y - last.y - bend.height).abs() < 1.0
+  }
+
+  breaks.size + 1
+}
+
+test "a long rope's lines are joined, its buttons cover no loop, and the turn fits its card" {
+  (loops, lines) = each((2, 1), (5, 2), (11, 3), (12, 2))
+  play(() => {
+    people = six_people()
+    code = game_of(people)
+    tie_loops(people, code, loops)
+    tab = open_phone(people[loops % 6], code)
+    expect check_bends(tab) == lines
+    expect fits(tab, ".turn", ".turn :is(button, input, .segmented)")
+    if loops == 12 { return }
+
+    tab.click(css(".hand > :nth-child(1)"))
+    for _ in 0..2 {
+      drawings = tab.bounding_boxes(css(".loop"))
+      for button in tab.bounding_boxes(css(".gap button")) {
+        expect not drawings.any(drawing => drawing.overlaps(button))
+      }
+
+      expect check_bends(tab) >= lines and fits(tab, ".stage", ".loop, .gap")
+      tab.click(if tab.count(css(".preview")) == 0 { "At the end" } else { "At the start" })
+      wait(1s)
+    }
+  })
+}
+
+test "a challenge fits from its form to the final scores, and so do the rules" {
+  play(() => {
+    people = six_people()
+    code = game_of(people)
+    pull_a_told_knot(people, code, "L T T L T T")
+    tab = open_phone(people[0], code)
+    tab.click("Bet on a knot")
+    choose_rival(tab, wide_name(3))
+    expect fits(tab, ".betting", ".betting :is(button, p, b, span)")
+      and fits(tab, ".stage", ".stage h1")
+    tab.click("Lock my bet")
+    expect fits(tab, ".betting", ".betting :is(h2, p)")
+
+    for seat in 1..6 {
+      challenge_as(people[seat], code, :knot, 5, wide_name((seat + 1) % 6), 3)
+    }
+
+    wait(2s)
+    expect check_bends(tab) == 2
+    tab.click("Skip to the end")
+    expect fits(tab, ".card:has(.payouts)", ".payouts li, .challenge, .result, .gain")
+    expect tab.count(css(".result")) == 6
+
+    people[0].send(Server.playing.end_early(code))
+    wait(1s)
+    expect fits(tab, ".scores", ".scores :is(h2, th, td)")
+    tab.click(css(".earlier button"))
+    expect fits(tab, "dialog", "dialog :is(li, .challenge, .result)")
+    tab.click("Close")
+    tab.click("How to play")
+    expect fits(tab, "dialog", "dialog li")
+  })
+}
