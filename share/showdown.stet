@@ -1,5 +1,5 @@
 // A rope that has been pulled and paid out. Every player may see all of it.
-import ./bets { Bet, Challenge }
+import ./bets { Bet, Challenge, max_challenge }
 import ./cards { Card, Direction }
 import ./rope { Outcome }
 import ./words { Words }
@@ -17,13 +17,16 @@ pub fn has_lied(rope: [Loop], id: Str) -> Bool {
   rope.any(tied => tied.player_id == id and tied.is_bluff())
 }
 
+pub type ChallengeGain = Int where -max_challenge <= it <= max_challenge
+
 pub data Payout {
   key player_id: Text,
   name: Text,
   bet: Bet?,
-  gain: Int,                // their whole change in chips
-  chips: Int,               // once they've been paid
-  challenge_gain: Int = 0,  // what their own challenge took from its rival, or lost to them
+  gain: Int,   // their whole change in chips
+  chips: Int,  // once they've been paid
+  // what their own challenge took from its rival, or lost to them
+  challenge_gain: ChallengeGain = 0,
 }
 
 pub fn Payout.challenge(self) -> read Challenge? { @bet?.challenge }

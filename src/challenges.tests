@@ -285,7 +285,7 @@ test "a showdown pays what moving the chips by hand would" (seed: Int) {
     var now = copy was
     betting.settle_if_ready(edit now)
     shown = now.showdowns[0]
-    expect shown.payouts.map(it => (it.chips, it.challenge_gain))
+    expect shown.payouts.map(it => (it.chips, Int(it.challenge_gain)))
       == settled_by_hand(was, shown.outcome)
     for seat, payout in shown.payouts {
       expect now.players[seat].chips == payout.chips == was.players[seat].chips + payout.gain

@@ -22,18 +22,24 @@ fn before_cys_bet() -> Game {
   moved(game, "bo", :bet(game.progress(), against("cy", 2)))
 }
 
+// Moves this many more chips to a challenger from their rival.
+fn pay_extra(edit payouts: List<Payout>, seat: Int, extra: Int) {
+  rival_id = payouts[seat].challenge()?.rival_id else panic("they challenged someone")
+  rival = payouts.find_where(it => it.player_id == rival_id) else panic("the rival has a seat")
+  payouts[seat].challenge_gain += extra
+  for (at, change) in [(seat, extra), (Int(rival), -extra)] {
+    payouts[at].gain += change
+    payouts[at].chips += change
+  }
+}
+
 // The rule that's broken if Cy challenges Bo too, and the three challenges then gain this much.
 fn against_gains(gains: [Int]) -> Text {
   was = before_cys_bet()
   var now = moved(was, "cy", :bet(was.progress(), against("bo", 2)))
-  for seat, rival in [1, 2, 1] {
-    edit payouts = now.showdowns[0].payouts
-    extra = gains[seat] - payouts[seat].challenge_gain
-    payouts[seat].challenge_gain += extra
-    for (at, change) in [(Int(seat), extra), (rival, -extra)] {
-      payouts[at].gain += change
-      payouts[at].chips += change
-    }
+  edit payouts = now.showdowns[0].payouts
+  for seat, gain in gains {
+    pay_extra(edit payouts, seat, gain - payouts[seat].challenge_gain)
   }
 
   for seat, payout in now.showdowns[0].payouts { now.players[seat].chips = payout.chips }
@@ -64,7 +70,8 @@ test "a challenge isn't saved unless it names a rival who has made a claim" {
   bet = against(each("ann", "cy", "nobody"), 1)
   var early = copy was
   early.players[0].bet = none
-  expect broken_by("cy", early, game => game.players[2].bet = bet) == "every game is sound"
+  expect broken_by("cy", early, game => game.players[2].bet = bet)
+    == "every challenge names a rival who has made a claim"
 
   if bet.challenge?.rival_id == "nobody" { return }
   as_last_bet = broken_by("cy", was, game => {
@@ -80,14 +87,19 @@ test "the rule allows a real showdown, and no other share of its chips" (seed: I
   for _ in 0..20 {
     var game = random_last_bet(edit rng)
     betting.settle_if_ready(edit game)
-    Showdown { rope, outcome, payouts } = game.showdowns[0]
-    expect is_settled(rope, outcome, payouts)
-    for from in 0..payouts.size {
-      for to in 0..payouts.size {
+    Showdown { rope, outcome: _, payouts } = game.showdowns[0]
+    expect is_settled(rope, payouts)
+    seats = List
+      .filled_by(payouts.size, seat => Int(seat))
+      .filter(seat => payouts[seat].challenge() is not none)
+
+    // One challenger gets a chip less, or another gets one more, or both. -1 is nobody.
+    for less in seats.filter(seat => payouts[seat].challenge_gain > -3) + [-1] {
+      for more in seats.filter(seat => payouts[seat].challenge_gain < 3) + [-1] {
         var shifted = copy payouts
-        shifted[from].challenge_gain -= 1
-        shifted[to].challenge_gain += 1
-        expect is_settled(rope, outcome, shifted) == (from == to)
+        if less >= 0 { pay_extra(edit shifted, less, -1) }
+        if more >= 0 { pay_extra(edit shifted, more, 1) }
+        expect is_settled(rope, shifted) == (less == more)
       }
     }
   }

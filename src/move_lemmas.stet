@@ -6,6 +6,7 @@ proof fn counting_changes_nothing_else(game: Game, id: Str, move: Move, time: Mo
 
   spec counted = absence.counted_to(game, time)
   claim is_sound(counted) and has_person(counted) == has_person(game)
+  claim if has_sound_challenges(game) { has_sound_challenges(counted) }
   claim is_entitled(counted, id, move) == is_entitled(game, id, move) by { cases move }
   claim is_legal(counted, id, move, time) == is_legal(game, id, move, time) by { cases move }
   claim every other: Text {

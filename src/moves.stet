@@ -21,7 +21,7 @@ import ./fair_time
 import ./game { Game, Player }
 import ./legal_moves { does_as_asked, is_legal }
 import ./seating
-import ./soundness { has_person, is_sound }
+import ./soundness { has_person, has_sound_challenges, is_sound, is_sound_or_due }
 import ./turns
 
 pub type Move =
@@ -88,7 +88,8 @@ pub fn apply(edit game: Game, player_id: Str, move: Move, now: Moment) {
   claim if is_made { fair_hands.keeps_hands(was, game, player_id) }
   claim if is_made { fair_play.bets_after_pull(was, game) }
   claim if is_made { fair_play.starts_with_ten_chips(was, game) }
-  claim if is_made { fair_challenges.settles_challenges(was, game) }
+  claim if is_made and has_sound_challenges(was) { has_sound_challenges(game) }
+  claim if is_made and has_sound_challenges(was) { fair_challenges.settles_challenges(was, game) }
 
   game = absence.counted_to(game, now)
   proof if is_sound(was) { counting_changes_nothing_else(was, player_id, move, now) }
@@ -141,11 +142,12 @@ pub fn make(edit game: Game, player_id: Str, move: Move) {
   claim if is_made { fair_order.keeps_length(was, game, player_id) }
   claim if is_made { fair_order.keeps_earlier_ropes(was, game) }
   claim if is_made { fair_order.keeps_last_game(was, game) }
-  claim if is_made { fair_order.passes_turn_in_order(was, game) }
-  claim if is_made { fair_hands.keeps_hands(was, game, player_id) }
+  claim if is_made { fair_order.passes_turn_in_order(was, game) } by { cases move }
+  claim if is_made { fair_hands.keeps_hands(was, game, player_id) } by { cases move }
   claim if is_made { fair_play.bets_after_pull(was, game) }
-  claim if is_made { fair_play.starts_with_ten_chips(was, game) }
-  claim if is_made { fair_challenges.settles_challenges(was, game) }
+  claim if is_made { fair_play.starts_with_ten_chips(was, game) } by { cases move }
+  claim if is_made and has_sound_challenges(was) { has_sound_challenges(game) }
+  claim if is_made and has_sound_challenges(was) { fair_challenges.settles_challenges(was, game) }
 
   check_up_to_date(game, move)
   match move {
@@ -165,7 +167,11 @@ pub fn make(edit game: Game, player_id: Str, move: Move) {
   }
 
   // These are the moves after which a pulled rope may have nobody left to wait for.
-  if move is :bet(_, _) | :set_away(_) | :go_on { betting.settle_if_ready(edit game) }
+  if move is :bet(_, _) | :set_away(_) | :go_on {
+    prove if may_try { is_sound_or_due(game) } by { cases move }
+    prove if has_sound_challenges(was) { has_sound_challenges(game) } by { cases move }
+    betting.settle_if_ready(edit game)
+  }
 }
 
 fn check_up_to_date(game: Game, move: Move) {

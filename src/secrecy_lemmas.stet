@@ -140,6 +140,11 @@ proof fn stay_alike_when_going_on(a: Run, b: Run, viewer_id: Str) {
   prove have_same_seats(a.now, b.now)
   prove a.now.showdowns.size == b.now.showdowns.size
   prove a.now.phase == b.now.phase
+
+  if a.now.showdowns.size > a.was.showdowns.size and not is_rightly_told(a, b, viewer_id) {
+    verdict = rope.outcome(a.was.rope.map(tied => tied.card))
+    prove betting.after_bets(a.was.players, verdict) == betting.after_bets(b.was.players, verdict)
+  }
 }
 
 proof fn stay_alike_when_arranging(a: Run, b: Run, viewer_id: Str) {

@@ -7,9 +7,24 @@ pub fn is_sound(game: Game) -> Bool {
   has_sound_seats(game) and fits_its_phase(game) and has_enough_ropes_left(game)
 }
 
+// A move leaves a game like this, and `settle_if_ready` then shows a rope that awaits nobody.
+pub spec fn is_sound_or_due(game: Game) -> Bool {
+  if game.phase is not :betting(_) { return is_sound(game) }
+  has_sound_seats(game) and is_dealt(game) and has_enough_ropes_left(game)
+}
+
 // This is apart from the rest, since the last person's leaving is a fair move. Their table then
 // goes.
 pub fn has_person(game: Game) -> Bool { game.players.any(player => not player.is_assistant) }
+
+// This is apart too, since few proofs need it and it slows the others down.
+pub fn has_sound_challenges(game: Game) -> Bool {
+  game.players.all(player => {
+    player.bet?.challenge is not some(challenge)
+      or (names_a_claimant(game.rope, player.id, challenge)
+        and game.players.any(rival => rival.id == challenge.rival_id))
+  })
+}
 
 // There are at most six seats, and nobody has two.
 fn has_sound_seats(game: Game) -> Bool {
@@ -26,9 +41,8 @@ fn fits_its_phase(game: Game) -> Bool {
       and can_take_turn(game, turn_id)
 
     // The last bet sets off the showdown, so a pulled rope is always waiting for someone.
-    :betting(_) => is_dealt(game)
-      and game.players.any(player => player.bet is none and not player.is_away)
-      and has_sound_challenges(game)
+    :betting(_) =>
+      is_dealt(game) and game.players.any(player => player.bet is none and not player.is_away)
     :between_ropes | :over => is_cleared(game)
   }
 }
@@ -41,14 +55,6 @@ fn is_cleared(game: Game) -> Bool {
 fn is_dealt(game: Game) -> Bool {
   game.rope.size <= 12
     and game.players.all(player => player.chips >= 1 and player.hand.size + game.rope.size >= 6)
-}
-
-pub fn has_sound_challenges(game: Game) -> Bool {
-  game.players.all(player => {
-    challenge = player.bet?.challenge else return true
-    names_a_claimant(game.rope, player.id, challenge)
-      and game.players.any(rival => rival.id == challenge.rival_id)
-  })
 }
 
 // The turn only rests with someone who is away if everyone is.

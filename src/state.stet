@@ -13,11 +13,13 @@ import server/members
 import server/saved_state { Operator }
 import server/store
 import ../share/remarks { Deed, Remark }
+import ../share/rope
 import ../share/sight { Invitation, Sight, Visit }
 import ../share/words { Message }
 import ./absence
 import ./account
 import ./assistants
+import ./betting
 import ./dealing
 import ./entitlement
 import ./fair_challenges
@@ -239,13 +241,24 @@ pub State is saved_state.Stored {
       after.games.all_new_values(before.games, game => game, game => soundness.has_person(game))
     checks.guard_rule("every table has a person at it", have_people)
 
+    have_sound_challenges = after.games.all_new_values(
+      before.games,
+      game => game,
+      game => soundness.has_sound_challenges(game),
+    )
+    checks.guard_rule("every challenge names a rival who has made a claim", have_sound_challenges)
+
     proved require if before.is_valid() and checks.have_passed() { after.is_valid() }
   }
 }
 
 spec fn State.is_valid(self) -> Bool {
   every code: Text {
-    if @games.row(code) is some(game) { soundness.is_sound(game) and soundness.has_person(game) }
+    if @games.row(code) is some(game) {
+      soundness.is_sound(game)
+        and soundness.has_person(game)
+        and soundness.has_sound_challenges(game)
+    }
   }
 }
 

@@ -5,7 +5,7 @@ import ../share/cards { Card, Direction }
 import ../share/house_rules { loops_to_pull, max_loops }
 import ../share/records { ropes_lied_in }
 import ../share/rope
-import ../share/showdown { Patter }
+import ../share/showdown { Patter, Showdown, has_lied }
 import ../share/sight { SeenLoop, Sight, Tying }
 import ../share/words { Words }
 
@@ -96,6 +96,19 @@ pub fn choose_bet(sight: Sight, edit rng: Rng) -> Bet {
 
 // Challenges the worst liar, if they've lied in most ropes, and boldly if that's a habit.
 fn choose_challenge(sight: Sight, spare_chips: Int) -> Challenge? {
+  spec earlier = sight.showdowns
+  claim if result is some(it) {
+    it.amount <= spare_chips
+      and any seat in sight.claimants() { seat.id == it.rival_id }
+      and any shown in earlier { has_lied(shown.rope, it.rival_id) }
+  }
+
+  // From the third rope on, someone who has lied every time is never passed up.
+  spec has_target = any seat in sight.claimants() { has_always_lied(earlier, seat.id) }
+  claim if earlier.size >= 2 and spare_chips >= 1 and has_target {
+    result is some(it) and has_always_lied(earlier, it.rival_id)
+  }
+
   if spare_chips < 1 { return none }
   suspect = try sight.claimants().max_by(seat => ropes_lied_in(sight.showdowns, seat.id))
   (lied, played) = (ropes_lied_in(sight.showdowns, suspect.id), sight.showdowns.size)
@@ -106,6 +119,10 @@ fn choose_challenge(sight: Sight, spare_chips: Int) -> Challenge? {
     rival_id: suspect.id,
     amount: if is_habit { min(spare_chips, max_challenge) } else { 1 },
   }
+}
+
+spec fn has_always_lied(showdowns: [Showdown], id: Str) -> Bool {
+  every shown in showdowns { has_lied(shown.rope, id) }
 }
 
 // One guess at a loop. A stranger is believed four times in five, and then their record takes over.
