@@ -1,5 +1,5 @@
 .rules { display: grid; gap: 1.5rem }
-ol { display: grid; grid-template-columns: repeat(auto-fit, minmax(14rem, 1fr)); gap: 1rem 1.75rem; margin: 0; padding: 0; list-style: none }
+ol { display: grid; grid-template-columns: repeat(auto-fit, minmax(min(17rem, 100%), 1fr)); gap: 1rem 1.75rem; margin: 0; padding: 0; list-style: none }
 li { margin: 0 }
 ol li { counter-increment: step }
 h3 { margin: 0 0 0.25rem; color: var(--brass); font: 700 1.25rem var(--font-heading) }
