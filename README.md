@@ -1,6 +1,6 @@
 # Knot or Nothing
 
-A bluffing game for two to six friends. Players take turns tying hidden loops into a magician's rope, and say what they like about them. Then someone pulls, everyone bets on a knot or a clean rope, and the app undoes the loops a pair at a time. Assistants that the server plays can fill empty seats, so you can try it alone.
+A bluffing game for two to six friends. Players take turns tying hidden loops into a magician's rope, and say what they like about them. Then someone pulls, everyone bets on a knot or a clean rope, and the app undoes the loops a pair at a time. With their bet, a player can challenge a rival who they think has lied. Assistants that the server plays can fill empty seats, so you can try it alone.
 
     stet run --watch    # serves it at http://127.0.0.1:8081, with no settings or data needed
     stet test           # runs the tests, which need Node 22.15 or later, and Chromium
@@ -16,9 +16,9 @@ A table that's in a background tab puts "Your move" in its title within 15 secon
 - Each step that the page is given to act out undoes two loops that are neighbors by then, share a color and face opposite ways. The steps go on until no such pair is left, and use up the rope exactly when it's clean. Drawing them is only tested.
 - A right bet wins its stake on a knot and three times its stake on a clean rope, and a wrong one loses its stake.
 
-**Secrets** (src/secrecy.stet). Someone's secrets are their hand, their bet and the directions of their loops in the rope that's in play. The stock, which is the six cards that are set aside for each seat when a rope starts, is secret from everyone.
+**Secrets** (src/secrecy.stet). Someone's secrets are their hand, their bet with any challenge, and the directions of their loops in the rope that's in play, and so whether they've lied on it. The stock, which is the six cards that are set aside for each seat when a rope starts, is secret from everyone.
 - No reply to any of the four queries depends on the stock or on other people's secrets, and nor does whether a move, a remark or a new table is refused, or with what words.
-- No move lets a secret into the talk, or into anything else that others are sent. The exceptions are that a player sees the cards that they're dealt, and that a showdown shows the loops and the bets. Even a showdown shows nothing of a rival's hand.
+- No move lets a secret into the talk, or into anything else that others are sent. The exceptions are that a player sees the cards that they're dealt, and that a showdown shows the loops, the bets and the challenges. Even a showdown shows nothing of a rival's hand.
 - The queries tell someone who has no seat at a table only who is there, and whether there's room.
 - Each seat's part of a new stock is the top six cards of a separate shuffle (src/dealing.stet). That the shuffles are even, and so that seeing other hands tells nothing about yours, is only tested.
 
@@ -33,11 +33,14 @@ A rival's choices aren't hidden, so a loop's color shows that they held such a c
 - Each seat is dealt its own six cards of the stock. Until the showdown, a hand then only changes by losing the card that its player ties.
 - A loop is only tied in turn, with a card from that player's hand, and the others stay as they were.
 - A rope is only pulled in turn, with at least six loops on it. A pull isn't taken back, and a rope doesn't end without a showdown while its table lasts.
-- Nobody bets before the pull. After it, only its player places a bet, and it never changes.
+- Nobody bets before the pull. After it, only its player places a bet, and it never changes. Nor is its challenge ever added, changed or withdrawn.
+- A challenge names another player at the table, who has claimed left or right on that rope.
 - A rope is only shown once it's been pulled, and everyone who isn't away has bet.
 - Someone is only marked as away by themselves, or when the table is waiting for them and their own minute is up. That takes a player who is present, and whom it isn't waiting for. Nobody else brings them back.
 - Someone's minute is whole when they sit down, and when a loop is tied or a rope is started, pulled or shown. Otherwise it goes down by just the time that the table waits for them while they aren't away. So no other move, by anyone, changes when the others may go on without someone who is still awaited. That's by the server's clock, and time that it's set back isn't counted.
-- Everyone has 10 chips on sitting down, in the lobby and at the first deal. At a showdown each player's chips move by just what their bet pays. They don't move otherwise, but for the chip that a broke player is given.
+- Everyone has 10 chips on sitting down, in the lobby and at the first deal. At a showdown each player's chips move by just what their bet pays and what their own challenge gained, less what the challenges against them gained. They don't move otherwise, but for the chip that a broke player is given.
+- A challenge is right exactly when one of that rival's claims was false. A wrong one loses its amount. A right one wins its amount, unless the liar has nothing left but what they won from another liar, which they keep. A liar who runs short has then shared out their chips as going round the table would.
+- So challenges make and destroy no chips, and someone who neither challenged nor was challenged gets just what their bet pays.
 - A game ends after its last rope. Its ropes are kept until the next game's first showdown.
 - Nobody who is at 30 tables gets a seat at another, by opening it or by sitting down.
 - A table only goes when its last person leaves outside a game, or 30 days after its last move. In the second case it takes any locked bets with it, unpaid (NOTES.md).
@@ -48,33 +51,37 @@ It's also proved that the server never makes a person's move for them. These pro
 Most of the proofs assume that a game is sound, which means such things as that nobody has two seats (src/soundness.stet). It's proved that every change keeps it so. The server checks the games that an earlier release saved, and won't start if one isn't sound.
 
 **Play goes on** (src/legal_moves.stet). These don't rule out a panic, which only tests look for.
-- A move is accepted exactly when the rules allow it, and is saved as it was asked for. Going on passes over exactly the awaited people whose minute is up. That adding an assistant is accepted is only tested. A remark is accepted exactly when its author has a seat.
+- A move is accepted exactly when the rules allow it, and is saved as it was asked for. That includes a bet with a challenge, which the player has to be able to afford together. Going on passes over exactly the awaited people whose minute is up. That adding an assistant is accepted is only tested. A remark is accepted exactly when its author has a seat.
 - The last bet sets off the showdown. While a game is under way and a person is present, the table is waiting for someone who has a legal move.
+
+**Assistants** (src/tactics.stet)
+- An assistant never challenges someone who lied in no earlier rope of the game. From the third rope on, if it has a chip to spare and can challenge anyone who has lied in every earlier rope, it challenges one of them. Finding who can be challenged, and how many chips are spare, is only tested.
 
 The proofs take the store's word for what its tables do, and for who is calling.
 
 ## What's only tested or checked
 - That each mutation passes on the move that it was sent, that each rope gets a new stock, and that a deck is six of each card, evenly shuffled.
-- That no route at all gives a secret away. Three scenes compare every route's replies with a direction, a bet, or the hands and the stock changed.
-- That the server does make the assistants' moves, from their own view and on time, and does clear tables away. Also the assistants' tactics.
-- That a store from the first release opens and plays on. One is kept in test/earlier_release/.
-- Calls that race, a crash during the last bet, the limit on remarks, table codes, the scores, accounts, and all that the page shows. That includes the ending, a hidden tab's title, and when going on is offered.
+- That no route at all gives a secret away. Five scenes compare every route's replies with a direction, a lie, a bet, a challenge, or the hands and the stock changed.
+- That the server does make the assistants' moves, from their own view and on time, and does clear tables away. Also the rest of their tactics.
+- That stores from earlier releases open and play on. They're kept in test/earlier_release/ and test/before_challenges/.
+- That a showdown agrees with a slow model, which moves the chips one at a time in the three steps of NOTES.md.
+- Calls that race, a crash during the last bet, the limit on remarks, table codes, the scores, accounts, and all that the page shows. That includes the ending, a hidden tab's title, when going on is offered, the bet form's records and offers, each challenge's result, and fitting a phone.
 
-That nobody owes chips, or stakes more than they have, is part of the saved types, and is checked at run time wherever it isn't proved.
+That nobody owes chips, challenges for other than 1 to 3, or risks more than they have on a bet and its challenge, is part of the saved types, and is checked at run time wherever it isn't proved.
 
 Nothing stops one person from taking several seats with several accounts. They then see all of those hands, but those say nothing of anyone else's.
 
 ## The code
 - share/ has what both sides use: the cards, the rope, the bets, and a player's view.
-- src/ is the server. Start at moves.stet, which lists all that can be done at a table, and access.stet, which says who may. Games are private to state.stet and its parts, so a query never holds one. The fair_*.stet files, entitlement.stet, legal_moves.stet and soundness.stet state the rules apart from the code that follows them.
+- src/ is the server. Start at moves.stet, which lists all that can be done at a table, and access.stet, which says who may. Games are private to state.stet and its parts, so a query never holds one. betting.stet pays the bets, and challenges.stet then settles the challenges. The fair_*.stet files, entitlement.stet, legal_moves.stet and soundness.stet state the rules apart from the code that follows them.
 - site/ is the page. table_screen.stet leads to the game, game_view.stet chooses which part of it to show, and undoing.stet acts out a pull.
 
-The page uses Stet's look, icons, avatars, dialogs, toasts, tooltips and relative times, and extra/data_table for the final scores. It leaves out extra/sortable, which reorders rows at the drop: here the loops on the rope mustn't move, and a card is only previewed until its patter has been chosen.
+The page uses Stet's look, icons, avatars, dialogs, toasts, tooltips and relative times, and extra/data_table for the final scores. It leaves out extra/sortable, which reorders rows at the drop: here the loops on the rope mustn't move, and a card is only previewed until its patter has been chosen. A rival is chosen with buttons, and not from a menu or a combobox, since there are at most five and their records have to be seen side by side.
 
 ## Putting it online
 Stet's pages are experimental.
 
-Run `stet accept` after changing a saved type. The first release can't open a store that this one has played on, so take a backup before you upgrade. For a hosting service, run `stet release --verify --target x86_64-linux-gnu` and then `stet deploy docker`, which adds a Dockerfile and out/backup. Ship everything in out/, and give it these settings. `stet doc DEPLOY BACKUPS` has the rest.
+Run `stet accept` after changing a saved type. An earlier release can't open a store that this one has played on, so take a backup before you upgrade. For a hosting service, run `stet release --verify --target x86_64-linux-gnu` and then `stet deploy docker`, which adds a Dockerfile and out/backup. Ship everything in out/, and give it these settings. `stet doc DEPLOY BACKUPS` has the rest.
 - HOST=0.0.0.0 serves other machines, and PORT is 8080 by default. HOSTS lists the names that people call it by, separated by commas, such as knots.example.com or a router's nas.lan or nas.fritz.box. The server refuses any other, apart from an address or a local name such as localhost.
 - STET_BEHIND_PROXY=https says that a proxy in front of it handles TLS. With no proxy, as on a local network, set it to `none`. Passwords and cookies then travel unencrypted.
 - DATA is the folder that it saves in, which has to be on a disk that lasts. After the first start, set DATA_THERE=1, so that it won't start empty if that disk is missing. Back it up with `out/backup --from FOLDER --to NEW_FOLDER`, and never with cp.
