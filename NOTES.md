@@ -1,9 +1,10 @@
 # Notes
 
 ## Open questions about the spec
-- **Should a replay hold its results back until its verdict?** The ticket on challenges says that
-  replays "show the same". Here a replay shows the challenges' results and the gains as soon as it
-  opens, as it always has for bets, since its button has already told how the rope ended.
+- **Should the host be able to end a game once a bet is locked?** The ticket on ending a game says
+  "during a rope". But dropping a rope then would take a locked bet back and leave it unpaid, against
+  rules 6 and 8. So it's refused from the first locked bet until the showdown, by when nobody has any
+  more loops to tie.
 
 ## Rules that must always hold
 Who may see and do what:
@@ -21,7 +22,8 @@ The game:
    Nobody ever sees a rival's hand, and seeing other hands tells nothing about it.
 2. Only the host starts a rope, and never while one is in play.
 3. Only the player whose turn it is ties a loop or pulls, and they can only tie a card that they hold.
-4. A loop that's on the rope is never moved, turned or taken off until the rope is undone.
+4. A loop that's on the rope is never moved, turned or taken off until the rope is undone, or is dropped
+   whole when the host ends the game.
 5. Nobody pulls before six loops are down.
 6. A locked bet is never changed or taken back, and nobody bets for someone else. A challenge is
    locked with the bet, and is never added, changed or withdrawn later.
@@ -33,6 +35,9 @@ The game:
    for them. Nothing but play moving on gives them more time.
 10. A challenge is settled once, and only moves chips between its two players. It never makes or
     destroys a chip. In a rope without challenges, only the bets move chips.
+11. Only the host, or whoever stands in while they're away, ends a game early.
+12. Nobody ever learns which way a rival's loop faced on a dropped rope. It counts toward no score or
+    record, and a move that was sent for it is refused, even once another rope has started.
 
 ## Other rules that a player would notice
 - A table seats two to six. A game is three, five or seven ropes, and the most chips wins. A tie is
@@ -59,17 +64,19 @@ The game:
   any liar paid. If that's too little, they hand it all out a chip at a time, round the table from
   the seat after their own, skipping anyone who is owed no more. The rest is forgiven.
 - Someone who sits a rope out still pays or collects when they're challenged.
-- The bet form offers the rivals who can be challenged, with nobody chosen. For each it gives how many
-  of this game's earlier ropes they lied in, out of those in which they made a claim. It offers only
-  the stakes and challenges that the player can afford together, and says what each could win or lose.
+- The bet form offers the rivals who can be challenged, with nobody chosen. It offers only the stakes
+  and challenges that the player can afford together, and says what each could win or lose.
+- A player's record, on their seat and in the bet form, is how many of this game's shown ropes they
+  lied in, out of those in which they made a claim. If there are none, the form says "No record yet".
 - While a rope comes undone, everyone sees who challenged whom, and for how much. Results and chips
   wait for the verdict. Then each challenge shows whether it was right and what was really paid, and
-  each player's gain is their whole change in chips.
+  each player's gain is their whole change in chips. A replay shows those as soon as it opens.
 - In the final scores, "Bluffs caught" counts a player's right challenges, even those that were paid
   nothing. "Right bets" counts bets alone.
 - A bet that was locked before there were challenges has none.
 - Everything fits a screen 320 pixels wide. A rope that's too long for one line is drawn running on
   from the end of each line to the start of the next.
+- In a window of 1280 by 800, the rope and the whole bet form fit together, with six players.
 - People sign in with the name that others see, which is unique whatever its case. There's no email,
   so a lost password can't be reset.
 - A new account's name can't be an assistant's or "You", or have two spaces in a row. Names in other
@@ -86,8 +93,15 @@ The game:
 - A player who is present, and whom the table isn't waiting for, may go on without the awaited people
   whose minute is up. That marks just those people as away, and is refused if there are none. Someone
   who is away when a rope is shown, and hasn't bet, sits it out.
-- The host is whoever has been at the table longest and isn't away. They can end a game early, but
-  only between ropes.
+- The host is whoever has been at the table longest and isn't away. They can end a game between
+  ropes, or during one, whoever's turn it is, unless a bet is locked. The page asks first and says
+  what will happen, and the talk says who ended it.
+- Ending a game during a rope drops that rope, with everyone's cards. It isn't shown and has no
+  replay. The final scores, and the chips on the seats, are those of the last showdown. If the game
+  has had none, the table goes straight to its lobby, with the same seats and length.
+- A tie, a pull, a bet and an ending are each sent for one rope. An ending still stands if loops were
+  tied or the rope was pulled while the host was deciding, but not if a rope was started, shown or
+  dropped. Stepping away and going on aren't sent for a rope.
 - Someone who is watching a rope come undone keeps it, and its controls, if the table moves on. They're
   told so, and whether it's their move. They follow when they press Catch up, or five seconds after
   the verdict and payouts first appeared, and a later rope's showdown takes its place at once.
@@ -97,6 +111,7 @@ The game:
 - A table's title begins "Your move" while it's waiting for its reader, unless they're away. In a
   hidden tab, that comes or goes within 15 seconds.
 - The lobby shows everyone who has a seat the last game's final scores, until the next game starts.
+  It shows them again if that game is ended before its first showdown.
 - Players can talk at any time. A table keeps its last 150 remarks, which anyone who sits down can read.
 - Before a game, the host can remove players, and fill free seats with assistants, whom the server
   plays. They see only what a person in their seat would, follow the same rules, and never host. A
