@@ -10,6 +10,7 @@ pub type Deed =
   | started_rope(number: Int)
   | tied(color: Color, patter: Patter)
   | pulled
+  | ended_game
 
 pub data Remark { key number: Int, author_id: Text, name: Text, deed: Deed }
 

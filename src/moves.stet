@@ -186,6 +186,7 @@ pub fn as_others_see(move: Move, game: Game) -> Deed? {
     :start_rope(_) => :started_rope(game.showdowns.size + 1)
     :tie(_, tying) => :tied(tying.card.color, tying.patter)
     :pull(_) => :pulled
+    :end_early => :ended_game
     else => none
   }
 }

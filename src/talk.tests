@@ -4,7 +4,7 @@ import ../share/showdown { Patter }
 import ../share/sight { Tying }
 import ./account { joined }
 import ./main { play }
-import ./playing { game_of, tie_as, tie_loops }
+import ./playing { bet_as, game_of, pull_a_knot, tie_as, tie_loops }
 import ./tables { sight_of, table_of }
 
 with scenarios
@@ -43,6 +43,19 @@ test "what each player says or does is shown under their own name" {
     for person in people.reversed() { person.send(Server.talk.say(code, "Trust me")) }
     names = people[0].send(Server.talk.remarks_at(code)).map(remark => remark.name)
     expect names == ["Ann", "Ann", "Bo", "Cy", "Cy", "Bo", "Ann"]
+  })
+}
+
+test "the talk says who ended a game between ropes" with test_tabs {
+  play(() => {
+    people = [joined("Ann"), joined("Bo")]
+    code = game_of(people)
+    pull_a_knot(people, code)
+    for person in people { bet_as(person, code, :knot, 1) }
+    people[0].send(Server.playing.set_away(code, true))
+    people[1].send(Server.playing.end_early(code))
+    lasts = people.map(person => person.open_tab("/tables/{code}").texts(css(".remark:last-child")))
+    expect lasts == [["Bo ended the game."], ["You ended the game."]]
   })
 }
 

@@ -45,6 +45,7 @@ view RemarkLine(remark: Remark, is_mine: Bool) {
     :said(message) => <p class="remark message" class.mine={is_mine}><b>"{@name}: "</b>{message}</p>
     :started_rope(number) => <p class="remark divider">"Rope {number}"</p>
     :pulled => <p class="remark"><b>{@name}</b>" pulled the rope."</p>
+    :ended_game => <p class="remark"><b>{@name}</b>" ended the game."</p>
     :tied(color, patter) => <p class="remark">
       <b>{@name}</b>
       " tied "
