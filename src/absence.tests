@@ -2,6 +2,7 @@ import tasks
 import server/scenarios { wait }
 import ../share/bets { Bet }
 import ./account { joined }
+import ./ending_early { end_as }
 import ./main { play }
 import ./playing { bet_as, game_of, pull_a_knot, tie_loops }
 import ./tables { sight_of }
@@ -89,7 +90,7 @@ test "the next player stands in for a host who has gone, and can end the game be
     code = game_of([copy ann, copy bo])
     pull_a_knot([copy ann, copy bo], code)
     bet_as(ann, code, :knot, 1)
-    expect ann.send(Server.playing.end_early(code)) fails e and e.message.contains("between ropes")
+    expect end_as(ann, code) fails e and e.message.contains("A bet is locked")
     bet_as(bo, code, :knot, 1)
     expect bo.send(Server.playing.end_early(code)) fails e and e.kind is :forbidden
 

@@ -1,5 +1,5 @@
 import server/access_test { Customer }
-import server/scenarios { Reply, TestClient, anonymous, move_clock }
+import server/scenarios { Reply, TestClient, anonymous, kill, move_clock, start }
 import server/two_worlds
 import ../share/bets { Bet, Challenge }
 import ../share/cards { Card, cancels, read_cards }
@@ -7,6 +7,7 @@ import ../share/showdown { Patter }
 import ../share/sight { Tying }
 import ./account { joined }
 import ./challenges { challenge_as, pull_a_told_knot }
+import ./ending_early { end_as, game_on_second_rope }
 import ./main { play }
 import ./playing { bet_as, game_of, pull_a_knot, pull_as, tie_loops }
 import ./tables { sight_of, table_of }
@@ -132,6 +133,39 @@ test "challenging someone doesn't tell whether they lied, even if it's refused" 
     expect challenge_as(people[1], code, :knot, 1, "Cy", 1) fails _
     challenge_as(people[1], code, :knot, 1, "Ann", 3)
     expect challenge_as(people[1], code, :knot, 1, "Ann", 1) fails _
+  })
+}
+
+// Bo ties the first and the fourth of four loops, and Ann the third. Bo then ends the game for her.
+test "nobody else can tell which way a loop faced on a dropped rope, even after a restart"
+    with scenarios {
+  set_time_limit(5m)
+  (seat, earlier_loops, is_restarted) = each((1, 0, true), (0, 2, false))
+  two_worlds.run(play, worlds => {
+    people = [joined("Ann"), joined("Bo"), joined("Cy")]
+    owner = people[seat]
+    var code = game_on_second_rope(people)
+    while card_held_both_ways(owner, code) is none { code = game_on_second_rope(people) }
+    card = card_held_both_ways(owner, code) else panic("they were dealt one")
+    truth = Tying { card, gap: 0, patter: Patter { direction: card.direction } }
+    lie = Tying { ..truth, card: Card { ..card, direction: card.direction.opposite() } }
+    tie_loops(people, code, earlier_loops)
+    seen = sight_of(owner, code).progress
+    _ = worlds.secretly_either(
+      owner: owner,
+      outsiders: [copy people[2], joined("Stranger")],
+      () => owner.post_call(Server.playing.tie(code, seen, truth)),
+      () => owner.post_call(Server.playing.tie(code, seen, lie)),
+    )
+
+    tie_loops(people, code, 3 - earlier_loops)
+    people[0].send(Server.playing.set_away(code, true))
+    end_as(people[1], code)
+    expect people[2].send(Server.playing.go_on(code)) fails _
+    if is_restarted {
+      kill()
+      start([])
+    }
   })
 }
 

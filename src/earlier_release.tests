@@ -3,6 +3,7 @@
 import test_tabs { css }
 import server/scenarios { TestClient, anonymous, as_user, wait }
 import ./challenges { challenge_as }
+import ./ending_early { end_as }
 import ./main
 import ./own_minute { away_names, goes_on_after }
 import ./playing { bet_as, tie_loops }
@@ -45,6 +46,14 @@ test "a saved rope is played on, and a saved bet is paid once" {
     bet_as(people[0], betting_code, :clean, 2)
     bet_as(people[2], betting_code, :knot, 1)
     expect sight_of(people[0], betting_code).seats.map(seat => seat.chips) == [8, 13, 11]
+  })
+}
+
+test "a saved rope can be dropped, unless it has a locked bet" {
+  play_on_old_store(people => {
+    end_as(people[0], tying_code)
+    expect sight_of(people[1], tying_code).phase == :gathering
+    expect end_as(people[0], betting_code) fails e and e.message.contains("A bet is locked")
   })
 }
 

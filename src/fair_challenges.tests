@@ -70,6 +70,7 @@ test "a challenge isn't saved unless it names a rival who has made a claim" {
   bet = against(each("ann", "cy", "nobody"), 1)
   var early = copy was
   early.players[0].bet = none
+  early.players[1].chips = 10  // as everyone has in a sound game's first rope
   expect broken_by("cy", early, game => game.players[2].bet = bet)
     == "every challenge names a rival who has made a claim"
 

@@ -1,10 +1,16 @@
 // The rules about what comes next in a game, in the same form as those in fair_play.stet.
 import ../share/showdown { Showdown }
 import ./entitlement { is_hosting }
+import ./fair_play { is_dropped }
 import ./game { Game, Player }
 
-// In particular, a rope that's in play only ends by being pulled and shown.
+// In particular, a rope that's in play only ends by being pulled and shown, or by the host ending
+// the game before any bet is locked.
 pub fn follows_its_course(was: Game, now: Game, mover_id: Str) -> Bool {
+  if is_dropped(was, now) {
+    return ends_early(was, now, mover_id) and was.players.all(player => player.bet is none)
+  }
+
   match (was.phase, now.phase) {
     (:gathering | :between_ropes, :tying(_)) => now.deal_count == was.deal_count + 1
       and is_hosting(was, mover_id)
@@ -13,9 +19,14 @@ pub fn follows_its_course(was: Game, now: Game, mover_id: Str) -> Bool {
     (:tying(_), :betting(puller_id)) => puller_id == mover_id
     (:betting(_), :between_ropes | :over) => now.showdowns.size == was.showdowns.size + 1
       and (now.phase == :over) == (now.showdowns.size == was.length)
-    (:between_ropes, :over) | (:over, :gathering) => is_hosting(was, mover_id)
+    (:between_ropes, :over | :gathering) => ends_early(was, now, mover_id)
+    (:over, :gathering) => is_hosting(was, mover_id)
     else => now.phase == was.phase
   }
+}
+
+fn ends_early(was: Game, now: Game, mover_id: Str) -> Bool {
+  is_hosting(was, mover_id) and (now.phase == :gathering) == was.showdowns.is_empty()
 }
 
 pub fn keeps_length(was: Game, now: Game, mover_id: Str) -> Bool {

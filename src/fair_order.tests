@@ -2,25 +2,46 @@
 import ../share/sight { Phase, Tying }
 import ./fair_play { broken_by, broken_by_move }
 import ./moves {
-  Move, between_ropes, finished, in_lobby, moved, plain_stock, with_bets, with_loops,
+  Move, between_ropes, finished, in_lobby, moved, on_second_rope, plain_stock, with_bets,
+  with_loops,
 }
 import ./state { rule_against }
 
-test "a rope that's in play isn't dropped, and a pull isn't taken back" {
+test "a rope isn't dropped but by the host ending the game, and a pull isn't taken back" {
   rule = "follows its course"
   dropped: Phase = each(:between_ropes, :over, :gathering)
+  expect broken_by("bo", with_loops(2), game => game.phase = dropped).contains(rule)
   expect broken_by("ann", with_loops(2), game => game.phase = dropped).contains(rule)
+    == (dropped != :gathering)
   expect broken_by("ann", with_bets(["bo"]), game => game.phase = dropped).contains(rule)
   expect broken_by("ann", with_bets([]), game => game.phase = :tying("ann")).contains(rule)
   expect broken_by("ann", with_loops(6), game => game.phase = :betting("bo")).contains(rule)
+}
+
+test "a rope is dropped whole, for the scores if it has any and otherwise for the lobby" {
+  was = each(with_loops(0), with_loops(4), with_bets([]), on_second_rope())
+  now = moved(was, "ann", :end_early(was.deal_count))
+  expect now.phase == (if was.deal_count == 1 { Phase.gathering } else { :over })
+  expect rule_against("ann", was, now) == ""
+  expect rule_against("bo", was, now).contains("follows its course")
+
+  swapped: Phase = if now.phase == :over { :gathering } else { :over }
+  expect rule_against("ann", was, Game { ..now, phase: swapped }) != ""
+  expect rule_against("ann", was, Game { ..now, rope: with_loops(2).rope }) != ""
+  expect rule_against("ann", was, Game { ..now, players: was.players }) != ""
+}
+
+test "a rope isn't dropped with a locked bet" {
+  dropped = moved(with_bets([]), "ann", :end_early(1))
+  expect rule_against("ann", with_bets([each("ann", "bo")]), dropped).contains("a bet is only")
 }
 
 test "a game lasts its length, unless the host ends it between ropes" {
   (rule, was) = ("follows its course", with_bets(["ann", "bo"]))
   expect rule_against("cy", was, between_ropes()) == ""
   expect rule_against("cy", was, finished()).contains(rule)
-  expect broken_by_move("ann", between_ropes(), :end_early) == ""
-  expect broken_by_move("bo", between_ropes(), :end_early).contains(rule)
+  expect broken_by_move("ann", between_ropes(), :end_early(none)) == ""
+  expect broken_by_move("bo", between_ropes(), :end_early(none)).contains(rule)
   expect broken_by_move("ann", finished(), :play_again) == ""
   expect broken_by_move("bo", finished(), :play_again).contains(rule)
 }
@@ -43,8 +64,7 @@ test "only the host sets a game's length, in the lobby" {
 }
 
 test "earlier ropes are kept until the next game" {
-  second_rope = moved(between_ropes(), "ann", :start_rope(plain_stock()))
-  was = each(copy second_rope, between_ropes(), finished())
+  was = each(on_second_rope(), between_ropes(), finished())
   expect broken_by("ann", was, game => game.showdowns.clear()).contains("earlier ropes")
 }
 

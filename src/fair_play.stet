@@ -14,7 +14,8 @@ pub fn only_host_starts(was: Game, now: Game, mover_id: Str) -> Bool {
 }
 
 pub fn ties_in_turn(was: Game, now: Game, mover_id: Str) -> Bool {
-  if now.rope == was.rope or (now.rope.is_empty() and is_shown(was, now)) { return true }
+  is_put_away = now.rope.is_empty() and (is_shown(was, now) or is_dropped(was, now))
+  if now.rope == was.rope or is_put_away { return true }
   was.is_turn_of(mover_id)
     and now.rope.size == was.rope.size + 1
     and any at in 0..now.rope.size { is_tied_at(was, now, mover_id, at) }
@@ -110,4 +111,9 @@ fn pays_bets(was: Game, now: Game, shown: Showdown) -> Bool {
 // Whether this change makes a rope public.
 fn is_shown(was: Game, now: Game) -> Bool {
   not now.showdowns.is_empty() and now.showdowns != was.showdowns
+}
+
+// Whether this change ends the game during a rope, and doesn't show it.
+pub fn is_dropped(was: Game, now: Game) -> Bool {
+  was.is_rope_in_play() and now.phase is :gathering | :over and now.showdowns == was.showdowns
 }

@@ -1,7 +1,7 @@
 // When each move has to be accepted, and what it then does. The rules of fair play would all hold
 // for a server that refused every move, or that saved another in its place.
 import ../share/bets { Bet }
-import ../share/sight { Progress, Tying }
+import ../share/sight { Phase, Progress, Tying }
 import ./entitlement { is_entitled }
 import ./fair_seats { is_holding_up }
 import ./fair_time { has_had_a_minute }
@@ -34,7 +34,10 @@ pub spec fn is_legal(game: Game, id: Str, move: Move, time: Moment) -> Bool {
     }
     :go_on => game.players.any(player => has_had_a_minute(game, player, time))
       and every player in game.players { player.id != id or not is_holding_up(game, player) }
-    :end_early => game.phase == :between_ropes
+    :end_early(none) => game.phase == :between_ropes
+    :end_early(some(deal)) => game.phase is :tying(_) | :betting(_)
+      and deal == game.deal_count
+      and every player in game.players { player.bet is none }
     :play_again => game.phase == :over
   }
 }
@@ -63,7 +66,9 @@ pub spec fn does_as_asked(was: Game, now: Game, id: Str, move: Move, time: Momen
     :go_on => every seat, player in was.players {
       now.players.get(seat)?.is_away == (player.is_away or has_had_a_minute(was, player, time))
     }
-    :end_early => now.phase == :over
+    :end_early(_) => now.phase == (if was.showdowns.is_empty() { Phase.gathering } else { :over })
+      and (now.showdowns, now.last_game, now.length) == (was.showdowns, was.last_game, was.length)
+      and now.players.size == was.players.size
     :play_again => now.phase == :gathering
   }
 }
@@ -108,6 +113,6 @@ spec fn way_on(game: Game, player: Player) -> Move? {
     :tying(_) if game.rope.size < 6 => :tie(seen, Tying { card: try player.hand.first(), gap: 0 })
     :tying(_) => :pull(seen)
     :betting(_) => :bet(seen, Bet { outcome: :knot, stake: 1 })
-    else => :end_early
+    else => :end_early(none)
   }
 }

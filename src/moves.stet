@@ -36,7 +36,7 @@ pub type Move =
   | bet(seen: Progress, bet: Bet)
   | set_away(Bool)
   | go_on
-  | end_early
+  | end_early(deal: Int?)  // that of the rope to drop, or none between ropes
   | play_again
 
 // Makes a move for a player, or fails with the reason that it can't be made now.
@@ -162,7 +162,7 @@ pub fn make(edit game: Game, player_id: Str, move: Move) {
     :bet(_, bet) => betting.lock(edit game, player_id, bet)
     :set_away(is_away) => absence.set_away(edit game, player_id, is_away)
     :go_on => absence.go_on(edit game, player_id)
-    :end_early => seating.end_early(edit game)
+    :end_early(_) => seating.end_early(edit game)
     :play_again => seating.play_again(edit game)
   }
 
@@ -175,9 +175,15 @@ pub fn make(edit game: Game, player_id: Str, move: Move) {
 }
 
 fn check_up_to_date(game: Game, move: Move) {
-  if move is :tie(seen, _) | :pull(seen) | :bet(seen, _) and seen != game.progress() {
-    fail calls.invalid("The game has moved on since you saw it. Have another look.")
+  is_stale = match move {
+    :tie(seen, _) | :pull(seen) | :bet(seen, _) => seen != game.progress()
+
+    // Others may go on tying while the host decides, so this doesn't count the loops.
+    :end_early(deal) => if game.is_rope_in_play() { deal != game.deal_count } else { deal is not none }
+    else => false
   }
+
+  if is_stale { fail calls.invalid("The game has moved on since you saw it. Have another look.") }
 }
 
 // What goes in the table's talk for a move that has just been made, if anything.
@@ -186,7 +192,7 @@ pub fn as_others_see(move: Move, game: Game) -> Deed? {
     :start_rope(_) => :started_rope(game.showdowns.size + 1)
     :tie(_, tying) => :tied(tying.card.color, tying.patter)
     :pull(_) => :pulled
-    :end_early => :ended_game
+    :end_early(_) => :ended_game
     else => none
   }
 }

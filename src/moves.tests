@@ -39,4 +39,6 @@ pub fn with_bets(ids: [Text]) -> Game {
 // The first rope came clean, so everyone is down to 8 chips.
 pub fn between_ropes() -> Game { with_bets(["ann", "bo", "cy"]) }
 
-pub fn finished() -> Game { moved(between_ropes(), "ann", :end_early) }
+pub fn finished() -> Game { moved(between_ropes(), "ann", :end_early(none)) }
+
+pub fn on_second_rope() -> Game { moved(between_ropes(), "ann", :start_rope(plain_stock())) }

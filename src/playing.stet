@@ -37,8 +37,9 @@ export mutation set_away(edit db: State, edit tx: Tx, code: Text, is_away: Bool)
 
 export mutation go_on(edit db: State, edit tx: Tx, code: Text) { db.make_move(tx, code, :go_on) }
 
-export mutation end_early(edit db: State, edit tx: Tx, code: Text) {
-  db.make_move(tx, code, :end_early)
+// During a rope, this has to name the deal that it drops.
+export mutation end_early(edit db: State, edit tx: Tx, code: Text, deal: Int? = none) {
+  db.make_move(tx, code, :end_early(deal))
 }
 
 export mutation play_again(edit db: State, edit tx: Tx, code: Text) {

@@ -39,10 +39,22 @@ pub fn set_length(edit game: Game, length: GameLength) {
   game.length = length
 }
 
-// Ending between ropes means that no locked bet goes unpaid.
+// A game that has had no showdown has no scores to show, so it goes straight to the lobby.
 pub fn end_early(edit game: Game) {
-  if game.phase != :between_ropes { fail calls.invalid("A game can only end between ropes.") }
-  game.phase = :over
+  if game.phase is :gathering | :over { fail calls.invalid("There's no game to end.") }
+  if game.is_rope_in_play() { drop_rope(edit game) }
+  game.phase = if game.showdowns.is_empty() { :gathering } else { :over }
+}
+
+// A locked bet is always paid, so its rope can't be dropped.
+fn drop_rope(edit game: Game) {
+  if game.players.any(player => player.bet is not none) {
+    fail calls.invalid("A bet is locked. You can end the game once this rope is paid.")
+  }
+
+  game.players = game.players.map(player => Player { ..player, hand: [] })
+  game.rope = []
+  game.stock = []
 }
 
 // Takes the same players back to the lobby.

@@ -149,7 +149,7 @@ proof fn stay_alike_when_going_on(a: Run, b: Run, viewer_id: Str) {
 
 proof fn stay_alike_when_arranging(a: Run, b: Run, viewer_id: Str) {
   require are_twins(a, b, viewer_id)
-    and a.move is :leave | :remove(_) | :set_length(_) | :end_early | :play_again
+    and a.move is :leave | :remove(_) | :set_length(_) | :end_early(_) | :play_again
   claim end_alike(a, b, viewer_id) by { cases a.move }
 }
 

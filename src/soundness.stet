@@ -4,13 +4,13 @@ import ./fair_challenges { names_a_claimant }
 import ./game { Game }
 
 pub fn is_sound(game: Game) -> Bool {
-  has_sound_seats(game) and fits_its_phase(game) and has_enough_ropes_left(game)
+  has_sound_seats(game) and fits_its_phase(game) and fits_its_showdowns(game)
 }
 
 // A move leaves a game like this, and `settle_if_ready` then shows a rope that awaits nobody.
 pub spec fn is_sound_or_due(game: Game) -> Bool {
   if game.phase is not :betting(_) { return is_sound(game) }
-  has_sound_seats(game) and is_dealt(game) and has_enough_ropes_left(game)
+  has_sound_seats(game) and is_dealt(game) and fits_its_showdowns(game)
 }
 
 // This is apart from the rest, since the last person's leaving is a fair move. Their table then
@@ -35,7 +35,6 @@ fn has_sound_seats(game: Game) -> Bool {
 
 fn fits_its_phase(game: Game) -> Bool {
   match game.phase {
-    :gathering => is_cleared(game) and game.players.all(player => player.chips == 10)
     :tying(turn_id) => is_dealt(game)
       and game.players.all(player => player.bet is none)
       and can_take_turn(game, turn_id)
@@ -43,7 +42,7 @@ fn fits_its_phase(game: Game) -> Bool {
     // The last bet sets off the showdown, so a pulled rope is always waiting for someone.
     :betting(_) =>
       is_dealt(game) and game.players.any(player => player.bet is none and not player.is_away)
-    :between_ropes | :over => is_cleared(game)
+    :gathering | :between_ropes | :over => is_cleared(game)
   }
 }
 
@@ -64,9 +63,11 @@ fn can_take_turn(game: Game, turn_id: Str) -> Bool {
       and game.players.all(player => player.is_away))
 }
 
-fn has_enough_ropes_left(game: Game) -> Bool {
+// No chip has moved before the first showdown, and a game that's under way has a rope left.
+fn fits_its_showdowns(game: Game) -> Bool {
+  if game.showdowns.is_empty() { return game.players.all(player => player.chips == 10) }
   match game.phase {
-    :gathering => game.showdowns.is_empty()
+    :gathering => false
     :tying(_) | :betting(_) | :between_ropes => game.showdowns.size < game.length
     :over => true
   }

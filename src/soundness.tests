@@ -30,6 +30,7 @@ test "nothing is left over from an earlier rope or game" {
   expect is_spoiled_by(between_ropes(), game => game.players[0].hand = read_cards("rL"))
   expect is_spoiled_by(finished(), game => game.rope = with_loops(1).rope)
   expect is_spoiled_by(in_lobby(), game => game.players[0].chips = 11)
+  expect is_spoiled_by(with_loops(2), game => game.players[0].chips = 11)
   expect is_spoiled_by(in_lobby(), game => game.showdowns = finished().showdowns)
 }
 

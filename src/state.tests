@@ -88,7 +88,8 @@ test "whatever people try, the table waits for someone who can move, and no card
 fn random_move(game: Game, id: Str, edit rng: Rng) -> Move {
   held = if game.has_player(id) { rng.choice(game.player(id).hand) } else { none }
   match rng.below(40) {
-    0 => rng.choice<Move>([:leave, :remove("di"), :end_early]) else panic("there are three")
+    0 => rng.choice<Move>([:leave, :remove("di"), :end_early(none), :end_early(game.deal_count)])
+      else panic("there are four")
     1 => :set_away(true)
     2 => :go_on
     3..=6 => :set_away(false)
