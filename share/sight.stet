@@ -45,6 +45,7 @@ pub data Sight {
   my_bet: Bet?,
   showdowns: List<Showdown>,
   last_game: List<Showdown>,  // the game before's, until this one has a showdown
+  dropped_count: Int,  // how many ropes have been dropped since the last showdown
   moved_at: Moment,
 }
 
@@ -88,11 +89,13 @@ pub fn Sight.claimants(self) -> List<Seat> {
 pub fn Sight.is_my_move(self) -> Bool { @am_awaited() and not @am_away() }
 
 // Whether play is still at the last rope that was shown.
-pub fn Sight.is_at_showdown(self) -> Bool { @phase is :between_ropes | :over }
+pub fn Sight.is_at_showdown(self) -> Bool { @phase is :between_ropes | :over and @dropped_count == 0 }
 
-// Tells one showdown from the next, since each deal has one.
+pub fn Sight.is_rope_in_play(self) -> Bool { @phase is :tying(_) | :betting(_) }
+
+// Tells one showdown from the next, since each deal has at most one.
 pub fn Sight.last_shown_deal(self) -> Int {
-  if @phase is :tying(_) | :betting(_) { @progress.deal - 1 } else { @progress.deal }
+  @progress.deal - @dropped_count - (if @is_rope_in_play() { 1 } else { 0 })
 }
 
 // The table with the ropes and the chips that it had after its last showdown.

@@ -162,6 +162,7 @@ test "nobody else can tell which way a loop faced on a dropped rope, even after 
     people[0].send(Server.playing.set_away(code, true))
     end_as(people[1], code)
     expect people[2].send(Server.playing.go_on(code)) fails _
+    expect people[2].send(Server.tables.remove(code, sight_of(owner, code).my_id)) fails _
     if is_restarted {
       kill()
       start([])

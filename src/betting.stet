@@ -44,6 +44,7 @@ pub fn settle_if_ready(edit game: Game) {
   game.players = List.filled_by(payouts.size, seat => paid(game.players[seat], payouts[seat]))
   game.showdowns.push(Showdown { rope: game.rope, outcome, payouts })
   game.last_game = []
+  game.dropped_count = 0
   game.rope = []
   game.stock = []
   game.phase = if game.showdowns.size < game.length { :between_ropes } else { :over }
@@ -60,6 +61,7 @@ spec fn is_shown(was: Game, now: Game) -> Bool {
     and now.phase == (if now.showdowns.size < was.length { Phase.between_ropes } else { :over })
     and (now.length, now.deal_count, now.moved_at) == (was.length, was.deal_count, was.moved_at)
     and now.last_game.is_empty()
+    and now.dropped_count == 0
     and now.rope.is_empty()
     and now.stock.is_empty()
     and now.players.size == was.players.size == shown.payouts.size

@@ -2,6 +2,7 @@
 import test_tabs { BrowserTab, css }
 import server/scenarios { TestClient, becomes_true, wait }
 import ./account { joined }
+import ./ending_early { end_as }
 import ./main { play }
 import ./playing { bet_as, game_of, pull_a_knot }
 import ./showdown_page { headline, pull_a_clean_rope }
@@ -97,19 +98,27 @@ test "after Play again, the last rope is still undone, and the lobby shows the f
   })
 }
 
-type Sequel = next_rope | next_pull | lobby | rearranged_lobby | next_game
+type Sequel =
+  | next_rope
+  | next_pull
+  | lobby
+  | rearranged_lobby
+  | next_game
+  | dropped_rope
+  | dropped_game
 
 // The host of two players carries on from their first rope.
 fn carry_on(people: [TestClient], code: Str, sequel: Sequel) {
-  if sequel is :lobby | :rearranged_lobby | :next_game {
+  if sequel is :lobby | :rearranged_lobby | :next_game | :dropped_game {
     people[0].send(Server.playing.end_early(code))
     people[0].send(Server.playing.play_again(code))
   }
 
-  if sequel is :next_rope | :next_pull | :next_game {
+  if sequel is :next_rope | :next_pull | :next_game | :dropped_rope | :dropped_game {
     people[0].send(Server.playing.start_rope(code))
   }
 
+  if sequel is :dropped_rope | :dropped_game { end_as(people[0], code) }
   if sequel == :next_pull { pull_a_knot(people, code) }
   if sequel == :rearranged_lobby {
     people[0].send(Server.tables.add_assistant(code))

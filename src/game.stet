@@ -32,6 +32,7 @@ pub data Game {
   showdowns: List<Showdown> = [],  // the ropes of this game that have been paid out
   last_game: List<Showdown> = [],  // those of the game before, until this one has one
   deal_count: Int = 0,
+  dropped_count: Int = 0,  // how many ropes have been dropped since the last showdown
   moved_at: Moment,
 }
 

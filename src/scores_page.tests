@@ -40,7 +40,7 @@ test "the final scores count chips, right bets and bluffs, and the host can play
   })
 }
 
-fn score_rows(tab: BrowserTab) -> List<Text> {
+pub fn score_rows(tab: BrowserTab) -> List<Text> {
   tab.texts(css("tbody td")).chunks(6).map(row => row.join(" "))
 }
 

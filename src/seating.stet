@@ -55,6 +55,7 @@ fn drop_rope(edit game: Game) {
   game.players = game.players.map(player => Player { ..player, hand: [] })
   game.rope = []
   game.stock = []
+  game.dropped_count += 1
 }
 
 // Takes the same players back to the lobby.

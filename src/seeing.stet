@@ -18,6 +18,7 @@ pub fn sight(game: Game, viewer_id: Str) -> Sight {
     my_bet: viewer.bet,
     showdowns: game.showdowns,
     last_game: game.last_game,
+    dropped_count: game.dropped_count,
     moved_at: game.moved_at,
   }
 }

@@ -1,11 +1,10 @@
-// A table as a player sees it: the lobby, a rope in play, or the last rope that was shown.
+// A table as a player sees it: the lobby, a rope in play, the last rope that was shown, or the scores.
 import tab
-import widgets/dialog
-import ../../share/records
 import ../../share/sight { Sight }
 import ../../src/playing
 import ./earlier_ropes { EarlierRopes }
-import ./final_scores { FinalScores, Scores, announcement }
+import ./end_game { EndGameButton }
+import ./final_scores { FinalScores, Scores }
 import ./lobby { Lobby }
 import ./payouts { Payouts }
 import ./presence { MovedOnNotice, StepAwayButton }
@@ -24,7 +23,10 @@ pub view GameView(code: Text, sight: Sight) {
   var finished_deal = @deal  // the last that they're ready to move on from
   live is_in_suspense = @watched_deal != @deal
   live is_behind = @finished_deal != @deal and not sight.is_at_showdown()
-  live paid = if @is_behind { sight.after_last_payout() } else { sight }
+
+  // A chip that was given for a dropped rope isn't in the scores, so it isn't on the seats either.
+  live is_cut_short = sight.phase == :over and not sight.is_at_showdown()
+  live paid = if @is_behind or @is_cut_short { sight.after_last_payout() } else { sight }
   live known = if @is_in_suspense { sight.before_last_payout() } else { @paid }
 
   fn catch_up() { (@watched_deal, @finished_deal) = (@deal, @deal) }
@@ -64,11 +66,11 @@ pub view GameView(code: Text, sight: Sight) {
         <NextRope code={code} sight={sight} on.move_on={catch_up()}/>
       }
     </section>
-    if sight.phase == :over and not @is_in_suspense {
-      <FinalScores code={code} sight={sight} on.move_on={catch_up()}/>
-    }
-  } else {
+  } else if sight.is_rope_in_play() {
     <RopeInPlay key={sight.progress.deal} code={code} sight={sight}/>
+  }
+  if sight.phase == :over and not @is_in_suspense {
+    <FinalScores code={code} sight={sight} on.move_on={catch_up()}/>
   }
   <div class="row">
     // A replay closes when its game goes, even if the lobby is never drawn.
@@ -81,6 +83,11 @@ pub view GameView(code: Text, sight: Sight) {
       <button class="ghost small" on.click={lobby.copy_link()}>"Invite to {code}"</button>
       if sight.phase is not :gathering | :over and not sight.am_away() {
         <StepAwayButton code={code}/>
+
+        // The question names the winner, which would spoil a rope that the host is still watching.
+        if sight.am_host() and sight.is_rope_in_play() and not @is_behind {
+          <EndGameButton class="ghost small" code={code} sight={sight}/>
+        }
       }
     </div>
   </div>
@@ -93,15 +100,6 @@ fn rope_title(sight: Sight) -> Text {
 }
 
 view NextRope(code: Text, sight: Sight, on.move_on) {
-  action end_early() {
-    skip if running
-
-    detail = "{announcement(records.standings(sight.showdowns))}."
-    if await dialog.confirm("End the game here?", detail: detail, accept: "End it") {
-      await Server.playing.end_early(code)
-    }
-  }
-
   <div class="row centered">
     if sight.am_host() {
       <button
@@ -113,7 +111,7 @@ view NextRope(code: Text, sight: Sight, on.move_on) {
       >
         "Start rope {sight.showdowns.size + 1}"
       </button>
-      <button class="ghost" on.click={end_early()}>"End the game"</button>
+      <EndGameButton class="ghost" code={code} sight={sight}/>
     } else {
       <p class="muted">"{sight.host_name()} will start the next rope."</p>
     }
