@@ -90,12 +90,29 @@ test "a rival's record counts ropes and not loops, and only this game's in which
     expect cy.texts(css(".rival span")) == ["Lied in 2 of 3 ropes", "Lied in 1 of 1 ropes"]
 
     for person in people { bet_as(person, code, :knot, 1) }
+    cy.reload()
+    expect cy.texts(css(".doing")) == ["Lied 3 of 4", "Lied 2 of 2", "Lied 0 of 4"]
     people[0].send(Server.playing.end_early(code))
     people[0].send(Server.playing.play_again(code))
     people[0].send(Server.playing.start_rope(code))
     pull_a_told_knot(people, code, "L --- T")
     cy.reload()
-    expect cy.texts(css(".rival span")) == ["Lied in 0 of 0 ropes"]
+    expect cy.texts(css(".rival span")) == ["No record yet"]
+  })
+}
+
+test "there's no record on the first rope, and after its verdict two lies count as one rope" {
+  play(() => {
+    people = [joined("Ann"), joined("Bo"), joined("Cy")]
+    code = game_of(people)
+    pull_a_told_knot(people, code, "LTL T T")
+    cy = people[2].open_tab("/tables/{code}")
+    expect cy.texts(css(".rival span")) == ["No record yet", "No record yet"]
+    for person in people { bet_as(person, code, :knot, 1) }
+    wait(1s)
+    expect cy.texts(css(".doing")) == ["Host", "", ""]
+    cy.click("Skip to the end")
+    expect cy.texts(css(".doing")) == ["Lied 1 of 1", "Lied 0 of 1", "Lied 0 of 1"]
   })
 }
 

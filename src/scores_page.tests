@@ -23,7 +23,7 @@ test "the final scores count chips, right bets and bluffs, and the host can play
     bet_as(people[0], code, :knot, 5)
     bet_as(people[1], code, :knot, 1)
     wait(20s)
-    expect ann.texts(css(".doing")) == ["Host", "Lied 1 of 3"] and not bo.is_visible("End the game")
+    expect ann.texts(css(".doing")) == ["Host", "Lied 1 of 1"] and not bo.is_visible("End the game")
     expect ann.texts(css(".earlier button")) == ["Rope 1: clean, −2", "Rope 2: knot, +5"]
 
     ann.click("End the game")

@@ -120,7 +120,9 @@ view ChallengePicker(sight: Sight, most: Int, edit challenge: Challenge?) {
 }
 
 fn record_text(sight: Sight, id: Str) -> Text {
-  "Lied in {ropes_lied_in(sight.showdowns, id)} of {ropes_claimed_in(sight.showdowns, id)} ropes"
+  claimed = ropes_claimed_in(sight.showdowns, id)
+  if claimed == 0 { return "No record yet" }
+  "Lied in {ropes_lied_in(sight.showdowns, id)} of {claimed} ropes"
 }
 
 // A liar may have too little to pay in full.

@@ -1,7 +1,7 @@
 // Everyone at the table, with their chips and what they're doing.
 import avatar { Avatar }
 import icons { Icon }
-import ../../share/records
+import ../../share/records { ropes_claimed_in, ropes_lied_in }
 import ../../share/sight { Seat, Sight }
 
 pub view Seats(sight: Sight) {
@@ -38,7 +38,7 @@ fn activity(sight: Sight, seat: Seat) -> Text {
   if seat.is_awaited and sight.phase is :tying(_) { return "Playing…" }
   if seat.is_awaited and sight.phase is :betting(_) { return "Betting…" }
 
-  record = records.honesty(sight.showdowns, seat.id)
-  if record.claims > 0 { return "Lied {record.bluffs} of {record.claims}" }
+  claimed = ropes_claimed_in(sight.showdowns, seat.id)
+  if claimed > 0 { return "Lied {ropes_lied_in(sight.showdowns, seat.id)} of {claimed}" }
   if seat.is_host { "Host" } else { "" }
 }
