@@ -1,11 +1,14 @@
-// A full table with wide names, on a phone that's 320 pixels wide.
+// A full table with wide names, on a phone that's 320 pixels wide, and on a laptop.
 import test_tabs { BoundingBox, BrowserTab, css }
 import server/scenarios { TestClient, wait }
+import ../share/showdown { Patter }
+import ../share/sight { Tying }
 import ./account { joined }
 import ./challenge_page { choose_rival }
 import ./challenges { challenge_as, pull_a_told_knot }
 import ./main { play }
-import ./playing { game_of, tie_loops }
+import ./playing { game_of, pull_as, tie_as, tie_loops }
+import ./tables { sight_of }
 
 with scenarios, test_tabs
 
@@ -107,5 +110,28 @@ test "a challenge fits from its form to the final scores, and so do the rules" {
     tab.click("Close")
     tab.click("How to play")
     expect fits(tab, "dialog", "dialog li")
+  })
+}
+
+test "the rope and the whole bet form fit a window of 1280 by 800, without scrolling" {
+  loops = each(6, 12)
+  play(() => {
+    people = six_people()
+    code = game_of(people)
+    for gap in 0..loops {
+      card = sight_of(people[gap % 6], code).hand[0]
+      patter = Patter { direction: :left, words: "W".repeat(80) }
+      tie_as(people[gap % 6], code, Tying { card, gap, patter })
+    }
+
+    pull_as(people[0], code)
+    tab = people[1].open_tab("/tables/{code}")
+    tab.resize(1280, 800)
+    for step in [css(".rival", showing: wide_name(3)), "Bet on a knot", "No challenge"] {
+      tab.click(step)
+      form = tab.bounding_box(css(".betting"))
+      expect tab.bounding_box(css(".logo")).y >= 0.0 and form.y + form.height <= 800.0
+      expect fits(tab, ".betting", ".betting :is(button, p)") and tab.count(css(".rival")) == 5
+    }
   })
 }

@@ -32,27 +32,31 @@ view BetForm(code: Text, sight: Sight) {
   live bet = @outcome.map(chosen => Bet { outcome: chosen, stake: @stake, challenge: @challenge })
   live chips = sight.my_seat()?.chips else 0
 
-  <div class="choices" role="group" aria-label="Your bet">
-    for choice in Outcome.all {
-      <button
-        class="plain choice"
-        aria-label="Bet on {outcome_text(choice)}"
-        aria-pressed={@outcome == choice}
-        on.click={@outcome = choice}
-      >
-        <b>
-          if choice == :knot { "Knot" } else { "Nothing" }
-        </b>
-        <span>
-          if choice == :knot { "Some loops are left" } else { "The rope comes clean" }
-        </span>
-        <small>"Pays {odds(choice)} to 1"</small>
-      </button>
-    }
+  <div class="halves">
+    <div class="half">
+      <div class="choices" role="group" aria-label="Your bet">
+        for choice in Outcome.all {
+          <button
+            class="plain choice"
+            aria-label="Bet on {outcome_text(choice)}"
+            aria-pressed={@outcome == choice}
+            on.click={@outcome = choice}
+          >
+            <b>
+              if choice == :knot { "Knot" } else { "Nothing" }
+            </b>
+            <span>
+              if choice == :knot { "Some loops are left" } else { "The rope comes clean" }
+            </span>
+            <small>"Pays {odds(choice)} to 1"</small>
+          </button>
+        }
+      </div>
+      <StakePicker most={@chips - (@challenge?.amount else 0)} stake={edit @stake}/>
+      <p class="terms muted" role="status">{terms(@bet)}</p>
+    </div>
+    <ChallengePicker sight={sight} most={@chips - @stake} challenge={edit @challenge}/>
   </div>
-  <StakePicker most={@chips - (@challenge?.amount else 0)} stake={edit @stake}/>
-  <p class="terms muted" role="status">{terms(@bet)}</p>
-  <ChallengePicker sight={sight} most={@chips - @stake} challenge={edit @challenge}/>
   <button
     class="primary"
     disabled={@bet is none}
@@ -84,39 +88,43 @@ view ChallengePicker(sight: Sight, most: Int, edit challenge: Challenge?) {
   live rivals = sight.claimants()
 
   if @rivals.is_empty() { return }
-  <h2 class="challenging">"Challenge a bluff?"</h2>
-  <div class="choices rivals" role="group" aria-label="Your challenge">
-    <button class="plain choice" aria-pressed={@challenge is none} on.click={@challenge = none}>
-      <b>"No challenge"</b>
-    </button>
-    for rival in @rivals {
-      <button
-        class="plain choice rival"
-        aria-pressed={@challenge?.rival_id == rival.id}
-        disabled={most < 1}
-        on.click={@challenge = Challenge { rival_id: rival.id, amount: @challenge?.amount else 1 }}
-      >
-        <b>{rival.name}</b>
-        <span>{record_text(sight, rival.id)}</span>
+  <div class="half challenging">
+    <h2>"Challenge a bluff?"</h2>
+    <div class="choices rivals" role="group" aria-label="Your challenge">
+      <button class="plain choice" aria-pressed={@challenge is none} on.click={@challenge = none}>
+        <b>"No challenge"</b>
       </button>
-    }
-  </div>
-  if @challenge is some(challenge) {
-    <div class="stakes" role="group" aria-label="Your challenge's chips">
-      for amount in 1..=max_challenge {
+      for rival in @rivals {
         <button
-          class="plain chip"
-          aria-label="Challenge for {chips_text(amount)}"
-          aria-pressed={challenge.amount == amount}
-          disabled={amount > most}
-          on.click={@challenge = Challenge { ..challenge, amount }}
+          class="plain choice rival"
+          aria-pressed={@challenge?.rival_id == rival.id}
+          disabled={most < 1}
+          on.click={@challenge = Challenge { rival_id: rival.id, amount: @challenge?.amount else 1 }}
         >
-          "{amount}"
+          <b>{rival.name}</b>
+          <span>{record_text(sight, rival.id)}</span>
         </button>
       }
     </div>
-  }
-  <p class="terms muted" role="status">{challenge_terms(sight, @challenge, most)}</p>
+    <div class="amount">
+      if @challenge is some(challenge) {
+        <div class="stakes" role="group" aria-label="Your challenge's chips">
+          for amount in 1..=max_challenge {
+            <button
+              class="plain chip"
+              aria-label="Challenge for {chips_text(amount)}"
+              aria-pressed={challenge.amount == amount}
+              disabled={amount > most}
+              on.click={@challenge = Challenge { ..challenge, amount }}
+            >
+              "{amount}"
+            </button>
+          }
+        </div>
+      }
+      <p class="terms muted" role="status">{challenge_terms(sight, @challenge, most)}</p>
+    </div>
+  </div>
 }
 
 fn record_text(sight: Sight, id: Str) -> Text {
