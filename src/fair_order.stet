@@ -29,6 +29,18 @@ fn ends_early(was: Game, now: Game, mover_id: Str) -> Bool {
   is_hosting(was, mover_id) and (now.phase == :gathering) == was.showdowns.is_empty()
 }
 
+// A move names its rope by the deal, so no number is used twice. The page finds the last showdown's
+// deal by taking off the ropes that have been dropped since.
+pub fn counts_deals(was: Game, now: Game) -> Bool {
+  is_started = now.is_rope_in_play() and not was.is_rope_in_play()
+  now.deal_count - was.deal_count == (if is_started { 1 } else { 0 })
+    and if now.showdowns.size > was.showdowns.size {
+      now.dropped_count == 0
+    } else {
+      now.dropped_count - was.dropped_count == (if is_dropped(was, now) { 1 } else { 0 })
+    }
+}
+
 pub fn keeps_length(was: Game, now: Game, mover_id: Str) -> Bool {
   now.length == was.length or (was.phase == :gathering and is_hosting(was, mover_id))
 }

@@ -46,6 +46,19 @@ test "a game lasts its length, unless the host ends it between ropes" {
   expect broken_by_move("bo", finished(), :play_again).contains(rule)
 }
 
+test "every deal is counted, and so is a dropped rope" {
+  (rule, was) = ("every deal is counted", on_second_rope())
+  ended = moved(was, "ann", :end_early(2))
+  expect rule_against("ann", was, Game { ..ended, dropped_count: 0 }).contains(rule)
+  lobby = moved(ended, "ann", :play_again)
+  expect rule_against("ann", ended, lobby) == ""
+  expect rule_against("ann", ended, Game { ..lobby, deal_count: 0 }).contains(rule)
+  expect rule_against("ann", ended, Game { ..lobby, dropped_count: 0 }).contains(rule)
+
+  last_bet = with_bets(["ann", "bo"])
+  expect rule_against("cy", last_bet, Game { ..between_ropes(), dropped_count: 1 }).contains(rule)
+}
+
 test "a rope isn't started for one player" {
   var (was, now) = (in_lobby(), with_loops(0))
   for seat in [1, 2] {

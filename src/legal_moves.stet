@@ -3,6 +3,8 @@
 import ../share/bets { Bet }
 import ../share/sight { Phase, Progress, Tying }
 import ./entitlement { is_entitled }
+import ./fair_order
+import ./fair_play
 import ./fair_seats { is_holding_up }
 import ./fair_time { has_had_a_minute }
 import ./game { Game, Player }
@@ -91,6 +93,29 @@ spec fn is_seated(game: Game, id: Str) -> Bool {
 
 spec fn is_current(game: Game, seen: Progress) -> Bool {
   seen.deal == game.deal_count and seen.loops == game.rope.size
+}
+
+// ## A move for a dropped rope is never accepted
+
+// Whether the rope of this deal has been and gone.
+spec fn is_past(game: Game, deal: Int) -> Bool {
+  deal < game.deal_count or (deal == game.deal_count and game.phase is not :tying(_) | :betting(_))
+}
+
+// A dropped rope is past, and no change brings it back.
+pub proof fn stays_past(was: Game, now: Game, deal: Int) {
+  require fair_order.counts_deals(was, now)
+  claim if fair_play.is_dropped(was, now) { is_past(now, was.deal_count) }
+  claim if is_past(was, deal) { is_past(now, deal) }
+}
+
+pub proof fn refuses_past_moves(game: Game, id: Str, move: Move, time: Moment) {
+  require is_legal(game, id, move, time)
+  claim match move {
+    :tie(seen, _) | :pull(seen) | :bet(seen, _) => not is_past(game, seen.deal)
+    :end_early(some(deal)) => not is_past(game, deal)
+    else => true
+  }
 }
 
 // ## A table never jams

@@ -81,6 +81,7 @@ pub fn apply(edit game: Game, player_id: Str, move: Move, now: Moment) {
   claim if is_made { fair_seats.marks_away_fairly(was, game, player_id, now) }
   claim if is_made { fair_time.keeps_time(was, game, now) }
   claim if is_made { fair_order.follows_its_course(was, game, player_id) }
+  claim if is_made { fair_order.counts_deals(was, game) }
   claim if is_made { fair_order.keeps_length(was, game, player_id) }
   claim if is_made { fair_order.keeps_earlier_ropes(was, game) }
   claim if is_made { fair_order.keeps_last_game(was, game) }
@@ -139,6 +140,7 @@ pub fn make(edit game: Game, player_id: Str, move: Move) {
   claim if is_made { fair_seats.marks_away_fairly(was, game, player_id, now) }
   claim if is_made { fair_time.keeps_time(was, game, now) }
   claim if is_made { fair_order.follows_its_course(was, game, player_id) }
+  claim if is_made { fair_order.counts_deals(was, game) }
   claim if is_made { fair_order.keeps_length(was, game, player_id) }
   claim if is_made { fair_order.keeps_earlier_ropes(was, game) }
   claim if is_made { fair_order.keeps_last_game(was, game) }

@@ -147,6 +147,9 @@ pub State is saved_state.Stored {
       each_move(before, after, (was, now) => fair_order.follows_its_course(was, now, tx.user_id))
     tx.guard_rule("a game follows its course", follows_its_course)
 
+    counts_deals = each_move(before, after, (was, now) => fair_order.counts_deals(was, now))
+    tx.guard_rule("every deal is counted, and so is a dropped rope", counts_deals)
+
     keeps_length =
       each_move(before, after, (was, now) => fair_order.keeps_length(was, now, tx.user_id))
     tx.guard_rule("only the host sets a game's length, in the lobby", keeps_length)
@@ -214,6 +217,7 @@ pub State is saved_state.Stored {
       proved require if before.is_valid() { marks_away_fairly }
       proved require if before.is_valid() { keeps_time }
       proved require if before.is_valid() { follows_its_course }
+      proved require if before.is_valid() { counts_deals }
       proved require if before.is_valid() { keeps_length }
       proved require if before.is_valid() { keeps_earlier_ropes }
       proved require if before.is_valid() { keeps_last_game }
