@@ -45,7 +45,7 @@ pub data Sight {
   my_bet: Bet?,
   showdowns: List<Showdown>,
   last_game: List<Showdown>,  // the game before's, until this one has a showdown
-  dropped_count: Int,  // how many ropes have been dropped since the last showdown
+  dropped_count: Int,         // how many ropes have been dropped since the last showdown
   moved_at: Moment,
 }
 
@@ -89,7 +89,9 @@ pub fn Sight.claimants(self) -> List<Seat> {
 pub fn Sight.is_my_move(self) -> Bool { @am_awaited() and not @am_away() }
 
 // Whether play is still at the last rope that was shown.
-pub fn Sight.is_at_showdown(self) -> Bool { @phase is :between_ropes | :over and @dropped_count == 0 }
+pub fn Sight.is_at_showdown(self) -> Bool {
+  @phase is :between_ropes | :over and @dropped_count == 0
+}
 
 pub fn Sight.is_rope_in_play(self) -> Bool { @phase is :tying(_) | :betting(_) }
 

@@ -181,11 +181,17 @@ fn check_up_to_date(game: Game, move: Move) {
     :tie(seen, _) | :pull(seen) | :bet(seen, _) => seen != game.progress()
 
     // Others may go on tying while the host decides, so this doesn't count the loops.
-    :end_early(deal) => if game.is_rope_in_play() { deal != game.deal_count } else { deal is not none }
+    :end_early(deal) => if game.is_rope_in_play() {
+      deal != game.deal_count
+    } else {
+      deal is not none
+    }
     else => false
   }
 
-  if is_stale { fail calls.invalid("The game has moved on since you saw it. Have another look.") }
+  if is_stale {
+    fail calls.invalid("The game has moved on since you saw it. Have another look.")
+  }
 }
 
 // What goes in the table's talk for a move that has just been made, if anything.

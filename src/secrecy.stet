@@ -176,10 +176,12 @@ pub fn moves_tell_nothing(
   )
 }
 
-// A dropped rope leaves nothing of anyone's secrets in the game, so no later showdown can show them.
+// A dropped rope leaves nothing of anyone's secrets in the game, so no later showdown can show
+// them.
 pub proof fn dropping_forgets(one: Game, other: Game, id: Str, deal: Int, viewer_id: Str) {
   require seeing.differ_only_in_secrets(one, other, viewer_id)
-  claim if made(one, id, :end_early(deal)) is some(a) and made(other, id, :end_early(deal)) is some(b) {
+  claim if made(one, id, :end_early(deal)) is some(a)
+      and made(other, id, :end_early(deal)) is some(b) {
     a == b
   }
 }

@@ -99,7 +99,10 @@ view ChallengePicker(sight: Sight, most: Int, edit challenge: Challenge?) {
           class="plain choice rival"
           aria-pressed={@challenge?.rival_id == rival.id}
           disabled={most < 1}
-          on.click={@challenge = Challenge { rival_id: rival.id, amount: @challenge?.amount else 1 }}
+          on.click={@challenge = Challenge {
+            rival_id: rival.id,
+            amount: @challenge?.amount else 1,
+          }}
         >
           <b>{rival.name}</b>
           <span>{record_text(sight, rival.id)}</span>

@@ -11,7 +11,9 @@ import ./wording { chips_text, list_of }
 pub view FinalScores(code: Text, sight: Sight, on.move_on) {
   <Scores showdowns={sight.showdowns}>
     if not sight.is_at_showdown() {
-      <p class="muted">"The game was ended during rope {sight.showdowns.size + 1}, which doesn't count."</p>
+      <p class="muted">
+        "The game was ended during rope {sight.showdowns.size + 1}, which doesn't count."
+      </p>
     }
     <div class="row">
       if sight.am_host() {

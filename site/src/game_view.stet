@@ -1,4 +1,5 @@
-// A table as a player sees it: the lobby, a rope in play, the last rope that was shown, or the scores.
+// A table as a player sees it: the lobby, a rope in play, the last rope that was shown, or the
+// scores.
 import tab
 import ../../share/sight { Sight }
 import ../../src/playing

@@ -39,6 +39,9 @@ fn activity(sight: Sight, seat: Seat) -> Text {
   if seat.is_awaited and sight.phase is :betting(_) { return "Betting…" }
 
   claimed = ropes_claimed_in(sight.showdowns, seat.id)
-  if claimed > 0 { return "Lied {ropes_lied_in(sight.showdowns, seat.id)} of {claimed}" }
+  if claimed > 0 {
+    return "Lied {ropes_lied_in(sight.showdowns, seat.id)} of {claimed}"
+  }
+
   if seat.is_host { "Host" } else { "" }
 }
