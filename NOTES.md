@@ -95,7 +95,8 @@ The game:
   who is away when a rope is shown, and hasn't bet, sits it out.
 - The host is whoever has been at the table longest and isn't away. They can end a game between
   ropes, or during one, whoever's turn it is, unless a bet is locked. The page asks first and says
-  what will happen, and the talk says who ended it.
+  what will happen, and the talk says who ended it. A host who is still watching the last rope is
+  offered that once they've caught up.
 - Ending a game during a rope drops that rope, with everyone's cards. It isn't shown and has no
   replay. The final scores, and the chips on the seats, are those of the last showdown. If the game
   has had none, the table goes straight to its lobby, with the same seats and length.

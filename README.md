@@ -1,6 +1,6 @@
 # Knot or Nothing
 
-A bluffing game for two to six friends. Players take turns tying hidden loops into a magician's rope, and say what they like about them. Then someone pulls, everyone bets on a knot or a clean rope, and the app undoes the loops a pair at a time. With their bet, a player can challenge a rival who they think has lied. Assistants that the server plays can fill empty seats, so you can try it alone.
+A bluffing game for two to six friends. Players take turns tying hidden loops into a magician's rope, and say what they like about them. Then someone pulls, everyone bets on a knot or a clean rope, and the app undoes the loops a pair at a time. With their bet, a player can challenge a rival who they think has lied. The host can end a game early, even in the middle of a rope, unless a bet is locked. Assistants that the server plays can fill empty seats, so you can try it alone.
 
     stet run --watch    # serves it at http://127.0.0.1:8081, with no settings or data needed
     stet test           # runs the tests, which need Node 22.15 or later, and Chromium
@@ -19,6 +19,7 @@ A table that's in a background tab puts "Your move" in its title within 15 secon
 **Secrets** (src/secrecy.stet). Someone's secrets are their hand, their bet with any challenge, and the directions of their loops in the rope that's in play, and so whether they've lied on it. The stock, which is the six cards that are set aside for each seat when a rope starts, is secret from everyone.
 - No reply to any of the four queries depends on the stock or on other people's secrets, and nor does whether a move, a remark or a new table is refused, or with what words.
 - No move lets a secret into the talk, or into anything else that others are sent. The exceptions are that a player sees the cards that they're dealt, and that a showdown shows the loops, the bets and the challenges. Even a showdown shows nothing of a rival's hand.
+- A rope that's dropped, when the host ends the game, leaves no direction, hand or stock in that game. So no later showdown can show them.
 - The queries tell someone who has no seat at a table only who is there, and whether there's room.
 - Each seat's part of a new stock is the top six cards of a separate shuffle (src/dealing.stet). That the shuffles are even, and so that seeing other hands tells nothing about yours, is only tested.
 
@@ -26,13 +27,14 @@ A rival's choices aren't hidden, so a loop's color shows that they held such a c
 
 **Fair play** (src/fair_*.stet). No call, assistant or job can change a table in a way that breaks these. They're checked on every save too.
 - Seats stay in the order that they were taken. People seat only themselves, and a seat is only freed outside a game, by its player or, in the lobby, by the host.
-- The host is the first person in that order who isn't away. Only they add assistants and set the length, in the lobby, end a game between ropes, and go back to the lobby after it.
+- The host is the first person in that order who isn't away. Only they add assistants and set the length, in the lobby, end a game early, and go back to the lobby after it.
 - Only the host starts a rope, with at least two players present, and never over one that's in play.
 - The first seat leads a game. After that, the lead goes to the next player after whoever tied the last rope's first loop, and never to that same player. Anyone who is away is skipped.
 - A loop passes the turn to the next player round the table who isn't away, and the turn otherwise only moves past someone who is away.
-- Each seat is dealt its own six cards of the stock. Until the showdown, a hand then only changes by losing the card that its player ties.
+- Each seat is dealt its own six cards of the stock. While the rope is in play, a hand then only changes by losing the card that its player ties.
 - A loop is only tied in turn, with a card from that player's hand, and the others stay as they were.
-- A rope is only pulled in turn, with at least six loops on it. A pull isn't taken back, and a rope doesn't end without a showdown while its table lasts.
+- A rope is only pulled in turn, with at least six loops on it. A pull isn't taken back. While its table lasts, a rope only ends in a showdown, or by the host ending the game before any bet is locked.
+- A rope that's dropped that way goes whole, with every hand. It moves no chips and adds nothing to the shown ropes, which the scores, records and replays are worked out from. The table goes to its lobby exactly when the game has had no showdown.
 - Nobody bets before the pull. After it, only its player places a bet, and it never changes. Nor is its challenge ever added, changed or withdrawn.
 - A challenge names another player at the table, who has claimed left or right on that rope.
 - A rope is only shown once it's been pulled, and everyone who isn't away has bet.
@@ -52,6 +54,7 @@ Most of the proofs assume that a game is sound, which means such things as that 
 
 **Play goes on** (src/legal_moves.stet). These don't rule out a panic, which only tests look for.
 - A move is accepted exactly when the rules allow it, and is saved as it was asked for. That includes a bet with a challenge, which the player has to be able to afford together. Going on passes over exactly the awaited people whose minute is up. That adding an assistant is accepted is only tested. A remark is accepted exactly when its author has a seat.
+- A tie, a pull, a bet or an ending that was sent for a dropped rope is never accepted, whatever has happened at that table since.
 - The last bet sets off the showdown. While a game is under way and a person is present, the table is waiting for someone who has a legal move.
 
 **Assistants** (src/tactics.stet)
@@ -61,11 +64,12 @@ The proofs take the store's word for what its tables do, and for who is calling.
 
 ## What's only tested or checked
 - That each mutation passes on the move that it was sent, that each rope gets a new stock, and that a deck is six of each card, evenly shuffled.
-- That no route at all gives a secret away. Five scenes compare every route's replies with a direction, a lie, a bet, a challenge, or the hands and the stock changed.
+- That no route at all gives a secret away. Six scenes compare every route's replies with a direction, a lie, a bet, a challenge, a loop on a dropped rope, or the hands and the stock changed.
 - That the server does make the assistants' moves, from their own view and on time, and does clear tables away. Also the rest of their tactics.
 - That stores from earlier releases open and play on. They're kept in test/earlier_release/ and test/before_challenges/.
 - That a showdown agrees with a slow model, which moves the chips one at a time in the three steps of NOTES.md.
-- Calls that race, a crash during the last bet, the limit on remarks, table codes, the scores, accounts, and all that the page shows. That includes the ending, a hidden tab's title, when going on is offered, the bet form's records and offers, each challenge's result, and fitting a phone.
+- That the talk says who ended a game, and that the page then shows the last showdown's scores without acting it out again.
+- Calls that race, a crash during the last bet, the limit on remarks, table codes, the scores, accounts, and all that the page shows. That includes the ending, a hidden tab's title, when going on is offered, the bet form's records and offers, each challenge's result, and fitting a phone or a laptop's window.
 
 That nobody owes chips, challenges for other than 1 to 3, or risks more than they have on a bet and its challenge, is part of the saved types, and is checked at run time wherever it isn't proved.
 
