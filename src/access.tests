@@ -143,7 +143,7 @@ test "nobody else can tell which way a loop faced on a dropped rope, even after 
   (seat, earlier_loops, is_restarted) = each((1, 0, true), (0, 2, false))
   two_worlds.run(play, worlds => {
     people = [joined("Ann"), joined("Bo"), joined("Cy")]
-    owner = people[seat]
+    (owner, outsiders) = (people[seat], [copy people[2], joined("Stranger")])
     var code = game_on_second_rope(people)
     while card_held_both_ways(owner, code) is none { code = game_on_second_rope(people) }
     card = card_held_both_ways(owner, code) else panic("they were dealt one")
@@ -153,7 +153,7 @@ test "nobody else can tell which way a loop faced on a dropped rope, even after 
     seen = sight_of(owner, code).progress
     _ = worlds.secretly_either(
       owner: owner,
-      outsiders: [copy people[2], joined("Stranger")],
+      outsiders: outsiders,
       () => owner.post_call(Server.playing.tie(code, seen, truth)),
       () => owner.post_call(Server.playing.tie(code, seen, lie)),
     )
@@ -161,8 +161,11 @@ test "nobody else can tell which way a loop faced on a dropped rope, even after 
     tie_loops(people, code, 3 - earlier_loops)
     people[0].send(Server.playing.set_away(code, true))
     end_as(people[1], code)
-    expect people[2].send(Server.playing.go_on(code)) fails _
-    expect people[2].send(Server.tables.remove(code, sight_of(owner, code).my_id)) fails _
+    for outsider in outsiders {
+      expect outsider.send(Server.playing.go_on(code)) fails _
+      expect outsider.send(Server.tables.remove(code, sight_of(owner, code).my_id)) fails _
+    }
+
     if is_restarted {
       kill()
       start([])
