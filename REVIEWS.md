@@ -25,3 +25,26 @@ Each of these was tried, and was left as it was. The worst is first. The first s
 - 100 tables of random play on the release before the check for sound games. The current server started on that data, and play went on with no panic.
 - The page in Chromium: six long names and eleven loops at a phone's width, a double press, leaving as the host starts, Back to a table that has gone, choosing a place by keyboard, and random clicks.
 - Two planted slips, which both got past the proofs: a remark under another player's name, and loops that are misnumbered. The second is now claimed, and README.md says that the first isn't.
+
+## 2027-01-09: a second review, after challenges and ending a game during a rope
+
+### Bugs
+1. **An ending that was asked for between two ropes still ends the game after a later rope, or ends a later game.**
+   - Input: Ann and Bo play rope 1 of 5, which leaves them 12 and 7 chips. Ann presses "End the game" and is asked "End the game here? Ann wins with 12 chips." That tab goes offline. From another device she starts and plays rope 2, which leaves her 7 and Bo 12. She then presses "End it" in the first tab, which is back online two seconds later.
+   - Right answer: it's refused, as a stale ending during a rope is. NOTES.md says that an ending is sent for one rope, and doesn't stand "if a rope was started, shown or dropped".
+   - What it did: the game ended for everyone, with "Bo wins with 12 chips" and three ropes unplayed, which can't be undone.
+   - On the built server, an `end_early` that was sent after rope 1 was held up while that game was ended and the next one played its first rope. It then got 200, and ended the new game.
+   - It takes a stale page or a late request. A page that has caught up withdraws the question.
+
+### For the owner to decide
+Each of these was tried, and was left as it is. The worst is first.
+- **With an assistant, the host has two seconds to end a pulled rope.** Ann pressed "End the game" just after the pull, Pip locked a bet while she read the question, and it vanished. She then has to bet or step away, which shows the rope and changes the scores. This is the open question in NOTES.md.
+- **Ordinary names are cut short until two read the same.** With six players at 1280 by 800, the seats of Michelle A and Michelle B both read "Michell…". On a phone that's 375 wide, with twelve loops, those of Daniel K and Daniel M all read "Dani…", so the rope doesn't say whose claim is whose when choosing a challenge. The talk and the bet form had those names in full.
+- **A host who wanders off in the lobby can't be passed over.** After an hour Bo could neither start a game nor go on without Ann. The others can only leave and open another table.
+- **A "Step away" that was sent during a dropped rope is accepted in the next game.** Bo's arrived eight seconds late, and marked him as away there. NOTES.md says that stepping away isn't sent for a rope, but the ticket and rule 12 say "a move". He can come back at once.
+
+### What else was tried
+- The built server, with 8 tables of random players calling at once, and ten kills and restarts, with lost calls sent again. All 1,296 showdowns agreed with a separate model of the bets and challenges. No rope in play showed a rival's direction, nobody without a seat ended a game, and no ending for an earlier deal was accepted. There was no panic.
+- 18 odd names and some odd talk.
+- Watching a rope come undone while the host drops the next, goes to the lobby, starts again and drops that too, also in a hidden tab. The result wasn't spoiled, and the page caught up rightly each time.
+- The page in Chromium, with six long names and twelve loops, at 1280 by 800 and on phones, and random clicks in three games with assistants.
