@@ -38,27 +38,30 @@ A rival's choices aren't hidden, so a loop's color shows that they held such a c
 - Nobody bets before the pull. After it, only its player places a bet, and it never changes. Nor is its challenge ever added, changed or withdrawn.
 - A challenge names another player at the table, who has claimed left or right on that rope.
 - A rope is only shown once it's been pulled, and everyone who isn't away has bet.
-- Someone is only marked as away by themselves, or when the table is waiting for them and their own minute is up. That takes a player who is present, and whom it isn't waiting for. Nobody else brings them back.
-- Someone's minute is whole when they sit down, and when a loop is tied or a rope is started, pulled or shown. Otherwise it goes down by just the time that the table waits for them while they aren't away. So no other move, by anyone, changes when the others may go on without someone who is still awaited. That's by the server's clock, and time that it's set back isn't counted.
+- Someone is only marked as away by their own choice, or when the table is waiting for them and their minute is up. Only a player who is present, and isn't awaited too, can then go on without them. Nobody else brings them back.
+- Each person gets a fresh minute when they sit down, and when a loop is tied or a rope is started, pulled or shown. It only runs while the table is waiting for them and they aren't away. No other move, by anyone, gives them more time or less. It goes by the server's clock, and no time passes if that's set back.
 - Everyone has 10 chips on sitting down, in the lobby and at the first deal. At a showdown each player's chips move by just what their bet pays and what their own challenge gained, less what the challenges against them gained. They don't move otherwise, but for the chip that a broke player is given.
-- A challenge is right exactly when one of that rival's claims was false. A wrong one loses its amount. A right one wins its amount, unless the liar has nothing left but what they won from another liar, which they keep. A liar who runs short has then shared out their chips as going round the table would.
+- A challenge is right exactly when one of that rival's claims was false. A wrong one loses its amount, and a right one wins it if the liar can pay. A liar who can't pay everyone hands out all that they have, a chip at a time round the table, but keeps what they won from another liar on that rope.
 - So challenges make and destroy no chips, and someone who neither challenged nor was challenged gets just what their bet pays.
 - A game ends after its last rope. Its ropes are kept until the next game's first showdown.
 - Nobody who is at 30 tables gets a seat at another, by opening it or by sitting down.
 - A table only goes when its last person leaves outside a game, or 30 days after its last move. In the second case it takes any locked bets with it, unpaid (NOTES.md).
 - Nobody adds a remark under someone else's account.
 
-It's also proved that the server never makes a person's move for them. These proofs tell people apart by their accounts. That a seat, a remark or a payout shows the right name, and one that nobody else has, is only tested.
+It's also proved that the server never makes a person's move for them. These proofs tell people apart by their accounts. That a seat, a remark or a payout has the right name, and one that nobody else has, is only tested. The page can cut two names short so that they read the same (REVIEWS.md).
 
 Most of the proofs assume that a game is sound, which means such things as that nobody has two seats (src/soundness.stet). It's proved that every change keeps it so. The server checks the games that an earlier release saved, and won't start if one isn't sound.
 
 **Play goes on** (src/legal_moves.stet). These don't rule out a panic, which only tests look for.
-- A move is accepted exactly when the rules allow it, and is saved as it was asked for. That includes a bet with a challenge, which the player has to be able to afford together. Going on passes over exactly the awaited people whose minute is up. That adding an assistant is accepted is only tested. A remark is accepted exactly when its author has a seat.
-- A tie, a pull, a bet or an ending that was sent for a dropped rope is never accepted, whatever has happened at that table since.
-- The last bet sets off the showdown. While a game is under way and a person is present, the table is waiting for someone who has a legal move.
+- A move is accepted exactly when the rules allow it, and is saved as it was asked for. There are two gaps. That adding an assistant is accepted is only tested. And an ending that's sent between ropes should be refused once another rope has started, but is accepted between any two later ropes, even in another game (REVIEWS.md).
+- A player has to be able to afford their bet and its challenge together.
+- Going on without someone passes over exactly the awaited people whose minute is up.
+- A remark is accepted exactly when its author has a seat.
+- A tie, a pull, a bet or an ending that was sent for a dropped rope is never accepted, whatever has happened at that table since. That the page sends each for the rope that it's showing is only tested. Other moves, such as stepping away, name no rope, so a late one is judged by the table as it then is.
+- The last bet sets off the showdown. While a game is under way and a person is present, the table is waiting for someone who has a legal move. If the host is alone between ropes, that move is to end the game.
 
 **Assistants** (src/tactics.stet)
-- An assistant never challenges someone who lied in no earlier rope of the game. From the third rope on, if it has a chip to spare and can challenge anyone who has lied in every earlier rope, it challenges one of them. Finding who can be challenged, and how many chips are spare, is only tested.
+- An assistant never challenges someone who lied in no earlier rope of the game. From the third rope on, if it has a chip to spare and can challenge anyone who has lied in every earlier rope, it challenges one of them. That's proved of its choice. Finding who can be challenged, counting the spare chips, and sending the choice with its bet are only tested.
 
 The proofs take the store's word for what its tables do, and for who is calling.
 
