@@ -48,3 +48,26 @@ Each of these was tried, and was left as it is. The worst is first.
 - 18 odd names and some odd talk.
 - Watching a rope come undone while the host drops the next, goes to the lobby, starts again and drops that too, also in a hidden tab. The result wasn't spoiled, and the page caught up rightly each time.
 - The page in Chromium, with six long names and twelve loops, at 1280 by 800 and on phones, and random clicks in three games with assistants.
+
+## 2027-01-09: a third review, of the same code, where the second didn't look
+
+### Bugs
+1. **On a phone, the rope comes undone off the screen, and so does the notice that the table has moved on.**
+   - Input: four players tie eight loops, each with a claim, and pull. Bob's window is 390 by 664, in Chromium with touch. He scrolls just far enough to reach "Lock my bet", taps it, and waits without scrolling again. The other three then bet, and the host starts rope 2, which Bob leads.
+   - Right answer: he sees the directions, each step and the verdict, since SPEC.md has the app undo the loops step by step. NOTES.md says that someone who is watching is told that the table has moved on, and whether it's their move.
+   - What it did: at the showdown the page scrolled 81 pixels further down, which put the whole rope and its headline above the top of the screen. They stayed there through the verdict. He saw the undoing's buttons, the bets, and then the payouts. "The table has moved on, and it's your move" was drawn over 300 pixels above the screen, while his minute ran.
+   - The rope was wholly hidden in all five tries with three to six players and a window 640 to 667 high. It showed in windows 780 and 844 high, and to whoever bet last. The notice was hidden in all ten tries, the tall windows too. In another try, so was "Go on without them", for a player who had locked a bet.
+   - No chips are wrong. Scrolling up shows it all, and the rope can be replayed during that game.
+
+### For the owner to decide
+Each of these was tried, and was left as it is. The worst is first.
+- **Someone who never plays can win.** Cy sat down after the last rope was pulled, and stepped away. The scores said "Cy wins with 10 chips", over Ann's 9 and Bo's 4 from three ropes. NOTES.md scores everyone who had a seat at the last showdown.
+- **A player's minute runs while the server is down.** Bo pressed "Lock my bet" as it stopped for a minute, and was told that this wasn't saved. Six seconds after it was back, Ann went on without him, and he sat the rope out.
+- **A stale "Start rope 2" starts a new game.** Ann's tab was held up while she ended the game and went to the lobby from elsewhere. Its button then dealt rope 1 of another game. README.md says that such a move is judged by the table as it then is, and she can end that game.
+- **A device whose clock is fast offers to go on too soon.** With Bo's two minutes ahead, he was shown "Still waiting for Ann" two seconds into her turn. Pressing the button didn't pass her over.
+
+### What else was tried
+- Upgrading through two earlier releases to this one, with random play at 80 tables on each and a kill between. Hands, ropes, bets and chips were unchanged at the tables without assistants, which were compared, and there was no panic. A tab from the last release asked for a reload, and that release refused the newer store.
+- README.md's release command, and the settings HOSTS, STET_BEHIND_PROXY=https and DATA_THERE. A store behind a link opened, and one that was cut short was refused, or after a kill was reported as torn. `stet deploy docker` needs a tool that this machine lacks, so it and out/backup weren't tried.
+- Changing a password under an open table, which hid it. Another account that signed in there got none of the unsent talk.
+- In Chromium: a game by keyboard alone, right-to-left names and patter, typing on a slow line and through a showdown, double presses on Remove, the lobby, notices, dialogs and scores at 320 pixels with the widest names, and the seats' records at twelve window sizes.
