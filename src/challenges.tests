@@ -36,6 +36,17 @@ pub fn pull_a_told_knot(people: [TestClient], code: Str, script: Str) {
   pull_as(on_turn(people, code), code)
 }
 
+// Ties this many loops, each with a true claim, and pulls.
+pub fn pull_claimed_loops(people: [TestClient], code: Str, count: Int) {
+  for gap in 0..count {
+    player = on_turn(people, code)
+    card = sight_of(player, code).hand[0]
+    tie_as(player, code, Tying { card, gap, patter: Patter { direction: card.direction } })
+  }
+
+  pull_as(on_turn(people, code), code)
+}
+
 // Bets and challenges the rival who has this name. Any other name is sent as it is.
 pub fn challenge_as(
   player: TestClient,
