@@ -108,3 +108,125 @@ test "the rope waits for someone who is typing in the talk" {
     bo.watch_to_verdict()
   })
 }
+
+// ## Any window, wherever it's scrolled
+
+fn Device.scroll(self, pixels: F64) {
+  @tab.scroll_by(css("html"), 0.0, pixels)
+  wait(0.3s)
+}
+
+// Checks that this many notices are in the window, each clear of the others, all the way from the
+// top of the page to the bottom.
+fn Device.check_notices_everywhere(self, count: Int) {
+  @scroll(-5000.0)
+  for _ in 0..4 {
+    notices = @notices()
+    expect notices.size == count and @shows(css(".notice"))
+    expect notices.all(one => notices.count(other => one.overlaps(other)) == 1)
+    expect not @tab.overflows_horizontally(css("html, .notice"))
+    @scroll(300.0)
+  }
+
+  @scroll(5000.0)
+  expect @shows(css(".notice")) and @shows_clear("Message")
+}
+
+// What the second player is doing when the rope is shown, and so which notices they'll get.
+type Place = at_the_top | at_the_form | at_the_talk | away
+
+const windows = [(320, 568), (375, 667), (390, 844), (667, 375), (1280, 600), (1280, 800)]
+
+test "in any window, wherever it's scrolled, the undoing and every notice are in view" {
+  set_time_limit(10m)
+  ((width, height), place) = (each(windows), each(Place.all))
+  (seats, loops) = if place == :at_the_form { (3, 7) } else { (6, 12) }
+  play(() => {
+    people = List.filled_by(seats, seat => joined("{"W".repeat(15)}{seat}"))
+    code = game_of(people)
+    pull_claimed_loops(people, code, loops)
+    device = open_device(people[1], code, width, height)
+    device.lock_a_bet()
+    if place == :away { people[1].send(Server.playing.set_away(code, true)) }
+    if place == :at_the_top { device.scroll(-5000.0) }
+    if place == :at_the_talk { device.scroll(5000.0) }
+    for seat, person in people {
+      if seat != 1 { bet_as(person, code, :knot, 1) }
+    }
+
+    expect becomes_true(1s, () => headline(device.tab) == "Every bet is locked. Behold!")
+    expect device.shows_undoing()
+    people[0].send(Server.playing.start_rope(code))
+    expect becomes_true(1s, () => device.tab.is_visible("Catch up"))
+    device.watch_to_verdict()
+
+    device.check_notices_everywhere(if place == :away { 2 } else { 1 })
+  })
+}
+
+test "someone who scrolls away from an undoing is left there, until they watch it again" {
+  set_time_limit(2m)
+  play(() => {
+    people = four_people()
+    code = game_of(people)
+    pull_claimed_loops(people, code, 8)
+    bo = open_device(people[1], code, 390, 664)
+    for person in people { bet_as(person, code, :knot, 1) }
+    expect becomes_true(1s, () => headline(bo.tab) == "Every bet is locked. Behold!")
+    bo.scroll(220.0)
+    while not bo.is_at_verdict() {
+      wait(0.8s)
+      expect not bo.shows_undoing()
+    }
+
+    bo.tab.tap("Watch again")
+    bo.watch_to_verdict()
+  })
+}
+
+type Finish = sends | erases | leaves_the_field | scrolls_to_the_rope
+
+test "however someone stops typing, they then see the whole undoing, and no notice is in the way" {
+  set_time_limit(5m)
+  finish = each(Finish.all)
+  play(() => {
+    people = four_people()
+    code = game_of(people)
+    pull_claimed_loops(people, code, 12)
+    bo = open_device(people[1], code, 375, 667)
+    bo.scroll(5000.0)
+    bo.tab.type("Message", "I")
+    field = bo.tab.bounding_box("Message")
+    for person in people { bet_as(person, code, :knot, 1) }
+    wait(1s)
+    people[0].send(Server.playing.start_rope(code))
+    wait(30s)
+    expect bo.shows("Catch up") and bo.shows_clear("Message")
+    expect (bo.tab.bounding_box("Message").y - field.y).abs() < 1.0
+
+    match finish {
+      :sends => bo.tab.press("enter")
+      :erases => bo.tab.press("backspace")
+      :leaves_the_field => bo.tab.tap(css(".talk h2"))
+      :scrolls_to_the_rope => bo.scroll(bo.tab.bounding_box(css(".undoing")).y)
+    }
+
+    wait(1s)
+    expect headline(bo.tab) == "Every bet is locked. Behold!"
+    bo.watch_to_verdict()
+  })
+}
+
+test "where the talk is beside the rope, typing doesn't hold the undoing up" {
+  set_time_limit(2m)
+  play(() => {
+    people = four_people()
+    code = game_of(people)
+    pull_claimed_loops(people, code, 8)
+    bo = open_device(people[1], code, 1280, 800)
+    bo.tab.type("Message", "I knew it")
+    for person in people { bet_as(person, code, :knot, 1) }
+    expect becomes_true(11s, () => bo.is_at_verdict())
+    expect bo.shows_undoing() and bo.tab.is_focused("Message") and bo.shows_clear("Message")
+  })
+}
