@@ -109,6 +109,12 @@ The game:
 - Someone who had just reached the verdict when the table moved on also keeps it for the rest of its
   five seconds. The host who moves the table on follows at once.
 - The undoing, and those five seconds, wait while the tab is hidden.
+- When a table's undoing starts, or is watched again, the page scrolls to its rope and headline. They
+  stay in view through the verdict, unless the player scrolls away.
+- Someone is typing while the talk's field has the focus and isn't empty. The page doesn't scroll
+  then, and an undoing that's out of view waits at its start until they stop, or scroll to it.
+- The notices that the table has moved on, that it's still waiting for someone, or that the player is
+  away, come after the game. They stay at the window's edge wherever the page is scrolled.
 - A table's title begins "Your move" while it's waiting for its reader, unless they're away. In a
   hidden tab, that comes or goes within 15 seconds.
 - The lobby shows everyone who has a seat the last game's final scores, until the next game starts.

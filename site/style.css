@@ -31,6 +31,9 @@
 .gold { --loop: #ffd23f }
 .blue { --loop: #5cb8ff }
 
+/* A control that gets the focus is scrolled clear of the notices at the window's foot. */
+:root:has(.notice) { scroll-padding-bottom: 8rem }
+
 p { margin-block: 0 }
 h2 { font: 700 1.25rem var(--font-heading) }
 .segmented > [aria-pressed=true] { background: var(--foreground); color: var(--velvet) }

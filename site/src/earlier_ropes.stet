@@ -23,6 +23,7 @@ pub view EarlierRopes(showdowns: List<Showdown>, my_id: Str) {
           shown={shown}
           my_id={my_id}
           starts_at_end={false}
+          on.again={}
           on.verdict={}
         />
         <Payouts shown={shown} my_id={my_id} is_paid={true}/>

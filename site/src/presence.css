@@ -1,1 +1,7 @@
-.notice { padding-block: 0.6rem; border-color: var(--brass) }
+.notice { flex-wrap: nowrap; padding-block: 0.6rem; border-color: var(--brass); box-shadow: 0 0.25rem 1rem #000a }
+.notice p { min-width: 0; overflow-wrap: anywhere }
+.notice button { flex: none }
+
+@media (max-width: 40rem) {
+  .notice { gap: 0.5rem; padding: 0.4rem 0.6rem; font-size: 0.875rem; line-height: 1.25 }
+}

@@ -4,7 +4,6 @@ import ../../share/sight { Invitation, Sight }
 import ../../src/tables
 import ./game_view { GameView }
 import ./layout { Shell }
-import ./presence { PresenceNotice }
 import ./talk_panel { TalkPanel }
 import ./wording { list_of }
 
@@ -19,6 +18,8 @@ view TableScreen(code: Text) at "/tables/{code}" in Shell {
 }
 
 view Table(code: Text, sight: Sight) {
+  var is_typing = false
+
   // A hidden tab stops following changes, but its title still has to say whose move it is.
   task check_while_hidden {
     run while not tab.visible
@@ -31,11 +32,8 @@ view Table(code: Text, sight: Sight) {
 
   if sight.is_my_move() { <title>"Your move · Knot or Nothing"</title> }
   <div class="table">
-    <main>
-      <PresenceNotice code={code} sight={sight}/>
-      <GameView code={code} sight={sight}/>
-    </main>
-    <TalkPanel code={code} my_id={sight.my_id}/>
+    <div class="game"><GameView code={code} sight={sight} is_typing={@is_typing}/></div>
+    <TalkPanel code={code} my_id={sight.my_id} is_typing={edit @is_typing}/>
   </div>
 }
 

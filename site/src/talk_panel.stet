@@ -3,9 +3,19 @@ import icons { Icon }
 import ../../share/remarks { Remark }
 import ../../src/talk
 
-pub view TalkPanel(code: Text, my_id: Str) {
+pub view TalkPanel(code: Text, my_id: Str, edit is_typing: Bool) {
   live remarks = Server.talk.remarks_at(code)
   var sent_count = 0
+  var has_focus = false
+  var has_draft = false
+
+  // Typing outlasts the focus by a moment, so that the page doesn't scroll under a tap on Send.
+  task follow_typing {
+    restart on @has_focus, @has_draft
+
+    if not (@has_focus and @has_draft) { await sleep(500ms) }
+    @is_typing = @has_focus and @has_draft
+  }
 
   <aside class="card talk">
     <h2>"Table talk"</h2>
@@ -18,9 +28,12 @@ pub view TalkPanel(code: Text, my_id: Str) {
       }
     </div>
     <form
+      on.focusin={@has_focus = true}
+      on.focusout={@has_focus = false}
       on.submit={
         await Server.talk.say(code, form)
         form.reset()
+        @has_draft = false
         @sent_count += 1
       }
     >
@@ -31,6 +44,7 @@ pub view TalkPanel(code: Text, my_id: Str) {
           placeholder="Say anything"
           maxlength="200"
           autocomplete="off"
+          on.input={@has_draft = not value.is_empty()}
         />
       </div>
       <button class="icon" aria-label="Send"><Icon name={icons.send}/></button>

@@ -9,8 +9,17 @@ const time_to_read_the_rope = 3s
 const time_per_step = 1.6s
 
 // Beat 0 shows the directions, each later beat picks out a pair, and the last gives the verdict.
-// `on.verdict` is called whenever that's reached. It pauses while the tab is hidden.
-pub view Undoing(title: Str, shown: Showdown, my_id: Str, starts_at_end: Bool, on.verdict) {
+// `on.verdict` is called whenever that's reached, and `on.again` when it's started over. It pauses
+// while it's held, or the tab is hidden.
+pub view Undoing(
+  title: Str,
+  shown: Showdown,
+  my_id: Str,
+  starts_at_end: Bool,
+  is_held: Bool = false,
+  on.again,
+  on.verdict,
+) {
   live steps = rope.steps(shown.cards())
   live last_beat = @steps.size + 1
   var beat: Int = if starts_at_end { @last_beat } else { 0 }
@@ -22,7 +31,7 @@ pub view Undoing(title: Str, shown: Showdown, my_id: Str, starts_at_end: Bool, o
   }
 
   task advance {
-    run while tab.visible and @is_playing and @beat < @last_beat
+    run while tab.visible and not is_held and @is_playing and @beat < @last_beat
     restart on @beat
 
     await sleep(if @beat == 0 { time_to_read_the_rope } else { time_per_step })
@@ -64,7 +73,15 @@ pub view Undoing(title: Str, shown: Showdown, my_id: Str, starts_at_end: Bool, o
         <Icon name={icons.chevron_left}/>
       </button>
       if @beat == @last_beat {
-        <button class="ghost" on.click={show(0, true)}>"Watch again"</button>
+        <button
+          class="ghost"
+          on.click={
+            show(0, true)
+            on.again()
+          }
+        >
+          "Watch again"
+        </button>
       } else {
         <button class="ghost" on.click={show(@last_beat, false)}>"Skip to the end"</button>
       }

@@ -17,7 +17,14 @@ pub view Welcome() {
       }
     </hgroup>
     <SignInForm/>
-    <Undoing title="A rope is pulled" shown={example} my_id="" starts_at_end={false} on.verdict={}/>
+    <Undoing
+      title="A rope is pulled"
+      shown={example}
+      my_id=""
+      starts_at_end={false}
+      on.again={}
+      on.verdict={}
+    />
     <section class="card how" aria-label="How to play"><Rules/></section>
   </main>
 }
