@@ -2,9 +2,8 @@ import tasks
 import server/scenarios { wait }
 import ../share/bets { Bet }
 import ./account { joined }
-import ./ending_early { end_as }
 import ./main { play }
-import ./playing { bet_as, game_of, pull_a_knot, tie_loops }
+import ./playing { bet_as, end_as, game_of, pull_a_knot, start_as, tie_loops }
 import ./tables { sight_of }
 
 with scenarios
@@ -92,12 +91,12 @@ test "the next player stands in for a host who has gone, and can end the game be
     bet_as(ann, code, :knot, 1)
     expect end_as(ann, code) fails e and e.message.contains("A bet is locked")
     bet_as(bo, code, :knot, 1)
-    expect bo.send(Server.playing.end_early(code)) fails e and e.kind is :forbidden
+    expect end_as(bo, code) fails e and e.kind is :forbidden
 
     wait(1m)
     bo.send(Server.playing.go_on(code))
-    expect bo.send(Server.playing.start_rope(code)) fails e and e.message.contains("It takes two")
-    bo.send(Server.playing.end_early(code))
+    expect start_as(bo, code) fails e and e.message.contains("It takes two")
+    end_as(bo, code)
     ann.send(Server.playing.set_away(code, false))
     expect sight_of(ann, code).am_host() and sight_of(ann, code).phase == :over
   })

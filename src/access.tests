@@ -7,9 +7,9 @@ import ../share/showdown { Patter }
 import ../share/sight { Tying }
 import ./account { joined }
 import ./challenges { challenge_as, pull_a_told_knot }
-import ./ending_early { end_as, game_on_second_rope }
+import ./ending_early { game_on_second_rope }
 import ./main { play }
-import ./playing { bet_as, game_of, pull_a_knot, pull_as, tie_loops }
+import ./playing { bet_as, end_as, game_of, play_again_as, pull_a_knot, pull_as, tie_loops }
 import ./tables { sight_of, table_of }
 
 // This fails if a user can see or change what's another's. It finds each export by itself.
@@ -31,8 +31,8 @@ fn set_up_users(name: Str) -> Customer {
   code = game_of(people)
   pull_a_knot(people, code)
   for person in people { bet_as(person, code, :knot, 1) }
-  user.send(Server.playing.end_early(code))
-  user.send(Server.playing.play_again(code))
+  end_as(user, code)
+  play_again_as(user, code)
 
   // A loop that was tied in one run can only be tied in the next if the hands are the same.
   expect deal(user, code, :in_order).status() < 300

@@ -3,7 +3,7 @@ import test_tabs { BrowserTab, css, open_tab }
 import server/scenarios { TestClient, anonymous, as_user, wait }
 import ./main { play }
 import ./tables { table_of }
-import ./playing
+import ./playing { start_as }
 
 with scenarios
 
@@ -66,7 +66,7 @@ test "nobody can join under a name that a table shows, however it's spaced or ca
     host = joined("Ann Lee")
     code = table_of([host])
     for _ in 0..5 { host.send(Server.tables.add_assistant(code)) }
-    host.send(Server.playing.start_rope(code))
+    start_as(host, code)
     shown = host.open_tab("/tables/{code}").texts(css(".seat-name, [href='/account'] .wide-only"))
     expect shown.size == 7
     for name in shown {

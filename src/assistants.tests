@@ -6,7 +6,9 @@ import ./account { joined }
 import ./dealing
 import ./main { play }
 import ./moves { moved, small_bet, with_bets }
-import ./playing { bet_as, game_of, pull_a_knot, pull_as, tie_as, tie_loops }
+import ./playing {
+  bet_as, end_as, game_of, play_again_as, pull_a_knot, pull_as, start_as, tie_as, tie_loops,
+}
 import ./seeing
 import ./tables { sight_of, table_of }
 
@@ -57,7 +59,7 @@ test "one person plays with an assistant, who takes its turn even after a restar
 
 // Ann and Bo play a rope with an assistant, making a claim for every loop, and bet 1 on a knot.
 fn play_a_rope(people: [TestClient], code: Str, does_ann_lie: Bool) {
-  people[0].send(Server.playing.start_rope(code))
+  start_as(people[0], code)
   while not sight_of(people[0], code).is_at_showdown() {
     wait(2s)
     for seat, person in people {
@@ -138,11 +140,11 @@ test "the host only adds assistants and removes players in the lobby" with scena
     expect people[0].send(adding) fails e and e.message == "The game has already begun."
     pull_a_knot(people, code)
     for person in people { bet_as(person, code, :knot, 1) }
-    people[0].send(Server.playing.end_early(code))
+    end_as(people[0], code)
     removing = Server.tables.remove(code, sight_of(people[1], code).my_id)
     expect people[0].send(adding) fails e and e.message == "The game has already begun."
     expect people[0].send(removing) fails e and e.message.contains("only removed in the lobby")
-    people[0].send(Server.playing.play_again(code))
+    play_again_as(people[0], code)
     people[0].send(adding)
     people[0].send(removing)
     expect sight_of(people[0], code).seats.map(seat => seat.name) == ["Ann", "Pip"]

@@ -5,7 +5,7 @@ import ../share/showdown { Loop, Patter }
 import ../share/sight { Progress }
 import ./account { joined }
 import ./main { play }
-import ./playing { bet_as, game_of, pull_a_knot }
+import ./playing { bet_as, game_of, play_again_as, pull_a_knot, start_as }
 import ./tables { sight_of, table_of }
 
 pub fn chips_seen_by(player: TestClient, code: Str) -> List<Int> {
@@ -93,7 +93,7 @@ test "the lead still moves on by one seat after a friend has sat down" with scen
     var leaders = List<Text>()
     for count in [2, 2, 2, 3, 3] {
       if count > sight_of(people[0], code).seats.size { people[2].send(Server.tables.sit(code)) }
-      people[0].send(Server.playing.start_rope(code))
+      start_as(people[0], code)
       leaders.append(sight_of(people[0], code).awaited_names())
       pull_a_knot(people[..count], code)
       for person in people[..count] { bet_as(person, code, :knot, 1) }
@@ -111,25 +111,25 @@ test "a whole game: the lead moves on, a broke player gets a chip, and the host 
     code = table_of(people)
     ann.send(Server.tables.set_length(code, 3))
     for leader in [0, 1] {
-      ann.send(Server.playing.start_rope(code))
+      start_as(ann, code)
       expect sight_of(ann, code).phase == :tying(sight_of(people[leader], code).my_id)
       pull_a_knot(people, code)
       bet_as(ann, code, :knot, 2)
       bet_as(bo, code, :clean, 5)
-      expect ann.send(Server.playing.play_again(code)) fails e and e.message.contains("isn't over")
+      expect play_again_as(ann, code) fails e and e.message.contains("isn't over")
     }
 
     expect chips_seen_by(ann, code) == [14, 0]
-    ann.send(Server.playing.start_rope(code))
+    start_as(ann, code)
     pull_a_knot(people, code)
     expect bet_as(bo, code, :knot, 2) fails e and e.message.contains("more chips than you have")
     bet_as(bo, code, :knot, 1)
     bet_as(ann, code, :knot, 1)
     expect sight_of(bo, code).phase == :over and chips_seen_by(bo, code) == [15, 2]
-    expect ann.send(Server.playing.start_rope(code)) fails e and e.message == "This game is over."
+    expect start_as(ann, code) fails e and e.message == "This game is over."
 
-    expect bo.send(Server.playing.play_again(code)) fails e and e.kind is :forbidden
-    ann.send(Server.playing.play_again(code))
+    expect play_again_as(bo, code) fails e and e.kind is :forbidden
+    play_again_as(ann, code)
     expect sight_of(bo, code).phase == :gathering and chips_seen_by(bo, code) == [10, 10]
   })
 }

@@ -6,7 +6,7 @@ import ./challenges {
   catch_ann_and_doubt_bo, challenge_as, game_with_chips, pull_a_told_knot, ruin_bo,
 }
 import ./main { play }
-import ./playing { bet_as, game_of, pull_a_knot }
+import ./playing { bet_as, end_as, game_of, play_again_as, pull_a_knot, start_as }
 import ./showdown_page { headline }
 import ./tables { sight_of }
 
@@ -82,7 +82,7 @@ test "a rival's record counts ropes and not loops, and only this game's in which
     for script in ["LL --- T", "T -L T", "L-- --- T"] {
       pull_a_told_knot(people, code, script)
       for person in people { bet_as(person, code, :knot, 1) }
-      people[0].send(Server.playing.start_rope(code))
+      start_as(people[0], code)
     }
 
     pull_a_told_knot(people, code, "L L T")
@@ -92,9 +92,9 @@ test "a rival's record counts ropes and not loops, and only this game's in which
     for person in people { bet_as(person, code, :knot, 1) }
     cy.reload()
     expect cy.texts(css(".doing")) == ["Lied 3 of 4", "Lied 2 of 2", "Lied 0 of 4"]
-    people[0].send(Server.playing.end_early(code))
-    people[0].send(Server.playing.play_again(code))
-    people[0].send(Server.playing.start_rope(code))
+    end_as(people[0], code)
+    play_again_as(people[0], code)
+    start_as(people[0], code)
     pull_a_told_knot(people, code, "L --- T")
     cy.reload()
     expect cy.texts(css(".rival span")) == ["No record yet"]
@@ -134,7 +134,7 @@ test "challenges show while the rope comes undone, and their results wait for th
     pull_a_told_knot(people, code, "LL T T")
     cy = people[2].open_tab("/tables/{code}")
     catch_ann_and_doubt_bo(people, code)
-    if has_moved_on { people[0].send(Server.playing.start_rope(code)) }
+    if has_moved_on { start_as(people[0], code) }
     expect becomes_true(1s, () => headline(cy) == "Every bet is locked. Behold!")
     challenges: List<Text> = ["Bo challenged Ann for 3", "You challenged Bo for 2"]
     while not headline(cy).starts_with("A knot!") {
@@ -149,7 +149,7 @@ test "challenges show while the rope comes undone, and their results wait for th
     expect cy.texts(css(".gain")) == ["+2", "+7", "−6"]
     expect cy.texts(css(".chips")) == ["12", "17", "4"]
 
-    if not has_moved_on { people[0].send(Server.playing.start_rope(code)) }
+    if not has_moved_on { start_as(people[0], code) }
     pull_a_told_knot(people, code, "T L T")
     wait(6s)
     expect cy.texts(css(".rival b")) == ["Ann", "Bo"]

@@ -10,7 +10,7 @@ import ./account { joined }
 import ./betting { chips_seen_by }
 import ./game { Player }
 import ./main { play }
-import ./playing { bet_as, game_of, on_turn, pull_a_knot, pull_as, tie_as }
+import ./playing { bet_as, game_of, on_turn, pull_a_knot, pull_as, start_as, tie_as }
 import ./tables { sight_of }
 
 with scenarios
@@ -79,7 +79,7 @@ pub fn game_with_chips(people: [TestClient], chips: [Int]) -> Text {
     }
 
     for person in people { person.send(Server.playing.set_away(code, false)) }
-    people[0].send(Server.playing.start_rope(code))
+    start_as(people[0], code)
   }
 }
 
@@ -169,7 +169,7 @@ test "a liar who has too little hands it out round the table, and the rest is fo
     people = [joined("Ann"), joined("Bo"), joined("Cy"), joined("Di")]
     code = ruin_bo(people)
     expect chips_seen_by(people[0], code) == [12, 0, 12, 13]
-    people[0].send(Server.playing.start_rope(code))
+    start_as(people[0], code)
     expect chips_seen_by(people[0], code) == [12, 1, 12, 13]
   })
 }

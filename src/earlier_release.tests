@@ -3,10 +3,9 @@
 import test_tabs { css }
 import server/scenarios { TestClient, anonymous, as_user, wait }
 import ./challenges { challenge_as }
-import ./ending_early { end_as }
 import ./main
 import ./own_minute { away_names, goes_on_after }
-import ./playing { bet_as, tie_loops }
+import ./playing { bet_as, end_as, tie_loops }
 import ./tables { sight_of }
 import ./account
 

@@ -8,16 +8,11 @@ import ../share/sight { Tying }
 import ./account { joined }
 import ./betting { chips_seen_by }
 import ./main { play }
-import ./playing { bet_as, game_of, pull_a_knot, pull_as, tie_as, tie_loops }
+import ./playing { bet_as, end_as, game_of, pull_a_knot, pull_as, start_as, tie_as, tie_loops }
 import ./tables { sight_of, table_of }
 import ./talk
 
 with scenarios
-
-// Ends the game during the rope that this player sees.
-pub fn end_as(player: TestClient, code: Str) {
-  player.send(Server.playing.end_early(code, sight_of(player, code).progress.deal))
-}
 
 // Plays a knot that leaves Ann, Bo and Cy with 12, 7 and 11 chips, and starts the second rope.
 pub fn game_on_second_rope(people: [TestClient]) -> Text {
@@ -26,7 +21,7 @@ pub fn game_on_second_rope(people: [TestClient]) -> Text {
   bet_as(people[0], code, :knot, 2)
   bet_as(people[1], code, :clean, 3)
   bet_as(people[2], code, :knot, 1)
-  people[0].send(Server.playing.start_rope(code))
+  start_as(people[0], code)
   code
 }
 
@@ -64,8 +59,7 @@ test "only the host ends a game during a rope, or whoever stands in for them" {
     kill()
     start([])
     for person in people { expect scores(person, code) == ["Ann 12", "Cy 11", "Bo 7"] }
-    expect people[1].send(Server.playing.end_early(code)) fails e
-      and e.message == "There's no game to end."
+    expect end_as(people[1], code) fails e and e.message == "There's no game to end."
   })
 }
 
@@ -74,7 +68,7 @@ test "a game with no showdown goes back to its lobby, and a move for its rope is
     people = [joined("Ann"), joined("Bo")]
     (ann, code) = (people[0], table_of(people))
     ann.send(Server.tables.set_length(code, 3))
-    ann.send(Server.playing.start_rope(code))
+    start_as(ann, code)
     dropped = sight_of(ann, code).progress
     tie_loops(people, code, 2)
     end_as(ann, code)
@@ -83,7 +77,7 @@ test "a game with no showdown goes back to its lobby, and a move for its rope is
     expect lobby.seats.map(seat => "{seat.name} {seat.chips}") == ["Ann 10", "Bo 10"]
 
     ann.send(Server.tables.add_assistant(code))
-    ann.send(Server.playing.start_rope(code))
+    start_as(ann, code)
     fresh = sight_of(ann, code)
     expect fresh.showdowns.is_empty() and fresh.rope.is_empty() and fresh.is_my_turn()
     expect people.all(person => sight_of(person, code).hand.size == 6)
@@ -101,7 +95,7 @@ test "a pull, a bet or an ending that was sent for a dropped rope is refused on 
     pull_a_knot(people, code)
     seen = sight_of(people[0], code).progress
     end_as(people[0], code)
-    people[0].send(Server.playing.start_rope(code))
+    start_as(people[0], code)
     tie_loops(people, code, 7)
     expect people[1].send(Server.playing.pull(code, seen)) fails e
       and e.message.contains("moved on")
@@ -123,7 +117,7 @@ test "an ending outlasts more loops and a pull, but not a rope being shown or st
     for person in people { bet_as(person, code, :knot, 1) }
     expect people[0].send(Server.playing.end_early(code, 1)) fails e
       and e.message.contains("moved on")
-    people[0].send(Server.playing.start_rope(code))
+    start_as(people[0], code)
     expect people[0].send(Server.playing.end_early(code)) fails e and e.message.contains("moved on")
     pull_a_knot(people, code)
     people[0].send(Server.playing.end_early(code, 2))
@@ -157,7 +151,7 @@ test "an assistant ties nothing more once the game is ended on its turn" {
     ann = joined("Ann")
     code = table_of([ann])
     ann.send(Server.tables.add_assistant(code))
-    ann.send(Server.playing.start_rope(code))
+    start_as(ann, code)
     for _ in 0..3 {
       tie_loops([ann], code, 1)
       wait(3s)
@@ -166,7 +160,7 @@ test "an assistant ties nothing more once the game is ended on its turn" {
     pull_as(ann, code)
     bet_as(ann, code, :knot, 1)
     wait(3s)
-    ann.send(Server.playing.start_rope(code))
+    start_as(ann, code)
     expect sight_of(ann, code).awaited_names() == ["Pip"]
     end_as(ann, code)
     (ended, talk) = (sight_of(ann, code), ann.send(Server.talk.remarks_at(code)))

@@ -3,9 +3,9 @@ import test_tabs { BrowserTab, css, role }
 import server/scenarios { TestClient, becomes_true, wait }
 import ./account { joined }
 import ./challenges { game_with_chips }
-import ./ending_early { end_as, game_with_four_loops }
+import ./ending_early { game_with_four_loops }
 import ./main { play }
-import ./playing { bet_as, game_of, pull_a_knot, tie_loops }
+import ./playing { bet_as, end_as, game_of, pull_a_knot, start_as, tie_loops }
 import ./scores_page { score_rows }
 import ./showdown_page { headline }
 import ./tables { table_of }
@@ -117,7 +117,7 @@ test "the scores leave out a chip that was given for a dropped rope, and someone
     pull_a_knot(people, code)
     for (seat, stake) in [(0, 2), (2, 1)] { bet_as(people[seat], code, :knot, stake) }
     bet_as(people[1], code, :clean, 5)
-    people[0].send(Server.playing.start_rope(code))
+    start_as(people[0], code)
     di = joined("Di")
     di.send(Server.tables.sit(code))
     tie_loops([copy people[2], di], code, 2)
@@ -155,7 +155,7 @@ test "an answer that was left open doesn't end the next game" {
     ann.click("End the game")
     ann.hide()
     end_as(people[0], code)
-    people[0].send(Server.playing.start_rope(code))
+    start_as(people[0], code)
     ann.show()
     wait(1s)
     ann.click("End it")

@@ -2,9 +2,8 @@
 import test_tabs { BrowserTab, css }
 import server/scenarios { TestClient, becomes_true, wait }
 import ./account { joined }
-import ./ending_early { end_as }
 import ./main { play }
-import ./playing { bet_as, game_of, pull_a_knot }
+import ./playing { bet_as, end_as, game_of, play_again_as, pull_a_knot, start_as }
 import ./showdown_page { headline, pull_a_clean_rope }
 import ./tables { table_of }
 
@@ -61,7 +60,7 @@ test "after Play again, the last rope is still undone, and the lobby shows the f
     people[0].send(Server.tables.set_length(code, 3))
     (ann, bo) = (people[0].open_tab("/tables/{code}"), people[1].open_tab("/tables/{code}"))
     for number, stake in [1, 1, 2] {
-      people[0].send(Server.playing.start_rope(code))
+      start_as(people[0], code)
       pull_a_knot(people, code)
       bet_as(people[0], code, :knot, stake)
       bet_as(people[1], code, if number == 1 { :knot } else { :clean }, 1)
@@ -110,12 +109,12 @@ type Sequel =
 // The host of two players carries on from their first rope.
 fn carry_on(people: [TestClient], code: Str, sequel: Sequel) {
   if sequel is :lobby | :rearranged_lobby | :next_game | :dropped_game {
-    people[0].send(Server.playing.end_early(code))
-    people[0].send(Server.playing.play_again(code))
+    end_as(people[0], code)
+    play_again_as(people[0], code)
   }
 
   if sequel is :next_rope | :next_pull | :next_game | :dropped_rope | :dropped_game {
-    people[0].send(Server.playing.start_rope(code))
+    start_as(people[0], code)
   }
 
   if sequel is :dropped_rope | :dropped_game { end_as(people[0], code) }

@@ -1,7 +1,7 @@
 // Each test breaks the rule on purpose, and checks that the store refuses the change by that rule.
 import ../share/cards { read_cards }
 import ./fair_play { broken_by }
-import ./moves { in_lobby, moved, with_bets, with_loops }
+import ./moves { in_lobby, moved, starting, with_bets, with_loops }
 import ./state { rule_against }
 
 const rule = "a hand is dealt once"
@@ -25,7 +25,7 @@ test "a tied card leaves the hand, and no other does" {
 
 test "each seat is dealt its own part of the stock, even a latecomer's" {
   stock = read_cards("rL ".repeat(6) + "rR ".repeat(6) + "gL ".repeat(6) + "bL bR ".repeat(9))
-  started = moved(in_lobby(), "ann", :start_rope(stock))
+  started = moved(in_lobby(), "ann", starting(in_lobby(), stock: stock))
   joined = moved(started, "di", :sit("Di"))
   expect rule_against("ann", in_lobby(), started) == ""
     and rule_against("di", started, joined) == ""

@@ -2,8 +2,8 @@
 import ../share/sight { Phase, Tying }
 import ./fair_play { broken_by, broken_by_move }
 import ./moves {
-  Move, between_ropes, finished, in_lobby, moved, on_second_rope, plain_stock, with_bets,
-  with_loops,
+  Move, between_ropes, ending, finished, in_lobby, moved, on_second_rope, playing_again, starting,
+  with_bets, with_loops,
 }
 import ./state { rule_against }
 
@@ -20,7 +20,7 @@ test "a rope isn't dropped but by the host ending the game, and a pull isn't tak
 
 test "a rope is dropped whole, for the scores if it has any and otherwise for the lobby" {
   was = each(with_loops(0), with_loops(4), with_bets([]), on_second_rope())
-  now = moved(was, "ann", :end_early(was.deal_count))
+  now = moved(was, "ann", ending(was))
   expect now.phase == (if was.deal_count == 1 { Phase.gathering } else { :over })
   expect rule_against("ann", was, now) == ""
   expect rule_against("bo", was, now).contains("follows its course")
@@ -32,7 +32,7 @@ test "a rope is dropped whole, for the scores if it has any and otherwise for th
 }
 
 test "a rope isn't dropped with a locked bet" {
-  dropped = moved(with_bets([]), "ann", :end_early(1))
+  dropped = moved(with_bets([]), "ann", ending(with_bets([])))
   expect rule_against("ann", with_bets([each("ann", "bo")]), dropped).contains("a bet is only")
 }
 
@@ -40,17 +40,17 @@ test "a game lasts its length, unless the host ends it between ropes" {
   (rule, was) = ("follows its course", with_bets(["ann", "bo"]))
   expect rule_against("cy", was, between_ropes()) == ""
   expect rule_against("cy", was, finished()).contains(rule)
-  expect broken_by_move("ann", between_ropes(), :end_early(none)) == ""
-  expect broken_by_move("bo", between_ropes(), :end_early(none)).contains(rule)
-  expect broken_by_move("ann", finished(), :play_again) == ""
-  expect broken_by_move("bo", finished(), :play_again).contains(rule)
+  expect broken_by_move("ann", between_ropes(), ending(between_ropes())) == ""
+  expect broken_by_move("bo", between_ropes(), ending(between_ropes())).contains(rule)
+  expect broken_by_move("ann", finished(), playing_again(finished())) == ""
+  expect broken_by_move("bo", finished(), playing_again(finished())).contains(rule)
 }
 
 test "every deal is counted, and so is a dropped rope" {
   (rule, was) = ("every deal is counted", on_second_rope())
-  ended = moved(was, "ann", :end_early(2))
+  ended = moved(was, "ann", ending(was))
   expect rule_against("ann", was, Game { ..ended, dropped_count: 0 }).contains(rule)
-  lobby = moved(ended, "ann", :play_again)
+  lobby = moved(ended, "ann", playing_again(ended))
   expect rule_against("ann", ended, lobby) == ""
   expect rule_against("ann", ended, Game { ..lobby, deal_count: 0 }).contains(rule)
   expect rule_against("ann", ended, Game { ..lobby, dropped_count: 0 }).contains(rule)
@@ -82,10 +82,10 @@ test "earlier ropes are kept until the next game" {
 }
 
 test "the last game is kept until another rope is shown" {
-  (rule, lobby) = ("the last game is kept", moved(finished(), "ann", :play_again))
+  (rule, lobby) = ("the last game is kept", moved(finished(), "ann", playing_again(finished())))
   expect lobby.last_game == finished().showdowns
   expect rule_against("ann", finished(), Game { ..lobby, last_game: [] }).contains(rule)
-  for was in [copy lobby, moved(lobby, "ann", :start_rope(plain_stock()))] {
+  for was in [copy lobby, moved(lobby, "ann", starting(lobby))] {
     expect broken_by("ann", was, game => game.last_game.clear()).contains(rule)
     expect broken_by("ann", was, game => game.last_game[0].payouts[0].chips += 1).contains(rule)
   }
@@ -104,8 +104,8 @@ fn tying_at(game: Game, seat: Int) -> Move {
 }
 
 test "the turn goes round the table, past those who are away" {
-  expect may_go_next("ann", in_lobby(), :start_rope(plain_stock())) == ["ann"]
-  expect may_go_next("ann", between_ropes(), :start_rope(plain_stock())) == ["bo"]
+  expect may_go_next("ann", in_lobby(), starting(in_lobby())) == ["ann"]
+  expect may_go_next("ann", between_ropes(), starting(between_ropes())) == ["bo"]
   expect may_go_next("ann", with_loops(0), tying_at(with_loops(0), 0)) == ["bo"]
   expect may_go_next("cy", with_loops(2), tying_at(with_loops(2), 2)) == ["ann"]
   expect may_go_next("di", with_loops(1), :sit("Di")) == ["bo"]
@@ -125,5 +125,5 @@ test "the lead goes to the player after the one who led the last rope, wherever 
   var was = moved(between_ropes(), "di", :sit("Di"))
   was.showdowns[0].rope[0].player_id = leader_id
   was.showdowns[0].rope.reverse()
-  expect may_go_next("ann", was, :start_rope(plain_stock())) == [next_id]
+  expect may_go_next("ann", was, starting(was)) == [next_id]
 }

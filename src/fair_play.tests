@@ -5,7 +5,8 @@ import ../share/showdown { Loop, Patter }
 import ../share/sight { Tying }
 import ./betting
 import ./moves {
-  Move, between_ropes, finished, in_lobby, moved, plain_stock, small_bet, with_bets, with_loops,
+  Move, between_ropes, finished, in_lobby, moved, playing_again, small_bet, starting, with_bets,
+  with_loops,
 }
 import ./state { rule_against }
 
@@ -35,8 +36,8 @@ fn finish_betting(edit game: Game) {
 
 test "only the host starts a rope, and not over one that's in play" {
   rule = "only the host starts"
-  expect broken_by_move("ann", in_lobby(), :start_rope(plain_stock())) == ""
-  expect broken_by_move("bo", in_lobby(), :start_rope(plain_stock())).contains(rule)
+  expect broken_by_move("ann", in_lobby(), starting(in_lobby())) == ""
+  expect broken_by_move("bo", in_lobby(), starting(in_lobby())).contains(rule)
   expect broken_by("bo", in_lobby(), game => game.phase = :tying("bo")).contains(rule)
   expect broken_by("ann", with_loops(1), game => game.deal_count += 1).contains(rule)
 }
@@ -123,9 +124,9 @@ test "nobody gets extra chips by sitting down, at the first deal, or outside a g
     expect against_extra_chip("di", was, :sit("Di")).contains(rule)
   }
 
-  expect against_extra_chip("ann", in_lobby(), :start_rope(plain_stock())).contains(rule)
+  expect against_extra_chip("ann", in_lobby(), starting(in_lobby())).contains(rule)
   expect against_extra_chip("ann", in_lobby(), :set_length(3)).contains(rule)
-  expect against_extra_chip("ann", finished(), :play_again).contains(rule)
+  expect against_extra_chip("ann", finished(), playing_again(finished())).contains(rule)
   expect against_extra_chip("bo", finished(), :set_away(true)).contains(rule)
 }
 

@@ -2,7 +2,7 @@
 import ./absence
 import ./betting
 import ./fair_play { broken_by, broken_by_move }
-import ./moves { between_ropes, finished, in_lobby, moved, plain_stock, with_bets, with_loops }
+import ./moves { between_ropes, finished, in_lobby, moved, starting, with_bets, with_loops }
 import ./state { rule_against }
 
 test "people take their own seats, and only the host adds an assistant, in the lobby" {
@@ -105,7 +105,7 @@ test "a table doesn't go from under its players, or with bets locked, until it's
 
 test "a table goes with its last person, but not in the middle of a game" {
   with_pip = moved(Game("ann", "Ann", Moment.epoch()), "ann", :add_assistant)
-  started = moved(with_pip, "ann", :start_rope(plain_stock()))
+  started = moved(with_pip, "ann", starting(with_pip))
   expect rule_against("ann", with_pip, none) == ""
   expect rule_against("bo", with_pip, none).contains("a table only goes")
   expect rule_against("ann", started, none).contains("a table only goes")

@@ -1,7 +1,7 @@
 // Each test breaks the rule on purpose, and checks that the store refuses the change by that rule.
 import ../share/sight { Tying }
 import ./fair_play { broken_by }
-import ./moves { Move, between_ropes, moved, plain_stock, small_bet, with_bets, with_loops }
+import ./moves { Move, between_ropes, moved, small_bet, starting, with_bets, with_loops }
 import ./state { rule_against }
 
 const rule = "a minute runs while the table waits"
@@ -41,7 +41,7 @@ test "every minute is refilled when a loop is tied, or a rope is started, pulled
   tying = Tying { card: turn.players[0].hand[0], gap: 0 }
   expect waits_after("ann", turn, :tie(turn.progress(), tying)) == whole
   expect waits_after("ann", turn, :pull(turn.progress())) == whole
-  expect waits_after("ann", between_ropes(), :start_rope(plain_stock())) == whole
+  expect waits_after("ann", between_ropes(), starting(between_ropes())) == whole
   expect waits_after("cy", last_bet, :bet(last_bet.progress(), small_bet)) == whole
   expect waits_after("cy", last_bet, :set_away(true)) == whole
 }

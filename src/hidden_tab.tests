@@ -3,7 +3,7 @@ import test_tabs { BrowserTab, css }
 import server/scenarios { becomes_true, wait }
 import ./account { joined }
 import ./main { play }
-import ./playing { bet_as, game_of, pull_a_knot, pull_as, tie_loops }
+import ./playing { bet_as, game_of, pull_a_knot, pull_as, start_as, tie_loops }
 import ./showdown_page { headline }
 
 with scenarios, test_tabs
@@ -41,7 +41,7 @@ test "a hidden tab's title follows every reason to be awaited, however long it h
     expect becomes_true(15s, () => not says_my_move(ann))
     bet_as(people[1], code, :knot, 1)
     expect becomes_true(15s, () => says_my_move(ann))
-    people[0].send(Server.playing.start_rope(code))
+    start_as(people[0], code)
     expect becomes_true(15s, () => not says_my_move(ann))
     people[1].send(Server.playing.set_away(code, true))
     expect becomes_true(15s, () => says_my_move(ann))
@@ -61,7 +61,7 @@ test "a hidden tab keeps the undoing and the verdict until someone is there to s
     bo.hide()
     wait(1s)
     for person in people { bet_as(person, code, :knot, 1) }
-    people[0].send(Server.playing.start_rope(code))
+    start_as(people[0], code)
     wait(40s)
     expect says_my_move(bo)
     bo.show()

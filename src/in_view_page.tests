@@ -5,7 +5,7 @@ import server/scenarios { TestClient, becomes_true, wait }
 import ./account { joined }
 import ./challenges { pull_claimed_loops }
 import ./main { play }
-import ./playing { bet_as, game_of }
+import ./playing { bet_as, game_of, start_as }
 import ./showdown_page { headline }
 
 with scenarios, test_tabs
@@ -76,7 +76,7 @@ test "someone who scrolled down to lock a bet sees each notice, and the whole un
     for seat in [0, 2, 3] { bet_as(people[seat], code, :knot, 1) }
     expect becomes_true(1s, () => headline(bo.tab) == "Every bet is locked. Behold!")
     expect bo.shows_undoing()
-    people[0].send(Server.playing.start_rope(code))
+    start_as(people[0], code)
     expect becomes_true(1s, () => bo.tab.is_visible("The table has moved on, and it's your move."))
     expect bo.shows(css(".notice p")) and bo.shows("Catch up")
     bo.watch_to_verdict()
@@ -156,7 +156,7 @@ test "in any window, wherever it's scrolled, the undoing and every notice are in
 
     expect becomes_true(1s, () => headline(device.tab) == "Every bet is locked. Behold!")
     expect device.shows_undoing()
-    people[0].send(Server.playing.start_rope(code))
+    start_as(people[0], code)
     expect becomes_true(1s, () => device.tab.is_visible("Catch up"))
     device.watch_to_verdict()
 
@@ -199,7 +199,7 @@ test "however someone stops typing, they then see the whole undoing, and no noti
     field = bo.tab.bounding_box("Message")
     for person in people { bet_as(person, code, :knot, 1) }
     wait(1s)
-    people[0].send(Server.playing.start_rope(code))
+    start_as(people[0], code)
     wait(30s)
     expect bo.shows("Catch up") and bo.shows_clear("Message")
     expect (bo.tab.bounding_box("Message").y - field.y).abs() < 1.0

@@ -13,13 +13,23 @@ pub fn moved(game: Game, id: Str, move: Move, after: Duration = 0s) -> Game {
   next
 }
 
+// These three are the moves that a host who saw this game would send.
+
+pub fn starting(_seen: Game, stock: List<Card> = plain_stock()) -> Move { :start_rope(stock) }
+
+pub fn ending(seen: Game) -> Move {
+  :end_early(if seen.is_rope_in_play() { seen.deal_count } else { none })
+}
+
+pub fn playing_again(_seen: Game) -> Move { :play_again }
+
 pub fn in_lobby() -> Game {
   moved(moved(Game("ann", "Ann", Moment.epoch()), "bo", :sit("Bo")), "cy", :sit("Cy"))
 }
 
 // The first rope, once each player in turn has tied their first card at its end.
 pub fn with_loops(count: Int) -> Game {
-  var game = moved(in_lobby(), "ann", :start_rope(plain_stock()))
+  var game = moved(in_lobby(), "ann", starting(in_lobby()))
   for at in 0..count {
     player = copy game.players[at % 3]
     game = moved(game, player.id, :tie(game.progress(), Tying { card: player.hand[0], gap: at }))
@@ -39,6 +49,6 @@ pub fn with_bets(ids: [Text]) -> Game {
 // The first rope came clean, so everyone is down to 8 chips.
 pub fn between_ropes() -> Game { with_bets(["ann", "bo", "cy"]) }
 
-pub fn finished() -> Game { moved(between_ropes(), "ann", :end_early(none)) }
+pub fn finished() -> Game { moved(between_ropes(), "ann", ending(between_ropes())) }
 
-pub fn on_second_rope() -> Game { moved(between_ropes(), "ann", :start_rope(plain_stock())) }
+pub fn on_second_rope() -> Game { moved(between_ropes(), "ann", starting(between_ropes())) }

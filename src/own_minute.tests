@@ -3,7 +3,7 @@ import test_tabs { css }
 import server/scenarios { TestClient, becomes_true, kill, start, wait }
 import ./account { joined }
 import ./main { play }
-import ./playing { bet_as, game_of, pull_a_knot, tie_loops }
+import ./playing { bet_as, game_of, pull_a_knot, start_as, tie_loops }
 import ./tables { sight_of, table_of }
 
 with scenarios
@@ -97,7 +97,7 @@ test "nobody keeps an assistant thinking by stepping away and back" {
     code = table_of(people[..1])
     people[0].send(Server.tables.add_assistant(code))
     people[1].send(Server.tables.sit(code))
-    people[0].send(Server.playing.start_rope(code))
+    start_as(people[0], code)
     tie_loops(people, code, 1)
     for _ in 0..5 {
       wait(1s)

@@ -7,7 +7,7 @@ import ./account { joined }
 import ./challenge_page { choose_rival }
 import ./challenges { challenge_as, pull_a_told_knot }
 import ./main { play }
-import ./playing { game_of, pull_as, tie_as, tie_loops }
+import ./playing { end_as, game_of, pull_as, tie_as, tie_loops }
 import ./tables { sight_of }
 
 with scenarios, test_tabs
@@ -102,7 +102,7 @@ test "a challenge fits from its form to the final scores, and so do the rules" {
     expect fits(tab, ".card:has(.payouts)", ".payouts li, .challenge, .result, .gain")
     expect tab.count(css(".result")) == 6
 
-    people[0].send(Server.playing.end_early(code))
+    end_as(people[0], code)
     wait(1s)
     expect fits(tab, ".scores", ".scores :is(h2, th, td)")
     tab.click(css(".earlier button"))

@@ -11,9 +11,21 @@ with scenarios
 // Seats these people and starts a rope. Returns the table's code.
 pub fn game_of(people: [TestClient]) -> Text {
   code = table_of(people)
-  people[0].send(Server.playing.start_rope(code))
+  start_as(people[0], code)
   code
 }
+
+// These three are sent for the table as this player sees it now.
+
+pub fn start_as(player: TestClient, code: Str) { player.send(Server.playing.start_rope(code)) }
+
+pub fn end_as(player: TestClient, code: Str) {
+  sight = sight_of(player, code)
+  deal = if sight.is_rope_in_play() { sight.progress.deal } else { none }
+  player.send(Server.playing.end_early(code, deal))
+}
+
+pub fn play_again_as(player: TestClient, code: Str) { player.send(Server.playing.play_again(code)) }
 
 // Whoever's turn it is ties their first card at the end of the rope, this many times.
 pub fn tie_loops(people: [TestClient], code: Str, count: Int) {
@@ -55,12 +67,11 @@ test "only the host starts a rope, with company, and not while one is in play" {
   play(() => {
     (ann, bo) = (joined("Ann"), joined("Bo"))
     code = table_of([ann])
-    starting = Server.playing.start_rope(code)
-    expect ann.send(starting) fails e and e.message == "It takes two to start a rope."
+    expect start_as(ann, code) fails e and e.message == "It takes two to start a rope."
     bo.send(Server.tables.sit(code))
-    expect bo.send(starting) fails e and e.message == "Only the host can do that."
-    ann.send(starting)
-    expect ann.send(starting) fails e and e.message == "A rope is already in play."
+    expect start_as(bo, code) fails e and e.message == "Only the host can do that."
+    start_as(ann, code)
+    expect start_as(ann, code) fails e and e.message == "A rope is already in play."
     expect sight_of(ann, code).hand.size == 6 and sight_of(bo, code).hand.size == 6
   })
 }

@@ -4,7 +4,7 @@ import server/scenarios { becomes_true, wait }
 import ./account { joined }
 import ./challenges { challenge_as, game_with_chips, pull_a_told_knot }
 import ./main { play }
-import ./playing { bet_as, game_of, pull_a_knot }
+import ./playing { bet_as, end_as, game_of, pull_a_knot, start_as }
 import ./showdown_page { pull_a_clean_rope }
 import ./tables
 
@@ -16,7 +16,7 @@ test "the final scores count chips, right bets and bluffs, and the host can play
     code = pull_a_clean_rope(people)
     bet_as(people[0], code, :knot, 2)
     bet_as(people[1], code, :clean, 3)
-    people[0].send(Server.playing.start_rope(code))
+    start_as(people[0], code)
     (ann, bo) = (people[0].open_tab("/tables/{code}"), people[1].open_tab("/tables/{code}"))
     expect bo.texts(css(".doing")) == ["Host", "Playing…"]
     pull_a_knot(people, code)
@@ -52,7 +52,7 @@ test "the final scores count right challenges apart from right bets" {
     challenge_as(people[0], code, :knot, 1, "Bo", 3)
     challenge_as(people[1], code, :clean, 1, "Ann", 1)
     challenge_as(people[2], code, :clean, 1, "Bo", 3)
-    people[0].send(Server.playing.end_early(code))
+    end_as(people[0], code)
     ann = people[0].open_tab("/tables/{code}")
     expect ann.texts(css("thead th"))
       == ["#", "Player", "Chips", "Right bets", "Bluffs", "Bluffs caught"]
@@ -67,7 +67,7 @@ test "a bluff counts as caught even if the liar pays nothing, and a wrong challe
     pull_a_told_knot(people, code, "T L")
     challenge_as(people[0], code, :knot, 1, "Bo", 3)
     challenge_as(people[1], code, :clean, 2, "Ann", 1)
-    people[0].send(Server.playing.end_early(code))
+    end_as(people[0], code)
     ann = people[0].open_tab("/tables/{code}")
     expect ann.texts(css(".result")) == ["Right, 0 paid", "Wrong, 1 paid"]
     expect score_rows(ann) == ["1 Ann 12 1 0 1", "2 Bo 0 0 1 0"]
@@ -81,7 +81,7 @@ test "players with equal chips share the win" {
     pull_a_knot(people, code)
     bet_as(people[0], code, :knot, 1)
     for person in people[1..] { bet_as(person, code, :knot, 3) }
-    people[0].send(Server.playing.end_early(code))
+    end_as(people[0], code)
     tab = people[0].open_tab("/tables/{code}")
     expect tab.is_visible("Bo and Cy share the win with 13 chips")
     expect tab.texts(css("tbody td:first-child")) == ["1", "1", "3"]

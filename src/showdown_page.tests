@@ -6,7 +6,7 @@ import ../share/showdown { Patter }
 import ../share/sight { Tying }
 import ./account { joined }
 import ./main { play }
-import ./playing { bet_as, game_of, pull_a_knot, pull_as, tie_as }
+import ./playing { bet_as, end_as, game_of, play_again_as, pull_a_knot, pull_as, start_as, tie_as }
 import ./tables { sight_of }
 
 with scenarios, test_tabs
@@ -67,7 +67,7 @@ test "a player isn't offered a stake that they can't afford" {
     for _ in 0..2 {
       pull_a_knot(people, code)
       for person in people { bet_as(person, code, :clean, 4) }
-      people[0].send(Server.playing.start_rope(code))
+      start_as(people[0], code)
     }
 
     pull_a_knot(people, code)
@@ -135,9 +135,9 @@ test "a tab that slept through the lobby still acts out the next game's first ro
     bo = people[1].open_tab("/tables/{code}")
     bo.hide()
     wait(1m)
-    people[0].send(Server.playing.end_early(code))
-    people[0].send(Server.playing.play_again(code))
-    people[0].send(Server.playing.start_rope(code))
+    end_as(people[0], code)
+    play_again_as(people[0], code)
+    start_as(people[0], code)
     bo.show()
     pull_a_knot(people, code)
     wait(2s)

@@ -6,7 +6,7 @@ import ../share/cards { Direction }
 import ../share/showdown { Patter }
 import ../share/sight { Tying }
 import ./dealing
-import ./moves { moved }
+import ./moves { ending, moved, playing_again, starting }
 
 // Returns the name of the first rule that's broken if a table goes from `was` to `now`, or "" if
 // that's allowed. The change is made this long after the last move.
@@ -88,14 +88,13 @@ test "whatever people try, the table waits for someone who can move, and no card
 fn random_move(game: Game, id: Str, edit rng: Rng) -> Move {
   held = if game.has_player(id) { rng.choice(game.player(id).hand) } else { none }
   match rng.below(40) {
-    0 => rng.choice<Move>([:leave, :remove("di"), :end_early(none), :end_early(game.deal_count)])
-      else panic("there are four")
+    0 => rng.choice<Move>([:leave, :remove("di"), ending(game)]) else panic("there are three")
     1 => :set_away(true)
     2 => :go_on
     3..=6 => :set_away(false)
     7..=9 => :sit(id)
-    10..=11 => :play_again
-    12..=16 => :start_rope(dealing.shuffled_stock())
+    10..=11 => playing_again(game)
+    12..=16 => starting(game, stock: dealing.shuffled_stock())
     17..=19 => :pull(game.progress())
     else => if held is some(card) and game.phase is :tying(_) {
       patter = Patter { direction: Direction.all.get(rng.below(3)) }

@@ -4,7 +4,7 @@ import ../share/showdown { Patter }
 import ../share/sight { Tying }
 import ./account { joined }
 import ./main { play }
-import ./playing { bet_as, game_of, pull_a_knot, tie_as, tie_loops }
+import ./playing { bet_as, end_as, game_of, pull_a_knot, tie_as, tie_loops }
 import ./tables { sight_of, table_of }
 
 with scenarios
@@ -53,7 +53,7 @@ test "the talk says who ended a game between ropes" with test_tabs {
     pull_a_knot(people, code)
     for person in people { bet_as(person, code, :knot, 1) }
     people[0].send(Server.playing.set_away(code, true))
-    people[1].send(Server.playing.end_early(code))
+    end_as(people[1], code)
     lasts = people.map(person => person.open_tab("/tables/{code}").texts(css(".remark:last-child")))
     expect lasts == [["Bo ended the game."], ["You ended the game."]]
   })
