@@ -29,6 +29,7 @@ import ./fair_play
 import ./fair_seats
 import ./fair_time
 import ./game { Game, Player }
+import ./late_moves
 import ./legal_moves { does_as_asked, is_legal }
 import ./moves { Move }
 import ./seeing

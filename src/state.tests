@@ -160,3 +160,47 @@ fn check_going_on(game: Game, now: Moment, overdue: [Text]) {
       == game.players.map(it => it.is_away or overdue.has(it.id))
   }
 }
+
+// The model counts the times that a rope is started, shown or dropped, a game is ended, or the
+// table goes to its lobby.
+test "whatever people try, a host's late request is refused just if the table has moved on" (
+  seed: Int,
+) {
+  set_time_limit(5m)
+  var rng = random.new(seed), game = Game("ann", "ann", Moment.epoch()), count = 0
+  var earlier = List<(Int, Game)>()
+  for _ in 0..200 {
+    host = game.host() else return
+    if earlier.get(earlier.size - 1 - rng.below(12)) is some((count_then, seen))
+        and not host.is_away {
+      check_late_requests(seen, game, host.id, count_then != count)
+    }
+
+    id = people[rng.below(people.size)]
+    move = if rng.chance(0.1) { ending(game) } else { random_move(game, id, edit rng) }
+    next = result_of(game, id, move, game.moved_at + 25s) else continue
+    earlier.push((count, game))
+    if move is :start_rope(_) | :end_early(_) | :play_again
+        or next.showdowns.size > game.showdowns.size {
+      count += 1
+    }
+
+    game = next
+  }
+}
+
+fn check_late_requests(seen: Game, game: Game, host_id: Str, has_moved_on: Bool) {
+  for (late, fresh) in [
+    (starting(seen), starting(game)),
+    (ending(seen), ending(game)),
+    (playing_again(seen), playing_again(game)),
+  ] {
+    if has_moved_on {
+      expect refusal_of(game, host_id, late, game.moved_at)?.message
+        == "The game has moved on since you saw it. Have another look."
+    } else {
+      expect result_of(game, host_id, late, game.moved_at)
+        == result_of(game, host_id, fresh, game.moved_at)
+    }
+  }
+}
