@@ -1,10 +1,7 @@
 # Notes
 
 ## Open questions about the spec
-- **Should the host be able to end a game once a bet is locked?** The ticket on ending a game says
-  "during a rope". But dropping a rope then would take a locked bet back and leave it unpaid, against
-  rules 6 and 8. So it's refused from the first locked bet until the showdown, by when nobody has any
-  more loops to tie.
+None.
 
 ## Rules that must always hold
 Who may see and do what:
@@ -37,7 +34,10 @@ The game:
     destroys a chip. In a rope without challenges, only the bets move chips.
 11. Only the host, or whoever stands in while they're away, ends a game early.
 12. Nobody ever learns which way a rival's loop faced on a dropped rope. It counts toward no score or
-    record, and a move that was sent for it is refused, even once another rope has started.
+    record, and a tie, a pull, a bet or an ending that was sent for it is refused, even once another
+    rope has started. Stepping away, coming back and going on are judged by the table as it is when
+    they arrive.
+13. A late request never ends or starts a game or a rope that its sender didn't mean.
 
 ## Other rules that a player would notice
 - A table seats two to six. A game is three, five or seven ropes, and the most chips wins. A tie is
@@ -94,15 +94,15 @@ The game:
   whose minute is up. That marks just those people as away, and is refused if there are none. Someone
   who is away when a rope is shown, and hasn't bet, sits it out.
 - The host is whoever has been at the table longest and isn't away. They can end a game between
-  ropes, or during one, whoever's turn it is, unless a bet is locked. The page asks first and says
-  what will happen, and the talk says who ended it. A host who is still watching the last rope is
-  offered that once they've caught up.
+  ropes, or during one, whoever's turn it is, but not from the first locked bet until that rope's
+  showdown. The page asks first and says what will happen, and the talk says who ended it. A host who
+  is still watching the last rope is offered that once they've caught up.
 - Ending a game during a rope drops that rope, with everyone's cards. It isn't shown and has no
   replay. The final scores, and the chips on the seats, are those of the last showdown. If the game
   has had none, the table goes straight to its lobby, with the same seats and length.
-- A tie, a pull, a bet and an ending are each sent for one rope. An ending still stands if loops were
-  tied or the rope was pulled while the host was deciding, but not if a rope was started, shown or
-  dropped. Stepping away and going on aren't sent for a rope.
+- A tie, a pull and a bet are each sent for one rope. An ending, a start or "Play again" is refused,
+  with the reason, if since the table that its sender saw a rope was started, shown or dropped, the
+  game was ended, or the table went to its lobby. Nothing else makes it stale.
 - Someone who is watching a rope come undone keeps it, and its controls, if the table moves on. They're
   told so, and whether it's their move. They follow when they press Catch up, or five seconds after
   the verdict and payouts first appeared, and a later rope's showdown takes its place at once.

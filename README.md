@@ -53,11 +53,12 @@ It's also proved that the server never makes a person's move for them. These pro
 Most of the proofs assume that a game is sound, which means such things as that nobody has two seats (src/soundness.stet). It's proved that every change keeps it so. The server checks the games that an earlier release saved, and won't start if one isn't sound.
 
 **Play goes on** (src/legal_moves.stet). These don't rule out a panic, which only tests look for.
-- A move is accepted exactly when the rules allow it, and is saved as it was asked for. There are two gaps. That adding an assistant is accepted is only tested. And an ending that's sent between ropes should be refused once another rope has started, but is accepted between any two later ropes, even in another game (REVIEWS.md).
+- A move is accepted exactly when the rules allow it, and is saved as it was asked for. That adding an assistant is accepted is only tested.
 - A player has to be able to afford their bet and its challenge together.
 - Going on without someone passes over exactly the awaited people whose minute is up.
 - A remark is accepted exactly when its author has a seat.
-- A tie, a pull, a bet or an ending that was sent for a dropped rope is never accepted, whatever has happened at that table since. That the page sends each for the rope that it's showing is only tested. Other moves, such as stepping away, name no rope, so a late one is judged by the table as it then is.
+- A tie, a pull, a bet or an ending that was sent for a dropped rope is never accepted, whatever has happened at that table since. That the page sends each for the rope that it's showing is only tested.
+- An ending, a start or "Play again" is never accepted once a rope has been started, shown or dropped, the game has been ended, or the table has gone to its lobby, since the table that it was sent for (src/late_moves.stet). Until then it's the same as one that's sent afresh. That the page sends the table that it showed, and gives the reason for a refusal, is only tested. Any other move, such as stepping away or going on, is judged by the table as it is when it arrives.
 - The last bet sets off the showdown. While a game is under way and a person is present, the table is waiting for someone who has a legal move. If the host is alone between ropes, that move is to end the game.
 
 **Assistants** (src/tactics.stet)

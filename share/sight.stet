@@ -13,6 +13,20 @@ pub data Tying { card: Card, gap: Int, patter: Patter = Patter {} }
 // Which rope is in play at a table, and how many loops it has.
 pub data Progress { deal: Int, loops: Int }
 
+// The stretch of a table's life between two turning points, which it never comes back to. A turning
+// point is when a rope is started, shown or dropped, a game is ended, or the table goes to its
+// lobby.
+pub type Chapter = rope(deal: Int) | between_ropes(deal: Int) | scores(deal: Int) | lobby(deal: Int)
+
+pub fn chapter_of(phase: Phase, deal: Int) -> Chapter {
+  match phase {
+    :tying(_) | :betting(_) => :rope(deal)
+    :between_ropes => :between_ropes(deal)
+    :over => :scores(deal)
+    :gathering => :lobby(deal)
+  }
+}
+
 // `direction` is none for a rival's loop.
 pub data SeenLoop {
   key number: Int,
@@ -56,6 +70,8 @@ pub fn Sight.am_host(self) -> Bool { @my_seat()?.is_host == true }
 pub fn Sight.am_away(self) -> Bool { @my_seat()?.is_away == true }
 
 pub fn Sight.am_awaited(self) -> Bool { @my_seat()?.is_awaited == true }
+
+pub fn Sight.chapter(self) -> Chapter { chapter_of(@phase, @progress.deal) }
 
 pub fn Sight.is_my_turn(self) -> Bool { @phase == :tying(@my_id) and not @am_away() }
 

@@ -58,7 +58,7 @@ table who_may(move: Move) -> Mover {
   :set_away(_) or :go_on or :leave               => :any_player
   :tie(_, _) or :pull(_)                         => :player_on_turn
   :add_assistant or :remove(_) or :set_length(_) => :host
-  :start_rope(_) or :end_early(_) or :play_again => :host
+  :start_rope(_, _) or :end_early(_) or :play_again(_) => :host
 }
 
 fn check_seated(game: Game, id: Str) {

@@ -211,8 +211,9 @@ fn stacked_main() -> u8 {
 fn play_with_stacked_decks(scene: fn()) { scenarios.run(stacked_main, scene) }
 
 fn deal(host: TestClient, code: Str, how: Stacking) -> Reply {
+  seen = sight_of(host, code).chapter()
   Dealer.stack(how)
-  reply = host.post_call(Server.playing.start_rope(code))
+  reply = host.post_call(Server.playing.start_rope(code, seen))
   Dealer.stack(:shuffled)
   reply
 }

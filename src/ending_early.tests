@@ -46,7 +46,7 @@ test "only the host ends a game during a rope, or whoever stands in for them" {
     people = [joined("Ann"), joined("Bo"), joined("Cy")]
     code = game_with_four_loops(people)
     before = sight_of(people[2], code)
-    ending = Server.playing.end_early(code, before.progress.deal)
+    ending = Server.playing.end_early(code, before.chapter())
     for other in [copy people[1], copy people[2], joined("Di")] {
       expect other.send(ending) fails e and e.kind is :forbidden
     }
@@ -102,7 +102,7 @@ test "a pull, a bet or an ending that was sent for a dropped rope is refused on 
     pull_as(people[1], code)
     for late in [
       Server.playing.bet(code, seen, Bet { outcome: :knot, stake: 1 }),
-      Server.playing.end_early(code, seen.deal),
+      Server.playing.end_early(code, :rope(seen.deal)),
     ] {
       expect people[0].send(late) fails e and e.message.contains("moved on")
     }
@@ -115,12 +115,13 @@ test "an ending outlasts more loops and a pull, but not a rope being shown or st
     code = game_of(people)
     pull_a_knot(people, code)
     for person in people { bet_as(person, code, :knot, 1) }
-    expect people[0].send(Server.playing.end_early(code, 1)) fails e
+    expect people[0].send(Server.playing.end_early(code, :rope(1))) fails e
       and e.message.contains("moved on")
     start_as(people[0], code)
-    expect people[0].send(Server.playing.end_early(code)) fails e and e.message.contains("moved on")
+    expect people[0].send(Server.playing.end_early(code, :between_ropes(1))) fails e
+      and e.message.contains("moved on")
     pull_a_knot(people, code)
-    people[0].send(Server.playing.end_early(code, 2))
+    people[0].send(Server.playing.end_early(code, :rope(2)))
     expect scores(people[1], code) == ["Ann 11", "Bo 11"]
   })
 }
@@ -134,7 +135,7 @@ test "when an ending races with a bet, either the bet is refused or it's paid" {
     (ending, betting) = simulate(
       only: [],
       () => tasks.all(
-        () => people[0].post_call(Server.playing.end_early(code, seen.deal)),
+        () => people[0].post_call(Server.playing.end_early(code, :rope(seen.deal))),
         () => people[1].post_call(Server.playing.bet(code, seen, Bet { outcome: :knot, stake: 5 })),
       ),
     )

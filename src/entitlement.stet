@@ -9,8 +9,12 @@ pub spec fn is_entitled(game: Game, id: Str, move: Move) -> Bool {
     :leave | :set_away(_) => any player in game.players { player.id == id }
     :bet(_, _) | :go_on => is_present(game, id)
     :tie(_, _) | :pull(_) => is_present(game, id) and game.phase == :tying(id)
-    :add_assistant | :remove(_) | :set_length(_) | :start_rope(_) | :end_early(_) | :play_again =>
-      is_hosting(game, id)
+    :add_assistant
+      | :remove(_)
+      | :set_length(_)
+      | :start_rope(_, _)
+      | :end_early(_)
+      | :play_again(_) => is_hosting(game, id)
   }
 }
 

@@ -4,7 +4,7 @@ import ../share/bets { Bet }
 import ../share/cards { Card }
 import ../share/house_rules { GameLength, starting_chips }
 import ../share/showdown { Loop, Showdown }
-import ../share/sight { Phase, Progress }
+import ../share/sight { Chapter, Phase, Progress, chapter_of }
 import ./entitlement { is_hosting }
 
 pub type Chips = Int where it >= 0
@@ -73,6 +73,8 @@ pub fn Game.is_turn_of(self, id: Str) -> Bool { @phase == :tying(id) }
 pub fn Game.is_rope_in_play(self) -> Bool { @phase is :tying(_) | :betting(_) }
 
 pub fn Game.progress(self) -> Progress { Progress { deal: @deal_count, loops: @rope.size } }
+
+pub fn Game.chapter(self) -> Chapter { chapter_of(@phase, @deal_count) }
 
 // Whether a game that's under way can't go on until this player moves.
 pub fn Game.awaits(self, player: Player) -> Bool {

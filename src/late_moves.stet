@@ -5,6 +5,7 @@ import ./fair_play
 import ./game { Game }
 import ./legal_moves { is_legal }
 import ./moves { Move }
+import ./seeing
 
 // Whether a rope is started, shown or dropped, the game is ended, or the table goes to its lobby.
 spec fn is_turning_point(was: Game, now: Game) -> Bool {
@@ -37,9 +38,23 @@ pub proof fn only_goes_forward(was: Game, now: Game, mover_id: Str) {
   }
 }
 
-// A request that was good for the table that its sender saw is never good for one that's further on.
-pub proof fn is_only_good_once(seen: Game, game: Game, id: Str, move: Move, time: Moment, later: Moment) {
-  require move is :start_rope(_) | :end_early(_) | :play_again
+// A request that was good for the table that its sender saw is never good for one that's further
+// on.
+pub proof fn is_only_good_once(
+  seen: Game,
+  game: Game,
+  id: Str,
+  move: Move,
+  time: Moment,
+  later: Moment,
+) {
+  require move is :start_rope(_, _) | :end_early(_) | :play_again(_)
   require is_legal(seen, id, move, time) and is_legal(game, id, move, later)
   claim distance(game) == distance(seen)
+}
+
+// Nothing else makes a request stale, since until then it's the same as one that's sent afresh.
+pub proof fn stays_good_until_then(seen: Game, game: Game, id: Str) {
+  require seen.has_player(id) and distance(game) == distance(seen)
+  claim seeing.sight(seen, id).chapter() == game.chapter()
 }

@@ -1,7 +1,7 @@
 // When each move has to be accepted, and what it then does. The rules of fair play would all hold
 // for a server that refused every move, or that saved another in its place.
 import ../share/bets { Bet }
-import ../share/sight { Phase, Progress, Tying }
+import ../share/sight { Chapter, Phase, Progress, Tying }
 import ./entitlement { is_entitled }
 import ./fair_order
 import ./fair_play
@@ -19,7 +19,8 @@ pub spec fn is_legal(game: Game, id: Str, move: Move, time: Moment) -> Bool {
     :leave => game.phase is :gathering | :over
     :remove(other_id) => game.phase == :gathering and is_seated(game, other_id)
     :set_length(_) => game.phase == :gathering
-    :start_rope(_) => game.phase is :gathering | :between_ropes
+    :start_rope(seen, _) => is_in(game, seen)
+      and game.phase is :gathering | :between_ropes
       and game.players.count(player => not player.is_away) >= 2
     :tie(seen, tying) => is_current(game, seen)
       and 0 <= tying.gap <= game.rope.size < 12
@@ -36,11 +37,10 @@ pub spec fn is_legal(game: Game, id: Str, move: Move, time: Moment) -> Bool {
     }
     :go_on => game.players.any(player => has_had_a_minute(game, player, time))
       and every player in game.players { player.id != id or not is_holding_up(game, player) }
-    :end_early(none) => game.phase == :between_ropes
-    :end_early(some(deal)) => game.phase is :tying(_) | :betting(_)
-      and deal == game.deal_count
+    :end_early(seen) => is_in(game, seen)
+      and game.phase is not :gathering | :over
       and every player in game.players { player.bet is none }
-    :play_again => game.phase == :over
+    :play_again(seen) => is_in(game, seen) and game.phase == :over
   }
 }
 
@@ -51,7 +51,7 @@ pub spec fn does_as_asked(was: Game, now: Game, id: Str, move: Move, time: Momen
     :leave => not is_seated(now, id)
     :remove(other_id) => not is_seated(now, other_id)
     :set_length(length) => now.length == length
-    :start_rope(stock) => now.phase is :tying(_) and now.stock == stock
+    :start_rope(_, stock) => now.phase is :tying(_) and now.stock == stock
     :tie(_, tying) => now.rope.get(tying.gap) is some(tied)
       and (tied.card, tied.patter, tied.player_id) == (tying.card, tying.patter, id)
       and now.rope[..tying.gap] + now.rope[tying.gap + 1..] == was.rope
@@ -71,7 +71,7 @@ pub spec fn does_as_asked(was: Game, now: Game, id: Str, move: Move, time: Momen
     :end_early(_) => now.phase == (if was.showdowns.is_empty() { Phase.gathering } else { :over })
       and (now.showdowns, now.last_game, now.length) == (was.showdowns, was.last_game, was.length)
       and now.players.size == was.players.size
-    :play_again => now.phase == :gathering
+    :play_again(_) => now.phase == :gathering
   }
 }
 
@@ -95,6 +95,15 @@ spec fn is_current(game: Game, seen: Progress) -> Bool {
   seen.deal == game.deal_count and seen.loops == game.rope.size
 }
 
+spec fn is_in(game: Game, seen: Chapter) -> Bool {
+  match game.phase {
+    :gathering => seen == :lobby(game.deal_count)
+    :tying(_) | :betting(_) => seen == :rope(game.deal_count)
+    :between_ropes => seen == :between_ropes(game.deal_count)
+    :over => seen == :scores(game.deal_count)
+  }
+}
+
 // ## A move for a dropped rope is never accepted
 
 // Whether the rope of this deal has been and gone.
@@ -113,7 +122,7 @@ pub proof fn refuses_past_moves(game: Game, id: Str, move: Move, time: Moment) {
   require is_legal(game, id, move, time)
   claim match move {
     :tie(seen, _) | :pull(seen) | :bet(seen, _) => not is_past(game, seen.deal)
-    :end_early(some(deal)) => not is_past(game, deal)
+    :end_early(:rope(deal)) => not is_past(game, deal)
     else => true
   }
 }
@@ -138,6 +147,6 @@ spec fn way_on(game: Game, player: Player) -> Move? {
     :tying(_) if game.rope.size < 6 => :tie(seen, Tying { card: try player.hand.first(), gap: 0 })
     :tying(_) => :pull(seen)
     :betting(_) => :bet(seen, Bet { outcome: :knot, stake: 1 })
-    else => :end_early(none)
+    else => :end_early(:between_ropes(game.deal_count))
   }
 }

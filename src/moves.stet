@@ -6,7 +6,7 @@ import ../share/bets { Bet }
 import ../share/cards { Card }
 import ../share/house_rules { GameLength }
 import ../share/remarks { Deed }
-import ../share/sight { Progress, Tying }
+import ../share/sight { Chapter, Progress, Tying }
 import ./absence
 import ./assistants
 import ./betting
@@ -30,14 +30,14 @@ pub type Move =
   | leave
   | remove(player_id: Text)
   | set_length(GameLength)
-  | start_rope(stock: List<Card>)
+  | start_rope(seen: Chapter, stock: List<Card>)
   | tie(seen: Progress, tying: Tying)
   | pull(seen: Progress)
   | bet(seen: Progress, bet: Bet)
   | set_away(Bool)
   | go_on
-  | end_early(deal: Int?)  // that of the rope to drop, or none between ropes
-  | play_again
+  | end_early(seen: Chapter)
+  | play_again(seen: Chapter)
 
 // Makes a move for a player, or fails with the reason that it can't be made now.
 pub fn apply(edit game: Game, player_id: Str, move: Move, now: Moment) {
@@ -52,7 +52,7 @@ pub fn apply(edit game: Game, player_id: Str, move: Move, now: Moment) {
 
   // The proofs of `State.rules` rest on the claims below. The first six hold of any game at all.
   spec is_in_turn = move is not :tie(_, _) | :pull(_) or was.is_turn_of(player_id)
-  spec is_by_host = move is not :start_rope(_) or was.is_host(player_id)
+  spec is_by_host = move is not :start_rope(_, _) or was.is_host(player_id)
   claim if succeeds and is_by_host and is_in_turn {
     fair_play.only_host_starts(was, game, player_id)
   }
@@ -111,7 +111,7 @@ pub fn make(edit game: Game, player_id: Str, move: Move) {
   claim if is_made { does_as_asked(was, game, player_id, move, now) }
 
   spec is_in_turn = move is not :tie(_, _) | :pull(_) or was.is_turn_of(player_id)
-  spec is_by_host = move is not :start_rope(_) or was.is_host(player_id)
+  spec is_by_host = move is not :start_rope(_, _) or was.is_host(player_id)
   claim if succeeds and is_by_host and is_in_turn {
     fair_play.only_host_starts(was, game, player_id)
   }
@@ -158,14 +158,14 @@ pub fn make(edit game: Game, player_id: Str, move: Move) {
     :leave => seating.free_seat(edit game, player_id)
     :remove(other_id) => seating.remove_player(edit game, other_id)
     :set_length(length) => seating.set_length(edit game, length)
-    :start_rope(stock) => dealing.start_rope(edit game, stock)
+    :start_rope(_, stock) => dealing.start_rope(edit game, stock)
     :tie(_, tying) => turns.tie(edit game, player_id, tying)
     :pull(_) => turns.pull(edit game, player_id)
     :bet(_, bet) => betting.lock(edit game, player_id, bet)
     :set_away(is_away) => absence.set_away(edit game, player_id, is_away)
     :go_on => absence.go_on(edit game, player_id)
     :end_early(_) => seating.end_early(edit game)
-    :play_again => seating.play_again(edit game)
+    :play_again(_) => seating.play_again(edit game)
   }
 
   // These are the moves after which a pulled rope may have nobody left to wait for.
@@ -180,12 +180,8 @@ fn check_up_to_date(game: Game, move: Move) {
   is_stale = match move {
     :tie(seen, _) | :pull(seen) | :bet(seen, _) => seen != game.progress()
 
-    // Others may go on tying while the host decides, so this doesn't count the loops.
-    :end_early(deal) => if game.is_rope_in_play() {
-      deal != game.deal_count
-    } else {
-      deal is not none
-    }
+    // Others may sit down or go on tying while the host decides.
+    :start_rope(seen, _) | :end_early(seen) | :play_again(seen) => seen != game.chapter()
     else => false
   }
 
@@ -197,7 +193,7 @@ fn check_up_to_date(game: Game, move: Move) {
 // What goes in the table's talk for a move that has just been made, if anything.
 pub fn as_others_see(move: Move, game: Game) -> Deed? {
   match move {
-    :start_rope(_) => :started_rope(game.showdowns.size + 1)
+    :start_rope(_, _) => :started_rope(game.showdowns.size + 1)
     :tie(_, tying) => :tied(tying.card.color, tying.patter)
     :pull(_) => :pulled
     :end_early(_) => :ended_game

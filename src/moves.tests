@@ -15,13 +15,13 @@ pub fn moved(game: Game, id: Str, move: Move, after: Duration = 0s) -> Game {
 
 // These three are the moves that a host who saw this game would send.
 
-pub fn starting(_seen: Game, stock: List<Card> = plain_stock()) -> Move { :start_rope(stock) }
-
-pub fn ending(seen: Game) -> Move {
-  :end_early(if seen.is_rope_in_play() { seen.deal_count } else { none })
+pub fn starting(seen: Game, stock: List<Card> = plain_stock()) -> Move {
+  :start_rope(seen.chapter(), stock)
 }
 
-pub fn playing_again(_seen: Game) -> Move { :play_again }
+pub fn ending(seen: Game) -> Move { :end_early(seen.chapter()) }
+
+pub fn playing_again(seen: Game) -> Move { :play_again(seen.chapter()) }
 
 pub fn in_lobby() -> Game {
   moved(moved(Game("ann", "Ann", Moment.epoch()), "bo", :sit("Bo")), "cy", :sit("Cy"))

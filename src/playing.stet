@@ -1,21 +1,22 @@
-// The moves of a game. A move that depends on the rope says how far it had got on the player's
-// screen, so that a stale page or a late request can't play on a rope that they never saw.
+// The moves of a game. All but stepping away, coming back and going on say how far the table had
+// got on the player's screen, so that a stale page or a late request can't act on one that they
+// never saw.
 import server/backend { After, Tx, User }
 import ../share/bets { Bet }
 import ../share/cards { Card }
-import ../share/sight { Progress, Tying }
+import ../share/sight { Chapter, Progress, Tying }
 import ./dealing
 import ./state { State }
 
-export mutation start_rope(_user: User, code: Text) -> After<Deal, ()> {
-  After(Deal { code, stock: dealing.shuffled_stock() })
+export mutation start_rope(_user: User, code: Text, seen: Chapter) -> After<Deal, ()> {
+  After(Deal { code, seen, stock: dealing.shuffled_stock() })
 }
 
-data Deal { code: Text, stock: List<Card> }
+data Deal { code: Text, seen: Chapter, stock: List<Card> }
 
 Deal is backend.Change {
   fn save(self, _user: User, edit db: State, edit tx: Tx) {
-    db.make_move(tx, @code, :start_rope(@stock))
+    db.make_move(tx, @code, :start_rope(@seen, @stock))
   }
 }
 
@@ -37,11 +38,10 @@ export mutation set_away(edit db: State, edit tx: Tx, code: Text, is_away: Bool)
 
 export mutation go_on(edit db: State, edit tx: Tx, code: Text) { db.make_move(tx, code, :go_on) }
 
-// During a rope, this has to name the deal that it drops.
-export mutation end_early(edit db: State, edit tx: Tx, code: Text, deal: Int? = none) {
-  db.make_move(tx, code, :end_early(deal))
+export mutation end_early(edit db: State, edit tx: Tx, code: Text, seen: Chapter) {
+  db.make_move(tx, code, :end_early(seen))
 }
 
-export mutation play_again(edit db: State, edit tx: Tx, code: Text) {
-  db.make_move(tx, code, :play_again)
+export mutation play_again(edit db: State, edit tx: Tx, code: Text, seen: Chapter) {
+  db.make_move(tx, code, :play_again(seen))
 }

@@ -17,15 +17,17 @@ pub fn game_of(people: [TestClient]) -> Text {
 
 // These three are sent for the table as this player sees it now.
 
-pub fn start_as(player: TestClient, code: Str) { player.send(Server.playing.start_rope(code)) }
-
-pub fn end_as(player: TestClient, code: Str) {
-  sight = sight_of(player, code)
-  deal = if sight.is_rope_in_play() { sight.progress.deal } else { none }
-  player.send(Server.playing.end_early(code, deal))
+pub fn start_as(player: TestClient, code: Str) {
+  player.send(Server.playing.start_rope(code, sight_of(player, code).chapter()))
 }
 
-pub fn play_again_as(player: TestClient, code: Str) { player.send(Server.playing.play_again(code)) }
+pub fn end_as(player: TestClient, code: Str) {
+  player.send(Server.playing.end_early(code, sight_of(player, code).chapter()))
+}
+
+pub fn play_again_as(player: TestClient, code: Str) {
+  player.send(Server.playing.play_again(code, sight_of(player, code).chapter()))
+}
 
 // Whoever's turn it is ties their first card at the end of the rope, this many times.
 pub fn tie_loops(people: [TestClient], code: Str, count: Int) {

@@ -180,8 +180,8 @@ pub fn moves_tell_nothing(
 // them.
 pub proof fn dropping_forgets(one: Game, other: Game, id: Str, deal: Int, viewer_id: Str) {
   require seeing.differ_only_in_secrets(one, other, viewer_id)
-  claim if made(one, id, :end_early(deal)) is some(a)
-      and made(other, id, :end_early(deal)) is some(b) {
+  claim if made(one, id, :end_early(:rope(deal))) is some(a)
+      and made(other, id, :end_early(:rope(deal))) is some(b) {
     a == b
   }
 }
@@ -205,7 +205,7 @@ fn run(db: State, tx: saved_state.Tx, code: Str, move: Move) -> Run? {
 // The stock is always secret, and so are the direction of a rival's loop and a rival's bet.
 spec fn look_alike(a: Move, b: Move, is_own: Bool) -> Bool {
   match (a, b) {
-    (:start_rope(_), :start_rope(_)) => true
+    (:start_rope(_, _), :start_rope(_, _)) => true
     (:tie(seen, tying), :tie(other_seen, other)) if not is_own => seen == other_seen
       and (tying.card.color, tying.gap, tying.patter) == (other.card.color, other.gap, other.patter)
     (:bet(seen, _), :bet(other_seen, _)) if not is_own => seen == other_seen
@@ -216,7 +216,7 @@ spec fn look_alike(a: Move, b: Move, is_own: Bool) -> Bool {
 // A player is shown the cards that they're dealt, and a showdown shows the loops and the bets.
 // Neither shows a rival's hand or the rest of the stock.
 spec fn is_rightly_told(a: Run, b: Run, viewer_id: Str) -> Bool {
-  is_dealt = a.move is :start_rope(_) or (a.move is :sit(_) and a.mover_id == viewer_id)
+  is_dealt = a.move is :start_rope(_, _) or (a.move is :sit(_) and a.mover_id == viewer_id)
   is_other_hand = any seat, player in a.now.players {
     player.id == viewer_id and b.now.players.get(seat) is some(twin) and twin.hand != player.hand
   }

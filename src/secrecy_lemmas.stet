@@ -90,7 +90,7 @@ proof fn stay_alike(a: Run, b: Run, viewer_id: Str) {
   match a.move {
     :sit(_) => stay_alike_when_sitting(a, b, viewer_id)
     :add_assistant => stay_alike_when_adding(a, b, viewer_id)
-    :start_rope(_) => stay_alike_when_dealing(a, b, viewer_id)
+    :start_rope(_, _) => stay_alike_when_dealing(a, b, viewer_id)
     :tie(_, _) | :pull(_) | :bet(_, _) | :set_away(_) => stay_alike_when_playing(a, b, viewer_id)
     :go_on => stay_alike_when_going_on(a, b, viewer_id)
     else => stay_alike_when_arranging(a, b, viewer_id)
@@ -112,7 +112,7 @@ proof fn stay_alike_when_adding(a: Run, b: Run, viewer_id: Str) {
 }
 
 proof fn stay_alike_when_dealing(a: Run, b: Run, viewer_id: Str) {
-  require are_twins(a, b, viewer_id) and a.move is :start_rope(_)
+  require are_twins(a, b, viewer_id) and a.move is :start_rope(_, _)
   claim end_alike(a, b, viewer_id)
 
   prove have_same_seats(a.now, b.now)
@@ -149,7 +149,7 @@ proof fn stay_alike_when_going_on(a: Run, b: Run, viewer_id: Str) {
 
 proof fn stay_alike_when_arranging(a: Run, b: Run, viewer_id: Str) {
   require are_twins(a, b, viewer_id)
-    and a.move is :leave | :remove(_) | :set_length(_) | :end_early(_) | :play_again
+    and a.move is :leave | :remove(_) | :set_length(_) | :end_early(_) | :play_again(_)
   claim end_alike(a, b, viewer_id) by { cases a.move }
 }
 

@@ -145,7 +145,8 @@ test "whatever people try, going on passes over just those who have had a minute
 
     db.make_move(saved_state.fake_tx(id, now, 0), "CODE", move) catch _ { continue }
     next = db.games.get("CODE") else return
-    if move is :tie(_, _) | :start_rope(_) | :pull(_) or next.showdowns.size > game.showdowns.size {
+    if move is :tie(_, _) | :start_rope(_, _) | :pull(_)
+        or next.showdowns.size > game.showdowns.size {
       stopwatches.clear()
     }
   }
@@ -180,7 +181,7 @@ test "whatever people try, a host's late request is refused just if the table ha
     move = if rng.chance(0.1) { ending(game) } else { random_move(game, id, edit rng) }
     next = result_of(game, id, move, game.moved_at + 25s) else continue
     earlier.push((count, game))
-    if move is :start_rope(_) | :end_early(_) | :play_again
+    if move is :start_rope(_, _) | :end_early(_) | :play_again(_)
         or next.showdowns.size > game.showdowns.size {
       count += 1
     }

@@ -9,10 +9,10 @@ pub view EndGameButton(code: Text, sight: Sight, ...button) {
   action end_early() {
     skip if running
 
-    // This is read first, so that the answer is only good for the rope that was asked about.
-    deal = if sight.is_rope_in_play() { sight.progress.deal } else { none }
+    // This is read first, so that the answer is only good for the table that was asked about.
+    seen = sight.chapter()
     if await dialog.confirm("End the game here?", detail: what_happens(sight), accept: "End it") {
-      await Server.playing.end_early(code, deal)
+      await Server.playing.end_early(code, seen)
     }
   }
 

@@ -21,7 +21,7 @@ pub view FinalScores(code: Text, sight: Sight, on.move_on) {
           class="primary"
           on.click={
             on.move_on()
-            await Server.playing.play_again(code)
+            await Server.playing.play_again(code, sight.chapter())
           }
         >
           "Play again"

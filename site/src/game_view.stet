@@ -114,7 +114,7 @@ view NextRope(code: Text, sight: Sight, on.move_on) {
         class="primary"
         on.click={
           on.move_on()
-          await Server.playing.start_rope(code)
+          await Server.playing.start_rope(code, sight.chapter())
         }
       >
         "Start rope {sight.showdowns.size + 1}"

@@ -36,7 +36,7 @@ pub view Lobby(code: Text, sight: Sight) {
         <button
           class="primary"
           disabled={sight.seats.count(seat => not seat.is_away) < min_players}
-          on.click={await Server.playing.start_rope(code)}
+          on.click={await Server.playing.start_rope(code, sight.chapter())}
         >
           "Start the first rope"
         </button>
