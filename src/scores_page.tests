@@ -1,12 +1,12 @@
 // A game's scores and earlier ropes, and players who wander off, through the page.
 import test_tabs { BrowserTab, css }
-import server/scenarios { becomes_true, wait }
+import server/scenarios { TestClient, becomes_true, wait }
 import ./account { joined }
 import ./challenges { challenge_as, game_with_chips, pull_a_told_knot }
 import ./main { play }
 import ./playing { bet_as, end_as, game_of, pull_a_knot, start_as }
 import ./showdown_page { pull_a_clean_rope }
-import ./tables
+import ./tables { table_of }
 
 with scenarios, test_tabs
 
@@ -102,6 +102,69 @@ test "a host who is ending a game is told who will win, even if a newcomer has m
     expect ann.has_text(css("dialog"), "Bo wins with 9 chips")
     ann.click("End it")
     expect ann.texts(css(".winner")) == ["Bo wins with 9 chips"]
+  })
+}
+
+// Ann and Bo play a game of three knots, as far as their last bets, which will leave them with 9
+// and 4 chips. Cy sits down after the last pull.
+fn game_that_cy_joins_late(people: [TestClient]) -> Text {
+  code = table_of(people[..2])
+  people[0].send(Server.tables.set_length(code, 3))
+  for number in 1..=3 {
+    start_as(people[0], code)
+    pull_a_knot(people[..2], code)
+    if number == 3 { people[2].send(Server.tables.sit(code)) }
+    bet_as(people[0], code, if number == 1 { :knot } else { :clean }, 1)
+    bet_as(people[1], code, :clean, 2)
+  }
+
+  code
+}
+
+test "someone who never bet is left out of the scores, in the lobby too" {
+  play(() => {
+    people = [joined("Ann"), joined("Bo"), joined("Cy")]
+    code = game_that_cy_joins_late(people)
+    people[2].send(Server.playing.set_away(code, true))
+    ann = people[0].open_tab("/tables/{code}")
+    for is_in_lobby in [false, true] {
+      if is_in_lobby { ann.click("Play again") }
+      expect ann.texts(css(".winner")) == ["Ann wins with 9 chips"]
+      expect score_rows(ann) == ["1 Ann 9 1 0 0", "2 Bo 4 0 0 0"]
+      expect ann.is_visible("Start the first rope") == is_in_lobby
+    }
+  })
+}
+
+test "a latecomer who bets once is in the scores" {
+  play(() => {
+    people = [joined("Ann"), joined("Bo"), joined("Cy")]
+    code = game_that_cy_joins_late(people)
+    bet_as(people[2], code, :clean, 1)
+    ann = people[0].open_tab("/tables/{code}")
+    expect ann.texts(css(".winner")) == ["Ann and Cy share the win with 9 chips"]
+    expect score_rows(ann) == ["1 Ann 9 1 0 0", "1 Cy 9 0 0 0", "3 Bo 4 0 0 0"]
+  })
+}
+
+test "nobody wins a game in which nobody bet, and the host can play again" {
+  play(() => {
+    people = [joined("Ann"), joined("Bo")]
+    code = game_of(people)
+    pull_a_knot(people, code)
+    for person in people { person.send(Server.playing.set_away(code, true)) }
+    ann = people[0].open_tab("/tables/{code}")
+    ann.click("I'm back")
+    wait(1s)
+    ann.click("End the game")
+    expect ann.has_text(css("dialog"), "Nobody wins, since nobody bet.")
+    ann.click("End it")
+    wait(1s)
+    for is_in_lobby in [false, true] {
+      if is_in_lobby { ann.click("Play again") }
+      expect ann.texts(css(".winner")) == ["Nobody wins, since nobody bet"]
+      expect ann.count(css("table")) == 0 and ann.is_visible("Start the first rope") == is_in_lobby
+    }
   })
 }
 
