@@ -1,6 +1,6 @@
 // What the ropes so far say about each player.
 import fields
-import ./showdown { Showdown, has_lied }
+import ./showdown { Payout, Showdown, has_lied }
 
 // `claims` counts the loops whose direction they named, and `bluffs` those that they lied about.
 pub data Honesty { claims: Int, bluffs: Int }
@@ -35,6 +35,24 @@ pub Standing is fields.Fields
 
 // Those who were at the table for the last rope, richest first. Equal chips share a place.
 pub fn standings(showdowns: [Showdown]) -> List<Standing> {
+  // Nobody is in the scores of a game in which they didn't bet, so nobody wins one.
+  claim every standing in result { took_a_risk(showdowns, standing.id) }
+
+  // Everyone else is, with the chips that they ended on.
+  claim if showdowns.last() is some(ended) {
+    every payout in ended.payouts {
+      not took_a_risk(showdowns, payout.player_id) or any it in result { is_for(it, payout) }
+    }
+      and every standing in result {
+        any it in ended.payouts { is_for(standing, it) }
+      }
+  }
+
+  // Only someone who is in the scores puts a player down a place.
+  claim every standing in result {
+    standing.place == 1 + result.count(other => other.chips > standing.chips)
+  }
+
   last = showdowns.last() else return []
   last.payouts.sorted_by(payout => -payout.chips).map(payout => Standing {
     id: payout.player_id,
@@ -49,4 +67,14 @@ pub fn standings(showdowns: [Showdown]) -> List<Standing> {
       shown.payout_to(payout.player_id) is some(theirs) and shown.has_caught_bluff(theirs)
     }),
   })
+}
+
+spec fn took_a_risk(showdowns: [Showdown], id: Str) -> Bool {
+  any shown in showdowns {
+    any payout in shown.payouts { payout.player_id == id and payout.bet is not none }
+  }
+}
+
+spec fn is_for(standing: Standing, payout: Payout) -> Bool {
+  (standing.id, standing.name, standing.chips) == (payout.player_id, payout.name, payout.chips)
 }
