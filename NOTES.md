@@ -38,10 +38,12 @@ The game:
     rope has started. Stepping away, coming back and going on are judged by the table as it is when
     they arrive.
 13. A late request never ends or starts a game or a rope that its sender didn't mean.
+14. Nobody wins a game in which they didn't bet.
 
 ## Other rules that a player would notice
 - A table seats two to six. A game is three, five or seven ropes, and the most chips wins. A tie is
-  shared. Only those who had a seat at the last showdown are in the final scores.
+  shared. A game's scores leave out anyone who had no bet on any of its shown ropes, also in the lobby
+  and when the host is asked about ending. If that leaves nobody, they say that nobody wins.
 - Everyone gets six new cards for each rope, and draws no more. Each hand, a latecomer's too, is from a
   freshly shuffled deck of its own, which has six of each of the six cards. A rope that was saved
   before that was so finishes on its one deck.

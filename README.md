@@ -11,10 +11,11 @@ Create an account, open a table, and send your friends its link. There's no emai
 A table that's in a background tab puts "Your move" in its title within 15 seconds. A browser can delay this, to a minute or more, and a phone may stop it until you return.
 
 ## What's proved
-**The rope and the bets** (share/rope.stet, share/bets.stet)
+**The rope and the bets** (share/rope.stet, share/bets.stet, share/records.stet)
 - A rope is called clean exactly when there's some order in which its neighbors can cancel until nothing is left.
 - Each step that the page is given to act out undoes two loops that are neighbors by then, share a color and face opposite ways. The steps go on until no such pair is left, and use up the rope exactly when it's clean. Drawing them is only tested.
 - A right bet wins its stake on a knot and three times its stake on a clean rope, and a wrong one loses its stake.
+- A game's scores list just those at its last showdown who bet on one of its ropes, with the chips that they had then. Each is one place down for everyone on that list who has more. So nobody comes first in a game in which they didn't bet. That the page names those in first place as the winners is only tested.
 
 **Secrets** (src/secrecy.stet). Someone's secrets are their hand, their bet with any challenge, and the directions of their loops in the rope that's in play, and so whether they've lied on it. The stock, which is the six cards that are set aside for each seat when a rope starts, is secret from everyone.
 - No reply to any of the four queries depends on the stock or on other people's secrets, and nor does whether a move, a remark or a new table is refused, or with what words.
@@ -73,7 +74,7 @@ The proofs take the store's word for what its tables do, and for who is calling.
 - That stores from earlier releases open and play on. They're kept in test/earlier_release/ and test/before_challenges/.
 - That a showdown agrees with a slow model, which moves the chips one at a time in the three steps of NOTES.md.
 - That the talk says who ended a game, and that the page then shows the last showdown's scores without acting it out again.
-- Calls that race, a crash during the last bet, the limit on remarks, table codes, the scores, accounts, and all that the page shows. That includes the ending, a hidden tab's title, when going on is offered, the bet form's records and offers, each challenge's result, fitting a phone or a laptop's window, and keeping the undoing and the notices in view. The layout is only tested in Chromium, with no on-screen keyboard.
+- Calls that race, a crash during the last bet, the limit on remarks, table codes, the scores' order and other columns, accounts, and all that the page shows. That includes the ending, a hidden tab's title, when going on is offered, the bet form's records and offers, each challenge's result, fitting a phone or a laptop's window, and keeping the undoing and the notices in view. The layout is only tested in Chromium, with no on-screen keyboard.
 
 That nobody owes chips, challenges for other than 1 to 3, or risks more than they have on a bet and its challenge, is part of the saved types, and is checked at run time wherever it isn't proved.
 

@@ -33,7 +33,7 @@ pub data Standing {
 
 pub Standing is fields.Fields
 
-// Those who were at the table for the last rope, richest first. Equal chips share a place.
+// Those who bet on any of these ropes, richest first. Equal chips share a place.
 pub fn standings(showdowns: [Showdown]) -> List<Standing> {
   // Nobody is in the scores of a game in which they didn't bet, so nobody wins one.
   claim every standing in result { took_a_risk(showdowns, standing.id) }
@@ -54,9 +54,11 @@ pub fn standings(showdowns: [Showdown]) -> List<Standing> {
   }
 
   last = showdowns.last() else return []
-  last.payouts.sorted_by(payout => -payout.chips).map(payout => Standing {
+  placed = showdowns.flat_map(shown => shown.payouts.filter(payout => payout.bet is not none))
+  scored = last.payouts.filter(payout => placed.any(it => it.player_id == payout.player_id))
+  scored.sorted_by(payout => -payout.chips).map(payout => Standing {
     id: payout.player_id,
-    place: 1 + last.payouts.count(other => other.chips > payout.chips),
+    place: 1 + scored.count(other => other.chips > payout.chips),
     name: payout.name,
     chips: payout.chips,
     right_bets: showdowns.count(

@@ -49,14 +49,16 @@ pub view Scores(showdowns: List<Showdown>, children: view()) {
 
   <section class="card stack scores">
     <h2 class="row centered winner"><Icon name={icons.trophy}/>{announcement(@standings)}</h2>
-    <data_table.Table table={@table} label="Final scores" cards={false}/>
+    if not @standings.is_empty() {
+      <data_table.Table table={@table} label="Final scores" cards={false}/>
+    }
     children()
   </section>
 }
 
 pub fn announcement(standings: [Standing]) -> Text {
   winners = standings.filter(standing => standing.place == 1)
-  first = winners.first() else return "The game is over"
+  first = winners.first() else return "Nobody wins, since nobody bet"
   verb = if winners.size == 1 { "wins" } else { "share the win" }
   "{list_of(winners.map(winner => winner.name))} {verb} with {chips_text(first.chips)}"
 }

@@ -24,7 +24,7 @@ pub view Rules() {
       <li>
         <h3>"Bet"</h3>
         <p>
-          "Everyone secretly stakes up to {max_stake} chips. A knot pays {odds(:knot)} to 1, and a clean rope pays {odds(:clean)} to 1. You start with {starting_chips}, and are given one if you go broke. The richest at the end wins."
+          "Everyone secretly stakes up to {max_stake} chips. A knot pays {odds(:knot)} to 1, and a clean rope pays {odds(:clean)} to 1. You start with {starting_chips}, and are given one if you go broke. Of those who have bet, the richest at the end wins."
         </p>
       </li>
       <li>
