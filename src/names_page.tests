@@ -4,7 +4,8 @@ import server/scenarios { TestClient, wait }
 import ./account { joined }
 import ./challenges { pull_claimed_loops }
 import ./main { play }
-import ./playing { game_of }
+import ./playing { bet_as, end_as, game_of, play_again_as, start_as, tie_loops }
+import ./tables
 
 with scenarios, test_tabs
 
@@ -44,5 +45,65 @@ test "each seat has its whole name and a number, which its loops and its choice 
 
     form = tab.bounding_box(css(".betting"))
     expect width < 1280 or form.y + form.height <= 800.0
+  })
+}
+
+// Checks that whatever shows one of these names either has room for it, or has a number in front
+// that's this player's alone, and that the screen also shows with their whole name.
+fn check_names(tab: BrowserTab, names: [Text]) {
+  wait(1s)
+  expect not tab.overflows_horizontally(css("html, .seat-number"))
+  for name in names {
+    bare = css(":not(.seat-number + *)", text: name)
+    expect tab.count(bare) == 0 or not tab.overflows_horizontally(bare)
+  }
+
+  (numbers, labels) = (tab.texts(css(".seat-number")), tab.texts(css(".seat-number + *")))
+  expect numbers.size == labels.size
+  for at, label in labels {
+    for other in 0..at {
+      expect (numbers[other] == numbers[at]) == (labels[other] == label)
+    }
+
+    if labels[..at].has(label) { continue }
+    whole = css(":is(.seats, .payouts) .seat-number + *", text: label)
+    expect tab.count(whole) > 0 and not tab.overflows_horizontally(whole)
+  }
+}
+
+test "on every screen of a table, a name that's cut short still tells its player from the rest" {
+  set_time_limit(10m)
+  (letter, place) = each(("W", 1), ("W", 8), ("m", 16), ("龍", 12))
+  width = each(320, 700, 1280)
+  play(() => {
+    names = long_names(letter, place)
+    var people = names[..5].map(name => joined(name))
+    code = game_of(people)
+    tie_loops(people, code, 5)
+    people.push(joined(names[5]))
+    people[5].send(Server.tables.sit(code))
+    tab = open_window(people[0], code, width)
+    check_names(tab, names)
+    pull_claimed_loops(people, code, 7)
+    check_names(tab, names)
+    for person in people { bet_as(person, code, :knot, 1) }
+    check_names(tab, names)
+    tab.click("Skip to the end")
+
+    // The last rope is still shown when the seats change after a game, and in the next game.
+    end_as(people[0], code)
+    people[1].send(Server.tables.leave(code))
+    joined("Newcomer").send(Server.tables.sit(code))
+    check_names(tab, names)
+    tab.click(css(".earlier button"))
+    check_names(tab, names)
+    tab.click("Close")
+    play_again_as(people[0], code)
+    check_names(tab, names)
+    wait(5s)
+    check_names(tab, names)
+    start_as(people[0], code)
+    tie_loops([copy people[0], copy people[2]], code, 2)
+    check_names(tab, names)
   })
 }
