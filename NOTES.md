@@ -78,6 +78,10 @@ The game:
 - A bet that was locked before there were challenges has none.
 - Everything fits a screen 320 pixels wide. A rope that's too long for one line is drawn running on
   from the end of each line to the start of the next.
+- A player's seat has their whole name and a number, counting from 1 in the order of play. The same
+  number is on their loops, their choice in the bet form and their bet at a showdown, so it tells
+  them apart where their name is cut short. While a finished game's last rope is shown, its players
+  keep their numbers even if one leaves, and a newcomer has the next.
 - In a window of 1280 by 800, the rope and the whole bet form fit together, with six players.
 - People sign in with the name that others see, which is unique whatever its case. There's no email,
   so a lost password can't be reset.

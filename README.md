@@ -49,7 +49,7 @@ A rival's choices aren't hidden, so a loop's color shows that they held such a c
 - A table only goes when its last person leaves outside a game, or 30 days after its last move. In the second case it takes any locked bets with it, unpaid (NOTES.md).
 - Nobody adds a remark under someone else's account.
 
-It's also proved that the server never makes a person's move for them. These proofs tell people apart by their accounts. That a seat, a remark or a payout has the right name, and one that nobody else has, is only tested. The page can cut two names short so that they read the same (REVIEWS.md).
+It's also proved that the server never makes a person's move for them. These proofs tell people apart by their accounts. That a seat, a remark or a payout has the right name, and one that nobody else has, is only tested. So is that the page tells two players apart, by their seats' numbers, where it cuts their names short.
 
 Most of the proofs assume that a game is sound, which means such things as that nobody has two seats (src/soundness.stet). It's proved that every change keeps it so. The server checks the games that an earlier release saved, and won't start if one isn't sound.
 

@@ -46,4 +46,9 @@ pub fn Showdown.has_caught_bluff(self, payout: Payout) -> Bool {
   payout.challenge() is some(challenge) and has_lied(@rope, challenge.rival_id)
 }
 
+// A player's seat when this rope was shown, counting from 1.
+pub fn Showdown.number_of(self, id: Str) -> Int {
+  1 + (@payouts.find_where(payout => payout.player_id == id) else panic("every seat is paid"))
+}
+
 pub fn Showdown.name_of(self, id: Str) -> Text { @payout_to(id)?.name else "Someone" }

@@ -83,6 +83,14 @@ pub fn Sight.name_or_you(self, id: Str) -> Text {
   if id == @my_id { "You" } else { @name_of(id) }
 }
 
+// A player's seat, counting from 1. The last rope is still shown after its game, when people may
+// leave, so everyone keeps the number that they have on that.
+pub fn Sight.number_of(self, id: Str) -> Int {
+  paid = @showdowns.last()?.payouts.map(payout => payout.player_id) else []
+  ids = paid + @seats.map(seat => seat.id).filter(seated => not paid.has(seated))
+  1 + (ids.find(id) else panic("only a player is numbered"))
+}
+
 pub fn Sight.host_name(self) -> Text { @seats.first_where(seat => seat.is_host)?.name else "" }
 
 pub fn Sight.awaited_names(self) -> List<Text> {

@@ -73,7 +73,7 @@ fn check_names(tab: BrowserTab, names: [Text]) {
 
 test "on every screen of a table, a name that's cut short still tells its player from the rest" {
   set_time_limit(10m)
-  (letter, place) = each(("W", 1), ("W", 8), ("m", 16), ("龍", 12))
+  (letter, place) = each(("W", 1), ("W", 8), ("m", 16), ("Ж", 12))
   width = each(320, 700, 1280)
   play(() => {
     names = long_names(letter, place)

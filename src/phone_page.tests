@@ -114,7 +114,7 @@ test "a challenge fits from its form to the final scores, and so do the rules" {
 }
 
 test "the rope and the whole bet form fit a window of 1280 by 800, without scrolling" {
-  loops = each(6, 12)
+  loops = each(6, 10, 11, 12)
   play(() => {
     people = six_people()
     code = game_of(people)
@@ -124,7 +124,7 @@ test "the rope and the whole bet form fit a window of 1280 by 800, without scrol
       tie_as(people[gap % 6], code, Tying { card, gap, patter })
     }
 
-    pull_as(people[0], code)
+    pull_as(people[loops % 6], code)
     tab = people[1].open_tab("/tables/{code}")
     tab.resize(1280, 800)
     for step in [css(".rival", showing: wide_name(3)), "Bet on a knot", "No challenge"] {

@@ -12,7 +12,8 @@ h2 { display: flex; align-items: center; gap: 0.5rem; margin: 0 }
 .challenging { padding-top: 0.75rem; border-top: 1px solid var(--border) }
 .rivals { grid-template-columns: repeat(auto-fit, minmax(7rem, 1fr)); gap: 0.5rem }
 .rivals .choice { align-content: center; padding: 0.5rem 0.25rem }
-.rivals b { font: 700 1rem var(--font-sans) }
+.rivals b { min-width: 0; font: 700 1rem var(--font-sans) }
+.rivals :global(.numbered) { justify-content: center }
 .rivals span { font-size: 0.8rem }
 .stakes { display: flex; gap: 0.6rem }
 .chip {

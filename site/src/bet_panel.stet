@@ -5,6 +5,7 @@ import ../../share/records { ropes_claimed_in, ropes_lied_in }
 import ../../share/rope { Outcome }
 import ../../share/sight { Sight }
 import ../../src/playing
+import ./numbered { Numbered }
 import ./wording { chips_text, list_of, outcome_text }
 
 pub view BetPanel(code: Text, sight: Sight) {
@@ -104,7 +105,7 @@ view ChallengePicker(sight: Sight, most: Int, edit challenge: Challenge?) {
             amount: @challenge?.amount else 1,
           }}
         >
-          <b>{rival.name}</b>
+          <Numbered number={sight.number_of(rival.id)}><b>{rival.name}</b></Numbered>
           <span>{record_text(sight, rival.id)}</span>
         </button>
       }

@@ -48,7 +48,7 @@ pub view GameView(code: Text, sight: Sight, is_typing: Bool) {
       }
       <Lobby code={code} sight={sight}/>
     } else {
-      <Seats sight={@known}/>
+      <Seats sight={@known} numbered_as={@paid}/>
       if (@is_behind or sight.is_at_showdown()) and @paid.showdowns.last() is some(shown) {
         <UndoingInView
           key={@deal}

@@ -1,5 +1,6 @@
 // Everyone's bet and challenge on a pulled rope, and what they won or lost.
 import ../../share/showdown { Payout, Showdown }
+import ./numbered { Numbered }
 import ./wording { outcome_text, signed }
 
 // Until `is_paid`, only the bets and the challenges are shown, so as not to spoil the ending.
@@ -10,9 +11,11 @@ pub view Payouts(shown: Showdown, my_id: Str, is_paid: Bool) {
         payout.bet is not none or shown.payouts.any(it => it.challenges(payout.player_id))
       <li class.won={is_paid and payout.gain > 0} class.lost={is_paid and payout.gain < 0}>
         <div>
-          <b>
-            if payout.player_id == my_id { "You" } else { {payout.name} }
-          </b>
+          <Numbered number={shown.number_of(payout.player_id)}>
+            <b>
+              if payout.player_id == my_id { "You" } else { {payout.name} }
+            </b>
+          </Numbered>
           <small class="bet">{bet_text(payout)}</small>
         </div>
         if is_paid and has_played { <span class="gain">{signed(payout.gain)}</span> }

@@ -64,6 +64,7 @@ view TiedLoop(sight: Sight, tied: SeenLoop) {
     color={tied.color}
     direction={tied.direction}
     owner={sight.name_or_you(tied.player_id)}
+    seat={sight.number_of(tied.player_id)}
     data-tip={if not tied.patter.words.is_blank() { "“{tied.patter.words}”" }}
   >
     <Said direction={tied.patter.direction}/>
@@ -73,7 +74,13 @@ view TiedLoop(sight: Sight, tied: SeenLoop) {
 // Once a place and a card have both been chosen, the card is shown there.
 view Place(sight: Sight, gap: Int, card: Card?, edit chosen: Int?) {
   if @chosen == gap and card is some(it) {
-    <LoopOnRope class="preview" color={it.color} direction={it.direction} owner="New">
+    <LoopOnRope
+      class="preview"
+      color={it.color}
+      direction={it.direction}
+      owner="New"
+      seat={sight.number_of(sight.my_id)}
+    >
       ""
     </LoopOnRope>
   } else {

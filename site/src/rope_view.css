@@ -1,12 +1,15 @@
 .rope-box { container-type: inline-size; width: 100% }
 .rope {
   /* A drawing is 80 units wide, and its rope is 7 thick and 72 down. */
-  --size: clamp(2.35rem, (100cqw - 2.25rem) / var(--count) - var(--gap-width), 7rem);
+  --size: clamp(2.35rem, (100cqw - 2.25rem) / var(--count) - var(--gap-width), var(--largest));
+  --largest: 7rem;
   --unit: calc(var(--size) / 80);
   --thickness: calc(7 * var(--unit));
   --line: calc(1.6rem + 72 * var(--unit));
   --caption-size: clamp(0.66rem, 13 * var(--unit), 0.85rem);
   --caption-lines: 2;
+  --naming: row;
+  --naming-room: 0.2rem;
   --row: calc(1.9rem + 84 * var(--unit) + 1.3 * var(--caption-lines) * var(--caption-size));
   --row-gap: 1rem;
   --end: 0.875rem;
@@ -17,6 +20,10 @@
   row-gap: var(--row-gap);
   padding-inline: var(--end);
 }
+
+/* Under a small loop, the seat's number goes above the name. */
+.crowded { --caption-lines: 3; --naming: column; --naming-room: 0rem }
+
 .tail, .loop, .gap { height: var(--row) }
 
 /* This reaches from the first line to the last, so it shows only the bends that are needed. */
@@ -57,8 +64,9 @@
 .said { height: 1.6rem }
 .drawing { height: calc(84 * var(--unit)); transform-origin: 50% 86% }
 figcaption { display: grid; margin-top: 0.3rem; color: inherit; font-size: var(--caption-size); line-height: 1.3 }
-figcaption > * { overflow: hidden; text-overflow: ellipsis; white-space: nowrap }
-figcaption span { color: var(--muted-foreground) }
+figcaption :global(.numbered) { flex-direction: var(--naming); align-items: center; justify-content: center; row-gap: 0; padding-inline: var(--naming-room) }
+figcaption :is(b, span) { overflow: hidden; text-overflow: ellipsis; white-space: nowrap }
+figcaption span { max-width: 100%; color: var(--muted-foreground) }
 .bubble {
   padding: 0.1rem 0.4rem;
   border-radius: 0.6rem 0.6rem 0.6rem 0.1rem;
@@ -101,9 +109,14 @@ figcaption span { color: var(--muted-foreground) }
   .rope:has(.gap) { --gap-width: 1.4rem }
   .gap button { width: 1.125rem }
   .gap button[aria-pressed=true] { scale: 1.2 }
-  .rope { --caption-lines: 3 }
+  .rope { --caption-lines: 4; --naming: column; --naming-room: 0rem }
   figcaption b { white-space: normal; word-spacing: 100vw }
   .bubble { padding-inline: 0.15rem }
+}
+
+/* A laptop's window also has to hold the bet form, and seats whose names have wrapped. */
+@media (min-width: 62rem) and (max-height: 52rem) {
+  .rope { --largest: 5.5rem }
 }
 
 @keyframes arrive { from { opacity: 0; translate: 0 -1rem } }

@@ -3,19 +3,21 @@ import avatar { Avatar }
 import icons { Icon }
 import ../../share/records { ropes_claimed_in, ropes_lied_in }
 import ../../share/sight { Seat, Sight }
+import ./numbered { Numbered }
 
-pub view Seats(sight: Sight) {
+// `sight` may leave out the rope that's being undone, and `numbered_as` doesn't.
+pub view Seats(sight: Sight, numbered_as: Sight) {
   <ul class="seats" aria-label="Players">
     for seat in sight.seats {
       <li class.awaited={seat.is_awaited} class.away={seat.is_away}>
         <SeatAvatar seat={seat}/>
-        <div>
-          <b class="seat-name">
-            if seat.id == sight.my_id { "You" } else { {seat.name} }
-          </b>
+        <div class="details">
+          <Numbered number={numbered_as.number_of(seat.id)}>
+            <b class="seat-name">{sight.name_or_you(seat.id)}</b>
+          </Numbered>
           <small class="doing">{activity(sight, seat)}</small>
+          <span class="chips" data-tip="Chips"><Icon name={icons.coins}/>"{seat.chips}"</span>
         </div>
-        <span class="chips" data-tip="Chips"><Icon name={icons.coins}/>"{seat.chips}"</span>
       </li>
     }
   </ul>

@@ -54,6 +54,7 @@ pub view Undoing(
           color={tied.card.color}
           direction={tied.card.direction}
           owner={if tied.player_id == my_id { "You" } else { shown.name_of(tied.player_id) }}
+          seat={shown.number_of(tied.player_id)}
           class.canceling={undone_at == @beat}
           class.gone={is_gone}
           class.stuck={undone_at is none and @beat == @last_beat}
