@@ -88,3 +88,18 @@ test "a full rope offers nowhere to tie, even to a player who has cards left" {
     expect ann.count(css(".gap")) == 0 and ann.count(css(".hand button")) == 2
   })
 }
+
+test "a card stays lifted while the pointer rests on its bottom edge" {
+  play(() => {
+    people = [joined("Ann"), joined("Bo")]
+    ann = people[0].open_tab("/tables/{game_of(people)}")
+    (card, hand) = (css(".hand > :nth-child(1)"), css(".hand"))
+    ann.resize(1280, 800)
+    (resting, row) = (ann.bounding_box(card), ann.bounding_box(hand))
+    ann.point_at(hand, resting.x - row.x + resting.width / 2.0, resting.height - 1.0)
+    for _ in 0..5 {
+      wait(0.2s)
+      expect ann.bounding_box(card).y < resting.y - 3.0
+    }
+  })
+}
