@@ -2,6 +2,7 @@
 .prompt { text-align: center }
 .hand { display: flex; justify-content: center; gap: clamp(0.25rem, 1vw, 0.75rem); width: 100% }
 .playing-card {
+  position: relative;
   display: grid;
   flex: 0 1 6rem;
   align-content: start;
@@ -20,6 +21,10 @@
 }
 .playing-card:hover { translate: 0 -0.2rem }
 .playing-card[aria-pressed=true] { translate: 0 -0.5rem; box-shadow: 0 0 0 2px var(--brass), 0 0.5rem 1.2rem #000a }
+
+/* A lifted card still covers the place that it left, or the pointer would lose it and it would drop. */
+.playing-card:hover::after { content: ""; position: absolute; inset: 0 -1px -0.6rem }
+
 .face { display: block; width: 100%; aspect-ratio: 80 / 84 }
 form { display: flex; flex-flow: row wrap; align-items: start; justify-content: center; gap: 0.6rem; width: 100% }
 form:empty { display: none }
