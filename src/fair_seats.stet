@@ -2,6 +2,7 @@
 import ./entitlement { is_hosting, is_present }
 import ./fair_time { has_had_a_minute }
 import ./game { Game, Player }
+import ./soundness
 
 // Seats stay in the order that they were taken, which is what decides the host and the turns.
 pub fn keeps_seats(was: Game, now: Game, mover_id: Str) -> Bool {
@@ -74,4 +75,27 @@ pub fn goes_fairly(was: Game, mover_id: Str, time: Moment) -> Bool {
   is_last_to_leave = was.phase is :gathering | :over
     and was.players.all(player => player.is_assistant or player.id == mover_id)
   is_last_to_leave or time >= was.moved_at + 720h
+}
+
+// ## The harms that these rule out
+
+// So a host who has been passed over keeps their seat, and can take over again.
+pub proof fn unseats_nobody_earlier(was: Game, now: Game, mover_id: Str) {
+  require soundness.is_sound(was) and keeps_seats(was, now, mover_id)
+  claim every seat, mover in was.players {
+    mover.id != mover_id
+      or every earlier in was.players[..seat] { earlier.is_assistant or now.has_player(earlier.id) }
+  }
+}
+
+// Outside a game, only the host is ever passed over, and never within three minutes of a move.
+pub proof fn rushes_no_host(was: Game, now: Game, mover_id: Str, time: Moment) {
+  require was.phase is :gathering | :over and marks_away_fairly(was, now, mover_id, time)
+  claim every earlier in was.players {
+    every player in now.players {
+      if player.id == earlier.id and player.id != mover_id and player.is_away != earlier.is_away {
+        is_hosting(was, player.id) and time - was.moved_at >= 3m
+      }
+    }
+  }
 }

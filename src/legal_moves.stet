@@ -150,3 +150,22 @@ spec fn way_on(game: Game, player: Player) -> Move? {
     else => :end_early(:between_ropes(game.deal_count))
   }
 }
+
+// Nobody who has gone can hold a table up, in a game or outside one. After three minutes with no
+// move, any person who is there can go on, unless the next move is their own or an assistant's.
+pub proof fn outlasts_anyone(game: Game, id: Str, time: Moment) {
+  require is_sound(game) and every player in game.players { player.waited >= 0s }
+  require any player in game.players {
+    player.id == id and not player.is_assistant and not player.is_away
+  }
+
+  require time >= game.moved_at + 3m
+  claim is_legal(game, id, :go_on, time)
+    or if game.phase is :gathering | :over {
+      entitlement.is_hosting(game, id)
+    } else {
+      any player in game.players {
+        is_holding_up(game, player) and (player.id == id or player.is_assistant)
+      }
+    }
+}
