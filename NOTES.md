@@ -28,8 +28,10 @@ The game:
    on until no such pair is left, and the rope is clean only if nothing remains.
 8. While a table lasts, every right bet is paid once, every wrong bet loses just its stake, and
    nobody owes chips.
-9. Someone is only marked as away by their own choice, or once the table has waited a whole minute
-   for them. Nothing but play moving on gives them more time.
+9. Nobody is passed over before their time is up. Someone is only marked as away by their own choice,
+   or once a game has waited a whole minute for them, or as the host of a table that has no game under
+   way and has had no move for three minutes. In a game, nothing but play moving on gives them more
+   time.
 10. A challenge is settled once, and only moves chips between its two players. It never makes or
     destroys a chip. In a rope without challenges, only the bets move chips.
 11. Only the host, or whoever stands in while they're away, ends a game early.
@@ -96,9 +98,15 @@ The game:
   It runs only while the table waits for them, and pauses while they're away. It's only refilled
   when a loop is tied, or a rope is started, pulled or shown. In a game that was saved before there
   were such minutes, each counts from the last move.
-- A player who is present, and whom the table isn't waiting for, may go on without the awaited people
-  whose minute is up. That marks just those people as away, and is refused if there are none. Someone
-  who is away when a rope is shown, and hasn't bet, sits it out.
+- In a game, a player who is present, and whom the table isn't waiting for, may go on without the
+  awaited people whose minute is up. That marks just those people as away, and is refused if there are
+  none. Someone who is away when a rope is shown, and hasn't bet, sits it out.
+- Minutes go by the server's clock, even while it's down.
+- After a game and in the lobby, once the table has had no move for three minutes, any other present
+  person may go on without the host. Talk isn't a move, but sitting down, leaving, stepping away,
+  coming back and going on are. That marks just the host as away, so the next person stands in, until
+  the host presses "I'm back". No title says "Your move" there.
+- A stand-in can't remove a person who sat down before them, but can remove any assistant.
 - The host is whoever has been at the table longest and isn't away. They can end a game between
   ropes, or during one, whoever's turn it is, but not from the first locked bet until that rope's
   showdown. The page asks first and says what will happen, and the talk says who ended it. A host who

@@ -27,7 +27,7 @@ A table that's in a background tab puts "Your move" in its title within 15 secon
 A rival's choices aren't hidden, so a loop's color shows that they held such a card. These proofs say nothing of timing or panics. A new query isn't covered until it's added to that file, and nor is a new method of State.
 
 **Fair play** (src/fair_*.stet). No call, assistant or job can change a table in a way that breaks these. They're checked on every save too.
-- Seats stay in the order that they were taken. People seat only themselves, and a seat is only freed outside a game, by its player or, in the lobby, by the host.
+- Seats stay in the order that they were taken. People seat only themselves, and a seat is only freed outside a game, by its player or, in the lobby, by the host. Nobody removes a person who sat down before them.
 - The host is the first person in that order who isn't away. Only they add assistants and set the length, in the lobby, end a game early, and go back to the lobby after it.
 - Only the host starts a rope, with at least two players present, and never over one that's in play.
 - The first seat leads a game. After that, the lead goes to the next player after whoever tied the last rope's first loop, and never to that same player. Anyone who is away is skipped.
@@ -39,7 +39,7 @@ A rival's choices aren't hidden, so a loop's color shows that they held such a c
 - Nobody bets before the pull. After it, only its player places a bet, and it never changes. Nor is its challenge ever added, changed or withdrawn.
 - A challenge names another player at the table, who has claimed left or right on that rope.
 - A rope is only shown once it's been pulled, and everyone who isn't away has bet.
-- Someone is only marked as away by their own choice, or when the table is waiting for them and their minute is up. Only a player who is present, and isn't awaited too, can then go on without them. Nobody else brings them back.
+- Someone is only marked as away by their own choice, or when the table is waiting for them and their minute is up. Only a player who is present, and isn't awaited too, can then go on without them. Outside a game it's only the host who can be passed over, once the table has had no move for three minutes. Nobody else brings them back.
 - Each person gets a fresh minute when they sit down, and when a loop is tied or a rope is started, pulled or shown. It only runs while the table is waiting for them and they aren't away. No other move, by anyone, gives them more time or less. It goes by the server's clock, and no time passes if that's set back.
 - Everyone has 10 chips on sitting down, in the lobby and at the first deal. At a showdown each player's chips move by just what their bet pays and what their own challenge gained, less what the challenges against them gained. They don't move otherwise, but for the chip that a broke player is given.
 - A challenge is right exactly when one of that rival's claims was false. A wrong one loses its amount, and a right one wins it if the liar can pay. A liar who can't pay everyone hands out all that they have, a chip at a time round the table, but keeps what they won from another liar on that rope.
@@ -56,7 +56,8 @@ Most of the proofs assume that a game is sound, which means such things as that 
 **Play goes on** (src/legal_moves.stet). These don't rule out a panic, which only tests look for.
 - A move is accepted exactly when the rules allow it, and is saved as it was asked for. That adding an assistant is accepted is only tested.
 - A player has to be able to afford their bet and its challenge together.
-- Going on without someone passes over exactly the awaited people whose minute is up.
+- Going on without someone passes over exactly the awaited people whose minute is up, or outside a game just the host.
+- After three minutes with no move, in a game or outside one, any person who is present can go on, unless the next move is their own or an assistant's. That assumes that nobody's wait was saved as less than nothing.
 - A remark is accepted exactly when its author has a seat.
 - A tie, a pull, a bet or an ending that was sent for a dropped rope is never accepted, whatever has happened at that table since. That the page sends each for the rope that it's showing is only tested.
 - An ending, a start or "Play again" is never accepted once a rope has been started, shown or dropped, the game has been ended, or the table has gone to its lobby, since the table that it was sent for (src/late_moves.stet). Until then it's the same as one that's sent afresh. That the page sends the table that it showed, and gives the reason for a refusal, is only tested. Any other move, such as stepping away or going on, is judged by the table as it is when it arrives.

@@ -45,7 +45,7 @@ pub data Seat {
   has_bet: Bool,
   is_away: Bool,
   is_awaited: Bool,
-  time_left: time.Milliseconds?,  // of a person's minute at `moved_at`, if it's running
+  time_left: time.Milliseconds?,  // at `moved_at`, until others may go on without them
 }
 
 pub data Sight {
@@ -73,6 +73,8 @@ pub fn Sight.am_awaited(self) -> Bool { @my_seat()?.is_awaited == true }
 
 pub fn Sight.chapter(self) -> Chapter { chapter_of(@phase, @progress.deal) }
 
+pub fn Sight.am_timed(self) -> Bool { @my_seat() is some(seat) and seat.time_left is not none }
+
 pub fn Sight.is_my_turn(self) -> Bool { @phase == :tying(@my_id) and not @am_away() }
 
 pub fn Sight.name_of(self, id: Str) -> Text {
@@ -97,7 +99,7 @@ pub fn Sight.awaited_names(self) -> List<Text> {
   @seats.filter(seat => seat.is_awaited).map(seat => seat.name)
 }
 
-// The people whose minute is up once this long has passed since the last move.
+// The people whose time is up once this long has passed since the last move.
 pub fn Sight.overdue_names(self, pause: Duration) -> List<Text> {
   @seats.filter(seat => seat.time_left is some(left) and left <= pause).map(seat => seat.name)
 }

@@ -1,7 +1,7 @@
-// Keeps a game going when someone has wandered off. A player who is away keeps their seat, their
+// Keeps a table going when someone has wandered off. A player who is away keeps their seat, their
 // chips and any bet that they've locked, but nobody waits for them.
 import calls
-import ../share/house_rules { patience }
+import ../share/house_rules { patience, patience_for_host }
 import ./game { Game, Player }
 import ./turns
 
@@ -18,13 +18,17 @@ pub fn counted_to(take game: Game, now: Moment) -> Game {
   game
 }
 
-// What was left of a person's minute at the last move, if it's running.
+// What was left of a person's time at the last move, if it's running. Outside a game only the
+// host's is, and every move starts it afresh.
 pub fn time_left(game: Game, player: Player) -> Duration? {
-  if player.is_assistant or not game.is_timing(player) { none } else { patience - player.waited }
+  if player.is_assistant or player.is_away { return none }
+  if game.awaits(player) { return patience - player.waited }
+  if not game.is_under_way() and game.is_host(player.id) { patience_for_host } else { none }
 }
 
-fn is_overdue(game: Game, player: Player) -> Bool {
-  time_left(game, player) is some(left) and left <= 0s
+// During a game, the pause has already been taken off each minute.
+fn is_overdue(game: Game, player: Player, pause: Duration) -> Bool {
+  time_left(game, player) is some(left) and left <= (if game.is_under_way() { 0s } else { pause })
 }
 
 pub fn set_away(edit game: Game, player_id: Str, is_away: Bool) {
@@ -39,20 +43,20 @@ pub fn set_away(edit game: Game, player_id: Str, is_away: Bool) {
   turns.pass_turn_if_away(edit game)
 }
 
-// Marks as away each awaited person whose minute is up.
-pub fn go_on(edit game: Game, player_id: Str) {
-  if game.awaits(game.player(player_id)) { fail calls.invalid("The table is waiting for you.") }
-  if not game.players.any(player => game.awaits(player)) {
-    fail calls.invalid("The table isn't waiting for anyone.")
+// Marks as away each person whose time is up, when the table has had no move for this long.
+pub fn go_on(edit game: Game, player_id: Str, pause: Duration) {
+  if game.awaits(game.player(player_id)) or (not game.is_under_way() and game.is_host(player_id)) {
+    fail calls.invalid("The table is waiting for you.")
   }
 
-  if not game.players.any(player => is_overdue(game, player)) {
-    fail calls.invalid("Give them a minute before you go on.")
+  if not game.players.any(player => is_overdue(game, player, pause)) {
+    if game.is_under_way() { fail calls.invalid("Give them a minute before you go on.") }
+    fail calls.invalid("Give the host three minutes before you go on.")
   }
 
   game.players = game.players.map(player => Player {
     ..player,
-    is_away: player.is_away or is_overdue(game, player),
+    is_away: player.is_away or is_overdue(game, player, pause),
   })
 
   turns.pass_turn_if_away(edit game)

@@ -76,6 +76,11 @@ fn check_may(game: Game, id: Str, move: Move) {
   }
 
   if mover == :host and not game.is_host(id) { fail calls.forbidden("Only the host can do that.") }
+  if move is :remove(other_id)
+      and game.players[..game.seat_of(id)].any(it => it.id == other_id and not it.is_assistant) {
+    fail calls.forbidden("You can't remove someone who sat down before you.")
+  }
+
   if mover == :player_on_turn and not game.is_turn_of(id) {
     fail calls.forbidden("It isn't your turn.")
   }

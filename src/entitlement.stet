@@ -9,12 +9,9 @@ pub spec fn is_entitled(game: Game, id: Str, move: Move) -> Bool {
     :leave | :set_away(_) => any player in game.players { player.id == id }
     :bet(_, _) | :go_on => is_present(game, id)
     :tie(_, _) | :pull(_) => is_present(game, id) and game.phase == :tying(id)
-    :add_assistant
-      | :remove(_)
-      | :set_length(_)
-      | :start_rope(_, _)
-      | :end_early(_)
-      | :play_again(_) => is_hosting(game, id)
+    :remove(other_id) => is_hosting(game, id) and may_unseat(game, id, other_id)
+    :add_assistant | :set_length(_) | :start_rope(_, _) | :end_early(_) | :play_again(_) =>
+      is_hosting(game, id)
   }
 }
 
@@ -29,5 +26,13 @@ pub fn is_hosting(game: Game, id: Str) -> Bool {
       and not player.is_assistant
       and not player.is_away
       and game.players[..seat].all(earlier => earlier.is_assistant or earlier.is_away)
+  }
+}
+
+// Nobody removes a person who sat down before them.
+pub fn may_unseat(game: Game, id: Str, other_id: Str) -> Bool {
+  every seat, player in game.players {
+    player.id != id
+      or game.players[..seat].all(earlier => earlier.is_assistant or earlier.id != other_id)
   }
 }

@@ -1,6 +1,6 @@
 // The rules about who is at a table, in the same form as those in fair_play.stet.
-import ./entitlement { is_hosting, is_present }
-import ./fair_time { has_had_a_minute }
+import ./entitlement { is_hosting, is_present, may_unseat }
+import ./fair_time { is_out_of_time }
 import ./game { Game, Player }
 import ./soundness
 
@@ -33,7 +33,9 @@ fn is_seated_fairly(was: Game, newcomer: Player, mover_id: Str) -> Bool {
 
 fn is_freed_fairly(was: Game, now: Game, mover_id: Str, seat: Int) -> Bool {
   has_left = was.phase is :gathering | :over and was.players[seat].id == mover_id
-  is_removed = was.phase == :gathering and is_hosting(was, mover_id)
+  is_removed = was.phase == :gathering
+    and is_hosting(was, mover_id)
+    and may_unseat(was, mover_id, was.players[seat].id)
   (has_left or is_removed) and now.players == was.players[..seat] + was.players[seat + 1..]
 }
 
@@ -48,7 +50,7 @@ pub fn marks_away_fairly(was: Game, now: Game, mover_id: Str, time: Moment) -> B
 }
 
 fn may_go_on_without(was: Game, slow: Player, mover_id: Str, time: Moment) -> Bool {
-  has_had_a_minute(was, slow, time)
+  is_out_of_time(was, slow, time)
     and is_present(was, mover_id)
     and was.players.all(player => player.id != mover_id or not is_holding_up(was, player))
 }

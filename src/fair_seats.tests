@@ -68,13 +68,12 @@ test "a newcomer isn't marked as away when someone else's minute is up" {
   expect against_marking("bo", was, 3, 1m) == ""
 }
 
-test "only a person who is holding the table up is marked as away, and only they come back" {
+test "in a game, only a person who is holding the table up is marked as away, and only they come back" {
   rule = "marked as away"
   expect against_marking("bo", between_ropes(), 0, 1m) == ""
   expect against_marking("bo", between_ropes(), 2, 1h).contains(rule)
   expect against_marking("bo", with_bets(["ann", "bo"]), 0, 1h).contains(rule)
   expect against_marking("bo", with_loops(0), 2, 1h).contains(rule)
-  expect against_marking("bo", in_lobby(), 0, 1h).contains(rule)
 
   var waiting_for_assistant = with_bets(["ann", "bo"])
   waiting_for_assistant.players[2].is_assistant = true
@@ -82,6 +81,22 @@ test "only a person who is holding the table up is marked as away, and only they
 
   cy_away = moved(in_lobby(), "cy", :set_away(true))
   expect broken_by("ann", cy_away, game => game.players[2].is_away = false).contains(rule)
+}
+
+test "outside a game only the host is marked as away, three minutes after the last move" {
+  (rule, was) = ("marked as away", each(in_lobby(), finished()))
+  expect against_marking(each("bo", "cy"), was, 0, 3m) == ""
+  expect against_marking("bo", was, 0, 179_999ms).contains(rule)
+  expect against_marking("bo", was, 0, -1h).contains(rule)
+  expect against_marking("bo", was, 2, 1h).contains(rule)
+  expect against_marking("stranger", was, 0, 1h).contains(rule)
+  expect against_marking("bo", moved(was, "bo", :set_away(true)), 0, 1h).contains(rule)
+}
+
+test "a stand-in doesn't free the seat of a person who sat down before them" {
+  was = moved(in_lobby(), "ann", :set_away(true))
+  expect broken_by_move("bo", was, :remove("cy")) == ""
+  expect broken_by_move("bo", was, :remove("ann")).contains("seats only change")
 }
 
 test "a new table is a lobby with only its opener in it" {

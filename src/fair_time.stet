@@ -1,9 +1,15 @@
-// The rules about each person's minute, in the same form as those in fair_play.stet.
+// The rules about each person's time, in the same form as those in fair_play.stet.
+import ./entitlement { is_hosting }
 import ./fair_seats { is_holding_up }
 import ./game { Game, Player }
 import ./soundness { is_sound }
 
 // Whether the others may go on without this player.
+pub fn is_out_of_time(game: Game, player: Player, time: Moment) -> Bool {
+  if game.phase is not :gathering | :over { return has_had_a_minute(game, player, time) }
+  is_hosting(game, player.id) and time - game.moved_at >= 3m
+}
+
 pub fn has_had_a_minute(game: Game, player: Player, time: Moment) -> Bool {
   not player.is_assistant and is_timed(game, player) and time_used(game, player, time) >= 1m
 }

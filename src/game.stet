@@ -72,6 +72,8 @@ pub fn Game.is_turn_of(self, id: Str) -> Bool { @phase == :tying(id) }
 
 pub fn Game.is_rope_in_play(self) -> Bool { @phase is :tying(_) | :betting(_) }
 
+pub fn Game.is_under_way(self) -> Bool { @phase is not :gathering | :over }
+
 pub fn Game.progress(self) -> Progress { Progress { deal: @deal_count, loops: @rope.size } }
 
 pub fn Game.chapter(self) -> Chapter { chapter_of(@phase, @deal_count) }

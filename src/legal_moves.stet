@@ -2,11 +2,11 @@
 // for a server that refused every move, or that saved another in its place.
 import ../share/bets { Bet }
 import ../share/sight { Chapter, Phase, Progress, Tying }
-import ./entitlement { is_entitled }
+import ./entitlement { is_entitled, is_hosting }
 import ./fair_order
 import ./fair_play
 import ./fair_seats { is_holding_up }
-import ./fair_time { has_had_a_minute }
+import ./fair_time { is_out_of_time }
 import ./game { Game, Player }
 import ./moves { Move }
 import ./soundness { is_sound }
@@ -35,8 +35,9 @@ pub spec fn is_legal(game: Game, id: Str, move: Move, time: Moment) -> Bool {
     :set_away(is_away) => any player in game.players {
       player.id == id and player.is_away != is_away
     }
-    :go_on => game.players.any(player => has_had_a_minute(game, player, time))
+    :go_on => game.players.any(player => is_out_of_time(game, player, time))
       and every player in game.players { player.id != id or not is_holding_up(game, player) }
+      and not (game.phase is :gathering | :over and is_hosting(game, id))
     :end_early(seen) => is_in(game, seen)
       and game.phase is not :gathering | :over
       and every player in game.players { player.bet is none }
@@ -66,7 +67,7 @@ pub spec fn does_as_asked(was: Game, now: Game, id: Str, move: Move, time: Momen
       player.id == id and player.is_away == is_away
     }
     :go_on => every seat, player in was.players {
-      now.players.get(seat)?.is_away == (player.is_away or has_had_a_minute(was, player, time))
+      now.players.get(seat)?.is_away == (player.is_away or is_out_of_time(was, player, time))
     }
     :end_early(_) => now.phase == (if was.showdowns.is_empty() { Phase.gathering } else { :over })
       and (now.showdowns, now.last_game, now.length) == (was.showdowns, was.last_game, was.length)
@@ -162,7 +163,7 @@ pub proof fn outlasts_anyone(game: Game, id: Str, time: Moment) {
   require time >= game.moved_at + 3m
   claim is_legal(game, id, :go_on, time)
     or if game.phase is :gathering | :over {
-      entitlement.is_hosting(game, id)
+      is_hosting(game, id)
     } else {
       any player in game.players {
         is_holding_up(game, player) and (player.id == id or player.is_assistant)

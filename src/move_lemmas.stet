@@ -1,6 +1,11 @@
 // The steps from the claims of `make`, which starts once the wait is counted, to those of `apply`.
 part of moves
 
+// Counting forgets when the last move was, which is what a host's time goes by outside a game.
+spec fn as_timed(counted: Game, last_move_at: Moment) -> Game {
+  if counted.is_under_way() { counted } else { Game { ..counted, moved_at: last_move_at } }
+}
+
 proof fn counting_changes_nothing_else(game: Game, id: Str, move: Move, time: Moment) {
   require is_sound(game)
 
@@ -8,7 +13,11 @@ proof fn counting_changes_nothing_else(game: Game, id: Str, move: Move, time: Mo
   claim is_sound(counted) and has_person(counted) == has_person(game)
   claim if has_sound_challenges(game) { has_sound_challenges(counted) }
   claim is_entitled(counted, id, move) == is_entitled(game, id, move) by { cases move }
-  claim is_legal(counted, id, move, time) == is_legal(game, id, move, time) by { cases move }
+  claim is_legal(as_timed(counted, game.moved_at), id, move, time)
+      == is_legal(game, id, move, time) by {
+    cases move
+  }
+
   claim every other: Text {
     entitlement.is_hosting(counted, other) == entitlement.is_hosting(game, other)
   }
@@ -36,7 +45,7 @@ proof fn is_fair_from_the_last_move(was: Game, now: Game, id: Str, time: Moment)
   require is_sound(was)
 
   spec counted = absence.counted_to(was, time)
-  claim if fair_seats.marks_away_fairly(counted, now, id, time) {
+  claim if fair_seats.marks_away_fairly(as_timed(counted, was.moved_at), now, id, time) {
     fair_seats.marks_away_fairly(was, now, id, time)
   }
 

@@ -92,23 +92,25 @@ pub fn apply(edit game: Game, player_id: Str, move: Move, now: Moment) {
   claim if is_made and has_sound_challenges(was) { has_sound_challenges(game) }
   claim if is_made and has_sound_challenges(was) { fair_challenges.settles_challenges(was, game) }
 
+  last_move_at = game.moved_at
   game = absence.counted_to(game, now)
   proof if is_sound(was) { counting_changes_nothing_else(was, player_id, move, now) }
   prove game.is_host(player_id) == was.is_host(player_id)
-  make(edit game, player_id, move)
+  make(edit game, player_id, move, last_move_at)
   proof if is_sound(was) { is_fair_from_the_last_move(was, game, player_id, now) }
 }
 
 // The move itself, once the wait for it has been counted. It has `apply`'s claims, but of the game
 // as it is by then, and move_lemmas.stet carries them back.
-pub fn make(edit game: Game, player_id: Str, move: Move) {
+pub fn make(edit game: Game, player_id: Str, move: Move, last_move_at: Moment) {
   spec was = old game
   spec may_try = is_sound(was) and has_person(was) and is_entitled(was, player_id, move)
   spec is_made = may_try and succeeds
   spec now = was.moved_at
-  claim if may_try and is_legal(was, player_id, move, now) and move != :add_assistant { succeeds }
-  claim if is_made { is_legal(was, player_id, move, now) }
-  claim if is_made { does_as_asked(was, game, player_id, move, now) }
+  spec timed = as_timed(was, last_move_at)
+  claim if may_try and is_legal(timed, player_id, move, now) and move != :add_assistant { succeeds }
+  claim if is_made { is_legal(timed, player_id, move, now) }
+  claim if is_made { does_as_asked(timed, game, player_id, move, now) }
 
   spec is_in_turn = move is not :tie(_, _) | :pull(_) or was.is_turn_of(player_id)
   spec is_by_host = move is not :start_rope(_, _) or was.is_host(player_id)
@@ -137,7 +139,7 @@ pub fn make(edit game: Game, player_id: Str, move: Move) {
     }
   }
 
-  claim if is_made { fair_seats.marks_away_fairly(was, game, player_id, now) }
+  claim if is_made { fair_seats.marks_away_fairly(timed, game, player_id, now) }
   claim if is_made { fair_time.keeps_time(was, game, now) }
   claim if is_made { fair_order.follows_its_course(was, game, player_id) }
   claim if is_made { fair_order.counts_deals(was, game) }
@@ -163,7 +165,7 @@ pub fn make(edit game: Game, player_id: Str, move: Move) {
     :pull(_) => turns.pull(edit game, player_id)
     :bet(_, bet) => betting.lock(edit game, player_id, bet)
     :set_away(is_away) => absence.set_away(edit game, player_id, is_away)
-    :go_on => absence.go_on(edit game, player_id)
+    :go_on => absence.go_on(edit game, player_id, game.moved_at - last_move_at)
     :end_early(_) => seating.end_early(edit game)
     :play_again(_) => seating.play_again(edit game)
   }

@@ -180,8 +180,8 @@ pub fn moves_tell_nothing(
 // them.
 pub proof fn dropping_forgets(one: Game, other: Game, id: Str, deal: Int, viewer_id: Str) {
   require seeing.differ_only_in_secrets(one, other, viewer_id)
-  claim if made(one, id, :end_early(:rope(deal))) is some(a)
-      and made(other, id, :end_early(:rope(deal))) is some(b) {
+  claim if made(one, id, :end_early(:rope(deal)), one.moved_at) is some(a)
+      and made(other, id, :end_early(:rope(deal)), other.moved_at) is some(b) {
     a == b
   }
 }
@@ -193,13 +193,19 @@ fn after_call(db: State, tx: saved_state.Tx, code: Str, move: Move) -> State? {
 }
 
 // A move that was accepted, with the game as it was when the move came, and after it.
-data Run { was: Game, mover_id: Text, move: Move, now: Game }
+data Run { was: Game, last_move_at: Moment, mover_id: Text, move: Move, now: Game }
 
 fn run(db: State, tx: saved_state.Tx, code: Str, move: Move) -> Run? {
   was = try db.games.get(code)
   now = try result_of(was, tx.user_id, move, tx.now)
   if move is :sit(_) and db.is_at_table_limit(tx.user_id) { return none }
-  Run { was: absence.counted_to(was, tx.now), mover_id: tx.user_id, move, now }
+  Run {
+    was: absence.counted_to(was, tx.now),
+    last_move_at: was.moved_at,
+    mover_id: tx.user_id,
+    move,
+    now,
+  }
 }
 
 // The stock is always secret, and so are the direction of a rival's loop and a rival's bet.

@@ -19,7 +19,13 @@ proof fn is_refused_alike(one: Game, other: Game, id: Str, move: Move, time: Mom
   prove every some_id: Text { one.is_host(some_id) == other.is_host(some_id) }
 
   are_counted_alike(one, other, id, time)
-  is_making_refused_alike(absence.counted_to(one, time), absence.counted_to(other, time), id, move)
+  is_making_refused_alike(
+    absence.counted_to(one, time),
+    absence.counted_to(other, time),
+    id,
+    move,
+    one.moved_at,
+  )
 }
 
 proof fn are_counted_alike(one: Game, other: Game, viewer_id: Str, time: Moment) {
@@ -38,19 +44,28 @@ proof fn are_counted_alike(one: Game, other: Game, viewer_id: Str, time: Moment)
 
 // From here on, the wait for a move has been counted.
 
-fn made(take game: Game, id: Str, move: Move) -> Game? {
-  moves.make(edit game, id, move) catch _ { return none }
+fn made(take game: Game, id: Str, move: Move, last_move_at: Moment) -> Game? {
+  moves.make(edit game, id, move, last_move_at) catch _ { return none }
   game
 }
 
-fn refusal_to_make(take game: Game, id: Str, move: Move) -> calls.CallError? {
-  moves.make(edit game, id, move) catch refusal { return refusal }
+fn refusal_to_make(take game: Game, id: Str, move: Move, last_move_at: Moment) -> calls.CallError? {
+  moves.make(edit game, id, move, last_move_at) catch refusal { return refusal }
   none
 }
 
-proof fn is_making_refused_alike(one: Game, other: Game, id: Str, move: Move) {
+proof fn is_making_refused_alike(
+  one: Game,
+  other: Game,
+  id: Str,
+  move: Move,
+  last_move_at: Moment,
+) {
   require seeing.differ_only_in_secrets(one, other, id)
-  claim identical(refusal_to_make(one, id, move), refusal_to_make(other, id, move)) by {
+  claim identical(
+    refusal_to_make(one, id, move, last_move_at),
+    refusal_to_make(other, id, move, last_move_at),
+  ) by {
     cases move
   }
 
@@ -63,6 +78,7 @@ proof fn is_making_refused_alike(one: Game, other: Game, id: Str, move: Move) {
 
 spec fn are_twins(a: Run, b: Run, viewer_id: Str) -> Bool {
   seeing.differ_only_in_secrets(a.was, b.was, viewer_id)
+    and a.last_move_at == b.last_move_at
     and a.mover_id == b.mover_id
     and look_alike(a.move, b.move, a.mover_id == viewer_id)
     and is_real(a)
@@ -70,7 +86,7 @@ spec fn are_twins(a: Run, b: Run, viewer_id: Str) -> Bool {
 }
 
 spec fn is_real(run: Run) -> Bool {
-  made(run.was, run.mover_id, run.move) is some(now) and identical(now, run.now)
+  made(run.was, run.mover_id, run.move, run.last_move_at) is some(now) and identical(now, run.now)
 }
 
 spec fn end_alike(a: Run, b: Run, viewer_id: Str) -> Bool {
@@ -112,7 +128,7 @@ proof fn stay_alike_when_adding(a: Run, b: Run, viewer_id: Str) {
 }
 
 proof fn stay_alike_when_dealing(a: Run, b: Run, viewer_id: Str) {
-  require are_twins(a, b, viewer_id) and a.move is :start_rope(_, _)
+  require are_twins(a, b, viewer_id) and a.move is :start_rope(_, _) and b.move is :start_rope(_, _)
   claim end_alike(a, b, viewer_id)
 
   prove have_same_seats(a.now, b.now)

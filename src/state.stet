@@ -137,7 +137,7 @@ pub State is saved_state.Stored {
       (was, now) => fair_seats.marks_away_fairly(was, now, tx.user_id, tx.now),
     )
     tx.guard_rule(
-      "someone is only marked as away by choice, or after their minute",
+      "someone is only marked as away by choice, or once their time is up",
       marks_away_fairly,
     )
 

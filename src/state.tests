@@ -120,13 +120,14 @@ fn check_playable(game: Game) {
   }
 }
 
-// The model is a stopwatch for each person, which runs while they're present and awaited.
-test "whatever people try, going on passes over just those who have had a minute of their own" (
+// The model is a stopwatch for each person, which runs while they're present and awaited. Outside a
+// game, the host has three minutes from the last move.
+test "whatever people try, going on passes over just those who have had their own time" (
   seed: Int,
 ) {
   set_time_limit(5m)
   var rng = random.new(seed), db = State {}, now = Moment.epoch()
-  var stopwatches = Map<Text, Duration>()
+  var stopwatches = Map<Text, Duration>(), last_move_at = now
   db.games.insert("CODE", Game("ann", "ann", now))
   for _ in 0..250 {
     game = db.games.get("CODE") else return
@@ -134,7 +135,12 @@ test "whatever people try, going on passes over just those who have had a minute
     pause = 5s * rng.below(5)
     now += pause
     for id in awaited { stopwatches.get_or_insert(id, 0s) += pause }
-    check_going_on(game, now, awaited.filter(id => (stopwatches.get(id) else 0s) >= 1m))
+    if game.phase is not :gathering | :over {
+      check_going_on(game, now, awaited.filter(id => (stopwatches.get(id) else 0s) >= 1m))
+    } else if game.players.first_where(it => not it.is_away) is some(host) {
+      check_going_on(game, last_move_at + 179s, [])
+      check_going_on(game, last_move_at + 180s, [host.id])
+    }
 
     id = people[rng.below(people.size)]
     move: Move = if rng.chance(0.2) {
@@ -145,6 +151,7 @@ test "whatever people try, going on passes over just those who have had a minute
 
     db.make_move(saved_state.fake_tx(id, now, 0), "CODE", move) catch _ { continue }
     next = db.games.get("CODE") else return
+    last_move_at = now
     if move is :tie(_, _) | :start_rope(_, _) | :pull(_)
         or next.showdowns.size > game.showdowns.size {
       stopwatches.clear()
@@ -156,6 +163,11 @@ fn check_going_on(game: Game, now: Moment, overdue: [Text]) {
   for mover in game.players {
     if mover.is_away or game.awaits(mover) { continue }
     next = result_of(game, mover.id, :go_on, now)
+    if overdue.has(mover.id) {
+      expect next is none
+      continue
+    }
+
     expect (next is none) == overdue.is_empty()
     expect (next else game).players.map(it => it.is_away)
       == game.players.map(it => it.is_away or overdue.has(it.id))

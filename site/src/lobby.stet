@@ -70,7 +70,7 @@ view SeatRow(code: Text, sight: Sight, seat: Seat) {
     if seat.is_away { <span class="badge">"Away"</span> }
     if seat.is_host {
       <span class="badge primary">"Host"</span>
-    } else if sight.am_host() {
+    } else if may_remove(sight, seat) {
       <button
         class="ghost small"
         aria-label="Remove {seat.name}"
@@ -80,6 +80,11 @@ view SeatRow(code: Text, sight: Sight, seat: Seat) {
       </button>
     }
   </li>
+}
+
+// A stand-in can't remove a person who sat down before them.
+fn may_remove(sight: Sight, seat: Seat) -> Bool {
+  sight.am_host() and (seat.is_assistant or sight.number_of(seat.id) > sight.number_of(sight.my_id))
 }
 
 view LengthPicker(code: Text, sight: Sight) {

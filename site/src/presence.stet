@@ -26,7 +26,7 @@ pub view PresenceNotice(code: Text, sight: Sight) {
         "I'm back"
       </button>
     </div>
-  } else if not sight.am_awaited() and not @overdue.is_empty() {
+  } else if not sight.am_timed() and not @overdue.is_empty() {
     <div class="card row notice" role="status">
       <p>"Still waiting for {list_of(@overdue)}."</p>
       <button class="end" on.click={await Server.playing.go_on(code)}>"Go on without them"</button>
