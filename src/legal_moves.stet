@@ -160,7 +160,7 @@ pub proof fn outlasts_anyone(game: Game, id: Str, time: Moment) {
     player.id == id and not player.is_assistant and not player.is_away
   }
 
-  require time >= game.moved_at + 3m
+  require time - game.moved_at >= 3m
   claim is_legal(game, id, :go_on, time)
     or if game.phase is :gathering | :over {
       is_hosting(game, id)
@@ -169,4 +169,7 @@ pub proof fn outlasts_anyone(game: Game, id: Str, time: Moment) {
         is_holding_up(game, player) and (player.id == id or player.is_assistant)
       }
     }
+
+  prove game.host() is some(host) and is_hosting(game, host.id)
+  if game.is_under_way() { never_jams(game, time) }
 }
