@@ -67,6 +67,13 @@ test "nobody else can tell which way a loop faces, even after the pull" with sce
   })
 }
 
+// two_worlds only tries going on once it has seen that work.
+fn go_on_elsewhere(host: TestClient, guest: TestClient) {
+  code = table_of([copy host, copy guest])
+  move_clock(3m)
+  guest.send(Server.playing.go_on(code))
+}
+
 fn card_held_both_ways(player: TestClient, code: Str) -> Card? {
   hand = sight_of(player, code).hand
   hand.first_where(card => hand.any(other => cancels(card, other)))
@@ -92,6 +99,7 @@ test "nobody else can tell that someone has challenged, even after they step awa
   set_time_limit(5m)
   two_worlds.run(play, worlds => {
     people = [joined("Ann"), joined("Bo"), joined("Cy"), joined("Di")]
+    go_on_elsewhere(people[0], people[1])
     code = game_of(people)
     pull_a_told_knot(people, code, "L T T T")
     people[0].send(Server.playing.set_away(code, true))
@@ -114,6 +122,7 @@ test "challenging someone doesn't tell whether they lied, even if it's refused" 
   set_time_limit(5m)
   two_worlds.run(play, worlds => {
     people = [joined("Ann"), joined("Bo"), joined("Cy")]
+    go_on_elsewhere(people[0], people[1])
     var code = game_of(people)
     while card_held_both_ways(people[0], code) is none { code = game_of(people) }
     card = card_held_both_ways(people[0], code) else panic("they were dealt one")
@@ -144,6 +153,7 @@ test "nobody else can tell which way a loop faced on a dropped rope, even after 
   two_worlds.run(play, worlds => {
     people = [joined("Ann"), joined("Bo"), joined("Cy")]
     (owner, outsiders) = (people[seat], [copy people[2], joined("Stranger")])
+    go_on_elsewhere(people[0], people[2])
     var code = game_on_second_rope(people)
     while card_held_both_ways(owner, code) is none { code = game_on_second_rope(people) }
     card = card_held_both_ways(owner, code) else panic("they were dealt one")
@@ -259,6 +269,7 @@ test "nobody else can tell what a hand or the stock holds, even after the showdo
   stage = each(Stage.dealt, :pulled, :shown)
   two_worlds.run(play_with_stacked_decks, worlds => {
     people = [joined("Ann"), joined("Bo"), joined("Cy")]
+    go_on_elsewhere(people[1], people[0])
     if stage == :dealt { bet_elsewhere(people) }
     code = table_of(people)
     _ = worlds.secretly_either(
