@@ -79,6 +79,7 @@ test "someone who scrolled down to lock a bet sees each notice, and the whole un
     start_as(people[0], code)
     expect becomes_true(1s, () => bo.tab.is_visible("The table has moved on, and it's your move."))
     expect bo.shows(css(".notice p")) and bo.shows("Catch up")
+    bo.tab.focus("Catch up")
     bo.watch_to_verdict()
   })
 }
