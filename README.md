@@ -1,6 +1,6 @@
 # Knot or Nothing
 
-A bluffing game for two to six friends. Players take turns tying hidden loops into a magician's rope, and say what they like about them. Then someone pulls, everyone bets on a knot or a clean rope, and the app undoes the loops a pair at a time. With their bet, a player can challenge a rival who they think has lied. The host can end a game early, even in the middle of a rope, unless a bet is locked. Assistants that the server plays can fill empty seats, so you can try it alone.
+A bluffing game for two to six friends. Players take turns tying hidden loops into a magician's rope, and say what they like about them. Then someone pulls, everyone bets on a knot or a clean rope, and the app undoes the loops a pair at a time. With their bet, a player can challenge a rival who they think has lied. The host can end a game early, even in the middle of a rope, unless a bet is locked, and the others can go on without a host who has gone. Assistants that the server plays can fill empty seats, so you can try it alone.
 
     stet run --watch    # serves it at http://127.0.0.1:8081, with no settings or data needed
     stet test           # runs the tests, which need Node 22.15 or later, and Chromium
@@ -75,7 +75,7 @@ The proofs take the store's word for what its tables do, and for who is calling.
 - That stores from earlier releases open and play on. They're kept in test/earlier_release/ and test/before_challenges/.
 - That a showdown agrees with a slow model, which moves the chips one at a time in the three steps of NOTES.md.
 - That the talk says who ended a game, and that the page then shows the last showdown's scores without acting it out again.
-- Calls that race, a crash during the last bet, the limit on remarks, table codes, the scores' order and other columns, accounts, and all that the page shows. That includes the ending, a hidden tab's title, when going on is offered, the bet form's records and offers, each challenge's result, fitting a phone or a laptop's window, and keeping the undoing and the notices in view. The layout is only tested in Chromium, with no on-screen keyboard.
+- Calls that race, a crash during the last bet, the limit on remarks, table codes, the scores' order and other columns, accounts, and all that the page shows. That includes the ending, a hidden tab's title, when going on or removing someone is offered, the bet form's records and offers, each challenge's result, fitting a phone or a laptop's window, and keeping the undoing and the notices in view. The layout is only tested in Chromium, with no on-screen keyboard.
 
 That nobody owes chips, challenges for other than 1 to 3, or risks more than they have on a bet and its challenge, is part of the saved types, and is checked at run time wherever it isn't proved.
 
@@ -86,7 +86,7 @@ Nothing stops one person from taking several seats with several accounts. They t
 - src/ is the server. Start at moves.stet, which lists all that can be done at a table, and access.stet, which says who may. Games are private to state.stet and its parts, so a query never holds one. betting.stet pays the bets, and challenges.stet then settles the challenges. The fair_*.stet files, entitlement.stet, legal_moves.stet and soundness.stet state the rules apart from the code that follows them.
 - site/ is the page. table_screen.stet leads to the game, game_view.stet chooses which part of it to show, undoing.stet acts out a pull, and spotlight.stet brings that into view.
 
-The page uses Stet's look, icons, avatars, dialogs, toasts, tooltips and relative times, and extra/data_table for the final scores. It leaves out extra/sortable, which reorders rows at the drop: here the loops on the rope mustn't move, and a card is only previewed until its patter has been chosen. A rival is chosen with buttons, and not from a menu or a combobox, since there are at most five and their records have to be seen side by side.
+The page uses Stet's look, icons, avatars, dialogs, toasts, tooltips and relative times, and extra/data_table for the final scores. It leaves out extra/sortable, which reorders rows at the drop: here the loops on the rope mustn't move, and a card is only previewed until its patter has been chosen. A rival is chosen with buttons, and not from a menu or a combobox, since there are at most five and their records have to be seen side by side. The notices about the table aren't toasts, since each lasts for as long as it's true, and has to stay off the talk's field.
 
 ## Putting it online
 Stet's pages are experimental.

@@ -29,6 +29,8 @@ Each of these was tried, and was left as it was. The worst is first. The first s
 ## 2027-01-09: a second review, after challenges and ending a game during a rope
 
 ### Bugs
+This has since been fixed, and so have the cut names and the host who wanders off, below.
+
 1. **An ending that was asked for between two ropes still ends the game after a later rope, or ends a later game.**
    - Input: Ann and Bo play rope 1 of 5, which leaves them 12 and 7 chips. Ann presses "End the game" and is asked "End the game here? Ann wins with 12 chips." That tab goes offline. From another device she starts and plays rope 2, which leaves her 7 and Bo 12. She then presses "End it" in the first tab, which is back online two seconds later.
    - Right answer: it's refused, as a stale ending during a rope is. NOTES.md says that an ending is sent for one rope, and doesn't stand "if a rope was started, shown or dropped".
@@ -52,6 +54,8 @@ Each of these was tried, and was left as it is. The worst is first.
 ## 2027-01-09: a third review, of the same code, where the second didn't look
 
 ### Bugs
+This has since been fixed, and so have the winner who never plays and the stale start, below.
+
 1. **On a phone, the rope comes undone off the screen, and so does the notice that the table has moved on.**
    - Input: four players tie eight loops, each with a claim, and pull. Bob's window is 390 by 664, in Chromium with touch. He scrolls just far enough to reach "Lock my bet", taps it, and waits without scrolling again. The other three then bet, and the host starts rope 2, which Bob leads.
    - Right answer: he sees the directions, each step and the verdict, since SPEC.md has the app undo the loops step by step. NOTES.md says that someone who is watching is told that the table has moved on, and whether it's their move.
