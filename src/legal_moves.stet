@@ -171,5 +171,6 @@ pub proof fn outlasts_anyone(game: Game, id: Str, time: Moment) {
     }
 
   prove game.host() is some(host) and is_hosting(game, host.id)
+
   if game.is_under_way() { never_jams(game, time) }
 }
