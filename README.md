@@ -10,6 +10,15 @@ Create an account, open a table, and send your friends its link. There's no emai
 
 A table that's in a background tab puts "Your move" in its title within 15 seconds. A browser can delay this, to a minute or more, and a phone may stop it until you return.
 
+## How a game goes
+A game is three, five or seven ropes. Everyone starts with 10 chips, and whoever has the most at the end wins.
+
+1. The host starts a rope, and everyone gets six new cards. Each shows a red, gold or blue loop that faces left or right.
+2. On your turn, you tie one card anywhere on the rope. The others see its color, but not which way it faces. You may claim that it's left or right, and add a few words. Neither has to be true.
+3. Once six loops are down, you may pull instead of tying. At twelve, you have to.
+4. Everyone then secretly stakes 1 to 5 chips on a knot, which pays 1 to 1, or on a clean rope, which pays 3 to 1. With your bet, you may also challenge one rival who you think has lied, for 1 to 3 chips.
+5. When the last bet is locked comes the showdown. The app shows every loop, undoes the neighbors that share a color and face opposite ways, and pays. If any loop is left, the rope is a knot.
+
 ## What's proved
 **The rope and the bets** (share/rope.stet, share/bets.stet, share/records.stet)
 - A rope is called clean exactly when there's some order in which its neighbors can cancel until nothing is left.
