@@ -179,3 +179,28 @@ test "a later rope's showdown takes the place of one that someone has paused" {
     expect notice(bo).is_empty()
   })
 }
+
+test "a broke player's new chip only shows once they've caught up, and goes if its rope does" {
+  play(() => {
+    people = [joined("Ann"), joined("Bo")]
+    code = game_of(people)
+    bo = people[1].open_tab("/tables/{code}")
+    for _ in 0..2 {
+      pull_a_knot(people, code)
+      bet_as(people[0], code, :knot, 2)
+      bet_as(people[1], code, :clean, 5)
+      wait(1s)
+      start_as(people[0], code)
+    }
+
+    wait(1s)
+    expect bo.is_visible("Rope 2 of 5") and bo.texts(css(".chips")) == ["12", "5"]
+    bo.click("Skip to the end")
+    expect bo.texts(css(".chips")) == ["14", "0"]
+    bo.click("Catch up")
+    expect bo.texts(css(".chips")) == ["14", "1"]
+    end_as(people[0], code)
+    wait(1s)
+    expect bo.texts(css(".chips")) == ["14", "0"]
+  })
+}

@@ -60,6 +60,18 @@ test "the home screen lists tables that wait for a move first, and then the late
   })
 }
 
+test "the home screen marks a table that waits for someone who is away, and its title doesn't" {
+  play(() => {
+    people = [joined("Ann"), joined("Bo")]
+    code = game_of(people)
+    for person in people.reversed() { person.send(Server.playing.set_away(code, true)) }
+    expect people[0].open_tab("/tables/{code}").title() == "Table {code} · Knot or Nothing"
+    expect people[0].open_tab("/").texts(css(".table-card .badge")) == ["Your move"]
+    bo = people[1].open_tab("/")
+    expect bo.count(css(".table-card")) == 1 and bo.count(css(".table-card .badge")) == 0
+  })
+}
+
 // This draws W, which is the widest letter, for every place in a code.
 type WidestCode {}
 

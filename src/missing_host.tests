@@ -4,8 +4,8 @@ import test_tabs { css }
 import server/scenarios { TestClient, becomes_true, kill, start, wait }
 import ./account { joined }
 import ./main { play }
-import ./own_minute { away_names }
-import ./playing { bet_as, end_as, game_of, pull_a_knot }
+import ./own_minute { away_names, goes_on_after }
+import ./playing { bet_as, end_as, game_of, pull_a_knot, start_as }
 import ./tables { sight_of, table_of }
 import ./talk
 
@@ -113,5 +113,30 @@ test "a stand-in can remove an assistant who was there first, and anyone who cam
     }
 
     expect tab.texts(css(".player")) == ["Ann", "Bo (you)"]
+  })
+}
+
+test "a host's three minutes run from the last move, and a stand-in's minute from their start" {
+  play(() => {
+    people = [joined("Ann"), joined("Bo"), joined("Cy")]
+    (ann, bo, cy) = (people[0], people[1], people[2])
+    code = table_of(people)
+    wait(2m)
+    ann.send(Server.tables.set_length(code, 3))
+    wait(2m)
+    expect bo.send(Server.tables.set_length(code, 7)) fails e and e.kind is :forbidden
+    wait(59s)
+    expect bo.send(Server.playing.go_on(code)) fails e and e.message == too_soon
+    wait(1s)
+    bo.send(Server.playing.go_on(code))
+
+    wait(2m)
+    start_as(bo, code)
+    expect sight_of(ann, code).hand.size == 6 and sight_of(bo, code).is_my_turn()
+    wait(30s)
+    ann.send(Server.playing.set_away(code, false))
+    expect sight_of(ann, code).am_host() and sight_of(bo, code).is_my_turn()
+    goes_on_after(30s, cy, code)
+    expect away_names(cy, code) == ["Bo"] and sight_of(cy, code).is_my_turn()
   })
 }

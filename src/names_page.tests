@@ -4,7 +4,7 @@ import server/scenarios { TestClient, wait }
 import ./account { joined }
 import ./challenges { pull_claimed_loops }
 import ./main { play }
-import ./playing { bet_as, end_as, game_of, play_again_as, start_as, tie_loops }
+import ./playing { bet_as, end_as, game_of, play_again_as, pull_a_knot, start_as, tie_loops }
 import ./tables
 
 with scenarios, test_tabs
@@ -105,5 +105,54 @@ test "on every screen of a table, a name that's cut short still tells its player
     start_as(people[0], code)
     tie_loops([copy people[0], copy people[2]], code, 2)
     check_names(tab, names)
+  })
+}
+
+// ## Numbers after a game
+
+// Ann, Bo and Cy play a knot that leaves them 11, 13 and 8 chips, and Ann ends the game.
+fn game_that_bo_wins(people: [TestClient]) -> Text {
+  code = game_of(people)
+  pull_a_knot(people, code)
+  bet_as(people[0], code, :knot, 1)
+  bet_as(people[1], code, :knot, 3)
+  bet_as(people[2], code, :clean, 2)
+  end_as(people[0], code)
+  code
+}
+
+test "the last rope's players keep their numbers until the next game, and a newcomer has the next" {
+  play(() => {
+    people = [joined("Ann"), joined("Bo"), joined("Cy")]
+    code = game_that_bo_wins(people)
+    people[1].send(Server.tables.leave(code))
+    joined("Di").send(Server.tables.sit(code))
+    ann = people[0].open_tab("/tables/{code}")
+    expect ann.texts(css(".seat-name")) == ["You", "Cy", "Di"]
+    expect ann.texts(css(".seats .seat-number")) == ["1", "3", "4"]
+    expect ann.texts(css(".chips")) == ["11", "8", "10"]
+    expect ann.texts(css(".payouts .seat-number")) == ["1", "2", "3"]
+    expect ann.texts(css(".winner")) == ["Bo wins with 13 chips"]
+
+    ann.click("Play again")
+    ann.click("Start the first rope")
+    expect ann.texts(css(".seat-name")) == ["You", "Cy", "Di"]
+    expect ann.texts(css(".seats .seat-number")) == ["1", "2", "3"]
+  })
+}
+
+test "a host who leaves and sits down again keeps their number, but not their place" {
+  play(() => {
+    people = [joined("Ann"), joined("Bo"), joined("Cy")]
+    code = game_that_bo_wins(people)
+    people[0].send(Server.tables.leave(code))
+    people[0].send(Server.tables.sit(code))
+    bo = people[1].open_tab("/tables/{code}")
+    expect bo.texts(css(".seat-name")) == ["You", "Cy", "Ann"]
+    expect bo.texts(css(".seats .seat-number")) == ["2", "3", "1"]
+
+    bo.click("Play again")
+    bo.click("Remove Ann")
+    expect bo.texts(css(".player")) == ["Bo (you)", "Cy"]
   })
 }

@@ -74,6 +74,36 @@ test "a bluff counts as caught even if the liar pays nothing, and a wrong challe
   })
 }
 
+test "a game of seven ropes awaits its host until the last, and is then finished and scored" {
+  play(() => {
+    people = [joined("Ann"), joined("Bo")]
+    code = table_of(people)
+    people[0].send(Server.tables.set_length(code, 7))
+    ann = people[0].open_tab("/")
+    for number in 1..=7 {
+      start_as(people[0], code)
+      pull_a_knot(people, code)
+      bet_as(people[0], code, :knot, 1)
+      bet_as(people[1], code, :clean, 1)
+      if number == 6 {
+        wait(1s)
+        expect ann.texts(css(".state, .table-card .badge")) == ["6 of 7 ropes played", "Your move"]
+      }
+    }
+
+    for pause in [1s, 4m] {
+      wait(pause)
+      expect ann.texts(css(".state, .table-card .badge")) == ["Finished"]
+      ann.reload()
+      expect ann.texts(css(".state, .table-card .badge")) == ["Finished"]
+    }
+
+    ann.click(css(".table-card"))
+    expect score_rows(ann) == ["1 Ann 17 7 0 0", "2 Bo 3 0 0 0"]
+    expect ann.texts(css(".earlier button")) == List.filled_by(7, at => "Rope {at + 1}: knot, +1")
+  })
+}
+
 test "players with equal chips share the win" {
   play(() => {
     people = [joined("Ann"), joined("Bo"), joined("Cy")]
@@ -133,6 +163,23 @@ test "someone who never bet is left out of the scores, in the lobby too" {
       expect score_rows(ann) == ["1 Ann 9 1 0 0", "2 Bo 4 0 0 0"]
       expect ann.is_visible("Start the first rope") == is_in_lobby
     }
+  })
+}
+
+test "someone who never bet is left out of the scores, even if a challenge made them richest" {
+  play(() => {
+    people = [joined("Ann"), joined("Bo"), joined("Cy")]
+    code = game_of(people)
+    pull_a_told_knot(people, code, "T T T")
+    people[2].send(Server.playing.set_away(code, true))
+    challenge_as(people[0], code, :knot, 1, "Cy", 3)
+    bet_as(people[1], code, :knot, 1)
+    ann = people[0].open_tab("/tables/{code}")
+    expect ann.texts(css(".chips")) == ["8", "11", "13"]
+    ann.click("End the game")
+    expect ann.has_text(css("dialog"), "Bo wins with 11 chips")
+    ann.click("End it")
+    expect score_rows(ann) == ["1 Bo 11 1 0 0", "2 Ann 8 1 0 0"]
   })
 }
 

@@ -5,6 +5,7 @@ import ../share/cards { Card }
 import ./account { joined }
 import ./main { play }
 import ./playing { game_of, tie_loops }
+import ./showdown_page { headline }
 import ./tables { sight_of, table_of }
 
 with scenarios, test_tabs
@@ -101,5 +102,29 @@ test "a card stays lifted while the pointer rests on its bottom edge" {
       wait(0.2s)
       expect ann.bounding_box(card).y < resting.y - 3.0
     }
+  })
+}
+
+test "a player who is left alone ties their whole hand, pulls and bets, but can't start again" {
+  play(() => {
+    people = [joined("Ann"), joined("Bo")]
+    code = game_of(people)
+    people[1].send(Server.playing.set_away(code, true))
+    tie_loops(people[..1], code, 6)
+    ann = people[0].open_tab("/tables/{code}")
+    expect ann.is_visible("You can't tie any more. It's time to pull.")
+    expect ann.count(css(".gap")) == 0 and not ann.is_visible("Tie the loop")
+
+    ann.click("Pull the rope")
+    ann.click("Bet on a knot")
+    expect ann.count(css(".rival")) == 0 and not ann.is_visible("No challenge")
+    ann.click("Lock my bet")
+    expect headline(ann) == "Every bet is locked. Behold!"
+    expect ann.texts(css(".bet")) == ["1 on a knot", "sat out"]
+
+    ann.click("Skip to the end")
+    ann.click("Start rope 2")
+    expect ann.screen().contains("It takes two to start a rope.")
+    expect sight_of(people[0], code).phase == :between_ropes
   })
 }
