@@ -73,6 +73,7 @@ pub fn Sight.am_awaited(self) -> Bool { @my_seat()?.is_awaited == true }
 
 pub fn Sight.chapter(self) -> Chapter { chapter_of(@phase, @progress.deal) }
 
+// Whether this person's own time is running, as a host's is outside a game too.
 pub fn Sight.am_timed(self) -> Bool { @my_seat() is some(seat) and seat.time_left is not none }
 
 pub fn Sight.is_my_turn(self) -> Bool { @phase == :tying(@my_id) and not @am_away() }

@@ -1,9 +1,9 @@
 // Each test breaks one rule on purpose, and checks that the store refuses the change by that rule.
-import ./absence
 import ./betting
 import ./fair_play { broken_by, broken_by_move }
 import ./moves { between_ropes, finished, in_lobby, moved, starting, with_bets, with_loops }
 import ./state { rule_against }
+import ./waiting
 
 test "people take their own seats, and only the host adds an assistant, in the lobby" {
   (rule, pip) = ("seats only change", Player { id: "pip", name: "Pip", is_assistant: true })
@@ -44,7 +44,8 @@ test "a seat is only freed outside a game, by its player or the host" {
 // The rule that's broken if the mover marks the player in this seat as away, this long after the
 // last move, and any showdown follows.
 fn against_marking(mover_id: Str, was: Game, seat: Int, after: Duration) -> Text {
-  var now = absence.counted_to(was, was.moved_at + after)
+  var now = waiting.counted_to(was, was.moved_at + after)
+  now.moved_at = was.moved_at + after
   now.players[seat].is_away = true
   betting.settle_if_ready(edit now)
   rule_against(mover_id, was, now, after: after)

@@ -17,7 +17,7 @@ pub data Player {
   bet: Bet? = none,
   is_away: Bool = false,
   is_assistant: Bool = false,
-  waited: Duration = 0s,  // for them, from when play last moved on until the game's `moved_at`
+  waited: Duration = 0s,  // how much of their minute they had used by the game's `moved_at`
 } where (bet?.at_risk() else 0) <= chips
 
 // Whether a pulled rope has to wait for this player.
@@ -87,6 +87,3 @@ pub fn Game.awaits(self, player: Player) -> Bool {
     :between_ropes => @is_host(player.id)
   }
 }
-
-// Whether this player's minute is running.
-pub fn Game.is_timing(self, player: Player) -> Bool { @awaits(player) and not player.is_away }

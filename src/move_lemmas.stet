@@ -1,22 +1,14 @@
 // The steps from the claims of `make`, which starts once the wait is counted, to those of `apply`.
 part of moves
 
-// Counting forgets when the last move was, which is what a host's time goes by outside a game.
-spec fn as_timed(counted: Game, last_move_at: Moment) -> Game {
-  if counted.is_under_way() { counted } else { Game { ..counted, moved_at: last_move_at } }
-}
-
 proof fn counting_changes_nothing_else(game: Game, id: Str, move: Move, time: Moment) {
   require is_sound(game)
 
-  spec counted = absence.counted_to(game, time)
+  spec counted = waiting.counted_to(game, time)
   claim is_sound(counted) and has_person(counted) == has_person(game)
   claim if has_sound_challenges(game) { has_sound_challenges(counted) }
   claim is_entitled(counted, id, move) == is_entitled(game, id, move) by { cases move }
-  claim is_legal(as_timed(counted, game.moved_at), id, move, time)
-      == is_legal(game, id, move, time) by {
-    cases move
-  }
+  claim is_legal(counted, id, move, time) == is_legal(game, id, move, time) by { cases move }
 
   claim every other: Text {
     entitlement.is_hosting(counted, other) == entitlement.is_hosting(game, other)
@@ -30,7 +22,7 @@ proof fn counting_changes_nothing_else(game: Game, id: Str, move: Move, time: Mo
 proof fn counts_each_wait(game: Game, time: Moment) {
   require is_sound(game)
 
-  spec counted = absence.counted_to(game, time)
+  spec counted = waiting.counted_to(game, time)
   claim counted.players.size == game.players.size and every seat, player in game.players {
     later = counted.players[seat]
     later == Player { ..player, waited: fair_time.time_used(game, player, time) }
@@ -44,8 +36,8 @@ proof fn counts_each_wait(game: Game, time: Moment) {
 proof fn is_fair_from_the_last_move(was: Game, now: Game, id: Str, time: Moment) {
   require is_sound(was)
 
-  spec counted = absence.counted_to(was, time)
-  claim if fair_seats.marks_away_fairly(as_timed(counted, was.moved_at), now, id, time) {
+  spec counted = waiting.counted_to(was, time)
+  claim if fair_seats.marks_away_fairly(counted, now, id, time) {
     fair_seats.marks_away_fairly(was, now, id, time)
   }
 

@@ -12,9 +12,8 @@ import ./assistants
 import ./betting
 import ./dealing
 import ./entitlement { is_entitled }
-import ./fair_challenges
 import ./fair_hands
-import ./fair_order
+import ./fair_moves
 import ./fair_play
 import ./fair_seats
 import ./fair_time
@@ -23,6 +22,7 @@ import ./legal_moves { does_as_asked, is_legal }
 import ./seating
 import ./soundness { has_person, has_sound_challenges, is_sound, is_sound_or_due }
 import ./turns
+import ./waiting
 
 pub type Move =
   | sit(name: Text)
@@ -50,108 +50,43 @@ pub fn apply(edit game: Game, player_id: Str, move: Move, now: Moment) {
   claim if is_made { is_legal(was, player_id, move, now) }
   claim if is_made { does_as_asked(was, game, player_id, move, now) }
 
-  // The proofs of `State.rules` rest on the claims below. The first six hold of any game at all.
-  spec is_in_turn = move is not :tie(_, _) | :pull(_) or was.is_turn_of(player_id)
-  spec is_by_host = move is not :start_rope(_, _) or was.is_host(player_id)
-  claim if succeeds and is_by_host and is_in_turn {
-    fair_play.only_host_starts(was, game, player_id)
-  }
-
-  claim if succeeds and is_in_turn { fair_play.ties_in_turn(was, game, player_id) }
-  claim if succeeds and is_in_turn { fair_play.pulls_in_turn(was, game, player_id) }
-  claim if succeeds { fair_play.keeps_bets(was, game, player_id) }
-  claim if succeeds { fair_play.shows_after_bets(was, game) }
-  claim if succeeds { fair_play.pays_fairly(was, game) }
-
-  claim if is_made { is_sound(game) }
-  claim if succeeds { game.moved_at == now }
+  claim if succeeds { fair_moves.keeps_basics(was, game, player_id, move, now) }
+  claim if is_made { fair_moves.keeps_soundness(was, game, player_id, now) }
   claim if is_made {
-    has_person(game) or fair_seats.goes_fairly(was, player_id, now)
+    fair_moves.keeps_seats_and_time(was, game, player_id, move, now)
   }
 
-  claim if is_made { fair_seats.keeps_seats(was, game, player_id) }
-  claim if is_made {
-    every player in game.players {
-      player.is_assistant
-        or was.has_player(player.id)
-        or (move is :sit(_) and player.id == player_id)
-    }
-  }
+  claim if is_made { fair_moves.keeps_order(was, game, player_id) }
+  claim if is_made { fair_moves.keeps_cards_and_chips(was, game, player_id) }
 
-  claim if is_made { fair_seats.marks_away_fairly(was, game, player_id, now) }
-  claim if is_made { fair_time.keeps_time(was, game, now) }
-  claim if is_made { fair_order.follows_its_course(was, game, player_id) }
-  claim if is_made { fair_order.counts_deals(was, game) }
-  claim if is_made { fair_order.keeps_length(was, game, player_id) }
-  claim if is_made { fair_order.keeps_earlier_ropes(was, game) }
-  claim if is_made { fair_order.keeps_last_game(was, game) }
-  claim if is_made { fair_order.passes_turn_in_order(was, game) }
-  claim if is_made { fair_hands.keeps_hands(was, game, player_id) }
-  claim if is_made { fair_play.bets_after_pull(was, game) }
-  claim if is_made { fair_play.starts_with_ten_chips(was, game) }
-  claim if is_made and has_sound_challenges(was) { has_sound_challenges(game) }
-  claim if is_made and has_sound_challenges(was) { fair_challenges.settles_challenges(was, game) }
-
-  last_move_at = game.moved_at
-  game = absence.counted_to(game, now)
+  game = waiting.counted_to(game, now)
   proof if is_sound(was) { counting_changes_nothing_else(was, player_id, move, now) }
   prove game.is_host(player_id) == was.is_host(player_id)
-  make(edit game, player_id, move, last_move_at)
+  make(edit game, player_id, move, now)
   proof if is_sound(was) { is_fair_from_the_last_move(was, game, player_id, now) }
 }
 
-// The move itself, once the wait for it has been counted. It has `apply`'s claims, but of the game
-// as it is by then, and move_lemmas.stet carries them back.
-pub fn make(edit game: Game, player_id: Str, move: Move, last_move_at: Moment) {
+// The move itself, once the wait for it has been counted. The prover reaches its limit if it has to
+// follow both steps at once. So this has `apply`'s claims, but of the game as it is by then, and
+// move_lemmas.stet carries them back. A new rule goes in a list in fair_moves.stet, and not here.
+pub fn make(edit game: Game, player_id: Str, move: Move, now: Moment) {
   spec was = old game
-  spec may_try = is_sound(was) and has_person(was) and is_entitled(was, player_id, move)
+  spec is_counted = was.moved_at == now or not was.is_under_way()
+  spec may_try =
+    is_counted and is_sound(was) and has_person(was) and is_entitled(was, player_id, move)
   spec is_made = may_try and succeeds
-  spec now = was.moved_at
-  spec timed = as_timed(was, last_move_at)
-  claim if may_try and is_legal(timed, player_id, move, now) and move != :add_assistant { succeeds }
-  claim if is_made { is_legal(timed, player_id, move, now) }
-  claim if is_made { does_as_asked(timed, game, player_id, move, now) }
+  claim if may_try and is_legal(was, player_id, move, now) and move != :add_assistant { succeeds }
+  claim if is_made { is_legal(was, player_id, move, now) }
+  claim if is_made { does_as_asked(was, game, player_id, move, now) }
 
-  spec is_in_turn = move is not :tie(_, _) | :pull(_) or was.is_turn_of(player_id)
-  spec is_by_host = move is not :start_rope(_, _) or was.is_host(player_id)
-  claim if succeeds and is_by_host and is_in_turn {
-    fair_play.only_host_starts(was, game, player_id)
-  }
-
-  claim if succeeds and is_in_turn { fair_play.ties_in_turn(was, game, player_id) }
-  claim if succeeds and is_in_turn { fair_play.pulls_in_turn(was, game, player_id) }
-  claim if succeeds { fair_play.keeps_bets(was, game, player_id) }
-  claim if succeeds { fair_play.shows_after_bets(was, game) }
-  claim if succeeds { fair_play.pays_fairly(was, game) }
-
-  claim if is_made { is_sound(game) } by { cases move }
-  claim if succeeds { game.moved_at == now }
+  claim if succeeds { fair_moves.keeps_basics(was, game, player_id, move, now) }
+  claim if is_made { fair_moves.keeps_soundness(was, game, player_id, now) } by { cases move }
   claim if is_made {
-    has_person(game) or fair_seats.goes_fairly(was, player_id, now)
+    fair_moves.keeps_seats_and_time(was, game, player_id, move, now)
   }
 
-  claim if is_made { fair_seats.keeps_seats(was, game, player_id) }
-  claim if is_made {
-    every player in game.players {
-      player.is_assistant
-        or was.has_player(player.id)
-        or (move is :sit(_) and player.id == player_id)
-    }
-  }
-
-  claim if is_made { fair_seats.marks_away_fairly(timed, game, player_id, now) }
-  claim if is_made { fair_time.keeps_time(was, game, now) }
-  claim if is_made { fair_order.follows_its_course(was, game, player_id) }
-  claim if is_made { fair_order.counts_deals(was, game) }
-  claim if is_made { fair_order.keeps_length(was, game, player_id) }
-  claim if is_made { fair_order.keeps_earlier_ropes(was, game) }
-  claim if is_made { fair_order.keeps_last_game(was, game) }
-  claim if is_made { fair_order.passes_turn_in_order(was, game) } by { cases move }
-  claim if is_made { fair_hands.keeps_hands(was, game, player_id) } by { cases move }
-  claim if is_made { fair_play.bets_after_pull(was, game) }
-  claim if is_made { fair_play.starts_with_ten_chips(was, game) } by { cases move }
-  claim if is_made and has_sound_challenges(was) { has_sound_challenges(game) }
-  claim if is_made and has_sound_challenges(was) { fair_challenges.settles_challenges(was, game) }
+  claim if is_made { fair_moves.keeps_order(was, game, player_id) } by { cases move }
+  claim if is_made { fair_moves.keeps_cards_and_chips(was, game, player_id) } by { cases move }
 
   check_up_to_date(game, move)
   match move {
@@ -165,10 +100,12 @@ pub fn make(edit game: Game, player_id: Str, move: Move, last_move_at: Moment) {
     :pull(_) => turns.pull(edit game, player_id)
     :bet(_, bet) => betting.lock(edit game, player_id, bet)
     :set_away(is_away) => absence.set_away(edit game, player_id, is_away)
-    :go_on => absence.go_on(edit game, player_id, game.moved_at - last_move_at)
+    :go_on => absence.go_on(edit game, player_id, now)
     :end_early(_) => seating.end_early(edit game)
     :play_again(_) => seating.play_again(edit game)
   }
+
+  game.moved_at = now
 
   // These are the moves after which a pulled rope may have nobody left to wait for.
   if move is :bet(_, _) | :set_away(_) | :go_on {

@@ -192,20 +192,14 @@ fn after_call(db: State, tx: saved_state.Tx, code: Str, move: Move) -> State? {
   next
 }
 
-// A move that was accepted, with the game as it was when the move came, and after it.
-data Run { was: Game, last_move_at: Moment, mover_id: Text, move: Move, now: Game }
+// A move that was accepted, with the game as it was once the wait was counted, and after the move.
+data Run { was: Game, time: Moment, mover_id: Text, move: Move, now: Game }
 
 fn run(db: State, tx: saved_state.Tx, code: Str, move: Move) -> Run? {
   was = try db.games.get(code)
   now = try result_of(was, tx.user_id, move, tx.now)
   if move is :sit(_) and db.is_at_table_limit(tx.user_id) { return none }
-  Run {
-    was: absence.counted_to(was, tx.now),
-    last_move_at: was.moved_at,
-    mover_id: tx.user_id,
-    move,
-    now,
-  }
+  Run { was: waiting.counted_to(was, tx.now), time: tx.now, mover_id: tx.user_id, move, now }
 }
 
 // The stock is always secret, and so are the direction of a rival's loop and a rival's bet.

@@ -20,52 +20,43 @@ proof fn is_refused_alike(one: Game, other: Game, id: Str, move: Move, time: Mom
 
   are_counted_alike(one, other, id, time)
   is_making_refused_alike(
-    absence.counted_to(one, time),
-    absence.counted_to(other, time),
+    waiting.counted_to(one, time),
+    waiting.counted_to(other, time),
     id,
     move,
-    one.moved_at,
+    time,
   )
 }
 
 proof fn are_counted_alike(one: Game, other: Game, viewer_id: Str, time: Moment) {
   require seeing.differ_only_in_secrets(one, other, viewer_id)
   claim seeing.differ_only_in_secrets(
-    absence.counted_to(one, time),
-    absence.counted_to(other, time),
+    waiting.counted_to(one, time),
+    waiting.counted_to(other, time),
     viewer_id,
   )
 
   prove every id: Text { one.is_host(id) == other.is_host(id) }
   prove every seat, player in one.players {
-    one.is_timing(player) == other.is_timing(other.players[seat])
+    waiting.is_timed(one, player) == waiting.is_timed(other, other.players[seat])
   }
 }
 
 // From here on, the wait for a move has been counted.
 
-fn made(take game: Game, id: Str, move: Move, last_move_at: Moment) -> Game? {
-  moves.make(edit game, id, move, last_move_at) catch _ { return none }
+fn made(take game: Game, id: Str, move: Move, time: Moment) -> Game? {
+  moves.make(edit game, id, move, time) catch _ { return none }
   game
 }
 
-fn refusal_to_make(take game: Game, id: Str, move: Move, last_move_at: Moment) -> calls.CallError? {
-  moves.make(edit game, id, move, last_move_at) catch refusal { return refusal }
+fn refusal_to_make(take game: Game, id: Str, move: Move, time: Moment) -> calls.CallError? {
+  moves.make(edit game, id, move, time) catch refusal { return refusal }
   none
 }
 
-proof fn is_making_refused_alike(
-  one: Game,
-  other: Game,
-  id: Str,
-  move: Move,
-  last_move_at: Moment,
-) {
+proof fn is_making_refused_alike(one: Game, other: Game, id: Str, move: Move, time: Moment) {
   require seeing.differ_only_in_secrets(one, other, id)
-  claim identical(
-    refusal_to_make(one, id, move, last_move_at),
-    refusal_to_make(other, id, move, last_move_at),
-  ) by {
+  claim identical(refusal_to_make(one, id, move, time), refusal_to_make(other, id, move, time)) by {
     cases move
   }
 
@@ -78,7 +69,7 @@ proof fn is_making_refused_alike(
 
 spec fn are_twins(a: Run, b: Run, viewer_id: Str) -> Bool {
   seeing.differ_only_in_secrets(a.was, b.was, viewer_id)
-    and a.last_move_at == b.last_move_at
+    and a.time == b.time
     and a.mover_id == b.mover_id
     and look_alike(a.move, b.move, a.mover_id == viewer_id)
     and is_real(a)
@@ -86,7 +77,7 @@ spec fn are_twins(a: Run, b: Run, viewer_id: Str) -> Bool {
 }
 
 spec fn is_real(run: Run) -> Bool {
-  made(run.was, run.mover_id, run.move, run.last_move_at) is some(now) and identical(now, run.now)
+  made(run.was, run.mover_id, run.move, run.time) is some(now) and identical(now, run.now)
 }
 
 spec fn end_alike(a: Run, b: Run, viewer_id: Str) -> Bool {

@@ -1,9 +1,9 @@
 // Turns a saved game into what one person may see of it.
 import ../share/showdown { Loop }
 import ../share/sight { Invitation, Seat, SeenLoop, Sight }
-import ./absence
 import ./game { Game, Player }
 import ./seating
+import ./waiting
 
 pub fn sight(game: Game, viewer_id: Str) -> Sight {
   viewer = game.player(viewer_id)
@@ -43,7 +43,7 @@ fn seat(game: Game, player: Player) -> Seat {
     has_bet: player.bet is not none,
     is_away: player.is_away,
     is_awaited: game.awaits(player),
-    time_left: absence.time_left(game, player),
+    time_left: waiting.time_left(game, player, game.moved_at),
   }
 }
 

@@ -16,7 +16,6 @@ import ../share/remarks { Deed, Remark }
 import ../share/rope
 import ../share/sight { Invitation, Sight, Visit }
 import ../share/words { Message }
-import ./absence
 import ./account
 import ./assistants
 import ./betting
@@ -36,6 +35,7 @@ import ./seeing
 import ./soundness
 import ./tables
 import ./talk
+import ./waiting
 
 // A table is cleared away once nobody has moved there for 30 days.
 const idle_limit = 720h

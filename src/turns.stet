@@ -4,7 +4,8 @@ import ../share/house_rules { loops_to_pull, max_loops }
 import ../share/showdown { Loop }
 import ../share/sight { Tying }
 import ./fair_order
-import ./game { Game, Player }
+import ./game { Game }
+import ./waiting
 
 pub fn tie(edit game: Game, player_id: Str, tying: Tying) {
   if game.rope.size >= max_loops { fail calls.invalid("The rope is full. It's time to pull.") }
@@ -16,7 +17,7 @@ pub fn tie(edit game: Game, player_id: Str, tying: Tying) {
   card = game.players[seat].hand.remove(held_at)
   number = game.rope.size + 1
   game.rope.insert(tying.gap, Loop { number, card, player_id, patter: tying.patter })
-  refill_minutes(edit game)
+  waiting.refill_minutes(edit game)
   give_turn(edit game, seat + 1)
 }
 
@@ -25,12 +26,8 @@ pub fn pull(edit game: Game, player_id: Str) {
     fail calls.invalid("Nobody can pull until six loops are on the rope.")
   }
 
-  refill_minutes(edit game)
+  waiting.refill_minutes(edit game)
   game.phase = :betting(player_id)
-}
-
-fn refill_minutes(edit game: Game) {
-  game.players = game.players.map(player => Player { ..player, waited: 0s })
 }
 
 // Gives the turn to the first player from this seat on who isn't away, counting round the table. If
