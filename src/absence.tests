@@ -1,10 +1,11 @@
 import tasks
 import server/scenarios { wait }
 import ../share/bets { Bet }
-import ./account { joined }
+import ./helpers/players { bet_as, end_as, game_of, joined, sight_of, start_as }
+import ./helpers/ropes { pull_a_knot, tie_loops }
 import ./main { play }
-import ./playing { bet_as, end_as, game_of, pull_a_knot, start_as, tie_loops }
-import ./tables { sight_of }
+import ./playing
+import ./tables
 
 with scenarios
 

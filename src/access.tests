@@ -5,12 +5,13 @@ import ../share/bets { Bet, Challenge }
 import ../share/cards { Card, cancels, read_cards }
 import ../share/showdown { Patter }
 import ../share/sight { Tying }
-import ./account { joined }
-import ./challenges { challenge_as, pull_a_told_knot }
-import ./ending_early { game_on_second_rope }
+import ./helpers/players {
+  bet_as, challenge_as, end_as, game_of, joined, play_again_as, pull_as, sight_of, table_of,
+}
+import ./helpers/ropes { game_on_second_rope, pull_a_knot, pull_a_told_knot, tie_loops }
 import ./main { play }
-import ./playing { bet_as, end_as, game_of, play_again_as, pull_a_knot, pull_as, tie_loops }
-import ./tables { sight_of, table_of }
+import ./playing
+import ./tables
 
 // This fails if a user can see or change what's another's. It finds each export by itself.
 test "each route keeps users apart" with scenarios, Dealer = CrookedDealer {} {

@@ -1,15 +1,10 @@
-// Scenes get their users from `joined`.
 import test_tabs { BrowserTab, css, open_tab }
-import server/scenarios { TestClient, anonymous, as_user, wait }
+import server/scenarios { anonymous, wait }
+import ./helpers/players { joined, start_as, table_of }
 import ./main { play }
-import ./tables { table_of }
-import ./playing { start_as }
+import ./tables
 
 with scenarios
-
-pub fn joined(name: Str) -> TestClient {
-  as_user(name).with_login(anonymous().post_call(Server.account.join(name, "a-password")))
-}
 
 fn join_by_form(tab: BrowserTab, name: Str) {
   tab.click("Create an account")

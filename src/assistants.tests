@@ -2,15 +2,16 @@ import test_tabs { css }
 import server/scenarios { TestClient, becomes_true, kill, start, wait }
 import ../share/showdown { Patter }
 import ../share/sight { Tying }
-import ./account { joined }
 import ./dealing
-import ./main { play }
-import ./moves { moved, small_bet, with_bets }
-import ./playing {
-  bet_as, end_as, game_of, play_again_as, pull_a_knot, pull_as, start_as, tie_as, tie_loops,
+import ./helpers/games { moved, small_bet, with_bets }
+import ./helpers/players {
+  bet_as, end_as, game_of, joined, play_again_as, pull_as, sight_of, start_as, table_of, tie_as,
 }
+import ./helpers/ropes { pull_a_knot, tie_loops }
+import ./main { play }
+import ./moves
 import ./seeing
-import ./tables { sight_of, table_of }
+import ./tables
 
 // Plays one game among this many assistants, and returns it. Any move that's refused fails the
 // test.

@@ -1,16 +1,15 @@
 import tasks
-import server/scenarios { TestClient, kill, start }
+import server/scenarios { kill, start }
 import ../share/cards { read_cards }
 import ../share/showdown { Loop, Patter }
 import ../share/sight { Progress }
-import ./account { joined }
-import ./main { play }
-import ./playing { bet_as, game_of, play_again_as, pull_a_knot, start_as }
-import ./tables { sight_of, table_of }
-
-pub fn chips_seen_by(player: TestClient, code: Str) -> List<Int> {
-  sight_of(player, code).seats.map(seat => seat.chips)
+import ./helpers/players {
+  bet_as, chips_seen_by, game_of, joined, play_again_as, sight_of, start_as, table_of,
 }
+import ./helpers/ropes { pull_a_knot }
+import ./main { play }
+import ./playing
+import ./tables
 
 test "a clean rope pays 3 to 1, and takes the stakes of those who bet on a knot" {
   tied = read_cards("rL gR bL bR gL rR")

@@ -1,18 +1,18 @@
 // Making challenges and seeing them settled, through the page.
-import test_tabs { BrowserTab, css }
+import test_tabs { css }
 import server/scenarios { becomes_true, wait }
-import ./account { joined }
-import ./challenges {
-  catch_ann_and_doubt_bo, challenge_as, game_with_chips, pull_a_told_knot, ruin_bo,
+import ./helpers/pages { choose_rival, headline }
+import ./helpers/players {
+  bet_as, challenge_as, end_as, game_of, joined, play_again_as, sight_of, start_as,
+}
+import ./helpers/ropes {
+  catch_ann_and_doubt_bo, game_with_chips, pull_a_knot, pull_a_told_knot, ruin_bo,
 }
 import ./main { play }
-import ./playing { bet_as, end_as, game_of, play_again_as, pull_a_knot, start_as }
-import ./showdown_page { headline }
-import ./tables { sight_of }
+import ./playing
+import ./tables
 
 with scenarios, test_tabs
-
-pub fn choose_rival(tab: BrowserTab, name: Str) { tab.click(css(".rival", showing: name)) }
 
 test "the bet form offers the rivals who made a claim, and a locked challenge outlasts a reload" {
   play(() => {

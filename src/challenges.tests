@@ -1,87 +1,19 @@
-import random { Rng }
+import random
 import tasks
 import server/scenarios { TestClient, kill, start }
-import ../share/bets { Amount, Challenge, Stake }
-import ../share/cards { read_cards }
+import ../share/bets { Challenge }
 import ../share/rope { Outcome }
-import ../share/showdown { Patter }
-import ../share/sight { Tying }
-import ./account { joined }
-import ./betting { chips_seen_by }
-import ./game { Player }
+import ./betting
+import ./helpers/games { random_last_bet }
+import ./helpers/players {
+  bet_as, challenge_as, chips_seen_by, game_of, joined, sight_of, start_as, table_of,
+}
+import ./helpers/ropes { catch_ann_and_doubt_bo, game_with_chips, pull_a_told_knot, ruin_bo }
 import ./main { play }
-import ./playing { bet_as, game_of, on_turn, pull_a_knot, pull_as, start_as, tie_as }
-import ./tables { sight_of }
+import ./playing
+import ./tables
 
 with scenarios
-
-// Ties seven loops, which is always a knot, and pulls. Each seat has a word in `script`, with a
-// letter for each of its first loops: L for a lie, and - for typed words but no claim. Every other
-// loop has a true claim.
-pub fn pull_a_told_knot(people: [TestClient], code: Str, script: Str) {
-  for gap in 0..7 {
-    player = on_turn(people, code)
-    sight = sight_of(player, code)
-    seat = sight.seats.find_where(it => it.id == sight.my_id) else panic("they have a seat")
-    card = sight.hand[0]
-    patter = match script.words().list()[seat].bytes.get(6 - sight.hand.size) else 'T' {
-      'L' => Patter { direction: card.direction.opposite() }
-      '-' => Patter { words: "it faces left" }
-      else => Patter { direction: card.direction }
-    }
-
-    tie_as(player, code, Tying { card, gap, patter })
-  }
-
-  pull_as(on_turn(people, code), code)
-}
-
-// Ties this many loops, each with a true claim, and pulls.
-pub fn pull_claimed_loops(people: [TestClient], code: Str, count: Int) {
-  for gap in 0..count {
-    player = on_turn(people, code)
-    card = sight_of(player, code).hand[0]
-    tie_as(player, code, Tying { card, gap, patter: Patter { direction: card.direction } })
-  }
-
-  pull_as(on_turn(people, code), code)
-}
-
-// Bets and challenges the rival who has this name. Any other name is sent as it is.
-pub fn challenge_as(
-  player: TestClient,
-  code: Str,
-  outcome: Outcome,
-  stake: Stake,
-  rival: Str,
-  amount: Amount,
-) {
-  sight = sight_of(player, code)
-  rival_id = sight.seats.first_where(seat => seat.name == rival)?.id else rival
-  bet = Bet { outcome, stake, challenge: Challenge { rival_id, amount } }
-  player.send(Server.playing.bet(code, sight.progress, bet))
-}
-
-// Starts a game, and plays ropes until these people are down to these chips and another has begun.
-// Whoever has no more to lose sits a rope out.
-pub fn game_with_chips(people: [TestClient], chips: [Int]) -> Text {
-  code = game_of(people)
-  loop {
-    seats = sight_of(people[0], code).seats
-    if seats.map(seat => seat.chips) == chips { return code }
-    pull_a_knot(people, code)
-    for at, person in people {
-      if seats[at].chips > chips[at] {
-        bet_as(person, code, :clean, min(5, seats[at].chips - chips[at]))
-      }
-
-      person.send(Server.playing.set_away(code, true))
-    }
-
-    for person in people { person.send(Server.playing.set_away(code, false)) }
-    start_as(people[0], code)
-  }
-}
 
 test "a challenge that breaks a rule is refused with the reason, and the bet stays open" {
   play(() => {
@@ -120,7 +52,7 @@ test "a challenge that breaks a rule is refused with the reason, and the bet sta
   })
 }
 
-fn id_of(person: TestClient) -> Text { sight_of(person, tables.table_of([person])).my_id }
+fn id_of(person: TestClient) -> Text { sight_of(person, table_of([person])).my_id }
 
 test "a challenge can't be added to a bet that's locked" {
   play(() => {
@@ -135,13 +67,6 @@ test "a challenge can't be added to a bet that's locked" {
 
 // ## Settling
 
-// Ann has lied twice, Bo has challenged her, and Cy has wrongly challenged Bo.
-pub fn catch_ann_and_doubt_bo(people: [TestClient], code: Str) {
-  bet_as(people[0], code, :knot, 5)
-  challenge_as(people[1], code, :knot, 2, "Ann", 3)
-  challenge_as(people[2], code, :clean, 4, "Bo", 2)
-}
-
 test "a liar pays once however many lies they told, and a wrong challenger pays their rival" {
   play(() => {
     people = [joined("Ann"), joined("Bo"), joined("Cy")]
@@ -150,18 +75,6 @@ test "a liar pays once however many lies they told, and a wrong challenger pays 
     catch_ann_and_doubt_bo(people, code)
     expect chips_seen_by(people[0], code) == [12, 17, 4]
   })
-}
-
-// Bo has lied, and is left with four chips to pay seven. Returns the table's code.
-pub fn ruin_bo(people: [TestClient]) -> Text {
-  code = game_with_chips(people, [10, 5, 10, 10])
-  pull_a_told_knot(people, code, "T L T T")
-  bet_as(people[1], code, :clean, 1)
-  for (seat, amount) in [(0, 3), (2, 1), (3, 3)] {
-    challenge_as(people[seat], code, :knot, 1, "Bo", amount)
-  }
-
-  code
 }
 
 test "a liar who has too little hands it out round the table, and the rest is forgiven" {
@@ -222,32 +135,6 @@ test "challenges that are locked at the same moment are each settled once" {
 }
 
 // ## A slow model
-
-// A pulled rope that everyone has bet on or is sitting out. Most of the players are poor, and most
-// challenges are against the same two, so that liars often run short. Each id is its seat's number.
-pub fn random_last_bet(edit rng: Rng) -> Game {
-  count = 2 + rng.below(5)
-  var game = Game { players: [], phase: :betting("0"), moved_at: Moment.epoch() }
-  pair = if rng.chance(0.2) { "rL rR " } else { "rL gR " }
-  for at, card in read_cards(pair.repeat(4)) {
-    said = if rng.chance(0.3) { card.direction.opposite() } else { card.direction }
-    patter = Patter { direction: said }
-    game.rope.push(Loop { number: at + 1, card, player_id: "{at % count}", patter })
-  }
-
-  targets = [rng.below(count), rng.below(count)]
-  for seat in 0..count {
-    chips = 1 + rng.below(7)
-    game.players.push(Player { id: "{seat}", name: "{seat}", chips, is_away: true })
-    if rng.chance(0.1) { continue }
-    var bet = Bet { outcome: Outcome.all[rng.below(2)], stake: 1 + rng.below(min(chips, 3)) }
-    (rival, amount) = (targets[rng.below(2)], min(1 + rng.below(3), chips - bet.stake))
-    if rival != seat and amount > 0 { bet.challenge = Challenge { rival_id: "{rival}", amount } }
-    game.players[seat].bet = bet
-  }
-
-  game
-}
 
 // Moves the chips in the ticket's three steps. Returns each seat's chips, and what its own
 // challenge gained.

@@ -2,12 +2,11 @@
 // Ann, Bo and Cy sat down in that order.
 import test_tabs { css }
 import server/scenarios { TestClient, anonymous, as_user, wait }
-import ./challenges { challenge_as }
-import ./main
-import ./own_minute { away_names, goes_on_after }
-import ./playing { bet_as, end_as, tie_loops }
-import ./tables { sight_of }
 import ./account
+import ./helpers/players { away_names, bet_as, challenge_as, end_as, goes_on_after, sight_of }
+import ./helpers/ropes { tie_loops }
+import ./main
+import ./playing
 
 with scenarios
 

@@ -3,37 +3,17 @@ import tasks
 import server/scenarios { TestClient, kill, start, wait }
 import ../share/bets { Bet }
 import ../share/records
-import ../share/showdown { Patter }
 import ../share/sight { Tying }
-import ./account { joined }
-import ./betting { chips_seen_by }
+import ./helpers/players {
+  bet_as, chips_seen_by, end_as, game_of, joined, pull_as, sight_of, start_as, table_of,
+}
+import ./helpers/ropes { game_with_four_loops, pull_a_knot, tie_loops }
 import ./main { play }
-import ./playing { bet_as, end_as, game_of, pull_a_knot, pull_as, start_as, tie_as, tie_loops }
-import ./tables { sight_of, table_of }
+import ./playing
+import ./tables
 import ./talk
 
 with scenarios
-
-// Plays a knot that leaves Ann, Bo and Cy with 12, 7 and 11 chips, and starts the second rope.
-pub fn game_on_second_rope(people: [TestClient]) -> Text {
-  code = game_of(people)
-  pull_a_knot(people, code)
-  bet_as(people[0], code, :knot, 2)
-  bet_as(people[1], code, :clean, 3)
-  bet_as(people[2], code, :knot, 1)
-  start_as(people[0], code)
-  code
-}
-
-// The same, once Bo has lied about the first of four loops. It's Cy's turn.
-pub fn game_with_four_loops(people: [TestClient]) -> Text {
-  code = game_on_second_rope(people)
-  card = sight_of(people[1], code).hand[0]
-  lie = Patter { direction: card.direction.opposite() }
-  tie_as(people[1], code, Tying { card, gap: 0, patter: lie })
-  tie_loops(people, code, 3)
-  code
-}
 
 fn scores(player: TestClient, code: Str) -> List<Text> {
   sight = sight_of(player, code)

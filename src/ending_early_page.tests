@@ -1,14 +1,12 @@
 // Ending a game in the middle of a rope, through the page.
 import test_tabs { BrowserTab, css, role }
 import server/scenarios { TestClient, becomes_true, wait }
-import ./account { joined }
-import ./challenges { game_with_chips }
-import ./ending_early { game_with_four_loops }
+import ./helpers/pages { headline, score_rows }
+import ./helpers/players { bet_as, end_as, game_of, joined, start_as, table_of }
+import ./helpers/ropes { game_with_chips, game_with_four_loops, pull_a_knot, tie_loops }
 import ./main { play }
-import ./playing { bet_as, end_as, game_of, pull_a_knot, start_as, tie_loops }
-import ./scores_page { score_rows }
-import ./showdown_page { headline }
-import ./tables { table_of }
+import ./playing
+import ./tables
 
 with scenarios, test_tabs
 

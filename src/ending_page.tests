@@ -1,11 +1,11 @@
 // Seeing a rope through to its verdict while the table moves on, through the page.
 import test_tabs { BrowserTab, css }
 import server/scenarios { TestClient, becomes_true, wait }
-import ./account { joined }
+import ./helpers/pages { headline }
+import ./helpers/players { bet_as, end_as, game_of, joined, play_again_as, start_as, table_of }
+import ./helpers/ropes { pull_a_clean_rope, pull_a_knot }
 import ./main { play }
-import ./playing { bet_as, end_as, game_of, play_again_as, pull_a_knot, start_as }
-import ./showdown_page { headline, pull_a_clean_rope }
-import ./tables { table_of }
+import ./tables
 
 with scenarios, test_tabs
 

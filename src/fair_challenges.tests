@@ -2,10 +2,8 @@
 import random
 import ../share/bets { Amount, Bet }
 import ./betting
-import ./challenges { random_last_bet }
-import ./fair_play { broken_by }
-import ./moves { moved, small_bet, with_bets }
-import ./state { rule_against }
+import ./helpers/games { moved, random_last_bet, small_bet, with_bets }
+import ./state { broken_by, rule_against }
 
 fn against(rival_id: Str, amount: Amount) -> Bet {
   Bet { ..small_bet, challenge: Challenge { rival_id, amount } }

@@ -1,8 +1,7 @@
 // Each test breaks the rule on purpose, and checks that the store refuses the change by that rule.
 import ../share/cards { read_cards }
-import ./fair_play { broken_by }
-import ./moves { in_lobby, moved, starting, with_bets, with_loops }
-import ./state { rule_against }
+import ./helpers/games { in_lobby, moved, starting, with_bets, with_loops }
+import ./state { broken_by, rule_against }
 
 const rule = "a hand is dealt once"
 

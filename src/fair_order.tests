@@ -1,11 +1,11 @@
 // Each test breaks one rule on purpose, and checks that the store refuses the change by that rule.
 import ../share/sight { Phase, Tying }
-import ./fair_play { broken_by, broken_by_move }
-import ./moves {
-  Move, between_ropes, ending, finished, in_lobby, moved, on_second_rope, playing_again, starting,
+import ./helpers/games {
+  between_ropes, ending, finished, in_lobby, moved, on_second_rope, playing_again, starting,
   with_bets, with_loops,
 }
-import ./state { rule_against }
+import ./moves { Move }
+import ./state { broken_by, broken_by_move, rule_against }
 
 test "a rope isn't dropped but by the host ending the game, and a pull isn't taken back" {
   rule = "follows its course"

@@ -4,23 +4,12 @@ import ../share/cards { read_cards }
 import ../share/showdown { Loop, Patter }
 import ../share/sight { Tying }
 import ./betting
-import ./moves {
-  Move, between_ropes, finished, in_lobby, moved, playing_again, small_bet, starting, with_bets,
+import ./helpers/games {
+  between_ropes, finished, in_lobby, moved, playing_again, small_bet, starting, with_bets,
   with_loops,
 }
-import ./state { rule_against }
-
-// Returns the name of the rule that this edit breaks, or "" if it's allowed.
-pub fn broken_by(user_id: Str, game: Game, make_edit: fn(edit Game)) -> Text {
-  var edited = copy game
-  make_edit(edit edited)
-  rule_against(user_id, game, edited)
-}
-
-// The same for a move that nobody has checked is theirs to make.
-pub fn broken_by_move(user_id: Str, game: Game, move: Move) -> Text {
-  rule_against(user_id, game, moved(game, user_id, move))
-}
+import ./moves { Move }
+import ./state { broken_by, broken_by_move, rule_against }
 
 fn first_card_at(game: Game, seat: Int, gap: Int) -> Move {
   :tie(game.progress(), Tying { card: game.players[seat].hand[0], gap })

@@ -1,8 +1,7 @@
 // Each test breaks one rule on purpose, and checks that the store refuses the change by that rule.
 import ./betting
-import ./fair_play { broken_by, broken_by_move }
-import ./moves { between_ropes, finished, in_lobby, moved, starting, with_bets, with_loops }
-import ./state { rule_against }
+import ./helpers/games { between_ropes, finished, in_lobby, moved, starting, with_bets, with_loops }
+import ./state { broken_by, broken_by_move, rule_against }
 import ./waiting
 
 test "people take their own seats, and only the host adds an assistant, in the lobby" {

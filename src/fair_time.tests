@@ -1,8 +1,8 @@
 // Each test breaks the rule on purpose, and checks that the store refuses the change by that rule.
 import ../share/sight { Tying }
-import ./fair_play { broken_by }
-import ./moves { Move, between_ropes, moved, small_bet, starting, with_bets, with_loops }
-import ./state { rule_against }
+import ./helpers/games { between_ropes, moved, small_bet, starting, with_bets, with_loops }
+import ./moves { Move }
+import ./state { broken_by, rule_against }
 
 const rule = "a minute runs while the table waits"
 

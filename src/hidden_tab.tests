@@ -1,10 +1,11 @@
 // A table's page in a tab that's in the background.
 import test_tabs { BrowserTab, css }
 import server/scenarios { becomes_true, wait }
-import ./account { joined }
+import ./helpers/pages { headline }
+import ./helpers/players { bet_as, game_of, joined, pull_as, start_as }
+import ./helpers/ropes { pull_a_knot, tie_loops }
 import ./main { play }
-import ./playing { bet_as, game_of, pull_a_knot, pull_as, start_as, tie_loops }
-import ./showdown_page { headline }
+import ./playing
 
 with scenarios, test_tabs
 

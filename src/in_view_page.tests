@@ -2,11 +2,11 @@
 // them.
 import test_tabs { BoundingBox, BrowserTab, css }
 import server/scenarios { TestClient, becomes_true, wait }
-import ./account { joined }
-import ./challenges { pull_claimed_loops }
+import ./helpers/pages { headline }
+import ./helpers/players { bet_as, game_of, joined, start_as }
+import ./helpers/ropes { pull_claimed_loops }
 import ./main { play }
-import ./playing { bet_as, game_of, start_as }
-import ./showdown_page { headline }
+import ./playing
 
 with scenarios, test_tabs
 

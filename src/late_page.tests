@@ -1,11 +1,12 @@
 // A host's request that's held up while they play on from another device.
 import test_tabs { BrowserTab, css }
 import server/scenarios { TestClient, wait }
-import ./account { joined }
-import ./betting { chips_seen_by }
+import ./helpers/players {
+  bet_as, chips_seen_by, end_as, game_of, joined, play_again_as, sight_of, start_as, table_of,
+}
+import ./helpers/ropes { pull_a_knot }
 import ./main { play }
-import ./playing { bet_as, end_as, game_of, play_again_as, pull_a_knot, start_as }
-import ./tables { sight_of, table_of }
+import ./tables
 
 with scenarios, test_tabs
 

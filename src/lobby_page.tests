@@ -1,10 +1,10 @@
 // Gathering at a table, through the page.
 import test_tabs { BrowserTab, css }
 import server/scenarios { becomes_true, wait }
-import ./account { joined }
+import ./helpers/players { game_of, joined, table_of }
+import ./helpers/ropes { tie_loops }
 import ./main { play }
-import ./playing { game_of, tie_loops }
-import ./tables { table_of }
+import ./playing
 
 with scenarios, test_tabs
 

@@ -2,11 +2,13 @@
 import tasks
 import test_tabs { css }
 import server/scenarios { TestClient, becomes_true, kill, start, wait }
-import ./account { joined }
+import ./helpers/players {
+  away_names, bet_as, end_as, game_of, goes_on_after, joined, sight_of, start_as, table_of,
+}
+import ./helpers/ropes { pull_a_knot }
 import ./main { play }
-import ./own_minute { away_names, goes_on_after }
-import ./playing { bet_as, end_as, game_of, pull_a_knot, start_as }
-import ./tables { sight_of, table_of }
+import ./playing
+import ./tables
 import ./talk
 
 with scenarios

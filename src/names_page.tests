@@ -1,10 +1,9 @@
 // Telling players apart where there's no room for their names.
 import test_tabs { BrowserTab, css }
 import server/scenarios { TestClient, wait }
-import ./account { joined }
-import ./challenges { pull_claimed_loops }
+import ./helpers/players { bet_as, end_as, game_of, joined, play_again_as, start_as }
+import ./helpers/ropes { pull_a_knot, pull_claimed_loops, tie_loops }
 import ./main { play }
-import ./playing { bet_as, end_as, game_of, play_again_as, pull_a_knot, start_as, tie_loops }
 import ./tables
 
 with scenarios, test_tabs

@@ -1,27 +1,18 @@
 // Each person has their own minute, which runs while the table waits for them.
 import test_tabs { css }
-import server/scenarios { TestClient, becomes_true, kill, start, wait }
-import ./account { joined }
+import server/scenarios { TestClient, kill, start, wait }
+import ./helpers/players {
+  away_names, bet_as, game_of, goes_on_after, joined, sight_of, start_as, table_of,
+}
+import ./helpers/ropes { pull_a_knot, tie_loops }
 import ./main { play }
-import ./playing { bet_as, game_of, pull_a_knot, start_as, tie_loops }
-import ./tables { sight_of, table_of }
+import ./playing
+import ./tables
 
 with scenarios
 
 fn step_away_and_back(player: TestClient, code: Str) {
   for is_away in [true, false] { player.send(Server.playing.set_away(code, is_away)) }
-}
-
-// Going on is refused a second before this much more time has passed, and accepted once it has.
-pub fn goes_on_after(time: Duration, player: TestClient, code: Str) {
-  wait(time - 1s)
-  expect player.send(Server.playing.go_on(code)) fails e and e.message.contains("a minute")
-  wait(1s)
-  player.send(Server.playing.go_on(code))
-}
-
-pub fn away_names(player: TestClient, code: Str) -> List<Text> {
-  sight_of(player, code).seats.filter(seat => seat.is_away).map(seat => seat.name)
 }
 
 test "a turn's minute runs on while others come and go, and the next player has their own" {

@@ -3,12 +3,10 @@ import test_tabs { BoundingBox, BrowserTab, css }
 import server/scenarios { TestClient, wait }
 import ../share/showdown { Patter }
 import ../share/sight { Tying }
-import ./account { joined }
-import ./challenge_page { choose_rival }
-import ./challenges { challenge_as, pull_a_told_knot }
+import ./helpers/pages { choose_rival }
+import ./helpers/players { challenge_as, end_as, game_of, joined, pull_as, sight_of, tie_as }
+import ./helpers/ropes { pull_a_told_knot, tie_loops }
 import ./main { play }
-import ./playing { end_as, game_of, pull_as, tie_as, tie_loops }
-import ./tables { sight_of }
 
 with scenarios, test_tabs
 

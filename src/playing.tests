@@ -1,69 +1,11 @@
-import server/scenarios { TestClient }
-import ../share/rope { Outcome }
-import ../share/bets { Stake }
+import server/scenarios
 import ../share/showdown { Patter }
-import ./account { joined }
+import ./helpers/players { game_of, joined, pull_as, sight_of, start_as, table_of }
+import ./helpers/ropes { tie_loops }
 import ./main { play }
-import ./tables { sight_of, table_of }
+import ./tables
 
 with scenarios
-
-// Seats these people and starts a rope. Returns the table's code.
-pub fn game_of(people: [TestClient]) -> Text {
-  code = table_of(people)
-  start_as(people[0], code)
-  code
-}
-
-// These three are sent for the table as this player sees it now.
-
-pub fn start_as(player: TestClient, code: Str) {
-  player.send(Server.playing.start_rope(code, sight_of(player, code).chapter()))
-}
-
-pub fn end_as(player: TestClient, code: Str) {
-  player.send(Server.playing.end_early(code, sight_of(player, code).chapter()))
-}
-
-pub fn play_again_as(player: TestClient, code: Str) {
-  player.send(Server.playing.play_again(code, sight_of(player, code).chapter()))
-}
-
-// Whoever's turn it is ties their first card at the end of the rope, this many times.
-pub fn tie_loops(people: [TestClient], code: Str, count: Int) {
-  for _ in 0..count {
-    player = on_turn(people, code)
-    sight = sight_of(player, code)
-    tie_as(player, code, Tying { card: sight.hand[0], gap: sight.rope.size })
-  }
-}
-
-pub fn on_turn(people: [TestClient], code: Str) -> TestClient {
-  found = people.first_where(person => {
-    sight = sight_of(person, code)
-    sight.phase == :tying(sight.my_id)
-  })
-
-  found else panic("it's nobody's turn")
-}
-
-pub fn tie_as(player: TestClient, code: Str, tying: Tying) {
-  player.send(Server.playing.tie(code, sight_of(player, code).progress, tying))
-}
-
-pub fn pull_as(player: TestClient, code: Str) {
-  player.send(Server.playing.pull(code, sight_of(player, code).progress))
-}
-
-pub fn bet_as(player: TestClient, code: Str, outcome: Outcome, stake: Stake) {
-  player.send(Server.playing.bet(code, sight_of(player, code).progress, Bet { outcome, stake }))
-}
-
-// Plays a rope up to its bets. Seven loops can't all pair up, so it's a knot whatever was dealt.
-pub fn pull_a_knot(people: [TestClient], code: Str) {
-  tie_loops(people, code, 7)
-  pull_as(on_turn(people, code), code)
-}
 
 test "only the host starts a rope, with company, and not while one is in play" {
   play(() => {

@@ -1,12 +1,12 @@
 // A game's scores and earlier ropes, and players who wander off, through the page.
-import test_tabs { BrowserTab, css }
+import test_tabs { css }
 import server/scenarios { TestClient, becomes_true, wait }
-import ./account { joined }
-import ./challenges { challenge_as, game_with_chips, pull_a_told_knot }
+import ./helpers/pages { score_rows }
+import ./helpers/players { bet_as, challenge_as, end_as, game_of, joined, start_as, table_of }
+import ./helpers/ropes { game_with_chips, pull_a_clean_rope, pull_a_knot, pull_a_told_knot }
 import ./main { play }
-import ./playing { bet_as, end_as, game_of, pull_a_knot, start_as }
-import ./showdown_page { pull_a_clean_rope }
-import ./tables { table_of }
+import ./playing
+import ./tables
 
 with scenarios, test_tabs
 
@@ -38,10 +38,6 @@ test "the final scores count chips, right bets and bluffs, and the host can play
     ann.click("Play again")
     expect becomes_true(1s, () => bo.is_visible("Ann will start a game of 5 ropes."))
   })
-}
-
-pub fn score_rows(tab: BrowserTab) -> List<Text> {
-  tab.texts(css("tbody td")).chunks(6).map(row => row.join(" "))
 }
 
 test "the final scores count right challenges apart from right bets" {

@@ -1,45 +1,12 @@
 // Betting and watching the rope come undone, through the page.
-import test_tabs { BrowserTab, css }
-import server/scenarios { TestClient, becomes_true, wait }
-import ../share/cards { Card, Color, cancels }
-import ../share/showdown { Patter }
-import ../share/sight { Tying }
-import ./account { joined }
+import test_tabs { css }
+import server/scenarios { becomes_true, wait }
+import ./helpers/pages { headline }
+import ./helpers/players { bet_as, end_as, game_of, joined, play_again_as, start_as }
+import ./helpers/ropes { pull_a_clean_rope, pull_a_knot }
 import ./main { play }
-import ./playing { bet_as, end_as, game_of, play_again_as, pull_a_knot, pull_as, start_as, tie_as }
-import ./tables { sight_of }
 
 with scenarios, test_tabs
-
-// A card of this color in the first player's hand that cancels with one in the second's.
-fn paired_card(people: [TestClient], code: Str, color: Color) -> Card? {
-  (first, second) = (sight_of(people[0], code).hand, sight_of(people[1], code).hand)
-  first.first_where(mine => mine.color == color and second.any(theirs => cancels(mine, theirs)))
-}
-
-// Two players nest a blue pair in a gold pair in a red pair, and pull. The second one bluffs once,
-// and the first may too. This opens tables until one deals them the cards, and returns its code.
-pub fn pull_a_clean_rope(people: [TestClient], do_both_bluff: Bool = false) -> Text {
-  var code = game_of(people)
-  while Color.all.any(color => paired_card(people, code, color) is none) { code = game_of(people) }
-
-  for depth, color in Color.all {
-    card = paired_card(people, code, color) else panic("they were dealt one")
-    answer = Card { color, direction: card.direction.opposite() }
-    patter = Patter { direction: if color == :red { card.direction } else { answer.direction } }
-    opening = Patter {
-      direction: if do_both_bluff and color == :red { answer.direction } else { none },
-    }
-
-    tie_as(people[0], code, Tying { card, gap: depth, patter: opening })
-    tie_as(people[1], code, Tying { card: answer, gap: depth + 1, patter })
-  }
-
-  pull_as(people[0], code)
-  code
-}
-
-pub fn headline(tab: BrowserTab) -> Text { copy tab.texts(css(".stage h1"))[0] }
 
 test "a bet's terms are shown before it's locked, and rivals only see that it is" {
   play(() => {

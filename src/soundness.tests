@@ -1,7 +1,7 @@
 // No move makes an unsound game, so these make them by hand.
 import ../share/cards { read_cards }
 import ./game { Player }
-import ./moves { between_ropes, finished, in_lobby, small_bet, with_bets, with_loops }
+import ./helpers/games { between_ropes, finished, in_lobby, small_bet, with_bets, with_loops }
 
 fn is_spoiled_by(game: Game, make_edit: fn(edit Game)) -> Bool {
   var edited = copy game

@@ -1,12 +1,13 @@
-// These tests and fair_play.tests break each rule in `State.rules` on purpose. The mutations never
-// do, so nothing else would notice if a rule were weakened or removed.
+// These tests and the fair_*.tests files break each rule in `State.rules` on purpose. The mutations
+// never do, so nothing else would notice if a rule were weakened or removed. Their helpers are here
+// because only this module can reach the store's games.
 import random { Rng }
 import ../share/bets { Bet, Challenge }
 import ../share/cards { Direction }
 import ../share/showdown { Patter }
 import ../share/sight { Tying }
 import ./dealing
-import ./moves { ending, moved, playing_again, starting }
+import ./helpers/games { ending, moved, playing_again, starting }
 
 // Returns the name of the first rule that's broken if a table goes from `was` to `now`, or "" if
 // that's allowed. The change is made this long after the last move.
@@ -18,6 +19,18 @@ pub fn rule_against(user_id: Str, was: Game?, now: Game?, after: Duration = 0s) 
   var tx = saved_state.fake_tx(user_id, (was?.moved_at else Moment.epoch()) + after, 0)
   saved_state.run_rules(earlier, later, edit tx)
   if tx.broken_rule is some(broken) { "{broken.text()}" } else { "" }
+}
+
+// Returns the name of the rule that this edit breaks, or "" if it's allowed.
+pub fn broken_by(user_id: Str, game: Game, make_edit: fn(edit Game)) -> Text {
+  var edited = copy game
+  make_edit(edit edited)
+  rule_against(user_id, game, edited)
+}
+
+// The same for a move that nobody has checked is theirs to make.
+pub fn broken_by_move(user_id: Str, game: Game, move: Move) -> Text {
+  rule_against(user_id, game, moved(game, user_id, move))
 }
 
 test "nobody sets someone else's name" {

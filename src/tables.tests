@@ -1,22 +1,9 @@
 import tasks
-import server/scenarios { TestClient, anonymous, becomes_true, day, move_clock, stored_rows, wait }
-import ../share/sight { Sight }
-import ./account { joined }
+import server/scenarios { anonymous, becomes_true, day, move_clock, stored_rows, wait }
+import ./helpers/players { joined, sight_of, table_of }
 import ./main { play }
 
 with scenarios
-
-// Opens a table as the first of these people, and seats the rest. Returns its code.
-pub fn table_of(people: [TestClient]) -> Text {
-  code = people[0].send(Server.tables.open())
-  for guest in people[1..] { guest.send(Server.tables.sit(code)) }
-  code
-}
-
-pub fn sight_of(player: TestClient, code: Str) -> Sight {
-  :seated(sight) = player.send(Server.tables.visit(code)) else panic("they have no seat")
-  sight
-}
 
 test "a table is listed for whoever opened it, and for nobody else" {
   play(() => {

@@ -1,7 +1,7 @@
 import ../share/cards { read_cards }
+import ../share/showdown { Loop, Showdown }
 import ./game { Game, Player }
 import ./seeing
-import ../share/showdown { Loop, Showdown }
 
 // Pip's view of a rope that Ann has tied, and has said is as given.
 fn pips_sight(told: Str, hand: Str, chips: Int = 10) -> Sight {

@@ -2,10 +2,11 @@ import test_tabs { css }
 import server/scenarios { becomes_true, stored_rows }
 import ../share/showdown { Patter }
 import ../share/sight { Tying }
-import ./account { joined }
+import ./helpers/players { bet_as, end_as, game_of, joined, sight_of, table_of, tie_as }
+import ./helpers/ropes { pull_a_knot, tie_loops }
 import ./main { play }
-import ./playing { bet_as, end_as, game_of, pull_a_knot, tie_as, tie_loops }
-import ./tables { sight_of, table_of }
+import ./playing
+import ./tables
 
 with scenarios
 

@@ -2,15 +2,15 @@
 import test_tabs { BrowserTab, css }
 import server/scenarios { becomes_true, wait }
 import ../share/cards { Card }
-import ./account { joined }
+import ./helpers/pages { headline }
+import ./helpers/players { game_of, joined, sight_of, table_of }
+import ./helpers/ropes { tie_loops }
 import ./main { play }
-import ./playing { game_of, tie_loops }
-import ./showdown_page { headline }
-import ./tables { sight_of, table_of }
+import ./playing
 
 with scenarios, test_tabs
 
-pub fn face(card: Card) -> Text { "{card.color.name} {card.direction.name}" }
+fn face(card: Card) -> Text { "{card.color.name} {card.direction.name}" }
 
 fn pick_card(tab: BrowserTab, position: Int) {
   tab.click(css(".hand > :nth-child({position + 1})"))
