@@ -1,5 +1,6 @@
 import test_tabs { BrowserTab, css, open_tab }
 import server/scenarios { anonymous, wait }
+import ./helpers/pages { open_table }
 import ./helpers/players { joined, start_as, table_of }
 import ./main { play }
 import ./tables
@@ -62,7 +63,7 @@ test "nobody can join under a name that a table shows, however it's spaced or ca
     code = table_of([host])
     for _ in 0..5 { host.send(Server.tables.add_assistant(code)) }
     start_as(host, code)
-    shown = host.open_tab("/tables/{code}").texts(css(".seat-name, [href='/account'] .wide-only"))
+    shown = open_table(host, code).texts(css(".seat-name, [href='/account'] .wide-only"))
     expect shown.size == 7
     for name in shown {
       for twin in [

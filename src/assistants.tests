@@ -4,6 +4,7 @@ import ../share/showdown { Patter }
 import ../share/sight { Tying }
 import ./dealing
 import ./helpers/games { moved, small_bet, with_bets }
+import ./helpers/pages { open_table }
 import ./helpers/players {
   bet_as, end_as, game_of, joined, play_again_as, pull_as, sight_of, start_as, table_of, tie_as,
 }
@@ -45,7 +46,7 @@ test "one person plays with an assistant, who takes its turn even after a restar
   play(() => {
     ann = joined("Ann")
     code = table_of([ann])
-    tab = ann.open_tab("/tables/{code}")
+    tab = open_table(ann, code)
     expect tab.is_disabled("Start the first rope")
     tab.click("Add an assistant")
     expect tab.texts(css(".player")) == ["Ann (you)", "Pip"]

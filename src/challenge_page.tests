@@ -1,7 +1,7 @@
 // Making challenges and seeing them settled, through the page.
 import test_tabs { css }
 import server/scenarios { becomes_true, wait }
-import ./helpers/pages { choose_rival, headline }
+import ./helpers/pages { choose_rival, headline, open_table }
 import ./helpers/players {
   bet_as, challenge_as, end_as, game_of, joined, play_again_as, sight_of, start_as,
 }
@@ -21,7 +21,7 @@ test "the bet form offers the rivals who made a claim, and a locked challenge ou
     pull_a_told_knot(people, code, "L T -- -")
     joined("Ed").send(Server.tables.sit(code))
     people[0].send(Server.playing.set_away(code, true))
-    (bo, cy) = (people[1].open_tab("/tables/{code}"), people[2].open_tab("/tables/{code}"))
+    (bo, cy) = (open_table(people[1], code), open_table(people[2], code))
     expect bo.texts(css(".rival b")) == ["Ann"] and cy.texts(css(".rival b")) == ["Ann", "Bo"]
     expect bo.texts(css(".rivals [aria-pressed=true]")) == ["No challenge"]
 
@@ -55,7 +55,7 @@ test "a stake and a challenge are only offered if the player can afford both" {
     people = [joined("Ann"), joined("Bo")]
     code = game_with_chips(people, [10, 4])
     pull_a_told_knot(people, code, "T T")
-    bo = people[1].open_tab("/tables/{code}")
+    bo = open_table(people[1], code)
     choose_rival(bo, "Ann")
     bo.click("Challenge for 3 chips")
     expect bo.is_disabled("Stake 2 chips")
@@ -86,7 +86,7 @@ test "a rival's record counts ropes and not loops, and only this game's in which
     }
 
     pull_a_told_knot(people, code, "L L T")
-    cy = people[2].open_tab("/tables/{code}")
+    cy = open_table(people[2], code)
     expect cy.texts(css(".rival span")) == ["Lied in 2 of 3 ropes", "Lied in 1 of 1 ropes"]
 
     for person in people { bet_as(person, code, :knot, 1) }
@@ -106,7 +106,7 @@ test "there's no record on the first rope, and after its verdict two lies count 
     people = [joined("Ann"), joined("Bo"), joined("Cy")]
     code = game_of(people)
     pull_a_told_knot(people, code, "LTL T T")
-    cy = people[2].open_tab("/tables/{code}")
+    cy = open_table(people[2], code)
     expect cy.texts(css(".rival span")) == ["No record yet", "No record yet"]
     for person in people { bet_as(person, code, :knot, 1) }
     wait(1s)
@@ -121,7 +121,7 @@ test "no challenge is offered if no rival has made a claim" {
     people = [joined("Ann"), joined("Bo")]
     code = game_of(people)
     pull_a_knot(people, code)
-    bo = people[1].open_tab("/tables/{code}")
+    bo = open_table(people[1], code)
     expect bo.is_visible("Lock my bet") and not bo.is_visible("No challenge")
   })
 }
@@ -132,7 +132,7 @@ test "challenges show while the rope comes undone, and their results wait for th
     people = [joined("Ann"), joined("Bo"), joined("Cy")]
     code = game_of(people)
     pull_a_told_knot(people, code, "LL T T")
-    cy = people[2].open_tab("/tables/{code}")
+    cy = open_table(people[2], code)
     catch_ann_and_doubt_bo(people, code)
     if has_moved_on { start_as(people[0], code) }
     expect becomes_true(1s, () => headline(cy) == "Every bet is locked. Behold!")
@@ -165,7 +165,7 @@ test "challenges show while the rope comes undone, and their results wait for th
 test "a challenge that a liar can't pay in full shows as right, with what was really paid" {
   play(() => {
     people = [joined("Ann"), joined("Bo"), joined("Cy"), joined("Di")]
-    bo = people[1].open_tab("/tables/{ruin_bo(people)}")
+    bo = open_table(people[1], ruin_bo(people))
     expect bo.texts(css(".challenge"))
       == ["Ann challenged you for 3", "Cy challenged you for 1", "Di challenged you for 3"]
     expect bo.texts(css(".result")) == ["Right, 1 paid", "Right, 1 paid", "Right, 2 paid"]
@@ -180,7 +180,7 @@ test "someone who sat out is shown a gain only if they were challenged, and a ga
     pull_a_told_knot(people, code, "T T T")
     for person in people[1..] { person.send(Server.playing.set_away(code, true)) }
     challenge_as(people[0], code, :knot, 2, "Bo", 2)
-    ann = people[0].open_tab("/tables/{code}")
+    ann = open_table(people[0], code)
     expect ann.texts(css(".bet")) == ["2 on a knot", "sat out", "sat out"]
     expect ann.texts(css(".gain")) == ["0", "+2"]
   })

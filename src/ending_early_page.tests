@@ -1,7 +1,7 @@
 // Ending a game in the middle of a rope, through the page.
-import test_tabs { BrowserTab, css, role }
-import server/scenarios { TestClient, becomes_true, wait }
-import ./helpers/pages { headline, score_rows }
+import test_tabs { css, role }
+import server/scenarios { becomes_true, wait }
+import ./helpers/pages { headline, open_table, score_rows }
 import ./helpers/players { bet_as, end_as, game_of, joined, start_as, table_of }
 import ./helpers/ropes { game_with_chips, game_with_four_loops, pull_a_knot, tie_loops }
 import ./main { play }
@@ -13,15 +13,11 @@ with scenarios, test_tabs
 const put_away = "This rope is put away unseen, with everyone's cards, and doesn't count."
 const first_rope_scores: List<Text> = ["1 Ann 12 1 0 0", "2 Cy 11 1 0 0", "3 Bo 7 0 0 0"]
 
-fn tabs_of(people: [TestClient], code: Str) -> List<BrowserTab> {
-  people.map(person => person.open_tab("/tables/{code}"))
-}
-
 test "only the host is offered the ending, is asked first, and everyone then sees the scores" {
   play(() => {
     people = [joined("Ann"), joined("Bo"), joined("Cy")]
     code = game_with_four_loops(people)
-    [ann, bo, cy] = tabs_of(people, code) else panic("three")
+    [ann, bo, cy] = people.map(person => open_table(person, code)) else panic("three")
     expect not bo.is_visible("End the game") and not cy.is_visible("End the game")
     ann.click("End the game")
     expect ann.has_text(css("dialog"), "{put_away} Ann wins with 12 chips.")
@@ -51,7 +47,7 @@ test "a game that's ended on its first rope goes to the lobby, and the next begi
   play(() => {
     people = [joined("Ann"), joined("Bo")]
     code = table_of(people)
-    [ann, bo] = tabs_of(people, code) else panic("two")
+    [ann, bo] = people.map(person => open_table(person, code)) else panic("two")
     ann.click("3 ropes")
     ann.click("Start the first rope")
     tie_loops(people, code, 2)
@@ -89,7 +85,7 @@ test "the lobby shows the last game's scores again, and doesn't act out its last
   play(() => {
     people = [joined("Ann"), joined("Bo"), joined("Cy")]
     code = game_with_four_loops(people)
-    [ann, bo] = tabs_of(people[..2], code) else panic("two")
+    [ann, bo] = people[..2].map(person => open_table(person, code)) else panic("two")
     end_as(people[0], code)
     wait(1s)
     ann.click("Play again")
@@ -119,7 +115,7 @@ test "the scores leave out a chip that was given for a dropped rope, and someone
     di = joined("Di")
     di.send(Server.tables.sit(code))
     tie_loops([copy people[2], di], code, 2)
-    bo = people[1].open_tab("/tables/{code}")
+    bo = open_table(people[1], code)
     expect bo.texts(css(".chips")) == ["12", "1", "11", "10"]
     end_as(people[0], code)
     wait(1s)
@@ -134,7 +130,7 @@ test "a stand-in is offered the ending until a bet is locked, which withdraws th
     code = game_of(people)
     pull_a_knot(people, code)
     people[0].send(Server.playing.set_away(code, true))
-    [ann, bo] = tabs_of(people[..2], code) else panic("two")
+    [ann, bo] = people[..2].map(person => open_table(person, code)) else panic("two")
     expect not ann.is_visible("End the game")
     bo.click("End the game")
     bet_as(people[2], code, :knot, 1)
@@ -149,7 +145,7 @@ test "an answer that was left open doesn't end the next game" {
   play(() => {
     people = [joined("Ann"), joined("Bo")]
     code = game_of(people)
-    ann = people[0].open_tab("/tables/{code}")
+    ann = open_table(people[0], code)
     ann.click("End the game")
     ann.hide()
     end_as(people[0], code)

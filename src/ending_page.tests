@@ -1,7 +1,7 @@
 // Seeing a rope through to its verdict while the table moves on, through the page.
 import test_tabs { BrowserTab, css }
 import server/scenarios { TestClient, becomes_true, wait }
-import ./helpers/pages { headline }
+import ./helpers/pages { headline, open_table }
 import ./helpers/players { bet_as, end_as, game_of, joined, play_again_as, start_as, table_of }
 import ./helpers/ropes { pull_a_clean_rope, pull_a_knot }
 import ./main { play }
@@ -22,7 +22,7 @@ test "when the host starts the next rope, the others watch the last to its end, 
   play(() => {
     people = [joined("Ann"), joined("Bo"), joined("Cy")]
     code = clean_rope_for_three(people)
-    [ann, bo, cy] = people.map(person => person.open_tab("/tables/{code}")) else panic("three")
+    [ann, bo, cy] = people.map(person => open_table(person, code)) else panic("three")
     for at, person in people {
       bet_as(person, code, if at == 0 { :knot } else { :clean }, at + 1)
     }
@@ -58,7 +58,7 @@ test "after Play again, the last rope is still undone, and the lobby shows the f
     people = [joined("Ann"), joined("Bo"), joined("Cy")]
     code = table_of(people)
     people[0].send(Server.tables.set_length(code, 3))
-    (ann, bo) = (people[0].open_tab("/tables/{code}"), people[1].open_tab("/tables/{code}"))
+    (ann, bo) = (open_table(people[0], code), open_table(people[1], code))
     for number, stake in [1, 1, 2] {
       start_as(people[0], code)
       pull_a_knot(people, code)
@@ -87,7 +87,7 @@ test "after Play again, the last rope is still undone, and the lobby shows the f
       bo.reload()
     }
 
-    di = joined("Di").open_tab("/tables/{code}")
+    di = open_table(joined("Di"), code)
     expect di.is_visible("Take a seat") and not di.received_text().contains(`"chips":`)
     expect bo.received_text().contains(`"chips":14`)
 
@@ -134,7 +134,7 @@ test "however the table moves on, and however far someone had got, they see the 
     people = [joined("Ann"), joined("Bo")]
     code = game_of(people)
     pull_a_knot(people, code)
-    bo = people[1].open_tab("/tables/{code}")
+    bo = open_table(people[1], code)
     if watcher == :offline { bo.set_network(:offline) }
     bet_as(people[0], code, :clean, 1)
     bet_as(people[1], code, :knot, 4)
@@ -165,7 +165,7 @@ test "a later rope's showdown takes the place of one that someone has paused" {
   play(() => {
     people = [joined("Ann"), joined("Bo")]
     code = pull_a_clean_rope(people)
-    bo = people[1].open_tab("/tables/{code}")
+    bo = open_table(people[1], code)
     for person in people { bet_as(person, code, :clean, 1) }
     wait(1s)
     bo.click("Step forward")
@@ -184,7 +184,7 @@ test "a broke player's new chip only shows once they've caught up, and goes if i
   play(() => {
     people = [joined("Ann"), joined("Bo")]
     code = game_of(people)
-    bo = people[1].open_tab("/tables/{code}")
+    bo = open_table(people[1], code)
     for _ in 0..2 {
       pull_a_knot(people, code)
       bet_as(people[0], code, :knot, 2)

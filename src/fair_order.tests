@@ -1,8 +1,8 @@
 // Each test breaks one rule on purpose, and checks that the store refuses the change by that rule.
-import ../share/sight { Phase, Tying }
+import ../share/sight { Phase }
 import ./helpers/games {
-  between_ropes, ending, finished, in_lobby, moved, on_second_rope, playing_again, starting,
-  with_bets, with_loops,
+  between_ropes, ending, finished, first_card_at, in_lobby, moved, on_second_rope, playing_again,
+  starting, with_bets, with_loops,
 }
 import ./moves { Move }
 import ./state { broken_by, broken_by_move, rule_against }
@@ -99,24 +99,20 @@ fn may_go_next(mover_id: Str, was: Game, move: Move) -> List<Text> {
   })
 }
 
-fn tying_at(game: Game, seat: Int) -> Move {
-  :tie(game.progress(), Tying { card: game.players[seat].hand[0], gap: 0 })
-}
-
 test "the turn goes round the table, past those who are away" {
   expect may_go_next("ann", in_lobby(), starting(in_lobby())) == ["ann"]
   expect may_go_next("ann", between_ropes(), starting(between_ropes())) == ["bo"]
-  expect may_go_next("ann", with_loops(0), tying_at(with_loops(0), 0)) == ["bo"]
-  expect may_go_next("cy", with_loops(2), tying_at(with_loops(2), 2)) == ["ann"]
+  expect may_go_next("ann", with_loops(0), first_card_at(with_loops(0), 0, 0)) == ["bo"]
+  expect may_go_next("cy", with_loops(2), first_card_at(with_loops(2), 2, 0)) == ["ann"]
   expect may_go_next("di", with_loops(1), :sit("Di")) == ["bo"]
   expect may_go_next("bo", with_loops(1), :set_away(true)) == ["cy"]
 
   cy_away = moved(with_loops(1), "cy", :set_away(true))
-  expect may_go_next("bo", cy_away, tying_at(cy_away, 1)) == ["ann"]
+  expect may_go_next("bo", cy_away, first_card_at(cy_away, 1, 0)) == ["ann"]
   expect may_go_next("cy", cy_away, :set_away(false)) == ["bo"]
 
   only_bo = moved(cy_away, "ann", :set_away(true))
-  expect may_go_next("bo", only_bo, tying_at(only_bo, 1)) == ["bo"]
+  expect may_go_next("bo", only_bo, first_card_at(only_bo, 1, 0)) == ["bo"]
   expect may_go_next("bo", only_bo, :set_away(true)) == ["bo"]
 }
 

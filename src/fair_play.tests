@@ -2,18 +2,13 @@
 import ../share/bets { Bet }
 import ../share/cards { read_cards }
 import ../share/showdown { Loop, Patter }
-import ../share/sight { Tying }
 import ./betting
 import ./helpers/games {
-  between_ropes, finished, in_lobby, moved, playing_again, small_bet, starting, with_bets,
-  with_loops,
+  between_ropes, finished, first_card_at, in_lobby, moved, playing_again, small_bet, starting,
+  with_bets, with_loops,
 }
 import ./moves { Move }
 import ./state { broken_by, broken_by_move, rule_against }
-
-fn first_card_at(game: Game, seat: Int, gap: Int) -> Move {
-  :tie(game.progress(), Tying { card: game.players[seat].hand[0], gap })
-}
 
 // Only Cy has yet to bet.
 fn pulled() -> Game { with_bets(["ann", "bo"]) }

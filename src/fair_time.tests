@@ -1,6 +1,7 @@
 // Each test breaks the rule on purpose, and checks that the store refuses the change by that rule.
-import ../share/sight { Tying }
-import ./helpers/games { between_ropes, moved, small_bet, starting, with_bets, with_loops }
+import ./helpers/games {
+  between_ropes, first_card_at, moved, small_bet, starting, with_bets, with_loops,
+}
 import ./moves { Move }
 import ./state { broken_by, rule_against }
 
@@ -38,8 +39,7 @@ test "a minute stands still while its player is away, even if everyone is" {
 
 test "every minute is refilled when a loop is tied, or a rope is started, pulled or shown" {
   (turn, last_bet, whole) = (with_loops(6), with_bets(["ann", "bo"]), [0s, 0s, 0s])
-  tying = Tying { card: turn.players[0].hand[0], gap: 0 }
-  expect waits_after("ann", turn, :tie(turn.progress(), tying)) == whole
+  expect waits_after("ann", turn, first_card_at(turn, 0, 0)) == whole
   expect waits_after("ann", turn, :pull(turn.progress())) == whole
   expect waits_after("ann", between_ropes(), starting(between_ropes())) == whole
   expect waits_after("cy", last_bet, :bet(last_bet.progress(), small_bet)) == whole

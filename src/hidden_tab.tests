@@ -1,7 +1,7 @@
 // A table's page in a tab that's in the background.
 import test_tabs { BrowserTab, css }
 import server/scenarios { becomes_true, wait }
-import ./helpers/pages { headline }
+import ./helpers/pages { headline, open_table }
 import ./helpers/players { bet_as, game_of, joined, pull_as, start_as }
 import ./helpers/ropes { pull_a_knot, tie_loops }
 import ./main { play }
@@ -13,7 +13,7 @@ test "a hidden tab's title gains and loses Your move within 15 seconds" {
   play(() => {
     people = [joined("Ann"), joined("Bo"), joined("Cy")]
     code = game_of(people)
-    bo = people[1].open_tab("/tables/{code}")
+    bo = open_table(people[1], code)
     bo.hide()
     wait(1s)
     tie_loops(people, code, 1)
@@ -31,7 +31,7 @@ test "a hidden tab's title follows every reason to be awaited, however long it h
     people = [joined("Ann"), joined("Bo")]
     code = game_of(people)
     tie_loops(people, code, 7)
-    ann = people[0].open_tab("/tables/{code}")
+    ann = open_table(people[0], code)
     ann.hide()
     wait(hidden_for)
     expect not says_my_move(ann)
@@ -58,7 +58,7 @@ test "a hidden tab keeps the undoing and the verdict until someone is there to s
     people = [joined("Ann"), joined("Bo")]
     code = game_of(people)
     pull_a_knot(people, code)
-    bo = people[1].open_tab("/tables/{code}")
+    bo = open_table(people[1], code)
     bo.hide()
     wait(1s)
     for person in people { bet_as(person, code, :knot, 1) }

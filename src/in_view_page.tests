@@ -2,9 +2,9 @@
 // them.
 import test_tabs { BoundingBox, BrowserTab, css }
 import server/scenarios { TestClient, becomes_true, wait }
-import ./helpers/pages { headline }
-import ./helpers/players { bet_as, game_of, joined, start_as }
-import ./helpers/ropes { pull_claimed_loops }
+import ./helpers/pages { headline, open_table }
+import ./helpers/players { bet_as, game_of, joined, long_names, start_as }
+import ./helpers/ropes { pull_loops, tell_the_truth }
 import ./main { play }
 import ./playing
 
@@ -13,11 +13,8 @@ with scenarios, test_tabs
 // A tab, and the height of its window.
 data Device { tab: BrowserTab, height: F64 }
 
-fn open_device(person: TestClient, code: Str, width: Int, height: Int) -> Device {
-  tab = person.open_tab("/tables/{code}")
-  tab.resize(width, height)
-  wait(1s)
-  Device { tab, height: F64(height) }
+fn Device.new(person: TestClient, code: Str, width: Int, height: Int) -> Device {
+  Device { tab: open_table(person, code, window: (width, height)), height: F64(height) }
 }
 
 // Whether every match is wholly in the window.
@@ -67,8 +64,8 @@ test "someone who scrolled down to lock a bet sees each notice, and the whole un
   play(() => {
     people = four_people()
     code = game_of(people)
-    pull_claimed_loops(people, code, 8)
-    bo = open_device(people[1], code, width, height)
+    pull_loops(people, code, 8, tell_the_truth)
+    bo = Device(people[1], code, width, height)
     bo.lock_a_bet()
     wait(1m)
     expect bo.shows("Go on without them")
@@ -89,8 +86,8 @@ test "the rope waits for someone who is typing in the talk" {
   play(() => {
     people = four_people()
     code = game_of(people)
-    pull_claimed_loops(people, code, 8)
-    bo = open_device(people[1], code, 390, 664)
+    pull_loops(people, code, 8, tell_the_truth)
+    bo = Device(people[1], code, 390, 664)
     bo.lock_a_bet()
     wait(1s)
     bo.tab.tap("Message")
@@ -143,10 +140,10 @@ test "in any window, wherever it's scrolled, the undoing and every notice are in
   ((width, height), place) = (each(windows), each(Place.all))
   (seats, loops) = if place == :at_the_form { (3, 7) } else { (6, 12) }
   play(() => {
-    people = List.filled_by(seats, seat => joined("{"W".repeat(15)}{seat}"))
+    people = long_names()[..seats].map(name => joined(name))
     code = game_of(people)
-    pull_claimed_loops(people, code, loops)
-    device = open_device(people[1], code, width, height)
+    pull_loops(people, code, loops, tell_the_truth)
+    device = Device(people[1], code, width, height)
     device.lock_a_bet()
     if place == :away { people[1].send(Server.playing.set_away(code, true)) }
     if place == :at_the_top { device.scroll(-5000.0) }
@@ -170,8 +167,8 @@ test "someone who scrolls away from an undoing is left there, until they watch i
   play(() => {
     people = four_people()
     code = game_of(people)
-    pull_claimed_loops(people, code, 8)
-    bo = open_device(people[1], code, 390, 664)
+    pull_loops(people, code, 8, tell_the_truth)
+    bo = Device(people[1], code, 390, 664)
     for person in people { bet_as(person, code, :knot, 1) }
     expect becomes_true(1s, () => headline(bo.tab) == "Every bet is locked. Behold!")
     bo.scroll(220.0)
@@ -193,8 +190,8 @@ test "however someone stops typing, they then see the whole undoing, and no noti
   play(() => {
     people = four_people()
     code = game_of(people)
-    pull_claimed_loops(people, code, 12)
-    bo = open_device(people[1], code, 375, 667)
+    pull_loops(people, code, 12, tell_the_truth)
+    bo = Device(people[1], code, 375, 667)
     bo.scroll(5000.0)
     bo.tab.type("Message", "I")
     field = bo.tab.bounding_box("Message")
@@ -223,8 +220,8 @@ test "where the talk is beside the rope, typing doesn't hold the undoing up" {
   play(() => {
     people = four_people()
     code = game_of(people)
-    pull_claimed_loops(people, code, 8)
-    bo = open_device(people[1], code, 1280, 800)
+    pull_loops(people, code, 8, tell_the_truth)
+    bo = Device(people[1], code, 1280, 800)
     bo.tab.type("Message", "I knew it")
     for person in people { bet_as(person, code, :knot, 1) }
     expect becomes_true(11s, () => bo.is_at_verdict())

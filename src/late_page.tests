@@ -1,6 +1,7 @@
 // A host's request that's held up while they play on from another device.
 import test_tabs { BrowserTab, css }
 import server/scenarios { TestClient, wait }
+import ./helpers/pages { open_table }
 import ./helpers/players {
   bet_as, chips_seen_by, end_as, game_of, joined, play_again_as, sight_of, start_as, table_of,
 }
@@ -31,7 +32,7 @@ fn press_late(tab: BrowserTab, button: Str, meanwhile: fn()) {
 fn ask_to_end_after_first_rope(people: [TestClient]) -> (Text, BrowserTab) {
   code = game_of(people)
   play_first_rope(people, code)
-  ann = people[0].open_tab("/tables/{code}")
+  ann = open_table(people[0], code)
   ann.click("End the game")
   expect ann.has_text(css("dialog"), "Ann wins with 12 chips.")
   (code, ann)
@@ -85,7 +86,7 @@ test "a start of the second rope doesn't start a game from the lobby" {
     people = [joined("Ann"), joined("Bo")]
     code = game_of(people)
     play_first_rope(people, code)
-    ann = people[0].open_tab("/tables/{code}")
+    ann = open_table(people[0], code)
     press_late(ann, "Start rope 2", () => {
       end_as(people[0], code)
       play_again_as(people[0], code)
@@ -101,7 +102,7 @@ test "Play again is refused if it arrives at the end of the next game" {
     code = game_of(people)
     play_first_rope(people, code)
     end_as(people[0], code)
-    ann = people[0].open_tab("/tables/{code}")
+    ann = open_table(people[0], code)
     press_late(ann, "Play again", () => {
       play_again_as(people[0], code)
       start_as(people[0], code)
@@ -117,7 +118,7 @@ test "a start of the first rope deals to someone who sat down meanwhile" {
   play(() => {
     people = [joined("Ann"), joined("Bo"), joined("Cy")]
     code = table_of(people[..2])
-    ann = people[0].open_tab("/tables/{code}")
+    ann = open_table(people[0], code)
     press_late(ann, "Start the first rope", () => people[2].send(Server.tables.sit(code)))
     expect people.map(person => sight_of(person, code).hand.size) == [6, 6, 6]
   })

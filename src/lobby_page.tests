@@ -1,6 +1,7 @@
 // Gathering at a table, through the page.
-import test_tabs { BrowserTab, css }
+import test_tabs { css }
 import server/scenarios { becomes_true, wait }
+import ./helpers/pages { fits, open_table }
 import ./helpers/players { game_of, joined, table_of }
 import ./helpers/ropes { tie_loops }
 import ./main { play }
@@ -32,7 +33,7 @@ test "the host sets the game's length and removes a guest, who can do neither" {
   play(() => {
     people = [joined("Ann"), joined("Bo")]
     code = table_of(people)
-    (ann, bo) = (people[0].open_tab("/tables/{code}"), people[1].open_tab("/tables/{code}"))
+    (ann, bo) = (open_table(people[0], code), open_table(people[1], code))
     expect not bo.is_visible("3 ropes") and not bo.is_visible("Remove Ann")
     ann.click("3 ropes")
     expect becomes_true(1s, () => bo.is_visible("Ann will start a game of 3 ropes."))
@@ -65,7 +66,7 @@ test "the home screen marks a table that waits for someone who is away, and its 
     people = [joined("Ann"), joined("Bo")]
     code = game_of(people)
     for person in people.reversed() { person.send(Server.playing.set_away(code, true)) }
-    expect people[0].open_tab("/tables/{code}").title() == "Table {code} · Knot or Nothing"
+    expect open_table(people[0], code).title() == "Table {code} · Knot or Nothing"
     expect people[0].open_tab("/").texts(css(".table-card .badge")) == ["Your move"]
     bo = people[1].open_tab("/")
     expect bo.count(css(".table-card")) == 1 and bo.count(css(".table-card .badge")) == 0
@@ -85,10 +86,6 @@ WidestCode is Random {
 
 fn main_with_widest_code() -> u8 {
   with Random = WidestCode {} { main.main() }
-}
-
-fn fits(tab: BrowserTab, target: Str) -> Bool {
-  not tab.overflows_horizontally(css(target)) and not tab.overflows_horizontally(css("html"))
 }
 
 test "the widest code fits a small phone wherever it's shown" {

@@ -2,6 +2,7 @@
 import tasks
 import test_tabs { css }
 import server/scenarios { TestClient, becomes_true, kill, start, wait }
+import ./helpers/pages { open_table }
 import ./helpers/players {
   away_names, bet_as, end_as, game_of, goes_on_after, joined, sight_of, start_as, table_of,
 }
@@ -30,7 +31,7 @@ test "three minutes after a game the others go on without its host, who can take
       ([joined("Ann"), joined("Bo"), joined("Cy")], joined("Di"), joined("Ed"))
     code = finished_game(people)
     going_on = Server.playing.go_on(code)
-    bo = people[1].open_tab("/tables/{code}")
+    bo = open_table(people[1], code)
     wait(2m)
     people[2].send(Server.talk.say(code, "Ann?"))
     wait(50s)
@@ -47,7 +48,7 @@ test "three minutes after a game the others go on without its host, who can take
     expect people[1].send(Server.tables.remove(code, sight_of(people[0], code).my_id)) fails e
       and e.message == "You can't remove someone who sat down before you."
 
-    ann = people[0].open_tab("/tables/{code}")
+    ann = open_table(people[0], code)
     ann.click("I'm back")
     expect becomes_true(1s, () => bo.is_visible("Ann will start a game of 5 ropes."))
     wait(2m)
@@ -107,7 +108,7 @@ test "a stand-in can remove an assistant who was there first, and anyone who cam
     ann.send(Server.tables.add_assistant(code))
     for guest in [copy bo, copy cy] { guest.send(Server.tables.sit(code)) }
     for person in [ann, cy] { person.send(Server.playing.set_away(code, true)) }
-    tab = bo.open_tab("/tables/{code}")
+    tab = open_table(bo, code)
     expect not tab.is_visible("Remove Ann")
     for name in ["Pip", "Cy"] {
       tab.click("Remove {name}")

@@ -1,8 +1,9 @@
 // Telling players apart where there's no room for their names.
 import test_tabs { BrowserTab, css }
 import server/scenarios { TestClient, wait }
-import ./helpers/players { bet_as, end_as, game_of, joined, play_again_as, start_as }
-import ./helpers/ropes { pull_a_knot, pull_claimed_loops, tie_loops }
+import ./helpers/pages { open_table }
+import ./helpers/players { bet_as, end_as, game_of, joined, long_names, play_again_as, start_as }
+import ./helpers/ropes { pull_a_knot, pull_loops, tell_the_truth, tie_loops }
 import ./main { play }
 import ./tables
 
@@ -12,28 +13,14 @@ const ordinary_names: List<Text> = [
   "Ann", "Michelle A", "Michelle B", "Daniel K", "Daniel M", "Florence",
 ]
 
-// Six of the longest names, which are all this letter but at one place.
-fn long_names(letter: Str, place: Int) -> List<Text> {
-  ["M", "N", "O", "Q", "G", "H"].map(
-    odd => "{letter.repeat(place - 1)}{odd}{letter.repeat(16 - place)}"
-  )
-}
-
-fn open_window(person: TestClient, code: Str, width: Int) -> BrowserTab {
-  tab = person.open_tab("/tables/{code}")
-  tab.resize(width, 800)
-  wait(1s)
-  tab
-}
-
 test "each seat has its whole name and a number, which its loops and its choice have too" {
   set_time_limit(2m)
-  (names, width) = (each(ordinary_names, long_names("W", 8)), each(1280, 375, 320))
+  (names, width) = (each(ordinary_names, long_names(place: 8)), each(1280, 375, 320))
   play(() => {
     people = names.map(name => joined(name))
     code = game_of(people)
-    pull_claimed_loops(people, code, 12)
-    tab = open_window(people[0], code, width)
+    pull_loops(people, code, 12, tell_the_truth)
+    tab = open_table(people[0], code, window: (width, 800))
     expect tab.texts(css(".seat-name"))[1..] == names[1..]
     expect not tab.overflows_horizontally(css("html, .seat-name"))
 
@@ -75,15 +62,15 @@ test "on every screen of a table, a name that's cut short still tells its player
   (letter, place) = each(("W", 1), ("W", 8), ("m", 16), ("Ж", 12))
   width = each(320, 700, 1280)
   play(() => {
-    names = long_names(letter, place)
+    names = long_names(letter: letter, place: place)
     var people = names[..5].map(name => joined(name))
     code = game_of(people)
     tie_loops(people, code, 5)
     people.push(joined(names[5]))
     people[5].send(Server.tables.sit(code))
-    tab = open_window(people[0], code, width)
+    tab = open_table(people[0], code, window: (width, 800))
     check_names(tab, names)
-    pull_claimed_loops(people, code, 7)
+    pull_loops(people, code, 7, tell_the_truth)
     check_names(tab, names)
     for person in people { bet_as(person, code, :knot, 1) }
     check_names(tab, names)
@@ -126,7 +113,7 @@ test "the last rope's players keep their numbers until the next game, and a newc
     code = game_that_bo_wins(people)
     people[1].send(Server.tables.leave(code))
     joined("Di").send(Server.tables.sit(code))
-    ann = people[0].open_tab("/tables/{code}")
+    ann = open_table(people[0], code)
     expect ann.texts(css(".seat-name")) == ["You", "Cy", "Di"]
     expect ann.texts(css(".seats .seat-number")) == ["1", "3", "4"]
     expect ann.texts(css(".chips")) == ["11", "8", "10"]
@@ -146,7 +133,7 @@ test "a host who leaves and sits down again keeps their number, but not their pl
     code = game_that_bo_wins(people)
     people[0].send(Server.tables.leave(code))
     people[0].send(Server.tables.sit(code))
-    bo = people[1].open_tab("/tables/{code}")
+    bo = open_table(people[1], code)
     expect bo.texts(css(".seat-name")) == ["You", "Cy", "Ann"]
     expect bo.texts(css(".seats .seat-number")) == ["2", "3", "1"]
 

@@ -1,6 +1,7 @@
 // Each person has their own minute, which runs while the table waits for them.
 import test_tabs { css }
 import server/scenarios { TestClient, kill, start, wait }
+import ./helpers/pages { open_table }
 import ./helpers/players {
   away_names, bet_as, game_of, goes_on_after, joined, sight_of, start_as, table_of,
 }
@@ -38,7 +39,7 @@ test "going on passes over only the bettors whose minute is up, and the page nam
   play(() => {
     (people, di) = ([joined("Ann"), joined("Bo"), joined("Cy")], joined("Di"))
     code = game_of(people)
-    bo = people[1].open_tab("/tables/{code}")
+    bo = open_table(people[1], code)
     pull_a_knot(people, code)
     wait(45s)
     bet_as(people[1], code, :knot, 2)

@@ -2,35 +2,18 @@
 import test_tabs { BoundingBox, BrowserTab, css }
 import server/scenarios { TestClient, wait }
 import ../share/showdown { Patter }
-import ../share/sight { Tying }
-import ./helpers/pages { choose_rival }
-import ./helpers/players { challenge_as, end_as, game_of, joined, pull_as, sight_of, tie_as }
-import ./helpers/ropes { pull_a_told_knot, tie_loops }
+import ./helpers/pages { choose_rival, fits, open_table }
+import ./helpers/players { challenge_as, end_as, game_of, joined, long_names }
+import ./helpers/ropes { pull_a_told_knot, pull_loops, tie_loops }
 import ./main { play }
 
 with scenarios, test_tabs
 
-fn wide_name(seat: Int) -> Text { "{"W".repeat(15)}{seat}" }
+const small_phone = (320, 640)
 
-fn six_people() -> List<TestClient> { List.filled_by(6, seat => joined(wide_name(seat))) }
-
-fn open_phone(person: TestClient, code: Str) -> BrowserTab {
-  tab = person.open_tab("/tables/{code}")
-  tab.resize(320, 640)
-  wait(1s)
-  tab
-}
+fn six_people() -> List<TestClient> { long_names().map(name => joined(name)) }
 
 fn right_of(box: BoundingBox) -> F64 { box.x + box.width }
-
-// Whether the page doesn't scroll sideways, and these parts are inside this box, with a margin.
-fn fits(tab: BrowserTab, box: Str, parts: Str) -> Bool {
-  outer = tab.bounding_box(css(box))
-  not tab.overflows_horizontally(css("html, {box}"))
-    and tab.bounding_boxes(css(parts)).all(part => {
-      part.x >= outer.x + 8.0 and right_of(part) <= right_of(outer) - 8.0
-    })
-}
 
 // Checks that each line of the rope but the last runs up to a bend, which leads to the next line.
 // Returns the number of lines.
@@ -58,9 +41,9 @@ test "a long rope's lines are joined, its buttons cover no loop, and the turn fi
     people = six_people()
     code = game_of(people)
     tie_loops(people, code, loops)
-    tab = open_phone(people[loops % 6], code)
+    tab = open_table(people[loops % 6], code, window: small_phone)
     expect check_bends(tab) == lines
-    expect fits(tab, ".turn", ".turn :is(button, input, .segmented)")
+    expect fits(tab, ".turn", parts: ".turn :is(button, input, .segmented)")
     if loops == 12 { return }
 
     tab.click(css(".hand > :nth-child(1)"))
@@ -70,7 +53,7 @@ test "a long rope's lines are joined, its buttons cover no loop, and the turn fi
         expect not drawings.any(drawing => drawing.overlaps(button))
       }
 
-      expect check_bends(tab) >= lines and fits(tab, ".stage", ".loop, .gap")
+      expect check_bends(tab) >= lines and fits(tab, ".stage", parts: ".loop, .gap")
       tab.click(if tab.count(css(".preview")) == 0 { "At the end" } else { "At the start" })
       wait(1s)
     }
@@ -82,32 +65,32 @@ test "a challenge fits from its form to the final scores, and so do the rules" {
     people = six_people()
     code = game_of(people)
     pull_a_told_knot(people, code, "L T T L T T")
-    tab = open_phone(people[0], code)
+    tab = open_table(people[0], code, window: small_phone)
     tab.click("Bet on a knot")
-    choose_rival(tab, wide_name(3))
-    expect fits(tab, ".betting", ".betting :is(button, p, b, span)")
-      and fits(tab, ".stage", ".stage h1")
+    choose_rival(tab, long_names()[3])
+    expect fits(tab, ".betting", parts: ".betting :is(button, p, b, span)")
+      and fits(tab, ".stage", parts: ".stage h1")
     tab.click("Lock my bet")
-    expect fits(tab, ".betting", ".betting :is(h2, p)")
+    expect fits(tab, ".betting", parts: ".betting :is(h2, p)")
 
     for seat in 1..6 {
-      challenge_as(people[seat], code, :knot, 5, wide_name((seat + 1) % 6), 3)
+      challenge_as(people[seat], code, :knot, 5, long_names()[(seat + 1) % 6], 3)
     }
 
     wait(2s)
     expect check_bends(tab) == 2
     tab.click("Skip to the end")
-    expect fits(tab, ".card:has(.payouts)", ".payouts li, .challenge, .result, .gain")
+    expect fits(tab, ".card:has(.payouts)", parts: ".payouts li, .challenge, .result, .gain")
     expect tab.count(css(".result")) == 6
 
     end_as(people[0], code)
     wait(1s)
-    expect fits(tab, ".scores", ".scores :is(h2, th, td)")
+    expect fits(tab, ".scores", parts: ".scores :is(h2, th, td)")
     tab.click(css(".earlier button"))
-    expect fits(tab, "dialog", "dialog :is(li, .challenge, .result)")
+    expect fits(tab, "dialog", parts: "dialog :is(li, .challenge, .result)")
     tab.click("Close")
     tab.click("How to play")
-    expect fits(tab, "dialog", "dialog li")
+    expect fits(tab, "dialog", parts: "dialog li")
   })
 }
 
@@ -116,20 +99,14 @@ test "the rope and the whole bet form fit a window of 1280 by 800, without scrol
   play(() => {
     people = six_people()
     code = game_of(people)
-    for gap in 0..loops {
-      card = sight_of(people[gap % 6], code).hand[0]
-      patter = Patter { direction: :left, words: "W".repeat(80) }
-      tie_as(people[gap % 6], code, Tying { card, gap, patter })
-    }
-
-    pull_as(people[loops % 6], code)
-    tab = people[1].open_tab("/tables/{code}")
-    tab.resize(1280, 800)
-    for step in [css(".rival", showing: wide_name(3)), "Bet on a knot", "No challenge"] {
+    pull_loops(people, code, loops, _ => Patter { direction: :left, words: "W".repeat(80) })
+    tab = open_table(people[1], code, window: (1280, 800))
+    for step in [css(".rival", showing: long_names()[3]), "Bet on a knot", "No challenge"] {
       tab.click(step)
       form = tab.bounding_box(css(".betting"))
       expect tab.bounding_box(css(".logo")).y >= 0.0 and form.y + form.height <= 800.0
-      expect fits(tab, ".betting", ".betting :is(button, p)") and tab.count(css(".rival")) == 5
+      expect fits(tab, ".betting", parts: ".betting :is(button, p)")
+        and tab.count(css(".rival")) == 5
     }
   })
 }

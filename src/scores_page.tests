@@ -1,7 +1,7 @@
 // A game's scores and earlier ropes, and players who wander off, through the page.
 import test_tabs { css }
 import server/scenarios { TestClient, becomes_true, wait }
-import ./helpers/pages { score_rows }
+import ./helpers/pages { open_table, score_rows }
 import ./helpers/players { bet_as, challenge_as, end_as, game_of, joined, start_as, table_of }
 import ./helpers/ropes { game_with_chips, pull_a_clean_rope, pull_a_knot, pull_a_told_knot }
 import ./main { play }
@@ -17,7 +17,7 @@ test "the final scores count chips, right bets and bluffs, and the host can play
     bet_as(people[0], code, :knot, 2)
     bet_as(people[1], code, :clean, 3)
     start_as(people[0], code)
-    (ann, bo) = (people[0].open_tab("/tables/{code}"), people[1].open_tab("/tables/{code}"))
+    (ann, bo) = (open_table(people[0], code), open_table(people[1], code))
     expect bo.texts(css(".doing")) == ["Host", "Playing…"]
     pull_a_knot(people, code)
     bet_as(people[0], code, :knot, 5)
@@ -49,7 +49,7 @@ test "the final scores count right challenges apart from right bets" {
     challenge_as(people[1], code, :clean, 1, "Ann", 1)
     challenge_as(people[2], code, :clean, 1, "Bo", 3)
     end_as(people[0], code)
-    ann = people[0].open_tab("/tables/{code}")
+    ann = open_table(people[0], code)
     expect ann.texts(css("thead th"))
       == ["#", "Player", "Chips", "Right bets", "Bluffs", "Bluffs caught"]
     expect score_rows(ann) == ["1 Cy 16 1 0 1", "2 Ann 11 0 1 1", "3 Bo 8 1 1 1"]
@@ -64,7 +64,7 @@ test "a bluff counts as caught even if the liar pays nothing, and a wrong challe
     challenge_as(people[0], code, :knot, 1, "Bo", 3)
     challenge_as(people[1], code, :clean, 2, "Ann", 1)
     end_as(people[0], code)
-    ann = people[0].open_tab("/tables/{code}")
+    ann = open_table(people[0], code)
     expect ann.texts(css(".result")) == ["Right, 0 paid", "Wrong, 1 paid"]
     expect score_rows(ann) == ["1 Ann 12 1 0 1", "2 Bo 0 0 1 0"]
   })
@@ -108,7 +108,7 @@ test "players with equal chips share the win" {
     bet_as(people[0], code, :knot, 1)
     for person in people[1..] { bet_as(person, code, :knot, 3) }
     end_as(people[0], code)
-    tab = people[0].open_tab("/tables/{code}")
+    tab = open_table(people[0], code)
     expect tab.is_visible("Bo and Cy share the win with 13 chips")
     expect tab.texts(css("tbody td:first-child")) == ["1", "1", "3"]
   })
@@ -122,7 +122,7 @@ test "a host who is ending a game is told who will win, even if a newcomer has m
     bet_as(people[0], code, :clean, 3)
     bet_as(people[1], code, :clean, 1)
     joined("Cy").send(Server.tables.sit(code))
-    ann = people[0].open_tab("/tables/{code}")
+    ann = open_table(people[0], code)
     expect ann.texts(css(".chips")) == ["7", "9", "10"]
     ann.click("End the game")
     expect ann.has_text(css("dialog"), "Bo wins with 9 chips")
@@ -152,7 +152,7 @@ test "someone who never bet is left out of the scores, in the lobby too" {
     people = [joined("Ann"), joined("Bo"), joined("Cy")]
     code = game_that_cy_joins_late(people)
     people[2].send(Server.playing.set_away(code, true))
-    ann = people[0].open_tab("/tables/{code}")
+    ann = open_table(people[0], code)
     for is_in_lobby in [false, true] {
       if is_in_lobby { ann.click("Play again") }
       expect ann.texts(css(".winner")) == ["Ann wins with 9 chips"]
@@ -170,7 +170,7 @@ test "someone who never bet is left out of the scores, even if a challenge made 
     people[2].send(Server.playing.set_away(code, true))
     challenge_as(people[0], code, :knot, 1, "Cy", 3)
     bet_as(people[1], code, :knot, 1)
-    ann = people[0].open_tab("/tables/{code}")
+    ann = open_table(people[0], code)
     expect ann.texts(css(".chips")) == ["8", "11", "13"]
     ann.click("End the game")
     expect ann.has_text(css("dialog"), "Bo wins with 11 chips")
@@ -184,7 +184,7 @@ test "a latecomer who bets once is in the scores" {
     people = [joined("Ann"), joined("Bo"), joined("Cy")]
     code = game_that_cy_joins_late(people)
     bet_as(people[2], code, :clean, 1)
-    ann = people[0].open_tab("/tables/{code}")
+    ann = open_table(people[0], code)
     expect ann.texts(css(".winner")) == ["Ann and Cy share the win with 9 chips"]
     expect score_rows(ann) == ["1 Ann 9 1 0 0", "1 Cy 9 0 0 0", "3 Bo 4 0 0 0"]
   })
@@ -196,7 +196,7 @@ test "nobody wins a game in which nobody bet, and the host can play again" {
     code = game_of(people)
     pull_a_knot(people, code)
     for person in people { person.send(Server.playing.set_away(code, true)) }
-    ann = people[0].open_tab("/tables/{code}")
+    ann = open_table(people[0], code)
     ann.click("I'm back")
     wait(1s)
     ann.click("End the game")
@@ -215,7 +215,7 @@ test "after a minute the table is offered a way on, and whoever was skipped can 
   play(() => {
     people = [joined("Ann"), joined("Bo")]
     code = game_of(people)
-    (ann, bo) = (people[0].open_tab("/tables/{code}"), people[1].open_tab("/tables/{code}"))
+    (ann, bo) = (open_table(people[0], code), open_table(people[1], code))
     expect ann.title() == "Your move · Knot or Nothing"
     wait(55s)
     expect not bo.is_visible("Go on without them")

@@ -1,7 +1,7 @@
 // Betting and watching the rope come undone, through the page.
 import test_tabs { css }
 import server/scenarios { becomes_true, wait }
-import ./helpers/pages { headline }
+import ./helpers/pages { headline, open_table }
 import ./helpers/players { bet_as, end_as, game_of, joined, play_again_as, start_as }
 import ./helpers/ropes { pull_a_clean_rope, pull_a_knot }
 import ./main { play }
@@ -13,7 +13,7 @@ test "a bet's terms are shown before it's locked, and rivals only see that it is
     people = [joined("Ann"), joined("Bo"), joined("Cy")]
     code = game_of(people)
     pull_a_knot(people, code)
-    (ann, bo) = (people[0].open_tab("/tables/{code}"), people[1].open_tab("/tables/{code}"))
+    (ann, bo) = (open_table(people[0], code), open_table(people[1], code))
     expect ann.is_disabled("Lock my bet")
     ann.click("Bet on a knot")
     ann.click("Stake 4 chips")
@@ -38,7 +38,7 @@ test "a player isn't offered a stake that they can't afford" {
     }
 
     pull_a_knot(people, code)
-    ann = people[0].open_tab("/tables/{code}")
+    ann = open_table(people[0], code)
     expect ann.is_enabled("Stake 2 chips") and ann.is_disabled("Stake 3 chips")
   })
 }
@@ -47,7 +47,7 @@ test "a clean rope is undone from the inside out, and the chips move only at the
   play(() => {
     people = [joined("Ann"), joined("Bo")]
     code = pull_a_clean_rope(people)
-    ann = people[0].open_tab("/tables/{code}")
+    ann = open_table(people[0], code)
     bet_as(people[0], code, :clean, 4)
     bet_as(people[1], code, :knot, 3)
     expect becomes_true(1s, () => headline(ann) == "Every bet is locked. Behold!")
@@ -77,7 +77,7 @@ test "someone who arrives after a knot sees the result, and can step through it"
     code = game_of(people)
     pull_a_knot(people, code)
     for person in people { bet_as(person, code, :knot, 2) }
-    bo = people[1].open_tab("/tables/{code}")
+    bo = open_table(people[1], code)
     stuck = bo.count(css(".stuck"))
     expect stuck % 2 == 1 and stuck + bo.count(css(".gone")) == 7
     expect headline(bo).starts_with("A knot! {stuck} loop")
@@ -99,7 +99,7 @@ test "a tab that slept through the lobby still acts out the next game's first ro
     code = game_of(people)
     pull_a_knot(people, code)
     for person in people { bet_as(person, code, :knot, 2) }
-    bo = people[1].open_tab("/tables/{code}")
+    bo = open_table(people[1], code)
     bo.hide()
     wait(1m)
     end_as(people[0], code)

@@ -2,6 +2,7 @@ import test_tabs { css }
 import server/scenarios { becomes_true, stored_rows }
 import ../share/showdown { Patter }
 import ../share/sight { Tying }
+import ./helpers/pages { open_table }
 import ./helpers/players { bet_as, end_as, game_of, joined, sight_of, table_of, tie_as }
 import ./helpers/ropes { pull_a_knot, tie_loops }
 import ./main { play }
@@ -14,7 +15,7 @@ test "the talk has each move as rivals see it, and what people say out of turn" 
   play(() => {
     people = [joined("Ann"), joined("Bo")]
     code = game_of(people)
-    bo = people[1].open_tab("/tables/{code}")
+    bo = open_table(people[1], code)
     bo.click("Send")
     expect bo.is_visible("Say something, in up to 200 characters.")
     bo.type("Message", "No lies, Ann")
@@ -55,7 +56,7 @@ test "the talk says who ended a game between ropes" with test_tabs {
     for person in people { bet_as(person, code, :knot, 1) }
     people[0].send(Server.playing.set_away(code, true))
     end_as(people[1], code)
-    lasts = people.map(person => person.open_tab("/tables/{code}").texts(css(".remark:last-child")))
+    lasts = people.map(person => open_table(person, code).texts(css(".remark:last-child")))
     expect lasts == [["Bo ended the game."], ["You ended the game."]]
   })
 }

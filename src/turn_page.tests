@@ -2,7 +2,7 @@
 import test_tabs { BrowserTab, css }
 import server/scenarios { becomes_true, wait }
 import ../share/cards { Card }
-import ./helpers/pages { headline }
+import ./helpers/pages { headline, open_table }
 import ./helpers/players { game_of, joined, sight_of, table_of }
 import ./helpers/ropes { tie_loops }
 import ./main { play }
@@ -20,7 +20,7 @@ test "the host starts a rope, and a loop shows its direction only to whoever tie
   play(() => {
     people = [joined("Ann"), joined("Bo")]
     code = table_of(people)
-    (ann, bo) = (people[0].open_tab("/tables/{code}"), people[1].open_tab("/tables/{code}"))
+    (ann, bo) = (open_table(people[0], code), open_table(people[1], code))
     expect not bo.is_visible("Start the first rope")
     ann.click("Start the first rope")
     hand = sight_of(people[0], code).hand
@@ -48,7 +48,7 @@ test "a loop is previewed and tied in the place that was chosen, once, if the re
     people = [joined("Ann"), joined("Bo"), joined("Cy")]
     code = game_of(people)
     tie_loops(people, code, 2)
-    cy = people[2].open_tab("/tables/{code}")
+    cy = open_table(people[2], code)
     expect cy.is_visible("Pick a card. The rope needs 4 more loops before anyone can pull.")
     pick_card(cy, 0)
     expect cy.is_disabled("Tie the loop")
@@ -68,7 +68,7 @@ test "Pull is offered on a player's turn once six loops are down" {
     people = [joined("Ann"), joined("Bo")]
     code = game_of(people)
     tie_loops(people, code, 5)
-    (ann, bo) = (people[0].open_tab("/tables/{code}"), people[1].open_tab("/tables/{code}"))
+    (ann, bo) = (open_table(people[0], code), open_table(people[1], code))
     expect not bo.is_visible("Pull the rope")
     tie_loops(people, code, 1)
     wait(1s)
@@ -83,7 +83,7 @@ test "a full rope offers nowhere to tie, even to a player who has cards left" {
     people = [joined("Ann"), joined("Bo"), joined("Cy")]
     code = game_of(people)
     tie_loops(people, code, 12)
-    ann = people[0].open_tab("/tables/{code}")
+    ann = open_table(people[0], code)
     expect ann.is_visible("You can't tie any more. It's time to pull.")
       and ann.is_visible("Pull the rope")
     expect ann.count(css(".gap")) == 0 and ann.count(css(".hand button")) == 2
@@ -93,7 +93,7 @@ test "a full rope offers nowhere to tie, even to a player who has cards left" {
 test "a card stays lifted while the pointer rests on its bottom edge" {
   play(() => {
     people = [joined("Ann"), joined("Bo")]
-    ann = people[0].open_tab("/tables/{game_of(people)}")
+    ann = open_table(people[0], game_of(people))
     (card, hand) = (css(".hand > :nth-child(1)"), css(".hand"))
     ann.resize(1280, 800)
     (resting, row) = (ann.bounding_box(card), ann.bounding_box(hand))
@@ -111,7 +111,7 @@ test "a player who is left alone ties their whole hand, pulls and bets, but can'
     code = game_of(people)
     people[1].send(Server.playing.set_away(code, true))
     tie_loops(people[..1], code, 6)
-    ann = people[0].open_tab("/tables/{code}")
+    ann = open_table(people[0], code)
     expect ann.is_visible("You can't tie any more. It's time to pull.")
     expect ann.count(css(".gap")) == 0 and not ann.is_visible("Tie the loop")
 

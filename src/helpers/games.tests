@@ -30,6 +30,10 @@ pub fn ending(seen: Game) -> Move { :end_early(seen.chapter()) }
 
 pub fn playing_again(seen: Game) -> Move { :play_again(seen.chapter()) }
 
+pub fn first_card_at(game: Game, seat: Int, gap: Int) -> Move {
+  :tie(game.progress(), Tying { card: game.players[seat].hand[0], gap })
+}
+
 pub fn in_lobby() -> Game {
   moved(moved(Game("ann", "Ann", Moment.epoch()), "bo", :sit("Bo")), "cy", :sit("Cy"))
 }
@@ -38,8 +42,7 @@ pub fn in_lobby() -> Game {
 pub fn with_loops(count: Int) -> Game {
   var game = moved(in_lobby(), "ann", starting(in_lobby()))
   for at in 0..count {
-    player = copy game.players[at % 3]
-    game = moved(game, player.id, :tie(game.progress(), Tying { card: player.hand[0], gap: at }))
+    game = moved(game, game.players[at % 3].id, first_card_at(game, at % 3, at))
   }
 
   game

@@ -11,6 +11,13 @@ pub fn joined(name: Str) -> TestClient {
   as_user(name).with_login(anonymous().post_call(Server.account.join(name, "a-password")))
 }
 
+// Six of the longest names, which are all this letter but at one place. W is the widest letter.
+pub fn long_names(letter: Str = "W", place: Int = 16) -> List<Text> {
+  ["M", "N", "O", "Q", "G", "H"].map(
+    odd => "{letter.repeat(place - 1)}{odd}{letter.repeat(16 - place)}"
+  )
+}
+
 // Opens a table as the first of these people, and seats the rest. Returns its code.
 pub fn table_of(people: [TestClient]) -> Text {
   code = people[0].send(Server.tables.open())

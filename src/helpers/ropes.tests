@@ -2,57 +2,50 @@
 import server/scenarios { TestClient }
 import ../../share/cards { Card, Color, cancels }
 import ../../share/showdown { Patter }
-import ../../share/sight { Tying }
+import ../../share/sight { Sight, Tying }
 import ../playing
 import ./players { bet_as, challenge_as, game_of, on_turn, pull_as, sight_of, start_as, tie_as }
 
 // ## Ropes
 
 // Whoever's turn it is ties their first card at the end of the rope, this many times.
-pub fn tie_loops(people: [TestClient], code: Str, count: Int) {
+pub fn tie_loops(
+  people: [TestClient],
+  code: Str,
+  count: Int,
+  say: fn(Sight) -> Patter = say_nothing,
+) {
   for _ in 0..count {
     player = on_turn(people, code)
     sight = sight_of(player, code)
-    tie_as(player, code, Tying { card: sight.hand[0], gap: sight.rope.size })
+    tie_as(player, code, Tying { card: sight.hand[0], gap: sight.rope.size, patter: say(sight) })
   }
 }
 
-// Plays a rope up to its bets. Seven loops can't all pair up, so it's a knot whatever was dealt.
-pub fn pull_a_knot(people: [TestClient], code: Str) {
-  tie_loops(people, code, 7)
+pub fn say_nothing(_sight: Sight) -> Patter { Patter {} }
+
+pub fn tell_the_truth(sight: Sight) -> Patter { Patter { direction: sight.hand[0].direction } }
+
+// Ties as `tie_loops` does, and then the next player pulls.
+pub fn pull_loops(people: [TestClient], code: Str, count: Int, say: fn(Sight) -> Patter) {
+  tie_loops(people, code, count, say: say)
   pull_as(on_turn(people, code), code)
 }
 
-// Ties seven loops, which is always a knot, and pulls. Each seat has a word in `script`, with a
-// letter for each of its first loops: L for a lie, and - for typed words but no claim. Every other
-// loop has a true claim.
+// Seven loops can't all pair up, so they're a knot whatever was dealt.
+pub fn pull_a_knot(people: [TestClient], code: Str) { pull_loops(people, code, 7, say_nothing) }
+
+// Each seat has a word in `script`, with a letter for each of its first loops: L for a lie, and -
+// for typed words but no claim. Every other loop has a true claim.
 pub fn pull_a_told_knot(people: [TestClient], code: Str, script: Str) {
-  for gap in 0..7 {
-    player = on_turn(people, code)
-    sight = sight_of(player, code)
+  pull_loops(people, code, 7, sight => {
     seat = sight.seats.find_where(it => it.id == sight.my_id) else panic("they have a seat")
-    card = sight.hand[0]
-    patter = match script.words().list()[seat].bytes.get(6 - sight.hand.size) else 'T' {
-      'L' => Patter { direction: card.direction.opposite() }
+    match script.words().list()[seat].bytes.get(6 - sight.hand.size) else 'T' {
+      'L' => Patter { direction: sight.hand[0].direction.opposite() }
       '-' => Patter { words: "it faces left" }
-      else => Patter { direction: card.direction }
+      else => tell_the_truth(sight)
     }
-
-    tie_as(player, code, Tying { card, gap, patter })
-  }
-
-  pull_as(on_turn(people, code), code)
-}
-
-// Ties this many loops, each with a true claim, and pulls.
-pub fn pull_claimed_loops(people: [TestClient], code: Str, count: Int) {
-  for gap in 0..count {
-    player = on_turn(people, code)
-    card = sight_of(player, code).hand[0]
-    tie_as(player, code, Tying { card, gap, patter: Patter { direction: card.direction } })
-  }
-
-  pull_as(on_turn(people, code), code)
+  })
 }
 
 // Two players nest a blue pair in a gold pair in a red pair, and pull. The second one bluffs once,
