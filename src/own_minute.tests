@@ -1,6 +1,6 @@
 // Each person has their own minute, which runs while the table waits for them.
 import test_tabs { css }
-import server/scenarios { TestClient, kill, start, wait }
+import server/scenarios { TestClient, becomes_true, kill, start, wait }
 import ./helpers/pages { open_table }
 import ./helpers/players {
   away_names, bet_as, game_of, goes_on_after, joined, sight_of, start_as, table_of,
@@ -60,6 +60,28 @@ test "going on passes over only the bettors whose minute is up, and the page nam
     bo.click("Go on without them")
     sight = sight_of(di, code)
     expect sight.showdowns.size == 1 and sight.seats.map(seat => seat.chips) == [10, 12, 10, 10]
+  })
+}
+
+test "after a minute the table is offered a way on, and whoever was skipped can come back"
+    with test_tabs {
+  play(() => {
+    people = [joined("Ann"), joined("Bo")]
+    code = game_of(people)
+    (ann, bo) = (open_table(people[0], code), open_table(people[1], code))
+    expect ann.title() == "Your move · Knot or Nothing"
+    wait(55s)
+    expect not bo.is_visible("Go on without them")
+    wait(7s)
+    expect bo.is_visible("Still waiting for Ann.") and not ann.is_visible("Go on without them")
+    bo.click("Go on without them")
+    expect bo.is_visible("Your turn") and bo.texts(css(".doing")) == ["Away", "Playing…"]
+
+    wait(2s)
+    ann.click("I'm back")
+    wait(2s)
+    bo.click("Step away")
+    expect becomes_true(1s, () => ann.is_visible("Your turn"))
   })
 }
 

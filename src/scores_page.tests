@@ -1,4 +1,4 @@
-// A game's scores and earlier ropes, and players who wander off, through the page.
+// A game's scores and earlier ropes, through the page.
 import test_tabs { css }
 import server/scenarios { TestClient, becomes_true, wait }
 import ./helpers/pages { open_table, score_rows }
@@ -208,26 +208,5 @@ test "nobody wins a game in which nobody bet, and the host can play again" {
       expect ann.texts(css(".winner")) == ["Nobody wins, since nobody bet"]
       expect ann.count(css("table")) == 0 and ann.is_visible("Start the first rope") == is_in_lobby
     }
-  })
-}
-
-test "after a minute the table is offered a way on, and whoever was skipped can come back" {
-  play(() => {
-    people = [joined("Ann"), joined("Bo")]
-    code = game_of(people)
-    (ann, bo) = (open_table(people[0], code), open_table(people[1], code))
-    expect ann.title() == "Your move · Knot or Nothing"
-    wait(55s)
-    expect not bo.is_visible("Go on without them")
-    wait(7s)
-    expect bo.is_visible("Still waiting for Ann.") and not ann.is_visible("Go on without them")
-    bo.click("Go on without them")
-    expect bo.is_visible("Your turn") and bo.texts(css(".doing")) == ["Away", "Playing…"]
-
-    wait(2s)
-    ann.click("I'm back")
-    wait(2s)
-    bo.click("Step away")
-    expect becomes_true(1s, () => ann.is_visible("Your turn"))
   })
 }

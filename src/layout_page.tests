@@ -1,4 +1,4 @@
-// A full table with wide names, on a phone that's 320 pixels wide, and on a laptop.
+// How a full table with wide names fits, on a phone that's 320 pixels wide, and on a laptop.
 import test_tabs { BoundingBox, BrowserTab, css }
 import server/scenarios { TestClient, wait }
 import ../share/showdown { Patter }
