@@ -86,12 +86,14 @@ pub fn Sight.name_or_you(self, id: Str) -> Text {
   if id == @my_id { "You" } else { @name_of(id) }
 }
 
-// A player's seat, counting from 1. The last rope is still shown after its game, when people may
-// leave, so everyone keeps the number that they have on that.
+// The number that a player is shown with on a rope that's in play.
 pub fn Sight.number_of(self, id: Str) -> Int {
-  paid = @showdowns.last()?.payouts.map(payout => payout.player_id) else []
-  ids = paid + @seats.map(seat => seat.id).filter(seated => not paid.has(seated))
-  1 + (ids.find(id) else panic("only a player is numbered"))
+  1 + (@seats.find_where(seat => seat.id == id) else panic("only a player is numbered"))
+}
+
+// The seats are in the order that they were taken.
+pub fn Sight.sat_down_before_me(self, id: Str) -> Bool {
+  @seats.first_where(seat => seat.id == id or seat.id == @my_id)?.id != @my_id
 }
 
 pub fn Sight.host_name(self) -> Text { @seats.first_where(seat => seat.is_host)?.name else "" }
@@ -127,24 +129,9 @@ pub fn Sight.last_shown_deal(self) -> Int {
   @progress.deal - @dropped_count - (if @is_rope_in_play() { 1 } else { 0 })
 }
 
-// The table with the ropes and the chips that it had after its last showdown.
-pub fn Sight.after_last_payout(self) -> Sight {
-  var earlier = copy self
-  if @showdowns.is_empty() { earlier.showdowns = @last_game }
-  last = earlier.showdowns.last() else return earlier
-  for edit seat in earlier.seats {
-    if last.payout_to(seat.id) is some(payout) { seat.chips = payout.chips }
-  }
-
-  earlier
-}
-
-// The same, with that rope's result left out.
-pub fn Sight.before_last_payout(self) -> Sight {
-  var earlier = @after_last_payout()
-  last = earlier.showdowns.pop() else return earlier
-  for edit seat in earlier.seats { seat.chips -= last.payout_to(seat.id)?.gain else 0 }
-  earlier
+// This game's shown ropes, or the last game's until this one has any.
+pub fn Sight.latest_ropes(self) -> [Showdown] {
+  if @showdowns.is_empty() { @last_game } else { @showdowns }
 }
 
 // What someone who has the table's code sees before they sit down.

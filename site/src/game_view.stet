@@ -1,6 +1,6 @@
 // A table as a player sees it: the lobby, a rope in play, the last rope that was shown, or the
-// scores.
-import tab
+// scores. watching.stet says how far they've got with that last rope.
+import ../../share/showdown { Showdown }
 import ../../share/sight { Sight }
 import ../../src/playing
 import ./earlier_ropes { EarlierRopes }
@@ -12,93 +12,60 @@ import ./presence { MovedOnNotice, PresenceNotice, StepAwayButton }
 import ./rope_in_play { RopeInPlay }
 import ./seats { Seats }
 import ./spotlight { UndoingInView }
+import ./watching { watching }
 
-const time_to_read_the_verdict = 5s
-
-// The server pays at once, but the page holds the result back until this person has watched the
-// rope come undone, and stays at that rope until they've had time to read it. One that was shown
-// before they arrived isn't acted out.
 pub view GameView(code: Text, sight: Sight, is_typing: Bool) {
-  live deal = sight.last_shown_deal()
-  var watched_deal = @deal   // the last whose verdict they've reached
-  var finished_deal = @deal  // the last that they're ready to move on from
-  live is_in_suspense = @watched_deal != @deal
-  live is_behind = @finished_deal != @deal and not sight.is_at_showdown()
-
-  // A chip that was given for a dropped rope isn't in the scores, so it isn't on the seats either.
-  live is_cut_short = sight.phase == :over and not sight.is_at_showdown()
-  live paid = if @is_behind or @is_cut_short { sight.after_last_payout() } else { sight }
-  live known = if @is_in_suspense { sight.before_last_payout() } else { @paid }
-
-  fn catch_up() { (@watched_deal, @finished_deal) = (@deal, @deal) }
-
-  task linger {
-    run while tab.visible and not @is_in_suspense and @finished_deal != @deal
-
-    await sleep(time_to_read_the_verdict)
-    catch_up()
-  }
+  live watch = watching(sight)
 
   <main>
-    if sight.phase == :gathering and not @is_behind {
-      if not sight.last_game.is_empty() {
-        <Scores showdowns={sight.last_game}>
-          <p class="muted">"These are the last game's final scores."</p>
-        </Scores>
-      }
+    if sight.phase == :gathering and not @watch.is_behind {
+      <LastGameScores sight={sight}/>
       <Lobby code={code} sight={sight}/>
     } else {
-      <Seats sight={@known} numbered_as={@paid}/>
-      if (@is_behind or sight.is_at_showdown()) and @paid.showdowns.last() is some(shown) {
-        <UndoingInView
-          key={@deal}
-          title={rope_title(sight)}
-          shown={shown}
-          my_id={sight.my_id}
-          starts_at_end={not @is_in_suspense}
-          is_typing={is_typing}
-          on.verdict={@watched_deal = @deal}
-        />
-        <section class="card stack">
-          <Payouts shown={shown} my_id={sight.my_id} is_paid={not @is_in_suspense}/>
-          if not @is_in_suspense and sight.phase == :between_ropes {
-            <NextRope code={code} sight={sight} on.move_on={catch_up()}/>
-          }
-        </section>
+      <Seats sight={sight} board={@watch.board}/>
+      if @watch.shown is some(shown) {
+        <LastRope code={code} sight={sight} shown={shown} watch={@watch} is_typing={is_typing}/>
       } else if sight.is_rope_in_play() {
         <RopeInPlay key={sight.progress.deal} code={code} sight={sight}/>
       }
-      if sight.phase == :over and not @is_in_suspense {
-        <FinalScores code={code} sight={sight} on.move_on={catch_up()}/>
+      if sight.phase == :over and @watch.has_verdict {
+        <FinalScores code={code} sight={sight} on.move_on={@watch.catch_up()}/>
       }
-      <div class="row">
-        // A replay closes when its game goes, even if the lobby is never drawn.
-        <EarlierRopes
-          key={sight.showdowns.is_empty()}
-          showdowns={@known.showdowns}
-          my_id={sight.my_id}
-        />
-        <div class="row end">
-          <button class="ghost small" on.click={lobby.copy_link()}>"Invite to {code}"</button>
-          if sight.phase is not :gathering | :over and not sight.am_away() {
-            <StepAwayButton code={code}/>
-
-            // The question names the winner, which would spoil a rope that the host is still
-            // watching.
-            if sight.am_host() and sight.is_rope_in_play() and not @is_behind {
-              <EndGameButton class="ghost small" code={code} sight={sight}/>
-            }
-          }
-        </div>
-      </div>
+      <Footer code={code} sight={sight} watch={@watch}/>
     }
   </main>
   <div class="notices">
     <PresenceNotice code={code} sight={sight}/>
-    if @is_behind {
-      <MovedOnNotice is_my_move={sight.is_my_move()} on.catch_up={catch_up()}/>
+    if @watch.is_behind {
+      <MovedOnNotice is_my_move={sight.is_my_move()} on.catch_up={@watch.catch_up()}/>
     }
   </div>
+}
+
+view LastGameScores(sight: Sight) {
+  if not sight.last_game.is_empty() {
+    <Scores showdowns={sight.last_game}>
+      <p class="muted">"These are the last game's final scores."</p>
+    </Scores>
+  }
+}
+
+view LastRope(code: Text, sight: Sight, shown: Showdown, watch: watching, is_typing: Bool) {
+  <UndoingInView
+    key={sight.last_shown_deal()}
+    title={rope_title(sight)}
+    shown={shown}
+    my_id={sight.my_id}
+    starts_at_end={watch.has_verdict}
+    is_typing={is_typing}
+    on.verdict={watch.reach_verdict()}
+  />
+  <section class="card stack">
+    <Payouts shown={shown} my_id={sight.my_id} is_paid={watch.has_verdict}/>
+    if watch.has_verdict and sight.phase == :between_ropes {
+      <NextRope code={code} sight={sight} on.move_on={watch.catch_up()}/>
+    }
+  </section>
 }
 
 // Names the last rope that was shown.
@@ -123,5 +90,27 @@ view NextRope(code: Text, sight: Sight, on.move_on) {
     } else {
       <p class="muted">"{sight.host_name()} will start the next rope."</p>
     }
+  </div>
+}
+
+view Footer(code: Text, sight: Sight, watch: watching) {
+  <div class="row">
+    // A replay closes when its game goes, even if the lobby is never drawn.
+    <EarlierRopes
+      key={sight.showdowns.is_empty()}
+      showdowns={watch.board.ropes}
+      my_id={sight.my_id}
+    />
+    <div class="row end">
+      <button class="ghost small" on.click={lobby.copy_link()}>"Invite to {code}"</button>
+      if sight.phase is not :gathering | :over and not sight.am_away() {
+        <StepAwayButton code={code}/>
+
+        // The question names the winner, which would spoil a rope that the host is still watching.
+        if sight.am_host() and sight.is_rope_in_play() and not watch.is_behind {
+          <EndGameButton class="ghost small" code={code} sight={sight}/>
+        }
+      }
+    </div>
   </div>
 }

@@ -84,7 +84,7 @@ view SeatRow(code: Text, sight: Sight, seat: Seat) {
 
 // A stand-in can't remove a person who sat down before them.
 fn may_remove(sight: Sight, seat: Seat) -> Bool {
-  sight.am_host() and (seat.is_assistant or sight.number_of(seat.id) > sight.number_of(sight.my_id))
+  sight.am_host() and (seat.is_assistant or not sight.sat_down_before_me(seat.id))
 }
 
 view LengthPicker(code: Text, sight: Sight) {

@@ -2,21 +2,23 @@
 import avatar { Avatar }
 import icons { Icon }
 import ../../share/records { ropes_claimed_in, ropes_lied_in }
+import ../../share/showdown { Showdown }
 import ../../share/sight { Seat, Sight }
 import ./numbered { Numbered }
+import ./scoreboard { Scoreboard }
 
-// `sight` may leave out the rope that's being undone, and `numbered_as` doesn't.
-pub view Seats(sight: Sight, numbered_as: Sight) {
+pub view Seats(sight: Sight, board: Scoreboard) {
   <ul class="seats" aria-label="Players">
-    for seat in sight.seats {
+    for row in board.rows key row.seat.id {
+      seat = row.seat
       <li class.awaited={seat.is_awaited} class.away={seat.is_away}>
         <SeatAvatar seat={seat}/>
         <div class="details">
-          <Numbered number={numbered_as.number_of(seat.id)}>
+          <Numbered number={row.number}>
             <b class="seat-name">{sight.name_or_you(seat.id)}</b>
           </Numbered>
-          <small class="doing">{activity(sight, seat)}</small>
-          <span class="chips" data-tip="Chips"><Icon name={icons.coins}/>"{seat.chips}"</span>
+          <small class="doing">{activity(sight, seat, board.ropes)}</small>
+          <span class="chips" data-tip="Chips"><Icon name={icons.coins}/>"{row.chips}"</span>
         </div>
       </li>
     }
@@ -34,16 +36,14 @@ pub view SeatAvatar(seat: Seat) {
 }
 
 // What this player is doing, or else how far they can be trusted.
-fn activity(sight: Sight, seat: Seat) -> Text {
+fn activity(sight: Sight, seat: Seat, ropes: [Showdown]) -> Text {
   if seat.has_bet { return "Bet locked" }
   if seat.is_away { return "Away" }
   if seat.is_awaited and sight.phase is :tying(_) { return "Playing…" }
   if seat.is_awaited and sight.phase is :betting(_) { return "Betting…" }
 
-  claimed = ropes_claimed_in(sight.showdowns, seat.id)
-  if claimed > 0 {
-    return "Lied {ropes_lied_in(sight.showdowns, seat.id)} of {claimed}"
-  }
+  claimed = ropes_claimed_in(ropes, seat.id)
+  if claimed > 0 { return "Lied {ropes_lied_in(ropes, seat.id)} of {claimed}" }
 
   if seat.is_host { "Host" } else { "" }
 }
