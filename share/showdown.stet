@@ -1,6 +1,7 @@
 // A rope that has been pulled and paid out. Every player may see all of it.
 import ./bets { Bet, Challenge, max_challenge }
 import ./cards { Card, Direction }
+import ./naming
 import ./rope { Outcome }
 import ./words { Words }
 
@@ -52,3 +53,7 @@ pub fn Showdown.number_of(self, id: Str) -> Int {
 }
 
 pub fn Showdown.name_of(self, id: Str) -> Text { @payout_to(id)?.name else "Someone" }
+
+pub fn Showdown.name_or_you(self, id: Str, my_id: Str) -> Text {
+  naming.name_or_you(@name_of(id), id == my_id)
+}

@@ -3,6 +3,7 @@ import time
 import ./bets { Bet }
 import ./cards { Card, Color, Direction }
 import ./house_rules { GameLength }
+import ./naming
 import ./showdown { Patter, Showdown }
 
 pub type Phase = gathering | tying(turn_id: Text) | betting(puller_id: Text) | between_ropes | over
@@ -82,9 +83,7 @@ pub fn Sight.name_of(self, id: Str) -> Text {
   @seats.first_where(seat => seat.id == id)?.name else "Someone"
 }
 
-pub fn Sight.name_or_you(self, id: Str) -> Text {
-  if id == @my_id { "You" } else { @name_of(id) }
-}
+pub fn Sight.name_or_you(self, id: Str) -> Text { naming.name_or_you(@name_of(id), id == @my_id) }
 
 // The number that a player is shown with on a rope that's in play.
 pub fn Sight.number_of(self, id: Str) -> Int {

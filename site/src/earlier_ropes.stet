@@ -18,14 +18,7 @@ pub view EarlierRopes(showdowns: List<Showdown>, my_id: Str) {
   if @opened is some(at) and showdowns.get(at) is some(shown) {
     <dialog.Dialog class="replay" aria-label="Rope {at + 1}" on.close={@opened = none}>
       <div class="stack">
-        <Undoing
-          title="Rope {at + 1}"
-          shown={shown}
-          my_id={my_id}
-          starts_at_end={false}
-          on.again={}
-          on.verdict={}
-        />
+        <Undoing title="Rope {at + 1}" shown={shown} my_id={my_id} starts_at_end={false}/>
         <Payouts shown={shown} my_id={my_id} is_paid={true}/>
         <div class="row centered"><button on.click={@opened = none}>"Close"</button></div>
       </div>

@@ -12,9 +12,7 @@ pub view Payouts(shown: Showdown, my_id: Str, is_paid: Bool) {
       <li class.won={is_paid and payout.gain > 0} class.lost={is_paid and payout.gain < 0}>
         <div>
           <Numbered number={shown.number_of(payout.player_id)}>
-            <b>
-              if payout.player_id == my_id { "You" } else { {payout.name} }
-            </b>
+            <b>{shown.name_or_you(payout.player_id, my_id)}</b>
           </Numbered>
           <small class="bet">{bet_text(payout)}</small>
         </div>
@@ -32,7 +30,7 @@ view Challenges(shown: Showdown, my_id: Str, is_paid: Bool) {
     for payout in shown.payouts {
       challenge = payout.challenge() else continue
       is_right = shown.has_caught_bluff(payout)
-      challenger = if payout.player_id == my_id { "You" } else { payout.name }
+      challenger = shown.name_or_you(payout.player_id, my_id)
       rival = if challenge.rival_id == my_id { "you" } else { shown.name_of(challenge.rival_id) }
       <li class.won={is_paid and is_right} class.lost={is_paid and not is_right}>
         <div>

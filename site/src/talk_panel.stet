@@ -1,5 +1,6 @@
 // What has been said and done at a table, and a field to say more.
 import icons { Icon }
+import ../../share/naming { name_or_you }
 import ../../share/remarks { Remark }
 import ../../src/talk
 
@@ -53,7 +54,7 @@ pub view TalkPanel(code: Text, my_id: Str, edit is_typing: Bool) {
 }
 
 view RemarkLine(remark: Remark, is_mine: Bool) {
-  live name = if is_mine { "You" } else { remark.name }
+  live name = name_or_you(remark.name, is_mine)
 
   match remark.deed {
     :said(message) => <p class="remark message" class.mine={is_mine}><b>"{@name}: "</b>{message}</p>

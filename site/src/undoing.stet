@@ -53,7 +53,7 @@ pub view Undoing(
         <LoopOnRope
           color={tied.card.color}
           direction={tied.card.direction}
-          owner={if tied.player_id == my_id { "You" } else { shown.name_of(tied.player_id) }}
+          owner={shown.name_or_you(tied.player_id, my_id)}
           seat={shown.number_of(tied.player_id)}
           class.canceling={undone_at == @beat}
           class.gone={is_gone}

@@ -17,14 +17,7 @@ pub view Welcome() {
       }
     </hgroup>
     <SignInForm/>
-    <Undoing
-      title="A rope is pulled"
-      shown={example}
-      my_id=""
-      starts_at_end={false}
-      on.again={}
-      on.verdict={}
-    />
+    <Undoing title="A rope is pulled" shown={example} my_id="" starts_at_end={false}/>
     <section class="card how" aria-label="How to play"><Rules/></section>
   </main>
 }
