@@ -1,15 +1,12 @@
 // When each move has to be accepted, and what it then does. The rules of fair play would all hold
 // for a server that refused every move, or that saved another in its place.
 import ../share/bets { Bet }
-import ../share/sight { Chapter, Phase, Progress, Tying }
+import ../share/sight { Chapter, Phase, Progress }
 import ./entitlement { is_entitled, is_hosting }
-import ./fair_order
-import ./fair_play
 import ./fair_seats { is_holding_up }
 import ./fair_time { is_out_of_time }
-import ./game { Game, Player }
+import ./game { Game }
 import ./moves { Move }
-import ./soundness { is_sound }
 
 pub spec fn is_legal(game: Game, id: Str, move: Move, time: Moment) -> Bool {
   if not is_entitled(game, id, move) { return false }
@@ -103,74 +100,4 @@ spec fn is_in(game: Game, seen: Chapter) -> Bool {
     :between_ropes => seen == :between_ropes(game.deal_count)
     :over => seen == :scores(game.deal_count)
   }
-}
-
-// ## A move for a dropped rope is never accepted
-
-// Whether the rope of this deal has been and gone.
-spec fn is_past(game: Game, deal: Int) -> Bool {
-  deal < game.deal_count or (deal == game.deal_count and game.phase is not :tying(_) | :betting(_))
-}
-
-// A dropped rope is past, and no change brings it back.
-pub proof fn stays_past(was: Game, now: Game, deal: Int) {
-  require fair_order.counts_deals(was, now)
-  claim if fair_play.is_dropped(was, now) { is_past(now, was.deal_count) }
-  claim if is_past(was, deal) { is_past(now, deal) }
-}
-
-pub proof fn refuses_past_moves(game: Game, id: Str, move: Move, time: Moment) {
-  require is_legal(game, id, move, time)
-  claim match move {
-    :tie(seen, _) | :pull(seen) | :bet(seen, _) => not is_past(game, seen.deal)
-    :end_early(:rope(deal)) => not is_past(game, deal)
-    else => true
-  }
-}
-
-// ## A table never jams
-
-// While a game is under way and a person is at the table, it's waiting for someone who is there and
-// who can move it on.
-pub proof fn never_jams(game: Game, time: Moment) {
-  require is_sound(game) and game.phase is not :gathering | :over
-  require any player in game.players { not player.is_assistant and not player.is_away }
-  claim any player in game.players {
-    is_holding_up(game, player)
-      and way_on(game, player) is some(move)
-      and is_legal(game, player.id, move, time)
-  }
-}
-
-spec fn way_on(game: Game, player: Player) -> Move? {
-  seen = Progress { deal: game.deal_count, loops: game.rope.size }
-  match game.phase {
-    :tying(_) if game.rope.size < 6 => :tie(seen, Tying { card: try player.hand.first(), gap: 0 })
-    :tying(_) => :pull(seen)
-    :betting(_) => :bet(seen, Bet { outcome: :knot, stake: 1 })
-    else => :end_early(:between_ropes(game.deal_count))
-  }
-}
-
-// Nobody who has gone can hold a table up, in a game or outside one. After three minutes with no
-// move, any person who is there can go on, unless the next move is their own or an assistant's.
-pub proof fn outlasts_anyone(game: Game, id: Str, time: Moment) {
-  require is_sound(game) and every player in game.players { player.waited >= 0s }
-  require any player in game.players {
-    player.id == id and not player.is_assistant and not player.is_away
-  }
-
-  require time - game.moved_at >= 3m
-  claim is_legal(game, id, :go_on, time)
-    or if game.phase is :gathering | :over {
-      is_hosting(game, id)
-    } else {
-      any player in game.players {
-        is_holding_up(game, player) and (player.id == id or player.is_assistant)
-      }
-    }
-
-  prove game.host() is some(host) and is_hosting(game, host.id)
-
-  if game.is_under_way() { never_jams(game, time) }
 }

@@ -28,9 +28,10 @@ import ./fair_play
 import ./fair_seats
 import ./fair_time
 import ./game { Game, Player }
-import ./late_moves
+import ./late_moves  // so that it's proved
 import ./legal_moves { does_as_asked, is_legal }
 import ./moves { Move }
+import ./no_jams  // so that it's proved
 import ./seeing
 import ./soundness
 import ./tables
