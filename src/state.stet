@@ -1,6 +1,7 @@
 // What the server saves, and the rules that it follows. Rows are held in memory, and each change is
 // synced to a log on disk before the reply is sent.
 part access
+part enforcing
 part secrecy
 part secrecy_lemmas
 part upkeep
@@ -82,157 +83,139 @@ pub State is saved_state.Stored {
   keeps_members = true
 
   // This runs after every change, whichever mutation, job or sign-up made it. If a rule is broken,
-  // nothing is saved.
+  // nothing is saved. Each rule is one call of `enforce`, which has it proved as well.
   fn rules(before: State, after: State, edit tx: saved_state.Tx) {
     State { names, games: _, talk } = after
+    (always, if_sound) = (Premise.nothing, Premise.sound_games(before))
 
-    only_own_name = names.all_changes(before.names, (member_id, _, _) => member_id == tx.user_id)
-    kept_only_own_name = tx.keeps_rule("nobody sets someone else's name", only_own_name)
-    proved require kept_only_own_name
-
-    only_own_words =
-      talk.all_new_values(before.talk, remark => remark.author_id, id => id == tx.user_id)
-    kept_only_own_words = tx.keeps_rule("nobody speaks in someone else's name", only_own_words)
-    proved require kept_only_own_words
-
-    only_host_starts =
-      each_move(before, after, (was, now) => fair_play.only_host_starts(was, now, tx.user_id))
-    kept_only_host_starts = tx.keeps_rule("only the host starts a rope", only_host_starts)
-    proved require kept_only_host_starts
-
-    ties_in_turn =
-      each_move(before, after, (was, now) => fair_play.ties_in_turn(was, now, tx.user_id))
-    kept_ties_in_turn =
-      tx.keeps_rule("a loop is only tied in turn, from the hand, and is never moved", ties_in_turn)
-    proved require kept_ties_in_turn
-
-    pulls_in_turn =
-      each_move(before, after, (was, now) => fair_play.pulls_in_turn(was, now, tx.user_id))
-    kept_pulls_in_turn =
-      tx.keeps_rule("a rope is only pulled in turn, with six loops on it", pulls_in_turn)
-    proved require kept_pulls_in_turn
-
-    keeps_bets = each_move(before, after, (was, now) => fair_play.keeps_bets(was, now, tx.user_id))
-    kept_keeps_bets =
-      tx.keeps_rule("a bet is only placed by its player, and never changes", keeps_bets)
-    proved require kept_keeps_bets
-
-    shows_after_bets = each_move(before, after, (was, now) => fair_play.shows_after_bets(was, now))
-    kept_shows_after_bets =
-      tx.keeps_rule("a rope is only shown when every bet is locked", shows_after_bets)
-    proved require kept_shows_after_bets
-
-    pays_fairly = each_move(before, after, (was, now) => fair_play.pays_fairly(was, now))
-    kept_pays_fairly =
-      tx.keeps_rule("chips only move by what the bets and challenges pay", pays_fairly)
-    proved require kept_pays_fairly
-
-    // The proofs of the rest start from sound games.
-    keeps_seats =
-      each_move(before, after, (was, now) => fair_seats.keeps_seats(was, now, tx.user_id))
-    tx.guard_rule("seats only change when someone sits down, leaves or is removed", keeps_seats)
-
-    marks_away_fairly = each_move(
-      before,
-      after,
-      (was, now) => fair_seats.marks_away_fairly(was, now, tx.user_id, tx.now),
+    always.enforce(
+      edit tx,
+      "nobody sets someone else's name",
+      names.all_changes(before.names, (member_id, _, _) => member_id == tx.user_id),
     )
-    tx.guard_rule(
+    always.enforce(
+      edit tx,
+      "nobody speaks in someone else's name",
+      talk.all_new_values(before.talk, remark => remark.author_id, id => id == tx.user_id),
+    )
+
+    // These rest on `fair_moves.keeps_basics`.
+    always.enforce(
+      edit tx,
+      "only the host starts a rope",
+      each_move(before, after, (was, now) => fair_play.only_host_starts(was, now, tx.user_id)),
+    )
+    always.enforce(
+      edit tx,
+      "a loop is only tied in turn, from the hand, and is never moved",
+      each_move(before, after, (was, now) => fair_play.ties_in_turn(was, now, tx.user_id)),
+    )
+    always.enforce(
+      edit tx,
+      "a rope is only pulled in turn, with six loops on it",
+      each_move(before, after, (was, now) => fair_play.pulls_in_turn(was, now, tx.user_id)),
+    )
+    always.enforce(
+      edit tx,
+      "a bet is only placed by its player, and never changes",
+      each_move(before, after, (was, now) => fair_play.keeps_bets(was, now, tx.user_id)),
+    )
+    always.enforce(
+      edit tx,
+      "a rope is only shown when every bet is locked",
+      each_move(before, after, fair_play.shows_after_bets),
+    )
+    always.enforce(
+      edit tx,
+      "chips only move by what the bets and challenges pay",
+      each_move(before, after, fair_play.pays_fairly),
+    )
+
+    // These rest on the other lists in fair_moves.stet.
+    if_sound.enforce(
+      edit tx,
+      "seats only change when someone sits down, leaves or is removed",
+      each_move(before, after, (was, now) => fair_seats.keeps_seats(was, now, tx.user_id)),
+    )
+    if_sound.enforce(
+      edit tx,
       "someone is only marked as away by choice, or once their time is up",
-      marks_away_fairly,
+      each_move(
+        before,
+        after,
+        (was, now) => fair_seats.marks_away_fairly(was, now, tx.user_id, tx.now),
+      ),
     )
-
-    keeps_time = each_move(before, after, (was, now) => fair_time.keeps_time(was, now, tx.now))
-    tx.guard_rule("a minute runs while the table waits, and only play refills it", keeps_time)
-
-    follows_its_course =
-      each_move(before, after, (was, now) => fair_order.follows_its_course(was, now, tx.user_id))
-    tx.guard_rule("a game follows its course", follows_its_course)
-
-    counts_deals = each_move(before, after, (was, now) => fair_order.counts_deals(was, now))
-    tx.guard_rule("every deal is counted, and so is a dropped rope", counts_deals)
-
-    keeps_length =
-      each_move(before, after, (was, now) => fair_order.keeps_length(was, now, tx.user_id))
-    tx.guard_rule("only the host sets a game's length, in the lobby", keeps_length)
-
-    keeps_earlier_ropes =
-      each_move(before, after, (was, now) => fair_order.keeps_earlier_ropes(was, now))
-    tx.guard_rule("earlier ropes are kept until the next game", keeps_earlier_ropes)
-
-    keeps_last_game = each_move(before, after, (was, now) => fair_order.keeps_last_game(was, now))
-    tx.guard_rule("the last game is kept until another rope is shown", keeps_last_game)
-
-    passes_turn_in_order =
-      each_move(before, after, (was, now) => fair_order.passes_turn_in_order(was, now))
-    tx.guard_rule("the turn goes round the table in order", passes_turn_in_order)
-
-    keeps_hands =
-      each_move(before, after, (was, now) => fair_hands.keeps_hands(was, now, tx.user_id))
-    tx.guard_rule("a hand is dealt once, and only loses the cards that are tied", keeps_hands)
-
-    bets_after_pull = each_move(before, after, (was, now) => fair_play.bets_after_pull(was, now))
-    tx.guard_rule("nobody bets before the pull", bets_after_pull)
-
-    starts_with_ten_chips =
-      each_move(before, after, (was, now) => fair_play.starts_with_ten_chips(was, now))
-    tx.guard_rule(
+    if_sound.enforce(
+      edit tx,
+      "a minute runs while the table waits, and only play refills it",
+      each_move(before, after, (was, now) => fair_time.keeps_time(was, now, tx.now)),
+    )
+    if_sound.enforce(
+      edit tx,
+      "a game follows its course",
+      each_move(before, after, (was, now) => fair_order.follows_its_course(was, now, tx.user_id)),
+    )
+    if_sound.enforce(
+      edit tx,
+      "every deal is counted, and so is a dropped rope",
+      each_move(before, after, fair_order.counts_deals),
+    )
+    if_sound.enforce(
+      edit tx,
+      "only the host sets a game's length, in the lobby",
+      each_move(before, after, (was, now) => fair_order.keeps_length(was, now, tx.user_id)),
+    )
+    if_sound.enforce(
+      edit tx,
+      "earlier ropes are kept until the next game",
+      each_move(before, after, fair_order.keeps_earlier_ropes),
+    )
+    if_sound.enforce(
+      edit tx,
+      "the last game is kept until another rope is shown",
+      each_move(before, after, fair_order.keeps_last_game),
+    )
+    if_sound.enforce(
+      edit tx,
+      "the turn goes round the table in order",
+      each_move(before, after, fair_order.passes_turn_in_order),
+    )
+    if_sound.enforce(
+      edit tx,
+      "a hand is dealt once, and only loses the cards that are tied",
+      each_move(before, after, (was, now) => fair_hands.keeps_hands(was, now, tx.user_id)),
+    )
+    if_sound.enforce(
+      edit tx,
+      "nobody bets before the pull",
+      each_move(before, after, fair_play.bets_after_pull),
+    )
+    if_sound.enforce(
+      edit tx,
       "everyone starts with ten chips, and keeps what they end with",
-      starts_with_ten_chips,
+      each_move(before, after, fair_play.starts_with_ten_chips),
     )
-
-    settles_challenges =
-      each_move(before, after, (was, now) => fair_challenges.settles_challenges(was, now))
-    tx.guard_rule(
+    if_sound.enforce(
+      edit tx,
       "a challenge is paid by whoever was wrong, as far as they can",
-      settles_challenges,
+      each_move(before, after, fair_challenges.settles_challenges),
     )
 
-    opens_fairly = after.games.all_changes(before.games, (_, old_game, new_game) => {
-      now = new_game else return true
-      old_game is not none or fair_seats.opens_fairly(now, tx.user_id, tx.now)
-    })
+    if_sound.enforce(
+      edit tx,
+      "a table opens as a lobby with only its opener in it",
+      opens_fairly(before, after, tx),
+    )
+    if_sound.enforce(
+      edit tx,
+      "a table only goes with its last person, or once it's abandoned",
+      goes_fairly(before, after, tx),
+    )
+    if_sound.enforce(edit tx, "nobody takes a seat at a 31st table", limits_tables(before, after))
 
-    tx.guard_rule("a table opens as a lobby with only its opener in it", opens_fairly)
-
-    goes_fairly = after.games.all_changes(before.games, (_, old_game, new_game) => {
-      was = old_game else return true
-      new_game is not none or fair_seats.goes_fairly(was, tx.user_id, tx.now)
-    })
-
-    tx.guard_rule("a table only goes with its last person, or once it's abandoned", goes_fairly)
-
-    // Someone who was already at more keeps those seats, and an assistant can be at any number.
-    limits_tables = after.games.all_changes(before.games, (_, old_game, new_game) => {
-      now = new_game else return true
-      now.players.all(player => {
-        player.is_assistant
-          or old_game?.has_player(player.id) == true
-          or after.games.count_by(it => it.player, player.id) <= 30
-      })
-    })
-
-    tx.guard_rule("nobody takes a seat at a 31st table", limits_tables)
-
+    // So no change is ever refused by the guards in `invariants`.
     if not tx.skips_proof {
-      proved require if before.is_valid() { keeps_seats }
-      proved require if before.is_valid() { marks_away_fairly }
-      proved require if before.is_valid() { keeps_time }
-      proved require if before.is_valid() { follows_its_course }
-      proved require if before.is_valid() { counts_deals }
-      proved require if before.is_valid() { keeps_length }
-      proved require if before.is_valid() { keeps_earlier_ropes }
-      proved require if before.is_valid() { keeps_last_game }
-      proved require if before.is_valid() { passes_turn_in_order }
-      proved require if before.is_valid() { keeps_hands }
-      proved require if before.is_valid() { bets_after_pull }
-      proved require if before.is_valid() { starts_with_ten_chips }
-      proved require if before.is_valid() { settles_challenges }
-      proved require if before.is_valid() { opens_fairly }
-      proved require if before.is_valid() { goes_fairly }
-      proved require if before.is_valid() { limits_tables }
-
-      // So no change is ever refused by the guards in `invariants`.
       proved require if before.is_valid() { after.is_valid() }
     }
   }
@@ -269,16 +252,6 @@ spec fn State.is_valid(self) -> Bool {
 }
 
 pub proof fn new_state_is_valid() { claim State {}.is_valid() }
-
-// Tests each game that a change has edited, leaving out one that's just been opened or cleared
-// away.
-fn each_move(before: State, after: State, rule: fn(Game, Game) -> Bool) -> Bool {
-  after.games.all_changes(before.games, (_, old_game, new_game) => {
-    was = old_game else return true
-    now = new_game else return true
-    rule(was, now)
-  })
-}
 
 pub fn State.name_of(self, user_id: Str) -> Text {
   @names.get(user_id) else panic("joining saves a name")
