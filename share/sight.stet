@@ -114,7 +114,8 @@ pub fn Sight.claimants(self) -> List<Seat> {
   })
 }
 
-pub fn Sight.is_my_move(self) -> Bool { @am_awaited() and not @am_away() }
+// The turn rests with someone who is away if everyone is, but they can't move until they're back.
+pub fn Sight.must_move_now(self) -> Bool { @am_awaited() and not @am_away() }
 
 // Whether play is still at the last rope that was shown.
 pub fn Sight.is_at_showdown(self) -> Bool {

@@ -5,9 +5,6 @@ part of state
 // This keeps one account from filling the server.
 const max_tables_each = 30
 
-// Older remarks are dropped.
-const remarks_kept = 150
-
 fn State.game(self, code: Str) -> Game {
   @games.get(code) else fail calls.not_found("There's no table with that code.")
 }
@@ -160,18 +157,4 @@ pub fn State.say(edit self, tx: saved_state.Tx, code: Str, message: Message) {
 fn State.clear_table(edit self, code: Str) {
   @games.remove(code)
   clear_talk(edit @talk, code)
-}
-
-type Talk = store.Table<(Text, Int), Remark>
-
-// These two aren't handed a game or a player, so they have no secret to let into the talk.
-
-fn add_remark(edit remarks: Talk, code: Str, author_id: Str, name: Str, deed: Deed) {
-  number = (remarks.all().under(code).reversed().limit(1).values().first()?.number else 0) + 1
-  remarks.put((code, number), Remark { number, author_id, name, deed })
-  remarks.remove((code, number - remarks_kept))
-}
-
-fn clear_talk(edit remarks: Talk, code: Str) {
-  for key in remarks.all().under(code).keys() { remarks.remove(key) }
 }

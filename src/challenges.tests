@@ -136,8 +136,8 @@ test "challenges that are locked at the same moment are each settled once" {
 
 // ## A slow model
 
-// Moves the chips in the ticket's three steps. Returns each seat's chips, and what its own
-// challenge gained.
+// Moves the chips in the three steps that NOTES.md gives for a showdown. Returns each seat's chips,
+// and what its own challenge gained.
 fn settled_by_hand(game: Game, outcome: Outcome) -> List<(Int, Int)> {
   count = game.players.size
   var chips = game.players.map(player => Int(player.chips)), gains = List.filled(count, 0)

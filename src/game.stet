@@ -36,6 +36,7 @@ pub data Game {
   moved_at: Moment,
 }
 
+// The stock was first called the deck. It's still saved under that name, so that older stores open.
 pub Game is store.Row { stock as "deck" }
 
 pub fn Game.new(opener_id: Str, name: Str, now: Moment) -> Game {

@@ -18,6 +18,7 @@ import ./fair_play
 import ./fair_seats
 import ./fair_time
 import ./game { Game, Player }
+import ./game_end
 import ./legal_moves { does_as_asked, is_legal }
 import ./seating
 import ./soundness { has_person, has_sound_challenges, is_sound, is_sound_or_due }
@@ -101,8 +102,8 @@ pub fn make(edit game: Game, player_id: Str, move: Move, now: Moment) {
     :bet(_, bet) => betting.lock(edit game, player_id, bet)
     :set_away(is_away) => absence.set_away(edit game, player_id, is_away)
     :go_on => absence.go_on(edit game, player_id, now)
-    :end_early(_) => seating.end_early(edit game)
-    :play_again(_) => seating.play_again(edit game)
+    :end_early(_) => game_end.end_early(edit game)
+    :play_again(_) => game_end.play_again(edit game)
   }
 
   game.moved_at = now

@@ -7,7 +7,6 @@ import ./state { database }
 import ./tables
 import ./talk
 
-// To keep one user from filling the server, add `calls_per_tenant` (`stet doc OVERLOAD`).
 pub fn config() -> http.Config { http.Config {} }
 
 // A file's add_routes serves its queries and mutations.

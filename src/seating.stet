@@ -1,6 +1,6 @@
 // Who sits at a table, and how it's set up for a game.
 import calls
-import ../share/house_rules { GameLength, max_players, starting_chips }
+import ../share/house_rules { GameLength, max_players }
 import ./dealing
 import ./game { Game, Player }
 import ./turns
@@ -21,9 +21,7 @@ pub fn sit(edit game: Game, take player: Player) {
 
 pub fn free_seat(edit game: Game, id: Str) {
   if not game.has_player(id) { fail calls.invalid("They've already left the table.") }
-  if game.phase is not :gathering | :over {
-    fail calls.invalid("Seats are kept until the game is over.")
-  }
+  if game.is_under_way() { fail calls.invalid("Seats are kept until the game is over.") }
 
   game.players.remove(game.seat_of(id))
 }
@@ -37,33 +35,6 @@ pub fn remove_player(edit game: Game, id: Str) {
 pub fn set_length(edit game: Game, length: GameLength) {
   check_not_begun(game)
   game.length = length
-}
-
-// A game that has had no showdown has no scores to show, so it goes straight to the lobby.
-pub fn end_early(edit game: Game) {
-  if game.phase is :gathering | :over { fail calls.invalid("There's no game to end.") }
-  if game.is_rope_in_play() { drop_rope(edit game) }
-  game.phase = if game.showdowns.is_empty() { :gathering } else { :over }
-}
-
-// A locked bet is always paid, so its rope can't be dropped.
-fn drop_rope(edit game: Game) {
-  if game.players.any(player => player.bet is not none) {
-    fail calls.invalid("A bet is locked. You can end the game once this rope is paid.")
-  }
-
-  game.players = game.players.map(player => Player { ..player, hand: [] })
-  game.rope = []
-  game.stock = []
-  game.dropped_count += 1
-}
-
-// Takes the same players back to the lobby.
-pub fn play_again(edit game: Game) {
-  if game.phase != :over { fail calls.invalid("This game isn't over yet.") }
-  game.players = game.players.map(player => Player { ..player, chips: starting_chips })
-  game.last_game = replace(edit game.showdowns, [])
-  game.phase = :gathering
 }
 
 pub fn check_not_begun(game: Game) {

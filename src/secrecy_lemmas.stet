@@ -1,5 +1,5 @@
-// The steps of the proofs about moves in secrecy.stet. Each kind of move has its own, to keep them
-// short.
+// The steps of the proofs about moves in secrecy.stet. `stay_alike` sorts the moves into groups,
+// each with its own lemma, since one proof of them all would be too long.
 part of state
 
 fn refusal_of(game: Game, id: Str, move: Move, time: Moment) -> calls.CallError? {

@@ -4,6 +4,7 @@ part access
 part enforcing
 part secrecy
 part secrecy_lemmas
+part talk_log
 part upkeep
 
 import calls

@@ -16,7 +16,7 @@ pub data Summary {
   phase: Phase,
   ropes_played: Int,
   length: Int,
-  is_my_move: Bool,
+  is_my_move: Bool,  // even if they're away, unlike `Sight.must_move_now`
   moved_at: Moment,
 }
 

@@ -37,7 +37,7 @@ pub view GameView(code: Text, sight: Sight, is_typing: Bool) {
   <div class="notices">
     <PresenceNotice code={code} sight={sight}/>
     if @watch.is_behind {
-      <MovedOnNotice is_my_move={sight.is_my_move()} on.catch_up={@watch.catch_up()}/>
+      <MovedOnNotice must_move={sight.must_move_now()} on.catch_up={@watch.catch_up()}/>
     }
   </div>
 }

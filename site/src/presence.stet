@@ -34,16 +34,16 @@ pub view PresenceNotice(code: Text, sight: Sight) {
   }
 }
 
-pub view MovedOnNotice(is_my_move: Bool, on.catch_up) {
+pub view MovedOnNotice(must_move: Bool, on.catch_up) {
   <div class="card row notice" role="status">
     <p>
-      if is_my_move {
+      if must_move {
         "The table has moved on, and it's your move."
       } else {
         "The table has moved on. It isn't your move."
       }
     </p>
-    <button class="end" class.primary={is_my_move} on.click={on.catch_up()}>"Catch up"</button>
+    <button class="end" class.primary={must_move} on.click={on.catch_up()}>"Catch up"</button>
   </div>
 }
 

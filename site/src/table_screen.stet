@@ -30,7 +30,7 @@ view Table(code: Text, sight: Sight) {
     }
   }
 
-  if sight.is_my_move() { <title>"Your move · Knot or Nothing"</title> }
+  if sight.must_move_now() { <title>"Your move · Knot or Nothing"</title> }
   <div class="table">
     <div class="game"><GameView code={code} sight={sight} is_typing={@is_typing}/></div>
     <TalkPanel code={code} my_id={sight.my_id} is_typing={edit @is_typing}/>
