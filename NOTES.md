@@ -62,7 +62,7 @@ Time:
 ## Other rules that a player would notice
 ### Accounts and tables
 - People sign in with the name that others see, which is unique whatever its case. A new name can't
-  be an assistant's or "You", or have two spaces in a row.
+  be an assistant's or "You", or have two spaces in a row. Names in other scripts may look alike.
 - A table's code is all that anyone needs to sit down, even after being removed. A new one is ten
   consonants.
 - Someone who is at 30 tables can't open another or sit at one, until they leave one.
