@@ -124,6 +124,13 @@ pub fn State.make_move(edit self, tx: saved_state.Tx, code: Str, move: Move) {
     }
   }
 
+  // Any remark that it adds is the caller's.
+  claim every key: (Text, Int) {
+    if @talk.row(key) is some(remark) {
+      remark.author_id == tx.user_id or (old @talk).row(key)?.author_id == remark.author_id
+    }
+  }
+
   game = after_move(@game(code), tx.user_id, move, tx.now)
   if move is :sit(_) and @is_at_table_limit(tx.user_id) {
     fail calls.invalid("You're at {max_tables_each} tables already. Leave one to sit at another.")

@@ -46,6 +46,9 @@ pub fn next_move_at(game: Game) -> Moment? {
 
 // Chance is drawn from `secret`, so nobody who doesn't know that can work out the move.
 pub fn choose_move(sight: Sight, secret: Str) -> Move {
+  // This also spares the proofs of `State.rules` from following the tactics.
+  claim result is :tie(_, _) | :pull(_) | :bet(_, _)
+
   var rng = random.new(sha256.sha256(secret).load_le64(0))
   if sight.phase is :betting(_) {
     return :bet(sight.progress, tactics.choose_bet(sight, edit rng))
